@@ -1,0 +1,43 @@
+// Cases and loads that the tests of the rules share.
+import ./cases { Case, Centimeters, Stance }
+import ./load { Load }
+import ./piece { Corner, Piece }
+import ./truck
+
+// Its name is "Case 7" if its id is 7.
+pub fn crate(
+  id: Int,
+  length: Centimeters = 60,
+  width: Centimeters = 60,
+  height: Centimeters = 60,
+) -> Case {
+  Case { id, name: "Case {id}", department: :audio, length, width, height, weight: 100 }
+}
+
+pub fn put(case: Case, x: Int, y: Int, z: Int = 0) -> Piece {
+  Piece.at(case, Stance {}, Corner { x, y, z }) else panic("any case may stand on its wheels")
+}
+
+// The box is 610 cm long, 244 wide and 230 high.
+pub fn loaded(pieces: [Piece]) -> Load { Load.of(truck.box_truck, pieces) }
+
+pub fn ids(pieces: [Piece]) -> List<Int> { pieces.map(piece => piece.id()) }
+
+pub type Module = Int where 1 <= it <= 3
+pub type Cell = Int where 0 <= it <= 5
+pub data Drop { length: Module, width: Module, height: Module, x: Cell, y: Cell }
+
+// Drops cases from above on to a coarse grid, so that they often touch and stack, and keeps those
+// that can stay where they land.
+pub fn heap(drops: [Drop]) -> Load {
+  var load = Load.empty(truck.box_truck)
+  for id, drop in drops {
+    case = crate(id, drop.length * 40, drop.width * 40, drop.height * 40)
+    flat = put(case, drop.x * 40, drop.y * 40).block
+    under = load.pieces.filter(it => it.block.shares_floor_with(flat))
+    z = under.map(it => it.block.up.to).max() else 0
+    load = loaded(load.pieces + [put(case, drop.x * 40, drop.y * 40, z)]) catch _ { continue }
+  }
+
+  load
+}

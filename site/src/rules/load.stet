@@ -1,0 +1,103 @@
+// A load is a truck with pieces in it, arranged in a way that can really be built.
+import ./block { Block }
+import ./order
+import ./piece { Piece }
+import ./truck { Truck }
+
+// Why some pieces can't be arranged as they were asked to be. The texts are cases' names.
+pub type Refusal =
+  | outside(Text)
+  | too_tall(Text)
+  | collides(Text, other: Text)
+  | off_the_floor(Text)
+  | crushes(Text, under: Text)
+  | unsteady(Text)
+  | no_order
+
+// The pieces are in the order in which they're loaded.
+pub type Load { pub readonly truck: Truck, pub readonly pieces: List<Piece> }
+  // Each piece comes after anything that it rests on, and anything that it would block.
+  claim every later in 0..@pieces.size {
+    every earlier in 0..later { not @pieces[earlier].block.must_follow(@pieces[later].block) }
+  }
+  // No case is aboard twice, and no two are in the same space.
+  claim every later in 0..@pieces.size {
+    every earlier in 0..later {
+      @pieces[earlier].case.id != @pieces[later].case.id
+        and not @pieces[earlier].block.collides_with(@pieces[later].block)
+    }
+  }
+  claim every piece in @pieces {
+    is_inside(@truck, piece.block) and is_steady(piece.block, @pieces)
+  }
+  claim every piece in @pieces { not piece.case.stays_on_floor or piece.block.up.from == 0 }
+  claim every piece in @pieces {
+    every under in @pieces {
+      not (under.case.bears_nothing and piece.block.rests_on(under.block))
+    }
+  }
+
+pub fn Load.empty(truck: Truck) -> Load {
+  claim result.truck == truck and result.pieces.is_empty()
+
+  Load { truck, pieces: [] }
+}
+
+// A case that's given twice collides with itself.
+pub fn Load.of(truck: Truck, pieces: [Piece]) -> Load {
+  claim if succeeds {
+    result.truck == truck and is_permutation(result.pieces, pieces)
+  }
+
+  loaded = order.loading_order(pieces) else fail Refusal.no_order
+  for at, piece in loaded {
+    if loaded[..at].first_where(other => clash(other, piece)) is some(other) {
+      fail Refusal.collides(piece.case.name, other: other.case.name)
+    }
+
+    if refusal_to_stand(truck, piece, loaded) is some(refusal) { fail refusal }
+  }
+
+  Load { truck, pieces: loaded }
+}
+
+pub fn Load.find(self, id: Int) -> read Piece? { @pieces.first_where(piece => piece.id() == id) }
+
+// A quick answer for a search that tries many places. `Load.of` still has the last word.
+pub fn could_join(truck: Truck, piece: Piece, others: [Piece]) -> Bool {
+  refusal_to_stand(truck, piece, others) is none and not others.any(other => clash(other, piece))
+}
+
+fn clash(a: Piece, b: Piece) -> Bool { a.id() == b.id() or a.block.collides_with(b.block) }
+
+fn refusal_to_stand(truck: Truck, piece: Piece, pieces: [Piece]) -> Refusal? {
+  (block, name) = (piece.block, piece.case.name[..])
+  if block.up.to > truck.height { return :too_tall(name) }
+  if not is_inside(truck, block) { return :outside(name) }
+  if piece.case.stays_on_floor and block.up.from > 0 { return :off_the_floor(name) }
+  if pieces.first_where(it => it.case.bears_nothing and block.rests_on(it.block)) is some(under) {
+    return :crushes(name, under: under.case.name)
+  }
+
+  if not is_steady(block, pieces) { return :unsteady(name) }
+  none
+}
+
+fn is_inside(truck: Truck, block: Block) -> Bool {
+  0 <= block.along.from
+    and block.along.to <= truck.length
+    and 0 <= block.across.from
+    and block.across.to <= truck.width
+    and 0 <= block.up.from
+    and block.up.to <= truck.height
+}
+
+// A stacked case needs lids under two thirds of its base.
+fn is_steady(block: Block, pieces: [Piece]) -> Bool {
+  block.up.from == 0 or 3 * pieces.sum(it => area_borne(block, it.block)) >= 2 * block.floor_area()
+}
+
+fn area_borne(block: Block, under: Block) -> Int {
+  if not block.rests_on(under) { return 0 }
+  block.along.shared_with(under.along) * block.across.shared_with(under.across)
+}

@@ -1,0 +1,112 @@
+// Works out which cases are secured. Casters swivel, so a case has to be stopped in all four ways.
+// One that's tipped can still slide, and is held to the same rule.
+import ./block { Block }
+import ./load { Load }
+import ./piece { Piece }
+import ./straps { Run, slack }
+import ./truck { Truck }
+
+pub table Way | label: Str {
+  nose        | "forward"
+  door        | "back"
+  left        | "left"
+  right       | "right"
+}
+
+// Two cases that meet on less than this, in width or in height, would slip past each other.
+const least_contact = 10
+
+// Begins with all the pieces, and drops those that aren't held by the rest until none is left to
+// drop. Building up from the walls would never start on a row, whose cases hold one another.
+pub fn secured(load: Load, runs: [Run]) -> List<Piece> {
+  claim every piece in result { load.pieces.has(piece) }
+  claim every piece in result {
+    every way: Way {
+      wall_stops(load.truck, piece.block, way)
+        or (any run in runs { strap_stops(run, piece.block, way) })
+        or (any other in result { case_stops(other.block, piece.block, way) })
+    }
+  }
+
+  // Nothing is called secured while the case under it could roll away.
+  claim every piece in result {
+    every under in load.pieces {
+      if piece.block.rests_on(under.block) { result.has(under) }
+    }
+  }
+
+  // There are no false alarms: any group of pieces that holds itself in place is called secured.
+  claim every group: List<Piece> {
+    if holds_itself(load, runs, group) {
+      every piece in group { result.has(piece) }
+    }
+  }
+
+  var held = copy load.pieces
+  loop {
+    invariant every group: List<Piece> {
+      if holds_itself(load, runs, group) {
+        every piece in group { held.has(piece) }
+      }
+    }
+
+    kept = held.filter(piece => is_held(load, runs, held, piece.block))
+    if kept.size == held.size { return held }
+    held = kept
+  }
+}
+
+spec fn holds_itself(load: Load, runs: [Run], group: [Piece]) -> Bool {
+  every piece in group {
+    load.pieces.has(piece) and is_held(load, runs, group, piece.block)
+  }
+}
+
+fn is_held(load: Load, runs: [Run], held: [Piece], block: Block) -> Bool {
+  Way.all.all(way => is_stopped(load.truck, runs, held, block, way))
+    and load.pieces.all(under => not block.rests_on(under.block) or held.has(under))
+}
+
+// The ways in which nothing at all is in the block's path. A loose piece that has none is loose
+// only because it depends on another.
+pub fn open_ways(load: Load, runs: [Run], block: Block) -> List<Way> {
+  Way.all.filter(way => not is_stopped(load.truck, runs, load.pieces, block, way))
+}
+
+fn is_stopped(truck: Truck, runs: [Run], others: [Piece], block: Block, way: Way) -> Bool {
+  wall_stops(truck, block, way)
+    or runs.any(run => strap_stops(run, block, way))
+    or others.any(other => case_stops(other.block, block, way))
+}
+
+// The door isn't a wall, since whatever leans on it falls out when it's opened.
+fn wall_stops(truck: Truck, block: Block, way: Way) -> Bool {
+  match way {
+    :nose => block.along.from <= slack
+    :door => false
+    :left => block.across.from <= slack
+    :right => truck.width - block.across.to <= slack
+  }
+}
+
+// A strap that's ratcheted against a case grips it, so it can't move sideways either.
+fn strap_stops(run: Run, block: Block, way: Way) -> Bool {
+  if way == :nose { run.fences(block) } else { run.presses_on(block) }
+}
+
+fn case_stops(other: Block, block: Block, way: Way) -> Bool {
+  gap = match way {
+    :nose => block.along.from - other.along.to
+    :door => other.along.from - block.along.to
+    :left => block.across.from - other.across.to
+    :right => other.across.from - block.across.to
+  }
+
+  if gap < 0 or gap > slack { return false }
+  contact = match way {
+    :nose | :door => block.across.shared_with(other.across)
+    :left | :right => block.along.shared_with(other.along)
+  }
+
+  contact >= least_contact and block.up.shared_with(other.up) >= least_contact
+}

@@ -1,0 +1,78 @@
+// A strap crosses the truck between a pair of anchor slots, one in each wall.
+import ./block { Block }
+import ./load { Load }
+import ./truck { Truck }
+
+// The slots are in three rails, which run the length of each wall.
+pub table Rail | height: Int {
+  low          | 25
+  middle       | 90
+  high         | 150
+}
+
+// Slots are numbered from the nose.
+pub type Slot = Int where 1 <= it <= 1000
+pub data Strap { slot: Slot, rail: Rail }
+
+// Anything this close to a case stops it before it can pick up speed.
+pub const slack = 5
+
+// How far behind its slots a strap can be led, to go round the cases that are beside them.
+pub const reach = 120
+
+// A strap as it lies in a load. It leaves the walls at `anchor`, and crosses the truck at `seam`.
+pub data Run { strap: Strap, anchor: Int, seam: Int }
+
+pub fn slots(truck: Truck) -> List<Slot> {
+  List.filled_by(truck.length / truck.slot_spacing, index => index + 1)
+}
+
+pub fn Strap.anchor(self, truck: Truck) -> Int { @slot * truck.slot_spacing }
+
+// Leads the strap back to the first line across the truck that no case straddles at its height.
+// Returns none if there's none in reach, and then the strap holds nothing.
+pub fn Strap.run(self, load: Load) -> Run? {
+  claim if result is some(run) {
+    run.strap == self
+      and run.anchor == @anchor(load.truck)
+      and run.anchor <= run.seam <= min(run.anchor + reach, load.truck.length)
+  }
+
+  // A strap never passes through a case.
+  claim if result is some(run) {
+    every piece in load.pieces { not straddles(piece.block, run.seam, @rail) }
+  }
+
+  anchor = @anchor(load.truck)
+  var seam = anchor
+  while seam <= min(anchor + reach, load.truck.length) {
+    in_the_way = load.pieces.first_where(piece => straddles(piece.block, seam, @rail))
+      else return Run { strap: self, anchor, seam }
+    seam = in_the_way.block.along.to
+  }
+
+  none
+}
+
+pub fn runs(load: Load, straps: [Strap]) -> List<Run> {
+  straps.filter_map(strap => strap.run(load))
+}
+
+fn straddles(block: Block, line: Int, rail: Rail) -> Bool {
+  block.along.surrounds(line) and block.up.surrounds(rail.height)
+}
+
+// Whether the strap is ratcheted against the back of the block.
+pub fn Run.presses_on(self, block: Block) -> Bool {
+  block.up.surrounds(@strap.rail.height) and 0 <= @seam - block.along.to <= slack
+}
+
+// Whether the strap is just ahead of the block. One that's led round other cases would give way, so
+// only a straight one counts.
+pub fn Run.fences(self, block: Block) -> Bool {
+  @seam == @anchor
+    and block.up.surrounds(@strap.rail.height)
+    and 0 <= block.along.from - @seam <= slack
+}
+
+pub fn Run.touches(self, block: Block) -> Bool { @presses_on(block) or @fences(block) }

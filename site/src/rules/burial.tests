@@ -1,0 +1,51 @@
+import ./fixtures { Drop, crate, heap, ids, loaded, put }
+
+fn burials(pieces: [Piece], needed: [Int], patience: Int) -> List<(Int, List<Int>)> {
+  buried(loaded(pieces), needed.map(id => crate(id)), patience)
+    .map(it => (it.case.id, it.behind.map(case => case.id)))
+}
+
+fn lane() -> List<Piece> {
+  [put(crate(1), 0, 0), put(crate(2), 60, 0), put(crate(3), 120, 0)]
+}
+
+test "cases that come off in the order they're needed aren't buried" {
+  expect burials(lane(), [3, 2, 1], 0) == []
+}
+
+test "a case is buried by more later cases than the crew will set aside" {
+  expect burials(lane(), [1, 2, 3], 0) == [(1, [2, 3]), (2, [3])]
+  expect burials(lane(), [1, 2, 3], 1) == [(1, [2, 3])]
+  expect burials(lane(), [1, 2, 3], 2) == []
+  expect burials(lane(), [3, 1, 2], 0) == [(1, [2])]
+}
+
+test "a case in another lane or on the dock buries nothing" {
+  expect burials([put(crate(1), 0, 0), put(crate(2), 60, 60)], [4, 1, 2, 3], 0) == []
+}
+
+test "what's on top of a case in the way is in the way too" {
+  pieces = [put(crate(1), 0, 0), put(crate(2, width: 120), 60, 0), put(crate(3), 60, 60, 60)]
+  expect burials(pieces, [1, 2, 3], 1) == [(1, [2, 3])]
+}
+
+// A slow model, which unloads everything that it can while the wanted piece stays aboard. What's
+// left then is the wanted piece and those that it traps.
+fn trapped_by(pieces: [Piece], wanted: Piece) -> List<Piece> {
+  var aboard = pieces.filter(_ => true)
+  loop {
+    free = aboard.find_where(piece => {
+      piece != wanted and not aboard.any(other => other.block.must_follow(piece.block))
+    })
+
+    _ = aboard.remove(free else return aboard)
+  }
+}
+
+test "a piece is dug out for just those that can't come off before it" (drops: List<Drop>) {
+  load = heap(drops)
+  for piece in load.pieces {
+    trapped = trapped_by(load.pieces, piece)
+    for at, other in load.pieces { expect dug_out(load, at).has(piece) == trapped.has(other) }
+  }
+}

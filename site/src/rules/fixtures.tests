@@ -1,7 +1,9 @@
 // Cases and loads that the tests of the rules share.
 import ./cases { Case, Centimeters, Stance }
+import ./draft { Draft }
 import ./load { Load }
 import ./piece { Corner, Piece }
+import ./straps { Strap }
 import ./truck
 
 // Its name is "Case 7" if its id is 7.
@@ -40,4 +42,12 @@ pub fn heap(drops: [Drop]) -> Load {
   }
 
   load
+}
+
+// The cases are needed in the order of their ids.
+pub fn drafted(pieces: [Piece], on_dock: [Case] = [], straps: [Strap] = []) -> Draft {
+  cases = (pieces.map(piece => piece.case) + on_dock).sorted_by(case => case.id)
+  var draft = Draft { truck: truck.box_truck, cases, straps }
+  draft.arrange(pieces)
+  draft
 }

@@ -61,6 +61,23 @@ pub fn Load.of(truck: Truck, pieces: [Piece]) -> Load {
   Load { truck, pieces: loaded }
 }
 
+// Keeps as many of the pieces as can still stand where they are, for when a case or the truck has
+// changed. Of two that collide, the lower stays, or else the one that's listed first.
+pub fn Load.salvaged(truck: Truck, pieces: [Piece]) -> Load {
+  claim result.truck == truck
+  claim every piece in result.pieces { pieces.has(piece) }
+
+  Load.of(truck, pieces) catch _ {
+    var load = Load.empty(truck)
+    for piece in pieces.sorted_by(it => it.block.up.from) {
+      with_it = load.pieces + [piece]
+      load = Load.of(truck, with_it) catch _ { continue }
+    }
+
+    load
+  }
+}
+
 pub fn Load.find(self, id: Int) -> read Piece? { @pieces.first_where(piece => piece.id() == id) }
 
 // A quick answer for a search that tries many places. `Load.of` still has the last word.

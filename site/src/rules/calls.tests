@@ -1,0 +1,51 @@
+import ./fixtures { Drop, crate, drafted, heap, put }
+import ./straps { Rail, Strap }
+
+fn called(pieces: [Piece], used: [Strap], on_dock: [Case] = []) -> List<Text> {
+  loading_calls(Plan.of(drafted(pieces, on_dock: on_dock, straps: used))).map(call => match call {
+    :load(piece) => "{piece.id()}"
+    :strap(run) => "{run.strap.rail.name} {run.strap.slot}"
+    :no_place(case) => "dock {case.id}"
+  })
+}
+
+test "each row is strapped before the next goes in, and the dock is called last" {
+  pieces = [put(crate(1), 60, 0), put(crate(2), 0, 0, 60), put(crate(3), 0, 0)]
+  used = [
+    Strap { slot: 3, rail: :low },
+    Strap { slot: 1, rail: :middle },
+    Strap { slot: 1, rail: :low },
+  ]
+  expect called(pieces, used, on_dock: [crate(4)])
+    == ["3", "2", "low 1", "middle 1", "1", "low 3", "dock 4"]
+}
+
+test "a strap ahead of a case goes in before it" {
+  expect called([put(crate(1), 300, 0)], [Strap { slot: 10, rail: :low }]) == ["low 10", "1"]
+}
+
+test "a strap between two rows doesn't wait for what bridges them" {
+  pieces = [
+    put(crate(1), 0, 0),
+    put(crate(2), 60, 0),
+    put(crate(3, length: 120), 0, 0, 60),
+    put(crate(4), 0, 0, 120),
+  ]
+  expect called(pieces, [Strap { slot: 1, rail: :low }]) == ["1", "low 1", "2", "3", "4"]
+}
+
+type NearSlot = Int where 1 <= it <= 12
+
+test "a strap is called once, after every case that it presses on" (
+  drops: List<Drop>,
+  slot: NearSlot,
+  rail: Rail,
+) {
+  plan = Plan.of(drafted(heap(drops).pieces, straps: [Strap { slot, rail }]))
+  calls = loading_calls(plan)
+  for run in plan.runs() {
+    expect calls.count(call => call == :strap(run)) == 1
+    at = calls.find(:strap(run)) else panic("it was just counted")
+    expect not calls[at..].any(call => call is :load(piece) and run.presses_on(piece.block))
+  }
+}

@@ -1,0 +1,70 @@
+// A draft is what the crew chief has entered, as plain data to edit, save and send. Nothing shows a
+// draft directly: it's first made into a Plan, which keeps the rules.
+import json { Json }
+import ./cases { Case, Stance }
+import ./piece { Corner, Piece }
+import ./straps { Strap }
+import ./truck { Truck }
+
+pub type Position = Int where 0 <= it <= 2000
+pub data Placement { case_id: Int, stance: Stance, x: Position, y: Position, z: Position }
+
+// How many cases the crew will set aside to reach one, before it counts as buried.
+pub type Patience = Int where 0 <= it <= 99, "must be 0 to 99"
+
+// The cases are in the order that the next hall needs them.
+pub data Draft {
+  title: Text = "",
+  truck: Truck,
+  cases: List<Case> = [],
+  placements: List<Placement> = [],
+  straps: List<Strap> = [],
+  patience: Patience = 2,
+} where have_distinct_ids(cases)
+
+pub Draft is Json
+
+pub fn have_distinct_ids(cases: [Case]) -> Bool {
+  cases.all(case => cases.count(other => other.id == case.id) == 1)
+}
+
+// Gives the case an id of its own, and returns that. It's needed after all the others.
+pub fn Draft.add(edit self, case: Case) -> Int {
+  id = (@cases.map(other => other.id).max() else 0) + 1
+
+  // allow(slow-guard): a truck has few cases, and this runs once for each edit.
+  @cases.push(Case { ..case, id })
+  id
+}
+
+// Changes the case that has the same id, if there still is one.
+pub fn Draft.update(edit self, case: Case) {
+  // allow(slow-guard): a truck has few cases, and this runs once for each edit.
+  if @cases.find_where(other => other.id == case.id) is some(at) { @cases[at] = case }
+}
+
+pub fn Draft.remove(edit self, id: Int) {
+  // allow(slow-guard): a truck has few cases, and this runs once for each edit.
+  @cases.retain(case => case.id != id)
+}
+
+pub fn Draft.arrange(edit self, pieces: [Piece]) {
+  @placements = pieces.map(piece => {
+    Corner { x, y, z } = piece.corner()
+    Placement { case_id: piece.id(), stance: piece.stance, x, y, z }
+  })
+}
+
+// Leaves out a placement if its case has gone, or may not stand that way.
+pub fn Draft.pieces(self) -> List<Piece> {
+  claim every piece in result { @cases.has(piece.case) }
+
+  var found = List<Piece>()
+  for placed in @placements {
+    case = @cases.first_where(it => it.id == placed.case_id) else continue
+    corner = Corner { x: placed.x, y: placed.y, z: placed.z }
+    found.push(Piece.at(case, placed.stance, corner) else continue)
+  }
+
+  found
+}

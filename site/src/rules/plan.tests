@@ -1,0 +1,49 @@
+import json
+import ./fixtures { Drop, crate, drafted, heap, ids, put }
+import ./truck
+
+fn stack() -> Draft {
+  drafted([put(crate(1), 0, 0), put(crate(2), 0, 0, 60), put(crate(3), 500, 0)])
+}
+
+fn on_dock(entered: Draft) -> List<Int> { Plan.of(entered).dock().map(case => case.id) }
+
+test "a plan is the same after it's saved and read back" (drops: List<Drop>) {
+  load = heap(drops)
+  plan = Plan.of(drafted(load.pieces, on_dock: [crate(-1)]))
+  expect plan.load == load
+  expect Plan.of(json.decode<Draft>(json.encode(plan.to_draft()))) == plan
+}
+
+test "removing a case sends what stood on it to the dock" {
+  var entered = stack()
+  entered.remove(1)
+  expect on_dock(entered) == [2]
+}
+
+test "a case that's made taller leaves no room for the one on it" {
+  var entered = stack()
+  entered.update(crate(1, height: 70))
+  expect on_dock(entered) == [2]
+}
+
+test "a tipped case goes to the dock once it's marked upright" {
+  var entered = drafted([put(Case { ..crate(1), tipping: :side }, 0, 0)])
+  entered.placements[0].stance.pose = :side
+  expect on_dock(entered) == []
+  entered.update(crate(1))
+  expect on_dock(entered) == [1]
+}
+
+test "a shorter truck leaves out the cases and straps that are past its door" {
+  straps = [Strap { slot: 14, rail: :low }, Strap { slot: 13, rail: :low }]
+  plan = Plan.of(Draft { ..stack(), truck: truck.van, straps: straps[..] + straps })
+  expect ids(plan.load.pieces) == [1, 2]
+  expect plan.straps == [Strap { slot: 13, rail: :low }]
+}
+
+test "a new case gets an id of its own, and a draft whose cases share one can't be read" {
+  var entered = stack()
+  expect entered.add(crate(1)) == 4
+  expect json.try_decode<Draft>(json.encode(entered).replace(`"id":4`, `"id":1`)) is none
+}

@@ -31,9 +31,9 @@ pub fn have_distinct_ids(cases: [Case]) -> Bool {
 // Gives the case an id of its own, and returns that. It's needed after all the others.
 pub fn Draft.add(edit self, case: Case) -> Int {
   id = (@cases.map(other => other.id).max() else 0) + 1
+  @cases.push(Case { ..case, id })
 
   // allow(slow-guard): a truck has few cases, and this runs once for each edit.
-  @cases.push(Case { ..case, id })
   id
 }
 

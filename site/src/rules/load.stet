@@ -70,8 +70,7 @@ pub fn Load.salvaged(truck: Truck, pieces: [Piece]) -> Load {
   Load.of(truck, pieces) catch _ {
     var load = Load.empty(truck)
     for piece in pieces.sorted_by(it => it.block.up.from) {
-      with_it = load.pieces + [piece]
-      load = Load.of(truck, with_it) catch _ { continue }
+      load = Load.of(truck, (copy load.pieces) + [piece]) catch _ { continue }
     }
 
     load

@@ -26,6 +26,10 @@ pub fn Piece.at(case: Case, stance: Stance, corner: Corner) -> Piece? {
   Piece { case, stance, block: block_at(case.extent(stance), corner) }
 }
 
+pub fn Piece.upright(case: Case) -> Piece {
+  Piece { case, stance: Stance {}, block: block_at(case.extent(Stance {}), Corner { x: 0, y: 0 }) }
+}
+
 pub fn Piece.id(self) -> Int { @case.id }
 
 pub fn Piece.corner(self) -> Corner {

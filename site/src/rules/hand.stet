@@ -1,0 +1,82 @@
+// A hand holds a case that's being moved, with whatever is stacked on it, and looks for places to
+// put it down. It only proposes them. `Load.of` decides.
+import ./block { Span }
+import ./cases { Case, Stance }
+import ./load { Load }
+import ./piece { Corner, Piece }
+import ./truck { Truck }
+
+// `rest` has the pieces that stay where they are.
+pub data Hand { truck: Truck, held: Piece, riders: List<Piece>, rest: List<Piece> }
+
+// A case on the dock is picked up on its wheels.
+pub fn Hand.pick_up(from: Load, case: Case) -> Hand {
+  held = from.find(case.id) else Piece.upright(case)
+  var riders = List<Piece>(), rest = List<Piece>()
+  for piece in from.pieces {
+    if piece.id() == case.id { continue }
+    rides = from.find(case.id) is not none and piece.block.rests_on(held.block)
+      or riders.any(rider => piece.block.rests_on(rider.block))
+    if rides { riders.push(piece) } else { rest.push(piece) }
+  }
+
+  Hand { truck: from.truck, held, riders, rest }
+}
+
+// Returns none if the case may not stand that way, or has others on it.
+pub fn Hand.standing(self, stance: Stance) -> Hand? {
+  if not @riders.is_empty() { return none }
+  Hand { ..self, held: try Piece.at(@held.case, stance, @held.corner()) }
+}
+
+// The held piece at this corner, and then its riders.
+pub fn Hand.carried_to(self, to: Corner) -> List<Piece> {
+  from = @held.corner()
+  ([@held] + @riders).map(piece => {
+    Corner { x, y, z } = piece.corner()
+    piece.moved_to(Corner { x: x + to.x - from.x, y: y + to.y - from.y, z: z + to.z - from.z })
+  })
+}
+
+pub fn Hand.put_down(self, at: Corner) -> Load { Load.of(@truck, @rest + @carried_to(at)) }
+
+pub fn Hand.fits(self, at: Corner) -> Bool {
+  load.could_join(@truck, @held.moved_to(at), @rest) and @carried_to(at)[1..].all(rider => {
+    rider.block.up.to <= @truck.height and not @rest.any(it => it.block.collides_with(rider.block))
+  })
+}
+
+// Where the held piece comes to rest if it's lowered from above.
+pub fn Hand.landing(self, x: Int, y: Int) -> Corner {
+  block = @held.moved_to(Corner { x, y }).block
+  var z = 0
+  for other in @rest {
+    if other.block.shares_floor_with(block) { z = max(z, other.block.up.to) }
+  }
+
+  Corner { x, y, z }
+}
+
+// The furthest that the held piece's corner can be from the nose, and from the left wall.
+pub fn Hand.last_x(self) -> Int { max(0, @truck.length - @held.block.along.size()) }
+pub fn Hand.last_y(self) -> Int { max(0, @truck.width - @held.block.across.size()) }
+
+// The places along the truck where the held piece meets a wall, or lines up with another piece.
+pub fn Hand.stops_along(self) -> List<Int> {
+  stops(@rest.map(piece => piece.block.along), @held.block.along.size(), @last_x())
+}
+
+pub fn Hand.stops_across(self) -> List<Int> {
+  stops(@rest.map(piece => piece.block.across), @held.block.across.size(), @last_y())
+}
+
+fn stops(others: [Span], size: Int, last: Int) -> List<Int> {
+  var found = Set.of([0, last])
+  for other in others {
+    for stop in [other.to, other.from, other.from - size, other.to - size] {
+      if 0 <= stop <= last { found.add(stop) }
+    }
+  }
+
+  found.keys().sorted()
+}

@@ -1,0 +1,93 @@
+// The moves that are made with a key or a button, where there's no pointer to aim by.
+import ./aiming
+import ./cases { Stance }
+import ./hand { Hand }
+import ./piece { Corner, Piece }
+import ./securing { Way }
+
+// Goes as far as it can, up to `distance`. If it can't start, this gives the first centimeter
+// anyway, so that putting the case down there says what's in the way.
+pub fn rolled(hand: Hand, way: Way, distance: Int) -> Corner {
+  from = hand.held.corner()
+  var reached = 0
+  while reached < distance and hand.fits(shifted(from, way, reached + 1)) { reached += 1 }
+  shifted(from, way, max(reached, 1))
+}
+
+fn shifted(from: Corner, way: Way, distance: Int) -> Corner {
+  match way {
+    :nose => Corner { ..from, x: from.x - distance }
+    :door => Corner { ..from, x: from.x + distance }
+    :left => Corner { ..from, y: from.y - distance }
+    :right => Corner { ..from, y: from.y + distance }
+  }
+}
+
+// Finds room on the same tier for a piece that has just been tipped or turned.
+pub fn resettled(hand: Hand) -> Corner {
+  from = hand.held.corner()
+  if hand.fits(from) { return from }
+  aiming.nearest(hand, from.x, from.y, corner => corner.z == from.z) else from
+}
+
+// The next pose that the case allows, facing the same way.
+pub fn tipped(piece: Piece) -> Stance {
+  poses = piece.case.poses()
+  at = poses.find(piece.stance.pose) else panic("a piece's pose is always allowed")
+  Stance { ..piece.stance, pose: poses[(at + 1) % poses.size] }
+}
+
+pub fn turned(piece: Piece) -> Stance {
+  Stance { ..piece.stance, is_turned: not piece.stance.is_turned }
+}
+
+// A hand with the held case standing as it has to, and where to put it down.
+pub data Spot { hand: Hand, corner: Corner }
+
+// The held case as it is, and then in each other way that it may stand.
+fn ways_to_hold(hand: Hand) -> List<Hand> {
+  others = hand.held.case.stances().filter(stance => stance != hand.held.stance)
+  [hand] + others.filter_map(stance => hand.standing(stance))
+}
+
+// The place nearest the nose that can be reached from the door. The floor comes before a stack, and
+// wheels before tipping.
+pub fn rolled_in(hand: Hand) -> Spot? {
+  ways_to_hold(hand)
+    .filter_map(way => Spot { hand: way, corner: try deepest_place(way) })
+    .min_by(it => {
+      held = it.hand.held
+      (it.corner.z > 0, held.stance.pose != :wheels, it.corner.x + held.block.along.size())
+    })
+}
+
+fn deepest_place(hand: Hand) -> Corner? {
+  lanes = hand.stops_across()
+  var stacked: Corner? = none
+  for x in hand.stops_along() {
+    for y in lanes {
+      corner = hand.landing(x, y)
+      block = hand.held.moved_to(corner).block
+      if hand.rest.any(other => other.block.blocks(block)) or not hand.fits(corner) { continue }
+      if corner.z == 0 { return corner }
+      if stacked is none { stacked = corner }
+    }
+  }
+
+  stacked
+}
+
+pub fn stacked_on(hand: Hand, base: Piece) -> Spot? {
+  if base.case.bears_nothing or hand.held.case.stays_on_floor { return none }
+  for way in ways_to_hold(hand) {
+    for y in [base.block.across.from, base.block.across.to - way.held.block.across.size()] {
+      corner = aiming.nearest(way, base.block.along.from, y, it => {
+        way.held.moved_to(it).block.rests_on(base.block)
+      })
+
+      return Spot { hand: way, corner: corner else continue }
+    }
+  }
+
+  none
+}

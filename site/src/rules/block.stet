@@ -33,10 +33,13 @@ pub fn Block.rests_on(self, other: Block) -> Bool {
   @shares_floor_with(other) and 0 <= @up.from - other.up.to <= lid_tolerance
 }
 
+// Whether this is between the other and the door, at any height.
+pub fn Block.is_behind(self, other: Block) -> Bool {
+  @along.from >= other.along.to and @across.overlaps(other.across)
+}
+
 // A case travels straight between the door and its place, at the height where it will stand. It can
 // be passed over something lower, but the crew can't carry it under something higher.
-pub fn Block.blocks(self, other: Block) -> Bool {
-  @along.from >= other.along.to and @across.overlaps(other.across) and @up.to > other.up.from
-}
+pub fn Block.blocks(self, other: Block) -> Bool { @is_behind(other) and @up.to > other.up.from }
 
 pub fn Block.must_follow(self, other: Block) -> Bool { @rests_on(other) or @blocks(other) }

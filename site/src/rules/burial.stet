@@ -20,13 +20,15 @@ pub fn buried(load: Load, needed: [Case], patience: Int) -> List<Burial> {
   found
 }
 
-// The piece at this position, and all that has to come off before it can: whatever rests on it or
-// blocks it, whatever rests on or blocks those, and so on. One pass finds them all, since each is
-// loaded after the one that it's in the way of.
+// The piece at this position, and all that has to come off before it does: whatever went in later
+// and is on it or behind it, whatever is on or behind those, and so on. Even a low case counts
+// here, since nobody wants to carry one out over the rest of the load.
 fn dug_out(load: Load, at: Size) -> List<Piece> {
   var found: List<Piece> = [load.pieces[at]]
   for piece in load.pieces[at + 1..] {
-    if found.any(other => piece.block.must_follow(other.block)) { found.push(piece) }
+    if found.any(other => piece.block.rests_on(other.block) or piece.block.is_behind(other.block)) {
+      found.push(piece)
+    }
   }
 
   found

@@ -29,13 +29,20 @@ test "what's on top of a case in the way is in the way too" {
   expect burials(pieces, [1, 2, 3], 1) == [(1, [2, 3])]
 }
 
+test "a case on top of the first row is buried by lower rows behind it" {
+  expect burials(lane() + [put(crate(4), 0, 0, 60)], [4, 3, 2, 1], 1) == [(4, [3, 2])]
+}
+
 // A slow model, which unloads everything that it can while the wanted piece stays aboard. What's
 // left then is the wanted piece and those that it traps.
 fn trapped_by(pieces: [Piece], wanted: Piece) -> List<Piece> {
   var aboard = pieces.filter(_ => true)
   loop {
     free = aboard.find_where(piece => {
-      piece != wanted and not aboard.any(other => other.block.must_follow(piece.block))
+      piece != wanted and not aboard.any(other => {
+        is_later = (pieces.find(other) else 0) > (pieces.find(piece) else 0)
+        other.block.rests_on(piece.block) or (is_later and other.block.is_behind(piece.block))
+      })
     })
 
     _ = aboard.remove(free else return aboard)

@@ -1,0 +1,50 @@
+// Everything that the page reports about a plan.
+import ./axles
+import ./burial { Burial }
+import ./cases { Case }
+import ./piece { Piece }
+import ./plan { Plan }
+import ./securing { Way }
+import ./straps { Run, Strap }
+
+// With no `ways`, the piece is boxed in, but it leans or stands on another that's loose.
+pub data Loose { piece: Piece, ways: List<Way> }
+
+// A strap is `fouled` if it can't get across the truck.
+pub data Survey {
+  dock: List<Case>,
+  loose: List<Loose>,
+  buried: List<Burial>,
+  runs: List<Run>,
+  fouled: List<Strap>,
+  weights: axles.Weights,
+  warnings: List<axles.Warning>,
+}
+
+pub fn Survey.of(plan: Plan) -> Survey {
+  runs = plan.runs()
+  held = securing.secured(plan.load, runs)
+  weights = axles.weigh(plan.load)
+  Survey {
+    dock: plan.dock(),
+    loose: plan.load.pieces.filter(piece => not held.has(piece)).map(piece => {
+      Loose { piece, ways: securing.open_ways(plan.load, runs, piece.block) }
+    }),
+    buried: burial.buried(plan.load, plan.cases, plan.patience),
+    runs,
+    fouled: plan.straps.filter(strap => strap.run(plan.load) is none),
+    weights,
+    warnings: axles.warnings(plan.load.truck, weights),
+  }
+}
+
+pub fn Survey.looseness(self, id: Int) -> read Loose? {
+  @loose.first_where(it => it.piece.id() == id)
+}
+
+pub fn Survey.burial(self, id: Int) -> read Burial? { @buried.first_where(it => it.case.id == id) }
+
+// A buried case slows the next load-in, but doesn't keep the truck from leaving.
+pub fn Survey.is_roadworthy(self) -> Bool {
+  @dock.is_empty() and @loose.is_empty() and @fouled.is_empty() and @warnings.is_empty()
+}

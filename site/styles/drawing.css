@@ -1,0 +1,38 @@
+/* The truck and its cases. Lengths inside a drawing are centimeters. */
+.drawing {
+  --steel: #8d96a5;
+  --ink: #12151b;
+  display: block;
+  width: 100%;
+  user-select: none;
+
+  text { text-anchor: middle }
+  .cab { fill: #323946; stroke: var(--steel); stroke-width: 1.5 }
+  .mirror, .chassis { fill: #262b35 }
+  .glass { fill: #131821 }
+  .lamp { fill: #f5c431 }
+  .hold { fill: #211f1d }
+  .plank { stroke: #2d2a26 }
+  .rail { stroke: #35332f; stroke-width: 8 }
+  .wall { fill: none; stroke: var(--steel); stroke-width: 6; stroke-linejoin: round }
+  .door { stroke: var(--steel); stroke-width: 2; stroke-dasharray: 7 5 }
+  .road { stroke: var(--border); stroke-width: 2 }
+  .note { fill: var(--muted-foreground); font-size: 11px; letter-spacing: 3px }
+}
+
+.wheel {
+  .tire { fill: #0b0d11; stroke: var(--steel); stroke-width: 1.5 }
+  .hub { fill: var(--steel) }
+  text { fill: var(--foreground); font-size: 16px; font-weight: 650 }
+  &.over :is(.hub, text) { fill: var(--destructive) }
+}
+
+.case {
+  .shell { fill: var(--department); stroke: var(--ink); stroke-width: 1.5 }
+  .corners { fill: none; stroke: #eef1f6; stroke-width: 2.5; stroke-linejoin: round }
+  .caster { fill: var(--ink); stroke: var(--steel); stroke-width: 1.5 }
+  text { fill: var(--ink); font-size: 11.5px; font-weight: 650 }
+  &.covered .shell { fill: color-mix(in srgb, var(--department) 68%, black) }
+}
+
+#view-top .case.stacked .shell { filter: brightness(1.12) drop-shadow(0 0 4px #000c) }

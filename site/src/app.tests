@@ -12,3 +12,19 @@ test "both views draw each case where it is" with test_tabs {
   expect sides.map(name => tab.attribute(from_above, name) else "") == ["401", "5", "58", "118"]
   expect sides.map(name => tab.attribute(from_the_side, name) else "") == ["401", "131", "58", "90"]
 }
+
+test "the first screen reports the sample's axle loads and faults" with test_tabs {
+  tab = open_tab("/")
+
+  // The rows' weights times their distances from the front axle come to 717,150 kg·cm, and the
+  // wheelbase is 450 cm. So the rear axle takes 1,594 of the 2,250 kg.
+  expect tab.texts(css(".gauge"))
+    == ["Front 3,006 of 3,400 kg", "Rear 3,444 of 5,000 kg", "Whole truck 6,450 of 7,500 kg"]
+  expect tab.texts(css(".wheel")) == ["3,006 kg", "3,444 kg"]
+  expect tab.texts(css(".loose-cases li"))
+    == ["Feeder cable Can roll back.", "Power distro Can roll back."]
+  expect tab.texts(css(".buried-cases li"))
+    == ["Mic box 4 cases to set aside first: Tops 1, Sub 1, Sub 2 and FOH desk."]
+  expect tab.is_visible("Not ready to drive")
+  expect tab.count(css("#view-top .loose path")) == 2 and tab.count(css("#view-top .buried")) == 1
+}

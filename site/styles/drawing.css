@@ -36,3 +36,25 @@
 }
 
 #view-top .case.stacked .shell { filter: brightness(1.12) drop-shadow(0 0 4px #000c) }
+
+.marks { pointer-events: none }
+
+.strap {
+  path { fill: none; stroke: var(--strap); stroke-width: 4.5; stroke-linejoin: round; filter: drop-shadow(0 0 1px black) }
+  circle { fill: var(--ink); stroke: var(--strap); stroke-width: 2.5 }
+  .ratchet { fill: #e8ebf0; stroke: var(--ink); stroke-width: 1.5 }
+}
+
+.fouled { stroke: var(--alarm); stroke-width: 4; stroke-linecap: round }
+
+.loose {
+  rect { fill: none; stroke: var(--alarm); stroke-width: 3 }
+  path { fill: var(--alarm); stroke: var(--ink); stroke-width: 1.5 }
+  &.dependent rect { stroke-width: 2; stroke-dasharray: 5 4 }
+}
+
+.buried {
+  color: var(--ink);
+  circle:first-child { fill: var(--caution); stroke: var(--ink); stroke-width: 1.5 }
+  svg { width: 14px; height: 14px }
+}

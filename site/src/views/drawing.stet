@@ -2,6 +2,7 @@
 import ../drawing/frame { Angle }
 import ../session
 import ./case_shape { CaseShape }
+import ./marks { BuriedMark, FouledStrap, LooseMark, StrapShape }
 import ./truck_body { BodyFromAbove, BodyFromTheSide }
 
 pub view Drawing(angle: Angle) {
@@ -23,5 +24,26 @@ pub view Drawing(angle: Angle) {
     for seen in @sightings key seen.piece.id() {
       <CaseShape angle={angle} seen={seen} aria-label={seen.piece.case.name}/>
     }
+    <Marks angle={angle}/>
   </svg>
+}
+
+view Marks(angle: Angle) {
+  (load, report) = (session.current.load, session.report)
+
+  <g class="marks" aria-hidden="true">
+    for loose in report.loose key loose.piece.id() {
+      <LooseMark angle={angle} truck={load.truck} loose={loose}/>
+    }
+    for run in report.runs key (run.strap.slot, run.strap.rail) {
+      <StrapShape angle={angle} truck={load.truck} run={run}/>
+    }
+    for strap in report.fouled key (strap.slot, strap.rail) {
+      <FouledStrap angle={angle} truck={load.truck} strap={strap}/>
+    }
+    for buried in report.buried key buried.case.id {
+      piece = load.find(buried.case.id) else continue
+      <BuriedMark area={frame.outline(angle, load.truck, piece.block)}/>
+    }
+  </g>
 }

@@ -1,0 +1,47 @@
+// The sentences that the page says about a plan.
+import ./rules/axles { Warning }
+import ./rules/burial { Burial }
+import ./rules/cases { Case }
+import ./rules/straps { Strap }
+import ./rules/survey { Loose }
+
+pub fn kilograms(weight: Int) -> Text { "{weight.with_commas()} kg" }
+
+// Gives "a", "a and b" or "a, b and c".
+pub fn listed(words: [Text], last_joint: Str = "and") -> Text {
+  if words.size <= 1 { return words.join("") }
+  "{words[..words.size - 1].join(", ")} {last_joint} {words[words.size - 1]}"
+}
+
+// Names no more than four.
+pub fn names(cases: [Case]) -> Text {
+  all = cases.map(case => case.name)
+  listed(if all.size <= 4 { all } else { all[..3] + ["{all.size - 3} more"] })
+}
+
+pub fn looseness(loose: Loose) -> Text {
+  if loose.ways.is_empty() { return "Depends on a loose case." }
+  verb = if loose.piece.stance.pose == :wheels { "roll" } else { "slide" }
+  "Can {verb} {listed(loose.ways.map(way => "{way.label}"), last_joint: "or")}."
+}
+
+pub fn burial(buried: Burial) -> Text {
+  "{buried.behind.size.with_noun("case", "cases")} to set aside first: {names(buried.behind)}."
+}
+
+pub fn strap_name(strap: Strap) -> Text { "slot {strap.slot}, {strap.rail.name} rail" }
+
+pub fn axle_warning(warning: Warning) -> Text {
+  match warning {
+    :front_over(excess) =>
+      "The front axle is {kilograms(excess)} over. Move weight toward the door."
+    :rear_over(excess) => "The rear axle is {kilograms(excess)} over. Move weight toward the nose."
+    :gross_over(excess) =>
+      "The whole truck is {kilograms(excess)} over. Something has to stay behind."
+    :light_steering => "The front axle is too light to steer well. Move weight toward the nose."
+  }
+}
+
+expect listed([]) == ""
+expect listed(["a"]) == "a"
+expect listed(["a", "b", "c"], last_joint: "or") == "a, b or c"

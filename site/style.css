@@ -1,6 +1,7 @@
 @import "stet/look";
 @import "./styles/layout.css";
 @import "./styles/drawing.css";
+@import "./styles/manifest.css";
 @import "./styles/checks.css";
 
 /* The page is dark, as it is backstage, with the yellow of a ratchet strap. */

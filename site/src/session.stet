@@ -1,7 +1,52 @@
-// The plan that's open.
+// The plan that's open, which is saved in the browser at each change.
+import storage
+import extra/undo { History }
+import widgets/toasts
+import ./rules/draft { Draft }
 import ./rules/plan { Plan }
 import ./rules/sample
 import ./rules/survey { Survey }
+import ./wording
 
-pub var current = Plan.of(sample.tour())
+var history = History<Draft>.new(max_steps: 200)
+
+// Undoing past another tab's change would erase it.
+live saved = storage.slot("plan", sample.tour(), on.outside_change: @history.clear())
+
+pub live current = Plan.of(@saved.value)
 pub live report = Survey.of(@current)
+pub live is_unreadable = @saved.is_unreadable
+pub live can_undo = @history.can_undo()
+pub live can_redo = @history.can_redo()
+
+var selected_id: Int? = none
+pub live selected = @current.case(try @selected_id)
+
+pub fn select(id: Int?) { @selected_id = id }
+
+// Makes one step that can be undone, and says so if it has put any case back on the dock.
+pub fn change(make_change: fn(edit Draft)) {
+  before = @current.to_draft()
+  var entered = copy before
+  make_change(edit entered)
+  checked = Plan.of(entered)
+  if checked.to_draft() == before { return }
+
+  displaced = checked.dock().filter(case => entered.placements.any(it => it.case_id == case.id))
+  if not displaced.is_empty() {
+    toasts.show("Back on the dock: {wording.names(displaced)}.", kind: :warning)
+  }
+
+  @history.record(before)
+  @saved.set(checked.to_draft())
+}
+
+pub fn step_back() {
+  var entered = @current.to_draft()
+  if @history.undo(edit entered) { @saved.set(entered) }
+}
+
+pub fn step_forward() {
+  var entered = @current.to_draft()
+  if @history.redo(edit entered) { @saved.set(entered) }
+}

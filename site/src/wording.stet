@@ -7,6 +7,10 @@ import ./rules/survey { Loose }
 
 pub fn kilograms(weight: Int) -> Text { "{weight.with_commas()} kg" }
 
+pub fn measures(case: Case) -> Text {
+  "{case.length}×{case.width}×{case.height} cm · {kilograms(case.weight)}"
+}
+
 // Gives "a", "a and b" or "a, b and c".
 pub fn listed(words: [Text], last_joint: Str = "and") -> Text {
   if words.size <= 1 { return words.join("") }

@@ -48,6 +48,16 @@ pub fn Draft.remove(edit self, id: Int) {
   @cases.retain(case => case.id != id)
 }
 
+// Moves a case in the order of need, to just before another, or else to the end.
+pub fn Draft.need_before(edit self, id: Int, next_id: Int?) {
+  var reordered = copy @cases
+  case = reordered.remove(reordered.find_where(it => it.id == id) else return)
+  reordered.insert(reordered.find_where(it => it.id == next_id) else reordered.size, case)
+
+  // allow(slow-guard): a truck has few cases, and this runs once for each edit.
+  @cases = reordered
+}
+
 pub fn Draft.arrange(edit self, pieces: [Piece]) {
   @placements = pieces.map(piece => {
     Corner { x, y, z } = piece.corner()

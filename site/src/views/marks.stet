@@ -13,10 +13,10 @@ pub view StrapShape(angle: Angle, truck: Truck, run: Run, ...g) {
         <path d="M {run.anchor} -3 V 1 H {run.seam} V {truck.width - 1} H {run.anchor} v 4"/>
         <rect
           class="ratchet"
-          x={run.seam - 5}
-          y={truck.width * (Int(run.strap.rail) + 1) / 4 - 9}
-          width="10"
-          height="18"
+          x={run.seam - 4}
+          y={truck.width / 2 - 24 + 17 * Int(run.strap.rail)}
+          width="8"
+          height="14"
           rx="2"
         />
       }
@@ -59,7 +59,7 @@ table arrow(area: Area, way: Way) -> (Int, Int, Int) {
 }
 
 pub view BuriedMark(area: Area) {
-  <g class="buried" transform="translate({area.right() - 9} {area.y + 9})">
+  <g class="buried" transform="translate({area.x + 5} {area.y + 3})">
     <circle r="10"/>
     <Icon name={icons.shovel} x="-7" y="-7" width="14" height="14"/>
   </g>

@@ -1,0 +1,16 @@
+// What the page's tests share.
+import json
+import test_tabs { BrowserTab, css, open_tab }
+import ./rules/draft { Draft }
+
+// Opens the page with this as its saved pack.
+pub fn open_with(saved: Draft) -> BrowserTab {
+  tab = open_tab("/")
+  tab.store(:local, "plan", json.encode(saved))
+  tab.reload()
+  tab
+}
+
+pub fn listed_names(tab: BrowserTab) -> List<Text> { tab.texts(css(".case-row b")) }
+
+pub fn loose_cases(tab: BrowserTab) -> List<Text> { tab.texts(css(".loose-cases li")) }

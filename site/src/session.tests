@@ -1,0 +1,59 @@
+import test_tabs { css, open_tab }
+import ./helpers { listed_names, open_with }
+import ./rules/fixtures { crate, drafted, put }
+
+with test_tabs
+
+test "changing the order of need changes what's buried, and is saved" {
+  lane = drafted([put(crate(1), 0, 0), put(crate(2), 60, 0)])
+  tab = open_with(Draft { ..lane, patience: 0 })
+  expect tab.texts(css(".buried-cases li")) == ["Case 1 1 case to set aside first: Case 2."]
+  tab.focus("Move Case 1")
+  for key in ["space", "down", "space"] { tab.press(key) }
+  expect tab.is_visible("Nothing has to be dug out.")
+  tab.reload()
+  expect listed_names(tab) == ["Case 2", "Case 1"]
+}
+
+test "a change can be undone and redone" {
+  tab = open_tab("/")
+  expect tab.is_disabled("Undo")
+  tab.type("Name of this pack", "Glasgow to Oslo")
+  tab.press("enter")
+  tab.click("Undo")
+  expect tab.value("Name of this pack") == "The Paper Moons, Leeds to Glasgow"
+  tab.click("Redo")
+  expect tab.value("Name of this pack") == "Glasgow to Oslo" and tab.is_disabled("Redo")
+}
+
+test "two tabs show the same pack, and neither can undo the other's work" {
+  (first, second) = (open_tab("/"), open_tab("/"))
+  for (tab, title) in [(first, "One"), (second, "Two")] {
+    tab.type("Name of this pack", title)
+    tab.press("enter")
+  }
+
+  expect first.value("Name of this pack") == "Two" and first.is_disabled("Undo")
+}
+
+test "the page says so when the saved pack is damaged" {
+  tab = open_tab("/")
+  tab.store(:local, "plan", `{"truck":`)
+  tab.reload()
+  expect tab.has_text(
+    css(
+      "[role=alert]",
+      text: "The pack that was saved in this browser couldn't be read, so this is the sample.",
+    ),
+    "sample",
+  )
+}
+
+test "work goes on when the browser won't save it" {
+  tab = open_tab("/")
+  tab.set_storage_full(true)
+  tab.type("Name of this pack", "Unsaved")
+  tab.press("enter")
+  expect tab.value("Name of this pack") == "Unsaved"
+  expect tab.screen().contains("save")
+}

@@ -1,0 +1,35 @@
+import icons { Icon }
+import ../session
+
+pub view TopBar() {
+  <header class="top-bar">
+    <h1><Icon name={icons.truck}/><span>"Tour Truck Pack"</span></h1>
+    <input
+      class="title"
+      aria-label="Name of this pack"
+      placeholder="Name this pack"
+      value={session.current.title}
+      on.change={session.change(draft => draft.title = value.trim())}
+    />
+    <div class="tools">
+      <button
+        class="ghost icon"
+        aria-label="Undo"
+        data-tip="Undo"
+        disabled={not session.can_undo}
+        on.click={session.step_back()}
+      >
+        <Icon name={icons.undo_2}/>
+      </button>
+      <button
+        class="ghost icon"
+        aria-label="Redo"
+        data-tip="Redo"
+        disabled={not session.can_redo}
+        on.click={session.step_forward()}
+      >
+        <Icon name={icons.redo_2}/>
+      </button>
+    </div>
+  </header>
+}

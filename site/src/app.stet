@@ -1,13 +1,15 @@
 import widgets/toasts
 import widgets/tooltips
+import ./keys
 import ./session
 import ./views/case_list { CaseList }
 import ./views/checks { AxleLoads, Faults, Verdict }
 import ./views/drawing { Drawing }
+import ./views/inspector { Inspector }
 import ./views/top_bar { TopBar }
 
 view Page() {
-  <div class="app dark">
+  <div class="app dark" on.keydown={keys.press(event)}>
     <TopBar/>
     if session.is_unreadable {
       <p class="alert warning" role="alert">
@@ -17,8 +19,14 @@ view Page() {
     <main class="pack">
       <CaseList/>
       <div class="stage">
-        <Drawing angle={:top}/>
-        <Drawing angle={:side}/>
+        <div class="drawings">
+          <Drawing angle={:top}/>
+          <Drawing angle={:side}/>
+        </div>
+        <p class="refusal" role="status">
+          if session.refusal is some(reason) { <span>{reason}</span> }
+        </p>
+        <Inspector/>
       </div>
       <aside class="checks" aria-label="Checks">
         <Verdict/>

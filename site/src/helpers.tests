@@ -14,3 +14,8 @@ pub fn open_with(saved: Draft) -> BrowserTab {
 pub fn listed_names(tab: BrowserTab) -> List<Text> { tab.texts(css(".case-row b")) }
 
 pub fn loose_cases(tab: BrowserTab) -> List<Text> { tab.texts(css(".loose-cases li")) }
+
+// Where the selected case is.
+pub fn whereabouts(tab: BrowserTab) -> Text { tab.texts(css(".whereabouts")).join("") }
+
+pub fn refusal(tab: BrowserTab) -> Text { tab.texts(css(".refusal")).join("") }

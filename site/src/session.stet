@@ -21,11 +21,18 @@ pub live can_redo = @history.can_redo()
 
 var selected_id: Int? = none
 pub live selected = @current.case(try @selected_id)
+pub live selected_piece = @current.load.find(try @selected_id)
 
-pub fn select(id: Int?) { @selected_id = id }
+// Why the last thing that was tried couldn't be done. It stays until something else is.
+pub var refusal: Text? = none
+
+pub fn select(id: Int?) { (@selected_id, @refusal) = (id, none) }
+
+pub fn refuse(reason: Str) { @refusal = reason }
 
 // Makes one step that can be undone, and says so if it has put any case back on the dock.
 pub fn change(make_change: fn(edit Draft)) {
+  @refusal = none
   before = @current.to_draft()
   var entered = copy before
   make_change(edit entered)
@@ -42,11 +49,13 @@ pub fn change(make_change: fn(edit Draft)) {
 }
 
 pub fn step_back() {
+  @refusal = none
   var entered = @current.to_draft()
   if @history.undo(edit entered) { @saved.set(entered) }
 }
 
 pub fn step_forward() {
+  @refusal = none
   var entered = @current.to_draft()
   if @history.redo(edit entered) { @saved.set(entered) }
 }

@@ -2,6 +2,9 @@
 import ./rules/axles { Warning }
 import ./rules/burial { Burial }
 import ./rules/cases { Case }
+import ./rules/hand { Hand }
+import ./rules/load { Load, Refusal }
+import ./rules/piece { Piece }
 import ./rules/straps { Strap }
 import ./rules/survey { Loose }
 
@@ -21,6 +24,42 @@ pub fn listed(words: [Text], last_joint: Str = "and") -> Text {
 pub fn names(cases: [Case]) -> Text {
   all = cases.map(case => case.name)
   listed(if all.size <= 4 { all } else { all[..3] + ["{all.size - 3} more"] })
+}
+
+pub fn marks(case: Case) -> Text {
+  var found: List<Text> = [case.tipping.label]
+  if case.stays_on_floor { found.push("floor only") }
+  if case.bears_nothing { found.push("nothing on top") }
+  found.join(", ")
+}
+
+// Gives "on the floor", or the cases that the piece is on top of.
+pub fn footing(piece: Piece, load: Load) -> Text {
+  under = load.pieces.filter(other => piece.block.rests_on(other.block))
+  if under.is_empty() { "on the floor" } else { "on top of {names(under.map(it => it.case))}" }
+}
+
+pub fn whereabouts(piece: Piece, load: Load) -> Text {
+  corner = piece.corner()
+  "{corner.x} cm from the nose, {corner.y} from the left wall, {piece.stance.pose.label}, {footing(piece, load)}."
+}
+
+pub fn refusal(reason: Refusal) -> Text {
+  match reason {
+    :outside(name) => "{name} would go past the edge of the box."
+    :too_tall(name) => "{name} would hit the roof."
+    :collides(name, other) => "{name} and {other} would be in each other's way."
+    :off_the_floor(name) => "{name} has to stay on the floor."
+    :crushes(name, under) => "{name} can't go there, since nothing may go on {under}."
+    :unsteady(name) => "{name} needs level lids under two thirds of it."
+    :no_order => "There would be no order in which to load the cases."
+  }
+}
+
+pub fn stays_upright(case: Case) -> Text { "{case.name} is marked upright, so it's never tipped." }
+
+pub fn burdened(hand: Hand) -> Text {
+  "Take {names(hand.riders.map(it => it.case))} off {hand.held.case.name} first."
 }
 
 pub fn looseness(loose: Loose) -> Text {

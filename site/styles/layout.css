@@ -20,7 +20,38 @@
 
 .pack { display: grid; flex: 1; grid-template: minmax(0, 1fr) / 268px minmax(0, 1fr) 264px; min-height: 0; padding: 0 }
 
-.stage { padding: 12px; overflow: auto }
+.stage { position: relative; display: flex; flex-direction: column; min-height: 0 }
+
+.drawings { display: grid; flex: 1; align-content: safe center; min-height: 0; padding: 0 12px; overflow: auto }
+
+/* This floats over the road, so that the drawings don't move when it appears. */
+.refusal {
+  display: flex;
+  align-items: end;
+  justify-content: center;
+  height: 0;
+  pointer-events: none;
+  z-index: 1;
+
+  span { margin: 8px; padding: 6px 14px; border-radius: var(--radius); background: var(--alarm); color: #12151b; font-weight: 600 }
+}
+
+.inspector {
+  display: grid;
+  gap: 7px;
+  align-content: center;
+  min-height: 100px;
+  padding: 8px 14px;
+  border-top: 1px solid var(--border);
+  background: var(--sidebar);
+  outline: none;
+
+  > p { text-align: center }
+  .about { padding-left: 10px; border-left: 3px solid var(--department) }
+  small, .whereabouts { color: var(--muted-foreground); font-size: 12px }
+  .buttons, .rollers { display: flex; flex-wrap: wrap; gap: 6px }
+  .rollers { gap: 2px }
+}
 
 .checks {
   display: flex;

@@ -1,6 +1,7 @@
 // Every case, in the order that the next hall needs them.
 import icons { Icon }
 import extra/sortable { Sortable }
+import ../handling
 import ../rules/cases { Case }
 import ../session
 import ../wording
@@ -28,6 +29,11 @@ pub view CaseList() {
 }
 
 view CaseRow(case: Case) {
+  fn load() {
+    session.select(case.id)
+    handling.roll_in(case)
+  }
+
   rank = (session.current.cases.find_where(it => it.id == case.id) else return) + 1
   is_on_dock = session.current.load.find(case.id) is none
 
@@ -41,6 +47,9 @@ view CaseRow(case: Case) {
       <span class="rank">"{rank}"</span>
       <span class="words"><b>{case.name}</b> <small>{wording.measures(case)}</small></span>
     </button>
+    if is_on_dock {
+      <button class="small" aria-label="Load {case.name}" on.click={load()}>"Load"</button>
+    }
     if session.report.looseness(case.id) is not none {
       <Icon name={icons.move} class="is-loose" role="img" aria-label="Free to roll"/>
     }

@@ -78,6 +78,8 @@ view Count(number: Int) {
 
 view Fault(case: Case, detail: Str) {
   <li data-department={case.department.name}>
-    <div><b>{case.name}</b> " " <small>{detail}</small></div>
+    <button class="plain" on.click={session.select(case.id)}>
+      <b>{case.name}</b> " " <small>{detail}</small>
+    </button>
   </li>
 }

@@ -2,7 +2,7 @@
 import ../drawing/frame { Angle }
 import ../session
 import ./case_shape { CaseShape }
-import ./marks { BuriedMark, FouledStrap, LooseMark, StrapShape }
+import ./marks { BuriedMark, FouledStrap, LooseMark, Outline, StrapShape }
 import ./truck_body { BodyFromAbove, BodyFromTheSide }
 
 pub view Drawing(angle: Angle) {
@@ -16,15 +16,25 @@ pub view Drawing(angle: Angle) {
     viewBox="{@whole.x} {@whole.y} {@whole.width} {@whole.height}"
     role="group"
     aria-label={angle.label}
+    on.pointerdown={if event.target_is_self { session.select(none) }}
   >
     match angle {
       :top => <BodyFromAbove truck={@truck}/>
       :side => <BodyFromTheSide truck={@truck} weights={session.report.weights}/>
     }
     for seen in @sightings key seen.piece.id() {
-      <CaseShape angle={angle} seen={seen} aria-label={seen.piece.case.name}/>
+      <CaseShape
+        angle={angle}
+        seen={seen}
+        aria-label={seen.piece.case.name}
+        on.pointerdown={session.select(seen.piece.id())}
+      />
     }
     <Marks angle={angle}/>
+    // This shows through whatever hides the selected case.
+    if session.selected_piece is some(piece) {
+      <Outline class="selection" area={frame.outline(angle, @truck, piece.block)}/>
+    }
   </svg>
 }
 

@@ -1,0 +1,73 @@
+import test_tabs { css, open_tab, role }
+import ./helpers { loose_cases, open_with, refusal, whereabouts }
+import ./rules/fixtures { crate, drafted, put }
+
+with test_tabs
+
+test "Load rolls a case in as far as it goes, and the axles take its weight" {
+  tab = open_with(drafted([], on_dock: [Case { ..crate(1), weight: 900 }]))
+  tab.click("Load Case 1")
+  expect whereabouts(tab)
+    == "0 cm from the nose, 0 from the left wall, on its wheels, on the floor."
+  expect tab.texts(css(".wheel")) == ["3,050 kg", "2,050 kg"]
+  expect loose_cases(tab) == ["Case 1 Can roll back or right."]
+  tab.click("Unload")
+  expect whereabouts(tab) == "On the dock." and tab.texts(css(".wheel")) == ["2,350 kg", "1,850 kg"]
+}
+
+test "the arrows roll the selected case, until something stops it" {
+  tab = open_with(drafted([put(crate(1), 0, 0), put(crate(2), 100, 0)]))
+  tab.click("Select Case 2")
+  for key in ["right", "up", "up"] { tab.press(key) }
+  expect whereabouts(tab).starts_with("105 cm from the nose, 10 from the left wall")
+  tab.press("shift+left")
+  tab.press("left")
+  expect refusal(tab) == "Case 2 and Case 1 would be in each other's way."
+  tab.click("Roll right")
+  expect whereabouts(tab).starts_with("60 cm from the nose, 184 from") and refusal(tab) == ""
+}
+
+test "keys in a field, or on a row that's being reordered, leave the selected case alone" {
+  tab = open_with(drafted([put(crate(1), 50, 50), put(crate(2), 200, 0)]))
+  tab.click("Select Case 1")
+  tab.press_in("Name of this pack", "left")
+  tab.focus("Move Case 1")
+  for key in ["space", "down", "space"] { tab.press(key) }
+  expect whereabouts(tab).starts_with("50 cm from the nose, 50 from")
+}
+
+test "an upright case can't be tipped, and another can" {
+  tab = open_with(drafted([put(crate(1), 0, 0), put(Case { ..crate(2), tipping: :end }, 0, 60)]))
+  tab.click("Select Case 1")
+  expect tab.is_disabled("Tip")
+  tab.press("t")
+  expect refusal(tab) == "Case 1 is marked upright, so it's never tipped."
+  tab.click("Select Case 2")
+  tab.click("Tip")
+  expect whereabouts(tab).contains("on its end")
+  expect loose_cases(tab)[1] == "Case 2 Can slide back or right."
+}
+
+test "a case is stacked from a menu, and goes to the dock with the one under it" {
+  fragile = Case { ..crate(3), bears_nothing: true }
+  tab = open_with(drafted([put(crate(1), 0, 0), put(fragile, 0, 60)], on_dock: [crate(2)]))
+  tab.click("Select Case 2")
+  tab.click("Stack on")
+  expect tab.texts(role(:menuitem)) == ["Case 1"]
+  tab.click(role(:menuitem, "Case 1"))
+  expect whereabouts(tab).ends_with("on top of Case 1.")
+
+  tab.click("Select Case 1")
+  tab.press("r")
+  expect refusal(tab) == "Take Case 2 off Case 1 first."
+  tab.press("delete")
+  expect tab.is_visible("Back on the dock: Case 2.") and tab.is_visible("1 of 3 aboard")
+  tab.press("ctrl+z")
+  expect tab.is_visible("3 of 3 aboard")
+}
+
+test "a case that has no room stays on the dock" {
+  tab = open_with(drafted([], on_dock: [crate(1, height: 231)]))
+  tab.click("Load Case 1")
+  expect refusal(tab) == "There's no room for Case 1 that can be reached from the door."
+}

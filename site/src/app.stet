@@ -1,7 +1,9 @@
 import widgets/toasts
 import widgets/tooltips
 import ./keys
+import ./carry
 import ./session
+import ./views/carried { Carried }
 import ./views/case_list { CaseList }
 import ./views/checks { AxleLoads, Faults, Verdict }
 import ./views/drawing { Drawing }
@@ -24,7 +26,7 @@ view Page() {
           <Drawing angle={:side}/>
         </div>
         <p class="refusal" role="status">
-          if session.refusal is some(reason) { <span>{reason}</span> }
+          if carry.refusal is some(reason) { <span>{reason}</span> }
         </p>
         <Inspector/>
       </div>
@@ -34,6 +36,7 @@ view Page() {
         <Faults/>
       </aside>
     </main>
+    <Carried/>
     <toasts.ToastList/>
     <tooltips.Tooltips/>
   </div>

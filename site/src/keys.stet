@@ -1,5 +1,6 @@
 // The keyboard's shortcuts.
 import widgets/shortcuts { Command, Listener }
+import ./carry
 import ./handling { all_the_way, nudge }
 import ./rules/securing { Way }
 import ./session
@@ -45,6 +46,7 @@ pub const anywhere: List<Command<Action>> = [
 var listener = Listener()
 
 pub fn press(key: KeyEvent) {
+  if carry.hand is not none { return press_while_carrying(key) }
   commands = if session.selected is none { anywhere } else { for_a_case + anywhere }
   chosen = @listener.press(key, commands) else return
   match chosen {
@@ -56,4 +58,11 @@ pub fn press(key: KeyEvent) {
     :tip => handling.tip(session.selected_piece else return)
     :unload => handling.unload(session.selected else return)
   }
+}
+
+fn press_while_carrying(key: KeyEvent) {
+  chosen = @listener.press(key, for_a_case)
+  if chosen == :turn { carry.turn() }
+  if chosen == :tip { carry.tip() }
+  if chosen == :deselect { carry.cancel() }
 }

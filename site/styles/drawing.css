@@ -63,3 +63,21 @@
 
 /* A press on the empty truck lands on the drawing itself, which clears the selection. */
 .drawing > [aria-hidden] { pointer-events: none }
+
+.pack .case { cursor: grab; touch-action: none }
+.pack .case:hover .shell { stroke: white }
+.ghost-case { fill: #ff5a5255; stroke: var(--alarm); stroke-width: 3; stroke-dasharray: 8 5; pointer-events: none }
+
+.carried {
+  position: fixed;
+  z-index: 10;
+  padding: 8px 12px;
+  border-radius: 4px;
+  background: var(--department);
+  box-shadow: 0 6px 18px #000a;
+  color: #12151b;
+  font-weight: 650;
+  white-space: nowrap;
+  pointer-events: none;
+  translate: -50% -50%;
+}

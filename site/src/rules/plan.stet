@@ -2,6 +2,7 @@
 import ./cases { Case }
 import ./draft { Draft, Patience }
 import ./load { Load }
+import ./piece { Piece }
 import ./straps { Run, Strap }
 
 pub type Plan {
@@ -44,6 +45,12 @@ pub fn Plan.to_draft(self) -> Draft {
 
   entered.arrange(@load.pieces)
   entered
+}
+
+pub fn Plan.with_pieces(self, pieces: [Piece]) -> Plan {
+  var entered = @to_draft()
+  entered.arrange(pieces)
+  Plan.of(entered)
 }
 
 pub fn Plan.case(self, id: Int) -> read Case? { @cases.first_where(case => case.id == id) }

@@ -1,6 +1,7 @@
 // Every case, in the order that the next hall needs them.
 import icons { Icon }
 import extra/sortable { Sortable }
+import ../carry
 import ../handling
 import ../rules/cases { Case }
 import ../session
@@ -43,6 +44,8 @@ view CaseRow(case: Case) {
       aria-label="Select {case.name}"
       aria-pressed={session.selected?.id == case.id}
       on.click={session.select(case.id)}
+      on.pointerdown={carry.begin_in_list(case.id, event)}
+      on.touchmove={if carry.drag.is_lifted { event.prevent_default() }}
     >
       <span class="rank">"{rank}"</span>
       <span class="words"><b>{case.name}</b> <small>{wording.measures(case)}</small></span>

@@ -1,13 +1,14 @@
 // The axle loads, and whatever is still wrong with the pack.
 import icons { Icon }
+import ../carry
 import ../rules/cases { Case }
 import ../session
 import ../wording { kilograms }
 
 pub view Verdict() {
-  if session.current.cases.is_empty() { return }
+  if carry.shown.cases.is_empty() { return }
 
-  is_ready = session.report.is_roadworthy()
+  is_ready = carry.report.is_roadworthy()
 
   <p class="verdict" class.ready={is_ready} role="status">
     <Icon name={if is_ready { icons.circle_check } else { icons.triangle_alert }}/>
@@ -16,14 +17,14 @@ pub view Verdict() {
 }
 
 pub view AxleLoads() {
-  (truck, weights) = (session.current.load.truck, session.report.weights)
+  (truck, weights) = (carry.shown.load.truck, carry.report.weights)
 
   <section class="axles">
     <h2>"Axle loads" <small>"{kilograms(weights.cargo)} aboard"</small></h2>
     <Gauge label="Front" weight={weights.front} limit={truck.front.limit}/>
     <Gauge label="Rear" weight={weights.rear} limit={truck.rear.limit}/>
     <Gauge label="Whole truck" weight={weights.gross()} limit={truck.gross_limit}/>
-    for at, warning in session.report.warnings key at {
+    for at, warning in carry.report.warnings key at {
       <p class="alert danger">{wording.axle_warning(warning)}</p>
     }
   </section>
@@ -37,8 +38,8 @@ view Gauge(label: Str, weight: Int, limit: Int) {
 }
 
 pub view Faults() {
-  report = session.report
-  is_empty = session.current.load.pieces.is_empty()
+  report = carry.report
+  is_empty = carry.shown.load.pieces.is_empty()
 
   <section class="loose-cases">
     <h2>"Free to roll" <Count number={report.loose.size}/></h2>

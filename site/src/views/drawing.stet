@@ -1,4 +1,5 @@
 // One flat view of the truck and its load.
+import ../carry
 import ../drawing/frame { Angle }
 import ../session
 import ./case_shape { CaseShape }
@@ -8,7 +9,7 @@ import ./truck_body { BodyFromAbove, BodyFromTheSide }
 pub view Drawing(angle: Angle) {
   live truck = session.current.load.truck
   live whole = frame.whole(angle, @truck)
-  live sightings = frame.sightings(angle, @truck, session.current.load.pieces)
+  live sightings = frame.sightings(angle, @truck, carry.shown.load.pieces)
 
   <svg
     id="view-{angle.name}"
@@ -20,26 +21,36 @@ pub view Drawing(angle: Angle) {
   >
     match angle {
       :top => <BodyFromAbove truck={@truck}/>
-      :side => <BodyFromTheSide truck={@truck} weights={session.report.weights}/>
+      :side => <BodyFromTheSide truck={@truck} weights={carry.report.weights}/>
     }
     for seen in @sightings key seen.piece.id() {
       <CaseShape
         angle={angle}
         seen={seen}
         aria-label={seen.piece.case.name}
-        on.pointerdown={session.select(seen.piece.id())}
+        on.pointerdown={carry.begin_in_drawing(seen.piece, angle, event)}
       />
     }
     <Marks angle={angle}/>
-    // This shows through whatever hides the selected case.
-    if session.selected_piece is some(piece) {
-      <Outline class="selection" area={frame.outline(angle, @truck, piece.block)}/>
-    }
+    <Selection angle={angle}/>
   </svg>
 }
 
+// The selected case's outline shows through whatever hides it.
+view Selection(angle: Angle) {
+  load = carry.shown.load
+
+  if carry.outcome is some(:refused(_, ghosts)) {
+    for ghost in ghosts key ghost.id() {
+      <Outline class="ghost-case" area={frame.outline(angle, load.truck, ghost.block)}/>
+    }
+  } else if session.selected is some(case) and load.find(case.id) is some(piece) {
+    <Outline class="selection" area={frame.outline(angle, load.truck, piece.block)}/>
+  }
+}
+
 view Marks(angle: Angle) {
-  (load, report) = (session.current.load, session.report)
+  (load, report) = (carry.shown.load, carry.report)
 
   <g class="marks" aria-hidden="true">
     for loose in report.loose key loose.piece.id() {

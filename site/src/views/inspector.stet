@@ -1,6 +1,7 @@
 // The bar under the drawings, which describes the selected case and has the buttons that move it.
 import icons { Icon }
 import widgets/menus
+import ../carry
 import ../handling
 import ../rules/cases { Case }
 import ../rules/moves
@@ -22,13 +23,13 @@ pub view Inspector() {
 }
 
 view Selection(case: Case) {
-  aboard = session.current.load.find(case.id)
+  aboard = carry.shown.load.find(case.id)
 
   <div class="about" data-department={case.department.name}>
     <p><b>{case.name}</b> " " <small>"{wording.measures(case)} · {wording.marks(case)}"</small></p>
     <p class="whereabouts">
       if aboard is some(piece) {
-        {wording.whereabouts(piece, session.current.load)}
+        {wording.whereabouts(piece, carry.shown.load)}
       } else {
         "On the dock."
       }

@@ -1,13 +1,11 @@
 import widgets/toasts
 import widgets/tooltips
 import ./keys
-import ./carry
 import ./session
 import ./views/carried { Carried }
 import ./views/case_list { CaseList }
 import ./views/checks { AxleLoads, Faults, Verdict }
-import ./views/drawing { Drawing }
-import ./views/inspector { Inspector }
+import ./views/stage { Stage }
 import ./views/top_bar { TopBar }
 
 view Page() {
@@ -20,16 +18,7 @@ view Page() {
     }
     <main class="pack">
       <CaseList/>
-      <div class="stage">
-        <div class="drawings">
-          <Drawing angle={:top}/>
-          <Drawing angle={:side}/>
-        </div>
-        <p class="refusal" role="status">
-          if carry.refusal is some(reason) { <span>{reason}</span> }
-        </p>
-        <Inspector/>
-      </div>
+      <Stage/>
       <aside class="checks" aria-label="Checks">
         <Verdict/>
         <AxleLoads/>

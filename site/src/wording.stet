@@ -74,6 +74,10 @@ pub fn burial(buried: Burial) -> Text {
 
 pub fn strap_name(strap: Strap) -> Text { "slot {strap.slot}, {strap.rail.name} rail" }
 
+pub fn fouled(strap: Strap) -> Text {
+  "A strap at {strap_name(strap)} has no clear line across the truck, so it holds nothing."
+}
+
 pub fn axle_warning(warning: Warning) -> Text {
   match warning {
     :front_over(excess) =>

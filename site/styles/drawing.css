@@ -81,3 +81,22 @@
   pointer-events: none;
   translate: -50% -50%;
 }
+
+.slot-numbers {
+  path { stroke: var(--ink); stroke-width: 5 }
+  text { fill: var(--muted-foreground); font-size: 11px }
+}
+
+.slot {
+  cursor: pointer;
+  outline: none;
+
+  rect { fill: transparent }
+  circle { fill: var(--ink); stroke: #e8ebf0; stroke-width: 1.5 }
+  &[aria-pressed=true] circle { fill: var(--strap); stroke: var(--ink) }
+  &:is(:hover, :focus-visible) circle { stroke: var(--strap); stroke-width: 5 }
+}
+
+.preview > rect { fill: #f5c43144; stroke: var(--strap); stroke-width: 2 }
+.preview .strap path { stroke: white; stroke-dasharray: 8 4 }
+.strapping .case { filter: brightness(0.72); pointer-events: none }

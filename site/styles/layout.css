@@ -22,7 +22,21 @@
 
 .stage { position: relative; display: flex; flex-direction: column; min-height: 0 }
 
-.drawings { display: grid; flex: 1; align-content: safe center; min-height: 0; padding: 0 12px; overflow: auto }
+.toolbar { display: flex; flex-wrap: wrap; gap: 4px; align-items: center; padding: 8px 12px 0 }
+.toolbar .end { margin-inline-start: auto }
+
+/* Both drawings are as large as will fit, but never too small to read. */
+.drawings {
+  container-type: size;
+  display: grid;
+  flex: 1;
+  place-content: safe center;
+  min-height: 0;
+  padding: 0 10px;
+  overflow: auto;
+
+  .drawing { width: max(min(100cqw, 100cqh * var(--aspect) - 2px), 440px * var(--aspect)) }
+}
 
 /* This floats over the road, so that the drawings don't move when it appears. */
 .refusal {

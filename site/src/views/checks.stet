@@ -55,9 +55,7 @@ pub view Faults() {
       }
     </ul>
     for strap in report.fouled key (strap.slot, strap.rail) {
-      <p class="alert danger">
-        "The strap at {wording.strap_name(strap)} has no clear line across, and holds nothing."
-      </p>
+      <p class="alert danger">{wording.fouled(strap)}</p>
     }
   </section>
   <section class="buried-cases">

@@ -1,9 +1,11 @@
 // One flat view of the truck and its load.
+import ../anchors
 import ../carry
 import ../drawing/frame { Angle }
 import ../session
 import ./case_shape { CaseShape }
 import ./marks { BuriedMark, FouledStrap, LooseMark, Outline, StrapShape }
+import ./slots { SlotButtons, SlotNumbers }
 import ./truck_body { BodyFromAbove, BodyFromTheSide }
 
 pub view Drawing(angle: Angle) {
@@ -33,6 +35,8 @@ pub view Drawing(angle: Angle) {
     }
     <Marks angle={angle}/>
     <Selection angle={angle}/>
+    if angle == :top { <SlotNumbers truck={@truck}/> }
+    if anchors.is_strapping { <SlotButtons angle={angle} truck={@truck}/> }
   </svg>
 }
 

@@ -1,6 +1,7 @@
 // The bar under the drawings, which describes the selected case and has the buttons that move it.
 import icons { Icon }
 import widgets/menus
+import ../anchors
 import ../carry
 import ../handling
 import ../rules/cases { Case }
@@ -9,11 +10,14 @@ import ../rules/piece { Piece }
 import ../rules/securing { Way }
 import ../session
 import ../wording
+import ./slots { StrapHint }
 
 pub view Inspector() {
   <section class="inspector" aria-label="Selected case" tabindex="-1">
     if session.selected is some(case) {
       <Selection case={case}/>
+    } else if anchors.is_strapping {
+      <StrapHint/>
     } else {
       <p class="muted">
         "Drag a case from the list or around the truck. Drop it on another to stack it. Select one to turn or tip it."

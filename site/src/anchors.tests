@@ -1,0 +1,61 @@
+import test_tabs { css, open_tab }
+import ./helpers { loose_cases, open_with, refusal }
+import ./rules/fixtures { crate, drafted, put }
+import ./rules/draft { Draft }
+
+with test_tabs
+
+fn stack() -> Draft { drafted([put(crate(1), 0, 0), put(crate(2), 0, 0, 60)]) }
+
+test "a stack is secured a tier at a time in the side view" {
+  tab = open_with(stack())
+  tab.click("Place straps")
+  tab.hover("Strap at slot 1, middle rail")
+  expect tab.texts(css(".strap-hint")) == ["A strap at slot 1, middle rail is up against Case 2."]
+  tab.click("Strap at slot 1, middle rail")
+  expect loose_cases(tab) == ["Case 1 Can roll back or right.", "Case 2 Depends on a loose case."]
+  tab.press_in("Strap at slot 1, low rail", "enter")
+  expect loose_cases(tab) == [] and tab.is_visible("Ready to drive")
+  tab.click("Strap at slot 1, middle rail")
+  expect loose_cases(tab) == ["Case 2 Can roll back or right."]
+}
+
+test "a slot in the top view straps every tier, and draws the straps round the row" {
+  tab = open_with(stack())
+  tab.click("Place straps")
+  tab.click("Strap at slot 1")
+  expect tab.is_visible("Ready to drive")
+  tab.click("Strap at slot 9")
+  expect refusal(tab) == "A strap at slot 9 would hold nothing."
+  expect tab.count(css("#view-side .strap")) == 2
+  expect tab.attribute(css("#view-top .strap:last-child path"), "d")
+    == "M 30 -3 V 1 H 60 V 243 H 30 v 4"
+  tab.click("Strap at slot 1")
+  expect loose_cases(tab).size == 2
+}
+
+test "a strap that a case has fouled is reported, and can be taken off but not put back" {
+  tab = open_with(drafted([put(crate(1, length: 160), 0, 0)], straps: [
+    Strap { slot: 1, rail: :low },
+  ]))
+  warning = "A strap at slot 1, low rail has no clear line across the truck, so it holds nothing."
+  expect tab.texts(css(".loose-cases .alert")) == [warning]
+  tab.click("Place straps")
+  for _ in 0..2 { tab.click("Strap at slot 1, low rail") }
+  expect tab.count(css(".loose-cases .alert")) == 0 and refusal(tab) == warning
+}
+
+test "selecting a case goes back to moving cases" {
+  tab = open_with(stack())
+  tab.click("Place straps")
+  expect tab.is_visible("Strap at slot 1")
+  tab.click("Select Case 1")
+  expect not tab.is_visible("Strap at slot 1")
+}
+
+test "the page straps what it can, and says what it can't" {
+  tab = open_with(drafted([put(crate(1), 0, 0), put(crate(2), 200, 0)]))
+  tab.click("Strap it for me")
+  expect loose_cases(tab) == ["Case 2 Can roll forward, back or right."]
+  expect refusal(tab).starts_with("No strap can secure Case 2.")
+}

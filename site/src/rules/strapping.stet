@@ -1,0 +1,41 @@
+// Chooses straps for a load. It only proposes them, and `securing` says what they hold.
+import ./load { Load }
+import ./piece { Piece }
+import ./straps { Rail, Run, Slot, Strap }
+import ./securing
+
+// The pieces that a strap is up against.
+pub fn touched(load: Load, run: Run) -> List<Piece> {
+  load.pieces.filter(piece => run.touches(piece.block))
+}
+
+// A strap on each of a slot's rails where it would be up against something.
+pub fn useful_at(load: Load, slot: Slot) -> List<Run> {
+  at_slot = Rail.all.map(rail => Strap { slot, rail })
+  straps.runs(load, at_slot).filter(run => not touched(load, run).is_empty())
+}
+
+// Secures all that straps can, with none to spare. It begins with a strap everywhere, and takes
+// each away if the rest can do without it. The high ones are tried first, and then those that are
+// ahead of another, which leaves straps that are short and easy to reach.
+pub fn enough_for(load: Load) -> List<Strap> {
+  everywhere = straps.slots(load.truck).flat_map(slot => useful_at(load, slot))
+  var kept = without_doubles(load, everywhere)
+  most = securing.secured(load, kept).size
+  for run in kept.sorted_by(it => (-it.strap.rail.height, it.anchor)) {
+    others = kept.filter(it => it != run)
+    if securing.secured(load, others).size == most { kept = others }
+  }
+
+  kept.map(run => run.strap)
+}
+
+// Several slots often lead to the same seam. Of those, this keeps the last that wraps round the
+// row, since that pulls it tight. A straight strap is kept as well if it holds the row behind.
+fn without_doubles(load: Load, runs: [Run]) -> List<Run> {
+  runs.filter(run => {
+    rivals = runs.filter(it => it.seam == run.seam and it.strap.rail == run.strap.rail)
+    best = rivals.max_by(it => (it.anchor < it.seam, it.anchor))
+    best == run or load.pieces.any(piece => run.fences(piece.block))
+  })
+}

@@ -1,0 +1,51 @@
+// The middle of the page: the two drawings, with their tools above and the selected case below.
+import icons { Icon }
+import ../anchors
+import ../carry
+import ../drawing/frame
+import ../session
+import ./drawing { Drawing }
+import ./inspector { Inspector }
+
+pub view Stage() {
+  truck = session.current.load.truck
+  (top, side) = (frame.whole(:top, truck), frame.whole(:side, truck))
+
+  <div class="stage" class.strapping={anchors.is_strapping}>
+    <Toolbar/>
+    <div class="drawings" style.--aspect={F64(top.width) / F64(top.height + side.height)}>
+      <Drawing angle={:top}/>
+      <Drawing angle={:side}/>
+    </div>
+    <p class="refusal" role="status">
+      if carry.refusal is some(reason) { <span>{reason}</span> }
+    </p>
+    <Inspector/>
+  </div>
+}
+
+view Toolbar() {
+  is_empty = session.current.load.pieces.is_empty()
+
+  <div class="toolbar">
+    <div class="segmented" role="group" aria-label="Tool">
+      <button
+        class="small"
+        aria-pressed={not anchors.is_strapping}
+        on.click={anchors.set_strapping(false)}
+      >
+        <Icon name={icons.move}/>"Move cases"
+      </button>
+      <button
+        class="small"
+        aria-pressed={anchors.is_strapping}
+        on.click={anchors.set_strapping(true)}
+      >
+        <Icon name={icons.link}/>"Place straps"
+      </button>
+    </div>
+    <button class="small ghost end" disabled={is_empty} on.click={anchors.strap_all()}>
+      <Icon name={icons.lock}/>"Strap it for me"
+    </button>
+  </div>
+}

@@ -3,6 +3,7 @@
 @import "./styles/drawing.css";
 @import "./styles/manifest.css";
 @import "./styles/checks.css";
+@import "./styles/forms.css";
 
 /* The page is dark, as it is backstage, with the yellow of a ratchet strap. */
 @palette { color: #f5c431; gray: cool }

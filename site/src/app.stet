@@ -1,12 +1,15 @@
 import widgets/toasts
 import widgets/tooltips
+import ./editors
 import ./keys
 import ./session
 import ./views/carried { Carried }
+import ./views/case_form { CaseForm }
 import ./views/case_list { CaseList }
 import ./views/checks { AxleLoads, Faults, Verdict }
 import ./views/stage { Stage }
 import ./views/top_bar { TopBar }
+import ./views/truck_form { TruckForm }
 
 view Page() {
   <div class="app dark" on.keydown={keys.press(event)}>
@@ -25,8 +28,17 @@ view Page() {
         <Faults/>
       </aside>
     </main>
+    if editors.showing is some(editor) { <Editor editor={editor}/> }
     <Carried/>
     <toasts.ToastList/>
     <tooltips.Tooltips/>
   </div>
+}
+
+view Editor(editor: editors.Editor) {
+  match editor {
+    :new_case => <CaseForm key="new" original={none}/>
+    :case(case) => <CaseForm key={case.id} original={case}/>
+    :truck => <TruckForm/>
+  }
 }

@@ -46,3 +46,14 @@
   li > * { display: block; width: 100%; padding: 4px 10px; border-left: 3px solid var(--department); border-radius: 0; text-align: start }
   small { display: block; color: var(--muted-foreground) }
 }
+
+.patience {
+  display: flex;
+  align-items: center;
+  justify-content: space-between;
+  color: var(--muted-foreground);
+  font-size: 12px;
+  font-weight: 400;
+
+  input { width: 46px; min-height: 28px; padding-block: 0; text-align: center }
+}

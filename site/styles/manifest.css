@@ -7,6 +7,7 @@
 
   > header { display: grid; gap: 6px; padding: 14px 14px 8px }
   > header p { font-size: 12px }
+  > footer { display: grid; padding: 10px 14px; border-top: 1px solid var(--border) }
   ul { flex: 1; gap: 0; min-height: 0; padding: 0 6px 10px; overflow-y: auto; align-content: start }
   li { gap: 0; padding: 0; border: 0; background: none }
   li:has([aria-pressed=true].plain) { background: var(--selected) }

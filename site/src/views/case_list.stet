@@ -2,6 +2,7 @@
 import icons { Icon }
 import extra/sortable { Sortable }
 import ../carry
+import ../editors
 import ../handling
 import ../rules/cases { Case }
 import ../session
@@ -16,6 +17,11 @@ pub view CaseList() {
       </h2>
       <p class="muted">"In the order that the next hall needs them."</p>
     </header>
+    if session.current.cases.is_empty() {
+      <p class="empty">
+        "There are no cases yet. Add each one once, and they'll be here every night."
+      </p>
+    }
     <Sortable
       items={session.current.cases}
       id={case => case.id}
@@ -26,6 +32,9 @@ pub view CaseList() {
     >
       view row(case) { <CaseRow case={case}/> }
     </Sortable>
+    <footer>
+      <button on.click={editors.open(:new_case)}><Icon name={icons.plus}/>"Add a case"</button>
+    </footer>
   </aside>
 }
 
@@ -44,6 +53,7 @@ view CaseRow(case: Case) {
       aria-label="Select {case.name}"
       aria-pressed={session.selected?.id == case.id}
       on.click={session.select(case.id)}
+      on.dblclick={editors.open(:case(case))}
       on.pointerdown={carry.begin_in_list(case.id, event)}
       on.touchmove={if carry.drag.is_lifted { event.prevent_default() }}
     >

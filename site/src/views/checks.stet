@@ -68,6 +68,14 @@ pub view Faults() {
         <Fault case={buried.case} detail={wording.burial(buried)}/>
       }
     </ul>
+    <label class="patience">
+      "Cases the crew will set aside"
+      <input
+        inputmode="numeric"
+        value={session.current.patience}
+        on.change={session.change(draft => draft.patience = value)}
+      />
+    </label>
   </section>
 }
 

@@ -3,6 +3,7 @@ import icons { Icon }
 import widgets/menus
 import ../anchors
 import ../carry
+import ../editors
 import ../handling
 import ../rules/cases { Case }
 import ../rules/moves
@@ -56,6 +57,9 @@ view Selection(case: Case) {
         <Icon name={icons.log_out}/>"Unload"
       </button>
     }
+    <button class="small ghost" on.click={editors.open(:case(case))}>
+      <Icon name={icons.pencil}/>"Edit"
+    </button>
   </div>
 }
 

@@ -1,4 +1,5 @@
 import icons { Icon }
+import ../editors
 import ../session
 
 pub view TopBar() {
@@ -12,6 +13,9 @@ pub view TopBar() {
       on.change={session.change(draft => draft.title = value.trim())}
     />
     <div class="tools">
+      <button class="ghost truck" aria-label="Change the truck" on.click={editors.open(:truck)}>
+        <Icon name={icons.settings_2}/><span>{session.current.load.truck.name}</span>
+      </button>
       <button
         class="ghost icon"
         aria-label="Undo"

@@ -1,0 +1,93 @@
+import test_tabs { BrowserTab, css, open_tab, role }
+import ./helpers { listed_names, open_with }
+import ./rules/fixtures { crate, drafted, put }
+
+with test_tabs
+
+fn begin_trunk(tab: BrowserTab) {
+  tab.click("Add a case")
+  tab.type("Name", " Trunk ")
+  for (field, number) in [
+    ("Length, cm", "120"), ("Width, cm", "50"), ("Height, cm", "70"), ("Weight, kg", "95"),
+  ] {
+    tab.type(field, number)
+  }
+}
+
+test "several of one case are added with numbers, and are needed last" {
+  tab = open_with(drafted([put(crate(1), 0, 0)]))
+  begin_trunk(tab)
+  tab.type("Allowed positions", "May tip on its side")
+  tab.click("Nothing may go on top")
+  tab.type("How many", "2")
+  tab.click("Add to the dock")
+  expect listed_names(tab) == ["Case 1", "Trunk 1", "Trunk 2"]
+  expect tab.texts(css(".about small"))
+    == ["120×50×70 cm · 95 kg · May tip on its side, nothing on top"]
+}
+
+test "a case with a missing or impossible entry isn't added" {
+  tab = open_with(drafted([]))
+  for (field, wrong) in [
+    ("Name", "  "), ("Width, cm", ""), ("Height, cm", "5"), ("Weight, kg", "9.5"),
+    ("How many", "0"),
+  ] {
+    begin_trunk(tab)
+    tab.type(field, wrong)
+    tab.click("Add to the dock")
+    tab.click("Cancel")
+  }
+
+  expect listed_names(tab) == [] and tab.is_disabled("Undo")
+}
+
+test "a case that's edited keeps its place, and the one that no longer fits on it comes off" {
+  tab = open_with(drafted([put(crate(1), 0, 0), put(crate(2), 0, 0, 60)]))
+  tab.click("Select Case 1")
+  tab.click("Edit")
+  expect tab.value("Height, cm") == "60"
+  tab.type("Height, cm", "80")
+  tab.click("Save")
+  expect tab.is_visible("Back on the dock: Case 2.") and tab.is_visible("1 of 2 aboard")
+}
+
+test "a deleted case comes back with Undo" {
+  tab = open_with(drafted([put(crate(1), 0, 0), put(crate(2), 0, 60)]))
+  tab.double_click("Select Case 1")
+  tab.click("Delete case")
+  expect listed_names(tab) == ["Case 2"]
+  tab.click("Undo")
+  expect listed_names(tab) == ["Case 1", "Case 2"] and tab.is_visible("2 of 2 aboard")
+}
+
+test "another truck has its own limits, and leaves out what doesn't fit" {
+  tab = open_with(drafted([put(crate(1), 0, 0), put(crate(2), 500, 0)]))
+  tab.click("Change the truck")
+  tab.type("Wheelbase, cm", "")
+  tab.click("3.5 t Luton van")
+  tab.type("Front axle limit, kg", "1450")
+  tab.click("Save")
+
+  // The case's middle is 180 cm behind the front axle, so the rear takes 180/395 of it.
+  expect tab.texts(css(".gauge"))
+    == ["Front 1,454 of 1,450 kg", "Rear 1,046 of 2,300 kg", "Whole truck 2,500 of 3,500 kg"]
+  expect tab.is_visible("The front axle is 4 kg over. Move weight toward the door.")
+  expect tab.is_visible("Back on the dock: Case 2.")
+}
+
+test "a truck that's half entered, or canceled, isn't used" {
+  tab = open_tab("/")
+  tab.click("Change the truck")
+  tab.type("Inside length, cm", "300")
+  tab.type("Inside width, cm", "")
+  tab.click("Save")
+  tab.click("Cancel")
+  expect tab.is_visible("24 of 27 aboard") and tab.is_disabled("Undo")
+}
+
+test "a more patient crew has less that's buried" {
+  tab = open_tab("/")
+  tab.type("Cases the crew will set aside", "4")
+  tab.press("enter")
+  expect tab.is_visible("Nothing has to be dug out.")
+}

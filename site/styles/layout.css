@@ -35,7 +35,7 @@
   padding: 0 10px;
   overflow: auto;
 
-  .drawing { width: max(min(100cqw, 100cqh * var(--aspect) - 2px), 440px * var(--aspect)) }
+  .drawing { width: max(min(100cqw, 100cqh * var(--aspect) - 2px), var(--least-height, 360px) * var(--aspect)) }
 }
 
 /* This floats over the road, so that the drawings don't move when it appears. */

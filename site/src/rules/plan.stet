@@ -2,7 +2,6 @@
 import ./cases { Case }
 import ./draft { Draft, Patience }
 import ./load { Load }
-import ./piece { Piece }
 import ./straps { Run, Strap }
 
 pub type Plan {
@@ -47,9 +46,9 @@ pub fn Plan.to_draft(self) -> Draft {
   entered
 }
 
-pub fn Plan.with_pieces(self, pieces: [Piece]) -> Plan {
-  var entered = @to_draft()
-  entered.arrange(pieces)
+pub fn Plan.repacked(self, load: Load, used: [Strap]) -> Plan {
+  var entered = Draft { ..@to_draft(), straps: used }
+  entered.arrange(load.pieces)
   Plan.of(entered)
 }
 

@@ -94,7 +94,7 @@ fn strap_stops(run: Run, block: Block, way: Way) -> Bool {
   if way == :nose { run.fences(block) } else { run.presses_on(block) }
 }
 
-fn case_stops(other: Block, block: Block, way: Way) -> Bool {
+pub fn case_stops(other: Block, block: Block, way: Way) -> Bool {
   gap = match way {
     :nose => block.along.from - other.along.to
     :door => other.along.from - block.along.to

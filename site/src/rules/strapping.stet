@@ -16,18 +16,22 @@ pub fn useful_at(load: Load, slot: Slot) -> List<Run> {
 }
 
 // Secures all that straps can, with none to spare. It begins with a strap everywhere, and takes
-// each away if the rest can do without it. The high ones are tried first, and then those that are
-// ahead of another, which leaves straps that are short and easy to reach.
+// each away if the rest can do without it. The straight and the high ones are tried first, which
+// leaves straps that pull tight and are easy to reach.
 pub fn enough_for(load: Load) -> List<Strap> {
-  everywhere = straps.slots(load.truck).flat_map(slot => useful_at(load, slot))
-  var kept = without_doubles(load, everywhere)
+  var kept = plenty_for(load)
   most = securing.secured(load, kept).size
-  for run in kept.sorted_by(it => (-it.strap.rail.height, it.anchor)) {
+  for run in kept.sorted_by(it => (it.anchor < it.seam, -it.strap.rail.height, it.anchor)) {
     others = kept.filter(it => it != run)
     if securing.secured(load, others).size == most { kept = others }
   }
 
   kept.map(run => run.strap)
+}
+
+// A strap wherever one could help.
+pub fn plenty_for(load: Load) -> List<Run> {
+  without_doubles(load, straps.slots(load.truck).flat_map(slot => useful_at(load, slot)))
 }
 
 // Several slots often lead to the same seam. Of those, this keeps the last that wraps round the

@@ -3,6 +3,7 @@ import icons { Icon }
 import ../anchors
 import ../carry
 import ../drawing/frame
+import ../packing
 import ../session
 import ./drawing { Drawing }
 import ./inspector { Inspector }
@@ -44,8 +45,23 @@ view Toolbar() {
         <Icon name={icons.link}/>"Place straps"
       </button>
     </div>
-    <button class="small ghost end" disabled={is_empty} on.click={anchors.strap_all()}>
+    <button
+      class="small ghost end"
+      disabled={is_empty and session.current.straps.is_empty()}
+      on.click={packing.unload_all()}
+    >
+      <Icon name={icons.log_out}/>"Unload all"
+    </button>
+    <button class="small ghost" disabled={is_empty} on.click={anchors.strap_all()}>
       <Icon name={icons.lock}/>"Strap it for me"
+    </button>
+    <button
+      class="small primary"
+      disabled={session.current.cases.is_empty()}
+      aria-busy={packing.pack.running}
+      on.click={packing.pack()}
+    >
+      <Icon name={icons.wand_sparkles}/>"Pack it for me"
     </button>
   </div>
 }

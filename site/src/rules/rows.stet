@@ -1,0 +1,69 @@
+// Builds one row of cases from wall to wall, for the packer. A row's cases all have about the same
+// depth, so that one strap lies against a whole tier.
+import ./block { Block }
+import ./cases { Case, Stance }
+import ./load
+import ./piece { Corner, Piece }
+import ./securing
+import ./straps { Rail, slack }
+import ./truck { Truck }
+
+// The space for a row. It begins at `x`, against the row that's `ahead`, and isn't stacked above
+// `ceiling`.
+pub data Bay { truck: Truck, x: Int, depth: Int, ceiling: Int, ahead: List<Piece> }
+
+// Takes the cases in order, first for the floor and then for the top.
+pub fn Bay.filled(self, cases: [Case]) -> List<Piece> {
+  var row = @spread(@floor_tier(cases)).filter(piece => @can_secure(piece.block))
+  for case in cases {
+    if row.any(piece => piece.id() == case.id) { continue }
+    row.push(@stacked(case, row) else continue)
+  }
+
+  row
+}
+
+fn Bay.floor_tier(self, cases: [Case]) -> List<Piece> {
+  var tier = List<Piece>(), y = 0
+  for case in cases {
+    piece = @standing(case, Corner { x: @x, y }).first_where(it => load.could_join(@truck, it, []))
+      else continue
+    y = piece.block.across.to
+    tier.push(piece)
+  }
+
+  tier
+}
+
+// Shares out a wide gap, so that the next row has something to lean on all the way across.
+fn Bay.spread(self, tier: [Piece]) -> List<Piece> {
+  spare = @truck.width - tier.sum(piece => piece.block.across.size())
+  List.filled_by(tier.size, at => {
+    shift = if spare <= 2 * slack { spare / 2 } else { spare * (at + 1) / (tier.size + 1) }
+    tier[at].moved_to(Corner { x: @x, y: tier[at].corner().y + shift })
+  })
+}
+
+// Nothing is put on a case that's lighter than itself.
+fn Bay.stacked(self, case: Case, row: [Piece]) -> Piece? {
+  for base in row.filter(it => it.case.weight >= case.weight).sorted_by(it => it.block.up.to) {
+    for piece in @standing(case, Corner { ..base.corner(), z: base.block.up.to }) {
+      if piece.block.up.to > @ceiling or not @can_secure(piece.block) { continue }
+      if load.could_join(@truck, piece, row) { return piece }
+    }
+  }
+
+  none
+}
+
+// The ways that the case can stand at this corner and have the row's depth.
+fn Bay.standing(self, case: Case, corner: Corner) -> List<Piece> {
+  fitting = case.stances().filter(stance => 0 <= @depth - case.extent(stance).along <= slack)
+  fitting.filter_map(stance => Piece.at(case, stance, corner))
+}
+
+// It needs something ahead of it, and a rail at its height for the strap behind it.
+fn Bay.can_secure(self, block: Block) -> Bool {
+  Rail.all.any(rail => block.up.surrounds(rail.height))
+    and (@x == 0 or @ahead.any(other => securing.case_stops(other.block, block, :nose)))
+}

@@ -4,6 +4,7 @@
 @import "./styles/manifest.css";
 @import "./styles/checks.css";
 @import "./styles/forms.css";
+@import "./styles/calls.css";
 
 /* The page is dark, as it is backstage, with the yellow of a ratchet strap. */
 @palette { color: #f5c431; gray: cool }

@@ -1,8 +1,11 @@
+import widgets/tabs
 import widgets/toasts
 import widgets/tooltips
 import ./editors
 import ./keys
+import ./screens
 import ./session
+import ./views/calls_screen { CallsScreen }
 import ./views/carried { Carried }
 import ./views/case_form { CaseForm }
 import ./views/case_list { CaseList }
@@ -19,20 +22,29 @@ view Page() {
         "The pack that was saved in this browser couldn't be read, so this is the sample."
       </p>
     }
-    <main class="pack">
-      <CaseList/>
-      <Stage/>
-      <aside class="checks" aria-label="Checks">
-        <Verdict/>
-        <AxleLoads/>
-        <Faults/>
-      </aside>
-    </main>
+    <tabs.Panel id="screens" class="screen">
+      match screens.showing {
+        :pack => <PackScreen/>
+        :calls => <CallsScreen/>
+      }
+    </tabs.Panel>
     if editors.showing is some(editor) { <Editor editor={editor}/> }
     <Carried/>
     <toasts.ToastList/>
     <tooltips.Tooltips/>
   </div>
+}
+
+view PackScreen() {
+  <main class="pack">
+    <CaseList/>
+    <Stage/>
+    <aside class="checks" aria-label="Checks">
+      <Verdict/>
+      <AxleLoads/>
+      <Faults/>
+    </aside>
+  </main>
 }
 
 view Editor(editor: editors.Editor) {

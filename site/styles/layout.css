@@ -15,8 +15,11 @@
   h1 svg { width: 22px; height: 22px; color: var(--strap) }
   .title { flex: 1; min-width: 0; border-color: transparent; background: none; box-shadow: none; text-overflow: ellipsis }
   .title:hover { border-color: var(--border) }
+  [role=tablist] { flex: none; margin: 0; border: 0; box-shadow: none }
   .tools { display: flex; gap: 2px }
 }
+
+.screen { display: flex; flex: 1; flex-direction: column; min-height: 0; margin: 0; padding: 0; outline: none }
 
 .pack { display: grid; flex: 1; grid-template: minmax(0, 1fr) / 268px minmax(0, 1fr) 264px; min-height: 0; padding: 0 }
 

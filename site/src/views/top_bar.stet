@@ -1,10 +1,21 @@
 import icons { Icon }
+import widgets/tabs
 import ../editors
+import ../screens { Screen }
 import ../session
 
 pub view TopBar() {
   <header class="top-bar">
     <h1><Icon name={icons.truck}/><span>"Tour Truck Pack"</span></h1>
+    <tabs.Tabs
+      id="screens"
+      aria-label="Screens"
+      items={Screen.all}
+      selected={screens.showing}
+      on.select={screens.show(value)}
+    >
+      view label(screen) { {screen.label} }
+    </tabs.Tabs>
     <input
       class="title"
       aria-label="Name of this pack"

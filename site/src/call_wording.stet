@@ -1,0 +1,63 @@
+// The words of a loading call. Left and right are as the crew sees them, looking in from the door.
+import ./rules/calls { Call }
+import ./rules/load { Load }
+import ./rules/piece { Piece }
+import ./rules/strapping
+import ./rules/straps { Run }
+import ./wording
+
+pub fn subject(call: Call) -> Text {
+  match call {
+    :load(piece) => piece.case.name
+    :strap(run) => "Strap {wording.strap_name(run.strap)}"
+    :no_place(case) => case.name
+  }
+}
+
+pub fn directions(call: Call, load: Load) -> Text {
+  match call {
+    :load(piece) =>
+      "{stance(piece)}, {wording.footing(piece, load)}. {depth(piece)}, {lane(piece, load)}."
+    :strap(run) => strap_path(run, load)
+    :no_place(_) => "It has no place in the truck, and is still on the dock."
+  }
+}
+
+fn stance(piece: Piece) -> Text {
+  pose = match piece.stance.pose {
+    :wheels => if piece.case.tipping == :upright { "Keep upright" } else { "Wheels down" }
+    :side => "Tip on its side"
+    :end => "Tip on its end"
+  }
+
+  (along, across) = (piece.block.along.size(), piece.block.across.size())
+  if along == across {
+    pose
+  } else if along > across {
+    "{pose}, lengthwise"
+  } else {
+    "{pose}, crosswise"
+  }
+}
+
+fn depth(piece: Piece) -> Text {
+  if piece.block.along.from == 0 {
+    "At the nose"
+  } else {
+    "{piece.block.along.from} cm from the nose"
+  }
+}
+
+fn lane(piece: Piece, load: Load) -> Text {
+  if piece.block.across.from == 0 { return "against the left wall" }
+  if piece.block.across.to == load.truck.width { return "against the right wall" }
+  "{piece.block.across.from} cm from the left wall"
+}
+
+fn strap_path(run: Run, load: Load) -> Text {
+  touched = strapping.touched(load, run)
+  behind = touched.filter(piece => run.presses_on(piece.block)).map(piece => piece.case)
+  if not behind.is_empty() { return "Behind {wording.names(behind)}." }
+  if touched.is_empty() { return "It isn't against any case." }
+  "Straight across, ahead of {wording.names(touched.map(piece => piece.case))}."
+}

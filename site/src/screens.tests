@@ -1,0 +1,49 @@
+import test_tabs { css, open_tab }
+import ./helpers { listed_names, open_with }
+import ./rules/cases { Case }
+import ./rules/fixtures { crate, drafted, put }
+import ./rules/straps { Strap }
+
+with test_tabs
+
+test "the sheet gives each call in order, with its place, and maps each tier" {
+  tipped = Case { ..crate(2, length: 50, width: 70), tipping: :side }
+  wide = Case { ..crate(3, width: 120), tipping: :end }
+  pieces = [put(crate(1, length: 80), 0, 0), put(tipped, 0, 0, 60), put(wide, 80, 124)]
+  var saved = drafted(pieces, on_dock: [crate(4)], straps: [Strap { slot: 2, rail: :low }])
+  saved.placements[1].stance.pose = :side
+  tab = open_with(saved)
+  tab.click("Loading calls")
+
+  expect tab.texts(css(".calls b"))
+    == ["Case 1", "Case 2", "Strap slot 2, low rail", "Case 3", "Case 4"]
+  expect tab.texts(css(".calls p")) == [
+    "Keep upright, lengthwise, on the floor. At the nose, against the left wall.",
+    "Tip on its side, crosswise, on top of Case 1. At the nose, against the left wall.",
+    "Behind Case 1.",
+    "Wheels down, crosswise, on the floor. 80 cm from the nose, against the right wall.",
+    "It has no place in the truck, and is still on the dock.",
+  ]
+  expect tab.texts(css(".maps figure:first-child [data-department] text")) == ["1", "4"]
+  expect tab.texts(css(".maps figure:last-child [data-department] text")) == ["2"]
+  expect tab.texts(css(".cautions li"))
+    == ["Not aboard: Case 4.", "Free to roll: Case 2 and Case 3."]
+
+  // The middles are 110, 95 and 180 cm behind the front axle, so the rear one takes 86 kg.
+  expect tab.texts(css(".figures"))
+    == ["7.5 t box truck · 3 cases, 300 kg · 1 strap · front axle 2,564 kg · rear axle 1,936 kg"]
+}
+
+test "the sample's sheet names each case once" {
+  tab = open_tab("/")
+  names = listed_names(tab)
+  tab.click("Loading calls")
+  expect names.size == 27
+    and tab.texts(css(".calls li:not(.strap-call) b")).sorted() == names.sorted()
+}
+
+test "an empty pack has no calls" {
+  tab = open_with(drafted([]))
+  tab.click("Loading calls")
+  expect tab.is_visible("There's nothing to call until you've added some cases.")
+}

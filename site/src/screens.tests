@@ -1,4 +1,4 @@
-import test_tabs { css, open_tab }
+import test_tabs { css, open_tab, wait }
 import ./helpers { listed_names, open_with }
 import ./rules/cases { Case }
 import ./rules/fixtures { crate, drafted, put }
@@ -46,4 +46,24 @@ test "an empty pack has no calls" {
   tab = open_with(drafted([]))
   tab.click("Loading calls")
   expect tab.is_visible("There's nothing to call until you've added some cases.")
+}
+
+test "the calls are played one at a time, and the door view shows those that have been made" {
+  tab = open_tab("/")
+  tab.click("Loading calls")
+  expect tab.count(css(".door-view .case")) == 24 and tab.count(css(".door-view .webbing")) == 4
+  tab.click("Play")
+  wait(2s)
+  tab.click("Pause")
+  wait(5s)
+  expect tab.is_visible("Call 3 of 31") and tab.texts(css(".now-calling b")) == ["Tour office"]
+  expect tab.count(css(".door-view .case")) == 3
+  tab.click("Previous call")
+  expect tab.texts(css(".door-view .latest")) == ["Wardrobe"]
+  tab.click("Play")
+  wait(1m)
+  expect tab.is_visible("Call 28 of 31") and tab.is_visible("Play")
+  tab.type("Call", "31")
+  expect tab.texts(css(".now-calling b")) == ["Rigging steel"] and tab.is_disabled("Next call")
+  expect tab.count(css(".door-view .case")) == 24
 }

@@ -43,7 +43,7 @@ pub view CaseShape(angle: Angle, seen: Sighting, ...g) {
   </g>
 }
 
-view Corners(area: Area) {
+pub view Corners(area: Area) {
   (left, top, right, bottom) = (area.x + 1, area.y + 1, area.right() - 1, area.bottom() - 1)
 
   <path
@@ -53,7 +53,7 @@ view Corners(area: Area) {
 }
 
 // The name runs up the case if that's the only way to give it room.
-view Name(name: Str, area: Area, is_tipped: Bool) {
+pub view Name(name: Str, area: Area, is_tipped: Bool) {
   text = if is_tipped { "↷ {name}" } else { "{name}" }
   is_sideways = area.height > area.width
       and stencil.lines(text, area.width - 2, area.height).any(line => line.ends_with("…"))

@@ -10,6 +10,7 @@ import ./views/carried { Carried }
 import ./views/case_form { CaseForm }
 import ./views/case_list { CaseList }
 import ./views/checks { AxleLoads, Faults, Verdict }
+import ./views/help { Help }
 import ./views/stage { Stage }
 import ./views/top_bar { TopBar }
 import ./views/truck_form { TruckForm }
@@ -52,5 +53,6 @@ view Editor(editor: editors.Editor) {
     :new_case => <CaseForm key="new" original={none}/>
     :case(case) => <CaseForm key={case.id} original={case}/>
     :truck => <TruckForm/>
+    :help => <Help/>
   }
 }

@@ -1,7 +1,7 @@
 // Which dialog is open.
 import ./rules/cases { Case }
 
-pub type Editor = new_case | case(Case) | truck
+pub type Editor = new_case | case(Case) | truck | help
 
 pub var showing: Editor? = none
 

@@ -7,7 +7,7 @@ import ./session
 
 pub type Action = roll(Way, distance: Int) | turn | tip | unload | deselect | undo | redo
 
-pub const for_a_case: List<Command<Action>> = [
+const for_a_case: List<Command<Action>> = [
   Command { id: :roll(:nose, distance: nudge), label: "Roll forward 5 cm", keys: "left" },
   Command { id: :roll(:door, distance: nudge), label: "Roll back 5 cm", keys: "right" },
   Command { id: :roll(:left, distance: nudge), label: "Roll left 5 cm", keys: "down" },
@@ -35,19 +35,22 @@ pub const for_a_case: List<Command<Action>> = [
   Command { id: :turn, label: "Turn", keys: "r" },
   Command { id: :tip, label: "Tip", keys: "t" },
   Command { id: :unload, label: "Unload", keys: "delete" },
+  Command { id: :unload, label: "Unload", keys: "backspace" },
   Command { id: :deselect, label: "Select nothing", keys: "escape" },
 ]
 
-pub const anywhere: List<Command<Action>> = [
+const anywhere: List<Command<Action>> = [
   Command { id: :undo, label: "Undo", keys: "mod+z" },
   Command { id: :redo, label: "Redo", keys: "mod+shift+z" },
 ]
+
+pub const all = for_a_case + anywhere
 
 var listener = Listener()
 
 pub fn press(key: KeyEvent) {
   if carry.hand is not none { return press_while_carrying(key) }
-  commands = if session.selected is none { anywhere } else { for_a_case + anywhere }
+  commands = if session.selected is none { anywhere } else { all }
   chosen = @listener.press(key, commands) else return
   match chosen {
     :undo => session.step_back()

@@ -73,8 +73,13 @@ fn best_row(bay: Bay, waiting: [Case], style: Style) -> List<Piece>? {
 
 fn best_row_of(bay: Bay, next: [Case], style: Style) -> List<Piece>? {
   depths = Set.of(next.flat_map(case => case.stances().map(stance => case.extent(stance).along)))
-  rows =
-    depths.keys().map(depth => Bay { ..bay, depth }.filled(next)).filter(row => not row.is_empty())
+  var trial = copy bay, rows = List<List<Piece>>()
+  for depth in depths {
+    trial.depth = depth
+    row = trial.filled(next)
+    if not row.is_empty() { rows.push(row) }
+  }
+
   rows.max_by(row => worth(row, next, style))
 }
 

@@ -1,6 +1,9 @@
 import icons { Icon }
+import uploads
+import widgets/menus
 import widgets/tabs
 import ../editors
+import ../files
 import ../screens { Screen }
 import ../session
 
@@ -45,6 +48,41 @@ pub view TopBar() {
       >
         <Icon name={icons.redo_2}/>
       </button>
+      <FileTools/>
+      <button
+        class="ghost icon"
+        aria-label="How it works"
+        data-tip="How it works"
+        on.click={editors.open(:help)}
+      >
+        <Icon name={icons.circle_question_mark}/>
+      </button>
     </div>
   </header>
+}
+
+view FileTools() {
+  <menus.Menu class="ghost icon" aria-label="New pack" data-tip="New pack">
+    view label() { <Icon name={icons.file_plus}/> }
+    <menus.MenuItem on.click={files.start_empty()}>"Start with no cases"</menus.MenuItem>
+    <menus.MenuItem on.click={files.open_sample()}>"Open the sample"</menus.MenuItem>
+  </menus.Menu>
+  <uploads.FileButton
+    class="ghost icon"
+    aria-label="Open a file"
+    data-tip="Open a file"
+    accept=".json,application/json"
+    multiple={false}
+    on.files={for file in value { files.open(file) }}
+  >
+    <Icon name={icons.folder_open}/>
+  </uploads.FileButton>
+  <button
+    class="ghost icon"
+    aria-label="Save to a file"
+    data-tip="Save to a file"
+    on.click={files.download()}
+  >
+    <Icon name={icons.download}/>
+  </button>
 }

@@ -1,0 +1,40 @@
+// The dialog that explains the checks and lists the keys.
+import widgets/dialog
+import widgets/shortcuts
+import ../editors
+import ../keys
+import ../rules/cases { Department }
+import ../rules/straps { Rail, slack }
+import ../wording
+
+pub view Help() {
+  heights = wording.listed(Rail.all.map(rail => "{rail.height}"))
+
+  <dialog.Dialog class="help" aria-label="How it works" on.close={editors.close()}>
+    <h2 tabindex="-1" autofocus>"How it works"</h2>
+    <ul class="legend">
+      for department in Department.all {
+        <li data-department={department.name}>{department.label}</li>
+      }
+    </ul>
+    <p>
+      <b>"Secured. "</b>
+      "A case needs a wall, a strap or a secured case within {slack} cm on all four sides, and anything under it has to be secured too. The door doesn't count. A tipped case, marked ↷, can slide, so it's held to the same rule."
+    </p>
+    <p>
+      <b>"Straps. "</b>
+      "The rails are {heights} cm above the floor. A strap goes from its slots round the back of the row beside them, and stops the cases that it touches from rolling back or sideways. A strap that runs straight across also stops those behind it from rolling forward."
+    </p>
+    <p>
+      <b>"Buried. "</b>
+      "The list of cases is in the order that the next hall needs the cases. Drag a row's handle to change it. A case is buried when too many that are needed later are on it or between it and the door."
+    </p>
+    <p>
+      <b>"Not checked. "</b>
+      "The page doesn't know how strong a strap, a slot or a lid is, or whether a tall case could topple. Its axle loads are estimates."
+    </p>
+    <h3>"Keys"</h3>
+    <shortcuts.Sheet commands={keys.all}/>
+    <footer><button on.click={editors.close()}>"Close"</button></footer>
+  </dialog.Dialog>
+}

@@ -6,6 +6,7 @@
 @import "./styles/forms.css";
 @import "./styles/calls.css";
 @import "./styles/rehearsal.css";
+@import "./styles/narrow.css";
 
 /* The page is dark, as it is backstage, with the yellow of a ratchet strap. */
 @palette { color: #f5c431; gray: cool }

@@ -28,3 +28,18 @@ test "the first screen reports the sample's axle loads and faults" with test_tab
   expect tab.is_visible("Not ready to drive")
   expect tab.count(css("#view-top .loose path")) == 2 and tab.count(css("#view-top .buried")) == 1
 }
+
+test "both screens fit a phone" with test_tabs {
+  tab = open_tab("/")
+  tab.resize(360, 740)
+  tab.click("Select Sub 3")
+  expect not tab.overflows_horizontally(css("html"))
+  tab.click("Loading calls")
+  expect not tab.overflows_horizontally(css("html"))
+}
+
+test "the page stands up to random use" with test_tabs {
+  set_time_limit(2m)
+  tab = open_tab("/")
+  expect tab.run_random_steps(80) succeeds
+}

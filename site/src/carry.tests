@@ -1,4 +1,5 @@
-import test_tabs { BrowserTab, css, open_tab }
+import json
+import test_tabs { BrowserTab, css, open_blank_tab, open_tab }
 import ./helpers { open_with, refusal, whereabouts }
 import ./rules/cases { Case }
 import ./rules/fixtures { crate, drafted, put }
@@ -93,4 +94,27 @@ test "a drop keeps what another tab did during the drag" {
   other.click("Load Case 3")
   tab.pointer_up()
   expect whereabouts(tab).starts_with("450 cm") and tab.is_visible("3 of 3 aboard")
+}
+
+test "a finger selects a case with a tap, which leaves it where it is, and drags it" {
+  tab = open_blank_tab()
+  tab.add_touch_screen()
+  tab.visit("/")
+  tab.store(:local, "plan", json.encode(drafted([put(crate(1), 8, 8)])))
+  tab.reload()
+  tab.tap(css("#view-top .case"))
+  expect whereabouts(tab).starts_with("8 cm from the nose, 8 from")
+  tab.finger_down(top, 38.0, 206.0)
+  tab.finger_move(top, 100.0, 206.0)
+  tab.finger_move(top, 230.0, 210.0)
+  tab.finger_up()
+  expect whereabouts(tab).starts_with("200 cm from the nose, 0 from")
+}
+
+test "pressing a case takes the keys from a field that had them" {
+  tab = open_three()
+  tab.type("Name of this pack", "Oslo")
+  tab.click(css("#view-top [aria-label='Case 2']"))
+  tab.press("left")
+  expect whereabouts(tab).starts_with("295 cm") and tab.value("Name of this pack") == "Oslo"
 }

@@ -64,7 +64,7 @@
 /* A press on the empty truck lands on the drawing itself, which clears the selection. */
 .drawing > [aria-hidden] { pointer-events: none }
 
-.pack .case { cursor: grab; touch-action: none }
+.pack .case { cursor: grab }
 .pack .case:hover .shell { stroke: white }
 .ghost-case { fill: #ff5a5255; stroke: var(--alarm); stroke-width: 3; stroke-dasharray: 8 5; pointer-events: none }
 

@@ -17,6 +17,7 @@
   .title:hover { border-color: var(--border) }
   [role=tablist] { flex: none; margin: 0; border: 0; box-shadow: none }
   .tools { display: flex; gap: 2px }
+  .truck span { max-width: 12rem; overflow: hidden; text-overflow: ellipsis; white-space: nowrap }
 }
 
 .screen { display: flex; flex: 1; flex-direction: column; min-height: 0; margin: 0; padding: 0; outline: none }

@@ -14,7 +14,12 @@ pub view Stage() {
 
   <div class="stage" class.strapping={anchors.is_strapping}>
     <Toolbar/>
-    <div class="drawings" style.--aspect={F64(top.width) / F64(top.height + side.height)}>
+    // A finger on a case drags it, and one anywhere else scrolls.
+    <div
+      class="drawings"
+      on.touchmove={if carry.drag.is_pressed { event.prevent_default() }}
+      style.--aspect={F64(top.width) / F64(top.height + side.height)}
+    >
       <Drawing angle={:top}/>
       <Drawing angle={:side}/>
     </div>

@@ -57,6 +57,11 @@ test "a case is stacked from a menu, and goes to the dock with the one under it"
   tab.click(role(:menuitem, "Case 1"))
   expect whereabouts(tab).ends_with("on top of Case 1.")
 
+  tab.click("Stack on")
+  tab.press("up")
+  tab.press("escape")
+  expect whereabouts(tab).starts_with("0 cm from the nose, 0 from")
+
   tab.click("Select Case 1")
   tab.press("r")
   expect refusal(tab) == "Take Case 2 off Case 1 first."

@@ -41,9 +41,15 @@ pub fn Hand.carried_to(self, to: Corner) -> List<Piece> {
 pub fn Hand.put_down(self, at: Corner) -> Load { Load.of(@truck, @rest + @carried_to(at)) }
 
 pub fn Hand.fits(self, at: Corner) -> Bool {
-  load.could_join(@truck, @held.moved_to(at), @rest) and @carried_to(at)[1..].all(rider => {
-    rider.block.up.to <= @truck.height and not @rest.any(it => it.block.collides_with(rider.block))
-  })
+  if not load.could_join(@truck, @held.moved_to(at), @rest) { return false }
+  if @riders.is_empty() { return true }
+
+  all = @rest + @carried_to(at)
+  for rider in @rest.size + 1..all.size {
+    if not load.could_join(@truck, all[rider], all[..rider]) { return false }
+  }
+
+  true
 }
 
 // Where the held piece comes to rest if it's lowered from above.

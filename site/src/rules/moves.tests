@@ -18,6 +18,11 @@ test "a stacked case stops before it would fall" {
   expect rolled(hand, :door, 999) == Corner { x: 20, y: 0, z: 60 }
 }
 
+test "a stack stops when a case that overhangs it meets the wall" {
+  hand = holding(crate(1), [put(crate(1), 100, 0), put(crate(2), 90, 0, 60)])
+  expect rolled(hand, :nose, 999) == Corner { x: 10, y: 0 }
+}
+
 test "tipping goes round the poses that are allowed" {
   either = put(Case { ..crate(1), tipping: :either }, 0, 0)
   expect tipped(either).pose == :side

@@ -1,3 +1,4 @@
+import site
 import widgets/tabs
 import widgets/toasts
 import widgets/tooltips
@@ -14,6 +15,8 @@ import ./views/help { Help }
 import ./views/stage { Stage }
 import ./views/top_bar { TopBar }
 import ./views/truck_form { TruckForm }
+
+const config = site.Config { base: "./" }
 
 view Page() {
   <div class="app dark" on.keydown={keys.press(event)}>

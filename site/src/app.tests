@@ -25,7 +25,7 @@ test "the first screen reports the sample's axle loads and faults" with test_tab
     == ["Feeder cable Can roll back.", "Power distro Can roll back."]
   expect tab.texts(css(".buried-cases li"))
     == ["Mic box 4 cases to set aside first: Tops 1, Sub 1, Sub 2 and FOH desk."]
-  expect tab.is_visible("Not ready to drive")
+  expect tab.is_visible("Not ready to drive") and tab.is_visible("3 on the dock · 2 free to roll")
   expect tab.count(css("#view-top .loose path")) == 2 and tab.count(css("#view-top .buried")) == 1
 }
 

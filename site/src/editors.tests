@@ -26,6 +26,14 @@ test "several of one case are added with numbers, and are needed last" {
     == ["120×50×70 cm · 95 kg · May tip on its side, nothing on top"]
 }
 
+test "a new case is scrolled into view at the end of a long list" {
+  tab = open_tab("/")
+  tab.resize(1280, 800)
+  begin_trunk(tab)
+  tab.click("Add to the dock")
+  expect tab.bounding_box("Select Trunk").y < 800.0
+}
+
 test "a case with a missing or impossible entry isn't added" {
   tab = open_with(drafted([]))
   for (field, wrong) in [

@@ -6,7 +6,7 @@ import ./rules/hand { Hand }
 import ./rules/load { Load, Refusal }
 import ./rules/piece { Piece }
 import ./rules/straps { Strap }
-import ./rules/survey { Loose }
+import ./rules/survey { Loose, Survey }
 
 pub fn kilograms(weight: Int) -> Text { "{weight.with_commas()} kg" }
 
@@ -76,6 +76,19 @@ pub fn strap_name(strap: Strap) -> Text { "slot {strap.slot}, {strap.rail.name} 
 
 pub fn fouled(strap: Strap) -> Text {
   "A strap at {strap_name(strap)} has no clear line across the truck, so it holds nothing."
+}
+
+// Why the truck can't leave yet, in a few words.
+pub fn holdups(survey: Survey) -> Text {
+  var found = List<Text>()
+  if not survey.dock.is_empty() { found.push("{survey.dock.size} on the dock") }
+  if not survey.loose.is_empty() { found.push("{survey.loose.size} free to roll") }
+  if not survey.fouled.is_empty() {
+    found.push(survey.fouled.size.with_noun("fouled strap", "fouled straps"))
+  }
+
+  if not survey.warnings.is_empty() { found.push("check the axles") }
+  found.join(" · ")
 }
 
 pub fn axle_warning(warning: Warning) -> Text {

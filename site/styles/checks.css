@@ -7,8 +7,8 @@
   border-radius: var(--radius);
   background: var(--destructive-soft);
   color: var(--destructive);
-  font-weight: 650;
 
+  small { display: block; color: inherit }
   &.ready { background: var(--success-soft); color: var(--success) }
 }
 

@@ -1,7 +1,9 @@
 // Where things go in the two flat views. Both are in centimeters and share their x, with the cab on
 // the left, so they line up one above the other. The side view looks at the truck's left wall.
 import ../rules/block { Block }
+import ../rules/load { Load }
 import ../rules/piece { Piece }
+import ../rules/straps { Run }
 import ../rules/truck { Truck }
 
 pub table Angle | label: Str {
@@ -72,21 +74,32 @@ pub fn outline(angle: Angle, truck: Truck, block: Block) -> Area {
   }
 }
 
-// `clear` is a part of `area` that no nearer piece hides, which is where its name can go.
-pub data Sighting { piece: Piece, area: Area, clear: Area }
+// `clear` is a part of `area` that no nearer piece or strap hides, which is where its name can go.
+pub data Sighting { piece: Piece, area: Area, clear: Area, is_covered: Bool = false }
 
 // The pieces from the farthest to the nearest, which is the order to draw them in.
-pub fn sightings(angle: Angle, truck: Truck, pieces: [Piece]) -> List<Sighting> {
+pub fn sightings(angle: Angle, load: Load, runs: [Run]) -> List<Sighting> {
   var seen = List<Sighting>()
-  for piece in pieces.sorted_by(it => if angle == :top {
-    it.block.up.from
-  } else {
-    -it.block.across.from
-  }) {
-    area = outline(angle, truck, piece.block)
-    for edit farther in seen { farther.clear = farther.clear.without(area) }
+  for piece in load.pieces.sorted_by(it => nearness(angle, it.block)) {
+    area = outline(angle, load.truck, piece.block)
+    for edit farther in seen {
+      farther.clear = farther.clear.without(area)
+      farther.is_covered = farther.clear != farther.area
+    }
+
     seen.push(Sighting { piece, area, clear: area })
   }
 
+  if angle == :top { return seen }
+  for run in runs {
+    y = load.truck.height - run.strap.rail.height
+    webbing = Area { x: run.anchor - 4, y: y - 3, width: run.seam - run.anchor + 4, height: 6 }
+    for edit sighting in seen { sighting.clear = sighting.clear.without(webbing) }
+  }
+
   seen
+}
+
+fn nearness(angle: Angle, block: Block) -> Int {
+  if angle == :top { block.up.from } else { -block.across.from }
 }

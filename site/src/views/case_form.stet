@@ -104,7 +104,9 @@ fn add(case: Case, copies: Int) {
     }
   })
 
-  session.select(session.current.cases.last()?.id)
+  newest = session.current.cases.last() else panic("a case was just added")
+  session.select(newest.id)
+  Window.scroll_into_view("case-{newest.id}")
 }
 
 fn delete(case: Case) {

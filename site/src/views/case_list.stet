@@ -47,7 +47,12 @@ view CaseRow(case: Case) {
   rank = (session.current.cases.find_where(it => it.id == case.id) else return) + 1
   is_on_dock = session.current.load.find(case.id) is none
 
-  <div class="case-row" class.on-dock={is_on_dock} data-department={case.department.name}>
+  <div
+    id="case-{case.id}"
+    class="case-row"
+    class.on-dock={is_on_dock}
+    data-department={case.department.name}
+  >
     <button
       class="plain"
       aria-label="Select {case.name}"

@@ -22,9 +22,8 @@ pub view CaseShape(angle: Angle, seen: Sighting, ...g) {
 
   <g
     class="case"
-    class.tipped={piece.stance.pose != :wheels}
     class.stacked={piece.block.up.from > 0}
-    class.covered={seen.clear != area}
+    class.covered={seen.is_covered}
     data-department={piece.case.department.name}
     ...
   >

@@ -12,7 +12,12 @@ pub view Verdict() {
 
   <p class="verdict" class.ready={is_ready} role="status">
     <Icon name={if is_ready { icons.circle_check } else { icons.triangle_alert }}/>
-    if is_ready { "Ready to drive" } else { "Not ready to drive" }
+    <span>
+      <b>
+        if is_ready { "Ready to drive" } else { "Not ready to drive" }
+      </b>
+      if not is_ready { <small>{wording.holdups(carry.report)}</small> }
+    </span>
   </p>
 }
 

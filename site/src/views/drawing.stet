@@ -11,7 +11,7 @@ import ./truck_body { BodyFromAbove, BodyFromTheSide }
 pub view Drawing(angle: Angle) {
   live truck = session.current.load.truck
   live whole = frame.whole(angle, @truck)
-  live sightings = frame.sightings(angle, @truck, carry.shown.load.pieces)
+  live sightings = frame.sightings(angle, carry.shown.load, carry.report.runs)
 
   <svg
     id="view-{angle.name}"

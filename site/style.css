@@ -7,6 +7,7 @@
 @import "./styles/calls.css";
 @import "./styles/rehearsal.css";
 @import "./styles/narrow.css";
+@import "./styles/print.css";
 
 /* The page is dark, as it is backstage, with the yellow of a ratchet strap. */
 @palette { color: #f5c431; gray: cool }

@@ -1,4 +1,4 @@
-/* The loading calls, on the screen and on paper. */
+/* The sheet of loading calls. */
 .calls-screen { display: grid; flex: 1; grid-template: minmax(0, 1fr) / minmax(320px, 2fr) minmax(0, 3fr); min-height: 0; padding: 0 }
 
 .paper { padding: 20px; overflow-y: auto }
@@ -57,10 +57,4 @@
   .strap-call .call-number { border-radius: 50%; background: var(--strap) }
   .dock-call { color: #c62820 }
   .dock-call .call-number { border: 1.5px dashed; background: none }
-}
-
-@media print {
-  .top-bar, .rehearsal, .app > .alert { display: none }
-  .app, .screen, .calls-screen, .paper { display: block; height: auto; padding: 0; overflow: visible }
-  .sheet { max-width: none; padding: 0; print-color-adjust: exact }
 }

@@ -59,7 +59,7 @@
   svg { width: 14px; height: 14px }
 }
 
-.selection { fill: #fff2; stroke: white; stroke-width: 3; pointer-events: none; filter: drop-shadow(0 0 2px black) }
+.selection { fill: #fff2; stroke: white; stroke-width: 3; pointer-events: none }
 
 /* A press on the empty truck lands on the drawing itself, which clears the selection. */
 .drawing > [aria-hidden] { pointer-events: none }

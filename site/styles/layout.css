@@ -12,6 +12,7 @@
   background: var(--sidebar);
 
   h1 { display: flex; gap: 8px; align-items: center; font-size: 14px; font-weight: 800; letter-spacing: 0.08em; text-transform: uppercase; white-space: nowrap }
+  h1 span { margin-right: 64px }
   h1 svg { width: 22px; height: 22px; color: var(--strap) }
   .title { flex: 1; min-width: 0; border-color: transparent; background: none; box-shadow: none; text-overflow: ellipsis }
   .title:hover { border-color: var(--border) }

@@ -33,8 +33,8 @@ pub view Drawing(angle: Angle) {
         on.pointerdown={carry.begin_in_drawing(seen.piece, angle, event)}
       />
     }
-    <Marks angle={angle}/>
     <Selection angle={angle}/>
+    <Marks angle={angle}/>
     if angle == :top { <SlotNumbers truck={@truck}/> }
     if anchors.is_strapping { <SlotButtons angle={angle} truck={@truck}/> }
   </svg>
@@ -49,7 +49,7 @@ view Selection(angle: Angle) {
       <Outline class="ghost-case" area={frame.outline(angle, load.truck, ghost.block)}/>
     }
   } else if session.selected is some(case) and load.find(case.id) is some(piece) {
-    <Outline class="selection" area={frame.outline(angle, load.truck, piece.block)}/>
+    <Outline class="selection" area={frame.outline(angle, load.truck, piece.block).shrunk(-2)}/>
   }
 }
 

@@ -37,6 +37,12 @@ pub type Load { pub readonly truck: Truck, pub readonly pieces: List<Piece> }
     }
   }
 
+// Nobody is told to put a case on thin air. One that's off the floor has a lid under it by then.
+pub proof fn nothing_floats(load: Load, at: Size) {
+  require at < load.pieces.size and load.pieces[at].block.up.from > 0
+  claim any earlier in 0..at { load.pieces[at].block.rests_on(load.pieces[earlier].block) }
+}
+
 pub fn Load.empty(truck: Truck) -> Load {
   claim result.truck == truck and result.pieces.is_empty()
 

@@ -56,6 +56,18 @@ pub fn secured(load: Load, runs: [Run]) -> List<Piece> {
   }
 }
 
+// Whatever stopping a case is taken to mean, a load can't hold itself in by leaning in a circle.
+// Every secured case has a strap somewhere between it and the door.
+pub proof fn nothing_rolls_out(load: Load, runs: [Run]) {
+  claim every piece in secured(load, runs) {
+    any run in runs { run.seam >= piece.block.along.to }
+  }
+
+  if secured(load, runs).max_by(piece => piece.block.along.to) is some(last) {
+    prove any run in runs { strap_stops(run, last.block, :door) }
+  }
+}
+
 spec fn holds_itself(load: Load, runs: [Run], group: [Piece]) -> Bool {
   every piece in group {
     load.pieces.has(piece) and is_held(load, runs, group, piece.block)

@@ -22,6 +22,27 @@ pub data Survey {
 }
 
 pub fn Survey.of(plan: Plan) -> Survey {
+  spec secured = securing.secured(plan.load, plan.runs())
+
+  // A case is reported as loose just when it isn't secured.
+  claim every piece in plan.load.pieces {
+    secured.has(piece) != (any loose in result.loose { loose.piece == piece })
+  }
+
+  // A truck is never called ready with a case left behind, a case loose or an axle overloaded.
+  claim if result.is_roadworthy() {
+    every case in plan.cases {
+      any piece in secured { piece.case.id == case.id }
+    }
+  }
+
+  claim result.weights == axles.weigh(plan.load)
+  claim if result.is_roadworthy() {
+    result.weights.front <= plan.load.truck.front.limit
+      and result.weights.rear <= plan.load.truck.rear.limit
+      and result.weights.gross() <= plan.load.truck.gross_limit
+  }
+
   runs = plan.runs()
   held = securing.secured(plan.load, runs)
   weights = axles.weigh(plan.load)

@@ -1,4 +1,6 @@
 import test_tabs { css, open_tab }
+import ./helpers { open_with }
+import ./rules/fixtures { crate, drafted, put }
 
 test "both views draw each case where it is" with test_tabs {
   tab = open_tab("/")
@@ -27,6 +29,37 @@ test "the first screen reports the sample's axle loads and faults" with test_tab
     == ["Mic box 4 cases to set aside first: Tops 1, Sub 1, Sub 2 and FOH desk."]
   expect tab.is_visible("Not ready to drive") and tab.is_visible("3 on the dock · 2 free to roll")
   expect tab.count(css("#view-top .loose path")) == 2 and tab.count(css("#view-top .buried")) == 1
+}
+
+test "the sample's gauges, wheels, straps and signs are drawn where they belong" with test_tabs {
+  tab = open_tab("/")
+  expect tab.attribute(css(".gauge:first-of-type .track div"), "style") == "width: 88%;"
+  expect tab.attribute(css(".wheel", text: "3,006 kg"), "transform") == "translate(-70 280)"
+  expect tab.attribute(css(".wheel", text: "3,444 kg"), "transform") == "translate(380 280)"
+
+  // The strap at slot 4 is 150 cm up a wall that's 230 high, and goes round the row that ends
+  // at 140.
+  expect tab.count(css("#view-side .strap path[d='M 120 80 H 140']")) == 1
+
+  // The drums are against the left wall, which is the near one, and the keys against the right.
+  expect tab.count(css("#view-side [aria-label=Drums].covered")) == 0
+  expect tab.count(css("#view-side [aria-label=Keys].covered")) == 1
+
+  expect tab.texts(css(".case-row:has(.is-loose) b")) == ["Feeder cable", "Power distro"]
+  expect tab.texts(css(".case-row:has(.is-buried) b")) == ["Mic box"]
+  expect tab.texts(css(".case-row.on-dock b")) == ["Motors 1", "Motors 2", "Rigging steel"]
+}
+
+test "a loose case's arrows are on its open sides" with test_tabs {
+  tab = open_with(drafted([put(crate(1), 100, 184)]))
+  arrows = [2, 3, 4].map(
+    at => tab.attribute(css("#view-top .loose path:nth-child({at})"), "transform") else ""
+  )
+  expect arrows == [
+    "translate(100 30) rotate(180)",
+    "translate(160 30) rotate(0)",
+    "translate(130 60) rotate(90)",
+  ]
 }
 
 test "both screens fit a phone" with test_tabs {

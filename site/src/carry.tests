@@ -36,6 +36,15 @@ test "the checks follow a dragged case, which snaps to its neighbor as one step"
   expect whereabouts(tab).starts_with("300 cm") and tab.is_disabled("Undo")
 }
 
+test "a case that's taken by its corner moves as far as the pointer does" {
+  tab = open_three()
+  tab.point_at(top, 350.0, 194.0)
+  tab.pointer_down()
+  tab.point_at(top, 450.0, 114.0)
+  tab.pointer_up()
+  expect whereabouts(tab).starts_with("400 cm from the nose, 80 from")
+}
+
 test "a case is stacked by dragging it up in the side view" {
   tab = open_three()
   tab.point_at(side, 330.0, 200.0)

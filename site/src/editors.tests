@@ -18,12 +18,13 @@ test "several of one case are added with numbers, and are needed last" {
   tab = open_with(drafted([put(crate(1), 0, 0)]))
   begin_trunk(tab)
   tab.type("Allowed positions", "May tip on its side")
+  tab.click("Stays on the floor")
   tab.click("Nothing may go on top")
   tab.type("How many", "2")
   tab.click("Add to the dock")
   expect listed_names(tab) == ["Case 1", "Trunk 1", "Trunk 2"]
   expect tab.texts(css(".about small"))
-    == ["120×50×70 cm · 95 kg · May tip on its side, nothing on top"]
+    == ["120×50×70 cm · 95 kg · May tip on its side, floor only, nothing on top"]
 }
 
 test "a new case is scrolled into view at the end of a long list" {

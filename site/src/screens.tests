@@ -26,6 +26,7 @@ test "the sheet gives each call in order, with its place, and maps each tier" {
   ]
   expect tab.texts(css(".maps figure:first-child [data-department] text")) == ["1", "4"]
   expect tab.texts(css(".maps figure:last-child [data-department] text")) == ["2"]
+  expect tab.count(css(".map rect[x='80'][y='0'][width='60'][height='120']")) == 1
   expect tab.texts(css(".cautions li"))
     == ["Not aboard: Case 4.", "Free to roll: Case 2 and Case 3."]
 

@@ -51,6 +51,26 @@ test "cases have to meet on 10 cm to stop each other" {
   expect secured_ids([put(crate(1), 0, 0), put(crate(2), 60, 51)], [low(1), low(3)]) == [1]
 }
 
+test "cases have to meet on 10 cm of height too" {
+  high = Strap { slot: 3, rail: :middle }
+  for (height, expected) in [(70, 3), (69, 2)] {
+    pieces = [put(crate(1, height: height), 0, 0), put(crate(2), 60, 0), put(crate(3), 60, 0, 60)]
+    expect secured_ids(pieces, [low(1), low(3), high]).size == expected
+  }
+}
+
+fn open_ways_at(y: Int) -> List<Way> {
+  piece = put(crate(1), 0, y)
+  open_ways(loaded([piece]), [], piece.block)
+}
+
+test "each side wall stops a case that's within 5 cm of it" {
+  expect open_ways_at(5) == [:door, :right]
+  expect open_ways_at(6) == [:door, :left, :right]
+  expect open_ways_at(178) == [:door, :left, :right]
+  expect open_ways_at(179) == [:door, :left]
+}
+
 test "a stacked case needs its own strap, and a secured case under it" {
   stack = [put(crate(1), 0, 0), put(crate(2), 0, 0, 60)]
   middle = Strap { slot: 1, rail: :middle }

@@ -17,7 +17,7 @@ It opens on a sample that's nearly packed. **New pack** starts an empty one.
 4. **Watch the checks.** The axle loads, the loose cases and the buried ones follow the drag.
 5. **Open Loading calls** to step through the load as it's seen from the door, and to print the sheet.
 
-**Pack it for me** and **Strap it for me** do steps 2 and 3, by rule of thumb. They do best with cases of like sizes, and may miss a pack that exists. Every change can be undone, and a pack can be saved to a file.
+**Pack it for me** and **Strap it for me** do steps 2 and 3, by rule of thumb. They do best with cases of like sizes, and may miss a pack that exists. Changes can be undone until the page is reloaded, and a pack can be saved to a file.
 
 ## What the words mean here
 

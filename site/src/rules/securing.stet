@@ -5,6 +5,7 @@ import ./load { Load }
 import ./piece { Piece }
 import ./straps { Run, slack }
 import ./truck { Truck }
+import ./words
 
 pub table Way | label: Str {
   nose        | "forward"
@@ -68,6 +69,25 @@ pub proof fn nothing_rolls_out(load: Load, runs: [Run]) {
   }
 }
 
+// Whatever stopping a case is taken to mean, one that's called secured can't get 6 cm in any way.
+// By then it would be in a wall, a strap or a secured case, unless a strap has gripped its back.
+pub proof fn nothing_gets_far(load: Load, runs: [Run], piece: Piece, way: Way) {
+  require secured(load, runs).has(piece)
+
+  spec x = if way == :door { 6 } else if way == :nose { -6 } else { 0 }
+  spec y = if way == :right { 6 } else if way == :left { -6 } else { 0 }
+  spec block = piece.block
+  claim block.along.from + x < 0
+    or block.across.from + y < 0
+    or block.across.to + y > load.truck.width
+    or (any other in secured(load, runs) {
+      other != piece and words.runs_into(block, x, y, other.block)
+    })
+    or (any run in runs {
+      words.runs_into_strap(block, if y == 0 { x } else { 6 }, run)
+    })
+}
+
 spec fn holds_itself(load: Load, runs: [Run], group: [Piece]) -> Bool {
   every piece in group {
     load.pieces.has(piece) and is_held(load, runs, group, piece.block)
@@ -93,6 +113,8 @@ fn is_stopped(truck: Truck, runs: [Run], others: [Piece], block: Block, way: Way
 
 // The door isn't a wall, since whatever leans on it falls out when it's opened.
 fn wall_stops(truck: Truck, block: Block, way: Way) -> Bool {
+  claim result == words.wall_stops(truck, block, way)
+
   match way {
     :nose => block.along.from <= slack
     :door => false
@@ -103,10 +125,14 @@ fn wall_stops(truck: Truck, block: Block, way: Way) -> Bool {
 
 // A strap that's ratcheted against a case grips it, so it can't move sideways either.
 fn strap_stops(run: Run, block: Block, way: Way) -> Bool {
+  claim result == words.strap_stops(run, block, way)
+
   if way == :nose { run.fences(block) } else { run.presses_on(block) }
 }
 
 pub fn case_stops(other: Block, block: Block, way: Way) -> Bool {
+  claim result == words.case_stops(other, block, way)
+
   gap = match way {
     :nose => block.along.from - other.along.to
     :door => other.along.from - block.along.to

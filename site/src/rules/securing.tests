@@ -84,6 +84,42 @@ test "a straight strap stops a case from rolling forward, and a bent one doesn't
   expect secured_ids([put(crate(1), 0, 0), put(crate(2), 60, 90)], [low(1), low(3)]) == [1]
 }
 
+test "a strap stops a case from rolling forward across 5 cm, and not 6" {
+  expect secured_ids([put(crate(1), 305, 0)], [low(10), low(11)]) == [1]
+  expect secured_ids([put(crate(1), 306, 0)], [low(10), low(11)]) == []
+}
+
+test "a strap stops nothing that would pass over it or under it" {
+  (ahead, behind) = (Strap { slot: 10, rail: :middle }, Strap { slot: 11, rail: :middle })
+  for (height, expected) in [(91, 1), (90, 0)] {
+    piece = put(crate(1, height: height), 300, 0)
+    expect secured_ids([piece], [ahead, low(11)]).size == expected
+    expect secured_ids([piece], [low(10), behind]).size == expected
+  }
+
+  for (height, expected) in [(89, 2), (90, 1)] {
+    stack = [put(crate(1, height: height), 300, 0), put(crate(2), 300, 0, height)]
+    expect secured_ids(stack, [low(10), low(11), ahead, behind]).size == expected
+  }
+}
+
+test "a case stops another across 5 cm, and not 6, on each of its sides" {
+  block = put(crate(1), 100, 100).block
+  for (gap, stops) in [(0, true), (5, true), (6, false)] {
+    sides = [
+      (Way.nose, 40 - gap, 100),
+      (Way.door, 160 + gap, 100),
+      (Way.left, 100, 40 - gap),
+      (Way.right, 100, 160 + gap),
+    ]
+    for (side, x, y) in sides {
+      for way in Way.all {
+        expect case_stops(put(crate(2), x, y).block, block, way) == (stops and way == side)
+      }
+    }
+  }
+}
+
 test "the door doesn't hold anything" {
   expect secured_ids([put(crate(1, length: 610, width: 244), 0, 0)], []) == []
 }

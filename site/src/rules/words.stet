@@ -1,0 +1,64 @@
+// What README.md means by its words, for the claims to use. Nothing here is built, and nothing here
+// calls the code or reads its constants. So a slip in the code can't change both sides of a claim.
+import ./block { Block, Span }
+import ./securing { Way }
+import ./straps { Rail, Run }
+import ./truck { Truck }
+
+spec fn is_tight(gap: Int) -> Bool { 0 <= gap <= 5 }
+
+spec fn meet_on_10_cm(a: Span, b: Span) -> Bool {
+  a.to - a.from >= 10 and b.to - b.from >= 10 and a.to - b.from >= 10 and b.to - a.from >= 10
+}
+
+pub spec fn height_of(rail: Rail) -> Int {
+  match rail {
+    :low => 25
+    :middle => 90
+    :high => 150
+  }
+}
+
+// A strap that's level with a lid or a base would slip over the case, or under it.
+pub spec fn is_at_rail(block: Block, rail: Rail) -> Bool {
+  block.up.from < height_of(rail) < block.up.to
+}
+
+pub spec fn wall_stops(truck: Truck, block: Block, way: Way) -> Bool {
+  (way == :nose and block.along.from <= 5)
+    or (way == :left and block.across.from <= 5)
+    or (way == :right and block.across.to >= truck.width - 5)
+}
+
+pub spec fn strap_stops(run: Run, block: Block, way: Way) -> Bool {
+  is_at_rail(block, run.strap.rail) and match way {
+    :door | :left | :right => is_tight(run.seam - block.along.to)
+    :nose => is_tight(block.along.from - run.seam) and run.seam == run.anchor
+  }
+}
+
+pub spec fn case_stops(other: Block, block: Block, way: Way) -> Bool {
+  in_one_lane = meet_on_10_cm(block.across, other.across)
+  in_one_row = meet_on_10_cm(block.along, other.along)
+  meet_on_10_cm(block.up, other.up) and match way {
+    :nose => in_one_lane and is_tight(block.along.from - other.along.to)
+    :door => in_one_lane and is_tight(other.along.from - block.along.to)
+    :left => in_one_row and is_tight(block.across.from - other.across.to)
+    :right => in_one_row and is_tight(other.across.from - block.across.to)
+  }
+}
+
+// Whether the block would be partly in the other, if it were `x` nearer the door and `y` to the
+// right.
+pub spec fn runs_into(block: Block, x: Int, y: Int, other: Block) -> Bool {
+  block.along.from + x < other.along.to
+    and block.along.to + x > other.along.from
+    and block.across.from + y < other.across.to
+    and block.across.to + y > other.across.from
+    and block.up.from < other.up.to
+    and block.up.to > other.up.from
+}
+
+pub spec fn runs_into_strap(block: Block, x: Int, run: Run) -> Bool {
+  is_at_rail(block, run.strap.rail) and block.along.from + x < run.seam < block.along.to + x
+}

@@ -1,5 +1,6 @@
 // The space that a case takes up, in whole centimeters. `along` runs from the truck's nose to its
 // door, `across` from its left wall to its right, and `up` from the floor.
+import ./words
 
 pub data Span { from: Int, to: Int }
 pub data Block { along: Span, across: Span, up: Span }
@@ -23,6 +24,8 @@ pub fn Block.shares_floor_with(self, other: Block) -> Bool {
 }
 
 pub fn Block.collides_with(self, other: Block) -> Bool {
+  claim result == words.overlap(self, other)
+
   @shares_floor_with(other) and @up.overlaps(other.up)
 }
 
@@ -30,6 +33,8 @@ pub fn Block.collides_with(self, other: Block) -> Bool {
 pub const lid_tolerance = 2
 
 pub fn Block.rests_on(self, other: Block) -> Bool {
+  claim result == words.rests_on(self, other)
+
   @shares_floor_with(other) and 0 <= @up.from - other.up.to <= lid_tolerance
 }
 
@@ -40,6 +45,14 @@ pub fn Block.is_behind(self, other: Block) -> Bool {
 
 // A case travels straight between the door and its place, at the height where it will stand. It can
 // be passed over something lower, but the crew can't carry it under something higher.
-pub fn Block.blocks(self, other: Block) -> Bool { @is_behind(other) and @up.to > other.up.from }
+pub fn Block.blocks(self, other: Block) -> Bool {
+  claim result == words.blocks(self, other)
 
-pub fn Block.must_follow(self, other: Block) -> Bool { @rests_on(other) or @blocks(other) }
+  @is_behind(other) and @up.to > other.up.from
+}
+
+pub fn Block.must_follow(self, other: Block) -> Bool {
+  claim result == (words.rests_on(self, other) or words.blocks(self, other))
+
+  @rests_on(other) or @blocks(other)
+}

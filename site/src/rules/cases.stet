@@ -54,6 +54,8 @@ pub data Extent { along: Centimeters, across: Centimeters, up: Centimeters }
 pub fn Case.extent(self, stance: Stance) -> Extent {
   claim result.along * result.across * result.up == @length * @width * @height
   claim if stance.pose == :wheels { result.up == @height }
+  claim if stance.pose == :side { result.up == @width }
+  claim if stance.pose == :end { result.up == @length }
 
   unturned = match stance.pose {
     :wheels => Extent { along: @length, across: @width, up: @height }

@@ -3,6 +3,7 @@ import ./block { Block }
 import ./order
 import ./piece { Piece }
 import ./truck { Truck }
+import ./words
 
 // Why some pieces can't be arranged as they were asked to be. The texts are cases' names.
 pub type Refusal =
@@ -41,6 +42,15 @@ pub type Load { pub readonly truck: Truck, pub readonly pieces: List<Piece> }
 pub proof fn nothing_floats(load: Load, at: Size) {
   require at < load.pieces.size and load.pieces[at].block.up.from > 0
   claim any earlier in 0..at { load.pieces[at].block.rests_on(load.pieces[earlier].block) }
+}
+
+// Whatever blocking is taken to mean, each piece can be carried straight in from the door, at the
+// height where it will stand, without meeting any that went in before it.
+pub proof fn the_way_in_is_clear(load: Load, at: Size, still_to_go: Size) {
+  require at < load.pieces.size
+  claim every earlier in 0..at {
+    not words.runs_into(load.pieces[at].block, still_to_go, 0, load.pieces[earlier].block)
+  }
 }
 
 pub fn Load.empty(truck: Truck) -> Load {
@@ -106,6 +116,8 @@ fn refusal_to_stand(truck: Truck, piece: Piece, pieces: [Piece]) -> Refusal? {
 }
 
 fn is_inside(truck: Truck, block: Block) -> Bool {
+  claim result == words.is_inside(truck, block)
+
   0 <= block.along.from
     and block.along.to <= truck.length
     and 0 <= block.across.from
@@ -116,10 +128,14 @@ fn is_inside(truck: Truck, block: Block) -> Bool {
 
 // A stacked case needs lids under two thirds of its base.
 fn is_steady(block: Block, pieces: [Piece]) -> Bool {
+  claim result == words.has_enough_under_it(block, pieces)
+
   block.up.from == 0 or 3 * pieces.sum(it => area_borne(block, it.block)) >= 2 * block.floor_area()
 }
 
 fn area_borne(block: Block, under: Block) -> Int {
+  claim result == words.lid_under(block, under)
+
   if not block.rests_on(under) { return 0 }
   block.along.shared_with(under.along) * block.across.shared_with(under.across)
 }

@@ -1,6 +1,7 @@
 // A piece is a case at a place in the truck.
 import ./block { Block, Span }
 import ./cases { Case, Stance }
+import ./words
 
 // Where a case's corner is: the one nearest to the nose, the left wall and the floor.
 pub data Corner { x: Int, y: Int, z: Int = 0 }
@@ -10,14 +11,14 @@ pub type Piece { pub readonly case: Case, pub readonly stance: Stance, pub reado
   claim if @case.tipping == :upright {
     @stance.pose == :wheels and @block.up.size() == @case.height
   }
-  claim cases.allows(@case.tipping, @stance.pose)
+  claim cases.allows(@case.tipping, @stance.pose) and words.may_stand(@case.tipping, @stance.pose)
   claim @block.along.size() == @case.extent(@stance).along
   claim @block.across.size() == @case.extent(@stance).across
   claim @block.up.size() == @case.extent(@stance).up
 
 // Returns none if the case may not stand that way.
 pub fn Piece.at(case: Case, stance: Stance, corner: Corner) -> Piece? {
-  claim (result is not none) == cases.allows(case.tipping, stance.pose)
+  claim (result is not none) == words.may_stand(case.tipping, stance.pose)
   claim if result is some(piece) {
     piece.case == case and piece.stance == stance and piece.corner() == corner
   }

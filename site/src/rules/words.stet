@@ -1,9 +1,55 @@
 // What README.md means by its words, for the claims to use. Nothing here is built, and nothing here
 // calls the code or reads its constants. So a slip in the code can't change both sides of a claim.
 import ./block { Block, Span }
+import ./cases { Pose, Tipping }
+import ./piece { Piece }
 import ./securing { Way }
 import ./straps { Rail, Run }
 import ./truck { Truck }
+
+spec fn meet(a: Span, b: Span) -> Bool { not (a.to <= b.from or b.to <= a.from) }
+
+pub spec fn overlap(a: Block, b: Block) -> Bool { runs_into(a, 0, 0, b) }
+
+pub spec fn rests_on(block: Block, under: Block) -> Bool {
+  meet(block.along, under.along)
+    and meet(block.across, under.across)
+    and block.up.from - 2 <= under.up.to <= block.up.from
+}
+
+pub spec fn blocks(block: Block, ahead: Block) -> Bool {
+  can_pass_over = ahead.up.from >= block.up.to
+  ahead.along.to <= block.along.from and meet(block.across, ahead.across) and not can_pass_over
+}
+
+spec fn is_within(span: Span, size: Int) -> Bool { span.from >= 0 and span.to <= size }
+
+pub spec fn is_inside(truck: Truck, block: Block) -> Bool {
+  is_within(block.along, truck.length)
+    and is_within(block.across, truck.width)
+    and is_within(block.up, truck.height)
+}
+
+spec fn length_shared(a: Span, b: Span) -> Int { max(0, min(a.to, b.to) - max(a.from, b.from)) }
+
+pub spec fn lid_under(block: Block, under: Block) -> Int {
+  if not rests_on(block, under) { return 0 }
+  length_shared(block.along, under.along) * length_shared(block.across, under.across)
+}
+
+pub spec fn has_enough_under_it(block: Block, pieces: [Piece]) -> Bool {
+  base = (block.along.to - block.along.from) * (block.across.to - block.across.from)
+  block.up.from == 0 or 3 * pieces.sum(it => lid_under(block, it.block)) >= 2 * base
+}
+
+pub spec fn may_stand(tipping: Tipping, pose: Pose) -> Bool {
+  match tipping {
+    :upright => pose == :wheels
+    :side => pose != :end
+    :end => pose != :side
+    :either => true
+  }
+}
 
 spec fn is_tight(gap: Int) -> Bool { 0 <= gap <= 5 }
 

@@ -2,6 +2,7 @@
 import ./block { Block }
 import ./load { Load }
 import ./truck { Truck }
+import ./words
 
 // The slots are in three rails, which run the length of each wall.
 pub table Rail | height: Int {
@@ -43,9 +44,15 @@ pub fn Strap.run(self, load: Load) -> Run? {
     every piece in load.pieces { not straddles(piece.block, run.seam, @rail) }
   }
 
+  // It finds a line whenever there is one, and takes the first.
+  claim (result is none) == words.is_fouled(self, load)
+  claim if result is some(run) { words.is_led_right(run, load) }
+
   anchor = @anchor(load.truck)
   var seam = anchor
   while seam <= min(anchor + reach, load.truck.length) {
+    invariant every line in anchor..seam { not words.is_clear(load, line, @rail) }
+
     in_the_way = load.pieces.first_where(piece => straddles(piece.block, seam, @rail))
       else return Run { strap: self, anchor, seam }
     seam = in_the_way.block.along.to
@@ -55,6 +62,14 @@ pub fn Strap.run(self, load: Load) -> Run? {
 }
 
 pub fn runs(load: Load, straps: [Strap]) -> List<Run> {
+  claim every run in result { straps.has(run.strap) and words.is_led_right(run, load) }
+
+  // Each strap that has a line is there as often as it was given.
+  claim every strap: Strap {
+    result.count(run => run.strap == strap)
+      == if words.is_fouled(strap, load) { 0 } else { straps.count(it => it == strap) }
+  }
+
   straps.filter_map(strap => strap.run(load))
 }
 

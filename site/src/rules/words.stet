@@ -2,9 +2,10 @@
 // calls the code or reads its constants. So a slip in the code can't change both sides of a claim.
 import ./block { Block, Span }
 import ./cases { Pose, Tipping }
+import ./load { Load }
 import ./piece { Piece }
 import ./securing { Way }
-import ./straps { Rail, Run }
+import ./straps { Rail, Run, Strap }
 import ./truck { Truck }
 
 spec fn meet(a: Span, b: Span) -> Bool { not (a.to <= b.from or b.to <= a.from) }
@@ -68,6 +69,33 @@ pub spec fn height_of(rail: Rail) -> Int {
 // A strap that's level with a lid or a base would slip over the case, or under it.
 pub spec fn is_at_rail(block: Block, rail: Rail) -> Bool {
   block.up.from < height_of(rail) < block.up.to
+}
+
+// A line is a distance from the nose.
+pub spec fn is_clear(load: Load, line: Int, rail: Rail) -> Bool {
+  every piece in load.pieces {
+    not (is_at_rail(piece.block, rail) and piece.block.along.from < line < piece.block.along.to)
+  }
+}
+
+pub spec fn anchor_of(strap: Strap, truck: Truck) -> Int { strap.slot * truck.slot_spacing }
+
+pub spec fn last_line_in_reach(strap: Strap, truck: Truck) -> Int {
+  min(anchor_of(strap, truck) + 120, truck.length)
+}
+
+pub spec fn is_fouled(strap: Strap, load: Load) -> Bool {
+  every line in anchor_of(strap, load.truck)..=last_line_in_reach(strap, load.truck) {
+    not is_clear(load, line, strap.rail)
+  }
+}
+
+// Whether the run's strap is led from its slots to the first clear line in reach.
+pub spec fn is_led_right(run: Run, load: Load) -> Bool {
+  run.anchor == anchor_of(run.strap, load.truck)
+    and run.anchor <= run.seam <= last_line_in_reach(run.strap, load.truck)
+    and is_clear(load, run.seam, run.strap.rail)
+    and every line in run.anchor..run.seam { not is_clear(load, line, run.strap.rail) }
 }
 
 pub spec fn wall_stops(truck: Truck, block: Block, way: Way) -> Bool {

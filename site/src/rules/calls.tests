@@ -34,6 +34,21 @@ test "a strap between two rows doesn't wait for what bridges them" {
   expect called(pieces, [Strap { slot: 1, rail: :low }]) == ["1", "low 1", "2", "3", "4"]
 }
 
+test "a strap waits for a case that it would shut out, though it doesn't touch it" {
+  // Case 3 is lower than the strap, and stands on case 2, which reaches past the strap's line.
+  pieces = [
+    put(crate(1, length: 55, height: 100), 0, 0),
+    put(crate(2, length: 120, height: 20), 0, 100),
+    put(crate(3), 0, 100, 20),
+  ]
+  expect called(pieces, [Strap { slot: 2, rail: :middle }]) == ["1", "2", "3", "middle 2"]
+}
+
+test "a fouled strap isn't called" {
+  used = [Strap { slot: 1, rail: :low }, Strap { slot: 2, rail: :low }]
+  expect called([put(crate(1, length: 160), 0, 0)], used) == ["1", "low 2"]
+}
+
 type NearSlot = Int where 1 <= it <= 12
 
 test "a strap is called once, after every case that it presses on" (

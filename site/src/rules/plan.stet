@@ -13,6 +13,7 @@ pub type Plan {
 }
   claim draft.have_distinct_ids(@cases)
   claim every piece in @load.pieces { @cases.has(piece.case) }
+  claim every strap in @straps { @straps.count(other => other == strap) == 1 }
 
 // A case that can't stand where the draft has it goes back to the dock. None is ever lost.
 pub fn Plan.of(entered: Draft) -> Plan {

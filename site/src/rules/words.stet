@@ -98,6 +98,11 @@ pub spec fn is_led_right(run: Run, load: Load) -> Bool {
     and every line in run.anchor..run.seam { not is_clear(load, line, run.strap.rail) }
 }
 
+// A case can be passed over a strap, but like anything else that's higher, not carried under one.
+pub spec fn shuts_out(run: Run, block: Block) -> Bool {
+  block.along.to <= run.seam and block.up.from < height_of(run.strap.rail)
+}
+
 pub spec fn wall_stops(truck: Truck, block: Block, way: Way) -> Bool {
   (way == :nose and block.along.from <= 5)
     or (way == :left and block.across.from <= 5)

@@ -5,6 +5,8 @@ import ./piece { Piece }
 import ./truck { Truck }
 import ./words
 
+part proofs/load
+
 // Why some pieces can't be arranged as they were asked to be. The texts are cases' names.
 pub type Refusal =
   | outside(Text)
@@ -29,7 +31,7 @@ pub type Load { pub readonly truck: Truck, pub readonly pieces: List<Piece> }
     }
   }
   claim every piece in @pieces {
-    is_inside(@truck, piece.block) and is_steady(piece.block, @pieces)
+    words.is_inside(@truck, piece.block) and words.has_enough_under_it(piece.block, @pieces)
   }
   claim every piece in @pieces { not piece.case.stays_on_floor or piece.block.up.from == 0 }
   claim every piece in @pieces {
@@ -59,14 +61,49 @@ pub fn Load.empty(truck: Truck) -> Load {
   Load { truck, pieces: [] }
 }
 
+// Whether some load, which keeps all the rules above, has just these pieces.
+pub spec fn is_sound(truck: Truck, pieces: [Piece]) -> Bool {
+  any load: Load { load.truck == truck and is_permutation(load.pieces, pieces) }
+}
+
+// Whether these are some of the load's pieces, each once and with all that it rests on.
+spec fn is_part_of(whole: Load, pieces: [Piece]) -> Bool {
+  pieces.all_distinct(it => it.case.id) and every piece in pieces {
+    whole.pieces.has(piece) and every under in whole.pieces {
+      if words.rests_on(piece.block, under.block) { pieces.has(under) }
+    }
+  }
+}
+
 // A case that's given twice collides with itself.
 pub fn Load.of(truck: Truck, pieces: [Piece]) -> Load {
   claim if succeeds {
     result.truck == truck and is_permutation(result.pieces, pieces)
   }
 
+  // A sound arrangement is never refused, and nor is one that's on the way to it.
+  claim if is_sound(truck, pieces) { succeeds }
+  claim every whole: Load {
+    if whole.truck == truck and is_part_of(whole, pieces) { succeeds }
+  }
+
+  prove every whole: Load { order.is_loadable(whole.pieces) }
+  prove every whole: Load {
+    if is_permutation(whole.pieces, pieces) { is_part_of(whole, pieces) }
+  }
+
   loaded = order.loading_order(pieces) else fail Refusal.no_order
+  prove every whole: Load {
+    if is_part_of(whole, pieces) { is_part_of(whole, loaded) }
+  }
+
   for at, piece in loaded {
+    prove every whole: Load {
+      if whole.truck == truck and is_part_of(whole, loaded) { can_stand(truck, piece, loaded) }
+    } by {
+      stands_in_a_part(whole, loaded, piece)
+    }
+
     if loaded[..at].first_where(other => clash(other, piece)) is some(other) {
       fail Refusal.collides(piece.case.name, other: other.case.name)
     }
@@ -77,15 +114,56 @@ pub fn Load.of(truck: Truck, pieces: [Piece]) -> Load {
   Load { truck, pieces: loaded }
 }
 
+// Whether the load has all of `kept`, and nothing but some of `pieces`.
+spec fn is_between(kept: [Piece], load: Load, pieces: [Piece]) -> Bool {
+  (every piece in kept { load.pieces.has(piece) })
+    and every piece in load.pieces { pieces.has(piece) }
+}
+
 // Keeps as many of the pieces as can still stand where they are, for when a case or the truck has
 // changed. Of two that collide, the lower stays, or else the one that's listed first.
 pub fn Load.salvaged(truck: Truck, pieces: [Piece]) -> Load {
   claim result.truck == truck
   claim every piece in result.pieces { pieces.has(piece) }
 
+  // A sound arrangement is kept whole. From any other, no piece is left out without need: there's
+  // no load that has all those that were kept, and more of the pieces besides.
+  claim if is_sound(truck, pieces) { is_permutation(result.pieces, pieces) }
+  claim every larger: Load {
+    if larger.truck == truck and is_between(result.pieces, larger, pieces) {
+      every piece in larger.pieces { result.pieces.has(piece) }
+    }
+  }
+
   Load.of(truck, pieces) catch _ {
     var load = Load.empty(truck)
-    for piece in pieces.sorted_by(it => it.block.up.from) {
+    rising = pieces.sorted_by(it => it.block.up.from)
+    for at, piece in rising {
+      invariant load.truck == truck and every kept in load.pieces { rising[..at].has(kept) }
+      invariant every larger: Load {
+        if larger.truck == truck and is_between(load.pieces, larger, pieces) {
+          every tried in rising[..at] {
+            if larger.pieces.has(tried) { load.pieces.has(tried) }
+          }
+        }
+      }
+
+      prove every kept in load.pieces { kept.block.up.from <= piece.block.up.from }
+      prove every lower in pieces {
+        if lower.block.up.from < piece.block.up.from { rising[..at].has(lower) }
+      }
+
+      prove every larger: Load {
+        if larger.truck == truck
+            and is_between(load.pieces, larger, pieces)
+            and larger.pieces.has(piece)
+            and not load.pieces.has(piece) {
+          is_part_of(larger, load.pieces + [piece])
+        }
+      } by {
+        joins_a_part(larger, load, piece)
+      }
+
       load = Load.of(truck, (copy load.pieces) + [piece]) catch _ { continue }
     }
 
@@ -102,7 +180,18 @@ pub fn could_join(truck: Truck, piece: Piece, others: [Piece]) -> Bool {
 
 fn clash(a: Piece, b: Piece) -> Bool { a.id() == b.id() or a.block.collides_with(b.block) }
 
+spec fn can_stand(truck: Truck, piece: Piece, pieces: [Piece]) -> Bool {
+  words.is_inside(truck, piece.block)
+    and words.has_enough_under_it(piece.block, pieces)
+    and (piece.block.up.from == 0 or not piece.case.stays_on_floor)
+    and every under in pieces {
+      not (under.case.bears_nothing and words.rests_on(piece.block, under.block))
+    }
+}
+
 fn refusal_to_stand(truck: Truck, piece: Piece, pieces: [Piece]) -> Refusal? {
+  claim (result is none) == can_stand(truck, piece, pieces)
+
   (block, name) = (piece.block, piece.case.name[..])
   if block.up.to > truck.height { return :too_tall(name) }
   if not is_inside(truck, block) { return :outside(name) }

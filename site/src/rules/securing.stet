@@ -22,17 +22,13 @@ const least_contact = 10
 pub fn secured(load: Load, runs: [Run]) -> List<Piece> {
   claim every piece in result { load.pieces.has(piece) }
   claim every piece in result {
-    every way: Way {
-      wall_stops(load.truck, piece.block, way)
-        or (any run in runs { strap_stops(run, piece.block, way) })
-        or (any other in result { case_stops(other.block, piece.block, way) })
-    }
+    every way: Way { words.is_stopped(load.truck, runs, result, piece.block, way) }
   }
 
   // Nothing is called secured while the case under it could roll away.
   claim every piece in result {
     every under in load.pieces {
-      if piece.block.rests_on(under.block) { result.has(under) }
+      if words.rests_on(piece.block, under.block) { result.has(under) }
     }
   }
 
@@ -51,6 +47,14 @@ pub fn secured(load: Load, runs: [Run]) -> List<Piece> {
       }
     }
 
+    prove every group: List<Piece> {
+      if holds_itself(load, runs, group) {
+        every piece in group { words.is_held(load, runs, held, piece.block) }
+      }
+    } by {
+      is_held_by_more(load, runs, group, held)
+    }
+
     kept = held.filter(piece => is_held(load, runs, held, piece.block))
     if kept.size == held.size { return held }
     held = kept
@@ -65,7 +69,7 @@ pub proof fn nothing_rolls_out(load: Load, runs: [Run]) {
   }
 
   if secured(load, runs).max_by(piece => piece.block.along.to) is some(last) {
-    prove any run in runs { strap_stops(run, last.block, :door) }
+    prove any run in runs { words.strap_stops(run, last.block, :door) }
   }
 }
 
@@ -90,11 +94,22 @@ pub proof fn nothing_gets_far(load: Load, runs: [Run], piece: Piece, way: Way) {
 
 spec fn holds_itself(load: Load, runs: [Run], group: [Piece]) -> Bool {
   every piece in group {
-    load.pieces.has(piece) and is_held(load, runs, group, piece.block)
+    load.pieces.has(piece) and words.is_held(load, runs, group, piece.block)
+  }
+}
+
+proof fn is_held_by_more(load: Load, runs: [Run], group: [Piece], more: [Piece]) {
+  require every piece in group { more.has(piece) }
+  claim every piece in group {
+    if words.is_held(load, runs, group, piece.block) {
+      words.is_held(load, runs, more, piece.block)
+    }
   }
 }
 
 fn is_held(load: Load, runs: [Run], held: [Piece], block: Block) -> Bool {
+  claim result == words.is_held(load, runs, held, block)
+
   Way.all.all(way => is_stopped(load.truck, runs, held, block, way))
     and load.pieces.all(under => not block.rests_on(under.block) or held.has(under))
 }
@@ -102,10 +117,16 @@ fn is_held(load: Load, runs: [Run], held: [Piece], block: Block) -> Bool {
 // The ways in which nothing at all is in the block's path. A loose piece that has none is loose
 // only because it depends on another.
 pub fn open_ways(load: Load, runs: [Run], block: Block) -> List<Way> {
+  claim every way: Way {
+    result.has(way) == not words.is_stopped(load.truck, runs, load.pieces, block, way)
+  }
+
   Way.all.filter(way => not is_stopped(load.truck, runs, load.pieces, block, way))
 }
 
 fn is_stopped(truck: Truck, runs: [Run], others: [Piece], block: Block, way: Way) -> Bool {
+  claim result == words.is_stopped(truck, runs, others, block, way)
+
   wall_stops(truck, block, way)
     or runs.any(run => strap_stops(run, block, way))
     or others.any(other => case_stops(other.block, block, way))

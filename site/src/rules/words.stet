@@ -127,6 +127,20 @@ pub spec fn case_stops(other: Block, block: Block, way: Way) -> Bool {
   }
 }
 
+pub spec fn is_stopped(truck: Truck, runs: [Run], others: [Piece], block: Block, way: Way) -> Bool {
+  wall_stops(truck, block, way)
+    or (any run in runs { strap_stops(run, block, way) })
+    or (any other in others { case_stops(other.block, block, way) })
+}
+
+// Whether the block stays where it is, so long as the pieces in `held` do.
+pub spec fn is_held(load: Load, runs: [Run], held: [Piece], block: Block) -> Bool {
+  (every way: Way { is_stopped(load.truck, runs, held, block, way) })
+    and every under in load.pieces {
+      if rests_on(block, under.block) { held.has(under) }
+    }
+}
+
 // Whether the block would be partly in the other, if it were `x` nearer the door and `y` to the
 // right.
 pub spec fn runs_into(block: Block, x: Int, y: Int, other: Block) -> Bool {

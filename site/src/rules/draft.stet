@@ -58,7 +58,24 @@ pub fn Draft.need_before(edit self, id: Int, next_id: Int?) {
   @cases = reordered
 }
 
+// Whether the draft has this very case, standing this way, at this place.
+pub spec fn Draft.places(self, piece: Piece) -> Bool {
+  @cases.has(piece.case) and any placed in @placements { describes(placed, piece) }
+}
+
+spec fn describes(placed: Placement, piece: Piece) -> Bool {
+  placed.case_id == piece.case.id
+    and placed.stance == piece.stance
+    and placed.x == piece.block.along.from
+    and placed.y == piece.block.across.from
+    and placed.z == piece.block.up.from
+}
+
 pub fn Draft.arrange(edit self, pieces: [Piece]) {
+  claim identical(self, Draft { ..old self, placements: @placements })
+  claim @placements.size == pieces.size
+    and every at, piece in pieces { describes(@placements[at], piece) }
+
   @placements = pieces.map(piece => {
     Corner { x, y, z } = piece.corner()
     Placement { case_id: piece.id(), stance: piece.stance, x, y, z }
@@ -68,9 +85,15 @@ pub fn Draft.arrange(edit self, pieces: [Piece]) {
 // Leaves out a placement if its case has gone, or may not stand that way.
 pub fn Draft.pieces(self) -> List<Piece> {
   claim every piece in result { @cases.has(piece.case) }
+  claim every piece: Piece { result.has(piece) == @places(piece) }
 
   var found = List<Piece>()
-  for placed in @placements {
+  for at, placed in @placements {
+    invariant every piece: Piece {
+      found.has(piece)
+        == (@cases.has(piece.case) and any done in @placements[..at] { describes(done, piece) })
+    }
+
     case = @cases.first_where(it => it.id == placed.case_id) else continue
     corner = Corner { x: placed.x, y: placed.y, z: placed.z }
     found.push(Piece.at(case, placed.stance, corner) else continue)

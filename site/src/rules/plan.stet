@@ -2,7 +2,9 @@
 import ./cases { Case }
 import ./draft { Draft, Patience }
 import ./load { Load }
+import ./piece { Piece }
 import ./straps { Run, Strap }
+import ./words
 
 pub type Plan {
   pub readonly title: Text,
@@ -14,10 +16,29 @@ pub type Plan {
   claim draft.have_distinct_ids(@cases)
   claim every piece in @load.pieces { @cases.has(piece.case) }
   claim every strap in @straps { @straps.count(other => other == strap) == 1 }
+  claim every strap in @straps { words.anchor_of(strap, @load.truck) <= @load.truck.length }
 
 // A case that can't stand where the draft has it goes back to the dock. None is ever lost.
 pub fn Plan.of(entered: Draft) -> Plan {
   claim result.cases == entered.cases and result.load.truck == entered.truck
+  claim result.title == entered.title and result.patience == entered.patience
+
+  // It has the straps that were entered, apart from any that are past the door.
+  claim every strap: Strap {
+    result.straps.has(strap)
+      == (entered.straps.has(strap)
+        and words.anchor_of(strap, entered.truck) <= entered.truck.length)
+  }
+
+  // No case is moved, and none goes to the dock if it could have stayed with those that did.
+  claim every piece in result.load.pieces { entered.places(piece) }
+  claim every larger: Load {
+    if larger.truck == entered.truck
+        and (every piece in larger.pieces { entered.places(piece) })
+        and (every piece in result.load.pieces { larger.pieces.has(piece) }) {
+      every piece in larger.pieces { result.load.pieces.has(piece) }
+    }
+  }
 
   var kept = List<Strap>()
   for strap in entered.straps {
@@ -34,7 +55,29 @@ pub fn Plan.of(entered: Draft) -> Plan {
   }
 }
 
+// A sound pack comes back with everything aboard.
+pub proof fn a_sound_pack_is_kept(entered: Draft, sound: Load) {
+  require sound.truck == entered.truck
+  require every piece: Piece { entered.places(piece) == sound.pieces.has(piece) }
+  claim every piece: Piece {
+    Plan.of(entered).load.pieces.has(piece) == sound.pieces.has(piece)
+  }
+}
+
+// Each change, undo and reload makes a plan again from its draft, and that loses nothing.
+pub proof fn a_plan_comes_back(plan: Plan) {
+  spec again = Plan.of(plan.to_draft())
+  claim again.cases == plan.cases and again.load.truck == plan.load.truck
+  claim again.title == plan.title and again.patience == plan.patience
+  claim every piece: Piece { again.load.pieces.has(piece) == plan.load.pieces.has(piece) }
+  claim every strap: Strap { again.straps.has(strap) == plan.straps.has(strap) }
+
+  a_sound_pack_is_kept(plan.to_draft(), plan.load)
+}
+
 pub fn Plan.to_draft(self) -> Draft {
+  claim every piece: Piece { result.places(piece) == @load.pieces.has(piece) }
+
   var entered = Draft {
     title: @title,
     truck: @load.truck,

@@ -2,6 +2,7 @@
 import ./load { Load }
 import ./piece { Piece }
 import ./truck { Truck }
+import ./words
 
 // `front` and `rear` include the truck's own weight, and `cargo` doesn't.
 pub data Weights { front: Int, rear: Int, cargo: Int }
@@ -18,7 +19,7 @@ pub fn weigh(load: Load) -> Weights {
   claim result.cargo == load.pieces.sum(piece => piece.case.weight)
 
   // Every kilogram is on one axle or the other.
-  claim result.gross() == truck.front.empty + truck.rear.empty + result.cargo
+  claim result.front + result.rear == truck.front.empty + truck.rear.empty + result.cargo
 
   // The rear axle balances the cargo about the front one, to the nearest kilogram.
   claim -truck.wheelbase
@@ -39,14 +40,23 @@ pub fn weigh(load: Load) -> Weights {
 // Weight times distance from the front axle. It's doubled, so that a case's middle is a whole
 // number.
 fn double_moment(truck: Truck, piece: Piece) -> Int {
+  claim result == words.double_leverage(truck, piece)
+
   piece.case.weight * (2 * truck.cab_reach + piece.block.along.from + piece.block.along.to)
 }
 
 pub fn warnings(truck: Truck, weights: Weights) -> List<Warning> {
-  claim if result.is_empty() {
-    weights.front <= truck.front.limit
-      and weights.rear <= truck.rear.limit
-      and weights.gross() <= truck.gross_limit
+  spec gross = weights.front + weights.rear
+  claim result.is_empty() == words.is_within_limits(truck, weights.front, weights.rear)
+
+  // Each warning is given just when it's true, whatever else is wrong.
+  claim every warning: Warning {
+    result.has(warning) == match warning {
+      :front_over(excess) => excess > 0 and weights.front == truck.front.limit + excess
+      :rear_over(excess) => excess > 0 and weights.rear == truck.rear.limit + excess
+      :gross_over(excess) => excess > 0 and gross == truck.gross_limit + excess
+      :light_steering => 5 * weights.front < gross
+    }
   }
 
   var found = List<Warning>()

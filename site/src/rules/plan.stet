@@ -103,4 +103,11 @@ pub fn Plan.dock(self) -> List<Case> {
   @cases.filter(case => not @load.pieces.any(piece => piece.case.id == case.id))
 }
 
-pub fn Plan.runs(self) -> List<Run> { straps.runs(@load, @straps) }
+pub fn Plan.runs(self) -> List<Run> {
+  claim every run in result { @straps.has(run.strap) and words.is_led_right(run, @load) }
+  claim every strap in @straps {
+    result.count(run => run.strap == strap) == if words.is_fouled(strap, @load) { 0 } else { 1 }
+  }
+
+  straps.runs(@load, @straps)
+}

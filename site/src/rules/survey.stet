@@ -6,6 +6,7 @@ import ./piece { Piece }
 import ./plan { Plan }
 import ./securing { Way }
 import ./straps { Run, Strap }
+import ./words
 
 // With no `ways`, the piece is boxed in, but it leans or stands on another that's loose.
 pub data Loose { piece: Piece, ways: List<Way> }
@@ -29,19 +30,39 @@ pub fn Survey.of(plan: Plan) -> Survey {
     secured.has(piece) != (any loose in result.loose { loose.piece == piece })
   }
 
-  // A truck is never called ready with a case left behind, a case loose or an axle overloaded.
-  claim if result.is_roadworthy() {
-    every case in plan.cases {
-      any piece in secured { piece.case.id == case.id }
+  claim every loose in result.loose {
+    plan.load.pieces.has(loose.piece) and every way: Way {
+      loose.ways.has(way) == not words.is_stopped(
+        plan.load.truck,
+        plan.runs(),
+        plan.load.pieces,
+        loose.piece.block,
+        way,
+      )
     }
   }
 
-  claim result.weights == axles.weigh(plan.load)
-  claim if result.is_roadworthy() {
-    result.weights.front <= plan.load.truck.front.limit
-      and result.weights.rear <= plan.load.truck.rear.limit
-      and result.weights.gross() <= plan.load.truck.gross_limit
+  claim every case: Case {
+    result.dock.has(case)
+      == (plan.cases.has(case) and every piece in plan.load.pieces { piece.case.id != case.id })
   }
+
+  claim every strap: Strap {
+    result.fouled.has(strap) == (plan.straps.has(strap) and words.is_fouled(strap, plan.load))
+  }
+
+  claim result.runs == plan.runs()
+  claim result.weights == axles.weigh(plan.load)
+  claim result.warnings == axles.warnings(plan.load.truck, result.weights)
+
+  // A truck is called ready just when every case is aboard and secured, no strap is fouled, no
+  // weight limit is passed, and the front axle has its fifth.
+  claim result.is_roadworthy()
+    == ((every case in plan.cases {
+      any piece in secured { piece.case.id == case.id }
+    })
+      and (every strap in plan.straps { not words.is_fouled(strap, plan.load) })
+      and words.is_within_limits(plan.load.truck, result.weights.front, result.weights.rear))
 
   runs = plan.runs()
   held = securing.secured(plan.load, runs)

@@ -1,5 +1,7 @@
+import ./draft { Draft }
 import ./fixtures { crate, drafted, put }
 import ./sample
+import ./truck
 
 test "the sample has the faults that it means to have" {
   survey = Survey.of(Plan.of(sample.tour()))
@@ -21,5 +23,15 @@ test "a truck is roadworthy only with everything aboard, secured and within its 
     drafted([put(crate(1, length: 160), 0, 0)], straps: [strap, Strap { slot: 5, rail: :low }])
   for draft in [drafted([put(crate(1), 0, 0)]), heavy, unfinished, fouled] {
     expect not Survey.of(Plan.of(draft)).is_roadworthy()
+  }
+}
+
+test "a light front axle is enough to keep a truck from being ready" {
+  // The case's middle is over the rear axle, so the front one has only its own 500 kg.
+  light = truck.Truck { ..truck.box_truck, front: truck.Axle { empty: 500, limit: 3400 } }
+  straps = [Strap { slot: 11, rail: :low }, Strap { slot: 12, rail: :low }]
+  for (weight, is_ready) in [(150, true), (151, false)] {
+    entered = drafted([put(Case { ..crate(1, length: 100), weight }, 330, 0)], straps: straps)
+    expect Survey.of(Plan.of(Draft { ..entered, truck: light })).is_roadworthy() == is_ready
   }
 }

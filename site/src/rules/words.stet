@@ -141,6 +141,19 @@ pub spec fn is_held(load: Load, runs: [Run], held: [Piece], block: Block) -> Boo
     }
 }
 
+// Twice the piece's weight, times the distance from the front axle to its middle.
+pub spec fn double_leverage(truck: Truck, piece: Piece) -> Int {
+  along = piece.block.along
+  piece.case.weight * (2 * (truck.cab_reach + along.from) + (along.to - along.from))
+}
+
+pub spec fn is_within_limits(truck: Truck, front: Int, rear: Int) -> Bool {
+  front <= truck.front.limit
+    and rear <= truck.rear.limit
+    and front + rear <= truck.gross_limit
+    and 5 * front >= front + rear
+}
+
 // Whether the block would be partly in the other, if it were `x` nearer the door and `y` to the
 // right.
 pub spec fn runs_into(block: Block, x: Int, y: Int, other: Block) -> Bool {

@@ -15,6 +15,14 @@ pub fn subject(call: Call) -> Text {
 }
 
 pub fn directions(call: Call, load: Load) -> Text {
+  // A call begins with how the case stands in the plan, so an upright one is never called as
+  // tipped.
+  claim if call is :load(piece) {
+    result.starts_with("Keep upright") == (piece.case.tipping == :upright)
+      and result.starts_with("Tip on its side") == (piece.stance.pose == :side)
+      and result.starts_with("Tip on its end") == (piece.stance.pose == :end)
+  }
+
   match call {
     :load(piece) =>
       "{stance(piece)}, {wording.footing(piece, load)}. {depth(piece)}, {lane(piece, load)}."

@@ -1,0 +1,114 @@
+import test_tabs { BrowserTab, css, open_tab }
+import ../helpers { open_with }
+import ../rules/draft { Draft }
+import ../rules/fixtures { crate, drafted, put }
+import ../rules/straps { Slot, Strap }
+import ../rules/truck { Axle, Truck, box_truck }
+
+with test_tabs
+
+fn low(slot: Slot) -> Strap { Strap { slot, rail: :low } }
+
+// One strapped case of 100 kg, which makes the axles 2,417 and 1,883 kg.
+fn sound() -> Draft {
+  drafted([put(crate(1, length: 160), 0, 0)], straps: [low(5)])
+}
+
+fn in_truck(changed: Truck) -> Draft { Draft { ..sound(), truck: changed } }
+
+fn cautions(tab: BrowserTab) -> List<Text> { tab.texts(css(".sheet .cautions li")) }
+
+// What the crew chief is told, and then what the crew is.
+fn told(saved: Draft) -> (Text, List<Text>) {
+  tab = open_with(saved)
+  verdict = tab.texts(css(".verdict b, .verdict small")).join(": ")
+  tab.click("Loading calls")
+  found = cautions(tab)
+  tab.close()
+  (verdict, found)
+}
+
+test "a sound pack's sheet has no cautions" { expect told(sound()) == ("Ready to drive", []) }
+
+test "a case that's on the dock, loose or buried is on the sheet, when nothing else is wrong" {
+  expect told(Draft { ..sound(), cases: sound().cases + [crate(2)] })
+    == ("Not ready to drive: 1 on the dock", ["Not aboard: Case 2."])
+  expect told(Draft { ..sound(), straps: [] })
+    == ("Not ready to drive: 1 free to roll", ["Free to roll: Case 1."])
+  lane = drafted([put(crate(1), 0, 0), put(crate(2), 60, 0)], straps: [low(1), low(3)])
+  expect told(Draft { ..lane, patience: 0 }) == ("Ready to drive", ["Buried too deep: Case 1."])
+}
+
+test "a fouled strap is on the sheet as a caution, and not as a call" {
+  saved = Draft { ..sound(), straps: [low(1), low(5)] }
+  expect told(saved)
+    == (
+      "Not ready to drive: 1 fouled strap",
+      ["A strap at slot 1, low rail has no clear line across the truck, so it holds nothing."],
+    )
+  tab = open_with(saved)
+  tab.click("Loading calls")
+  expect tab.texts(css(".calls b")) == ["Case 1", "Strap slot 5, low rail"]
+  expect tab.texts(css(".figures")).join("").contains("· 1 strap ·")
+}
+
+test "each axle warning is on the sheet, when nothing else is wrong" {
+  verdict = "Not ready to drive: check the axles"
+  expect told(in_truck(Truck { ..box_truck, front: Axle { empty: 2350, limit: 2400 } }))
+    == (verdict, ["The front axle is 17 kg over. Move weight toward the door."])
+  expect told(in_truck(Truck { ..box_truck, rear: Axle { empty: 1850, limit: 1880 } }))
+    == (verdict, ["The rear axle is 3 kg over. Move weight toward the nose."])
+  expect told(in_truck(Truck { ..box_truck, gross_limit: 4250 }))
+    == (verdict, ["The whole truck is 50 kg over. Something has to stay behind."])
+  expect told(in_truck(Truck { ..box_truck, front: Axle { empty: 400, limit: 3400 } }))
+    == (verdict, ["The front axle is too light to steer well. Move weight toward the nose."])
+}
+
+// The middles are 150 and 260 cm behind the front axle, so the rear one takes 91 kg of the 200.
+fn everything_wrong() -> Draft {
+  pieces = [put(crate(1, length: 160, height: 100), 0, 0), put(crate(2), 160, 0)]
+  straps = [low(1), Strap { slot: 1, rail: :middle }]
+  overloaded = Truck { ..box_truck, rear: Axle { empty: 1850, limit: 1900 }, gross_limit: 4000 }
+  on_dock = List.filled_by(5, at => crate(at + 3))
+  Draft { ..drafted(pieces, on_dock: on_dock, straps: straps), truck: overloaded, patience: 0 }
+}
+
+const every_caution: List<Text> = [
+  "Not aboard: Case 3, Case 4, Case 5, Case 6 and Case 7.",
+  "Free to roll: Case 1 and Case 2.",
+  "A strap at slot 1, low rail has no clear line across the truck, so it holds nothing.",
+  "A strap at slot 1, middle rail has no clear line across the truck, so it holds nothing.",
+  "The rear axle is 41 kg over. Move weight toward the nose.",
+  "The whole truck is 400 kg over. Something has to stay behind.",
+  "Buried too deep: Case 1.",
+]
+
+test "no caution crowds out another, on the screen or on the sheet" {
+  tab = open_with(everything_wrong())
+  expect tab.is_visible("5 on the dock · 2 free to roll · 2 fouled straps · check the axles")
+  expect tab.texts(css(".checks .alert")).sorted() == every_caution[2..6].sorted()
+  tab.click("Loading calls")
+  expect cautions(tab) == every_caution
+}
+
+test "the browser's Print gives every caution and call, and none of the controls" {
+  tab = open_with(everything_wrong())
+  expect tab.is_visible("Undo")
+  tab.set_printing(true)
+  expect cautions(tab) == every_caution and every_caution.all(it => tab.is_visible(it))
+  expect tab.texts(css(".calls b")) == List.filled_by(7, at => "Case {at + 1}")
+  expect tab.texts(css(".calls .call-number")) == List.filled_by(7, at => "{at + 1}")
+  expect not tab.is_visible("Undo") and not tab.is_visible("Print the calls")
+}
+
+test "a sheet that's longer than the window isn't cut off when it's printed" {
+  tab = open_tab("/")
+  tab.resize(700, 400)
+  tab.set_printing(true)
+  last = tab.bounding_box(css(".sheet footer"))
+  expect last.y > 400
+  for frame in [".paper", ".calls-screen", ".screen", ".app"] {
+    box = tab.bounding_box(css(frame))
+    expect box.y + box.height >= last.y + last.height
+  }
+}

@@ -30,7 +30,14 @@ pub fn have_distinct_ids(cases: [Case]) -> Bool {
 
 // Gives the case an id of its own, and returns that. It's needed after all the others.
 pub fn Draft.add(edit self, case: Case) -> Int {
-  id = (@cases.map(other => other.id).max() else 0) + 1
+  claim not (old @cases).any(other => other.id == result)
+  claim identical(self, Draft { ..old self, cases: @cases })
+  claim @cases == old @cases + [Case { ..case, id: result }]
+
+  // A file can give a case the highest id that there is.
+  highest = @cases.map(other => other.id).max() else 0
+  var id = highest.checked_add(1) else 1
+  while @cases.any(other => other.id == id) { id += 1 }
   @cases.push(Case { ..case, id })
 
   // allow(slow-guard): a truck has few cases, and this runs once for each edit.
@@ -39,17 +46,28 @@ pub fn Draft.add(edit self, case: Case) -> Int {
 
 // Changes the case that has the same id, if there still is one.
 pub fn Draft.update(edit self, case: Case) {
+  claim identical(self, Draft { ..old self, cases: @cases })
+  claim @cases.size == old @cases.size and every at, was in old @cases {
+    @cases[at] == if was.id == case.id { case } else { was }
+  }
+
   // allow(slow-guard): a truck has few cases, and this runs once for each edit.
   if @cases.find_where(other => other.id == case.id) is some(at) { @cases[at] = case }
 }
 
 pub fn Draft.remove(edit self, id: Int) {
+  claim identical(self, Draft { ..old self, cases: @cases })
+  claim every case: Case { @cases.has(case) == ((old @cases).has(case) and case.id != id) }
+
   // allow(slow-guard): a truck has few cases, and this runs once for each edit.
   @cases.retain(case => case.id != id)
 }
 
 // Moves a case in the order of need, to just before another, or else to the end.
 pub fn Draft.need_before(edit self, id: Int, next_id: Int?) {
+  claim identical(self, Draft { ..old self, cases: @cases })
+  claim is_permutation(@cases, old @cases)
+
   var reordered = copy @cases
   case = reordered.remove(reordered.find_where(it => it.id == id) else return)
   reordered.insert(reordered.find_where(it => it.id == next_id) else reordered.size, case)

@@ -91,6 +91,9 @@ pub fn Plan.to_draft(self) -> Draft {
 }
 
 pub fn Plan.repacked(self, load: Load, used: [Strap]) -> Plan {
+  claim result.cases == @cases and result.load.truck == @load.truck
+  claim result.title == @title and result.patience == @patience
+
   var entered = Draft { ..@to_draft(), straps: used }
   entered.arrange(load.pieces)
   Plan.of(entered)

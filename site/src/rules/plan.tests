@@ -47,3 +47,10 @@ test "a new case gets an id of its own, and a draft whose cases share one can't 
   expect entered.add(crate(1)) == 4
   expect json.try_decode<Draft>(json.encode(entered).replace(`"id":4`, `"id":1`)) is none
 }
+
+test "a case can be added to a pack whatever ids its file gave" {
+  id = each(Int.max_value(), Int.min_value(), 0)
+  var entered = drafted([], on_dock: [crate(1), crate(id)])
+  _ = entered.add(crate(1))
+  expect Plan.of(entered).dock().size == 3
+}

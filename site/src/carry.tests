@@ -3,6 +3,7 @@ import test_tabs { BrowserTab, css, open_blank_tab, open_tab }
 import ./helpers { open_with, refusal, whereabouts }
 import ./rules/cases { Case }
 import ./rules/fixtures { crate, drafted, put }
+import ./rules/straps { Strap }
 
 with test_tabs
 
@@ -34,6 +35,18 @@ test "the checks follow a dragged case, which snaps to its neighbor as one step"
   expect whereabouts(tab).starts_with("60 cm from the nose, 0 from the left wall")
   tab.click("Undo")
   expect whereabouts(tab).starts_with("300 cm") and tab.is_disabled("Undo")
+}
+
+test "the verdict follows a dragged case, by the straps that are in the truck" {
+  straps = [Strap { slot: 2, rail: :low }]
+  tab = open_with(drafted([put(crate(1), 0, 60), put(crate(2), 300, 0)], straps: straps))
+  tab.resize(1280, 800)
+  expect tab.is_visible("Not ready to drive")
+  carry_second(tab, 200.0, 100.0)
+  tab.point_at(top, 30.0, 214.0)
+  expect tab.is_visible("Ready to drive")
+  tab.press("escape")
+  expect tab.is_visible("Not ready to drive")
 }
 
 test "a case that's taken by its corner moves as far as the pointer does" {

@@ -1,6 +1,8 @@
 import test_tabs { BrowserTab, css, open_tab, role }
-import ./helpers { listed_names, open_with }
+import ./helpers { listed_names, open_with, saved_pack }
+import ./rules/cases { Case, Tipping }
 import ./rules/fixtures { crate, drafted, put }
+import ./rules/truck { Axle, Truck }
 
 with test_tabs
 
@@ -60,6 +62,31 @@ test "a case that's edited keeps its place, and the one that no longer fits on i
   expect tab.is_visible("Back on the dock: Case 2.") and tab.is_visible("1 of 2 aboard")
 }
 
+test "editing a case keeps every mark and figure that wasn't touched" {
+  (tipping, stays_on_floor, bears_nothing) =
+    each((Tipping.upright, true, false), (Tipping.end, false, true))
+  case = Case {
+    ..crate(1, 80, 50, 70),
+    department: :lights,
+    tipping,
+    stays_on_floor,
+    bears_nothing,
+  }
+
+  tab = open_with(drafted([put(case, 0, 0)]))
+  tab.double_click("Select Case 1")
+  tab.type("Name", "Dimmers")
+  tab.click("Save")
+  expect saved_pack(tab) == drafted([put(Case { ..case, name: "Dimmers" }, 0, 0)])
+}
+
+test "a new case is upright unless it's marked otherwise" {
+  tab = open_with(drafted([]))
+  begin_trunk(tab)
+  tab.click("Add to the dock")
+  expect saved_pack(tab).cases.map(case => case.tipping) == [:upright]
+}
+
 test "a deleted case comes back with Undo" {
   tab = open_with(drafted([put(crate(1), 0, 0), put(crate(2), 0, 60)]))
   tab.double_click("Select Case 1")
@@ -80,8 +107,36 @@ test "another truck has its own limits, and leaves out what doesn't fit" {
   // The case's middle is 180 cm behind the front axle, so the rear takes 180/395 of it.
   expect tab.texts(css(".gauge"))
     == ["Front 1,454 of 1,450 kg", "Rear 1,046 of 2,300 kg", "Whole truck 2,500 of 3,500 kg"]
+  expect tab.texts(css(".gauge.over")) == ["Front 1,454 of 1,450 kg"]
   expect tab.is_visible("The front axle is 4 kg over. Move weight toward the door.")
   expect tab.is_visible("Back on the dock: Case 2.")
+}
+
+test "each of the truck's fields sets its own figure" {
+  tab = open_with(drafted([]))
+  tab.click("Change the truck")
+  for (field, entry) in [
+    ("Truck's name", "Hired"), ("Gross limit, kg", "12000"), ("Inside length, cm", "720"),
+    ("Inside width, cm", "250"), ("Inside height, cm", "240"), ("Front axle to box, cm", "90"),
+    ("Front axle empty, kg", "3100"), ("Front axle limit, kg", "4400"), ("Wheelbase, cm", "510"),
+    ("Rear axle empty, kg", "2200"), ("Rear axle limit, kg", "8100"), ("Slot spacing, cm", "40"),
+  ] {
+    tab.type(field, entry)
+  }
+
+  tab.click("Save")
+  expect saved_pack(tab).truck == Truck {
+    name: "Hired",
+    length: 720,
+    width: 250,
+    height: 240,
+    slot_spacing: 40,
+    cab_reach: 90,
+    wheelbase: 510,
+    front: Axle { empty: 3100, limit: 4400 },
+    rear: Axle { empty: 2200, limit: 8100 },
+    gross_limit: 12_000,
+  }
 }
 
 test "a truck that's half entered, or canceled, isn't used" {

@@ -11,6 +11,10 @@ pub fn open_with(saved: Draft) -> BrowserTab {
   tab
 }
 
+pub fn saved_pack(tab: BrowserTab) -> Draft {
+  json.decode<Draft>(tab.stored(:local, "plan") else panic("nothing has been saved"))
+}
+
 pub fn listed_names(tab: BrowserTab) -> List<Text> { tab.texts(css(".case-row b")) }
 
 pub fn loose_cases(tab: BrowserTab) -> List<Text> { tab.texts(css(".loose-cases li")) }

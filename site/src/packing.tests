@@ -1,5 +1,6 @@
 import test_tabs { becomes_true, css, open_tab }
 import ./helpers { open_with }
+import ./rules/cases { Case }
 import ./rules/fixtures { crate, drafted }
 
 with test_tabs
@@ -19,6 +20,15 @@ test "the page names a case that it found no room for" {
   tab = open_with(drafted([], on_dock: [crate(1), crate(2, height: 300)]))
   tab.click("Pack it for me")
   expect becomes_true(10s, () => tab.is_visible("No room was found for Case 2."))
+}
+
+test "an overweight pack isn't announced as done" {
+  tab = open_with(drafted([], on_dock: [Case { ..crate(1), weight: 4000 }]))
+  tab.click("Pack it for me")
+  expect becomes_true(
+    10s,
+    () => tab.is_visible("Everything is aboard, but the checks still need you."),
+  )
 }
 
 test "a change that's made during the packing isn't lost" {

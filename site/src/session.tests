@@ -1,5 +1,5 @@
 import test_tabs { css, open_tab }
-import ./helpers { listed_names, open_with }
+import ./helpers { listed_names, open_with, saved_pack }
 import ./rules/fixtures { crate, drafted, put }
 
 with test_tabs
@@ -24,6 +24,21 @@ test "a change can be undone and redone" {
   expect tab.value("Name of this pack") == "The Paper Moons, Leeds to Glasgow"
   tab.click("Redo")
   expect tab.value("Name of this pack") == "Glasgow to Oslo" and tab.is_disabled("Redo")
+}
+
+test "undo and redo bring back the whole pack" {
+  tab = open_tab("/")
+  tab.click("Load Motors 1")
+  loaded = saved_pack(tab)
+  tab.click("Unload all")
+  for (button, expected) in [
+    ("Undo", loaded),
+    ("Undo", Plan.of(sample.tour()).to_draft()),
+    ("Redo", loaded),
+  ] {
+    tab.click(button)
+    expect saved_pack(tab) == expected
+  }
 }
 
 test "two tabs show the same pack, and neither can undo the other's work" {

@@ -57,7 +57,9 @@ pub fn Draft.update(edit self, case: Case) {
 
 pub fn Draft.remove(edit self, id: Int) {
   claim identical(self, Draft { ..old self, cases: @cases })
-  claim every case: Case { @cases.has(case) == ((old @cases).has(case) and case.id != id) }
+  claim every case: Case {
+    @cases.has(case) == ((old @cases).has(case) and case.id != id)
+  }
 
   // allow(slow-guard): a truck has few cases, and this runs once for each edit.
   @cases.retain(case => case.id != id)

@@ -11,6 +11,8 @@ test "the sheet gives each call in order, with its place, and maps each tier" {
   wide = Case { ..crate(3, width: 120), tipping: :end }
   pieces = [put(crate(1, length: 80), 0, 0), put(tipped, 0, 0, 60), put(wide, 80, 124)]
   var saved = drafted(pieces, on_dock: [crate(4)], straps: [Strap { slot: 2, rail: :low }])
+  saved.title = "Oslo"
+  saved.cases[3].weight = 1250
   saved.placements[1].stance.pose = :side
   tab = open_with(saved)
   tab.click("Loading calls")
@@ -24,6 +26,9 @@ test "the sheet gives each call in order, with its place, and maps each tier" {
     "Wheels down, crosswise, on the floor. 80 cm from the nose, against the right wall.",
     "It has no place in the truck, and is still on the dock.",
   ]
+  expect tab.texts(css(".sheet h2 small")) == ["Oslo"]
+  expect tab.texts(css(".calls small")) == ["100 kg", "100 kg", "100 kg", "1,250 kg"]
+  expect tab.texts(css(".maps figcaption")) == ["On the floor", "Tier 2"]
   expect tab.texts(css(".maps figure:first-child [data-department] text")) == ["1", "4"]
   expect tab.texts(css(".maps figure:last-child [data-department] text")) == ["2"]
   expect tab.count(css(".map rect[x='80'][y='0'][width='60'][height='120']")) == 1
@@ -58,6 +63,8 @@ test "the calls are played one at a time, and the door view shows those that hav
   tab.click("Pause")
   wait(5s)
   expect tab.is_visible("Call 3 of 31") and tab.texts(css(".now-calling b")) == ["Tour office"]
+  expect tab.texts(css(".now-calling p"))
+    == ["Wheels down, crosswise, on top of Merch. At the nose, against the left wall."]
   expect tab.count(css(".door-view .case")) == 3
   tab.click("Previous call")
   expect tab.texts(css(".door-view .latest")) == ["Wardrobe"]

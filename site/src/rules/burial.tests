@@ -1,3 +1,4 @@
+import random
 import ./fixtures { Drop, crate, heap, ids, loaded, put }
 
 fn burials(pieces: [Piece], needed: [Int], patience: Int) -> List<(Int, List<Int>)> {
@@ -55,4 +56,28 @@ test "a piece is dug out for just those that can't come off before it" (drops: L
     trapped = trapped_by(load.pieces, piece)
     for at, other in load.pieces { expect dug_out(load, at).has(piece) == trapped.has(other) }
   }
+}
+
+type Patience = Int where 0 <= it <= 3
+
+test "the buried cases are those that the model says, in any order of need" (
+  drops: List<Drop>,
+  seed: u8,
+  patience: Patience,
+) {
+  load = heap(drops)
+  var needed = load.pieces.map(piece => piece.case) + [crate(-1)], rng = random.new(seed)
+  rng.shuffle(edit needed)
+
+  var expected = List<Burial>()
+  for rank, case in needed {
+    piece = load.find(case.id) else continue
+    behind = needed[rank + 1..].filter(later => {
+      load.find(later.id) is some(other) and trapped_by(load.pieces, other).has(piece)
+    })
+
+    if behind.size > patience { expected.push(Burial { case, behind }) }
+  }
+
+  expect buried(load, needed, patience) == expected
 }

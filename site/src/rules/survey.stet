@@ -51,6 +51,7 @@ pub fn Survey.of(plan: Plan) -> Survey {
     result.fouled.has(strap) == (plan.straps.has(strap) and words.is_fouled(strap, plan.load))
   }
 
+  claim result.buried == burial.buried(plan.load, plan.cases, plan.patience)
   claim result.runs == plan.runs()
   claim result.weights == axles.weigh(plan.load)
   claim result.warnings == axles.warnings(plan.load.truck, result.weights)

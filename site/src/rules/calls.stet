@@ -125,6 +125,15 @@ fn calls_aboard(load: Load, runs: [Run]) -> List<Call> {
   }
 
   strappings = runs.map(run => (loaded_before(run, load.pieces), run))
+
+  // Each strap is due at just one point.
+  prove every run: Run {
+    every loaded: Int {
+      strappings.count(it => it == (loaded, run))
+        == if loaded_before(run, load.pieces) == loaded { runs.count(it => it == run) } else { 0 }
+    }
+  }
+
   var calls = straps_due(strappings, 0)
 
   // Where each piece so far is among the calls.

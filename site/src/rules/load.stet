@@ -148,7 +148,10 @@ pub fn Load.salvaged(truck: Truck, pieces: [Piece]) -> Load {
         }
       }
 
+      // Nothing that's been kept is higher than this piece.
       prove every kept in load.pieces { kept.block.up.from <= piece.block.up.from }
+
+      // Whatever it could rest on has been tried already.
       prove every lower in pieces {
         if lower.block.up.from < piece.block.up.from { rising[..at].has(lower) }
       }

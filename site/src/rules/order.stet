@@ -1,6 +1,7 @@
 // Finds an order in which pieces can be loaded.
 import ./piece { Piece }
 
+// No piece has to follow itself, or one that's after it.
 pub spec fn is_loadable(pieces: [Piece]) -> Bool {
   every later in 0..pieces.size {
     every earlier in 0..=later { not pieces[earlier].block.must_follow(pieces[later].block) }
@@ -9,6 +10,7 @@ pub spec fn is_loadable(pieces: [Piece]) -> Bool {
 
 // Returns none if some of the pieces would each have to go in before the other.
 pub fn loading_order(pieces: [Piece]) -> List<Piece>? {
+  claim terminates
   claim if result is some(loaded) { is_permutation(loaded, pieces) }
   claim if result is some(loaded) {
     every later in 0..loaded.size {

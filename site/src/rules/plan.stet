@@ -71,8 +71,6 @@ pub proof fn a_plan_comes_back(plan: Plan) {
   claim again.title == plan.title and again.patience == plan.patience
   claim every piece: Piece { again.load.pieces.has(piece) == plan.load.pieces.has(piece) }
   claim every strap: Strap { again.straps.has(strap) == plan.straps.has(strap) }
-
-  a_sound_pack_is_kept(plan.to_draft(), plan.load)
 }
 
 pub fn Plan.to_draft(self) -> Draft {
@@ -93,9 +91,21 @@ pub fn Plan.to_draft(self) -> Draft {
 pub fn Plan.repacked(self, load: Load, used: [Strap]) -> Plan {
   claim result.cases == @cases and result.load.truck == @load.truck
   claim result.title == @title and result.patience == @patience
+  claim every strap: Strap {
+    result.straps.has(strap)
+      == (used.has(strap) and words.anchor_of(strap, @load.truck) <= @load.truck.length)
+  }
+
+  claim if load.truck == @load.truck and load.pieces.all(piece => @cases.has(piece.case)) {
+    every piece: Piece { result.load.pieces.has(piece) == load.pieces.has(piece) }
+  }
 
   var entered = Draft { ..@to_draft(), straps: used }
   entered.arrange(load.pieces)
+  prove if load.pieces.all(piece => @cases.has(piece.case)) {
+    every piece: Piece { entered.places(piece) == load.pieces.has(piece) }
+  }
+
   Plan.of(entered)
 }
 
@@ -103,6 +113,11 @@ pub fn Plan.case(self, id: Int) -> read Case? { @cases.first_where(case => case.
 
 // The cases that aren't aboard.
 pub fn Plan.dock(self) -> List<Case> {
+  claim every case: Case {
+    result.has(case)
+      == (@cases.has(case) and every piece in @load.pieces { piece.case.id != case.id })
+  }
+
   @cases.filter(case => not @load.pieces.any(piece => piece.case.id == case.id))
 }
 

@@ -54,3 +54,16 @@ test "a case can be added to a pack whatever ids its file gave" {
   _ = entered.add(crate(1))
   expect Plan.of(entered).dock().size == 3
 }
+
+fn needed_in_order(id: Int, next_id: Int?) -> List<Int> {
+  var entered = stack()
+  entered.need_before(id, next_id)
+  entered.cases.map(case => case.id)
+}
+
+test needed_in_order {
+  3, 1    => [3, 1, 2]
+  1, 3    => [2, 1, 3]
+  1, none => [2, 3, 1]
+  9, 1    => [1, 2, 3]
+}

@@ -20,6 +20,7 @@ const least_contact = 10
 // Begins with all the pieces, and drops those that aren't held by the rest until none is left to
 // drop. Building up from the walls would never start on a row, whose cases hold one another.
 pub fn secured(load: Load, runs: [Run]) -> List<Piece> {
+  claim terminates
   claim every piece in result { load.pieces.has(piece) }
   claim every piece in result {
     every way: Way { words.is_stopped(load.truck, runs, result, piece.block, way) }

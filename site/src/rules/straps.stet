@@ -33,6 +33,7 @@ pub fn Strap.anchor(self, truck: Truck) -> Int { @slot * truck.slot_spacing }
 // Leads the strap back to the first line across the truck that no case straddles at its height.
 // Returns none if there's none in reach, and then the strap holds nothing.
 pub fn Strap.run(self, load: Load) -> Run? {
+  claim terminates
   claim if result is some(run) {
     run.strap == self
       and run.anchor == @anchor(load.truck)

@@ -38,6 +38,4 @@ proof fn joins_a_part(whole: Load, begun: Load, next: Piece) {
   }
 
   claim is_part_of(whole, begun.pieces + [next])
-
-  prove every piece in whole.pieces { piece.block.up.from < piece.block.up.to }
 }

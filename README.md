@@ -7,6 +7,10 @@ A page on which a crew chief plans how the band's road cases go in the truck, an
     stet prove          # proves the claims
     stet release        # writes the site to site/dist
 
+## An open question
+
+Should the order of the cases give way to the straps? Today it's chosen without looking at them. Where a case bridges two rows, part of the second row can be called before the first is finished, and so before the first row's strap. The crew then has to thread that strap between cases that are already in. Some such loads have an order that avoids this, and some have none. The page doesn't look for one, and doesn't warn.
+
 ## Using it
 
 It opens on a sample that's nearly packed. **New pack** starts an empty one.
@@ -28,6 +32,7 @@ The brief leaves these open, so they're decisions.
 - A case is **secured** if it's stopped forward, back, left and right within 5 cm, and all that it rests on is secured. Two cases have to meet on 10 cm each way. The door stops nothing. A tipped case can slide, so it's held to the same rule.
 - A **strap** is on one of three rails, at 25, 90 and 150 cm. It's led from its slots to the first clear line across the truck, up to 120 cm behind them. It stops the cases just ahead of that line from going back or sideways. If it's straight, it also stops those just behind it from going forward. One with no clear line holds nothing, and is a warning on the sheet in place of a call.
 - A case is **buried too deep** if more than two that are needed later have to come off first. That number can be changed. Those are the cases loaded after it that are on it or behind it, at any height, and so on from each of them.
+- A strap **shuts out** a case that's wholly ahead of its line, unless the case can be passed over it. It's called after all such cases.
 - A case that's **still on the dock** is called last, as having no place.
 - **Ready to drive** means that every case is aboard and secured, no strap is fouled, no weight limit is passed, and the front axle has a fifth of the weight or more. Buried cases don't count against it.
 - If a change to a case or the truck leaves a case unable to stand where it was, that case goes back to the dock, and the page says so.
@@ -36,32 +41,55 @@ The page doesn't know the strength of a strap, a slot or a lid, or whether a cas
 
 ## What's proved
 
-The claims are in site/src/rules/, and hold for every pack, however it was made or opened.
+The claims hold for every pack, however it was made or opened. They're in site/src/rules/, apart from the one in call_wording.stet.
 
-- **Every case appears exactly once in the loading calls, after anything it rests on and anything it would block** (calls.stet). A stacked case always has a lid under it by the time it's called (load.stet).
+**The calls**
+
+- **Every case appears exactly once in the loading calls, after anything it rests on and anything it would block** (calls.stet). It can be carried straight in without meeting a case or a strap that was called before it, and a stacked case has a lid under it by then (load.stet, calls.stet).
+- Every strap that has a clear line is called once, after all the cases that it would shut out. It waits for a case that reaches past its line only if one of those comes later still. Nothing else is called, and the cases on the dock come last (calls.stet).
+- A case's call begins "Keep upright" just when it's marked upright, and "Tip on its side" or "Tip on its end" just when it stands that way (call_wording.stet). The rest of the call's words are only tested.
+
+**The load**
+
 - **A case marked upright is never tipped,** and any other stands only in a way that it's marked for (piece.stet).
-- **A case counts as secured only when walls, straps or other secured cases stop it from rolling,** and what it rests on is secured. Any group of cases that's held in that way does count. Every secured case has a strap somewhere between it and the door (securing.stet). The cases reported as loose are exactly the rest (survey.stet).
-- No strap's line across the truck passes through a case (straps.stet).
-- Cases are inside the box and don't overlap, stacks have enough under them, and the marks "floor only" and "nothing on top" are kept (load.stet). These are checked at every change, and what's proved is that no load gets past the check.
-- The axle loads add up to the truck and its cargo, and balance to the nearest kilogram (axles.stet). A truck is never called ready with a case on the dock, a case loose or a weight over its limit (survey.stet).
+- Cases are inside the box and don't overlap, stacks have enough under them, and the marks "floor only" and "nothing on top" are kept. These are checked at every change. It's proved that no load gets past the check, and that no sound one is refused (load.stet).
+- A plan has the cases that were entered, and just the straps that were entered, less any past the door. No case is moved, and none goes to the dock if it could have stayed with those that did. So a sound pack comes back whole, and so does a plan that's made again from its draft (plan.stet).
+- Adding, changing or deleting a case leaves the other cases' entries alone, and reordering them loses none (draft.stet).
 
-The claims and the code share the small functions that define *rests on*, *blocks*, *overlaps*, *inside*, *enough under it*, *stops* and a case's leverage on the axles. That those match the words above is only tested, at their edges. That no two cases share an id is checked whenever a pack is changed or read.
+**The checks**
+
+- **A case counts as secured only when walls, straps or other secured cases stop it from rolling,** and what it rests on is secured. Any group of cases that's held in that way does count. A secured case can't get 6 cm in any direction without meeting one of those, though sideways a strap's grip is taken to be enough. It always has a strap somewhere between it and the door (securing.stet).
+- The cases reported as loose are exactly the rest, each with just the ways in which nothing stops it (survey.stet).
+- A strap takes the first clear line in its reach, and is reported as fouled just when there's none. No strap's line passes through a case (straps.stet, survey.stet).
+- The axle loads add up to the truck and its cargo, and balance to the nearest kilogram. Each warning is given just when it's true, with the right excess (axles.stet).
+- A truck is ready to drive just when every case is aboard and secured, no strap is fouled, no weight limit is passed and the front axle has its fifth (survey.stet).
+
+**Where the proofs stop**
+
+- words.stet says what *rests on*, *blocks*, *stops* and the other words above mean, with its own copy of each number. It calls none of the code, and the code is proved to agree with it. That it says what this page says is for a reader to check, helped by tests at the edges. So to change a rule, change it in all three places.
+- The proofs begin with a draft, and end with the list of calls and the survey. They don't cover what the controls put in the draft, its JSON, or what's drawn and printed.
+- They're about calls that return. It isn't proved that nothing panics.
+
+## What's checked as it runs
+
+That no two cases share an id, and that each size, weight and position is in range, is checked whenever a pack is changed or read. A file that fails is refused.
 
 ## What's only tested
 
-- That a sound arrangement is accepted, and that a change sends no case to the dock without need.
-- Which cases are buried, which is compared with a slow model, and which ways a loose case can go.
-- That a strap finds its line, and is called once, after the cases that it's behind.
+- The words of a call, after the pose: which way round, on what, and how far from the nose and the wall. One test follows the words alone, and has to put the case where the plan has it. The words of a strap's call are tested too.
+- That each caution reaches the sheet, alone and with others, and in Chromium that it's still there in print. Also the sheet's figures and maps.
+- Which cases are buried, which is compared with a slow model.
+- Which of a case's sizes lies along the truck when it's tipped or turned, and where a case goes when the order of need is changed.
 - Snapping, rolling, stacking, and the automatic packing and strapping. They only propose, and what they propose is held to the proved rules.
 - The page itself: what it draws and says, dragging by mouse and finger, the forms, undo, saving, files and two tabs at once.
 
-The printed layout was only looked at.
+How the printed sheet is laid out and split into pages was only looked at.
 
 ## The code
 
 | In site/src/ | |
 |-|-|
-| rules/ | The rules, as plain functions. A `Draft` is what was entered, a `Plan` is a draft held to the rules, and a `Survey` is what's reported about a plan. |
+| rules/ | The rules, as plain functions. A `Draft` is what was entered, a `Plan` is a draft held to the rules, and a `Survey` is what's reported about a plan. words.stet and proofs/ are only for the prover. |
 | drawing/ | The geometry of the pictures. |
 | views/ | The markup. Its styles are in site/styles/. |
 | The rest | The page's state, its wording and what each control does. Every change goes through `session.change`, apart from undo and redo. |

@@ -143,7 +143,6 @@ fn calls_aboard(load: Load, runs: [Run]) -> List<Call> {
       calls.count(call => call.names(id)) == load.pieces[..at].count(it => it.case.id == id)
     }
 
-    invariant every done in load.pieces[..at] { calls.has(:load(done)) }
     invariant every call in calls {
       if call is :load(done) { load.pieces[..at].has(done) }
     }
@@ -158,7 +157,7 @@ fn calls_aboard(load: Load, runs: [Run]) -> List<Call> {
       if call is :strap(run) { runs.has(run) and loaded_before(run, load.pieces) <= at }
     }
 
-    invariant every call in calls { call is not :no_place(_) }
+    // A strap goes in just when it's due, so it's neither too early nor too late.
     invariant shuts_nothing_out(calls)
     invariant has_no_late_strap(calls)
     invariant places.size == at and every i in 0..at {

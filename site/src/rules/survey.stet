@@ -68,6 +68,14 @@ pub fn Survey.of(plan: Plan) -> Survey {
   runs = plan.runs()
   held = securing.secured(plan.load, runs)
   weights = axles.weigh(plan.load)
+
+  // No two pieces share an id, so if every case is secured, none is loose or on the dock.
+  prove if every case in plan.cases {
+    any piece in held { piece.case.id == case.id }
+  } {
+    plan.load.pieces.all(piece => held.has(piece)) and plan.dock().is_empty()
+  }
+
   Survey {
     dock: plan.dock(),
     loose: plan.load.pieces.filter(piece => not held.has(piece)).map(piece => {

@@ -155,3 +155,15 @@ test "a more patient crew has less that's buried" {
   tab.press("enter")
   expect tab.is_visible("Nothing has to be dug out.")
 }
+
+test "a dialog that was left open doesn't take away an upright mark from another tab" {
+  tab = open_with(drafted([put(Case { ..crate(1), tipping: :either }, 0, 0)]))
+  other = open_tab("/")
+  tab.double_click("Select Case 1")
+  other.double_click("Select Case 1")
+  other.type("Allowed positions", "Upright only")
+  other.click("Save")
+  tab.type("Name", "Dimmers")
+  tab.click("Save")
+  expect saved_pack(tab).cases.map(case => case.tipping) == [:upright]
+}

@@ -1,8 +1,10 @@
+import json
 import test_tabs { BrowserTab, css, open_tab, role }
 import ./helpers { listed_names, open_with, saved_pack }
 import ./rules/cases { Case, Tipping }
 import ./rules/fixtures { crate, drafted, put }
 import ./rules/truck { Axle, Truck }
+import ./rules/plan { Plan }
 
 with test_tabs
 
@@ -166,4 +168,68 @@ test "a dialog that was left open doesn't take away an upright mark from another
   tab.type("Name", "Dimmers")
   tab.click("Save")
   expect saved_pack(tab).cases.map(case => case.tipping) == [:upright]
+}
+
+type Ending = save_case | delete_case | save_truck | add_case
+type Meanwhile = reweighed | deleted | replaced | moved | neighbor_reweighed | truck_changed
+
+fn begin(tab: BrowserTab, ending: Ending) -> Str {
+  match ending {
+    :save_case => {
+      tab.double_click("Select Case 1")
+      tab.type("Name", "Dimmers")
+      "Save"
+    }
+    :delete_case => {
+      tab.double_click("Select Case 1")
+      "Delete case"
+    }
+    :save_truck => {
+      tab.click("Change the truck")
+      tab.type("Truck's name", "Hired")
+      "Save"
+    }
+    :add_case => {
+      begin_trunk(tab)
+      "Add to the dock"
+    }
+  }
+}
+
+table is_about(ending: Ending, meanwhile: Meanwhile) -> Bool {
+  :save_case or :delete_case | :reweighed or :deleted or :replaced => true
+  :save_truck                | :truck_changed                      => true
+  _                          | _                                   => false
+}
+
+test "a dialog makes just its own change, or says that what it shows is out of date" {
+  set_time_limit(2m)
+  ending = each(Ending.all)
+  meanwhile = each(Meanwhile.all)
+  var pack = drafted([], on_dock: [crate(1), crate(2)])
+  tab = open_with(pack)
+  button = begin(tab, ending)
+  match meanwhile {
+    :reweighed => pack.update(Case { ..crate(1), weight: 300 })
+    :deleted => pack.remove(1)
+    :replaced => pack.update(Case { ..crate(1), name: "Another with that id" })
+    :moved => pack.arrange([put(crate(1), 100, 0)])
+    :neighbor_reweighed => pack.update(Case { ..crate(2), weight: 300 })
+    :truck_changed => pack.truck.gross_limit = 7000
+  }
+
+  tab.store(:local, "plan", json.encode(pack))
+  tab.click(button)
+  is_outdated = is_about(ending, meanwhile)
+  if not is_outdated {
+    match ending {
+      :save_case => pack.update(Case { ..crate(1), name: "Dimmers" })
+      :delete_case => pack.remove(1)
+      :save_truck => pack.truck.name = "Hired"
+      :add_case => _ = pack.add(Case { ..crate(0, 120, 50, 70), name: "Trunk", weight: 95 })
+    }
+  }
+
+  expect Plan.of(saved_pack(tab)) == Plan.of(pack)
+  expect tab.screen().contains("Another tab has changed this") == is_outdated
 }

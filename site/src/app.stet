@@ -55,7 +55,7 @@ view Editor(editor: editors.Editor) {
   match editor {
     :new_case => <CaseForm key="new" original={none}/>
     :case(case) => <CaseForm key={case.id} original={case}/>
-    :truck => <TruckForm/>
+    :truck(truck) => <TruckForm original={truck}/>
     :help => <Help/>
   }
 }

@@ -220,8 +220,8 @@ test "a dialog makes just its own change, or says that what it shows is out of d
 
   tab.store(:local, "plan", json.encode(pack))
   tab.click(button)
-  is_outdated = is_about(ending, meanwhile)
-  if not is_outdated {
+  should_refuse = is_about(ending, meanwhile)
+  if not should_refuse {
     match ending {
       :save_case => pack.update(Case { ..crate(1), name: "Dimmers" })
       :delete_case => pack.remove(1)
@@ -231,5 +231,5 @@ test "a dialog makes just its own change, or says that what it shows is out of d
   }
 
   expect Plan.of(saved_pack(tab)) == Plan.of(pack)
-  expect tab.screen().contains("Another tab has changed this") == is_outdated
+  expect tab.screen().contains("Another tab has changed this") == should_refuse
 }

@@ -39,10 +39,8 @@ pub view CaseForm(original: Case?) {
     if original is none {
       add(case, @copies else return)
     } else {
-      session.change(draft => draft.update(case))
+      _ = editors.finish(draft => draft.update(case))
     }
-
-    editors.close()
   }
 
   title = if original is none { "Add a case" } else { "Edit case" }
@@ -98,7 +96,7 @@ pub view CaseForm(original: Case?) {
 
 // Copies are numbered, so that each has its own loading call.
 fn add(case: Case, copies: Int) {
-  session.change(draft => {
+  _ = editors.finish(draft => {
     for number in 1..=copies {
       _ = draft.add(if copies == 1 { case } else { Case { ..case, name: "{case.name} {number}" } })
     }
@@ -110,8 +108,7 @@ fn add(case: Case, copies: Int) {
 }
 
 fn delete(case: Case) {
-  session.change(draft => draft.remove(case.id))
+  if not editors.finish(draft => draft.remove(case.id)) { return }
   session.select(none)
-  editors.close()
   toasts.show("Deleted {case.name}. Undo brings it back.")
 }

@@ -2,10 +2,9 @@
 import widgets/dialog
 import ../editors
 import ../rules/truck { Truck }
-import ../session
 
-pub view TruckForm() {
-  var entered = session.current.load.truck
+pub view TruckForm(original: Truck) {
+  var entered = original
 
   // A new key starts the fields over, even those that were left blank.
   var presets_chosen = 0
@@ -17,8 +16,7 @@ pub view TruckForm() {
 
   fn save() {
     chosen = @entered
-    session.change(draft => draft.truck = chosen)
-    editors.close()
+    _ = editors.finish(draft => draft.truck = chosen)
   }
 
   <dialog.AlertDialog aria-label="The truck" on.close={editors.close()}>

@@ -76,3 +76,12 @@ test "a case that has no room stays on the dock" {
   tab.click("Load Case 1")
   expect refusal(tab) == "There's no room for Case 1 that can be reached from the door."
 }
+
+test "a case that nothing may go on rolls as far as an overhang" {
+  desk = Case { ..crate(3), bears_nothing: true }
+  pieces = [put(crate(1), 0, 0), put(crate(2, length: 80), 0, 0, 60), put(desk, 300, 0)]
+  tab = open_with(drafted(pieces))
+  tab.click("Select Case 3")
+  tab.click("Roll forward")
+  expect whereabouts(tab).starts_with("80 cm from the nose") and refusal(tab) == ""
+}

@@ -176,9 +176,15 @@ pub fn Load.salvaged(truck: Truck, pieces: [Piece]) -> Load {
 
 pub fn Load.find(self, id: Int) -> read Piece? { @pieces.first_where(piece => piece.id() == id) }
 
-// A quick answer for a search that tries many places. `Load.of` still has the last word.
+// A quick answer for a search that tries many places. It keeps every rule but one, since only
+// `Load.of` finds out whether there's still a loading order.
 pub fn could_join(truck: Truck, piece: Piece, others: [Piece]) -> Bool {
-  refusal_to_stand(truck, piece, others) is none and not others.any(other => clash(other, piece))
+  refusal_to_stand(truck, piece, others) is none
+    and not others.any(other => clash(other, piece) or crushes(other, piece))
+}
+
+fn crushes(piece: Piece, under: Piece) -> Bool {
+  under.case.bears_nothing and piece.block.rests_on(under.block)
 }
 
 fn clash(a: Piece, b: Piece) -> Bool { a.id() == b.id() or a.block.collides_with(b.block) }
@@ -199,7 +205,7 @@ fn refusal_to_stand(truck: Truck, piece: Piece, pieces: [Piece]) -> Refusal? {
   if block.up.to > truck.height { return :too_tall(name) }
   if not is_inside(truck, block) { return :outside(name) }
   if piece.case.stays_on_floor and block.up.from > 0 { return :off_the_floor(name) }
-  if pieces.first_where(it => it.case.bears_nothing and block.rests_on(it.block)) is some(under) {
+  if pieces.first_where(it => crushes(piece, it)) is some(under) {
     return :crushes(name, under: under.case.name)
   }
 

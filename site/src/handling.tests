@@ -85,3 +85,12 @@ test "a case that nothing may go on rolls as far as an overhang" {
   tab.click("Roll forward")
   expect whereabouts(tab).starts_with("80 cm from the nose") and refusal(tab) == ""
 }
+
+test "a case that's too long to stand on its end can be tipped back on to its wheels" {
+  tab = open_with(drafted([put(Case { ..crate(1, length: 240), tipping: :either }, 0, 0)]))
+  tab.press_in("Select Case 1", "enter")
+  tab.click("Tip")
+  expect whereabouts(tab).contains("on its side")
+  tab.click("Tip")
+  expect whereabouts(tab).contains("on its wheels")
+}

@@ -1,5 +1,6 @@
 import test_tabs { css, open_tab, role }
 import ./helpers { loose_cases, open_with, refusal, whereabouts }
+import ./rules/cases { Tipping }
 import ./rules/fixtures { crate, drafted, put }
 
 with test_tabs
@@ -93,4 +94,22 @@ test "a case that's too long to stand on its end can be tipped back on to its wh
   expect whereabouts(tab).contains("on its side")
   tab.click("Tip")
   expect whereabouts(tab).contains("on its wheels")
+}
+
+// The box is 230 cm high, and wide and long enough for any of these.
+test "Tip reaches every pose that's allowed and has room, and says why if there's none" {
+  tipping = each(Tipping.side, Tipping.end, Tipping.either)
+  (length, width) = (each(60, 240), each(60, 240))
+  tab = open_with(drafted([put(Case { ..crate(1, length, width), tipping }, 0, 0)]))
+  tab.press_in("Select Case 1", "enter")
+  var seen = ""
+  for _ in 0..3 {
+    tab.press("t")
+    seen += whereabouts(tab)
+  }
+
+  (can_lie, can_stand) = (tipping != :end and width <= 230, tipping != :side and length <= 230)
+  expect seen.contains("on its wheels")
+  expect seen.contains("on its side") == can_lie and seen.contains("on its end") == can_stand
+  expect refusal(tab) == if can_lie or can_stand { "" } else { "Case 1 would hit the roof." }
 }

@@ -26,7 +26,7 @@ pub fn turn(piece: Piece) { restand(piece, moves.turned(piece)) }
 
 pub fn tip(piece: Piece) {
   if piece.case.tipping == :upright { return session.refuse(wording.stays_upright(piece.case)) }
-  restand(piece, moves.tipped(piece))
+  restand(piece, moves.tipped_to_fit(pick_up(piece.case)))
 }
 
 fn restand(piece: Piece, stance: Stance) {

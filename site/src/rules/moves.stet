@@ -37,6 +37,19 @@ pub fn tipped(piece: Piece) -> Stance {
   Stance { ..piece.stance, pose: poses[(at + 1) % poses.size] }
 }
 
+// Passes over a pose that there's no room for. If there's room for none, this gives the next one
+// anyway, so that putting the case down says why.
+pub fn tipped_to_fit(hand: Hand) -> Stance {
+  var tried = copy hand
+  for _ in 1..hand.held.case.poses().size {
+    tried = tried.standing(tipped(tried.held)) else break
+    _ = tried.put_down(resettled(tried)) catch _ { continue }
+    return tried.held.stance
+  }
+
+  tipped(hand.held)
+}
+
 pub fn turned(piece: Piece) -> Stance {
   Stance { ..piece.stance, is_turned: not piece.stance.is_turned }
 }

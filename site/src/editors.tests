@@ -233,3 +233,15 @@ test "a dialog makes just its own change, or says that what it shows is out of d
   expect Plan.of(saved_pack(tab)) == Plan.of(pack)
   expect tab.screen().contains("Another tab has changed this") == should_refuse
 }
+
+test "more copies of a case carry on from the numbers that are in use" {
+  tab = open_with(drafted([]))
+  for _ in 0..2 {
+    begin_trunk(tab)
+    tab.type("How many", "2")
+    tab.click("Add to the dock")
+  }
+
+  tab.click("Loading calls")
+  expect tab.texts(css(".calls b")) == ["Trunk 1", "Trunk 2", "Trunk 3", "Trunk 4"]
+}

@@ -44,6 +44,23 @@ pub fn Draft.add(edit self, case: Case) -> Int {
   id
 }
 
+// Copies are numbered, since the crew knows a case only by its name.
+pub fn Draft.add_copies(edit self, case: Case, copies: Size) {
+  claim identical(self, Draft { ..old self, cases: @cases })
+  claim @cases.size == old @cases.size + copies
+  claim every at, was in old @cases { @cases[at] == was }
+  claim every at in old @cases.size..@cases.size {
+    Case { ..@cases[at], id: case.id, name: case.name } == case
+  }
+
+  // No copy has the name of another case.
+  claim every at in old @cases.size..@cases.size {
+    every earlier in 0..at { @cases[earlier].name != @cases[at].name }
+  }
+
+  for number in 1..=copies { _ = @add(Case { ..case, name: "{case.name} {number}" }) }
+}
+
 // Changes the case that has the same id, if there still is one.
 pub fn Draft.update(edit self, case: Case) {
   claim identical(self, Draft { ..old self, cases: @cases })

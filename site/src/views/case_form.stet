@@ -94,12 +94,9 @@ pub view CaseForm(original: Case?) {
   </dialog.AlertDialog>
 }
 
-// Copies are numbered, so that each has its own loading call.
-fn add(case: Case, copies: Int) {
+fn add(case: Case, copies: Copies) {
   _ = editors.finish(draft => {
-    for number in 1..=copies {
-      _ = draft.add(if copies == 1 { case } else { Case { ..case, name: "{case.name} {number}" } })
-    }
+    if copies == 1 { _ = draft.add(case) } else { draft.add_copies(case, copies) }
   })
 
   newest = session.current.cases.last() else panic("a case was just added")

@@ -58,7 +58,11 @@ pub fn Draft.add_copies(edit self, case: Case, copies: Size) {
     every earlier in 0..at { @cases[earlier].name != @cases[at].name }
   }
 
-  for number in 1..=copies { _ = @add(Case { ..case, name: "{case.name} {number}" }) }
+  var number = 1
+  for _ in 0..copies {
+    while @cases.any(other => other.name == "{case.name} {number}") { number += 1 }
+    _ = @add(Case { ..case, name: "{case.name} {number}" })
+  }
 }
 
 // Changes the case that has the same id, if there still is one.

@@ -40,11 +40,12 @@ pub fn tipped(piece: Piece) -> Stance {
 // Passes over a pose that there's no room for. If there's room for none, this gives the next one
 // anyway, so that putting the case down says why.
 pub fn tipped_to_fit(hand: Hand) -> Stance {
-  var tried = copy hand
+  var held = copy hand.held
   for _ in 1..hand.held.case.poses().size {
-    tried = tried.standing(tipped(tried.held)) else break
+    tried = hand.standing(tipped(held)) else break
+    held = tried.held
     _ = tried.put_down(resettled(tried)) catch _ { continue }
-    return tried.held.stance
+    return held.stance
   }
 
   tipped(hand.held)

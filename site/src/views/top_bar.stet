@@ -27,7 +27,11 @@ pub view TopBar() {
       on.change={session.change(draft => draft.title = value.trim())}
     />
     <div class="tools">
-      <button class="ghost truck" aria-label="Change the truck" on.click={editors.open(:truck(session.current.load.truck))}>
+      <button
+        class="ghost truck"
+        aria-label="Change the truck"
+        on.click={editors.open(:truck(session.current.load.truck))}
+      >
         <Icon name={icons.settings_2}/><span>{session.current.load.truck.name}</span>
       </button>
       <button

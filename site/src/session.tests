@@ -72,3 +72,11 @@ test "work goes on when the browser won't save it" {
   expect tab.value("Name of this pack") == "Unsaved"
   expect tab.screen().contains("save")
 }
+
+test "a name that has just been typed is on the sheet after a reload" {
+  tab = open_tab("/")
+  tab.type("Name of this pack", "Glasgow to Oslo")
+  tab.reload()
+  tab.click("Loading calls")
+  expect tab.texts(css(".sheet h2 small")) == ["Glasgow to Oslo"]
+}

@@ -80,3 +80,32 @@ test "a name that has just been typed is on the sheet after a reload" {
   tab.click("Loading calls")
   expect tab.texts(css(".sheet h2 small")) == ["Glasgow to Oslo"]
 }
+
+test "the name is kept, however the typing ends" {
+  tab = open_tab("/")
+  tab.type("Name of this pack", "Glasgow to Oslo")
+  match each("enter", "tab", "reload", "close") {
+    "reload" => tab.reload()
+    "close" => tab.close()
+    key => tab.press(key)
+  }
+
+  expect open_tab("/").value("Name of this pack") == "Glasgow to Oslo"
+}
+
+test "each visit to the name is one step to undo, however many keys it took" {
+  tab = open_with(drafted([]))
+  for word in ["to", "go"] {
+    tab.focus("Name of this pack")
+    tab.press("end")
+    for letter in word.chars { tab.press("{letter}") }
+    for key in ["space", "x", "space", "tab"] { tab.press(key) }
+  }
+
+  for expected in ["to xgo x", "to x"] {
+    expect saved_pack(tab).title == expected
+    tab.click("Undo")
+  }
+
+  expect saved_pack(tab).title == "" and tab.is_disabled("Undo")
+}

@@ -48,6 +48,22 @@ pub fn change(make_change: fn(edit Draft)) {
   @saved.set(checked.to_draft())
 }
 
+// The name is saved at each key, but all the keys make just one step.
+var is_renaming = false
+
+pub fn rename(title: Str) {
+  if title == @current.title { return }
+  before = @current.to_draft()
+  if not @is_renaming { @history.record(before) }
+  (@is_renaming, @refusal) = (true, none)
+  @saved.set(Draft { ..before, title })
+}
+
+pub fn finish_renaming() {
+  rename(copy @current.title.trim())
+  @is_renaming = false
+}
+
 pub fn step_back() {
   @refusal = none
   var entered = @current.to_draft()

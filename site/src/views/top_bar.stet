@@ -24,7 +24,9 @@ pub view TopBar() {
       aria-label="Name of this pack"
       placeholder="Name this pack"
       value={session.current.title}
-      on.change={session.change(draft => draft.title = value.trim())}
+      on.input={session.rename(value)}
+      on.keydown.enter={session.finish_renaming()}
+      on.blur={session.finish_renaming()}
     />
     <div class="tools">
       <button

@@ -109,3 +109,10 @@ test "each visit to the name is one step to undo, however many keys it took" {
 
   expect saved_pack(tab).title == "" and tab.is_disabled("Undo")
 }
+
+// A test can't kill its browser, so this just looks at where the pack is.
+test "a change is saved in the area that outlasts a crash" {
+  tab = open_tab("/")
+  tab.click("Load Motors 1")
+  expect tab.stored(:unsent, "plan") is not none
+}

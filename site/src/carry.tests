@@ -122,7 +122,7 @@ test "a finger selects a case with a tap, which leaves it where it is, and drags
   tab = open_blank_tab()
   tab.add_touch_screen()
   tab.visit("/")
-  tab.store(:local, "plan", json.encode(drafted([put(crate(1), 8, 8)])))
+  tab.store(:unsent, "plan", json.encode(drafted([put(crate(1), 8, 8)])))
   tab.reload()
   tab.tap(css("#view-top .case"))
   expect whereabouts(tab).starts_with("8 cm from the nose, 8 from")

@@ -218,7 +218,7 @@ test "a dialog makes just its own change, or says that what it shows is out of d
     :truck_changed => pack.truck.gross_limit = 7000
   }
 
-  tab.store(:local, "plan", json.encode(pack))
+  tab.store(:unsent, "plan", json.encode(pack))
   tab.click(button)
   should_refuse = is_about(ending, meanwhile)
   if not should_refuse {

@@ -6,13 +6,13 @@ import ./rules/draft { Draft }
 // Opens the page with this as its saved pack.
 pub fn open_with(saved: Draft) -> BrowserTab {
   tab = open_tab("/")
-  tab.store(:local, "plan", json.encode(saved))
+  tab.store(:unsent, "plan", json.encode(saved))
   tab.reload()
   tab
 }
 
 pub fn saved_pack(tab: BrowserTab) -> Draft {
-  json.decode<Draft>(tab.stored(:local, "plan") else panic("nothing has been saved"))
+  json.decode<Draft>(tab.stored(:unsent, "plan") else panic("nothing has been saved"))
 }
 
 pub fn listed_names(tab: BrowserTab) -> List<Text> { tab.texts(css(".case-row b")) }

@@ -10,12 +10,22 @@ import ./wording
 
 var history = History<Draft>.new(max_steps: 200)
 
-// Undoing past another tab's change would erase it.
-live saved = storage.slot("plan", sample.tour(), on.outside_change: @history.clear())
+// This area outlasts a crash of the browser. Undoing past another tab's change would erase it.
+live saved = storage.slot("plan", sample.tour(), area: :unsent, on.outside_change: @history.clear())
 
-pub live current = Plan.of(@saved.value)
+// Earlier versions of the page saved the pack here, so it's used until the first change.
+live saved_earlier = storage.slot("plan", sample.tour())
+live has_saved = @saved.found is not none or @saved.is_unreadable
+
+pub live current = Plan.of(if @has_saved { @saved.value } else { @saved_earlier.value })
 pub live report = Survey.of(@current)
-pub live is_unreadable = @saved.is_unreadable
+
+pub live is_unreadable = if @has_saved {
+  @saved.is_unreadable
+} else {
+  @saved_earlier.is_unreadable
+}
+
 pub live can_undo = @history.can_undo()
 pub live can_redo = @history.can_redo()
 

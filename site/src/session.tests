@@ -1,4 +1,5 @@
-import test_tabs { css, open_tab }
+import json
+import test_tabs { TabStorageArea, css, open_tab }
 import ./helpers { listed_names, open_with, saved_pack }
 import ./rules/fixtures { crate, drafted, put }
 
@@ -53,7 +54,7 @@ test "two tabs show the same pack, and neither can undo the other's work" {
 
 test "the page says so when the saved pack is damaged" {
   tab = open_tab("/")
-  tab.store(:local, "plan", `{"truck":`)
+  tab.store(each(TabStorageArea.unsent, TabStorageArea.local), "plan", `{"truck":`)
   tab.reload()
   expect tab.has_text(
     css(
@@ -115,4 +116,17 @@ test "a change is saved in the area that outlasts a crash" {
   tab = open_tab("/")
   tab.click("Load Motors 1")
   expect tab.stored(:unsent, "plan") is not none
+}
+
+test "a pack that an earlier version saved is opened, and can be changed and got back" {
+  earlier = drafted([], on_dock: [crate(1)])
+  tab = open_tab("/")
+  tab.store(:local, "plan", json.encode(earlier))
+  tab.reload()
+  tab.click("Load Case 1")
+  tab.click("Undo")
+  expect saved_pack(tab) == earlier
+  tab.click("Redo")
+  tab.reload()
+  expect tab.is_visible("1 of 1 aboard")
 }

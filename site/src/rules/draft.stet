@@ -82,6 +82,9 @@ pub fn Draft.remove(edit self, id: Int) {
     @cases.has(case) == ((old @cases).has(case) and case.id != id)
   }
 
+  // The others are still needed in the same order.
+  claim @cases == (old @cases).filter(case => case.id != id)
+
   // allow(slow-guard): a truck has few cases, and this runs once for each edit.
   @cases.retain(case => case.id != id)
 }

@@ -7,21 +7,30 @@ A page on which a crew chief plans how the band's road cases go in the truck, an
     stet prove          # proves the claims
     stet release        # writes the site to site/dist
 
-## An open question
+## Open questions
 
-Should the order of the cases give way to the straps? Today it's chosen without looking at them. Where a case bridges two rows, part of the second row can be called before the first is finished, and so before the first row's strap. The crew then has to thread that strap between cases that are already in. Some such loads have an order that avoids this, and some have none. The page doesn't look for one, and doesn't warn.
+In each of the first five, the page says "Ready to drive", and gives no warning.
+
+1. **Should small gaps add up?** Each may be 5 cm. So nine rows with such gaps count as secured by one strap at the back, though the last row could run 45 cm forward as the gaps close. A limit on the total would catch that, and would ask for tighter packs.
+2. **Does a strap hold a case sideways if it isn't touching it?** Today it does, from up to 5 cm away, even for a lone case with 90 cm of free floor on each side. If it had to touch, uneven rows would need a wall or a neighbor on each side.
+3. **Should a stack have to balance?** Each case only needs lids under two thirds of it. So three 60 cm cubes can each step out by 20 cm, which puts the top one's middle outside the bottom one, whatever it weighs.
+4. **Should the sheet say when to hook a strap in?** A strap is called once, after its row, and by then the row may cover its slots. That's so for all four straps in the sample. It could have an earlier call to hook it in, and this one to tighten it.
+5. **Should the order of the cases give way to the straps?** Where a case bridges two rows, part of the second row can be called before the first row's strap. The crew then has to thread that strap between cases that are already in. Some such loads have an order that avoids this, and some have none. The page could look for one, or warn.
+6. **Should "Strap it for me" keep the straps that were placed by hand?** It replaces them with just those that secure something. If a 6 cm gap at the nose leaves every case loose, it takes all the straps off.
+7. **Should a case take along one that only overhangs it?** It does, even if that one would stand on its other lids. So rolling a case in under an overhang and out again moves the overhanging case.
+8. **Should New pack and Open a file ask first?** They replace the only saved pack at once. Undo brings it back, but not after a reload.
 
 ## Using it
 
 It opens on a sample that's nearly packed. **New pack** starts an empty one.
 
 1. **Add the cases,** and choose or enter the truck. Drag a row's handle to set the order in which the next hall needs them.
-2. **Drag cases into the top or side view.** Drop one on another to stack it. Select one to roll, turn or tip it, by the buttons or with the arrow keys, R and T. A stack moves with its bottom case.
+2. **Drag cases into the top or side view.** Drop one on another to stack it. Select one to roll, turn or tip it, by the buttons or with the arrow keys, R and T. A stack moves with its bottom case, and Tip passes over a pose that there's no room for.
 3. **Place straps** by pressing the wall's anchor slots.
 4. **Watch the checks.** The axle loads, the loose cases and the buried ones follow the drag.
 5. **Open Loading calls** to step through the load as it's seen from the door, and to print the sheet.
 
-**Pack it for me** and **Strap it for me** do steps 2 and 3, by rule of thumb. They do best with cases of like sizes, and may miss a pack that exists. Changes can be undone until the page is reloaded, and a pack can be saved to a file.
+**Pack it for me** and **Strap it for me** do steps 2 and 3, by rule of thumb. They do best with cases of like sizes, and may miss a pack that exists. The last 200 changes can be undone, until the page is reloaded or another tab changes the pack. A dialog won't save over a case or a truck that another tab has changed. A pack can also be saved to a file.
 
 ## What the words mean here
 
@@ -45,7 +54,7 @@ The claims hold for every pack, however it was made or opened. They're in site/s
 
 **The calls**
 
-- **Every case appears exactly once in the loading calls, after anything it rests on and anything it would block** (calls.stet). It can be carried straight in without meeting a case or a strap that was called before it, and a stacked case has a lid under it by then (load.stet, calls.stet).
+- **Every case appears exactly once in the loading calls, after anything it rests on and anything it would block** (calls.stet). It can be carried straight in, at the height where it will stand, without meeting a case or a strap that was called before it, and a stacked case has a lid under it by then (load.stet, calls.stet).
 - Every strap that has a clear line is called once, after all the cases that it would shut out. It waits for a case that reaches past its line only if one of those comes later still. Nothing else is called, and the cases on the dock come last (calls.stet).
 - A case's call begins "Keep upright" just when it's marked upright, and "Tip on its side" or "Tip on its end" just when it stands that way (call_wording.stet). The rest of the call's words are only tested.
 
@@ -55,10 +64,11 @@ The claims hold for every pack, however it was made or opened. They're in site/s
 - Cases are inside the box and don't overlap, stacks have enough under them, and the marks "floor only" and "nothing on top" are kept. These are checked at every change. It's proved that no load gets past the check, and that no sound one is refused (load.stet).
 - A plan has the cases that were entered, and just the straps that were entered, less any past the door. No case is moved, and none goes to the dock if it could have stayed with those that did. So a sound pack comes back whole, and so does a plan that's made again from its draft (plan.stet).
 - Adding, changing or deleting a case leaves the other cases' entries alone, and reordering them loses none (draft.stet).
+- A numbered copy never gets a name that's in use (draft.stet). Two cases can still be given one name by hand, and then the sheet has that name twice.
 
 **The checks**
 
-- **A case counts as secured only when walls, straps or other secured cases stop it from rolling,** and what it rests on is secured. Any group of cases that's held in that way does count. A secured case can't get 6 cm in any direction without meeting one of those, though sideways a strap's grip is taken to be enough. It always has a strap somewhere between it and the door (securing.stet).
+- **A case counts as secured only when walls, straps or other secured cases stop it from rolling,** and what it rests on is secured. Any group of cases that's held in that way does count. While the others stay put, a secured case can't get 6 cm in any direction without meeting one of those, though sideways a strap behind it is taken to be enough (see questions 1 and 2). It always has a strap somewhere between it and the door (securing.stet).
 - The cases reported as loose are exactly the rest, each with just the ways in which nothing stops it (survey.stet).
 - A strap takes the first clear line in its reach, and is reported as fouled just when there's none. No strap's line passes through a case (straps.stet, survey.stet).
 - The axle loads add up to the truck and its cargo, and balance to the nearest kilogram. Each warning is given just when it's true, with the right excess (axles.stet).
@@ -83,7 +93,7 @@ That no two cases share an id, and that each size, weight and position is in ran
 - Snapping, rolling, stacking, and the automatic packing and strapping. They only propose, and what they propose is held to the proved rules.
 - The page itself: what it draws and says, dragging by mouse and finger, the forms, undo, saving, files and two tabs at once.
 
-How the printed sheet is laid out and split into pages was only looked at.
+How the printed sheet is laid out and split into pages was only looked at. That the pack outlasts a killed browser was only tried by hand.
 
 ## The code
 
@@ -92,7 +102,7 @@ How the printed sheet is laid out and split into pages was only looked at.
 | rules/ | The rules, as plain functions. A `Draft` is what was entered, a `Plan` is a draft held to the rules, and a `Survey` is what's reported about a plan. words.stet and proofs/ are only for the prover. |
 | drawing/ | The geometry of the pictures. |
 | views/ | The markup. Its styles are in site/styles/. |
-| The rest | The page's state, its wording and what each control does. Every change goes through `session.change`, apart from undo and redo. |
+| The rest | The page's state, its wording and what each control does. Every change goes through `session.change`, apart from undo, redo and typing the pack's name. |
 
 The page uses Stet's look, sortable list and drag helper, undo, dialogs, tabs, menus, toasts, tooltips, shortcuts, file button and icons. It leaves out three parts that might have fitted:
 

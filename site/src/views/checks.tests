@@ -1,0 +1,50 @@
+import test_tabs { css }
+import ../helpers { loose_cases, open_with }
+import ../rules/draft { Draft }
+import ../rules/fixtures { crate, drafted, put }
+import ../rules/straps { Slot, Strap }
+
+with test_tabs
+
+fn middle(slot: Slot) -> Strap { Strap { slot, rail: :middle } }
+
+// Each row is one case, 55 cm deep, that leaves 4 cm at the right wall.
+fn rows(starts: [Int], straps: [Strap]) -> Draft {
+  pieces = List.filled_by(starts.size, at => put(crate(at + 1, 55, 240, 100), starts[at], 0))
+  drafted(pieces, straps: straps)
+}
+
+// The verdict, and then the list of loose cases.
+fn checked(saved: Draft) -> List<Text> {
+  tab = open_with(saved)
+  found = tab.texts(css(".verdict b")) + loose_cases(tab)
+  tab.close()
+  found
+}
+
+test "nine rows with small gaps are loose, and the list says how far each can run" {
+  expect checked(rows(List.filled_by(9, at => 5 + 60 * at), [middle(18)])) == [
+    "Not ready to drive",
+    "Case 1 Can run 40 cm back.",
+    "Case 2 Can run 35 cm back.",
+    "Case 3 Can run 30 cm back.",
+    "Case 4 Can run 20 cm forward or 25 cm back.",
+    "Case 5 Can run 25 cm forward or 20 cm back.",
+    "Case 6 Can run 30 cm forward.",
+    "Case 7 Can run 35 cm forward.",
+    "Case 8 Can run 40 cm forward.",
+    "Case 9 Can run 45 cm forward.",
+  ]
+}
+
+test "15 cm of play is allowed and 16 isn't, until a strap takes some of it up" {
+  expect checked(rows([5, 65, 125, 180], [middle(8)])) == ["Ready to drive"]
+  expect checked(rows([5, 65, 125, 181], [middle(8)])) == [
+    "Not ready to drive",
+    "Case 4 Can run 16 cm forward.",
+    "Case 1 Depends on a loose case.",
+    "Case 2 Depends on a loose case.",
+    "Case 3 Depends on a loose case.",
+  ]
+  expect checked(rows([5, 65, 125, 181], [middle(6), middle(8)])) == ["Ready to drive"]
+}

@@ -26,6 +26,13 @@ pub fn secured(load: Load, runs: [Run]) -> List<Piece> {
     every way: Way { words.is_stopped(load.truck, runs, result, piece.block, way) }
   }
 
+  // Nothing is called secured with more than 15 cm of play, even once the gaps have closed up.
+  claim every piece in result {
+    every way: Way {
+      words.has_play_within(load.truck, runs, result, piece.block, way, 15)
+    }
+  }
+
   // Nothing is called secured while the case under it could roll away.
   claim every piece in result {
     every under in load.pieces {

@@ -133,6 +133,63 @@ pub spec fn is_stopped(truck: Truck, runs: [Run], others: [Piece], block: Block,
     or (any other in others { case_stops(other.block, block, way) })
 }
 
+pub spec fn gap_to_wall(truck: Truck, block: Block, way: Way) -> Int {
+  match way {
+    :nose => block.along.from
+    :door => truck.length - block.along.to
+    :left => block.across.from
+    :right => truck.width - block.across.to
+  }
+}
+
+// A strap's sideways grip leaves no gap.
+pub spec fn gap_to_strap(run: Run, block: Block, way: Way) -> Int {
+  match way {
+    :nose => block.along.from - run.seam
+    :door => run.seam - block.along.to
+    :left | :right => 0
+  }
+}
+
+pub spec fn gap_to_case(other: Block, block: Block, way: Way) -> Int {
+  match way {
+    :nose => block.along.from - other.along.to
+    :door => other.along.from - block.along.to
+    :left => block.across.from - other.across.to
+    :right => other.across.from - block.across.to
+  }
+}
+
+// Whether the block's play is `limit` or less. Its play is its gap to a wall or a strap that stops
+// it, or its gap to one of the others that stops it plus that one's play, whichever is least.
+pub spec fn has_play_within(
+  truck: Truck,
+  runs: [Run],
+  others: [Piece],
+  block: Block,
+  way: Way,
+  limit: Int,
+) -> Bool {
+  // Each case in a chain is nearer the wall than the last, and no position is as large as this.
+  decreases gap_to_wall(truck, block, way) + (1 << 64)
+
+  (wall_stops(truck, block, way) and gap_to_wall(truck, block, way) <= limit)
+    or (any run in runs {
+      strap_stops(run, block, way) and gap_to_strap(run, block, way) <= limit
+    })
+    or (any other in others {
+      case_stops(other.block, block, way)
+        and has_play_within(
+          truck,
+          runs,
+          others,
+          other.block,
+          way,
+          limit - gap_to_case(other.block, block, way),
+        )
+    })
+}
+
 // Whether the block stays where it is, so long as the pieces in `held` do.
 pub spec fn is_held(load: Load, runs: [Run], held: [Piece], block: Block) -> Bool {
   (every way: Way { is_stopped(load.truck, runs, held, block, way) })

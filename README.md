@@ -7,19 +7,6 @@ A page on which a crew chief plans how the band's road cases go in the truck, an
     stet prove          # proves the claims
     stet release        # writes the site to site/dist
 
-## Open questions
-
-In each of the first five, the page says "Ready to drive", and gives no warning.
-
-1. **Should small gaps add up?** Each may be 5 cm. So nine rows with such gaps count as secured by one strap at the back, though the last row could run 45 cm forward as the gaps close. A limit on the total would catch that, and would ask for tighter packs.
-2. **Does a strap hold a case sideways if it isn't touching it?** Today it does, from up to 5 cm away, even for a lone case with 90 cm of free floor on each side. If it had to touch, uneven rows would need a wall or a neighbor on each side.
-3. **Should a stack have to balance?** Each case only needs lids under two thirds of it. So three 60 cm cubes can each step out by 20 cm, which puts the top one's middle outside the bottom one, whatever it weighs.
-4. **Should the sheet say when to hook a strap in?** A strap is called once, after its row, and by then the row may cover its slots. That's so for all four straps in the sample. It could have an earlier call to hook it in, and this one to tighten it.
-5. **Should the order of the cases give way to the straps?** Where a case bridges two rows, part of the second row can be called before the first row's strap. The crew then has to thread that strap between cases that are already in. Some such loads have an order that avoids this, and some have none. The page could look for one, or warn.
-6. **Should "Strap it for me" keep the straps that were placed by hand?** It replaces them with just those that secure something. If a 6 cm gap at the nose leaves every case loose, it takes all the straps off.
-7. **Should a case take along one that only overhangs it?** It does, even if that one would stand on its other lids. So rolling a case in under an overhang and out again moves the overhanging case.
-8. **Should New pack and Open a file ask first?** They replace the only saved pack at once. Undo brings it back, but not after a reload.
-
 ## Using it
 
 It opens on a sample that's nearly packed. **New pack** starts an empty one.
@@ -38,9 +25,11 @@ The brief leaves these open, so they're decisions.
 
 - A case **rests on** a lid that's level with its base or up to 2 cm lower. It needs such lids under two thirds of it.
 - A case **blocks** one that's nearer the nose in the same lane, unless that one can be passed over it. An arrangement with no possible loading order is refused.
-- A case is **secured** if it's stopped forward, back, left and right within 5 cm, and all that it rests on is secured. Two cases have to meet on 10 cm each way. The door stops nothing. A tipped case can slide, so it's held to the same rule.
+- A case is **secured** if it's stopped forward, back, left and right within 5 cm, has no more than 15 cm of play in any of those ways, and all that it rests on is secured. Two cases have to meet on 10 cm each way. The door stops nothing. A tipped case can slide, so it's held to the same rule.
+- A case's **play** in one way is its gap to a wall or strap that stops it, or its gap to a secured case that stops it plus that case's play, whichever is least. A strap's sideways grip leaves none. The list of loose cases gives each play of more than 15 cm, which it measures through loose cases too. If no chain of cases ends at a wall or a strap, there's no distance to give.
 - A **strap** is on one of three rails, at 25, 90 and 150 cm. It's led from its slots to the first clear line across the truck, up to 120 cm behind them. It stops the cases just ahead of that line from going back or sideways. If it's straight, it also stops those just behind it from going forward. One with no clear line holds nothing, and is a warning on the sheet in place of a call.
 - A case is **buried too deep** if more than two that are needed later have to come off first. That number can be changed. Those are the cases loaded after it that are on it or behind it, at any height, and so on from each of them.
+- A case that's moved **takes along** any that rests on it, even one that only overhangs it.
 - A strap **shuts out** a case that's wholly ahead of its line, unless the case can be passed over it. It's called after all such cases.
 - A case that's **still on the dock** is called last, as having no place.
 - **Ready to drive** means that every case is aboard and secured, no strap is fouled, no weight limit is passed, and the front axle has a fifth of the weight or more. Buried cases don't count against it.
@@ -68,8 +57,9 @@ The claims hold for every pack, however it was made or opened. They're in site/s
 
 **The checks**
 
-- **A case counts as secured only when walls, straps or other secured cases stop it from rolling,** and what it rests on is secured. Any group of cases that's held in that way does count. While the others stay put, a secured case can't get 6 cm in any direction without meeting one of those, though sideways a strap behind it is taken to be enough (see questions 1 and 2). It always has a strap somewhere between it and the door (securing.stet).
-- The cases reported as loose are exactly the rest, each with just the ways in which nothing stops it (survey.stet).
+- **A case counts as secured only when walls, straps or other secured cases stop it from rolling,** and what it rests on is secured. Any group of cases that's held in that way does count. While the others stay put, a secured case can't get 6 cm in any direction without meeting one of those, though sideways a strap behind it is taken to be enough. It always has a strap somewhere between it and the door (securing.stet).
+- **No secured case has more than 15 cm of play in any direction.** If the secured cases are all thrown one way at once, none can go further than that without passing through a wall, a strap or another of them, or slipping a strap's grip (securing.stet).
+- The cases reported as loose are exactly the rest, each with just the ways in which nothing stops it, and just the plays that are over 15 cm (survey.stet).
 - A strap takes the first clear line in its reach, and is reported as fouled just when there's none. No strap's line passes through a case (straps.stet, survey.stet).
 - The axle loads add up to the truck and its cargo, and balance to the nearest kilogram. Each warning is given just when it's true, with the right excess (axles.stet).
 - A truck is ready to drive just when every case is aboard and secured, no strap is fouled, no weight limit is passed and the front axle has its fifth (survey.stet).

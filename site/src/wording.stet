@@ -63,9 +63,19 @@ pub fn burdened(hand: Hand) -> Text {
 }
 
 pub fn looseness(loose: Loose) -> Text {
-  if loose.ways.is_empty() { return "Depends on a loose case." }
-  verb = if loose.piece.stance.pose == :wheels { "roll" } else { "slide" }
-  "Can {verb} {listed(loose.ways.map(way => "{way.label}"), last_joint: "or")}."
+  if loose.is_dependent() { return "Depends on a loose case." }
+  var found = List<Text>()
+  if not loose.ways.is_empty() {
+    verb = if loose.piece.stance.pose == :wheels { "roll" } else { "slide" }
+    found.push("Can {verb} {listed(loose.ways.map(way => "{way.label}"), last_joint: "or")}.")
+  }
+
+  if not loose.overruns.is_empty() {
+    distances = loose.overruns.map(it => "{it.distance} cm {it.way.label}")
+    found.push("Can run {listed(distances, last_joint: "or")}.")
+  }
+
+  found.join(" ")
 }
 
 pub fn burial(buried: Burial) -> Text {

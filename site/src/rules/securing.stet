@@ -7,6 +7,8 @@ import ./straps { Run, slack }
 import ./truck { Truck }
 import ./words
 
+part proofs/securing
+
 pub table Way | label: Str {
   nose        | "forward"
   door        | "back"
@@ -16,6 +18,9 @@ pub table Way | label: Str {
 
 // Two cases that meet on less than this, in width or in height, would slip past each other.
 const least_contact = 10
+
+// Small gaps add up, and a case that can run further than this is loose.
+pub const most_play = 15
 
 // Begins with all the pieces, and drops those that aren't held by the rest until none is left to
 // drop. Building up from the walls would never start on a row, whose cases hold one another.
@@ -63,7 +68,7 @@ pub fn secured(load: Load, runs: [Run]) -> List<Piece> {
       is_held_by_more(load, runs, group, held)
     }
 
-    kept = held.filter(piece => is_held(load, runs, held, piece.block))
+    kept = still_held(load, runs, held)
     if kept.size == held.size { return held }
     held = kept
   }
@@ -86,18 +91,39 @@ pub proof fn nothing_rolls_out(load: Load, runs: [Run]) {
 pub proof fn nothing_gets_far(load: Load, runs: [Run], piece: Piece, way: Way) {
   require secured(load, runs).has(piece)
 
-  spec x = if way == :door { 6 } else if way == :nose { -6 } else { 0 }
-  spec y = if way == :right { 6 } else if way == :left { -6 } else { 0 }
-  spec block = piece.block
-  claim block.along.from + x < 0
-    or block.across.from + y < 0
-    or block.across.to + y > load.truck.width
-    or (any other in secured(load, runs) {
-      other != piece and words.runs_into(block, x, y, other.block)
+  claim words.meets_wall_or_strap(load.truck, runs, piece.block, way, 6)
+    or any other in secured(load, runs) {
+      other != piece and words.meets_case(piece.block, way, 6, other.block)
+    }
+}
+
+// Whatever play is taken to mean, if the secured cases are all thrown one way at once, none goes
+// more than 15 cm. `gone` has how far each of them went.
+pub proof fn nothing_runs_far(load: Load, runs: [Run], way: Way, gone: Map<Piece, Int>) {
+  require could_happen(load.truck, runs, secured(load, runs), way, gone)
+  claim every piece in secured(load, runs) { gone[piece] <= 15 } by {
+    goes_within_its_play(load.truck, runs, secured(load, runs), way, gone, piece, 15)
+  }
+}
+
+// Whether the group could go that far, with none passing through a wall, a strap or another.
+spec fn could_happen(
+  truck: Truck,
+  runs: [Run],
+  group: [Piece],
+  way: Way,
+  gone: Map<Piece, Int>,
+) -> Bool {
+  (every piece in group { gone.has(piece) }) and every piece in group {
+    (every step in 1..=gone[piece] {
+      not words.meets_wall_or_strap(truck, runs, piece.block, way, step)
     })
-    or (any run in runs {
-      words.runs_into_strap(block, if y == 0 { x } else { 6 }, run)
-    })
+      and every other in group {
+        every step in 1..=gone[piece] - gone[other] {
+          not words.meets_case(piece.block, way, step, other.block)
+        }
+      }
+  }
 }
 
 spec fn holds_itself(load: Load, runs: [Run], group: [Piece]) -> Bool {
@@ -106,24 +132,94 @@ spec fn holds_itself(load: Load, runs: [Run], group: [Piece]) -> Bool {
   }
 }
 
-proof fn is_held_by_more(load: Load, runs: [Run], group: [Piece], more: [Piece]) {
-  require every piece in group { more.has(piece) }
+// Those of the group that stay where they are, so long as the rest of it does.
+pub fn still_held(load: Load, runs: [Run], group: [Piece]) -> List<Piece> {
+  proved require every piece in group { load.pieces.has(piece) }
+  claim result == group.filter(piece => words.is_held(load, runs, group, piece.block))
+
+  measured = Way.all.map(way => plays(load.truck, runs, group, way))
+  group.filter(piece => {
+    measured.all(it => it.get(piece.block) is some(play) and play <= most_play)
+      and load.pieces.all(under => not piece.block.rests_on(under.block) or group.has(under))
+  })
+}
+
+// How far each block of the group can run, as it pushes the others along. One that nothing would
+// ever stop is left out. Those nearest the wall are measured first, since they stop the rest.
+pub fn plays(truck: Truck, runs: [Run], group: [Piece], way: Way) -> Map<Block, Int> {
+  proved require every piece in group { words.is_inside(truck, piece.block) }
+  claim terminates
   claim every piece in group {
-    if words.is_held(load, runs, group, piece.block) {
-      words.is_held(load, runs, more, piece.block)
+    words.is_play(truck, runs, group, piece.block, way, result.get(piece.block))
+  }
+
+  var measured = Map<Block, Int>()
+  nearest_first = group.sorted_by(it => gap_to_wall(truck, it.block, way))
+  for at, piece in nearest_first {
+    invariant every block, play in measured {
+      play >= 0 and any done in nearest_first[..at] { done.block == block }
+    }
+
+    invariant every done in nearest_first[..at] {
+      words.is_play(truck, runs, group, done.block, way, measured.get(done.block))
+    }
+
+    play = least_play(truck, runs, measured, piece.block, way)
+    prove every other in group {
+      if words.case_stops(other.block, piece.block, way) { nearest_first[..at].has(other) }
+    }
+
+    proof adds_up(truck, runs, group, measured, piece.block, way, play)
+    if play is some(distance) { measured[piece.block] = distance }
+  }
+
+  measured
+}
+
+// `measured` has the play of each case that could stop the block.
+fn least_play(
+  truck: Truck,
+  runs: [Run],
+  measured: Map<Block, Int>,
+  block: Block,
+  way: Way,
+) -> Int? {
+  claim every limit: Int {
+    (result is some(play) and play <= limit)
+      == is_stopped_within(truck, runs, measured, block, way, limit)
+  }
+
+  var options =
+    runs.filter(it => strap_stops(it, block, way)).map(it => gap_to_strap(it, block, way))
+  if wall_stops(truck, block, way) { options.push(gap_to_wall(truck, block, way)) }
+  spec fixed = options
+  for other, play in measured {
+    invariant every option: Int {
+      options.has(option)
+        == (fixed.has(option) or any done, further in measured {
+          not _rest.has(done)
+            and words.case_stops(done, block, way)
+            and option == words.gap_to_case(done, block, way) + further
+        })
+    }
+
+    if case_stops(other, block, way) { options.push(gap_to_case(other, block, way) + play) }
+  }
+
+  prove every run in runs {
+    if words.strap_stops(run, block, way) { options.has(words.gap_to_strap(run, block, way)) }
+  }
+
+  prove every other, play in measured {
+    if words.case_stops(other, block, way) {
+      options.has(words.gap_to_case(other, block, way) + play)
     }
   }
+
+  options.min()
 }
 
-fn is_held(load: Load, runs: [Run], held: [Piece], block: Block) -> Bool {
-  claim result == words.is_held(load, runs, held, block)
-
-  Way.all.all(way => is_stopped(load.truck, runs, held, block, way))
-    and load.pieces.all(under => not block.rests_on(under.block) or held.has(under))
-}
-
-// The ways in which nothing at all is in the block's path. A loose piece that has none is loose
-// only because it depends on another.
+// The ways in which nothing at all is in the block's path.
 pub fn open_ways(load: Load, runs: [Run], block: Block) -> List<Way> {
   claim every way: Way {
     result.has(way) == not words.is_stopped(load.truck, runs, load.pieces, block, way)
@@ -144,12 +240,7 @@ fn is_stopped(truck: Truck, runs: [Run], others: [Piece], block: Block, way: Way
 fn wall_stops(truck: Truck, block: Block, way: Way) -> Bool {
   claim result == words.wall_stops(truck, block, way)
 
-  match way {
-    :nose => block.along.from <= slack
-    :door => false
-    :left => block.across.from <= slack
-    :right => truck.width - block.across.to <= slack
-  }
+  way != :door and gap_to_wall(truck, block, way) <= slack
 }
 
 // A strap that's ratcheted against a case grips it, so it can't move sideways either.
@@ -162,13 +253,7 @@ fn strap_stops(run: Run, block: Block, way: Way) -> Bool {
 pub fn case_stops(other: Block, block: Block, way: Way) -> Bool {
   claim result == words.case_stops(other, block, way)
 
-  gap = match way {
-    :nose => block.along.from - other.along.to
-    :door => other.along.from - block.along.to
-    :left => block.across.from - other.across.to
-    :right => other.across.from - block.across.to
-  }
-
+  gap = gap_to_case(other, block, way)
   if gap < 0 or gap > slack { return false }
   contact = match way {
     :nose | :door => block.across.shared_with(other.across)
@@ -176,4 +261,24 @@ pub fn case_stops(other: Block, block: Block, way: Way) -> Bool {
   }
 
   contact >= least_contact and block.up.shared_with(other.up) >= least_contact
+}
+
+table gap_to_wall(truck: Truck, block: Block, way: Way) -> Int {
+  _ | _ | :nose  => block.along.from
+  _ | _ | :door  => truck.length - block.along.to
+  _ | _ | :left  => block.across.from
+  _ | _ | :right => truck.width - block.across.to
+}
+
+table gap_to_strap(run: Run, block: Block, way: Way) -> Int {
+  _ | _ | :nose           => block.along.from - run.seam
+  _ | _ | :door           => run.seam - block.along.to
+  _ | _ | :left or :right => 0
+}
+
+table gap_to_case(other: Block, block: Block, way: Way) -> Int {
+  _ | _ | :nose  => block.along.from - other.along.to
+  _ | _ | :door  => other.along.from - block.along.to
+  _ | _ | :left  => block.across.from - other.across.to
+  _ | _ | :right => other.across.from - block.across.to
 }

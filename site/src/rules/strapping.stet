@@ -20,10 +20,10 @@ pub fn useful_at(load: Load, slot: Slot) -> List<Run> {
 // leaves straps that pull tight and are easy to reach.
 pub fn enough_for(load: Load) -> List<Strap> {
   var kept = plenty_for(load)
-  most = securing.secured(load, kept).size
+  most = securing.secured(load, kept)
   for run in kept.sorted_by(it => (it.anchor < it.seam, -it.strap.rail.height, it.anchor)) {
     others = kept.filter(it => it != run)
-    if securing.secured(load, others).size == most { kept = others }
+    if securing.still_held(load, others, most).size == most.size { kept = others }
   }
 
   kept.map(run => run.strap)

@@ -1,5 +1,6 @@
 // Everything that the page reports about a plan.
 import ./axles
+import ./block { Block }
 import ./burial { Burial }
 import ./cases { Case }
 import ./piece { Piece }
@@ -7,9 +8,14 @@ import ./plan { Plan }
 import ./securing { Way }
 import ./straps { Run, Strap }
 import ./words
+import ./load { Load }
 
-// With no `ways`, the piece is boxed in, but it leans or stands on another that's loose.
-pub data Loose { piece: Piece, ways: List<Way> }
+// Nothing stops the piece in its `ways`, and it's stopped too late in those of its `overruns`.
+pub data Loose { piece: Piece, ways: List<Way>, overruns: List<Overrun> }
+pub data Overrun { way: Way, distance: Int }
+
+// Whether all that's wrong is that the piece leans or stands on another that's loose.
+pub fn Loose.is_dependent(self) -> Bool { @ways.is_empty() and @overruns.is_empty() }
 
 // A strap is `fouled` if it can't get across the truck.
 pub data Survey {
@@ -41,6 +47,9 @@ pub fn Survey.of(plan: Plan) -> Survey {
       )
     }
   }
+
+  // It's given with each play of more than 15 cm, which is measured through loose cases too.
+  claim every loose in result.loose { has_its_overruns(plan.load, plan.runs(), loose) }
 
   claim every case: Case {
     result.dock.has(case)
@@ -76,17 +85,81 @@ pub fn Survey.of(plan: Plan) -> Survey {
     plan.load.pieces.all(piece => held.has(piece)) and plan.dock().is_empty()
   }
 
+  prove if plan.load.pieces.all(piece => held.has(piece)) and plan.dock().is_empty() {
+    every case in plan.cases {
+      any piece in held { piece.case.id == case.id }
+    }
+  }
+
+  fouled = plan.straps.filter(strap => strap.run(plan.load) is none)
+  prove fouled.is_empty() == every strap in plan.straps { not words.is_fouled(strap, plan.load) }
+  loose = explained(plan.load, runs, plan.load.pieces.filter(piece => not held.has(piece)))
+  prove loose.is_empty() == plan.load.pieces.all(piece => held.has(piece))
+
   Survey {
     dock: plan.dock(),
-    loose: plan.load.pieces.filter(piece => not held.has(piece)).map(piece => {
-      Loose { piece, ways: securing.open_ways(plan.load, runs, piece.block) }
-    }),
+    loose,
     buried: burial.buried(plan.load, plan.cases, plan.patience),
     runs,
-    fouled: plan.straps.filter(strap => strap.run(plan.load) is none),
+    fouled,
     weights,
     warnings: axles.warnings(plan.load.truck, weights),
   }
+}
+
+spec fn has_its_overruns(load: Load, runs: [Run], loose: Loose) -> Bool {
+  every overrun: Overrun {
+    loose.overruns.has(overrun)
+      == (overrun.distance > 15
+        and words.is_play(
+          load.truck, runs, load.pieces, loose.piece.block, overrun.way, overrun.distance,
+        ))
+  }
+}
+
+fn explained(load: Load, runs: [Run], unsecured: [Piece]) -> List<Loose> {
+  proved require every piece in unsecured { load.pieces.has(piece) }
+  claim result.size == unsecured.size
+  claim every at, loose in result {
+    loose.piece == unsecured[at] and loose.ways == securing.open_ways(load, runs, loose.piece.block)
+  }
+
+  claim every loose in result { has_its_overruns(load, runs, loose) }
+
+  if unsecured.is_empty() { return [] }
+  measured = Way.all.map(way => securing.plays(load.truck, runs, load.pieces, way))
+  prove every way: Way {
+    every piece in load.pieces {
+      words.is_play(
+        load.truck,
+        runs,
+        load.pieces,
+        piece.block,
+        way,
+        measured[Int(way)].get(piece.block),
+      )
+    }
+  }
+
+  unsecured.map(piece => Loose {
+    piece,
+    ways: securing.open_ways(load, runs, piece.block),
+    overruns: overruns(measured, piece.block),
+  })
+}
+
+// `measured` has the plays in each way.
+fn overruns(measured: [Map<Block, Int>], block: Block) -> List<Overrun> {
+  require measured.size == Way.all.size
+  claim every overrun: Overrun {
+    result.has(overrun)
+      == (overrun.distance > 15 and measured[Int(overrun.way)].get(block) == overrun.distance)
+  }
+
+  Way.all.filter_map(way => {
+    distance = try measured[Int(way)].get(block)
+    if distance > securing.most_play { Overrun { way, distance } } else { none }
+  })
 }
 
 pub fn Survey.looseness(self, id: Int) -> read Loose? {

@@ -173,6 +173,7 @@ pub spec fn has_play_within(
   // Each case in a chain is nearer the wall than the last, and no position is as large as this.
   decreases gap_to_wall(truck, block, way) + (1 << 64)
 
+  if limit < 0 { return false }
   (wall_stops(truck, block, way) and gap_to_wall(truck, block, way) <= limit)
     or (any run in runs {
       strap_stops(run, block, way) and gap_to_strap(run, block, way) <= limit
@@ -190,9 +191,24 @@ pub spec fn has_play_within(
     })
 }
 
+// Whether this is just the block's play. It's none if nothing would ever stop the block.
+pub spec fn is_play(
+  truck: Truck,
+  runs: [Run],
+  others: [Piece],
+  block: Block,
+  way: Way,
+  play: Int?,
+) -> Bool {
+  every limit: Int {
+    has_play_within(truck, runs, others, block, way, limit)
+      == (play is some(distance) and distance <= limit)
+  }
+}
+
 // Whether the block stays where it is, so long as the pieces in `held` do.
 pub spec fn is_held(load: Load, runs: [Run], held: [Piece], block: Block) -> Bool {
-  (every way: Way { is_stopped(load.truck, runs, held, block, way) })
+  (every way: Way { has_play_within(load.truck, runs, held, block, way, 15) })
     and every under in load.pieces {
       if rests_on(block, under.block) { held.has(under) }
     }
@@ -224,4 +240,35 @@ pub spec fn runs_into(block: Block, x: Int, y: Int, other: Block) -> Bool {
 
 pub spec fn runs_into_strap(block: Block, x: Int, run: Run) -> Bool {
   is_at_rail(block, run.strap.rail) and block.along.from + x < run.seam < block.along.to + x
+}
+
+// Whether the block would be partly in the other, once it had gone this far in that way.
+pub spec fn meets_case(block: Block, way: Way, distance: Int, other: Block) -> Bool {
+  match way {
+    :nose => runs_into(block, -distance, 0, other)
+    :door => runs_into(block, distance, 0, other)
+    :left => runs_into(block, 0, -distance, other)
+    :right => runs_into(block, 0, distance, other)
+  }
+}
+
+// The same for a wall or a strap. Sideways, the block meets any strap that has gripped its back.
+pub spec fn meets_wall_or_strap(
+  truck: Truck,
+  runs: [Run],
+  block: Block,
+  way: Way,
+  distance: Int,
+) -> Bool {
+  match way {
+    :nose => block.along.from - distance < 0
+      or any run in runs { runs_into_strap(block, -distance, run) }
+    :door => any run in runs { runs_into_strap(block, distance, run) }
+    :left => block.across.from - distance < 0 or is_gripped(runs, block)
+    :right => block.across.to + distance > truck.width or is_gripped(runs, block)
+  }
+}
+
+spec fn is_gripped(runs: [Run], block: Block) -> Bool {
+  any run in runs { runs_into_strap(block, 6, run) }
 }

@@ -54,8 +54,8 @@ pub view Faults() {
       </p>
     }
     <ul class="faults">
-      // The cases with an open side come first, since mending those secures the rest.
-      for loose in report.loose.sorted_by(it => it.ways.is_empty()) key loose.piece.id() {
+      // The cases with a fault of their own come first, since mending those secures the rest.
+      for loose in report.loose.sorted_by(it => it.is_dependent()) key loose.piece.id() {
         <Fault case={loose.piece.case} detail={wording.looseness(loose)}/>
       }
     </ul>

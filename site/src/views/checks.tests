@@ -48,3 +48,27 @@ test "15 cm of play is allowed and 16 isn't, until a strap takes some of it up" 
   ]
   expect checked(rows([5, 65, 125, 181], [middle(6), middle(8)])) == ["Ready to drive"]
 }
+
+test "gaps add up across the truck too" {
+  // The strap grips only the row behind, so the four at the nose lean on the side walls.
+  front = List.filled_by(4, at => put(crate(at + 1, 60, 56, 100), 0, 4 + 60 * at))
+  found = checked(drafted(front + [put(crate(5, 60, 240, 100), 60, 0)], straps: [middle(3)]))
+  expect found[..3]
+    == ["Not ready to drive", "Case 1 Can run 16 cm right.", "Case 4 Can run 16 cm left."]
+}
+
+test "a case's play is the least that any of its neighbors leaves it" {
+  left_lane = List.filled_by(3, at => put(crate(at + 1, 55, 120, 100), 5 + 60 * at, 0))
+  last = put(crate(4, 55, 240, 100), 185, 0)
+  for (length, expected) in [(180, "Ready to drive"), (179, "Case 4 Can run 20 cm forward.")] {
+    beside = put(crate(5, length, 120, 100), 0, 120)
+    expect checked(drafted(left_lane + [last, beside], straps: [middle(8)])).has(expected)
+  }
+}
+
+test "a case that's open one way and has too much play in another is listed and drawn with both" {
+  tab = open_with(rows([5, 65, 125, 185], []))
+  expect loose_cases(tab)[0] == "Case 4 Can roll back. Can run 20 cm forward."
+  expect tab.count(css("#view-top .loose:not(.dependent) path")) == 2
+  expect tab.count(css("#view-top .loose.dependent")) == 3
+}

@@ -4,6 +4,7 @@ import widgets/shortcuts
 import ../editors
 import ../keys
 import ../rules/cases { Department }
+import ../rules/securing { most_play }
 import ../rules/straps { Rail, slack }
 import ../wording
 
@@ -19,7 +20,7 @@ pub view Help() {
     </ul>
     <p>
       <b>"Secured. "</b>
-      "A case needs a wall, a strap or a secured case within {slack} cm on all four sides, and anything under it has to be secured too. The door doesn't count. A tipped case, marked ↷, can slide, so it's held to the same rule."
+      "A case needs a wall, a strap or a secured case within {slack} cm on all four sides, and anything under it has to be secured too. Small gaps add up, and a case that could run more than {most_play} cm as they close is loose. The door doesn't count. A tipped case, marked ↷, can slide, so it's held to the same rule."
     </p>
     <p>
       <b>"Straps. "</b>

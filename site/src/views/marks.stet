@@ -41,9 +41,9 @@ pub view FouledStrap(angle: Angle, truck: Truck, strap: Strap) {
 pub view LooseMark(angle: Angle, truck: Truck, loose: Loose) {
   area = frame.outline(angle, truck, loose.piece.block)
 
-  <g class="loose" class.dependent={loose.ways.is_empty()}>
+  <g class="loose" class.dependent={loose.is_dependent()}>
     <Outline area={area.shrunk(1)}/>
-    for way in loose.ways {
+    for way in loose.ways + loose.overruns.map(it => it.way) {
       if angle == :side and way is :left | :right { continue }
       (x, y, degrees) = arrow(area, way)
       <path d="M -3 -9 L 10 0 L -3 9 Z" transform="translate({x} {y}) rotate({degrees})"/>

@@ -1,0 +1,174 @@
+// The lemmas about play.
+part of securing
+
+proof fn is_held_by_more(load: Load, runs: [Run], group: [Piece], more: [Piece]) {
+  require every piece in group { more.has(piece) }
+  claim every piece in group {
+    if words.is_held(load, runs, group, piece.block) {
+      words.is_held(load, runs, more, piece.block)
+    }
+  } by {
+    for_each_way(load, runs, group, more, piece.block)
+  }
+}
+
+proof fn for_each_way(load: Load, runs: [Run], group: [Piece], more: [Piece], block: Block) {
+  require every piece in group { more.has(piece) }
+  claim every way: Way {
+    if words.has_play_within(load.truck, runs, group, block, way, 15) {
+      words.has_play_within(load.truck, runs, more, block, way, 15)
+    }
+  } by {
+    has_no_more_play(load.truck, runs, group, more, block, way, 15)
+  }
+}
+
+proof fn has_no_more_play(
+  truck: Truck,
+  runs: [Run],
+  group: [Piece],
+  more: [Piece],
+  block: Block,
+  way: Way,
+  limit: Int,
+) {
+  require every piece in group { more.has(piece) }
+  require words.has_play_within(truck, runs, group, block, way, limit)
+  claim words.has_play_within(truck, runs, more, block, way, limit)
+  decreases words.gap_to_wall(truck, block, way) + (1 << 64)
+
+  prove every other in group {
+    if words.case_stops(other.block, block, way)
+        and words.has_play_within(
+          truck,
+          runs,
+          group,
+          other.block,
+          way,
+          limit - words.gap_to_case(other.block, block, way),
+        ) {
+      words.has_play_within(
+        truck,
+        runs,
+        more,
+        other.block,
+        way,
+        limit - words.gap_to_case(other.block, block, way),
+      )
+    }
+  } by {
+    has_no_more_play(
+      truck,
+      runs,
+      group,
+      more,
+      other.block,
+      way,
+      limit - words.gap_to_case(other.block, block, way),
+    )
+  }
+}
+
+// Whether the block is stopped within the limit, given the play of each block that's `measured`.
+spec fn is_stopped_within(
+  truck: Truck,
+  runs: [Run],
+  measured: Map<Block, Int>,
+  block: Block,
+  way: Way,
+  limit: Int,
+) -> Bool {
+  (words.wall_stops(truck, block, way) and words.gap_to_wall(truck, block, way) <= limit)
+    or (any run in runs {
+      words.strap_stops(run, block, way) and words.gap_to_strap(run, block, way) <= limit
+    })
+    or (any other, play in measured {
+      words.case_stops(other, block, way) and words.gap_to_case(other, block, way) + play <= limit
+    })
+}
+
+// A block's play follows from that of the cases that stop it.
+proof fn adds_up(
+  truck: Truck,
+  runs: [Run],
+  group: [Piece],
+  measured: Map<Block, Int>,
+  block: Block,
+  way: Way,
+  play: Int?,
+) {
+  require words.is_inside(truck, block)
+  require every other, further in measured {
+    further >= 0 and any piece in group { piece.block == other }
+  }
+
+  require every other in group {
+    if words.case_stops(other.block, block, way) {
+      words.is_play(truck, runs, group, other.block, way, measured.get(other.block))
+    }
+  }
+
+  require every limit: Int {
+    (play is some(distance) and distance <= limit)
+      == is_stopped_within(truck, runs, measured, block, way, limit)
+  }
+
+  claim words.is_play(truck, runs, group, block, way, play)
+  claim if play is some(distance) { distance >= 0 }
+
+  prove every limit: Int {
+    words.has_play_within(truck, runs, group, block, way, limit)
+      == is_stopped_within(truck, runs, measured, block, way, limit)
+  }
+}
+
+proof fn goes_within_its_play(
+  truck: Truck,
+  runs: [Run],
+  group: [Piece],
+  way: Way,
+  gone: Map<Piece, Int>,
+  piece: Piece,
+  limit: Int,
+) {
+  require could_happen(truck, runs, group, way, gone) and group.has(piece)
+  require every other in group { words.is_inside(truck, other.block) }
+  require words.has_play_within(truck, runs, group, piece.block, way, limit)
+  claim gone[piece] <= limit
+  decreases words.gap_to_wall(truck, piece.block, way)
+
+  spec block = piece.block
+  prove if words.wall_stops(truck, block, way) {
+    words.meets_wall_or_strap(truck, runs, block, way, words.gap_to_wall(truck, block, way) + 1)
+  }
+
+  prove every run in runs {
+    if words.strap_stops(run, block, way) { gone[piece] <= words.gap_to_strap(run, block, way) }
+  } by {
+    prove words.meets_wall_or_strap(
+      truck,
+      runs,
+      block,
+      way,
+      words.gap_to_strap(run, block, way) + 1,
+    )
+  }
+
+  prove every other in group {
+    if words.case_stops(other.block, block, way)
+        and words.has_play_within(
+          truck,
+          runs,
+          group,
+          other.block,
+          way,
+          limit - words.gap_to_case(other.block, block, way),
+        ) {
+      gone[piece] <= limit
+    }
+  } by {
+    spec gap = words.gap_to_case(other.block, block, way)
+    goes_within_its_play(truck, runs, group, way, gone, other, limit - gap)
+    prove words.meets_case(block, way, gap + 1, other.block)
+  }
+}

@@ -1,5 +1,6 @@
 import test_tabs { css }
 import ../helpers { loose_cases, open_with }
+import ../rules/cases { Centimeters }
 import ../rules/draft { Draft }
 import ../rules/fixtures { crate, drafted, put }
 import ../rules/straps { Slot, Strap }
@@ -71,4 +72,17 @@ test "a case that's open one way and has too much play in another is listed and 
   expect loose_cases(tab)[0] == "Case 4 Can roll back. Can run 20 cm forward."
   expect tab.count(css("#view-top .loose:not(.dependent) path")) == 2
   expect tab.count(css("#view-top .loose.dependent")) == 3
+}
+
+fn lone_rack(length: Centimeters, slot: Slot) -> Draft {
+  drafted([put(crate(1, length, 60, 100), 0, 92)], straps: [middle(slot)])
+}
+
+test "a strap grips a case sideways only if the case reaches back to its slots" {
+  for short in [55, 59] {
+    expect checked(lone_rack(short, 2)) == ["Not ready to drive", "Case 1 Can roll left or right."]
+  }
+
+  expect checked(lone_rack(55, 1)) == ["Ready to drive"]
+  expect checked(lone_rack(60, 2)) == ["Ready to drive"]
 }

@@ -269,6 +269,9 @@ pub spec fn meets_wall_or_strap(
   }
 }
 
+// A strap that's wholly behind a case can't be pulled against it, however tight it is.
 spec fn is_gripped(runs: [Run], block: Block) -> Bool {
-  any run in runs { runs_into_strap(block, 6, run) }
+  any run in runs {
+    runs_into_strap(block, 6, run) and run.anchor <= block.along.to
+  }
 }

@@ -44,6 +44,24 @@ pub fn heap(drops: [Drop]) -> Load {
   load
 }
 
+pub type Lane = Int where 0 <= it <= 3
+pub type Gap = Int where 0 <= it <= 6
+pub type Depth = Int where 55 <= it <= 65
+pub data Parked { lane: Lane, gap: Gap, depth: Depth, is_narrow: Bool }
+
+// Parks cases one behind another in four lanes, so that they end near a slot and near each other.
+pub fn uneven_rows(queue: [Parked]) -> Load {
+  var pieces = List<Piece>(), ends = [0; 4]
+  for id, next in queue {
+    x = ends[next.lane] + next.gap
+    if x + next.depth > truck.box_truck.length { continue }
+    pieces.push(put(crate(id, next.depth, if next.is_narrow { 50 } else { 58 }), x, next.lane * 61))
+    ends[next.lane] = x + next.depth
+  }
+
+  loaded(pieces)
+}
+
 // The cases are needed in the order of their ids.
 pub fn drafted(pieces: [Piece], on_dock: [Case] = [], straps: [Strap] = []) -> Draft {
   cases = (pieces.map(piece => piece.case) + on_dock).sorted_by(case => case.id)

@@ -243,11 +243,14 @@ fn wall_stops(truck: Truck, block: Block, way: Way) -> Bool {
   way != :door and gap_to_wall(truck, block, way) <= slack
 }
 
-// A strap that's ratcheted against a case grips it, so it can't move sideways either.
 fn strap_stops(run: Run, block: Block, way: Way) -> Bool {
   claim result == words.strap_stops(run, block, way)
 
-  if way == :nose { run.fences(block) } else { run.presses_on(block) }
+  match way {
+    :nose => run.fences(block)
+    :door => run.presses_on(block)
+    :left | :right => run.grips(block)
+  }
 }
 
 pub fn case_stops(other: Block, block: Block, way: Way) -> Bool {

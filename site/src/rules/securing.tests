@@ -22,8 +22,8 @@ test "a case against the nose is secured once it's strapped" {
 test "a gap of 5 cm is tight, and one of 6 isn't" {
   expect secured_ids([put(crate(1), 5, 0)], [low(1)]) == [1]
   expect secured_ids([put(crate(1), 6, 0)], [low(1)]) == []
-  expect secured_ids([put(crate(1, length: 55), 0, 0)], [low(2)]) == [1]
-  expect secured_ids([put(crate(1, length: 54), 0, 0)], [low(2)]) == []
+  expect secured_ids([put(crate(1, 55, 240), 0, 0)], [low(2)]) == [1]
+  expect secured_ids([put(crate(1, 54, 240), 0, 0)], [low(2)]) == []
 }
 
 test "one strap behind the last row secures full rows ahead of it" {

@@ -1,4 +1,4 @@
-import ./fixtures { Drop, crate, heap, loaded, put }
+import ./fixtures { Drop, Parked, crate, heap, loaded, put, uneven_rows }
 import ./securing
 
 test "full rows need only one strap, wrapped round the last" {
@@ -10,10 +10,16 @@ test "a case in the middle of the floor is strapped at both ends" {
   expect enough_for(loaded([put(crate(1), 300, 0)])).map(strap => strap.slot) == [10, 11]
 }
 
+test "a strap is led from an earlier slot, if the last wouldn't grip a short case" {
+  row = [put(crate(1, length: 62), 0, 0), put(crate(2, length: 58), 0, 100)]
+  expect enough_for(loaded(row)) == [Strap { slot: 1, rail: :low }]
+}
+
 test "the straps chosen secure as much as all the straps there are, and each is needed" (
   drops: List<Drop>,
+  queue: List<Parked>,
 ) {
-  load = heap(drops)
+  load = each(heap(drops), uneven_rows(queue))
   every_strap =
     straps.slots(load.truck).flat_map(slot => Rail.all.map(rail => Strap { slot, rail }))
   most = securing.secured(load, straps.runs(load, every_strap))

@@ -78,10 +78,13 @@ fn straddles(block: Block, line: Int, rail: Rail) -> Bool {
   block.along.surrounds(line) and block.up.surrounds(rail.height)
 }
 
-// Whether the strap is ratcheted against the back of the block.
+// Whether the strap is just behind the block.
 pub fn Run.presses_on(self, block: Block) -> Bool {
   block.up.surrounds(@strap.rail.height) and 0 <= @seam - block.along.to <= slack
 }
+
+// Whether it holds the block sideways too. It can't be pulled any nearer the nose than its slots.
+pub fn Run.grips(self, block: Block) -> Bool { @presses_on(block) and block.along.to >= @anchor }
 
 // Whether the strap is just ahead of the block. One that's led round other cases would give way, so
 // only a straight one counts.

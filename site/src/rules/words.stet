@@ -111,7 +111,8 @@ pub spec fn wall_stops(truck: Truck, block: Block, way: Way) -> Bool {
 
 pub spec fn strap_stops(run: Run, block: Block, way: Way) -> Bool {
   is_at_rail(block, run.strap.rail) and match way {
-    :door | :left | :right => is_tight(run.seam - block.along.to)
+    :door => is_tight(run.seam - block.along.to)
+    :left | :right => is_tight(run.seam - block.along.to) and block.along.to >= run.anchor
     :nose => is_tight(block.along.from - run.seam) and run.seam == run.anchor
   }
 }

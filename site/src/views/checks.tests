@@ -3,7 +3,7 @@ import ../helpers { loose_cases, open_with }
 import ../rules/cases { Centimeters }
 import ../rules/draft { Draft }
 import ../rules/fixtures { crate, drafted, put }
-import ../rules/straps { Slot, Strap }
+import ../rules/straps { Rail, Slot, Strap }
 
 with test_tabs
 
@@ -85,4 +85,17 @@ test "a strap grips a case sideways only if the case reaches back to its slots" 
 
   expect checked(lone_rack(55, 1)) == ["Ready to drive"]
   expect checked(lone_rack(60, 2)) == ["Ready to drive"]
+}
+
+fn stepped_cubes(step: Int) -> Draft {
+  cubes = List.filled_by(3, at => put(crate(at + 1), 0, step * at, 60 * at))
+  drafted(cubes, straps: Rail.all.map(rail => Strap { slot: 2, rail }))
+}
+
+test "a stacked case could topple once its middle is past the edge of the floor case" {
+  for step in [16, 20] {
+    expect checked(stepped_cubes(step)) == ["Not ready to drive", "Case 3 Could topple."]
+  }
+
+  expect checked(stepped_cubes(15)) == ["Ready to drive"]
 }

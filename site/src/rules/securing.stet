@@ -38,6 +38,9 @@ pub fn secured(load: Load, runs: [Run]) -> List<Piece> {
     }
   }
 
+  // Nothing is called secured if it could topple.
+  claim every piece in result { not words.could_topple(load.pieces, piece.block) }
+
   // Nothing is called secured while the case under it could roll away.
   claim every piece in result {
     every under in load.pieces {

@@ -207,6 +207,37 @@ pub spec fn is_play(
   }
 }
 
+// Whether `under` carries the block, directly or through other pieces.
+pub spec fn carries(pieces: [Piece], under: Block, block: Block) -> Bool {
+  decreases (1 << 64) - under.up.to
+
+  rests_on(block, under) or any between in pieces {
+    rests_on(between.block, under) and carries(pieces, between.block, block)
+  }
+}
+
+// Whether the block's middle is past that edge of the base.
+pub spec fn leans_past(block: Block, base: Block, way: Way) -> Bool {
+  match way {
+    :nose => block.along.from + block.along.to < 2 * base.along.from
+    :door => block.along.from + block.along.to > 2 * base.along.to
+    :left => block.across.from + block.across.to < 2 * base.across.from
+    :right => block.across.from + block.across.to > 2 * base.across.to
+  }
+}
+
+// A stacked block's middle is outside the smallest rectangle around the floor cases that carry it
+// just when it's past them all in one way.
+pub spec fn could_topple(pieces: [Piece], block: Block) -> Bool {
+  block.up.from > 0 and any way: Way {
+    every base in pieces {
+      if base.block.up.from == 0 and carries(pieces, base.block, block) {
+        leans_past(block, base.block, way)
+      }
+    }
+  }
+}
+
 // Whether the block stays where it is, so long as the pieces in `held` do.
 pub spec fn is_held(load: Load, runs: [Run], held: [Piece], block: Block) -> Bool {
   (every way: Way { has_play_within(load.truck, runs, held, block, way, 15) })

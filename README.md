@@ -25,8 +25,9 @@ The brief leaves these open, so they're decisions.
 
 - A case **rests on** a lid that's level with its base or up to 2 cm lower. It needs such lids under two thirds of it.
 - A case **blocks** one that's nearer the nose in the same lane, unless that one can be passed over it. An arrangement with no possible loading order is refused.
-- A case is **secured** if it's stopped forward, back, left and right within 5 cm, has no more than 15 cm of play in any of those ways, and all that it rests on is secured. Two cases have to meet on 10 cm each way. The door stops nothing. A tipped case can slide, so it's held to the same rule.
+- A case is **secured** if it's stopped forward, back, left and right within 5 cm, has no more than 15 cm of play in any of those ways, couldn't topple, and all that it rests on is secured. Two cases have to meet on 10 cm each way. The door stops nothing. A tipped case can slide, so it's held to the same rule.
 - A case's **play** in one way is its gap to a wall or strap that stops it, or its gap to a secured case that stops it plus that case's play, whichever is least. A strap's sideways grip leaves none. The list of loose cases gives each play of more than 15 cm, which it measures through loose cases too. If no chain of cases ends at a wall or a strap, there's no distance to give.
+- A stacked case **could topple** if its middle is outside the smallest rectangle around the floor cases that carry it, directly or through others. The edge counts as inside. **This is the only test of balance.** It takes no account of weights, heights, braking or corners.
 - A **strap** is on one of three rails, at 25, 90 and 150 cm. It's led from its slots to the first clear line across the truck, up to 120 cm behind them. It stops the cases just ahead of that line from going back. It **grips** those of them that reach back to its slots or past them, which stops them from going sideways. If it's straight, it also stops those just behind it from going forward. One with no clear line holds nothing, and is a warning on the sheet in place of a call.
 - A case is **buried too deep** if more than two that are needed later have to come off first. That number can be changed. Those are the cases loaded after it that are on it or behind it, at any height, and so on from each of them.
 - A case that's moved **takes along** any that rests on it, even one that only overhangs it.
@@ -35,7 +36,7 @@ The brief leaves these open, so they're decisions.
 - **Ready to drive** means that every case is aboard and secured, no strap is fouled, no weight limit is passed, and the front axle has a fifth of the weight or more. Buried cases don't count against it.
 - If a change to a case or the truck leaves a case unable to stand where it was, that case goes back to the dock, and the page says so.
 
-The page doesn't know the strength of a strap, a slot or a lid, or whether a case could topple. It takes each case's weight to be at its middle, and the truck to be a plain box on two axles. The three trucks that it offers have typical figures, not real plates.
+The page doesn't know the strength of a strap, a slot or a lid, or whether a tall case could fall over. It takes each case's weight to be at its middle, and the truck to be a plain box on two axles. The three trucks that it offers have typical figures, not real plates.
 
 ## What's proved
 
@@ -58,8 +59,8 @@ The claims hold for every pack, however it was made or opened. They're in site/s
 **The checks**
 
 - **A case counts as secured only when walls, straps or other secured cases stop it from rolling,** and what it rests on is secured. Any group of cases that's held in that way does count. While the others stay put, a secured case can't get 6 cm in any direction without meeting one of those, though sideways a strap's grip is taken to be enough. A strap that's wholly behind it never grips it. A secured case always has a strap somewhere between it and the door (securing.stet).
-- **No secured case has more than 15 cm of play in any direction.** If the secured cases are all thrown one way at once, none can go further than that without passing through a wall, a strap or another of them, or slipping a strap's grip (securing.stet).
-- The cases reported as loose are exactly the rest, each with just the ways in which nothing stops it, and just the plays that are over 15 cm (survey.stet).
+- **No secured case has more than 15 cm of play in any direction, or could topple.** If the secured cases are all thrown one way at once, none can go further than that without passing through a wall, a strap or another of them, or slipping a strap's grip (securing.stet).
+- The cases reported as loose are exactly the rest, each with just the ways in which nothing stops it and the plays that are over 15 cm, and marked just when it could topple (survey.stet).
 - A strap takes the first clear line in its reach, and is reported as fouled just when there's none. No strap's line passes through a case (straps.stet, survey.stet).
 - The axle loads add up to the truck and its cargo, and balance to the nearest kilogram. Each warning is given just when it's true, with the right excess (axles.stet).
 - A truck is ready to drive just when every case is aboard and secured, no strap is fouled, no weight limit is passed and the front axle has its fifth (survey.stet).

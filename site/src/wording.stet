@@ -75,6 +75,7 @@ pub fn looseness(loose: Loose) -> Text {
     found.push("Can run {listed(distances, last_joint: "or")}.")
   }
 
+  if loose.could_topple { found.push("Could topple.") }
   found.join(" ")
 }
 

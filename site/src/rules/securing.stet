@@ -1,5 +1,6 @@
 // Works out which cases are secured. Casters swivel, so a case has to be stopped in all four ways.
 // One that's tipped can still slide, and is held to the same rule.
+import ./balance
 import ./block { Block }
 import ./load { Load }
 import ./piece { Piece }
@@ -22,8 +23,9 @@ const least_contact = 10
 // Small gaps add up, and a case that can run further than this is loose.
 pub const most_play = 15
 
-// Begins with all the pieces, and drops those that aren't held by the rest until none is left to
-// drop. Building up from the walls would never start on a row, whose cases hold one another.
+// Begins with all the pieces that balance, and drops those that aren't held by the rest until none
+// is left to drop. Building up from the walls would never start on a row, whose cases hold one
+// another.
 pub fn secured(load: Load, runs: [Run]) -> List<Piece> {
   claim terminates
   claim every piece in result { load.pieces.has(piece) }
@@ -55,7 +57,7 @@ pub fn secured(load: Load, runs: [Run]) -> List<Piece> {
     }
   }
 
-  var held = copy load.pieces
+  var held = load.pieces.filter(piece => not balance.could_topple(load.pieces, piece.block))
   loop {
     invariant every group: List<Piece> {
       if holds_itself(load, runs, group) {
@@ -131,7 +133,9 @@ spec fn could_happen(
 
 spec fn holds_itself(load: Load, runs: [Run], group: [Piece]) -> Bool {
   every piece in group {
-    load.pieces.has(piece) and words.is_held(load, runs, group, piece.block)
+    load.pieces.has(piece)
+      and not words.could_topple(load.pieces, piece.block)
+      and words.is_held(load, runs, group, piece.block)
   }
 }
 

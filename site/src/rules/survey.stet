@@ -1,5 +1,6 @@
 // Everything that the page reports about a plan.
 import ./axles
+import ./balance
 import ./block { Block }
 import ./burial { Burial }
 import ./cases { Case }
@@ -11,11 +12,13 @@ import ./words
 import ./load { Load }
 
 // Nothing stops the piece in its `ways`, and it's stopped too late in those of its `overruns`.
-pub data Loose { piece: Piece, ways: List<Way>, overruns: List<Overrun> }
+pub data Loose { piece: Piece, ways: List<Way>, overruns: List<Overrun>, could_topple: Bool }
 pub data Overrun { way: Way, distance: Int }
 
 // Whether all that's wrong is that the piece leans or stands on another that's loose.
-pub fn Loose.is_dependent(self) -> Bool { @ways.is_empty() and @overruns.is_empty() }
+pub fn Loose.is_dependent(self) -> Bool {
+  @ways.is_empty() and @overruns.is_empty() and not @could_topple
+}
 
 // A strap is `fouled` if it can't get across the truck.
 pub data Survey {
@@ -37,19 +40,8 @@ pub fn Survey.of(plan: Plan) -> Survey {
   }
 
   claim every loose in result.loose {
-    plan.load.pieces.has(loose.piece) and every way: Way {
-      loose.ways.has(way) == not words.is_stopped(
-        plan.load.truck,
-        plan.runs(),
-        plan.load.pieces,
-        loose.piece.block,
-        way,
-      )
-    }
+    plan.load.pieces.has(loose.piece) and is_explained(plan.load, plan.runs(), loose)
   }
-
-  // It's given with each play of more than 15 cm, which is measured through loose cases too.
-  claim every loose in result.loose { has_its_overruns(plan.load, plan.runs(), loose) }
 
   claim every case: Case {
     result.dock.has(case)
@@ -107,24 +99,26 @@ pub fn Survey.of(plan: Plan) -> Survey {
   }
 }
 
-spec fn has_its_overruns(load: Load, runs: [Run], loose: Loose) -> Bool {
-  every overrun: Overrun {
-    loose.overruns.has(overrun)
-      == (overrun.distance > 15
-        and words.is_play(
-          load.truck, runs, load.pieces, loose.piece.block, overrun.way, overrun.distance,
-        ))
-  }
+// It's given with just the ways in which nothing stops it, and just the plays of more than 15 cm,
+// which are measured through loose cases too. It's marked just when it could topple.
+spec fn is_explained(load: Load, runs: [Run], loose: Loose) -> Bool {
+  (truck, pieces, block) = (load.truck, load.pieces, loose.piece.block)
+  (every way: Way {
+    loose.ways.has(way) == not words.is_stopped(truck, runs, pieces, block, way)
+  })
+    and (every it: Overrun {
+      loose.overruns.has(it)
+        == (it.distance > 15 and words.is_play(truck, runs, pieces, block, it.way, it.distance))
+    })
+    and loose.could_topple == words.could_topple(pieces, block)
 }
 
 fn explained(load: Load, runs: [Run], unsecured: [Piece]) -> List<Loose> {
   proved require every piece in unsecured { load.pieces.has(piece) }
   claim result.size == unsecured.size
   claim every at, loose in result {
-    loose.piece == unsecured[at] and loose.ways == securing.open_ways(load, runs, loose.piece.block)
+    loose.piece == unsecured[at] and is_explained(load, runs, loose)
   }
-
-  claim every loose in result { has_its_overruns(load, runs, loose) }
 
   if unsecured.is_empty() { return [] }
   measured = Way.all.map(way => securing.plays(load.truck, runs, load.pieces, way))
@@ -145,6 +139,7 @@ fn explained(load: Load, runs: [Run], unsecured: [Piece]) -> List<Loose> {
     piece,
     ways: securing.open_ways(load, runs, piece.block),
     overruns: overruns(measured, piece.block),
+    could_topple: balance.could_topple(load.pieces, piece.block),
   })
 }
 

@@ -23,6 +23,10 @@ pub view Help() {
       "A case needs a wall, a strap or a secured case within {slack} cm on all four sides, and anything under it has to be secured too. Small gaps add up, and a case that could run more than {most_play} cm as they close is loose. The door doesn't count. A tipped case, marked ↷, can slide, so it's held to the same rule."
     </p>
     <p>
+      <b>"Could topple. "</b>
+      "A stacked case is loose if its middle is outside the smallest rectangle around the floor cases that carry it. That's the only test of balance."
+    </p>
+    <p>
       <b>"Straps. "</b>
       "The rails are {heights} cm above the floor. A strap goes from its slots round the back of the row beside them, and stops the cases that it's against from rolling back. It grips them sideways too, if they reach back to its slots. A strap that runs straight across also stops those behind it from rolling forward."
     </p>
@@ -32,7 +36,7 @@ pub view Help() {
     </p>
     <p>
       <b>"Not checked. "</b>
-      "The page doesn't know how strong a strap, a slot or a lid is, or whether a tall case could topple. Its axle loads are estimates."
+      "The page doesn't know how strong a strap, a slot or a lid is, or whether a tall case could fall over. Its axle loads are estimates."
     </p>
     <h3>"Keys"</h3>
     <shortcuts.Sheet commands={keys.all}/>

@@ -54,12 +54,11 @@ pub fn finish(plan: Plan, attempts: [Attempt]) -> Plan {
 
 fn in_rows(plan: Plan, style: Style) -> Load {
   var waiting = plan.cases.reversed(), pieces = List<Piece>()
-  var bay = Bay { truck: plan.load.truck, x: 0, depth: 0, ceiling: style.ceiling, ahead: [] }
+  var bay = Bay { truck: plan.load.truck, x: 0, depth: 0, ceiling: style.ceiling, ahead: Map() }
   while best_row(bay, waiting, style) is some(row) {
     waiting.retain(case => not row.any(piece => piece.id() == case.id))
     pieces.extend(row)
-    bay.x = row.map(piece => piece.block.along.to).max() else panic("a row is never empty")
-    bay.ahead = row
+    bay.pass(row)
   }
 
   Load.salvaged(plan.load.truck, pieces)

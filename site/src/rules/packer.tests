@@ -23,6 +23,11 @@ test "a case that can't fit stays on the dock, and the rest are packed" {
   expect survey.dock.map(case => case.id) == [2] and survey.loose == []
 }
 
+test "short cases aren't all put in one lane, where their gaps would add up" {
+  cases = List.filled_by(14, id => crate(id, 62 + id % 2 * 5, 120, 140))
+  expect Survey.of(packed(drafted([], on_dock: cases))).is_roadworthy()
+}
+
 type Side = Int where 10 <= it <= 150
 
 test "up to eight cases of any sizes all get aboard" (sizes: List<(Side, Side, Side, Tipping)>) {

@@ -1,16 +1,25 @@
 // Builds one row of cases from wall to wall, for the packer. A row's cases all have about the same
 // depth, so that one strap lies against a whole tier.
+import ./balance
 import ./block { Block }
 import ./cases { Case, Stance }
 import ./load
 import ./piece { Corner, Piece }
-import ./securing
+import ./securing { most_play }
 import ./straps { Rail, slack }
 import ./truck { Truck }
 
-// The space for a row. It begins at `x`, against the row that's `ahead`, and isn't stacked above
-// `ceiling`.
-pub data Bay { truck: Truck, x: Int, depth: Int, ceiling: Int, ahead: List<Piece> }
+// The space for a row. It begins at `x`, and isn't stacked above `ceiling`. `ahead` has each block
+// of the last row, and how far it can run forward.
+pub data Bay { truck: Truck, x: Int, depth: Int, ceiling: Int, ahead: Map<Block, Int> }
+
+// Goes on to the space behind a row that has been built here.
+pub fn Bay.pass(edit self, row: [Piece]) {
+  @x = row.map(piece => piece.block.along.to).max() else panic("a row is never empty")
+  @ahead = Map.of(row, piece => {
+    (piece.block, @play(piece.block) else panic("a row has only cases that can be secured"))
+  })
+}
 
 // Takes the cases in order, first for the floor and then for the top.
 pub fn Bay.filled(self, cases: [Case]) -> List<Piece> {
@@ -26,8 +35,10 @@ pub fn Bay.filled(self, cases: [Case]) -> List<Piece> {
 fn Bay.floor_tier(self, cases: [Case]) -> List<Piece> {
   var tier = List<Piece>(), y = 0
   for case in cases {
-    piece = @standing(case, Corner { x: @x, y }).first_where(it => load.could_join(@truck, it, []))
-      else continue
+    piece = @standing(case, Corner { x: @x, y }).first_where(
+      it => load.could_join(@truck, it, [])
+        and not (@play_behind(it.block) is some(play) and play > most_play)
+    ) else continue
     y = piece.block.across.to
     tier.push(piece)
   }
@@ -49,7 +60,9 @@ fn Bay.stacked(self, case: Case, row: [Piece]) -> Piece? {
   for base in row.filter(it => it.case.weight >= case.weight).sorted_by(it => it.block.up.to) {
     for piece in @standing(case, Corner { ..base.corner(), z: base.block.up.to }) {
       if piece.block.up.to > @ceiling or not @can_secure(piece.block) { continue }
-      if load.could_join(@truck, piece, row) { return piece }
+      if load.could_join(@truck, piece, row) and not balance.could_topple(row, piece.block) {
+        return piece
+      }
     }
   }
 
@@ -65,5 +78,12 @@ fn Bay.standing(self, case: Case, corner: Corner) -> List<Piece> {
 // It needs something ahead of it, and a rail at its height for the strap behind it.
 fn Bay.can_secure(self, block: Block) -> Bool {
   Rail.all.any(rail => block.up.surrounds(rail.height))
-    and (@x == 0 or @ahead.any(other => securing.case_stops(other.block, block, :nose)))
+    and @play_behind(block) is some(play)
+    and play <= most_play
 }
+
+fn Bay.play(self, block: Block) -> Int? { securing.least_play(@truck, [], @ahead, block, :nose) }
+
+// How far the next row could run forward, if it leaned on just this block. One that's short of the
+// row's depth adds a gap.
+fn Bay.play_behind(self, block: Block) -> Int? { (try @play(block)) + @x + @depth - block.along.to }

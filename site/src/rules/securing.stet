@@ -184,7 +184,7 @@ pub fn plays(truck: Truck, runs: [Run], group: [Piece], way: Way) -> Map<Block, 
 }
 
 // `measured` has the play of each case that could stop the block.
-fn least_play(
+pub fn least_play(
   truck: Truck,
   runs: [Run],
   measured: Map<Block, Int>,

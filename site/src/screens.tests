@@ -1,8 +1,8 @@
 import test_tabs { css, open_tab, wait }
 import ./helpers { listed_names, open_with }
-import ./rules/cases { Case }
+import ./rules/cases { Case, Centimeters }
 import ./rules/fixtures { crate, drafted, put }
-import ./rules/straps { Strap }
+import ./rules/straps { Slot, Strap }
 
 with test_tabs
 
@@ -74,4 +74,34 @@ test "the calls are played one at a time, and the door view shows those that hav
   tab.type("Call", "31")
   expect tab.texts(css(".now-calling b")) == ["Rigging steel"] and tab.is_disabled("Next call")
   expect tab.count(css(".door-view .case")) == 24
+}
+
+test "each of the sample's straps is hooked in just before the first case that covers its slots" {
+  tab = open_tab("/")
+  tab.click("Loading calls")
+  calls = tab.texts(css(".calls b"))
+  expect calls.size == 35
+  hooks =
+    List.filled_by(34, at => (calls[at], calls[at + 1])).filter(it => it.0.starts_with("Hook"))
+  expect hooks == [
+    ("Hook in slot 4, high rail", "Mic box"),
+    ("Hook in slot 8, middle rail", "Tops 1"),
+    ("Hook in slot 12, low rail", "Movers 1"),
+    ("Hook in slot 12, middle rail", "Lamp looms"),
+  ]
+}
+
+fn rack_calls(length: Centimeters, slot: Slot) -> List<Text> {
+  rack = put(crate(1, length, 60, 100), 0, 92)
+  tab = open_with(drafted([rack], straps: [Strap { slot, rail: :middle }]))
+  tab.click("Loading calls")
+  found = tab.texts(css(".calls b"))
+  tab.close()
+  found
+}
+
+test "a strap has a hook call only if a case reaches past its slots" {
+  expect rack_calls(55, 1)
+    == ["Hook in slot 1, middle rail", "Case 1", "Tighten slot 1, middle rail"]
+  expect rack_calls(60, 2) == ["Case 1", "Strap slot 2, middle rail"]
 }

@@ -53,6 +53,17 @@ spec fn has_no_late_strap(calls: [Call]) -> Bool {
   }
 }
 
+// Whether the strap is in its slots once this call has been made.
+spec fn hooks_in(call: Call, run: Run) -> Bool { call == :strap(run) }
+
+spec fn is_hooked_in_time(calls: [Call], run: Run) -> Bool {
+  every at, call in calls {
+    if call is :load(piece) and words.covers_slots(run, piece.block) {
+      any earlier in 0..at { hooks_in(calls[earlier], run) }
+    }
+  }
+}
+
 pub fn loading_calls(plan: Plan) -> List<Call> {
   // Every case appears exactly once.
   claim every case in plan.cases { result.count(call => call.names(case.id)) == 1 }
@@ -65,6 +76,9 @@ pub fn loading_calls(plan: Plan) -> List<Call> {
   claim every run in plan.runs() { result.count(call => call == :strap(run)) == 1 }
   claim shuts_nothing_out(result)
   claim has_no_late_strap(result)
+
+  // It's hooked in before any case at its height reaches past its slots.
+  claim every run in plan.runs() { is_hooked_in_time(result, run) }
 
   // Nothing else is called, and the cases that have no place come last.
   claim every at, call in result {

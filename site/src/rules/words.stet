@@ -103,6 +103,11 @@ pub spec fn shuts_out(run: Run, block: Block) -> Bool {
   block.along.to <= run.seam and block.up.from < height_of(run.strap.rail)
 }
 
+// Once this block is in, the strap would have to be threaded past it to reach its slots.
+pub spec fn covers_slots(run: Run, block: Block) -> Bool {
+  is_at_rail(block, run.strap.rail) and block.along.to > run.anchor
+}
+
 pub spec fn wall_stops(truck: Truck, block: Block, way: Way) -> Bool {
   (way == :nose and block.along.from <= 5)
     or (way == :left and block.across.from <= 5)

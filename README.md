@@ -32,6 +32,7 @@ The brief leaves these open, so they're decisions.
 - A case is **buried too deep** if more than two that are needed later have to come off first. That number can be changed. Those are the cases loaded after it that are on it or behind it, at any height, and so on from each of them.
 - A case that's moved **takes along** any that rests on it, even one that only overhangs it.
 - A strap **shuts out** a case that's wholly ahead of its line, unless the case can be passed over it. It's called after all such cases.
+- A strap gets an earlier call to **hook it in** if a case that's called before it is at its rail's height and reaches past its slots. That call comes just before the first such case, and says to leave the strap slack along its line. The strap's own call then says to tighten it. Hooks before the same case go by slot, and then from low to high.
 - A case that's **still on the dock** is called last, as having no place.
 - **Ready to drive** means that every case is aboard and secured, no strap is fouled, no weight limit is passed, and the front axle has a fifth of the weight or more. Buried cases don't count against it.
 - If a change to a case or the truck leaves a case unable to stand where it was, that case goes back to the dock, and the page says so.
@@ -44,8 +45,8 @@ The claims hold for every pack, however it was made or opened. They're in site/s
 
 **The calls**
 
-- **Every case appears exactly once in the loading calls, after anything it rests on and anything it would block** (calls.stet). It can be carried straight in, at the height where it will stand, without meeting a case or a strap that was called before it, and a stacked case has a lid under it by then (load.stet, calls.stet).
-- Every strap that has a clear line is called once, after all the cases that it would shut out. It waits for a case that reaches past its line only if one of those comes later still. Nothing else is called, and the cases on the dock come last (calls.stet).
+- **Every case appears exactly once in the loading calls, after anything it rests on and anything it would block** (calls.stet). It can be carried straight in, at the height where it will stand, without meeting a case that was called before it or a strap that has been tightened, and a stacked case has a lid under it by then (load.stet, calls.stet).
+- **Every strap that has a clear line is hooked in before any case at its height reaches past its slots, and tightened once, after all the cases that it would shut out.** It waits for a case that reaches past its line only if one of those comes later still. A hook call comes once, just before the first case that needs it, in the order given above. Nothing else is called, and the cases on the dock come last (calls.stet).
 - A case's call begins "Keep upright" just when it's marked upright, and "Tip on its side" or "Tip on its end" just when it stands that way (call_wording.stet). The rest of the call's words are only tested.
 
 **The load**
@@ -77,7 +78,7 @@ That no two cases share an id, and that each size, weight and position is in ran
 
 ## What's only tested
 
-- The words of a call, after the pose: which way round, on what, and how far from the nose and the wall. One test follows the words alone, and has to put the case where the plan has it. The words of a strap's call are tested too.
+- The words of a call, after the pose: which way round, on what, and how far from the nose and the wall. One test follows the words alone, and has to put the case where the plan has it. The words of a strap's calls are tested too.
 - That each caution reaches the sheet, alone and with others, and in Chromium that it's still there in print. Also the sheet's figures and maps.
 - Which cases are buried, which is compared with a slow model.
 - Which of a case's sizes lies along the truck when it's tipped or turned, and where a case goes when the order of need is changed.

@@ -9,7 +9,11 @@ import ./wording
 pub fn subject(call: Call) -> Text {
   match call {
     :load(piece) => piece.case.name
-    :strap(run) => "Strap {wording.strap_name(run.strap)}"
+    :hook(run) => "Hook in {wording.strap_name(run.strap)}"
+    :strap(run, is_hooked) => {
+      verb = if is_hooked { "Tighten" } else { "Strap" }
+      "{verb} {wording.strap_name(run.strap)}"
+    }
     :no_place(case) => case.name
   }
 }
@@ -26,7 +30,8 @@ pub fn directions(call: Call, load: Load) -> Text {
   match call {
     :load(piece) =>
       "{stance(piece)}, {wording.footing(piece, load)}. {depth(piece)}, {lane(piece, load)}."
-    :strap(run) => strap_path(run, load)
+    :hook(run) => "Leave the strap slack along its line, {run.seam} cm from the nose."
+    :strap(run, _) => strap_path(run, load)
     :no_place(_) => "It has no place in the truck, and is still on the dock."
   }
 }

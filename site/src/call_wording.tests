@@ -106,7 +106,8 @@ fn strap_call(slot: Slot, rail: Rail) -> Text {
     put(crate(3), 60, 0),
     put(crate(4), 300, 0),
   ])
-  call = Call.strap(Strap { slot, rail }.run(load) else panic("nothing here fouls a strap"))
+  run = Strap { slot, rail }.run(load) else panic("nothing here fouls a strap")
+  call = Call.strap(run, is_hooked: false)
   "{subject(call)}: {directions(call, load)}"
 }
 

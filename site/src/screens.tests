@@ -17,9 +17,16 @@ test "the sheet gives each call in order, with its place, and maps each tier" {
   tab = open_with(saved)
   tab.click("Loading calls")
 
-  expect tab.texts(css(".calls b"))
-    == ["Case 1", "Case 2", "Strap slot 2, low rail", "Case 3", "Case 4"]
+  expect tab.texts(css(".calls b")) == [
+    "Hook in slot 2, low rail",
+    "Case 1",
+    "Case 2",
+    "Tighten slot 2, low rail",
+    "Case 3",
+    "Case 4",
+  ]
   expect tab.texts(css(".calls p")) == [
+    "Leave the strap slack along its line, 80 cm from the nose.",
     "Keep upright, lengthwise, on the floor. At the nose, against the left wall.",
     "Tip on its side, crosswise, on top of Case 1. At the nose, against the left wall.",
     "Behind Case 1.",
@@ -29,8 +36,8 @@ test "the sheet gives each call in order, with its place, and maps each tier" {
   expect tab.texts(css(".sheet h2 small")) == ["Oslo"]
   expect tab.texts(css(".calls small")) == ["100 kg", "100 kg", "100 kg", "1,250 kg"]
   expect tab.texts(css(".maps figcaption")) == ["On the floor", "Tier 2"]
-  expect tab.texts(css(".maps figure:first-child [data-department] text")) == ["1", "4"]
-  expect tab.texts(css(".maps figure:last-child [data-department] text")) == ["2"]
+  expect tab.texts(css(".maps figure:first-child [data-department] text")) == ["2", "5"]
+  expect tab.texts(css(".maps figure:last-child [data-department] text")) == ["3"]
   expect tab.count(css(".map rect[x='80'][y='0'][width='60'][height='120']")) == 1
   expect tab.texts(css(".cautions li"))
     == ["Not aboard: Case 4.", "Free to roll: Case 2 and Case 3."]
@@ -45,7 +52,7 @@ test "the sample's sheet names each case once" {
   names = listed_names(tab)
   tab.click("Loading calls")
   expect names.size == 27
-    and tab.texts(css(".calls li:not(.strap-call) b")).sorted() == names.sorted()
+    and tab.texts(css(".calls li:not(.strap-call, .hook-call) b")).sorted() == names.sorted()
 }
 
 test "an empty pack has no calls" {
@@ -62,7 +69,7 @@ test "the calls are played one at a time, and the door view shows those that hav
   wait(2s)
   tab.click("Pause")
   wait(5s)
-  expect tab.is_visible("Call 3 of 31") and tab.texts(css(".now-calling b")) == ["Tour office"]
+  expect tab.is_visible("Call 3 of 35") and tab.texts(css(".now-calling b")) == ["Tour office"]
   expect tab.texts(css(".now-calling p"))
     == ["Wheels down, crosswise, on top of Merch. At the nose, against the left wall."]
   expect tab.count(css(".door-view .case")) == 3
@@ -70,8 +77,8 @@ test "the calls are played one at a time, and the door view shows those that hav
   expect tab.texts(css(".door-view .latest")) == ["Wardrobe"]
   tab.click("Play")
   wait(1m)
-  expect tab.is_visible("Call 28 of 31") and tab.is_visible("Play")
-  tab.type("Call", "31")
+  expect tab.is_visible("Call 32 of 35") and tab.is_visible("Play")
+  tab.type("Call", "35")
   expect tab.texts(css(".now-calling b")) == ["Rigging steel"] and tab.is_disabled("Next call")
   expect tab.count(css(".door-view .case")) == 24
 }
@@ -89,6 +96,39 @@ test "each of the sample's straps is hooked in just before the first case that c
     ("Hook in slot 12, low rail", "Movers 1"),
     ("Hook in slot 12, middle rail", "Lamp looms"),
   ]
+  expect calls.filter(it => not it.starts_with("Hook")) == [
+    "Merch",
+    "Wardrobe",
+    "Tour office",
+    "Drums",
+    "Bass rig",
+    "Guitar vault",
+    "Keys",
+    "Mic box",
+    "Tighten slot 4, high rail",
+    "FOH desk",
+    "Monitor desk",
+    "Sub 1",
+    "Sub 2",
+    "Sub 3",
+    "Sub 4",
+    "Tops 1",
+    "Tops 2",
+    "Tighten slot 8, middle rail",
+    "Amp rack 1",
+    "Amp rack 2",
+    "Dimmer rack",
+    "Movers 1",
+    "Movers 2",
+    "Lamp looms",
+    "Tighten slot 12, low rail",
+    "Tighten slot 12, middle rail",
+    "Feeder cable",
+    "Power distro",
+    "Motors 1",
+    "Motors 2",
+    "Rigging steel",
+  ]
 }
 
 fn rack_calls(length: Centimeters, slot: Slot) -> List<Text> {
@@ -104,4 +144,21 @@ test "a strap has a hook call only if a case reaches past its slots" {
   expect rack_calls(55, 1)
     == ["Hook in slot 1, middle rail", "Case 1", "Tighten slot 1, middle rail"]
   expect rack_calls(60, 2) == ["Case 1", "Strap slot 2, middle rail"]
+}
+
+test "stepping through shows a strap slack from its hook until it's tightened" {
+  tab = open_tab("/")
+  tab.click("Loading calls")
+  for (number, slack, tight) in [
+    (7, 0, 0), (8, 1, 0), (9, 1, 0), (10, 0, 1), (28, 2, 2), (32, 0, 4),
+  ] {
+    tab.type("Call", "{number}")
+    expect (tab.count(css(".door-view .slack")), tab.count(css(".door-view .webbing")))
+      == (slack, tight)
+  }
+
+  tab.type("Call", "8")
+  expect tab.texts(css(".now-calling b, .now-calling p"))
+    == ["Hook in slot 4, high rail", "Leave the strap slack along its line, 140 cm from the nose."]
+  expect tab.count(css(".door-view .latest .slack")) == 1
 }

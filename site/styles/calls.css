@@ -53,8 +53,9 @@
   li > div { min-width: 0; overflow-wrap: anywhere }
   p { font-size: 12px; line-height: 1.3 }
   .call-number { display: grid; flex: none; place-items: center; width: 28px; height: 28px; border-radius: 4px; background: var(--department); font-weight: 700 }
-  .strap-call { background: #fdf3cf }
+  .strap-call, .hook-call { background: #fdf3cf }
   .strap-call .call-number { border-radius: 50%; background: var(--strap) }
+  .hook-call .call-number { border: 2px solid var(--strap); border-radius: 50%; background: white }
   .dock-call { color: #c62820 }
   .dock-call .call-number { border: 1.5px dashed; background: none }
 }

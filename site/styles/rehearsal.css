@@ -25,6 +25,7 @@
   .shell { stroke-width: 1 }
   .corners { stroke-width: 2 }
   .webbing { fill: var(--strap); stroke: var(--ink); stroke-width: 0.5; rx: 0 }
+  .slack { fill: none; stroke: var(--strap); stroke-width: 2.5; stroke-dasharray: 6 3 }
   .called { filter: brightness(0.72); transition: filter 400ms }
   .called.latest { filter: drop-shadow(0 0 2px white) }
 }

@@ -6,16 +6,19 @@ import ./plan { Plan }
 import ./straps { Run }
 import ./words
 
+// A strap whose slots would be covered is hooked in early, and then its own call just tightens it.
 // A case that has no place yet is called last, so that nobody drives off without noticing it.
-pub type Call = load(Piece) | strap(Run) | no_place(Case)
+pub type Call = load(Piece) | hook(Run) | strap(Run, is_hooked: Bool) | no_place(Case)
 
 pub fn Call.names(self, id: Int) -> Bool {
   match self {
     :load(piece) => piece.case.id == id
     :no_place(case) => case.id == id
-    :strap(_) => false
+    :hook(_) | :strap(_, _) => false
   }
 }
+
+pub fn Call.tightens(self, run: Run) -> Bool { self is :strap(it, _) and it == run }
 
 // Each case comes after anything that it rests on, and anything that it would block.
 spec fn is_in_loading_order(calls: [Call]) -> Bool {
@@ -32,7 +35,7 @@ spec fn is_in_loading_order(calls: [Call]) -> Bool {
 spec fn shuts_nothing_out(calls: [Call]) -> Bool {
   every later in 0..calls.size {
     every earlier in 0..later {
-      if calls[earlier] is :strap(run) and calls[later] is :load(piece) {
+      if calls[earlier] is :strap(run, _) and calls[later] is :load(piece) {
         not words.shuts_out(run, piece.block)
       }
     }
@@ -44,7 +47,7 @@ spec fn shuts_nothing_out(calls: [Call]) -> Bool {
 spec fn has_no_late_strap(calls: [Call]) -> Bool {
   every later in 0..calls.size {
     every earlier in 0..later {
-      if calls[earlier] is :load(piece) and calls[later] is :strap(run) {
+      if calls[earlier] is :load(piece) and calls[later] is :strap(run, _) {
         piece.block.along.to <= run.seam or any between in earlier..later {
           calls[between] is :load(awaited) and words.shuts_out(run, awaited.block)
         }
@@ -54,13 +57,49 @@ spec fn has_no_late_strap(calls: [Call]) -> Bool {
 }
 
 // Whether the strap is in its slots once this call has been made.
-spec fn hooks_in(call: Call, run: Run) -> Bool { call == :strap(run) }
+spec fn hooks_in(call: Call, run: Run) -> Bool { call == :hook(run) or call.tightens(run) }
 
 spec fn is_hooked_in_time(calls: [Call], run: Run) -> Bool {
   every at, call in calls {
     if call is :load(piece) and words.covers_slots(run, piece.block) {
       any earlier in 0..at { hooks_in(calls[earlier], run) }
     }
+  }
+}
+
+// A hook comes just before a case that covers its slots, and before its strap is tightened.
+spec fn has_no_early_hook(calls: [Call]) -> Bool {
+  every at, call in calls {
+    if call is :hook(run) {
+      (every earlier in 0..at { not hooks_in(calls[earlier], run) })
+        and any next in at..calls.size {
+          calls[next] is :load(piece)
+            and words.covers_slots(run, piece.block)
+            and every between in at..next { calls[between] is :hook(_) }
+        }
+    }
+  }
+}
+
+// Hooks before the same case go by slot, and then from low to high.
+spec fn is_hooked_first(a: Run, b: Run) -> Bool {
+  a.strap.slot < b.strap.slot
+    or (a.strap.slot == b.strap.slot
+      and words.height_of(a.strap.rail) <= words.height_of(b.strap.rail))
+}
+
+spec fn has_hooks_in_order(calls: [Call]) -> Bool {
+  every at in 1..calls.size {
+    if calls[at - 1] is :hook(first) and calls[at] is :hook(second) {
+      is_hooked_first(first, second)
+    }
+  }
+}
+
+// A strap's own call knows whether it has been hooked in.
+spec fn knows_its_hooks(calls: [Call]) -> Bool {
+  every call in calls {
+    if call is :strap(run, is_hooked) { is_hooked == calls.has(:hook(run)) }
   }
 }
 
@@ -73,18 +112,21 @@ pub fn loading_calls(plan: Plan) -> List<Call> {
   claim is_in_loading_order(result)
 
   // Every strap that could secure a case is called once, and in its turn.
-  claim every run in plan.runs() { result.count(call => call == :strap(run)) == 1 }
+  claim every run in plan.runs() { result.count(call => call.tightens(run)) == 1 }
   claim shuts_nothing_out(result)
   claim has_no_late_strap(result)
 
   // It's hooked in before any case at its height reaches past its slots.
   claim every run in plan.runs() { is_hooked_in_time(result, run) }
+  claim has_no_early_hook(result)
+  claim has_hooks_in_order(result)
+  claim knows_its_hooks(result)
 
   // Nothing else is called, and the cases that have no place come last.
   claim every at, call in result {
     match call {
       :load(piece) => plan.load.pieces.has(piece)
-      :strap(run) => plan.runs().has(run)
+      :hook(run) | :strap(run, _) => plan.runs().has(run)
       :no_place(case) => plan.dock().has(case) and at >= result.size - plan.dock().size
     }
   }
@@ -104,7 +146,7 @@ pub proof fn no_strap_is_in_the_way(plan: Plan, earlier: Size, later: Size, stil
 
   require earlier < later < calls.size
 
-  claim if calls[earlier] is :strap(run) and calls[later] is :load(piece) {
+  claim if calls[earlier] is :strap(run, _) and calls[later] is :load(piece) {
     not words.runs_into_strap(piece.block, still_to_go, run)
   }
 }
@@ -118,6 +160,7 @@ proof fn is_aboard_or_on_the_dock(plan: Plan, case: Case) {
 
 // The load's pieces in their order, with each strap put in among them.
 fn calls_aboard(load: Load, runs: [Run]) -> List<Call> {
+  proved require runs.all_distinct(it => it)
   claim every id: Int {
     result.count(call => call.names(id)) == load.pieces.count(piece => piece.case.id == id)
   }
@@ -125,20 +168,33 @@ fn calls_aboard(load: Load, runs: [Run]) -> List<Call> {
   claim every piece in load.pieces { result.has(:load(piece)) }
   claim is_in_loading_order(result)
   claim every run: Run {
-    result.count(call => call == :strap(run)) == runs.count(it => it == run)
+    result.count(call => call.tightens(run)) == runs.count(it => it == run)
   }
 
   claim shuts_nothing_out(result)
   claim has_no_late_strap(result)
+  claim every run in runs { is_hooked_in_time(result, run) }
+  claim has_no_early_hook(result)
+  claim has_hooks_in_order(result)
+  claim knows_its_hooks(result)
   claim every call in result {
     match call {
       :load(piece) => load.pieces.has(piece)
-      :strap(run) => runs.has(run)
+      :hook(run) | :strap(run, _) => runs.has(run)
       :no_place(_) => false
     }
   }
 
   strappings = runs.map(run => (loaded_before(run, load.pieces), run))
+
+  hookings = hooks_needed(runs, load.pieces)
+  prove every run in runs {
+    if hooked_before(run, load.pieces) is some(due) { hookings.has((due, run)) }
+  }
+
+  prove every run in runs {
+    (any it in hookings { it.1 == run }) == (hooked_before(run, load.pieces) is not none)
+  }
 
   // Each strap is due at just one point.
   prove every run: Run {
@@ -148,7 +204,7 @@ fn calls_aboard(load: Load, runs: [Run]) -> List<Call> {
     }
   }
 
-  var calls = straps_due(strappings, 0)
+  var calls = straps_due(strappings, hookings, 0)
 
   // Where each piece so far is among the calls.
   spec var places: [Int] = []
@@ -163,12 +219,12 @@ fn calls_aboard(load: Load, runs: [Run]) -> List<Call> {
 
     invariant is_in_loading_order(calls)
     invariant every run: Run {
-      calls.count(call => call == :strap(run))
+      calls.count(call => call.tightens(run))
         == if loaded_before(run, load.pieces) <= at { runs.count(it => it == run) } else { 0 }
     }
 
     invariant every call in calls {
-      if call is :strap(run) { runs.has(run) and loaded_before(run, load.pieces) <= at }
+      if call is :strap(run, _) { runs.has(run) and loaded_before(run, load.pieces) <= at }
     }
 
     // A strap goes in just when it's due, so it's neither too early nor too late.
@@ -186,21 +242,101 @@ fn calls_aboard(load: Load, runs: [Run]) -> List<Call> {
       if call is :load(_) { places.has(place) }
     }
 
+    invariant every call in calls { call is not :no_place(_) }
+    invariant every run: Run {
+      calls.has(:hook(run))
+        == (runs.has(run) and hooked_before(run, load.pieces) is some(due) and due < at)
+    }
+
+    invariant every call in calls {
+      if call is :strap(run, is_hooked) {
+        is_hooked == (hooked_before(run, load.pieces) is not none)
+      }
+    }
+
+    invariant every run in runs { is_hooked_in_time(calls, run) }
+    invariant has_no_early_hook(calls)
+    invariant has_hooks_in_order(calls) and calls.last() is not some(:hook(_))
+
+    // A hook that's due is its strap's first call.
+    prove every run: Run {
+      if hookings.has((at, run)) {
+        words.covers_slots(run, piece.block) and every call in calls { not hooks_in(call, run) }
+      }
+    }
+
+    prove every run in runs {
+      if loaded_before(run, load.pieces) <= at { calls.count(call => call.tightens(run)) > 0 }
+    }
+
+    prove every run in runs {
+      if loaded_before(run, load.pieces) <= at {
+        any call in calls { hooks_in(call, run) }
+      }
+    }
+
+    calls.extend(hooks_due(hookings, at))
+    prove every run in runs {
+      if words.covers_slots(run, piece.block) and at < loaded_before(run, load.pieces) {
+        calls.has(:hook(run))
+      }
+    }
+
+    prove every run in runs {
+      if words.covers_slots(run, piece.block) {
+        any call in calls { hooks_in(call, run) }
+      }
+    }
+
     spec places = places + [calls.size]
     calls.push(:load(piece))
-    calls.extend(straps_due(strappings, at + 1))
+    calls.extend(straps_due(strappings, hookings, at + 1))
   }
 
   calls
 }
 
-fn straps_due(strappings: [(Size, Run)], loaded: Int) -> List<Call> {
-  claim every call in result { call is :strap(_) }
-  claim every run: Run {
-    result.count(call => call == :strap(run)) == strappings.count(it => it == (loaded, run))
+// Each strap that needs a hook call, with how many pieces go in before that.
+fn hooks_needed(runs: [Run], pieces: [Piece]) -> List<(Size, Run)> {
+  claim every it: (Size, Run) {
+    result.has(it) == (runs.has(it.1) and hooked_before(it.1, pieces) == it.0)
   }
 
-  strappings.filter(((due, _)) => due == loaded).map(((_, run)) => Call.strap(run))
+  claim if runs.all_distinct(it => it) { result.all_distinct(it => it) }
+  claim every later in 0..result.size {
+    every earlier in 0..later { is_hooked_first(result[earlier].1, result[later].1) }
+  }
+
+  runs
+    .filter_map(run => (try hooked_before(run, pieces), run))
+    .sorted_by(((_, run)) => (run.strap.slot, run.strap.rail.height))
+}
+
+fn hooks_due(hookings: [(Size, Run)], loaded: Size) -> List<Call> {
+  claim every call in result { call is :hook(_) }
+  claim every run: Run { result.has(:hook(run)) == hookings.has((loaded, run)) }
+  claim if hookings.all_distinct(it => it) { result.all_distinct(it => it) }
+  claim if every later in 0..hookings.size {
+    every earlier in 0..later { is_hooked_first(hookings[earlier].1, hookings[later].1) }
+  } {
+    has_hooks_in_order(result)
+  }
+
+  hookings.filter(((due, _)) => due == loaded).map(((_, run)) => Call.hook(run))
+}
+
+fn straps_due(strappings: [(Size, Run)], hookings: [(Size, Run)], loaded: Int) -> List<Call> {
+  claim every call in result {
+    call is :strap(run, is_hooked) and is_hooked == any it in hookings { it.1 == run }
+  }
+
+  claim every run: Run {
+    result.count(call => call.tightens(run)) == strappings.count(it => it == (loaded, run))
+  }
+
+  strappings
+    .filter(((due, _)) => due == loaded)
+    .map(((_, run)) => { Call.strap(run, is_hooked: hookings.any(it => it.1 == run)) })
 }
 
 // How many pieces go in before a strap does. It waits for all those that it would shut out, and
@@ -224,4 +360,20 @@ fn loaded_before(run: Run, pieces: [Piece]) -> Size {
   var count: Size = last_shut_out.map(at => at + 1) else 0
   while count < pieces.size and pieces[count].block.along.to <= run.seam { count += 1 }
   count
+}
+
+// How many pieces go in before a strap is hooked in. Returns none if its slots are still clear when
+// its own call comes.
+fn hooked_before(run: Run, pieces: [Piece]) -> Size? {
+  claim if result is some(at) {
+    at < loaded_before(run, pieces) and words.covers_slots(run, pieces[at].block)
+  }
+
+  claim every at in 0..(result else loaded_before(run, pieces)) {
+    not words.covers_slots(run, pieces[at].block)
+  }
+
+  pieces[..loaded_before(run, pieces)].find_where(piece => {
+    piece.block.up.surrounds(run.strap.rail.height) and piece.block.along.to > run.anchor
+  })
 }

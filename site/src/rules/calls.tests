@@ -1,10 +1,11 @@
 import ./fixtures { Drop, crate, drafted, heap, put }
-import ./straps { Rail, Strap }
+import ./straps { Rail, Slot, Strap }
 
 fn called(pieces: [Piece], used: [Strap], on_dock: [Case] = []) -> List<Text> {
   loading_calls(Plan.of(drafted(pieces, on_dock: on_dock, straps: used))).map(call => match call {
     :load(piece) => "{piece.id()}"
-    :strap(run) => "{run.strap.rail.name} {run.strap.slot}"
+    :hook(run) => "hook {run.strap.rail.name} {run.strap.slot}"
+    :strap(run, _) => "{run.strap.rail.name} {run.strap.slot}"
     :no_place(case) => "dock {case.id}"
   })
 }
@@ -16,8 +17,10 @@ test "each row is strapped before the next goes in, and the dock is called last"
     Strap { slot: 1, rail: :middle },
     Strap { slot: 1, rail: :low },
   ]
-  expect called(pieces, used, on_dock: [crate(4)])
-    == ["3", "2", "low 1", "middle 1", "1", "low 3", "dock 4"]
+  expect called(pieces, used, on_dock: [crate(4)]) == [
+    "hook low 1", "3", "hook middle 1", "2", "low 1", "middle 1", "hook low 3", "1", "low 3",
+    "dock 4",
+  ]
 }
 
 test "a strap ahead of a case goes in before it" {
@@ -31,7 +34,8 @@ test "a strap between two rows doesn't wait for what bridges them" {
     put(crate(3, length: 120), 0, 0, 60),
     put(crate(4), 0, 0, 120),
   ]
-  expect called(pieces, [Strap { slot: 1, rail: :low }]) == ["1", "low 1", "2", "3", "4"]
+  expect called(pieces, [Strap { slot: 1, rail: :low }])
+    == ["hook low 1", "1", "low 1", "2", "3", "4"]
 }
 
 test "a strap waits for a case that it would shut out, though it doesn't touch it" {
@@ -44,9 +48,30 @@ test "a strap waits for a case that it would shut out, though it doesn't touch i
   expect called(pieces, [Strap { slot: 2, rail: :middle }]) == ["1", "2", "3", "middle 2"]
 }
 
+test "hooks before the same case go by slot, and then from low to high" {
+  places: List<(Slot, Rail)> = [(2, :low), (1, :high), (2, :middle), (1, :low)]
+  used = places.map(((slot, rail)) => Strap { slot, rail })
+  expect called([put(crate(1, 80, 60, 160), 0, 0)], used)[..5]
+    == ["hook low 1", "hook high 1", "hook low 2", "hook middle 2", "1"]
+}
+
+test "a strap is hooked in before a case behind its line, if that has to go in first" {
+  // The strap waits for Case 5. That's on Case 4, which bridges to Case 3, which would block
+  // Case 2.
+  pieces = [
+    put(crate(1, height: 30), 0, 0),
+    put(crate(2, 20, 60, 100), 60, 60),
+    put(crate(3, 60, 120, 30), 80, 0),
+    put(crate(4, 120, 60, 20), 0, 0, 30),
+    put(crate(5), 0, 0, 50),
+  ]
+  expect called(pieces, [Strap { slot: 2, rail: :middle }])
+    == ["1", "hook middle 2", "2", "3", "4", "5", "middle 2"]
+}
+
 test "a fouled strap isn't called" {
   used = [Strap { slot: 1, rail: :low }, Strap { slot: 2, rail: :low }]
-  expect called([put(crate(1, length: 160), 0, 0)], used) == ["1", "low 2"]
+  expect called([put(crate(1, length: 160), 0, 0)], used) == ["hook low 2", "1", "low 2"]
 }
 
 type NearSlot = Int where 1 <= it <= 12
@@ -59,8 +84,8 @@ test "a strap is called once, after every case that it presses on" (
   plan = Plan.of(drafted(heap(drops).pieces, straps: [Strap { slot, rail }]))
   calls = loading_calls(plan)
   for run in plan.runs() {
-    expect calls.count(call => call == :strap(run)) == 1
-    at = calls.find(:strap(run)) else panic("it was just counted")
+    expect calls.count(call => call.tightens(run)) == 1
+    at = calls.find_where(call => call.tightens(run)) else panic("it was just counted")
     expect not calls[at..].any(call => call is :load(piece) and run.presses_on(piece.block))
   }
 }

@@ -24,6 +24,9 @@ pub view DoorView(truck: Truck, made: [Call]) {
       <g class="called" class.latest={at == made.size - 1}>
         match made[at] {
           :load(piece) => <SolidCase eye={eye} piece={piece}/>
+          :hook(run) => if not made.any(call => call.tightens(run)) {
+            <SlackStrap area={eye.section(blocks[at], run.seam)}/>
+          }
           else => <Outline class="webbing" area={eye.section(blocks[at], blocks[at].along.to)}/>
         }
       </g>
@@ -36,7 +39,8 @@ pub view DoorView(truck: Truck, made: [Call]) {
 fn space_of(call: Call, truck: Truck) -> Block? {
   match call {
     :load(piece) => piece.block
-    :strap(run) => at_rail(truck, run.strap.rail, Span { from: run.seam, to: run.seam })
+    :hook(run) | :strap(run, _) =>
+      at_rail(truck, run.strap.rail, Span { from: run.seam, to: run.seam })
     :no_place(_) => none
   }
 }
@@ -47,6 +51,14 @@ fn at_rail(truck: Truck, rail: Rail, along: Span) -> Block {
     across: Span { from: 0, to: truck.width },
     up: Span { from: rail.height - 3, to: rail.height + 3 },
   }
+}
+
+// It sags from wall to wall, where it will be once it's tight.
+view SlackStrap(area: Area) {
+  <path
+    class="slack"
+    d="M {area.x} {area.middle_y()} q {area.width / 2} {area.width / 8} {area.width} 0"
+  />
 }
 
 view EmptyBox(eye: Eye) {

@@ -89,7 +89,8 @@ view TierMap(level: Int, tier: [Piece], calls: [Call]) {
 view CallLine(number: Int, call: Call) {
   (kind, case): (Literal, Case?) = match call {
     :load(piece) => ("load-call", piece.case)
-    :strap(_) => ("strap-call", none)
+    :hook(_) => ("hook-call", none)
+    :strap(_, _) => ("strap-call", none)
     :no_place(left) => ("dock-call", left)
   }
 

@@ -48,7 +48,8 @@ test "a fouled strap is on the sheet as a caution, and not as a call" {
     )
   tab = open_with(saved)
   tab.click("Loading calls")
-  expect tab.texts(css(".calls b")) == ["Case 1", "Strap slot 5, low rail"]
+  expect tab.texts(css(".calls b"))
+    == ["Hook in slot 5, low rail", "Case 1", "Tighten slot 5, low rail"]
   expect tab.texts(css(".figures")).join("").contains("· 1 strap ·")
 }
 
@@ -99,6 +100,17 @@ test "the browser's Print gives every caution and call, and none of the controls
   expect tab.texts(css(".calls b")) == List.filled_by(7, at => "Case {at + 1}")
   expect tab.texts(css(".calls .call-number")) == List.filled_by(7, at => "{at + 1}")
   expect not tab.is_visible("Undo") and not tab.is_visible("Print the calls")
+}
+
+test "a hook is printed with its directions" {
+  tab = open_with(sound())
+  tab.set_printing(true)
+  for words in [
+    "Hook in slot 5, low rail",
+    "Leave the strap slack along its line, 160 cm from the nose.",
+  ] {
+    expect tab.is_visible(css(".hook-call :is(b, p)", text: words))
+  }
 }
 
 test "a sheet that's longer than the window isn't cut off when it's printed" {

@@ -1,5 +1,5 @@
 import test_tabs { css, open_tab }
-import ./helpers { loose_cases, open_with, refusal }
+import ./helpers { loose_cases, open_with, refusal, saved_pack }
 import ./rules/fixtures { crate, drafted, put }
 import ./rules/draft { Draft }
 
@@ -58,4 +58,12 @@ test "the page straps what it can, and says what it can't" {
   tab.click("Strap it for me")
   expect loose_cases(tab) == ["Case 2 Can roll forward, back or right."]
   expect refusal(tab).starts_with("No strap can secure Case 2.")
+}
+
+test "Strap it for me keeps a strap that's against a loose case, and drops one that's against none" {
+  (near, far) = (Strap { slot: 2, rail: :middle }, Strap { slot: 10, rail: :middle })
+  tab = open_with(drafted([put(crate(1, 54, 60, 100), 6, 92)], straps: [near, far]))
+  tab.click("Strap it for me")
+  expect saved_pack(tab).straps == [near]
+  expect loose_cases(tab) == ["Case 1 Can roll forward."]
 }

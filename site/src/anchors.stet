@@ -59,7 +59,7 @@ pub fn toggle(anchor: Anchor) {
 }
 
 pub fn strap_all() {
-  chosen = strapping.enough_for(session.current.load)
+  chosen = strapping.enough_for(session.current.load, placed: session.current.straps)
   session.change(draft => draft.straps = chosen)
   loose = session.report.loose.map(it => it.piece.case)
   if not loose.is_empty() {

@@ -3,6 +3,7 @@ import ./load { Load }
 import ./piece { Piece }
 import ./straps { Rail, Run, Slot, Strap }
 import ./securing
+import ./words
 
 // The pieces that a strap is up against.
 pub fn touched(load: Load, run: Run) -> List<Piece> {
@@ -18,7 +19,10 @@ pub fn useful_at(load: Load, slot: Slot) -> List<Run> {
 // Secures all that straps can, with none to spare. It begins with a strap everywhere, and takes
 // each away if the rest can do without it. The straight and the high ones are tried first, which
 // leaves straps that pull tight and are easy to reach.
-pub fn enough_for(load: Load) -> List<Strap> {
+pub fn enough_for(load: Load, placed: [Strap] = []) -> List<Strap> {
+  // A strap that's there already stays just when it's against a case.
+  claim every strap in placed { result.has(strap) == words.is_against_a_case(strap, load) }
+
   var kept = plenty_for(load)
   most = securing.secured(load, kept)
   for run in kept.sorted_by(it => (it.anchor < it.seam, -it.strap.rail.height, it.anchor)) {

@@ -122,6 +122,15 @@ pub spec fn strap_stops(run: Run, block: Block, way: Way) -> Bool {
   }
 }
 
+// Whether the strap has a clear line, and stops some case there in some way.
+pub spec fn is_against_a_case(strap: Strap, load: Load) -> Bool {
+  any run: Run {
+    run.strap == strap and is_led_right(run, load) and any piece in load.pieces {
+      any way: Way { strap_stops(run, piece.block, way) }
+    }
+  }
+}
+
 pub spec fn case_stops(other: Block, block: Block, way: Way) -> Bool {
   in_one_lane = meet_on_10_cm(block.across, other.across)
   in_one_row = meet_on_10_cm(block.along, other.along)

@@ -17,7 +17,9 @@ It opens on a sample that's nearly packed. **New pack** starts an empty one.
 4. **Watch the checks.** The axle loads, the loose cases and the buried ones follow the drag.
 5. **Open Loading calls** to step through the load as it's seen from the door, and to print the sheet.
 
-**Pack it for me** and **Strap it for me** do steps 2 and 3, by rule of thumb. They do best with cases of like sizes, and may miss a pack that exists. The last 200 changes can be undone, until the page is reloaded or another tab changes the pack. A dialog won't save over a case or a truck that another tab has changed. A pack can also be saved to a file.
+**Pack it for me** and **Strap it for me** do steps 2 and 3, by rule of thumb. They do best with cases of like sizes, and may miss a pack that exists. Strap it for me keeps each strap that's against a case, drops the others, and adds just what's needed.
+
+The last 200 changes can be undone, until the page is reloaded or another tab changes the pack. A dialog won't save over a case or a truck that another tab has changed. A pack can also be saved to a file.
 
 ## What the words mean here
 
@@ -31,6 +33,7 @@ The brief leaves these open, so they're decisions.
 - A **strap** is on one of three rails, at 25, 90 and 150 cm. It's led from its slots to the first clear line across the truck, up to 120 cm behind them. It stops the cases just ahead of that line from going back. It **grips** those of them that reach back to its slots or past them, which stops them from going sideways. If it's straight, it also stops those just behind it from going forward. One with no clear line holds nothing, and is a warning on the sheet in place of a call.
 - A case is **buried too deep** if more than two that are needed later have to come off first. That number can be changed. Those are the cases loaded after it that are on it or behind it, at any height, and so on from each of them.
 - A case that's moved **takes along** any that rests on it, even one that only overhangs it.
+- A strap is **against** a case if it stops that case in any way, even if the case is loose.
 - A strap **shuts out** a case that's wholly ahead of its line, unless the case can be passed over it. It's called after all such cases.
 - A strap gets an earlier call to **hook it in** if a case that's called before it is at its rail's height and reaches past its slots. That call comes just before the first such case, and says to leave the strap slack along its line. The strap's own call then says to tighten it. Hooks before the same case go by slot, and then from low to high.
 - A case that's **still on the dock** is called last, as having no place.
@@ -63,6 +66,7 @@ The claims hold for every pack, however it was made or opened. They're in site/s
 - **No secured case has more than 15 cm of play in any direction, or could topple.** If the secured cases are all thrown one way at once, none can go further than that without passing through a wall, a strap or another of them, or slipping a strap's grip (securing.stet).
 - The cases reported as loose are exactly the rest, each with just the ways in which nothing stops it and the plays that are over 15 cm, and marked just when it could topple (survey.stet).
 - A strap takes the first clear line in its reach, and is reported as fouled just when there's none. No strap's line passes through a case (straps.stet, survey.stet).
+- Strap it for me keeps a strap that was there just when it's against a case (strapping.stet). What it adds is only tested.
 - The axle loads add up to the truck and its cargo, and balance to the nearest kilogram. Each warning is given just when it's true, with the right excess (axles.stet).
 - A truck is ready to drive just when every case is aboard and secured, no strap is fouled, no weight limit is passed and the front axle has its fifth (survey.stet).
 

@@ -67,3 +67,11 @@ test "Strap it for me keeps a strap that's against a loose case, and drops one t
   expect saved_pack(tab).straps == [near]
   expect loose_cases(tab) == ["Case 1 Can roll forward."]
 }
+
+test "Strap it for me keeps a spare strap, drops a fouled one, and adds the one that's missing" {
+  pieces = [put(crate(1, length: 160), 0, 0), put(crate(2), 160, 0)]
+  tab = open_with(drafted(pieces, straps: [1, 3, 4].map(slot => Strap { slot, rail: :low })))
+  tab.click("Strap it for me")
+  expect saved_pack(tab).straps.map(strap => strap.slot) == [3, 4, 7]
+  expect tab.is_visible("Ready to drive")
+}

@@ -10,22 +10,39 @@ pub fn touched(load: Load, run: Run) -> List<Piece> {
   load.pieces.filter(piece => run.touches(piece.block))
 }
 
-// A strap on each of a slot's rails where it would be up against something.
-pub fn useful_at(load: Load, slot: Slot) -> List<Run> {
-  at_slot = Rail.all.map(rail => Strap { slot, rail })
-  straps.runs(load, at_slot).filter(run => not touched(load, run).is_empty())
+// Those of the straps that are up against something.
+fn useful(load: Load, tried: [Strap]) -> List<Run> {
+  claim every run in result { words.is_against_a_case(run.strap, load) }
+  claim every strap in tried {
+    if words.is_against_a_case(strap, load) {
+      any run in result { run.strap == strap }
+    }
+  }
+
+  straps.runs(load, tried).filter(run => load.pieces.any(piece => run.touches(piece.block)))
 }
 
-// Secures all that straps can, with none to spare. It begins with a strap everywhere, and takes
-// each away if the rest can do without it. The straight and the high ones are tried first, which
-// leaves straps that pull tight and are easy to reach.
+// A strap on each of a slot's rails where it would be up against something.
+pub fn useful_at(load: Load, slot: Slot) -> List<Run> {
+  useful(load, Rail.all.map(rail => Strap { slot, rail }))
+}
+
+// Keeps those that were `placed` against a case, and adds enough to secure all that straps can,
+// with none to spare. It begins with a strap everywhere, and takes each away if the rest can do
+// without it. The straight and the high ones are tried first, which leaves straps that pull tight
+// and are easy to reach.
 pub fn enough_for(load: Load, placed: [Strap] = []) -> List<Strap> {
   // A strap that's there already stays just when it's against a case.
   claim every strap in placed { result.has(strap) == words.is_against_a_case(strap, load) }
 
-  var kept = plenty_for(load)
+  extra = plenty_for(load).filter(run => not placed.has(run.strap))
+  var kept = useful(load, placed) + extra
   most = securing.secured(load, kept)
-  for run in kept.sorted_by(it => (it.anchor < it.seam, -it.strap.rail.height, it.anchor)) {
+  for run in extra.sorted_by(it => (it.anchor < it.seam, -it.strap.rail.height, it.anchor)) {
+    invariant every strap in placed {
+      (any it in kept { it.strap == strap }) == words.is_against_a_case(strap, load)
+    }
+
     others = kept.filter(it => it != run)
     if securing.still_held(load, others, most).size == most.size { kept = others }
   }

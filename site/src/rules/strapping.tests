@@ -29,3 +29,19 @@ test "the straps chosen secure as much as all the straps there are, and each is 
     expect securing.secured(load, chosen.filter(it => it != run)) != most
   }
 }
+
+type NearSlot = Int where 1 <= it <= 12
+
+test "straps are added to those that were placed only as they're needed" (
+  queue: List<Parked>,
+  places: List<(NearSlot, Rail)>,
+) {
+  load = uneven_rows(queue)
+  placed = places.map(((slot, rail)) => Strap { slot, rail })
+  most = securing.secured(load, straps.runs(load, enough_for(load)))
+  chosen = straps.runs(load, enough_for(load, placed: placed))
+  expect securing.secured(load, chosen) == most
+  for run in chosen.filter(it => not placed.has(it.strap)) {
+    expect securing.secured(load, chosen.filter(it => it != run)) != most
+  }
+}

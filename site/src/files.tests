@@ -37,9 +37,29 @@ test "a file can't tip an upright case, or put two in one place" {
 
 test "starting over can be undone" {
   tab = open_tab("/")
-  tab.click("New pack")
-  tab.click(role(:menuitem, "Start with no cases"))
+  choose_no_cases(tab)
   expect listed_names(tab) == [] and tab.is_disabled("Pack it for me")
   tab.click("Undo")
   expect tab.is_visible("24 of 27 aboard")
+}
+
+fn choose_no_cases(tab: BrowserTab) {
+  tab.click("New pack")
+  tab.click(role(:menuitem, "Start with no cases"))
+}
+
+test "starting over asks first, so a slip and a reload don't lose the pack" {
+  tab = open_tab("/")
+  tab.click("Load Motors 1")
+  choose_no_cases(tab)
+  expect tab.is_visible("Start with no cases?")
+  tab.click("Cancel")
+  tab.reload()
+  expect tab.is_visible("25 of 27 aboard") and not tab.is_visible("Load Motors 1")
+
+  choose_no_cases(tab)
+  tab.click("Replace it")
+  expect listed_names(tab) == []
+  tab.click("Undo")
+  expect tab.is_visible("25 of 27 aboard")
 }

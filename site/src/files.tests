@@ -1,7 +1,8 @@
 import json
 import test_tabs { BrowserTab, css, open_tab, role }
-import ./helpers { listed_names, open_with }
+import ./helpers { listed_names, open_with, saved_pack }
 import ./rules/fixtures { crate, drafted, put }
+import ./rules/plan { Plan }
 
 with test_tabs
 
@@ -62,4 +63,70 @@ test "starting over asks first, so a slip and a reload don't lose the pack" {
   expect listed_names(tab) == []
   tab.click("Undo")
   expect tab.is_visible("25 of 27 aboard")
+}
+
+type Choice = no_cases | the_sample | a_file
+
+// Returns the pack that was asked for.
+fn choose(tab: BrowserTab, choice: Choice) -> Draft {
+  match choice {
+    :no_cases => {
+      choose_no_cases(tab)
+      drafted([])
+    }
+    :the_sample => {
+      tab.click("New pack")
+      tab.click(role(:menuitem, "Open the sample"))
+      sample.tour()
+    }
+    :a_file => {
+      other = drafted([], on_dock: [crate(9)])
+      open_file(tab, json.encode(other))
+      other
+    }
+  }
+}
+
+fn has_saved(tab: BrowserTab, pack: Draft) -> Bool { Plan.of(saved_pack(tab)) == Plan.of(pack) }
+
+test "a pack with any work in it is replaced only on a yes, and can be saved first" {
+  set_time_limit(2m)
+  choice = each(Choice.all)
+  work = each(
+    drafted([], on_dock: [crate(1)]),
+    Draft { ..sample.tour(), title: "Oslo" },
+    Draft { ..sample.tour(), straps: [] },
+  )
+  tab = open_with(work)
+  _ = choose(tab, choice)
+  tab.click("Cancel")
+  _ = choose(tab, choice)
+  tab.press("escape")
+  expect saved_pack(tab) == work and tab.is_disabled("Undo") and tab.count(css("dialog")) == 0
+
+  wanted = choose(tab, choice)
+  tab.click("Save it to a file")
+  [kept] = tab.downloads() else panic("there should be one download")
+  expect Plan.of(json.decode<Draft>(kept.body)) == Plan.of(work) and saved_pack(tab) == work
+  tab.click("Replace it")
+  expect has_saved(tab, wanted) and tab.count(css("dialog")) == 0
+  tab.click("Undo")
+  expect has_saved(tab, work)
+}
+
+test "nothing is asked about a pack with no cases, or the untouched sample" {
+  choice = each(Choice.all)
+  tab = open_with(each(Draft { ..drafted([]), title: "Oslo" }, Plan.of(sample.tour()).to_draft()))
+  wanted = choose(tab, choice)
+  expect has_saved(tab, wanted) and tab.count(css("dialog")) == 0
+}
+
+test "a yes doesn't replace work that another tab did after the question" {
+  tab = open_with(drafted([], on_dock: [crate(1)]))
+  other = open_tab("/")
+  _ = choose(tab, each(Choice.all))
+  other.click("Load Case 1")
+  tab.click("Replace it")
+  expect saved_pack(tab) == drafted([put(crate(1), 0, 0)])
+  expect tab.screen().contains("The pack has changed since this was opened.")
 }

@@ -9,7 +9,7 @@ A page on which a crew chief plans how the band's road cases go in the truck, an
 
 ## Using it
 
-It opens on a sample that's nearly packed. **New pack** starts an empty one.
+It opens on a sample that's nearly packed. **New pack** starts an empty one. That, opening the sample and opening a file all ask first, and offer to save the present pack to a file. They don't ask if it has no cases, or is the untouched sample.
 
 1. **Add the cases,** and choose or enter the truck. Drag a row's handle to set the order in which the next hall needs them.
 2. **Drag cases into the top or side view.** Drop one on another to stack it. Select one to roll, turn or tip it, by the buttons or with the arrow keys, R and T. A stack moves with its bottom case, and Tip passes over a pose that there's no room for.
@@ -19,7 +19,7 @@ It opens on a sample that's nearly packed. **New pack** starts an empty one.
 
 **Pack it for me** and **Strap it for me** do steps 2 and 3, by rule of thumb. They do best with cases of like sizes, and may miss a pack that exists. Strap it for me keeps each strap that's against a case, drops the others, and adds just what's needed.
 
-The last 200 changes can be undone, until the page is reloaded or another tab changes the pack. A dialog won't save over a case or a truck that another tab has changed. A pack can also be saved to a file.
+The last 200 changes can be undone, until the page is reloaded or another tab changes the pack. A dialog won't save over a case, a truck or a pack that another tab has changed since it was opened. A pack can also be saved to a file.
 
 ## What the words mean here
 
@@ -87,7 +87,7 @@ That no two cases share an id, and that each size, weight and position is in ran
 - Which cases are buried, which is compared with a slow model.
 - Which of a case's sizes lies along the truck when it's tipped or turned, and where a case goes when the order of need is changed.
 - Snapping, rolling, stacking, and the automatic packing and strapping. They only propose, and what they propose is held to the proved rules.
-- The page itself: what it draws and says, dragging by mouse and finger, the forms, undo, saving, files and two tabs at once.
+- The page itself: what it draws and says, dragging by mouse and finger, the forms, asking before a pack is replaced, undo, saving, files and two tabs at once.
 
 How the printed sheet is laid out and split into pages was only looked at. That the pack outlasts a killed browser was only tried by hand.
 

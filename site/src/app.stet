@@ -12,6 +12,7 @@ import ./views/case_form { CaseForm }
 import ./views/case_list { CaseList }
 import ./views/checks { AxleLoads, Faults, Verdict }
 import ./views/help { Help }
+import ./views/replace_question { ReplaceQuestion }
 import ./views/stage { Stage }
 import ./views/top_bar { TopBar }
 import ./views/truck_form { TruckForm }
@@ -56,6 +57,7 @@ view Editor(editor: editors.Editor) {
     :new_case => <CaseForm key="new" original={none}/>
     :case(case) => <CaseForm key={case.id} original={case}/>
     :truck(truck) => <TruckForm original={truck}/>
+    :replace(replacement, _) => <ReplaceQuestion replacement={replacement}/>
     :help => <Help/>
   }
 }

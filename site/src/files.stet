@@ -2,15 +2,23 @@
 import browser
 import json
 import widgets/toasts
+import ./editors
 import ./rules/draft { Draft }
+import ./rules/plan { Plan }
 import ./rules/sample
 import ./session
 
-pub fn start_empty() {
-  replace_with(Draft { truck: session.current.load.truck }, "Started an empty pack.")
+pub table Source | question: Str          | news: Str {
+  empty          | "Start with no cases?" | "Started an empty pack."
+  sample         | "Open the sample?"     | "Opened the sample."
+  file           | "Open this file?"      | "Opened the file."
 }
 
-pub fn open_sample() { replace_with(sample.tour(), "Opened the sample.") }
+pub data Replacement { source: Source, pack: Draft }
+
+pub fn start_empty() { offer(:empty, Draft { truck: session.current.load.truck }) }
+
+pub fn open_sample() { offer(:sample, sample.tour()) }
 
 pub fn download() {
   title = session.current.title
@@ -23,14 +31,28 @@ pub action open(file: File) {
 
   text = await Files.read_text(file) else ""
   if json.try_decode<Draft>(text) is some(found) {
-    replace_with(found, "Opened the file.")
+    offer(:file, found)
   } else {
     toasts.show("That file isn't a truck pack, or it's damaged. Nothing was changed.", kind: :error)
   }
 }
 
-fn replace_with(other: Draft, news: Str) {
+// Asks first if there's any work to lose.
+fn offer(source: Source, pack: Draft) {
+  present = session.current
+  if present.cases.is_empty() or present == Plan.of(sample.tour()) {
+    session.change(draft => draft = copy pack)
+    announce(source)
+  } else {
+    editors.open(:replace(Replacement { source, pack }, original: present))
+  }
+}
+
+pub fn agree_to(replacement: Replacement) {
+  if editors.finish(draft => draft = copy replacement.pack) { announce(replacement.source) }
+}
+
+fn announce(source: Source) {
   session.select(none)
-  session.change(draft => draft = copy other)
-  toasts.show("{news} Undo brings back the last pack.")
+  toasts.show("{source.news} Undo brings back the last pack.")
 }

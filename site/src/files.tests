@@ -2,7 +2,6 @@ import json
 import test_tabs { BrowserTab, css, open_tab, role }
 import ./helpers { listed_names, open_with, saved_pack }
 import ./rules/fixtures { crate, drafted, put }
-import ./rules/plan { Plan }
 
 with test_tabs
 
@@ -129,4 +128,13 @@ test "a yes doesn't replace work that another tab did after the question" {
   tab.click("Replace it")
   expect saved_pack(tab) == drafted([put(crate(1), 0, 0)])
   expect tab.screen().contains("The pack has changed since this was opened.")
+}
+
+test "no key reaches the pack behind the question" {
+  tab = open_tab("/")
+  tab.click("Load Motors 1")
+  before = saved_pack(tab)
+  choose_no_cases(tab)
+  for key in ["right", "delete", "ctrl+z", "enter"] { tab.press(key) }
+  expect saved_pack(tab) == before and tab.count(css("dialog")) == 0
 }

@@ -14,7 +14,7 @@ dialog:has(.fields) { width: min(34rem, 100vw - 2rem) }
 }
 
 input:user-invalid { border-color: var(--destructive) }
-form footer .apart { margin-inline-end: auto }
+dialog footer .apart { margin-inline-end: auto }
 
 dialog.help { width: min(42rem, 100vw - 2rem) }
 .help h2 { outline: none }

@@ -245,3 +245,26 @@ test "more copies of a case carry on from the numbers that are in use" {
   tab.click("Loading calls")
   expect tab.texts(css(".calls b")) == ["Trunk 1", "Trunk 2", "Trunk 3", "Trunk 4"]
 }
+
+fn problem(tab: BrowserTab) -> Text { tab.texts(css("dialog [role=alert]")).join("") }
+
+test "the form refuses a name that another case has, and says why" {
+  tab = open_tab("/")
+  begin_trunk(tab)
+  tab.type("Name", " merch")
+  tab.click("Add to the dock")
+  expect problem(tab) == "Another case is called Merch. The crew knows a case only by its name."
+  tab.click("Cancel")
+
+  tab.double_click("Select Keys")
+  tab.type("Name", "Drums")
+  tab.click("Save")
+  expect problem(tab).starts_with("Another case is called Drums.")
+  tab.click("Cancel")
+  expect tab.is_disabled("Undo")
+
+  tab.double_click("Select Keys")
+  tab.type("Weight, kg", "61")
+  tab.click("Save")
+  expect saved_pack(tab).cases.any(case => case.name == "Keys" and case.weight == 61)
+}

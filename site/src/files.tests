@@ -1,6 +1,7 @@
 import json
 import test_tabs { BrowserTab, css, open_tab, role }
 import ./helpers { listed_names, open_with, saved_pack }
+import ./rules/cases { Case }
 import ./rules/fixtures { crate, drafted, put }
 
 with test_tabs
@@ -137,4 +138,13 @@ test "no key reaches the pack behind the question" {
   choose_no_cases(tab)
   for key in ["right", "delete", "ctrl+z", "enter"] { tab.press(key) }
   expect saved_pack(tab) == before and tab.count(css("dialog")) == 0
+}
+
+test "a file with two cases of one name opens with both, and a caution on its sheet" {
+  subs = [1, 2].map(id => Case { ..crate(id), name: "Sub" })
+  tab = open_tab("/")
+  open_file(tab, json.encode(drafted([], on_dock: subs)))
+  expect listed_names(tab) == ["Sub", "Sub"]
+  tab.click("Loading calls")
+  expect tab.texts(css(".cautions li")).has("Same name on several cases: Sub.")
 }

@@ -1,5 +1,6 @@
 import json
 import test_tabs { BrowserTab, css, open_tab, role }
+import unicode
 import ./helpers { listed_names, open_with, saved_pack }
 import ./rules/cases { Case, Tipping }
 import ./rules/fixtures { crate, drafted, put }
@@ -267,4 +268,25 @@ test "the form refuses a name that another case has, and says why" {
   tab.type("Weight, kg", "61")
   tab.click("Save")
   expect saved_pack(tab).cases.any(case => case.name == "Keys" and case.weight == 61)
+}
+
+type Naming = add_one | add_two | rename
+
+test "the form never gives two cases one name, and takes any other" {
+  set_time_limit(2m)
+  naming = each(Naming.all)
+  (typed, is_taken) = each(("sub 1", true), ("  ÉCRAN ", true), ("Sub", false), ("ecran", false))
+  names = ["Sub 1", "écran ", "Keys"]
+  before = drafted([], on_dock: List.filled_by(3, id => Case { ..crate(id), name: names[id] }))
+  tab = open_with(before)
+  if naming == :rename { tab.double_click("Select Keys") } else { begin_trunk(tab) }
+  tab.type("Name", if naming == :add_two { typed.upper_ascii() } else { typed })
+  if naming == :add_two { tab.type("How many", "2") }
+  tab.click(if naming == :rename { "Save" } else { "Add to the dock" })
+
+  // Copies are numbered, so they never get the name that was typed.
+  after = saved_pack(tab)
+  expect (after == before) == (is_taken and naming != :add_two)
+  expect Set.of(after.cases.map(it => unicode.lower(unicode.trim(it.name)))).size
+    == after.cases.size
 }

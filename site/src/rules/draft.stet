@@ -1,6 +1,7 @@
 // A draft is what the crew chief has entered, as plain data to edit, save and send. Nothing shows a
 // draft directly: it's first made into a Plan, which keeps the rules.
 import json { Json }
+import unicode
 import ./cases { Case, Stance }
 import ./piece { Corner, Piece }
 import ./straps { Strap }
@@ -53,9 +54,11 @@ pub fn Draft.add_copies(edit self, case: Case, copies: Size) {
     Case { ..@cases[at], id: case.id, name: case.name } == case
   }
 
-  // No copy has the name of another case.
+  // No copy has the name of another case, even with other capitals or outer spaces.
   claim every at in old @cases.size..@cases.size {
-    every earlier in 0..at { @cases[earlier].name != @cases[at].name }
+    every earlier in 0..at {
+      unicode.name_key(@cases[earlier].name) != unicode.name_key(@cases[at].name)
+    }
   }
 
   var number = 1

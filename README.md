@@ -36,6 +36,7 @@ The brief leaves these open, so they're decisions.
 - A strap is **against** a case if it stops that case in any way, even if the case is loose.
 - A strap **shuts out** a case that's wholly ahead of its line, unless the case can be passed over it. It's called after all such cases.
 - A strap gets an earlier call to **hook it in** if a case that's called before it is at its rail's height and reaches past its slots. That call comes just before the first such case, and says to leave the strap slack along its line. The strap's own call then says to tighten it. Hooks before the same case go by slot, and then from low to high.
+- Two cases have the **same name** if the names differ only in capitals and outer spaces. The form refuses a name that another case has. Copies are numbered, so several can be added under a name that's taken. A pack that already has such names opens with a caution on its sheet, which doesn't count against Ready to drive. To edit one of those cases, give it a new name too.
 - A case that's **still on the dock** is called last, as having no place.
 - **Ready to drive** means that every case is aboard and secured, no strap is fouled, no weight limit is passed, and the front axle has a fifth of the weight or more. Buried cases don't count against it.
 - If a change to a case or the truck leaves a case unable to stand where it was, that case goes back to the dock, and the page says so.
@@ -58,7 +59,7 @@ The claims hold for every pack, however it was made or opened. They're in site/s
 - Cases are inside the box and don't overlap, stacks have enough under them, and the marks "floor only" and "nothing on top" are kept. These are checked at every change. It's proved that no load gets past the check, and that no sound one is refused (load.stet).
 - A plan has the cases that were entered, and just the straps that were entered, less any past the door. No case is moved, and none goes to the dock if it could have stayed with those that did. So a sound pack comes back whole, and so does a plan that's made again from its draft (plan.stet).
 - Adding, changing or deleting a case leaves the other cases' entries alone, and reordering them loses none (draft.stet).
-- A numbered copy never gets a name that's in use (draft.stet). Two cases can still be given one name by hand, and then the sheet has that name twice.
+- A numbered copy never gets a name that's in use (draft.stet), and the search for another case with a name finds one just when there is one (names.stet). That the form then refuses the name is only tested.
 
 **The checks**
 
@@ -84,6 +85,7 @@ That no two cases share an id, and that each size, weight and position is in ran
 
 - The words of a call, after the pose: which way round, on what, and how far from the nose and the wall. One test follows the words alone, and has to put the case where the plan has it. The words of a strap's calls are tested too.
 - That each caution reaches the sheet, alone and with others, and in Chromium that it's still there in print. Also the sheet's figures and maps.
+- Which names are shared, for the caution.
 - Which cases are buried, which is compared with a slow model.
 - Which of a case's sizes lies along the truck when it's tipped or turned, and where a case goes when the order of need is changed.
 - Snapping, rolling, stacking, and the automatic packing and strapping. They only propose, and what they propose is held to the proved rules.

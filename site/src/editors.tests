@@ -290,3 +290,31 @@ test "the form never gives two cases one name, and takes any other" {
   expect Set.of(after.cases.map(it => unicode.lower(unicode.trim(it.name)))).size
     == after.cases.size
 }
+
+test "a case may keep its own name in other capitals, and one of two namesakes can be renamed" {
+  names = ["Keys", "Sub", "Sub"]
+  tab = open_with(drafted([], on_dock: List.filled_by(3, id => Case {
+    ..crate(id),
+    name: names[id],
+  })))
+
+  for (id, name) in [(0, "KEYS"), (2, "Sub 2")] {
+    tab.double_click(css("#case-{id} .plain"))
+    tab.type("Name", name)
+    tab.click("Save")
+  }
+
+  expect listed_names(tab) == ["KEYS", "Sub", "Sub 2"]
+}
+
+test "a name that another tab took while the form was open is refused, until it's changed" {
+  tab = open_with(drafted([]))
+  other = open_tab("/")
+  for each_tab in [tab, other] { begin_trunk(each_tab) }
+  for each_tab in [other, tab] { each_tab.click("Add to the dock") }
+  expect listed_names(other) == ["Trunk"] and problem(tab) != ""
+  tab.type("Name", "Spares")
+  expect problem(tab) == ""
+  tab.click("Add to the dock")
+  expect listed_names(other) == ["Trunk", "Spares"]
+}

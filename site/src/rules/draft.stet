@@ -1,8 +1,8 @@
 // A draft is what the crew chief has entered, as plain data to edit, save and send. Nothing shows a
 // draft directly: it's first made into a Plan, which keeps the rules.
 import json { Json }
-import unicode
 import ./cases { Case, Stance }
+import ./names
 import ./piece { Corner, Piece }
 import ./straps { Strap }
 import ./truck { Truck }
@@ -56,14 +56,12 @@ pub fn Draft.add_copies(edit self, case: Case, copies: Size) {
 
   // No copy has the name of another case, even with other capitals or outer spaces.
   claim every at in old @cases.size..@cases.size {
-    every earlier in 0..at {
-      unicode.name_key(@cases[earlier].name) != unicode.name_key(@cases[at].name)
-    }
+    every earlier in 0..at { not names.are_same(@cases[earlier].name, @cases[at].name) }
   }
 
   var number = 1
   for _ in 0..copies {
-    while @cases.any(other => other.name == "{case.name} {number}") { number += 1 }
+    while names.namesake(@cases, "{case.name} {number}") is not none { number += 1 }
     _ = @add(Case { ..case, name: "{case.name} {number}" })
   }
 }

@@ -4,6 +4,7 @@ import widgets/dialog
 import widgets/toasts
 import ../editors
 import ../rules/cases { Case, Centimeters, Department, Kilograms, Tipping }
+import ../rules/names
 import ../session
 
 type Copies = Int where 1 <= it <= 50, "must be 1 to 50"
@@ -34,8 +35,20 @@ pub view CaseForm(original: Case?) {
     bears_nothing: @bears_nothing,
   }
 
+  // Copies are numbered, so none of them gets the name that was typed.
+  live namesake = if @copies == 1 {
+    names.namesake(session.current.cases, @name, except: original?.id)
+  } else {
+    none
+  }
+
+  // The reason isn't given before then, since "Sub" may be on its way to "Sub 2".
+  var has_tried_to_save = false
+
   fn save() {
     case = @entered else return
+    @has_tried_to_save = true
+    if @namesake is not none { return }
     if original is none {
       add(case, @copies else return)
     } else {
@@ -79,6 +92,11 @@ pub view CaseForm(original: Case?) {
       </div>
       <label><input type="checkbox" checked={edit @stays_on_floor}/>"Stays on the floor"</label>
       <label><input type="checkbox" checked={edit @bears_nothing}/>"Nothing may go on top"</label>
+      if @has_tried_to_save and @namesake is some(other) {
+        <p class="alert danger" role="alert">
+          "Another case is called {unicode.trim(other.name)}. The crew knows a case only by its name."
+        </p>
+      }
       <footer>
         if original is some(case) {
           <button type="button" class="ghost danger apart" on.click={delete(case)}>

@@ -4,6 +4,7 @@ import ../drawing/frame
 import ../drawing/tiers
 import ../rules/calls { Call }
 import ../rules/cases { Case }
+import ../rules/names
 import ../rules/piece { Piece }
 import ../session
 import ../wording { kilograms }
@@ -40,7 +41,7 @@ pub view Sheet(calls: [Call]) {
 
 // The faults go on the paper too, since that's all that the crew sees.
 view Cautions() {
-  report = session.report
+  (report, namesakes) = (session.report, names.shared(session.current.cases))
 
   <ul class="cautions">
     if not report.dock.is_empty() { <li><b>"Not aboard: "</b>{all_names(report.dock)}</li> }
@@ -51,6 +52,9 @@ view Cautions() {
     for at, warning in report.warnings key at { <li>{wording.axle_warning(warning)}</li> }
     if not report.buried.is_empty() {
       <li><b>"Buried too deep: "</b>{all_names(report.buried.map(it => it.case))}</li>
+    }
+    if not namesakes.is_empty() {
+      <li><b>"Same name on several cases: "</b>{all_names(namesakes)}</li>
     }
   </ul>
 }

@@ -1,5 +1,6 @@
 import test_tabs { BrowserTab, css, open_tab }
 import ../helpers { open_with }
+import ../rules/cases { Case }
 import ../rules/draft { Draft }
 import ../rules/fixtures { crate, drafted, put }
 import ../rules/straps { Slot, Strap }
@@ -37,6 +38,15 @@ test "a case that's on the dock, loose or buried is on the sheet, when nothing e
     == ("Not ready to drive: 1 free to roll", ["Free to roll: Case 1."])
   lane = drafted([put(crate(1), 0, 0), put(crate(2), 60, 0)], straps: [low(1), low(3)])
   expect told(Draft { ..lane, patience: 0 }) == ("Ready to drive", ["Buried too deep: Case 1."])
+}
+
+test "a name that's shared is on the sheet and in print, and doesn't keep the truck from leaving" {
+  pieces = [put(crate(1), 0, 0), put(Case { ..crate(2), name: "case 1 " }, 0, 60)]
+  caution = "Same name on several cases: Case 1."
+  expect told(drafted(pieces, straps: [low(1)])) == ("Ready to drive", [caution])
+  tab = open_tab("/")
+  tab.set_printing(true)
+  expect tab.is_visible(caution)
 }
 
 test "a fouled strap is on the sheet as a caution, and not as a call" {

@@ -9,7 +9,7 @@ A page on which a crew chief plans how the band's road cases go in the truck, an
 
 ## Using it
 
-It opens on a sample that's nearly packed. **New pack** starts an empty one. That, opening the sample and opening a file all ask first, and offer to save the present pack to a file. They don't ask if it has no cases, or is the untouched sample.
+It opens on a sample that's nearly packed. **New pack** starts an empty one. That, opening the sample and opening a good file all ask first, and offer to save the present pack to a file. They don't ask if it has no cases, or is the untouched sample.
 
 1. **Add the cases,** and choose or enter the truck. Drag a row's handle to set the order in which the next hall needs them.
 2. **Drag cases into the top or side view.** Drop one on another to stack it. Select one to roll, turn or tip it, by the buttons or with the arrow keys, R and T. A stack moves with its bottom case, and Tip passes over a pose that there's no room for.
@@ -63,7 +63,7 @@ The claims hold for every pack, however it was made or opened. They're in site/s
 
 **The checks**
 
-- **A case counts as secured only when walls, straps or other secured cases stop it from rolling,** and what it rests on is secured. Any group of cases that's held in that way does count. While the others stay put, a secured case can't get 6 cm in any direction without meeting one of those, though sideways a strap's grip is taken to be enough. A strap that's wholly behind it never grips it. A secured case always has a strap somewhere between it and the door (securing.stet).
+- **A case counts as secured only when walls, straps or other secured cases stop it from rolling,** and what it rests on is secured. Any group of cases that's held in that way, with no more than 15 cm of play and none that could topple, does count. While the others stay put, a secured case can't get 6 cm in any direction without meeting one of those, though sideways a strap's grip is taken to be enough. A strap that's wholly behind it never grips it. A secured case always has a strap somewhere between it and the door (securing.stet).
 - **No secured case has more than 15 cm of play in any direction, or could topple.** If the secured cases are all thrown one way at once, none can go further than that without passing through a wall, a strap or another of them, or slipping a strap's grip (securing.stet).
 - The cases reported as loose are exactly the rest, each with just the ways in which nothing stops it and the plays that are over 15 cm, and marked just when it could topple (survey.stet).
 - A strap takes the first clear line in its reach, and is reported as fouled just when there's none. No strap's line passes through a case (straps.stet, survey.stet).
@@ -74,6 +74,7 @@ The claims hold for every pack, however it was made or opened. They're in site/s
 **Where the proofs stop**
 
 - words.stet says what *rests on*, *blocks*, *stops* and the other words above mean, with its own copy of each number. It calls none of the code, and the code is proved to agree with it. That it says what this page says is for a reader to check, helped by tests at the edges. So to change a rule, change it in all three places.
+- The claims on names compare them with Stet's `unicode.name_key`, as the code does. That this ignores capitals and outer spaces is only tested.
 - The proofs begin with a draft, and end with the list of calls and the survey. They don't cover what the controls put in the draft, its JSON, or what's drawn and printed.
 - They're about calls that return. It isn't proved that nothing panics.
 
@@ -88,7 +89,8 @@ That no two cases share an id, and that each size, weight and position is in ran
 - Which names are shared, for the caution.
 - Which cases are buried, which is compared with a slow model.
 - Which of a case's sizes lies along the truck when it's tipped or turned, and where a case goes when the order of need is changed.
-- Snapping, rolling, stacking, and the automatic packing and strapping. They only propose, and what they propose is held to the proved rules.
+- The words in the list of loose cases.
+- Snapping, rolling, stacking, the automatic packing, and which straps are added. They only propose, and what they propose is held to the proved rules.
 - The page itself: what it draws and says, dragging by mouse and finger, the forms, asking before a pack is replaced, undo, saving, files and two tabs at once.
 
 How the printed sheet is laid out and split into pages was only looked at. That the pack outlasts a killed browser was only tried by hand.

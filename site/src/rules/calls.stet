@@ -111,7 +111,7 @@ pub fn loading_calls(plan: Plan) -> List<Call> {
   claim every piece in plan.load.pieces { result.has(:load(piece)) }
   claim is_in_loading_order(result)
 
-  // Every strap that could secure a case is called once, and in its turn.
+  // Every strap that has a clear line is tightened once, and in its turn.
   claim every run in plan.runs() { result.count(call => call.tightens(run)) == 1 }
   claim shuts_nothing_out(result)
   claim has_no_late_strap(result)
@@ -186,8 +186,9 @@ fn calls_aboard(load: Load, runs: [Run]) -> List<Call> {
   }
 
   strappings = runs.map(run => (loaded_before(run, load.pieces), run))
-
   hookings = hooks_needed(runs, load.pieces)
+
+  // A strap is among the hookings just when it needs a hook call.
   prove every run in runs {
     if hooked_before(run, load.pieces) is some(due) { hookings.has((due, run)) }
   }
@@ -336,7 +337,7 @@ fn straps_due(strappings: [(Size, Run)], hookings: [(Size, Run)], loaded: Int) -
 
   strappings
     .filter(((due, _)) => due == loaded)
-    .map(((_, run)) => { Call.strap(run, is_hooked: hookings.any(it => it.1 == run)) })
+    .map(((_, run)) => Call.strap(run, is_hooked: hookings.any(it => it.1 == run)))
 }
 
 // How many pieces go in before a strap does. It waits for all those that it would shut out, and

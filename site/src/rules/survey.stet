@@ -4,12 +4,12 @@ import ./balance
 import ./block { Block }
 import ./burial { Burial }
 import ./cases { Case }
+import ./load { Load }
 import ./piece { Piece }
 import ./plan { Plan }
 import ./securing { Way }
 import ./straps { Run, Strap }
 import ./words
-import ./load { Load }
 
 // Nothing stops the piece in its `ways`, and it's stopped too late in those of its `overruns`.
 pub data Loose { piece: Piece, ways: List<Way>, overruns: List<Overrun>, could_topple: Bool }
@@ -145,7 +145,7 @@ fn explained(load: Load, runs: [Run], unsecured: [Piece]) -> List<Loose> {
 
 // `measured` has the plays in each way.
 fn overruns(measured: [Map<Block, Int>], block: Block) -> List<Overrun> {
-  require measured.size == Way.all.size
+  proved require measured.size == Way.all.size
   claim every overrun: Overrun {
     result.has(overrun)
       == (overrun.distance > 15 and measured[Int(overrun.way)].get(block) == overrun.distance)

@@ -115,11 +115,6 @@ proof fn adds_up(
 
   claim words.is_play(truck, runs, group, block, way, play)
   claim if play is some(distance) { distance >= 0 }
-
-  prove every limit: Int {
-    words.has_play_within(truck, runs, group, block, way, limit)
-      == is_stopped_within(truck, runs, measured, block, way, limit)
-  }
 }
 
 proof fn goes_within_its_play(
@@ -138,10 +133,6 @@ proof fn goes_within_its_play(
   decreases words.gap_to_wall(truck, piece.block, way)
 
   spec block = piece.block
-  prove if words.wall_stops(truck, block, way) {
-    words.meets_wall_or_strap(truck, runs, block, way, words.gap_to_wall(truck, block, way) + 1)
-  }
-
   prove every run in runs {
     if words.strap_stops(run, block, way) { gone[piece] <= words.gap_to_strap(run, block, way) }
   } by {

@@ -14,10 +14,13 @@ It opens on a sample that's nearly packed. **New pack** starts an empty one. Tha
 1. **Add the cases,** and choose or enter the truck. Drag a row's handle to set the order in which the next hall needs them.
 2. **Drag cases into the top or side view.** Drop one on another to stack it. Select one to roll, turn or tip it, by the buttons or with the arrow keys, R and T. A stack moves with its bottom case, and Tip passes over a pose that there's no room for.
 3. **Place straps** by pressing the wall's anchor slots.
-4. **Watch the checks.** The axle loads, the loose cases and the buried ones follow the drag.
-5. **Open Loading calls** to step through the load as it's seen from the door, and to print the sheet.
+4. **Brace the gaps that are left.** A selected case has a button for each side, which says how long a brace there would be. Press it to add the brace, and again to take it off. The longest brace is set under the list of loose cases.
+5. **Watch the checks.** The axle loads, the loose cases and the buried ones follow the drag.
+6. **Open Loading calls** to step through the load as it's seen from the door, and to print the sheet.
 
-**Pack it for me** and **Strap it for me** do steps 2 and 3, by rule of thumb. They do best with cases of like sizes, and may miss a pack that exists. Strap it for me keeps each strap that's against a case, drops the others, and adds just what's needed.
+**Pack it for me** and **Strap it for me** do steps 2 to 4, by rule of thumb. The packing does best with cases of like sizes, and may miss a pack that exists. Both secure every case that a strap in every slot and a brace on every side would. They add braces only where straps can't do the job, and no strap or brace to spare, though another choice might need fewer.
+
+Pack it for me starts afresh. Strap it for me keeps your braces, less any that end up idle. It keeps each strap that's against a case and drops the others, along with any whose only brace ends up on a strap that had to be added. Pressing it again changes nothing.
 
 The last 200 changes can be undone, until the page is reloaded or another tab changes the pack. A dialog won't save over a case, a truck or a pack that another tab has changed since it was opened. A pack can also be saved to a file.
 
@@ -28,20 +31,25 @@ The brief leaves these open, so they're decisions.
 - A case **rests on** a lid that's level with its base or up to 2 cm lower. It needs such lids under two thirds of it.
 - A case **blocks** one that's nearer the nose in the same lane, unless that one can be passed over it. An arrangement with no possible loading order is refused.
 - A case is **secured** if it's stopped forward, back, left and right within 5 cm, has no more than 15 cm of play in any of those ways, couldn't topple, and all that it rests on is secured. Two cases have to meet on 10 cm each way. The door stops nothing. A tipped case can slide, so it's held to the same rule.
-- A case's **play** in one way is its gap to a wall or strap that stops it, or its gap to a secured case that stops it plus that case's play, whichever is least. A strap's sideways grip leaves none. The list of loose cases gives each play of more than 15 cm, which it measures through loose cases too. If no chain of cases ends at a wall or a strap, there's no distance to give.
+- A case's **play** in one way is its gap to a wall or strap that stops it, or its gap to a secured case that stops it plus that case's play, whichever is least. A strap's sideways grip leaves none, and a brace leaves no gap. The list of loose cases gives each play of more than 15 cm, which it measures through loose cases too. If no chain of cases ends at a wall or a strap, there's no distance to give.
 - A stacked case **could topple** if its middle is outside the smallest rectangle around the floor cases that carry it, directly or through others. The edge counts as inside. **This is the only test of balance.** It takes no account of weights, heights, braking or corners.
 - A **strap** is on one of three rails, at 25, 90 and 150 cm. It's led from its slots to the first clear line across the truck, up to 120 cm behind them. It stops the cases just ahead of that line from going back. It **grips** those of them that reach back to its slots or past them, which stops them from going sideways. If it's straight, it also stops those just behind it from going forward. One with no clear line holds nothing, and is a warning on the sheet in place of a call.
 - A case is **buried too deep** if more than two that are needed later have to come off first. That number can be changed. Those are the cases loaded after it that are on it or behind it, at any height, and so on from each of them.
 - A case that's moved **takes along** any that rests on it, even one that only overhangs it.
-- A strap is **against** a case if it stops that case in any way, even if the case is loose.
+- A strap is **against** a case if it stops that case in any way, or that case's brace bears on it and isn't idle, even if the case is loose.
 - A strap **shuts out** a case that's wholly ahead of its line, unless the case can be passed over it. It's called after all such cases.
 - A strap gets an earlier call to **hook it in** if a case that's called before it is at its rail's height and reaches past its slots. That call comes just before the first such case, and says to leave the strap slack along its line. The strap's own call then says to tighten it. Hooks before the same case go by slot, and then from low to high.
+- A loaded case can have one **brace** on each side: front, back, left and right. It goes on facing the same way in the truck when its case is moved, turned or tipped, and goes when its case leaves the truck. It weighs nothing, carries nothing and doesn't prevent toppling. It never blocks or buries a case, or fouls a strap.
+- A brace **bears on** the nearest wall, strap or case that would stop its case on that side, but for the gap, which is its length. So cases must meet on 10 cm each way, a strap ahead must be straight, and neither the door nor a strap's sideways grip counts. Of equally near things, a strap comes before a case, and then the one that's called first. For straps, that's the one that's tightened first. It's measured afresh at every change.
+- A brace is **idle** if its gap is 0 or more than the longest brace, or it has nothing to bear on. The longest brace is part of the pack: 10 to 120 whole cm, and at first 60. An idle brace stays, drawn as a dashed stub. It holds nothing, has no call and so isn't seen from the door, and gets a caution on the sheet, which doesn't count against Ready to drive.
+- Any other brace **stops** its case that way with no gap. If it bears on a case, it stops that one the opposite way too. A strap that it bears on gains no sideways grip.
+- A **brace's call** gives its length and both its ends, and comes just before the later end's call, ahead of any hooks there. A wall is there from the start, and a strap once it's tightened. Several before one call go in the order of their other ends: nose, left wall, right wall, and then as called. Two braces with the same two ends are called and counted as one.
 - Two cases have the **same name** if the names differ only in capitals and outer spaces. The form refuses a name that another case has. Copies are numbered, so several can be added under a name that's taken. A pack that already has such names opens with a caution on its sheet, which doesn't count against Ready to drive. To edit one of those cases, give it a new name too.
 - A case that's **still on the dock** is called last, as having no place.
 - **Ready to drive** means that every case is aboard and secured, no strap is fouled, no weight limit is passed, and the front axle has a fifth of the weight or more. Buried cases don't count against it.
 - If a change to a case or the truck leaves a case unable to stand where it was, that case goes back to the dock, and the page says so.
 
-The page doesn't know the strength of a strap, a slot or a lid, or whether a tall case could fall over. It takes each case's weight to be at its middle, and the truck to be a plain box on two axles. The three trucks that it offers have typical figures, not real plates.
+The page doesn't know the strength of a strap, a brace, a slot or a lid, or whether a tall case could fall over. It takes each case's weight to be at its middle, and the truck to be a plain box on two axles. The three trucks that it offers have typical figures, not real plates.
 
 ## What's proved
 

@@ -1,6 +1,7 @@
 // A draft is what the crew chief has entered, as plain data to edit, save and send. Nothing shows a
 // draft directly: it's first made into a Plan, which keeps the rules.
 import json { Json }
+import ./braces { Brace, Longest }
 import ./cases { Case, Stance }
 import ./names
 import ./piece { Corner, Piece }
@@ -20,6 +21,8 @@ pub data Draft {
   cases: List<Case> = [],
   placements: List<Placement> = [],
   straps: List<Strap> = [],
+  braces: List<Brace> = [],
+  longest_brace: Longest = 60,
   patience: Patience = 2,
 } where have_distinct_ids(cases)
 

@@ -1,8 +1,10 @@
 // Cases and loads that the tests of the rules share.
+import ./braces { Brace }
 import ./cases { Case, Centimeters, Stance }
 import ./draft { Draft }
 import ./load { Load }
 import ./piece { Corner, Piece }
+import ./securing { Way }
 import ./straps { Strap }
 import ./truck
 
@@ -19,6 +21,8 @@ pub fn crate(
 pub fn put(case: Case, x: Int, y: Int, z: Int = 0) -> Piece {
   Piece.at(case, Stance {}, Corner { x, y, z }) else panic("any case may stand on its wheels")
 }
+
+pub fn brace(case_id: Int, side: Way) -> Brace { Brace { case_id, side } }
 
 // The box is 610 cm long, 244 wide and 230 high.
 pub fn loaded(pieces: [Piece]) -> Load { Load.of(truck.box_truck, pieces) }
@@ -63,9 +67,9 @@ pub fn uneven_rows(queue: [Parked]) -> Load {
 }
 
 // The cases are needed in the order of their ids.
-pub fn drafted(pieces: [Piece], on_dock: [Case] = [], straps: [Strap] = []) -> Draft {
+pub fn drafted(pieces: [Piece], on_dock: [Case] = [], straps: [Strap] = [], braces: [Brace] = []) -> Draft {
   cases = (pieces.map(piece => piece.case) + on_dock).sorted_by(case => case.id)
-  var draft = Draft { truck: truck.box_truck, cases, straps }
+  var draft = Draft { truck: truck.box_truck, cases, straps, braces }
   draft.arrange(pieces)
   draft
 }

@@ -33,7 +33,7 @@ pub data Attempt { load: Load, marks: Marks }
 
 pub fn attempt(plan: Plan, style: Style) -> Attempt {
   load = in_rows(plan, style)
-  survey = Survey.of(plan.repacked(load, strapping.plenty_for(load).map(run => run.strap)))
+  survey = Survey.of(plan.repacked(load, strapping.plenty_for(load).map(run => run.strap), []))
   marks: Marks = (
     survey.dock.size,
     survey.loose.size,
@@ -49,7 +49,7 @@ pub fn attempt(plan: Plan, style: Style) -> Attempt {
 pub fn finish(plan: Plan, attempts: [Attempt]) -> Plan {
   best = attempts.min_by(it => it.marks) else return plan
   load = with_leftovers(best.load, plan.cases)
-  plan.repacked(load, strapping.enough_for(load))
+  plan.repacked(load, strapping.enough_for(load), [])
 }
 
 fn in_rows(plan: Plan, style: Style) -> Load {

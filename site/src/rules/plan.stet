@@ -1,4 +1,5 @@
 // A plan is a draft that has been held to the rules.
+import ./braces { Brace, Longest }
 import ./cases { Case }
 import ./draft { Draft, Patience }
 import ./load { Load }
@@ -11,23 +12,34 @@ pub type Plan {
   pub readonly cases: List<Case>,
   pub readonly load: Load,
   pub readonly straps: List<Strap>,
+  pub readonly braces: List<Brace>,
+  pub readonly longest_brace: Longest,
   pub readonly patience: Patience,
 }
   claim draft.have_distinct_ids(@cases)
   claim every piece in @load.pieces { @cases.has(piece.case) }
   claim every strap in @straps { @straps.count(other => other == strap) == 1 }
   claim every strap in @straps { words.anchor_of(strap, @load.truck) <= @load.truck.length }
+  claim every brace in @braces { @braces.count(other => other == brace) == 1 }
+  claim every brace in @braces { words.is_aboard(@load, brace.case_id) }
 
 // A case that can't stand where the draft has it goes back to the dock. None is ever lost.
 pub fn Plan.of(entered: Draft) -> Plan {
   claim result.cases == entered.cases and result.load.truck == entered.truck
   claim result.title == entered.title and result.patience == entered.patience
+  claim result.longest_brace == entered.longest_brace
 
   // It has the straps that were entered, apart from any that are past the door.
   claim every strap: Strap {
     result.straps.has(strap)
       == (entered.straps.has(strap)
         and words.anchor_of(strap, entered.truck) <= entered.truck.length)
+  }
+
+  // It has the braces that were entered, apart from any whose case isn't aboard.
+  claim every brace: Brace {
+    result.braces.has(brace)
+      == (entered.braces.has(brace) and words.is_aboard(result.load, brace.case_id))
   }
 
   // No case is moved, and none goes to the dock if it could have stayed with those that did.
@@ -46,13 +58,30 @@ pub fn Plan.of(entered: Draft) -> Plan {
     if is_on_the_wall and not kept.has(strap) { kept.push(strap) }
   }
 
+  load = Load.salvaged(entered.truck, entered.pieces())
   Plan {
     title: entered.title,
     cases: entered.cases,
-    load: Load.salvaged(entered.truck, entered.pieces()),
+    load,
     straps: kept.sorted_by(strap => (strap.slot, strap.rail.height)),
+    braces: braces_aboard(load, entered.braces),
+    longest_brace: entered.longest_brace,
     patience: entered.patience,
   }
+}
+
+fn braces_aboard(load: Load, entered: [Brace]) -> List<Brace> {
+  claim every brace: Brace {
+    result.count(other => other == brace)
+      == if entered.has(brace) and words.is_aboard(load, brace.case_id) { 1 } else { 0 }
+  }
+
+  var kept = List<Brace>()
+  for brace in entered {
+    if load.find(brace.case_id) is not none and not kept.has(brace) { kept.push(brace) }
+  }
+
+  kept.sorted_by(brace => (brace.case_id, Int(brace.side)))
 }
 
 // A sound pack comes back with everything aboard.
@@ -71,6 +100,8 @@ pub proof fn a_plan_comes_back(plan: Plan) {
   claim again.title == plan.title and again.patience == plan.patience
   claim every piece: Piece { again.load.pieces.has(piece) == plan.load.pieces.has(piece) }
   claim every strap: Strap { again.straps.has(strap) == plan.straps.has(strap) }
+  claim every brace: Brace { again.braces.has(brace) == plan.braces.has(brace) }
+  claim again.longest_brace == plan.longest_brace
 }
 
 pub fn Plan.to_draft(self) -> Draft {
@@ -81,6 +112,8 @@ pub fn Plan.to_draft(self) -> Draft {
     truck: @load.truck,
     cases: @cases,
     straps: @straps,
+    braces: @braces,
+    longest_brace: @longest_brace,
     patience: @patience,
   }
 
@@ -88,9 +121,14 @@ pub fn Plan.to_draft(self) -> Draft {
   entered
 }
 
-pub fn Plan.repacked(self, load: Load, used: [Strap]) -> Plan {
+pub fn Plan.repacked(self, load: Load, used: [Strap], braced: [Brace]) -> Plan {
   claim result.cases == @cases and result.load.truck == @load.truck
   claim result.title == @title and result.patience == @patience
+  claim result.longest_brace == @longest_brace
+  claim every brace: Brace {
+    result.braces.has(brace) == (braced.has(brace) and words.is_aboard(result.load, brace.case_id))
+  }
+
   claim every strap: Strap {
     result.straps.has(strap)
       == (used.has(strap) and words.anchor_of(strap, @load.truck) <= @load.truck.length)
@@ -100,7 +138,7 @@ pub fn Plan.repacked(self, load: Load, used: [Strap]) -> Plan {
     every piece: Piece { result.load.pieces.has(piece) == load.pieces.has(piece) }
   }
 
-  var entered = Draft { ..@to_draft(), straps: used }
+  var entered = Draft { ..@to_draft(), straps: used, braces: braced }
   entered.arrange(load.pieces)
   prove if load.pieces.all(piece => @cases.has(piece.case)) {
     every piece: Piece { entered.places(piece) == load.pieces.has(piece) }

@@ -1,5 +1,6 @@
 import json
-import ./fixtures { Drop, crate, drafted, heap, ids, put }
+import ./fixtures { Drop, brace, crate, drafted, heap, ids, put }
+import ./securing { Way }
 import ./truck
 
 fn stack() -> Draft {
@@ -40,6 +41,28 @@ test "a shorter truck leaves out the cases and straps that are past its door" {
   plan = Plan.of(Draft { ..stack(), truck: truck.van, straps: straps[..] + straps })
   expect ids(plan.load.pieces) == [1, 2]
   expect plan.straps == [Strap { slot: 13, rail: :low }]
+}
+
+test "a plan has one brace on a side, and none on a case that isn't aboard" {
+  braces = [brace(3, :left), brace(2, :door), brace(9, :nose), brace(3, :left), brace(3, :nose)]
+  var entered = Draft { ..stack(), braces }
+  expect Plan.of(entered).braces == [brace(2, :door), brace(3, :nose), brace(3, :left)]
+
+  // Case 2 falls off the stack.
+  entered.remove(1)
+  expect Plan.of(entered).braces == [brace(3, :nose), brace(3, :left)]
+}
+
+test "braces are saved and read back, with a longest brace of 10 to 120 cm" {
+  entered = Draft { ..stack(), braces: Way.all.map(side => brace(1, side)), longest_brace: 45 }
+  saved = json.encode(Plan.of(entered).to_draft())
+  expect json.decode<Draft>(saved) == entered
+  for (longest, is_read) in [
+    ("9", false), ("10", true), ("120", true), ("121", false), ("45.5", false),
+  ] {
+    changed = saved.replace(`"longest_brace":45`, `"longest_brace":` + longest)
+    expect (json.try_decode<Draft>(changed) is not none) == is_read
+  }
 }
 
 test "a new case gets an id of its own, and a draft whose cases share one can't be read" {

@@ -31,6 +31,10 @@ pub spec fn is_inside(truck: Truck, block: Block) -> Bool {
     and is_within(block.up, truck.height)
 }
 
+pub spec fn is_aboard(load: Load, id: Int) -> Bool {
+  any piece in load.pieces { piece.case.id == id }
+}
+
 spec fn length_shared(a: Span, b: Span) -> Int { max(0, min(a.to, b.to) - max(a.from, b.from)) }
 
 pub spec fn lid_under(block: Block, under: Block) -> Int {

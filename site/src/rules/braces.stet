@@ -1,7 +1,122 @@
 // A brace is a pad, a block or a short bar that fills the gap on one side of a case.
+import ./block { Block }
+import ./calls
+import ./load { Load }
+import ./piece { Piece }
 import ./securing { Way }
+import ./straps { Run }
+import ./truck { Truck }
+import ./words
 
 // The side is a way in the truck, so it's the same however the case is turned or tipped.
 pub data Brace { case_id: Int, side: Way }
 
 pub type Longest = Int where 10 <= it <= 120, "must be 10 to 120 cm"
+
+// What a brace can bear on.
+pub type End = wall(Way) | strap(Run) | case(Piece)
+
+// A brace as it lies in a load. It goes from one side of the piece to `end`.
+pub type Strut {
+  pub readonly piece: Piece,
+  pub readonly side: Way,
+  pub readonly end: End,
+  pub readonly length: Int,
+}
+  claim words.is_in_the_path(@end, @piece.block, @side)
+
+pub fn Strut.brace(self) -> Brace { Brace { case_id: @piece.case.id, side: @side } }
+
+// A brace that doesn't fit is idle.
+pub fn Strut.fits(self, longest: Longest) -> Bool { 0 < @length <= longest }
+
+// The braces that aren't idle.
+pub fn struts(load: Load, runs: [Run], braces: [Brace], longest: Longest) -> List<Strut> {
+  claim every strut in result {
+    braces.has(strut.brace()) and words.is_fitted(strut, load, runs, longest)
+  }
+
+  claim every brace in braces {
+    every piece in load.pieces {
+      if piece.case.id == brace.case_id {
+        (any strut in result { strut.brace() == brace })
+          != words.is_idle(load, runs, piece.block, brace.side, longest)
+      }
+    }
+  }
+
+  braces.filter_map(brace => fitted(load, runs, brace, longest))
+}
+
+fn fitted(load: Load, runs: [Run], brace: Brace, longest: Longest) -> Strut? {
+  claim if result is some(strut) {
+    strut.brace() == brace and words.is_fitted(strut, load, runs, longest)
+  }
+
+  claim every piece in load.pieces {
+    if piece.case.id == brace.case_id {
+      (result is none) == words.is_idle(load, runs, piece.block, brace.side, longest)
+    }
+  }
+
+  strut = try measured(load, runs, try load.find(brace.case_id), brace.side)
+  if strut.fits(longest) { strut } else { none }
+}
+
+// The brace that would fill the gap on this side of the piece, however long or short that is.
+// Returns none if it would have nothing to bear on.
+pub fn measured(load: Load, runs: [Run], piece: Piece, side: Way) -> Strut? {
+  claim if result is some(strut) {
+    strut.piece == piece and strut.side == side and words.bears_right(strut, load, runs)
+  }
+
+  claim if result is none {
+    every end: End { not words.could_bear_on(load, runs, end, piece.block, side) }
+  }
+
+  ends = in_the_path(load, runs, piece.block, side)
+  length = try ends.map(end => gap_to(load.truck, end, piece.block, side)).min()
+  nearest = ends.filter(end => gap_to(load.truck, end, piece.block, side) == length)
+  Strut { piece, side, end: try nearest.min_by(end => precedence(load, end)), length }
+}
+
+// All that would stop the block in that way, but for the gap. The cases are in the order of their
+// calls.
+fn in_the_path(load: Load, runs: [Run], block: Block, way: Way) -> List<End> {
+  claim every end: End {
+    result.has(end) == words.could_bear_on(load, runs, end, block, way)
+  }
+
+  walls: List<End> = if way == :door { [] } else { [:wall(way)] }
+  walls
+    + runs.filter(run => crosses_path(run, block, way)).map(run => End.strap(run))
+    + load.pieces.filter(it => securing.faces(it.block, block, way)).map(it => End.case(it))
+}
+
+fn crosses_path(run: Run, block: Block, way: Way) -> Bool {
+  claim result == words.is_in_the_path(:strap(run), block, way)
+
+  block.up.surrounds(run.strap.rail.height) and match way {
+    :nose => run.seam <= block.along.from and run.seam == run.anchor
+    :door => run.seam >= block.along.to
+    :left | :right => false
+  }
+}
+
+fn gap_to(truck: Truck, end: End, block: Block, way: Way) -> Int {
+  claim result == words.gap_to(truck, end, block, way)
+
+  match end {
+    :wall(_) => securing.gap_to_wall(truck, block, way)
+    :strap(run) => securing.gap_to_strap(run, block, way)
+    :case(other) => securing.gap_to_case(other.block, block, way)
+  }
+}
+
+// Of equally near things, the least comes first. Straps go in the order that they're tightened.
+fn precedence(load: Load, end: End) -> (Bool, Int, Int, Int) {
+  claim result.0 == (end is not :strap(_))
+
+  :strap(run) = end else return (true, 0, 0, 0)
+  (false, calls.loaded_before(run, load.pieces), run.strap.slot, run.strap.rail.height)
+}

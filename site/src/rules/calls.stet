@@ -342,7 +342,7 @@ fn straps_due(strappings: [(Size, Run)], hookings: [(Size, Run)], loaded: Int) -
 
 // How many pieces go in before a strap does. It waits for all those that it would shut out, and
 // then for the rest of their row.
-fn loaded_before(run: Run, pieces: [Piece]) -> Size {
+pub fn loaded_before(run: Run, pieces: [Piece]) -> Size {
   claim result <= pieces.size
   claim every at in result..pieces.size { not words.shuts_out(run, pieces[at].block) }
 

@@ -1,5 +1,5 @@
 // A plan is a draft that has been held to the rules.
-import ./braces { Brace, Longest }
+import ./braces { Brace, Longest, Strut }
 import ./cases { Case }
 import ./draft { Draft, Patience }
 import ./load { Load }
@@ -166,4 +166,9 @@ pub fn Plan.runs(self) -> List<Run> {
   }
 
   straps.runs(@load, @straps)
+}
+
+// The braces that aren't idle.
+pub fn Plan.struts(self) -> List<Strut> {
+  braces.struts(@load, @runs(), @braces, @longest_brace)
 }

@@ -263,8 +263,14 @@ fn strap_stops(run: Run, block: Block, way: Way) -> Bool {
 pub fn case_stops(other: Block, block: Block, way: Way) -> Bool {
   claim result == words.case_stops(other, block, way)
 
-  gap = gap_to_case(other, block, way)
-  if gap < 0 or gap > slack { return false }
+  0 <= gap_to_case(other, block, way) <= slack and faces(other, block, way)
+}
+
+// Whether the other would stop the block in that way, but for the gap.
+pub fn faces(other: Block, block: Block, way: Way) -> Bool {
+  claim result == words.faces(other, block, way)
+
+  if gap_to_case(other, block, way) < 0 { return false }
   contact = match way {
     :nose | :door => block.across.shared_with(other.across)
     :left | :right => block.along.shared_with(other.along)
@@ -273,20 +279,20 @@ pub fn case_stops(other: Block, block: Block, way: Way) -> Bool {
   contact >= least_contact and block.up.shared_with(other.up) >= least_contact
 }
 
-table gap_to_wall(truck: Truck, block: Block, way: Way) -> Int {
+pub table gap_to_wall(truck: Truck, block: Block, way: Way) -> Int {
   _ | _ | :nose  => block.along.from
   _ | _ | :door  => truck.length - block.along.to
   _ | _ | :left  => block.across.from
   _ | _ | :right => truck.width - block.across.to
 }
 
-table gap_to_strap(run: Run, block: Block, way: Way) -> Int {
+pub table gap_to_strap(run: Run, block: Block, way: Way) -> Int {
   _ | _ | :nose           => block.along.from - run.seam
   _ | _ | :door           => run.seam - block.along.to
   _ | _ | :left or :right => 0
 }
 
-table gap_to_case(other: Block, block: Block, way: Way) -> Int {
+pub table gap_to_case(other: Block, block: Block, way: Way) -> Int {
   _ | _ | :nose  => block.along.from - other.along.to
   _ | _ | :door  => other.along.from - block.along.to
   _ | _ | :left  => block.across.from - other.across.to

@@ -1,6 +1,7 @@
 // What README.md means by its words, for the claims to use. Nothing here is built, and nothing here
 // calls the code or reads its constants. So a slip in the code can't change both sides of a claim.
 import ./block { Block, Span }
+import ./braces { End, Strut }
 import ./cases { Pose, Tipping }
 import ./load { Load }
 import ./piece { Piece }
@@ -176,6 +177,72 @@ pub spec fn gap_to_case(other: Block, block: Block, way: Way) -> Int {
     :door => other.along.from - block.along.to
     :left => block.across.from - other.across.to
     :right => other.across.from - block.across.to
+  }
+}
+
+// Whether the other would stop the block in that way, but for the gap.
+pub spec fn faces(other: Block, block: Block, way: Way) -> Bool {
+  gap_to_case(other, block, way) >= 0 and meet_on_10_cm(block.up, other.up) and match way {
+    :nose | :door => meet_on_10_cm(block.across, other.across)
+    :left | :right => meet_on_10_cm(block.along, other.along)
+  }
+}
+
+// The same for any end of a brace. Neither the door nor a strap's sideways grip counts.
+pub spec fn is_in_the_path(end: End, block: Block, way: Way) -> Bool {
+  match end {
+    :wall(wall) => wall == way and wall != :door
+    :strap(run) => is_at_rail(block, run.strap.rail)
+      and gap_to_strap(run, block, way) >= 0
+      and (way == :door or (way == :nose and run.seam == run.anchor))
+    :case(other) => faces(other.block, block, way)
+  }
+}
+
+pub spec fn could_bear_on(load: Load, runs: [Run], end: End, block: Block, way: Way) -> Bool {
+  is_in_the_path(end, block, way) and match end {
+    :wall(_) => true
+    :strap(run) => runs.has(run)
+    :case(other) => load.pieces.has(other)
+  }
+}
+
+pub spec fn gap_to(truck: Truck, end: End, block: Block, way: Way) -> Int {
+  match end {
+    :wall(_) => gap_to_wall(truck, block, way)
+    :strap(run) => gap_to_strap(run, block, way)
+    :case(other) => gap_to_case(other.block, block, way)
+  }
+}
+
+// Whether a brace could bear on this, and on nothing nearer.
+spec fn is_nearest(load: Load, runs: [Run], end: End, block: Block, way: Way) -> Bool {
+  could_bear_on(load, runs, end, block, way) and every other: End {
+    if could_bear_on(load, runs, other, block, way) {
+      gap_to(load.truck, end, block, way) <= gap_to(load.truck, other, block, way)
+    }
+  }
+}
+
+// Whether the strut just fills the gap to the nearest thing, which is a strap if one is as near.
+pub spec fn bears_right(strut: Strut, load: Load, runs: [Run]) -> Bool {
+  (block, side) = (strut.piece.block, strut.side)
+  is_nearest(load, runs, strut.end, block, side)
+    and strut.length == gap_to(load.truck, strut.end, block, side)
+    and (strut.end is :strap(_) or every run in runs {
+      if is_in_the_path(:strap(run), block, side) { gap_to_strap(run, block, side) > strut.length }
+    })
+}
+
+pub spec fn is_fitted(strut: Strut, load: Load, runs: [Run], longest: Int) -> Bool {
+  load.pieces.has(strut.piece) and bears_right(strut, load, runs) and 0 < strut.length <= longest
+}
+
+pub spec fn is_idle(load: Load, runs: [Run], block: Block, side: Way, longest: Int) -> Bool {
+  every end: End {
+    if is_nearest(load, runs, end, block, side) {
+      not (0 < gap_to(load.truck, end, block, side) <= longest)
+    }
   }
 }
 

@@ -1,11 +1,11 @@
 // Cases and loads that the tests of the rules share.
-import ./braces { Brace }
+import ./braces { Brace, Longest }
 import ./cases { Case, Centimeters, Stance }
 import ./draft { Draft }
 import ./load { Load }
 import ./piece { Corner, Piece }
 import ./securing { Way }
-import ./straps { Strap }
+import ./straps { Slot, Strap }
 import ./truck
 
 // Its name is "Case 7" if its id is 7.
@@ -72,4 +72,27 @@ pub fn drafted(pieces: [Piece], on_dock: [Case] = [], straps: [Strap] = [], brac
   var draft = Draft { truck: truck.box_truck, cases, straps, braces }
   draft.arrange(pieces)
   draft
+}
+
+pub fn middle(slot: Slot) -> Strap { Strap { slot, rail: :middle } }
+
+pub fn named(name: Str, case: Case) -> Case { Case { ..case, name } }
+
+// Short is case 2. It ends 20 cm before Long does, and 4 cm from the right wall.
+pub fn long_and_short(straps: [Strap], braces: [Brace]) -> Draft {
+  (long, short) = (named("Long", crate(1, 60, 120, 100)), named("Short", crate(2, 40, 120, 100)))
+  drafted([put(long, 0, 0), put(short, 0, 120)], straps: straps, braces: braces)
+}
+
+// Amps is case 1, and fills the first 60 cm. Subs is as large, and stands at `x`.
+pub fn amps_and_subs(x: Int, straps: [Strap], braces: [Brace]) -> Draft {
+  (amps, subs) = (named("Amps", crate(1, 60, 240, 100)), named("Subs", crate(2, 60, 240, 100)))
+  drafted([put(amps, 0, 0), put(subs, x, 0)], straps: straps, braces: braces)
+}
+
+// It's 92 cm from each wall, and too short for its strap to grip.
+pub fn braced_rack(longest_brace: Longest) -> Draft {
+  rack = put(named("Rack", crate(1, 55, 60, 100)), 0, 92)
+  braces = [brace(1, :left), brace(1, :right)]
+  Draft { ..drafted([rack], straps: [middle(2)], braces: braces), longest_brace }
 }

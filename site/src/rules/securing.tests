@@ -5,7 +5,7 @@ fn low(slot: straps.Slot) -> Strap { Strap { slot, rail: :low } }
 
 fn secured_ids(pieces: [Piece], used: [Strap]) -> List<Int> {
   load = loaded(pieces)
-  ids(secured(load, straps.runs(load, used))).sorted()
+  ids(secured(load, straps.runs(load, used), [])).sorted()
 }
 
 // Four cases from wall to wall, with 4 cm to spare.
@@ -43,7 +43,7 @@ test "a case that's boxed in by a loose one isn't secured" {
   expect secured_ids(pieces, [low(2), low(4)]) == []
   load = loaded(pieces)
   runs = straps.runs(load, [low(2), low(4)])
-  expect load.pieces.map(it => open_ways(load, runs, it.block)) == [[:nose], []]
+  expect load.pieces.map(it => open_ways(load, runs, [], it.block)) == [[:nose], []]
 }
 
 test "cases have to meet on 10 cm to stop each other" {
@@ -61,7 +61,7 @@ test "cases have to meet on 10 cm of height too" {
 
 fn open_ways_at(y: Int) -> List<Way> {
   piece = put(crate(1), 0, y)
-  open_ways(loaded([piece]), [], piece.block)
+  open_ways(loaded([piece]), [], [], piece.block)
 }
 
 test "each side wall stops a case that's within 5 cm of it" {
@@ -132,7 +132,7 @@ test "a secured case has a strap somewhere behind it, and no strap ever frees on
 ) {
   load = heap(drops)
   runs = straps.runs(load, places.map(((slot, rail)) => Strap { slot, rail }))
-  held = secured(load, runs)
+  held = secured(load, runs, [])
   expect held.all(piece => runs.any(run => run.seam >= piece.block.along.to))
-  expect secured(load, runs[..runs.size / 2]).all(piece => held.has(piece))
+  expect secured(load, runs[..runs.size / 2], []).all(piece => held.has(piece))
 }

@@ -37,14 +37,14 @@ pub fn enough_for(load: Load, placed: [Strap] = []) -> List<Strap> {
 
   extra = plenty_for(load).filter(run => not placed.has(run.strap))
   var kept = useful(load, placed) + extra
-  most = securing.secured(load, kept)
+  most = securing.secured(load, kept, [])
   for run in extra.sorted_by(it => (it.anchor < it.seam, -it.strap.rail.height, it.anchor)) {
     invariant every strap in placed {
       (any it in kept { it.strap == strap }) == words.is_against_a_case(strap, load)
     }
 
     others = kept.filter(it => it != run)
-    if securing.still_held(load, others, most).size == most.size { kept = others }
+    if securing.still_held(load, others, [], most).size == most.size { kept = others }
   }
 
   kept.map(run => run.strap)

@@ -22,11 +22,11 @@ test "the straps chosen secure as much as all the straps there are, and each is 
   load = each(heap(drops), uneven_rows(queue))
   every_strap =
     straps.slots(load.truck).flat_map(slot => Rail.all.map(rail => Strap { slot, rail }))
-  most = securing.secured(load, straps.runs(load, every_strap))
+  most = securing.secured(load, straps.runs(load, every_strap), [])
   chosen = straps.runs(load, enough_for(load))
-  expect securing.secured(load, chosen) == most
+  expect securing.secured(load, chosen, []) == most
   for run in chosen {
-    expect securing.secured(load, chosen.filter(it => it != run)) != most
+    expect securing.secured(load, chosen.filter(it => it != run), []) != most
   }
 }
 
@@ -38,10 +38,10 @@ test "straps are added to those that were placed only as they're needed" (
 ) {
   load = uneven_rows(queue)
   placed = places.map(((slot, rail)) => Strap { slot, rail })
-  most = securing.secured(load, straps.runs(load, enough_for(load)))
+  most = securing.secured(load, straps.runs(load, enough_for(load)), [])
   chosen = straps.runs(load, enough_for(load, placed: placed))
-  expect securing.secured(load, chosen) == most
+  expect securing.secured(load, chosen, []) == most
   for run in chosen.filter(it => not placed.has(it.strap)) {
-    expect securing.secured(load, chosen.filter(it => it != run)) != most
+    expect securing.secured(load, chosen.filter(it => it != run), []) != most
   }
 }

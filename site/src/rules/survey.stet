@@ -2,6 +2,7 @@
 import ./axles
 import ./balance
 import ./block { Block }
+import ./braces { Brace, Strut }
 import ./burial { Burial }
 import ./cases { Case }
 import ./load { Load }
@@ -20,19 +21,22 @@ pub fn Loose.is_dependent(self) -> Bool {
   @ways.is_empty() and @overruns.is_empty() and not @could_topple
 }
 
-// A strap is `fouled` if it can't get across the truck.
+// A strap is `fouled` if it can't get across the truck. Each brace is among the `struts` or is
+// `idle`.
 pub data Survey {
   dock: List<Case>,
   loose: List<Loose>,
   buried: List<Burial>,
   runs: List<Run>,
   fouled: List<Strap>,
+  struts: List<Strut>,
+  idle: List<Brace>,
   weights: axles.Weights,
   warnings: List<axles.Warning>,
 }
 
 pub fn Survey.of(plan: Plan) -> Survey {
-  spec secured = securing.secured(plan.load, plan.runs())
+  spec secured = securing.secured(plan.load, plan.runs(), plan.struts())
 
   // A case is reported as loose just when it isn't secured.
   claim every piece in plan.load.pieces {
@@ -40,7 +44,7 @@ pub fn Survey.of(plan: Plan) -> Survey {
   }
 
   claim every loose in result.loose {
-    plan.load.pieces.has(loose.piece) and is_explained(plan.load, plan.runs(), loose)
+    plan.load.pieces.has(loose.piece) and is_explained(plan.load, plan.runs(), plan.struts(), loose)
   }
 
   claim every case: Case {
@@ -52,8 +56,16 @@ pub fn Survey.of(plan: Plan) -> Survey {
     result.fouled.has(strap) == (plan.straps.has(strap) and words.is_fouled(strap, plan.load))
   }
 
+  claim every brace: Brace {
+    result.idle.has(brace)
+      == (plan.braces.has(brace) and any piece in plan.load.pieces {
+        piece.case.id == brace.case_id
+          and words.is_idle(plan.load, plan.runs(), piece.block, brace.side, plan.longest_brace)
+      })
+  }
+
   claim result.buried == burial.buried(plan.load, plan.cases, plan.patience)
-  claim result.runs == plan.runs()
+  claim result.runs == plan.runs() and result.struts == plan.struts()
   claim result.weights == axles.weigh(plan.load)
   claim result.warnings == axles.warnings(plan.load.truck, result.weights)
 
@@ -66,8 +78,8 @@ pub fn Survey.of(plan: Plan) -> Survey {
       and (every strap in plan.straps { not words.is_fouled(strap, plan.load) })
       and words.is_within_limits(plan.load.truck, result.weights.front, result.weights.rear))
 
-  runs = plan.runs()
-  held = securing.secured(plan.load, runs)
+  (runs, struts) = (plan.runs(), plan.struts())
+  held = securing.secured(plan.load, runs, struts)
   weights = axles.weigh(plan.load)
 
   // No two pieces share an id, so if every case is secured, none is loose or on the dock.
@@ -85,7 +97,7 @@ pub fn Survey.of(plan: Plan) -> Survey {
 
   fouled = plan.straps.filter(strap => strap.run(plan.load) is none)
   prove fouled.is_empty() == every strap in plan.straps { not words.is_fouled(strap, plan.load) }
-  loose = explained(plan.load, runs, plan.load.pieces.filter(piece => not held.has(piece)))
+  loose = explained(plan.load, runs, struts, plan.load.pieces.filter(piece => not held.has(piece)))
   prove loose.is_empty() == plan.load.pieces.all(piece => held.has(piece))
 
   Survey {
@@ -94,6 +106,8 @@ pub fn Survey.of(plan: Plan) -> Survey {
     buried: burial.buried(plan.load, plan.cases, plan.patience),
     runs,
     fouled,
+    struts,
+    idle: plan.braces.filter(brace => not struts.any(strut => strut.brace() == brace)),
     weights,
     warnings: axles.warnings(plan.load.truck, weights),
   }
@@ -101,32 +115,35 @@ pub fn Survey.of(plan: Plan) -> Survey {
 
 // It's given with just the ways in which nothing stops it, and just the plays of more than 15 cm,
 // which are measured through loose cases too. It's marked just when it could topple.
-spec fn is_explained(load: Load, runs: [Run], loose: Loose) -> Bool {
+spec fn is_explained(load: Load, runs: [Run], struts: [Strut], loose: Loose) -> Bool {
   (truck, pieces, block) = (load.truck, load.pieces, loose.piece.block)
   (every way: Way {
-    loose.ways.has(way) == not words.is_stopped(truck, runs, pieces, block, way)
+    loose.ways.has(way) == not words.is_stopped(truck, runs, struts, pieces, block, way)
   })
     and (every it: Overrun {
       loose.overruns.has(it)
-        == (it.distance > 15 and words.is_play(truck, runs, pieces, block, it.way, it.distance))
+        == (it.distance > 15
+          and words.is_play(truck, runs, struts, pieces, block, it.way, it.distance))
     })
     and loose.could_topple == words.could_topple(pieces, block)
 }
 
-fn explained(load: Load, runs: [Run], unsecured: [Piece]) -> List<Loose> {
+fn explained(load: Load, runs: [Run], struts: [Strut], unsecured: [Piece]) -> List<Loose> {
+  proved require every strut in struts { words.is_in_the_load(strut, load) }
   proved require every piece in unsecured { load.pieces.has(piece) }
   claim result.size == unsecured.size
   claim every at, loose in result {
-    loose.piece == unsecured[at] and is_explained(load, runs, loose)
+    loose.piece == unsecured[at] and is_explained(load, runs, struts, loose)
   }
 
   if unsecured.is_empty() { return [] }
-  measured = Way.all.map(way => securing.plays(load.truck, runs, load.pieces, way))
+  measured = Way.all.map(way => securing.plays(load.truck, runs, struts, load.pieces, way))
   prove every way: Way {
     every piece in load.pieces {
       words.is_play(
         load.truck,
         runs,
+        struts,
         load.pieces,
         piece.block,
         way,
@@ -137,7 +154,7 @@ fn explained(load: Load, runs: [Run], unsecured: [Piece]) -> List<Loose> {
 
   unsecured.map(piece => Loose {
     piece,
-    ways: securing.open_ways(load, runs, piece.block),
+    ways: securing.open_ways(load, runs, struts, piece.block),
     overruns: overruns(measured, piece.block),
     could_topple: balance.could_topple(load.pieces, piece.block),
   })
@@ -163,7 +180,7 @@ pub fn Survey.looseness(self, id: Int) -> read Loose? {
 
 pub fn Survey.burial(self, id: Int) -> read Burial? { @buried.first_where(it => it.case.id == id) }
 
-// A buried case slows the next load-in, but doesn't keep the truck from leaving.
+// Neither a buried case nor an idle brace keeps the truck from leaving.
 pub fn Survey.is_roadworthy(self) -> Bool {
   @dock.is_empty() and @loose.is_empty() and @fouled.is_empty() and @warnings.is_empty()
 }

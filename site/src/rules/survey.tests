@@ -1,5 +1,5 @@
 import ./draft { Draft }
-import ./fixtures { crate, drafted, put }
+import ./fixtures { amps_and_subs, brace, crate, drafted, middle, put }
 import ./sample
 import ./truck
 
@@ -34,4 +34,11 @@ test "a light front axle is enough to keep a truck from being ready" {
     entered = drafted([put(Case { ..crate(1, length: 100), weight }, 330, 0)], straps: straps)
     expect Survey.of(Plan.of(Draft { ..entered, truck: light })).is_roadworthy() == is_ready
   }
+}
+
+test "an idle brace is reported, and doesn't keep a truck from being ready" {
+  braces = [brace(1, :door), brace(2, :nose)]
+  survey = Survey.of(Plan.of(amps_and_subs(90, [middle(2), middle(5)], braces)))
+  expect survey.idle == braces[..1] and survey.struts.map(it => it.brace()) == braces[1..]
+  expect survey.is_roadworthy()
 }

@@ -147,10 +147,58 @@ pub spec fn case_stops(other: Block, block: Block, way: Way) -> Bool {
   }
 }
 
-pub spec fn is_stopped(truck: Truck, runs: [Run], others: [Piece], block: Block, way: Way) -> Bool {
+pub spec fn is_stopped(
+  truck: Truck,
+  runs: [Run],
+  struts: [Strut],
+  others: [Piece],
+  block: Block,
+  way: Way,
+) -> Bool {
   wall_stops(truck, block, way)
     or (any run in runs { strap_stops(run, block, way) })
-    or (any other in others { case_stops(other.block, block, way) })
+    or is_braced_to_the_truck(struts, block, way)
+    or (any other in others { leans_on(struts, other.block, block, way) })
+}
+
+// Whether the block has a brace on that side that bears on a wall or a strap.
+pub spec fn is_braced_to_the_truck(struts: [Strut], block: Block, way: Way) -> Bool {
+  any strut in struts {
+    strut.piece.block == block and strut.side == way and strut.end is not :case(_)
+  }
+}
+
+// Whether there's a brace between the block and the other, which is that way from it. The brace may
+// be either one's.
+pub spec fn is_braced_to(struts: [Strut], other: Block, block: Block, way: Way) -> Bool {
+  claim if result { faces(other, block, way) }
+
+  any strut in struts {
+    joins(strut, block, way, other) or joins(strut, other, opposite(way), block)
+  }
+}
+
+spec fn joins(strut: Strut, from: Block, side: Way, to: Block) -> Bool {
+  strut.piece.block == from and strut.side == side and strut.end is :case(far) and far.block == to
+}
+
+spec fn opposite(way: Way) -> Way {
+  match way {
+    :nose => :door
+    :door => :nose
+    :left => :right
+    :right => :left
+  }
+}
+
+// Whether the other stops the block, by being near it or through a brace.
+pub spec fn leans_on(struts: [Strut], other: Block, block: Block, way: Way) -> Bool {
+  case_stops(other, block, way) or is_braced_to(struts, other, block, way)
+}
+
+// A brace leaves no gap.
+pub spec fn gap_left(struts: [Strut], other: Block, block: Block, way: Way) -> Int {
+  if is_braced_to(struts, other, block, way) { 0 } else { gap_to_case(other, block, way) }
 }
 
 pub spec fn gap_to_wall(truck: Truck, block: Block, way: Way) -> Int {
@@ -234,6 +282,10 @@ pub spec fn bears_right(strut: Strut, load: Load, runs: [Run]) -> Bool {
     })
 }
 
+pub spec fn is_in_the_load(strut: Strut, load: Load) -> Bool {
+  load.pieces.has(strut.piece) and (if strut.end is :case(other) { load.pieces.has(other) })
+}
+
 pub spec fn is_fitted(strut: Strut, load: Load, runs: [Run], longest: Int) -> Bool {
   load.pieces.has(strut.piece) and bears_right(strut, load, runs) and 0 < strut.length <= longest
 }
@@ -251,6 +303,7 @@ pub spec fn is_idle(load: Load, runs: [Run], block: Block, side: Way, longest: I
 pub spec fn has_play_within(
   truck: Truck,
   runs: [Run],
+  struts: [Strut],
   others: [Piece],
   block: Block,
   way: Way,
@@ -264,15 +317,17 @@ pub spec fn has_play_within(
     or (any run in runs {
       strap_stops(run, block, way) and gap_to_strap(run, block, way) <= limit
     })
+    or is_braced_to_the_truck(struts, block, way)
     or (any other in others {
-      case_stops(other.block, block, way)
+      leans_on(struts, other.block, block, way)
         and has_play_within(
           truck,
           runs,
+          struts,
           others,
           other.block,
           way,
-          limit - gap_to_case(other.block, block, way),
+          limit - gap_left(struts, other.block, block, way),
         )
     })
 }
@@ -281,13 +336,14 @@ pub spec fn has_play_within(
 pub spec fn is_play(
   truck: Truck,
   runs: [Run],
+  struts: [Strut],
   others: [Piece],
   block: Block,
   way: Way,
   play: Int?,
 ) -> Bool {
   every limit: Int {
-    has_play_within(truck, runs, others, block, way, limit)
+    has_play_within(truck, runs, struts, others, block, way, limit)
       == (play is some(distance) and distance <= limit)
   }
 }
@@ -324,8 +380,8 @@ pub spec fn could_topple(pieces: [Piece], block: Block) -> Bool {
 }
 
 // Whether the block stays where it is, so long as the pieces in `held` do.
-pub spec fn is_held(load: Load, runs: [Run], held: [Piece], block: Block) -> Bool {
-  (every way: Way { has_play_within(load.truck, runs, held, block, way, 15) })
+pub spec fn is_held(load: Load, runs: [Run], struts: [Strut], held: [Piece], block: Block) -> Bool {
+  (every way: Way { has_play_within(load.truck, runs, struts, held, block, way, 15) })
     and every under in load.pieces {
       if rests_on(block, under.block) { held.has(under) }
     }

@@ -2,12 +2,12 @@ import test_tabs { css }
 import ../helpers { loose_cases, open_with }
 import ../rules/cases { Centimeters }
 import ../rules/draft { Draft }
-import ../rules/fixtures { crate, drafted, put }
+import ../rules/fixtures {
+  amps_and_subs, brace, braced_rack, crate, drafted, long_and_short, middle, put,
+}
 import ../rules/straps { Rail, Slot, Strap }
 
 with test_tabs
-
-fn middle(slot: Slot) -> Strap { Strap { slot, rail: :middle } }
 
 // Each row is one case, 55 cm deep, that leaves 4 cm at the right wall.
 fn rows(starts: [Int], straps: [Strap]) -> Draft {
@@ -98,4 +98,53 @@ test "a stacked case could topple once its middle is past the edge of the floor 
   }
 
   expect checked(stepped_cubes(15)) == ["Ready to drive"]
+}
+
+test "a brace to a strap secures a short case, for as long as the strap is there" {
+  back = [brace(2, :door)]
+  expect checked(long_and_short([middle(2)], [])) == ["Not ready to drive", "Short Can roll back."]
+  expect checked(long_and_short([middle(2)], back)) == ["Ready to drive"]
+  expect checked(long_and_short([], back))
+    == ["Not ready to drive", "Short Can roll back.", "Long Can roll back."]
+}
+
+test "a brace between two cases stops both, and secures neither by itself" {
+  only = [each(brace(1, :door), brace(2, :nose))]
+  expect checked(amps_and_subs(90, [], only))
+    == ["Not ready to drive", "Subs Can roll back.", "Amps Depends on a loose case."]
+  expect checked(amps_and_subs(90, [middle(5)], only)) == ["Ready to drive"]
+  expect checked(amps_and_subs(120, [middle(6)], only)) == ["Ready to drive"]
+  expect checked(amps_and_subs(121, [middle(6)], only))
+    == ["Not ready to drive", "Amps Can roll back.", "Subs Can roll forward."]
+}
+
+test "a brace that a strap has made idle doesn't stop the case beyond it" {
+  straps = [middle(2), middle(5)]
+  expect checked(amps_and_subs(90, straps, [brace(1, :door)]))
+    == ["Not ready to drive", "Subs Can roll forward."]
+  expect checked(amps_and_subs(90, straps, [brace(1, :door), brace(2, :nose)]))
+    == ["Ready to drive"]
+}
+
+test "a brace holds nothing if its gap is more than the longest brace" {
+  expect checked(braced_rack(91)) == ["Not ready to drive", "Rack Can roll left or right."]
+  expect checked(braced_rack(92)) == ["Ready to drive"]
+}
+
+test "a strap that a brace bears on gains no sideways grip" {
+  expect checked(Draft { ..lone_rack(40, 2), braces: [brace(1, :door)] })
+    == ["Not ready to drive", "Case 1 Can roll left or right."]
+}
+
+test "a brace adds no play, and passes on that of the case that it bears on" {
+  third = [brace(3, :door)]
+  expect checked(Draft { ..rows([5, 65, 125, 181], [middle(8)]), braces: third })
+    == ["Ready to drive"]
+  expect checked(Draft { ..rows([5, 65, 125, 210, 266], [middle(10)]), braces: third })
+    .has("Case 5 Can run 16 cm forward.")
+}
+
+test "a brace doesn't keep a case from toppling" {
+  expect checked(Draft { ..stepped_cubes(20), braces: [brace(3, :left)] })
+    == ["Not ready to drive", "Case 3 Could topple."]
 }

@@ -1,31 +1,39 @@
 // The lemmas about play.
 part of securing
 
-proof fn is_held_by_more(load: Load, runs: [Run], group: [Piece], more: [Piece]) {
+proof fn is_held_by_more(load: Load, runs: [Run], struts: [Strut], group: [Piece], more: [Piece]) {
   require every piece in group { more.has(piece) }
   claim every piece in group {
-    if words.is_held(load, runs, group, piece.block) {
-      words.is_held(load, runs, more, piece.block)
+    if words.is_held(load, runs, struts, group, piece.block) {
+      words.is_held(load, runs, struts, more, piece.block)
     }
   } by {
-    for_each_way(load, runs, group, more, piece.block)
+    for_each_way(load, runs, struts, group, more, piece.block)
   }
 }
 
-proof fn for_each_way(load: Load, runs: [Run], group: [Piece], more: [Piece], block: Block) {
+proof fn for_each_way(
+  load: Load,
+  runs: [Run],
+  struts: [Strut],
+  group: [Piece],
+  more: [Piece],
+  block: Block,
+) {
   require every piece in group { more.has(piece) }
   claim every way: Way {
-    if words.has_play_within(load.truck, runs, group, block, way, 15) {
-      words.has_play_within(load.truck, runs, more, block, way, 15)
+    if words.has_play_within(load.truck, runs, struts, group, block, way, 15) {
+      words.has_play_within(load.truck, runs, struts, more, block, way, 15)
     }
   } by {
-    has_no_more_play(load.truck, runs, group, more, block, way, 15)
+    has_no_more_play(load.truck, runs, struts, group, more, block, way, 15)
   }
 }
 
 proof fn has_no_more_play(
   truck: Truck,
   runs: [Run],
+  struts: [Strut],
   group: [Piece],
   more: [Piece],
   block: Block,
@@ -33,38 +41,41 @@ proof fn has_no_more_play(
   limit: Int,
 ) {
   require every piece in group { more.has(piece) }
-  require words.has_play_within(truck, runs, group, block, way, limit)
-  claim words.has_play_within(truck, runs, more, block, way, limit)
+  require words.has_play_within(truck, runs, struts, group, block, way, limit)
+  claim words.has_play_within(truck, runs, struts, more, block, way, limit)
   decreases words.gap_to_wall(truck, block, way) + (1 << 64)
 
   prove every other in group {
-    if words.case_stops(other.block, block, way)
+    if words.leans_on(struts, other.block, block, way)
         and words.has_play_within(
           truck,
           runs,
+          struts,
           group,
           other.block,
           way,
-          limit - words.gap_to_case(other.block, block, way),
+          limit - words.gap_left(struts, other.block, block, way),
         ) {
       words.has_play_within(
         truck,
         runs,
+        struts,
         more,
         other.block,
         way,
-        limit - words.gap_to_case(other.block, block, way),
+        limit - words.gap_left(struts, other.block, block, way),
       )
     }
   } by {
     has_no_more_play(
       truck,
       runs,
+      struts,
       group,
       more,
       other.block,
       way,
-      limit - words.gap_to_case(other.block, block, way),
+      limit - words.gap_left(struts, other.block, block, way),
     )
   }
 }
@@ -73,6 +84,7 @@ proof fn has_no_more_play(
 spec fn is_stopped_within(
   truck: Truck,
   runs: [Run],
+  struts: [Strut],
   measured: Map<Block, Int>,
   block: Block,
   way: Way,
@@ -85,12 +97,17 @@ spec fn is_stopped_within(
     or (any other, play in measured {
       words.case_stops(other, block, way) and words.gap_to_case(other, block, way) + play <= limit
     })
+    or (words.is_braced_to_the_truck(struts, block, way) and 0 <= limit)
+    or (any other, play in measured {
+      words.is_braced_to(struts, other, block, way) and play <= limit
+    })
 }
 
 // A block's play follows from that of the cases that stop it.
 proof fn adds_up(
   truck: Truck,
   runs: [Run],
+  struts: [Strut],
   group: [Piece],
   measured: Map<Block, Int>,
   block: Block,
@@ -103,32 +120,33 @@ proof fn adds_up(
   }
 
   require every other in group {
-    if words.case_stops(other.block, block, way) {
-      words.is_play(truck, runs, group, other.block, way, measured.get(other.block))
+    if words.leans_on(struts, other.block, block, way) {
+      words.is_play(truck, runs, struts, group, other.block, way, measured.get(other.block))
     }
   }
 
   require every limit: Int {
     (play is some(distance) and distance <= limit)
-      == is_stopped_within(truck, runs, measured, block, way, limit)
+      == is_stopped_within(truck, runs, struts, measured, block, way, limit)
   }
 
-  claim words.is_play(truck, runs, group, block, way, play)
+  claim words.is_play(truck, runs, struts, group, block, way, play)
   claim if play is some(distance) { distance >= 0 }
 }
 
 proof fn goes_within_its_play(
   truck: Truck,
   runs: [Run],
+  struts: [Strut],
   group: [Piece],
   way: Way,
   gone: Map<Piece, Int>,
   piece: Piece,
   limit: Int,
 ) {
-  require could_happen(truck, runs, group, way, gone) and group.has(piece)
+  require could_happen(truck, runs, struts, group, way, gone) and group.has(piece)
   require every other in group { words.is_inside(truck, other.block) }
-  require words.has_play_within(truck, runs, group, piece.block, way, limit)
+  require words.has_play_within(truck, runs, struts, group, piece.block, way, limit)
   claim gone[piece] <= limit
   decreases words.gap_to_wall(truck, piece.block, way)
 
@@ -146,20 +164,22 @@ proof fn goes_within_its_play(
   }
 
   prove every other in group {
-    if words.case_stops(other.block, block, way)
+    if words.leans_on(struts, other.block, block, way)
         and words.has_play_within(
           truck,
           runs,
+          struts,
           group,
           other.block,
           way,
-          limit - words.gap_to_case(other.block, block, way),
+          limit - words.gap_left(struts, other.block, block, way),
         ) {
       gone[piece] <= limit
     }
   } by {
-    spec gap = words.gap_to_case(other.block, block, way)
-    goes_within_its_play(truck, runs, group, way, gone, other, limit - gap)
-    prove words.meets_case(block, way, gap + 1, other.block)
+    spec gap = words.gap_left(struts, other.block, block, way)
+    goes_within_its_play(truck, runs, struts, group, way, gone, other, limit - gap)
+    prove words.is_braced_to(struts, other.block, block, way)
+      or words.meets_case(block, way, gap + 1, other.block)
   }
 }

@@ -12,7 +12,7 @@
 /* The page is dark, as it is backstage, with the yellow of a ratchet strap. */
 @palette { color: #f5c431; gray: cool }
 
-:root { --radius: 6px; --font-size: 14px; --strap: #f5c431; --alarm: #ff5a52; --caution: #ffa040 }
+:root { --radius: 6px; --font-size: 14px; --strap: #f5c431; --brace: #8ce05a; --alarm: #ff5a52; --caution: #ffa040 }
 
 [data-department=rigging] { --department: #c9a27a }
 [data-department=power] { --department: #e58fb8 }

@@ -1,7 +1,9 @@
 // The words of a loading call. Left and right are as the crew sees them, looking in from the door.
+import ./rules/braces { End, Strut }
 import ./rules/calls { Call }
 import ./rules/load { Load }
 import ./rules/piece { Piece }
+import ./rules/securing
 import ./rules/strapping
 import ./rules/straps { Run }
 import ./wording
@@ -14,6 +16,7 @@ pub fn subject(call: Call) -> Text {
       verb = if is_hooked { "Tighten" } else { "Strap" }
       "{verb} {wording.strap_name(run.strap)}"
     }
+    :brace(it) => "{it.strut.length} cm brace"
     :no_place(case) => case.name
   }
 }
@@ -32,6 +35,7 @@ pub fn directions(call: Call, load: Load) -> Text {
       "{stance(piece)}, {wording.footing(piece, load)}. {depth(piece)}, {lane(piece, load)}."
     :hook(run) => "Leave the strap slack along its line, {run.seam} cm from the nose."
     :strap(run, _) => strap_path(run, load)
+    :brace(it) => "Between {bearing(it.strut, it.first)} and {bearing(it.strut, it.second)}."
     :no_place(_) => "It has no place in the truck, and is still on the dock."
   }
 }
@@ -73,4 +77,11 @@ fn strap_path(run: Run, load: Load) -> Text {
   if not behind.is_empty() { return "Behind {wording.names(behind)}." }
   if touched.is_empty() { return "It isn't against any case." }
   "Straight across, ahead of {wording.names(touched.map(piece => piece.case))}."
+}
+
+// Where one of the brace's ends goes.
+fn bearing(strut: Strut, end: End) -> Text {
+  :case(piece) = end else return wording.end_name(end)
+  way = if piece == strut.piece { strut.side } else { securing.opposite(strut.side) }
+  "the {way.side} of {piece.case.name}"
 }

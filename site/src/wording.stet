@@ -1,11 +1,13 @@
 // The sentences that the page says about a plan.
 import ./rules/axles { Warning }
+import ./rules/braces { Brace, End }
 import ./rules/burial { Burial }
 import ./rules/cases { Case }
 import ./rules/hand { Hand }
 import ./rules/load { Load, Refusal }
 import ./rules/piece { Piece }
-import ./rules/straps { Strap }
+import ./rules/plan { Plan }
+import ./rules/straps { Run, Strap }
 import ./rules/survey { Loose, Survey }
 
 pub fn kilograms(weight: Int) -> Text { "{weight.with_commas()} kg" }
@@ -87,6 +89,26 @@ pub fn strap_name(strap: Strap) -> Text { "slot {strap.slot}, {strap.rail.name} 
 
 pub fn fouled(strap: Strap) -> Text {
   "A strap at {strap_name(strap)} has no clear line across the truck, so it holds nothing."
+}
+
+pub fn end_name(end: End) -> Text {
+  match end {
+    :wall(:nose) => "the nose"
+    :wall(way) => "the {way.label} wall"
+    :strap(run) => "the strap at {strap_name(run.strap)}"
+    :case(piece) => piece.case.name
+  }
+}
+
+pub fn idle(brace: Brace, plan: Plan, runs: [Run]) -> Text {
+  piece = plan.load.find(brace.case_id) else panic("a plan's braces are on cases that are aboard")
+  reason = match braces.measured(plan.load, runs, piece, brace.side) {
+    none => "it has nothing to bear on"
+    some(strut) if strut.length == 0 => "there's no gap"
+    some(strut) => "its gap of {strut.length} cm is more than the longest brace"
+  }
+
+  "The brace on the {brace.side.side} of {piece.case.name} is idle, since {reason}."
 }
 
 // Why the truck can't leave yet, in a few words.

@@ -56,6 +56,8 @@
   .strap-call, .hook-call { background: #fdf3cf }
   .strap-call .call-number { border-radius: 50%; background: var(--strap) }
   .hook-call .call-number { border: 2px solid var(--strap); border-radius: 50%; background: white }
+  .brace-call { background: #eaf8e0 }
+  .brace-call .call-number { border-radius: 50%; background: var(--brace) }
   .dock-call { color: #c62820 }
   .dock-call .call-number { border: 1.5px dashed; background: none }
 }

@@ -45,6 +45,8 @@
   .ratchet { fill: #e8ebf0; stroke: var(--ink); stroke-width: 1.5 }
 }
 
+.brace :is(rect, polygon) { fill: var(--brace); stroke: #12151b; stroke-width: 0.7; rx: 0 }
+
 .fouled { stroke: var(--alarm); stroke-width: 4; stroke-linecap: round }
 
 .loose {

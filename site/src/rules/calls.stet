@@ -1,4 +1,5 @@
 // The loading calls: what the crew chief shouts down the ramp, in order.
+import ./braces { End, Strut }
 import ./cases { Case }
 import ./load { Load }
 import ./piece { Piece }
@@ -8,17 +9,40 @@ import ./words
 
 // A strap whose slots would be covered is hooked in early, and then its own call just tightens it.
 // A case that has no place yet is called last, so that nobody drives off without noticing it.
-pub type Call = load(Piece) | hook(Run) | strap(Run, is_hooked: Bool) | no_place(Case)
+pub type Call =
+  | load(Piece)
+  | hook(Run)
+  | strap(Run, is_hooked: Bool)
+  | brace(Bracing)
+  | no_place(Case)
+
+// A brace, with its two ends in the order that they go in.
+pub data Bracing { strut: Strut, first: End, second: End }
 
 pub fn Call.names(self, id: Int) -> Bool {
   match self {
     :load(piece) => piece.case.id == id
     :no_place(case) => case.id == id
-    :hook(_) | :strap(_, _) => false
+    :hook(_) | :strap(_, _) | :brace(_) => false
   }
 }
 
 pub fn Call.tightens(self, run: Run) -> Bool { self is :strap(it, _) and it == run }
+
+// A wall is there from the start, and a strap once it's tightened.
+fn Call.puts_in(self, end: End) -> Bool {
+  match end {
+    :wall(_) => false
+    :strap(run) => @tightens(run)
+    :case(piece) => self == :load(piece)
+  }
+}
+
+// Whether this calls a brace that has the strut's two ends.
+pub fn Call.braces(self, strut: Strut) -> Bool {
+  self is :brace(it)
+    and [(it.first, it.second), (it.second, it.first)].has((:case(strut.piece), strut.end))
+}
 
 // Each case comes after anything that it rests on, and anything that it would block.
 spec fn is_in_loading_order(calls: [Call]) -> Bool {
@@ -103,6 +127,46 @@ spec fn knows_its_hooks(calls: [Call]) -> Bool {
   }
 }
 
+// Whether the end is in once this many calls have been made.
+spec fn is_in(calls: [Call], made: Int, end: End) -> Bool {
+  end is :wall(_) or any at in 0..made { calls[at].puts_in(end) }
+}
+
+// A brace comes after its first end and just before its second, ahead of any hooks there.
+spec fn has_braces_in_their_turn(calls: [Call]) -> Bool {
+  every at, call in calls {
+    if call is :brace(it) {
+      is_in(calls, at, it.first)
+        and not is_in(calls, at, it.second)
+        and (at == 0 or calls[at - 1] is not :hook(_))
+        and any next in at..calls.size {
+          calls[next].puts_in(it.second)
+            and every between in at..next { calls[between] is :brace(_) | :hook(_) }
+        }
+    }
+  }
+}
+
+// The order is nose, left wall, right wall, and then as called.
+spec fn is_in_no_later(calls: [Call], a: End, b: End) -> Bool {
+  match (a, b) {
+    (:wall(first), :wall(second)) => first == second or first == :nose or second == :right
+    (_, :wall(_)) => false
+    else => every made in 0..=calls.size {
+      if is_in(calls, made, b) { is_in(calls, made, a) }
+    }
+  }
+}
+
+// Braces before the same call go in the order of their first ends.
+spec fn has_braces_in_order(calls: [Call]) -> Bool {
+  every at in 1..calls.size {
+    if calls[at - 1] is :brace(earlier) and calls[at] is :brace(later) {
+      is_in_no_later(calls, earlier.first, later.first)
+    }
+  }
+}
+
 pub fn loading_calls(plan: Plan) -> List<Call> {
   // Every case appears exactly once.
   claim every case in plan.cases { result.count(call => call.names(case.id)) == 1 }
@@ -122,16 +186,26 @@ pub fn loading_calls(plan: Plan) -> List<Call> {
   claim has_hooks_in_order(result)
   claim knows_its_hooks(result)
 
+  // Every brace that isn't idle is called once, after one of its ends is in and before the other.
+  claim every strut in plan.struts() { result.count(call => call.braces(strut)) == 1 }
+  claim has_braces_in_their_turn(result)
+  claim has_braces_in_order(result)
+
+  // Braces make no difference to the other calls.
+  claim result.filter(call => call is not :brace(_))
+    == calls_aboard(plan.load, plan.runs()) + plan.dock().map(case => Call.no_place(case))
+
   // Nothing else is called, and the cases that have no place come last.
   claim every at, call in result {
     match call {
       :load(piece) => plan.load.pieces.has(piece)
       :hook(run) | :strap(run, _) => plan.runs().has(run)
+      :brace(it) => plan.struts().has(it.strut) and call.braces(it.strut)
       :no_place(case) => plan.dock().has(case) and at >= result.size - plan.dock().size
     }
   }
 
-  var calls = calls_aboard(plan.load, plan.runs())
+  var calls = with_braces(calls_aboard(plan.load, plan.runs()), plan.struts())
   calls.extend(plan.dock().map(case => Call.no_place(case)))
   prove every case in plan.cases { calls.count(call => call.names(case.id)) == 1 } by {
     is_aboard_or_on_the_dock(plan, case)
@@ -158,6 +232,40 @@ proof fn is_aboard_or_on_the_dock(plan: Plan, case: Case) {
     == 1
 }
 
+// Puts each brace in among the other calls. Two with the same ends are one brace.
+fn with_braces(others: [Call], struts: [Strut]) -> List<Call> {
+  var calls = List<Call>()
+  calls.extend(others)
+  for bracing in struts.map(it => in_turn(others, it)).sorted_by(it => turn(others, it.first)) {
+    if calls.any(call => call.braces(bracing.strut)) { continue }
+    var at = turn(calls, bracing.second)
+    while at > 0 and calls[at - 1] is :hook(_) { at -= 1 }
+    calls.insert(at, :brace(bracing))
+  }
+
+  calls
+}
+
+fn in_turn(calls: [Call], strut: Strut) -> Bracing {
+  own = End.case(strut.piece)
+  if turn(calls, own) < turn(calls, strut.end) {
+    Bracing { strut, first: own, second: strut.end }
+  } else {
+    Bracing { strut, first: strut.end, second: own }
+  }
+}
+
+// The position of the call that puts the end in. The walls come before any call.
+fn turn(calls: [Call], end: End) -> Int {
+  match end {
+    :wall(:nose) => -3
+    :wall(:left) => -2
+    :wall(_) => -1
+    else =>
+      calls.find_where(call => call.puts_in(end)) else panic("both ends of a brace are called")
+  }
+}
+
 // The load's pieces in their order, with each strap put in among them.
 fn calls_aboard(load: Load, runs: [Run]) -> List<Call> {
   proved require runs.all_distinct(it => it)
@@ -181,7 +289,7 @@ fn calls_aboard(load: Load, runs: [Run]) -> List<Call> {
     match call {
       :load(piece) => load.pieces.has(piece)
       :hook(run) | :strap(run, _) => runs.has(run)
-      :no_place(_) => false
+      :brace(_) | :no_place(_) => false
     }
   }
 
@@ -243,7 +351,7 @@ fn calls_aboard(load: Load, runs: [Run]) -> List<Call> {
       if call is :load(_) { places.has(place) }
     }
 
-    invariant every call in calls { call is not :no_place(_) }
+    invariant every call in calls { call is not :brace(_) | :no_place(_) }
     invariant every run: Run {
       calls.has(:hook(run))
         == (runs.has(run) and hooked_before(run, load.pieces) is some(due) and due < at)

@@ -1,13 +1,22 @@
-import ./fixtures { Drop, crate, drafted, heap, put }
+import ./braces { Brace }
+import ./fixtures { Drop, brace, crate, drafted, heap, middle, put }
+import ./securing { Way }
 import ./straps { Rail, Slot, Strap }
 
-fn called(pieces: [Piece], used: [Strap], on_dock: [Case] = []) -> List<Text> {
-  loading_calls(Plan.of(drafted(pieces, on_dock: on_dock, straps: used))).map(call => match call {
-    :load(piece) => "{piece.id()}"
-    :hook(run) => "hook {run.strap.rail.name} {run.strap.slot}"
-    :strap(run, _) => "{run.strap.rail.name} {run.strap.slot}"
-    :no_place(case) => "dock {case.id}"
-  })
+fn called(
+  pieces: [Piece],
+  used: [Strap],
+  on_dock: [Case] = [],
+  braces: [Brace] = [],
+) -> List<Text> {
+  loading_calls(Plan.of(drafted(pieces, on_dock: on_dock, straps: used, braces: braces)))
+    .map(call => match call {
+      :load(piece) => "{piece.id()}"
+      :hook(run) => "hook {run.strap.rail.name} {run.strap.slot}"
+      :strap(run, _) => "{run.strap.rail.name} {run.strap.slot}"
+      :brace(it) => "brace {it.strut.length}"
+      :no_place(case) => "dock {case.id}"
+    })
 }
 
 test "each row is strapped before the next goes in, and the dock is called last" {
@@ -72,6 +81,50 @@ test "a strap is hooked in before a case behind its line, if that has to go in f
 test "a fouled strap isn't called" {
   used = [Strap { slot: 1, rail: :low }, Strap { slot: 2, rail: :low }]
   expect called([put(crate(1, length: 160), 0, 0)], used) == ["hook low 2", "1", "low 2"]
+}
+
+test "braces before one call go by their other ends: the nose, the walls, and then as called" {
+  all_round = Way.all.map(side => brace(1, side))
+  expect called([put(crate(1, 60, 200, 100), 7, 30)], [middle(3)], braces: all_round)
+    == ["brace 7", "brace 30", "brace 14", "1", "brace 23", "middle 3"]
+
+  // Case 1 is called last, since it reaches furthest back.
+  pieces = [put(crate(1, 60, 200), 70, 20), put(crate(2, 50), 0, 20), put(crate(3, 40), 0, 100)]
+  expect called(pieces, [], braces: [brace(1, :right), brace(2, :door), brace(3, :door)])
+    == ["3", "2", "brace 24", "brace 30", "brace 20", "1"]
+}
+
+test "a brace bears on the first of the nearest things to be called" (
+  drops: List<Drop>,
+  places: List<(NearSlot, Rail)>,
+) {
+  used = places.map(((slot, rail)) => Strap { slot, rail })
+  plan = Plan.of(drafted(heap(drops).pieces, straps: used))
+  calls = loading_calls(plan)
+  for piece in plan.load.pieces {
+    for side in Way.all {
+      strut = braces.measured(plan.load, plan.runs(), piece, side) else continue
+      rivals = calls.filter_map(call => as_near_as(strut, call))
+      first = rivals.first_where(it => it is :strap(_)) else (rivals.first() else End.wall(side))
+      expect strut.end == first
+    }
+  }
+}
+
+// What the call puts in, if the strut could bear on that just as well.
+fn as_near_as(strut: Strut, call: Call) -> End? {
+  (block, side) = (strut.piece.block, strut.side)
+  if call is :load(other) and securing.faces(other.block, block, side) {
+    if securing.gap_to_case(other.block, block, side) == strut.length { return :case(other) }
+  }
+
+  if call is :strap(run, _) and block.up.surrounds(run.strap.rail.height) {
+    is_behind = side == :door and run.seam == block.along.to + strut.length
+    is_ahead = side == :nose and run.seam == block.along.from - strut.length
+    if is_behind or (is_ahead and run.seam == run.anchor) { return :strap(run) }
+  }
+
+  none
 }
 
 type NearSlot = Int where 1 <= it <= 12

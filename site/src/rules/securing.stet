@@ -12,11 +12,12 @@ import ./words
 
 part proofs/securing
 
-pub table Way | label: Str {
-  nose        | "forward"
-  door        | "back"
-  left        | "left"
-  right       | "right"
+// `side` is what the side of a case that faces that way is called.
+pub table Way | label: Str | side: Str {
+  nose        | "forward" | "front"
+  door        | "back" | "back"
+  left        | "left" | "left side"
+  right       | "right" | "right side"
 }
 
 pub table opposite(way: Way) -> Way {

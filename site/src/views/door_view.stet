@@ -1,4 +1,5 @@
 // The truck as the loaders see it, once some of the calls have been made.
+import ../drawing/bars
 import ../drawing/frame { Area }
 import ../drawing/perspective { Eye, Face }
 import ../rules/block { Block, Span }
@@ -27,6 +28,7 @@ pub view DoorView(truck: Truck, made: [Call]) {
           :hook(run) => if not made.any(call => call.tightens(run)) {
             <SlackStrap area={eye.section(blocks[at], run.seam)}/>
           }
+          :brace(_) => <SolidBrace eye={eye} bar={blocks[at]}/>
           else => <Outline class="webbing" area={eye.section(blocks[at], blocks[at].along.to)}/>
         }
       </g>
@@ -41,6 +43,7 @@ fn space_of(call: Call, truck: Truck) -> Block? {
     :load(piece) => piece.block
     :hook(run) | :strap(run, _) =>
       at_rail(truck, run.strap.rail, Span { from: run.seam, to: run.seam })
+    :brace(it) => bars.working(it.strut)
     :no_place(_) => none
   }
 }
@@ -59,6 +62,15 @@ view SlackStrap(area: Area) {
     class="slack"
     d="M {area.x} {area.middle_y()} q {area.width / 2} {area.width / 8} {area.width} 0"
   />
+}
+
+view SolidBrace(eye: Eye, bar: Block) {
+  <g class="brace">
+    for face in Face.all {
+      if eye.sees(bar, face) { <polygon points={eye.face(bar, face)}/> }
+    }
+    <Outline area={eye.section(bar, bar.along.to)}/>
+  </g>
 }
 
 view EmptyBox(eye: Eye) {

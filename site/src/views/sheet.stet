@@ -13,12 +13,14 @@ import ./slots { SlotNumbers }
 pub view Sheet(calls: [Call]) {
   (plan, weights) = (session.current, session.report.weights)
   truck = plan.load.truck
+  braces = calls.count(call => call is :brace(_))
 
   <article class="sheet light">
     <h2>"Loading calls" <small>{plan.title}</small></h2>
     <p class="figures">
       "{truck.name} · {plan.load.pieces.size.with_noun("case", "cases")}, {kilograms(weights.cargo)} · "
       "{session.report.runs.size.with_noun("strap", "straps")} · "
+      if braces > 0 { "{braces.with_noun("brace", "braces")} · " }
       "front axle {kilograms(weights.front)} · rear axle {kilograms(weights.rear)}"
     </p>
     <Cautions/>
@@ -52,6 +54,9 @@ view Cautions() {
     for at, warning in report.warnings key at { <li>{wording.axle_warning(warning)}</li> }
     if not report.buried.is_empty() {
       <li><b>"Buried too deep: "</b>{all_names(report.buried.map(it => it.case))}</li>
+    }
+    for brace in report.idle key (brace.case_id, brace.side) {
+      <li>{wording.idle(brace, session.current, report.runs)}</li>
     }
     if not namesakes.is_empty() {
       <li><b>"Same name on several cases: "</b>{all_names(namesakes)}</li>
@@ -95,6 +100,7 @@ view CallLine(number: Int, call: Call) {
     :load(piece) => ("load-call", piece.case)
     :hook(_) => ("hook-call", none)
     :strap(_, _) => ("strap-call", none)
+    :brace(_) => ("brace-call", none)
     :no_place(left) => ("dock-call", left)
   }
 

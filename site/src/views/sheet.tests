@@ -1,8 +1,11 @@
 import test_tabs { BrowserTab, css, open_tab }
 import ../helpers { open_with }
+import ../rules/braces { Brace }
 import ../rules/cases { Case }
 import ../rules/draft { Draft }
-import ../rules/fixtures { crate, drafted, put }
+import ../rules/fixtures {
+  amps_and_subs, brace, braced_rack, crate, drafted, long_and_short, middle, put,
+}
 import ../rules/straps { Slot, Strap }
 import ../rules/truck { Axle, Truck, box_truck }
 
@@ -133,4 +136,107 @@ test "a sheet that's longer than the window isn't cut off when it's printed" {
     box = tab.bounding_box(css(frame))
     expect box.y + box.height >= last.y + last.height
   }
+}
+
+// The sheet's calls. Only a brace's has its directions.
+fn called(saved: Draft) -> List<Text> {
+  tab = open_with(saved)
+  tab.click("Loading calls")
+  found = tab.texts(css(".calls b, .brace-call p"))
+  tab.close()
+  found
+}
+
+test "a brace is called just before its later end, and ahead of any hooks there" {
+  expect called(long_and_short([middle(2)], [brace(2, :door)])) == [
+    "Short",
+    "Long",
+    "20 cm brace",
+    "Between the back of Short and the strap at slot 2, middle rail.",
+    "Strap slot 2, middle rail",
+  ]
+  expect called(long_and_short([middle(1)], [brace(2, :door), brace(2, :right)])) == [
+    "4 cm brace",
+    "Between the right wall and the right side of Short.",
+    "Hook in slot 1, middle rail",
+    "Short",
+    "Long",
+    "20 cm brace",
+    "Between the back of Short and the strap at slot 1, middle rail.",
+    "Tighten slot 1, middle rail",
+  ]
+  expect called(braced_rack(92)) == [
+    "92 cm brace",
+    "Between the left wall and the left side of Rack.",
+    "92 cm brace",
+    "Between the right wall and the right side of Rack.",
+    "Rack",
+    "Strap slot 2, middle rail",
+  ]
+}
+
+test "two braces with the same ends are called and counted as one" {
+  (back, front) = (brace(1, :door), brace(2, :nose))
+  choices: List<List<Brace>> = [[back], [front], [back, front]]
+  expect called(amps_and_subs(90, [middle(5)], each(choices))) == [
+    "Amps",
+    "30 cm brace",
+    "Between the back of Amps and the front of Subs.",
+    "Subs",
+    "Strap slot 5, middle rail",
+  ]
+  tab = open_tab("/")
+  tab.click("Loading calls")
+  expect tab.texts(css(".figures")).join("").contains("· 1 strap · 1 brace · front axle")
+}
+
+test "a brace that's as long as the longest is called, and one that's longer isn't" {
+  back = [brace(1, :door)]
+  expect called(amps_and_subs(120, [middle(6)], back))[1] == "60 cm brace"
+  expect called(amps_and_subs(121, [middle(6)], back))
+    == ["Amps", "Hook in slot 6, middle rail", "Subs", "Tighten slot 6, middle rail"]
+}
+
+test "a brace on a strap ahead is called once the strap is tight, and an idle one is a caution" {
+  saved = amps_and_subs(90, [middle(2), middle(5)], [brace(1, :door), brace(2, :nose)])
+  expect called(saved) == [
+    "Amps",
+    "Strap slot 2, middle rail",
+    "30 cm brace",
+    "Between the strap at slot 2, middle rail and the front of Subs.",
+    "Subs",
+    "Strap slot 5, middle rail",
+  ]
+  caution = "The brace on the back of Amps is idle, since there's no gap."
+  expect told(saved) == ("Ready to drive", [caution])
+  tab = open_tab("/")
+  tab.set_printing(true)
+  expect tab.is_visible(caution) and tab.is_visible("30 cm brace")
+}
+
+test "an idle brace's caution says why it's idle" {
+  expect told(long_and_short([], [brace(2, :door)])).1[1..]
+    == ["The brace on the back of Short is idle, since it has nothing to bear on."]
+  expect told(braced_rack(91)).1[1..] == ["left", "right"].map(
+    side => "The brace on the {side} side of Rack is idle, since its gap of 92 cm is more than the longest brace."
+  )
+}
+
+test "a brace is called even if its case is loose" {
+  cubes = List.filled_by(3, at => put(crate(at + 1), 0, 20 * at, 60 * at))
+  expect called(drafted(cubes, braces: [brace(3, :left)]))[2..]
+    == ["40 cm brace", "Between the left wall and the left side of Case 3.", "Case 3"]
+}
+
+test "a brace is seen from the door once it has been called" {
+  tab = open_with(braced_rack(92))
+  tab.click("Loading calls")
+  expect tab.count(css(".door-view .brace")) == 2
+  tab.type("Call", "1")
+  expect tab.count(css(".door-view .brace")) == 1 and tab.count(css(".door-view .case")) == 0
+
+  // It's 32 cm from the nose and 45 to 55 up, and runs 92 cm from the left wall.
+  sides = ["x", "y", "width", "height"]
+  expect sides.map(name => tab.attribute(css(".door-view .brace rect"), name) else "")
+    == ["60", "101", "47", "5"]
 }

@@ -2,7 +2,7 @@ import json
 import test_tabs { BrowserTab, css, open_tab, role }
 import ./helpers { listed_names, open_with, saved_pack }
 import ./rules/cases { Case }
-import ./rules/fixtures { crate, drafted, put }
+import ./rules/fixtures { brace, crate, drafted, long_and_short, middle, put }
 
 with test_tabs
 
@@ -19,6 +19,38 @@ test "a pack that's saved to a file opens in another browser" {
   other = open_tab("/", browser: "phone")
   open_file(other, saved.body)
   expect listed_names(other) == ["Case 1", "Case 2"] and other.is_visible("1 of 2 aboard")
+}
+
+test "a file keeps the braces and the longest length" {
+  pack = Draft { ..long_and_short([middle(2)], [brace(2, :door)]), longest_brace: 45 }
+  tab = open_with(pack)
+  tab.click("Save to a file")
+  other = open_tab("/", browser: "phone")
+  open_file(other, tab.downloads()[0].body)
+  expect other.is_visible("Ready to drive") and other.value("Longest brace, cm") == "45"
+  expect saved_pack(other).braces == pack.braces
+}
+
+const saved_before_braces = """
+  \{"title":"","truck":\{"name":"7.5 t box truck","length":610,"width":244,"height":230,
+  "slot_spacing":30,"cab_reach":70,"wheelbase":450,"front":\{"empty":2350,"limit":3400},
+  "rear":\{"empty":1850,"limit":5000},"gross_limit":7500},
+  "cases":[\{"id":1,"name":"Case 1","department":"audio","length":60,"width":120,"height":100,
+  "weight":100,"tipping":"upright","stays_on_floor":false,"bears_nothing":false},
+  \{"id":2,"name":"Case 2","department":"audio","length":40,"width":120,"height":100,
+  "weight":100,"tipping":"upright","stays_on_floor":false,"bears_nothing":false}],
+  "placements":[\{"case_id":2,"stance":\{"pose":"wheels","is_turned":false},"x":0,"y":120,"z":0},
+  \{"case_id":1,"stance":\{"pose":"wheels","is_turned":false},"x":0,"y":0,"z":0}],
+  "straps":[\{"slot":2,"rail":"middle"}],"patience":2}
+  """
+
+test "a file that was saved before there were braces opens with none, and the same calls" {
+  tab = open_tab("/")
+  open_file(tab, saved_before_braces)
+  expect saved_pack(tab).braces == [] and tab.value("Longest brace, cm") == "60"
+  expect tab.is_visible("1 free to roll")
+  tab.click("Loading calls")
+  expect tab.texts(css(".calls b")) == ["Case 2", "Case 1", "Strap slot 2, middle rail"]
 }
 
 test "a file that isn't a pack changes nothing" {

@@ -1,4 +1,5 @@
 // What the crew chief can do to a case, and what she's told when it can't be done.
+import ./rules/braces { Brace }
 import ./rules/cases { Case, Stance }
 import ./rules/hand { Hand }
 import ./rules/moves { Spot }
@@ -45,6 +46,17 @@ pub fn stack(case: Case, base: Piece) {
   spot = moves.stacked_on(pick_up(case), base)
     else return session.refuse("{case.name} doesn't fit on {base.case.name}.")
   put_down(spot.hand, spot.corner)
+}
+
+// A brace may be added where it would be idle, since the next change may give it work to do.
+pub fn toggle_brace(brace: Brace) {
+  session.change(draft => {
+    if draft.braces.has(brace) {
+      draft.braces.retain(it => it != brace)
+    } else {
+      draft.braces.push(brace)
+    }
+  })
 }
 
 // Whatever was stacked on the case goes to the dock with it, unless something else holds it up.

@@ -1,6 +1,6 @@
 // The sentences that the page says about a plan.
 import ./rules/axles { Warning }
-import ./rules/braces { Brace, End }
+import ./rules/braces { Brace, End, Longest, Strut }
 import ./rules/burial { Burial }
 import ./rules/cases { Case }
 import ./rules/hand { Hand }
@@ -98,6 +98,13 @@ pub fn end_name(end: End) -> Text {
     :strap(run) => "the strap at {strap_name(run.strap)}"
     :case(piece) => piece.case.name
   }
+}
+
+// How long a brace is, in a few words.
+pub fn gap(measured: Strut?, longest: Longest) -> Text {
+  strut = measured else return "nothing there"
+  if strut.length == 0 { return "no gap" }
+  if strut.fits(longest) { "{strut.length} cm" } else { "{strut.length} cm, too long" }
 }
 
 pub fn idle(brace: Brace, plan: Plan, runs: [Run]) -> Text {

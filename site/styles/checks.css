@@ -47,7 +47,7 @@
   small { display: block; color: var(--muted-foreground) }
 }
 
-.patience {
+.setting {
   display: flex;
   align-items: center;
   justify-content: space-between;

@@ -72,6 +72,20 @@
   .rollers { gap: 2px }
 }
 
+.bracers {
+  display: flex;
+  flex-wrap: wrap;
+  gap: 6px;
+  align-items: center;
+
+  span::first-letter { text-transform: uppercase }
+  button small { font-weight: 400 }
+  button:not(.idle) small { color: var(--brace) }
+  button[aria-pressed=true] { border-color: var(--brace); background: var(--brace); color: #12151b }
+  button[aria-pressed=true] small { color: inherit }
+  button.idle[aria-pressed=true] { border: 1px dashed var(--caution); background: none; color: var(--caution) }
+}
+
 .checks {
   display: flex;
   flex-direction: column;

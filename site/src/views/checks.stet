@@ -62,6 +62,14 @@ pub view Faults() {
     for strap in report.fouled key (strap.slot, strap.rail) {
       <p class="alert danger">{wording.fouled(strap)}</p>
     }
+    <label class="setting">
+      "Longest brace, cm"
+      <input
+        inputmode="numeric"
+        value={session.current.longest_brace}
+        on.change={session.change(draft => draft.longest_brace = value)}
+      />
+    </label>
   </section>
   <section class="buried-cases">
     <h2>"Buried too deep" <Count number={report.buried.size}/></h2>
@@ -73,7 +81,7 @@ pub view Faults() {
         <Fault case={buried.case} detail={wording.burial(buried)}/>
       }
     </ul>
-    <label class="patience">
+    <label class="setting">
       "Cases the crew will set aside"
       <input
         inputmode="numeric"

@@ -20,7 +20,7 @@ pub view Help() {
     </ul>
     <p>
       <b>"Secured. "</b>
-      "A case needs a wall, a strap or a secured case within {slack} cm on all four sides, and anything under it has to be secured too. Small gaps add up, and a case that could run more than {most_play} cm as they close is loose. The door doesn't count. A tipped case, marked ↷, can slide, so it's held to the same rule."
+      "A case needs a wall, a strap or a secured case within {slack} cm on all four sides, or a brace that bears on one, and anything under it has to be secured too. Small gaps add up, and a case that could run more than {most_play} cm as they close is loose. The door doesn't count. A tipped case, marked ↷, can slide, so it's held to the same rule."
     </p>
     <p>
       <b>"Could topple. "</b>
@@ -31,12 +31,16 @@ pub view Help() {
       "The rails are {heights} cm above the floor. A strap goes from its slots round the back of the row beside them, and stops the cases that it's against from rolling back. It grips them sideways too, if they reach back to its slots. A strap that runs straight across also stops those behind it from rolling forward. If a case would cover its slots, the calls have it hooked in first, and tightened later."
     </p>
     <p>
+      <b>"Braces. "</b>
+      "Select a case to brace any of its sides. A brace reaches to the nearest wall, strap or case that would stop it, and leaves no gap. It's idle, and holds nothing, if there's no gap, if the gap is more than the longest brace, or if there's nothing to bear on."
+    </p>
+    <p>
       <b>"Buried. "</b>
       "The list of cases is in the order that the next hall needs the cases. Drag a row's handle to change it. A case is buried when too many that are needed later are on it or between it and the door."
     </p>
     <p>
       <b>"Not checked. "</b>
-      "The page doesn't know how strong a strap, a slot or a lid is, or whether a tall case could fall over. Its axle loads are estimates."
+      "The page doesn't know how strong a strap, a brace, a slot or a lid is, or whether a tall case could fall over. Its axle loads are estimates."
     </p>
     <h3>"Keys"</h3>
     <shortcuts.Sheet commands={keys.all}/>

@@ -1,10 +1,12 @@
-// The bar under the drawings, which describes the selected case and has the buttons that move it.
+// The bar under the drawings, which describes the selected case and has the buttons that move and
+// brace it.
 import icons { Icon }
 import widgets/menus
 import ../anchors
 import ../carry
 import ../editors
 import ../handling
+import ../rules/braces { Brace }
 import ../rules/cases { Case }
 import ../rules/moves
 import ../rules/piece { Piece }
@@ -21,7 +23,7 @@ pub view Inspector() {
       <StrapHint/>
     } else {
       <p class="muted">
-        "Drag a case from the list or around the truck. Drop it on another to stack it. Select one to turn or tip it."
+        "Drag a case from the list or around the truck. Drop it on another to stack it. Select one to turn, tip or brace it."
       </p>
     }
   </section>
@@ -61,6 +63,36 @@ view Selection(case: Case) {
       <Icon name={icons.pencil}/>"Edit"
     </button>
   </div>
+  if aboard is some(piece) {
+    <div class="bracers" role="group" aria-label="Braces">
+      <small>"Brace"</small>
+      for side in Way.all { <Bracer piece={piece} side={side}/> }
+    </div>
+  }
+}
+
+// It says how long the brace is, or would be, without waiting for a pointer to hover.
+view Bracer(piece: Piece, side: Way) {
+  plan = carry.shown
+  brace = Brace { case_id: piece.id(), side }
+  strut = braces.measured(plan.load, carry.report.runs, piece, side)
+  is_idle = not (strut is some(it) and it.fits(plan.longest_brace))
+  gap = wording.gap(strut, plan.longest_brace)
+
+  <button
+    class="small"
+    class.idle={is_idle}
+    aria-label="Brace the {side.side}"
+    aria-describedby="gap-{side.name}"
+    aria-pressed={plan.braces.has(brace)}
+    data-tip={strut.map(it => "It reaches to {wording.end_name(it.end)}")}
+    on.click={handling.toggle_brace(brace)}
+  >
+    <span>{side.side}</span>
+    <small id="gap-{side.name}">
+      if is_idle and plan.braces.has(brace) { "idle, {gap}" } else { {gap} }
+    </small>
+  </button>
 }
 
 view Mover(piece: Piece) {

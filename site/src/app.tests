@@ -1,6 +1,6 @@
-import test_tabs { css, open_tab }
+import test_tabs { BrowserTab, css, open_tab }
 import ./helpers { open_with }
-import ./rules/fixtures { crate, drafted, put }
+import ./rules/fixtures { brace, crate, drafted, long_and_short, middle, put }
 
 test "both views draw each case where it is" with test_tabs {
   tab = open_tab("/")
@@ -60,6 +60,37 @@ test "a loose case's arrows are on its open sides" with test_tabs {
     "translate(160 30) rotate(0)",
     "translate(130 60) rotate(90)",
   ]
+}
+
+// The x, y, width and height of the one brace that's found.
+fn bar(tab: BrowserTab, selector: Str) -> Text {
+  ["x", "y", "width", "height"]
+    .map(name => tab.attribute(css("{selector} rect"), name) else "")
+    .join(" ")
+}
+
+test "a brace is drawn across its gap in both views and on the map, and an idle one as a stub"
+    with test_tabs {
+  // Short is 40 cm long, and from 120 to 240 across. The strap is 90 cm up, and 60 from the nose.
+  tab = open_with(long_and_short([middle(2)], [brace(2, :door), brace(2, :left)]))
+  expect bar(tab, "#view-top .brace:not(.idle)") == "40 59 20 10"
+  expect bar(tab, "#view-side .brace:not(.idle)") == "40 135 20 10"
+  expect bar(tab, "#view-top .brace.idle") == "15 124 10 8"
+  expect bar(tab, "#view-side .brace.idle") == "15 175 10 10"
+  tab.click("Loading calls")
+  expect bar(tab, ".map .brace:not(.idle)") == "40 59 20 10"
+  expect bar(tab, ".map .brace.idle") == "15 124 10 8"
+}
+
+test "a brace between two cases is where they face each other, on its own case's map"
+    with test_tabs {
+  pieces = [put(crate(1), 0, 0), put(crate(2), 0, 0, 60), put(crate(3, height: 80), 90, 40)]
+  tab = open_with(drafted(pieces, braces: [brace(2, :door)]))
+  expect bar(tab, "#view-top .brace") == "60 189 30 10"
+  expect bar(tab, "#view-side .brace") == "60 155 30 10"
+  tab.click("Loading calls")
+  expect bar(tab, ".maps figure:last-child .brace") == "60 189 30 10"
+  expect tab.count(css(".map .brace")) == 1
 }
 
 test "both screens fit a phone" with test_tabs {

@@ -2,7 +2,7 @@ import json
 import test_tabs { BrowserTab, css, open_blank_tab, open_tab }
 import ./helpers { open_with, refusal, whereabouts }
 import ./rules/cases { Case }
-import ./rules/fixtures { crate, drafted, put }
+import ./rules/fixtures { brace, crate, drafted, put }
 import ./rules/straps { Strap }
 
 with test_tabs
@@ -47,6 +47,17 @@ test "the verdict follows a dragged case, by the straps that are in the truck" {
   expect tab.is_visible("Ready to drive")
   tab.press("escape")
   expect tab.is_visible("Not ready to drive")
+}
+
+test "a dragged case's brace is measured as it goes" {
+  tab = open_with(drafted([put(crate(1), 0, 0), put(crate(2), 300, 0)], braces: [brace(2, :nose)]))
+  tab.resize(1280, 800)
+  expect tab.count(css("#view-top .brace.idle")) == 1
+  carry_second(tab, 200.0, 100.0)
+  tab.point_at(top, 130.0, 214.0)
+  expect tab.attribute(css("#view-top .brace:not(.idle) rect"), "width") == "40"
+  tab.pointer_up()
+  expect tab.texts(css("#gap-nose")) == ["40 cm"]
 }
 
 test "a case that's taken by its corner moves as far as the pointer does" {

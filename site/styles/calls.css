@@ -38,8 +38,10 @@
   width: 100%;
 
   .wall { fill: none; stroke: #8d96a5; stroke-width: 5 }
-  rect { fill: color-mix(in srgb, var(--department) 60%, white); stroke: #12151b; stroke-width: 1.5 }
+  [data-department] rect { fill: color-mix(in srgb, var(--department) 60%, white); stroke: #12151b; stroke-width: 1.5 }
   text { fill: #12151b; font-size: 24px; font-weight: 700; text-anchor: middle }
+  .brace rect { stroke-width: 2 }
+  .brace.idle rect { fill: white; stroke: #c62820 }
   .slot-numbers text { fill: #4a505b; font-size: 15px; font-weight: 400 }
 }
 

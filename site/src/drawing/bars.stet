@@ -1,10 +1,13 @@
 // Where a brace is drawn. The rules give it only a length, so the rest is just for the picture.
 import ../rules/block { Block, Span }
-import ../rules/braces { Strut }
+import ../rules/braces { Brace, Strut }
+import ../rules/load { Load }
 import ../rules/securing { Way }
 
 // Two cases meet on at least this much, so a bar never sticks out past either.
 const thickness = 10
+
+const stub_length = 8
 
 // The bar is in the middle of the faces that meet, or at the height of its strap.
 pub fn working(strut: Strut) -> Block {
@@ -20,6 +23,12 @@ pub fn working(strut: Strut) -> Block {
   }
 
   bar(own, strut.side, strut.length, contact)
+}
+
+// An idle brace is a stub on the side of its case.
+pub fn idle(load: Load, brace: Brace) -> Block {
+  piece = load.find(brace.case_id) else panic("a plan's braces are on cases that are aboard")
+  bar(piece.block, brace.side, stub_length, piece.block)
 }
 
 fn bar(own: Block, side: Way, length: Int, contact: Block) -> Block {

@@ -1,10 +1,11 @@
 // One flat view of the truck and its load.
 import ../anchors
 import ../carry
+import ../drawing/bars
 import ../drawing/frame { Angle }
 import ../session
 import ./case_shape { CaseShape }
-import ./marks { BuriedMark, FouledStrap, LooseMark, Outline, StrapShape }
+import ./marks { BraceShape, BuriedMark, FouledStrap, LooseMark, Outline, StrapShape }
 import ./slots { SlotButtons, SlotNumbers }
 import ./truck_body { BodyFromAbove, BodyFromTheSide }
 
@@ -59,6 +60,12 @@ view Marks(angle: Angle) {
   <g class="marks" aria-hidden="true">
     for loose in report.loose key loose.piece.id() {
       <LooseMark angle={angle} truck={load.truck} loose={loose}/>
+    }
+    for strut in report.struts key (strut.piece.id(), strut.side) {
+      <BraceShape angle={angle} truck={load.truck} bar={bars.working(strut)}/>
+    }
+    for brace in report.idle key (brace.case_id, brace.side) {
+      <BraceShape angle={angle} truck={load.truck} bar={bars.idle(load, brace)} is_idle/>
     }
     for run in report.runs key (run.strap.slot, run.strap.rail) {
       <StrapShape angle={angle} truck={load.truck} run={run}/>

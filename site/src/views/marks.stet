@@ -1,6 +1,7 @@
-// What's drawn over the cases: straps, and signs on those that are loose or buried.
+// What's drawn over the cases: straps, braces, and signs on those that are loose or buried.
 import icons { Icon }
 import ../drawing/frame { Angle, Area }
+import ../rules/block { Block }
 import ../rules/securing { Way }
 import ../rules/straps { Run, Strap }
 import ../rules/survey { Loose }
@@ -35,6 +36,10 @@ pub view FouledStrap(angle: Angle, truck: Truck, strap: Strap) {
   y = if angle == :top { truck.width + 3 } else { truck.height - strap.rail.height }
 
   <path class="fouled" d="M {strap.anchor(truck) - 7} {y - 7} l 14 14 m 0 -14 l -14 14"/>
+}
+
+pub view BraceShape(angle: Angle, truck: Truck, bar: Block, is_idle: Bool = false) {
+  <g class="brace" class.idle={is_idle}><Outline area={frame.outline(angle, truck, bar)}/></g>
 }
 
 // An arrow points each way that the case can go.

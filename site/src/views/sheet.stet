@@ -1,5 +1,6 @@
 // The sheet of loading calls, as it's shown and printed.
 import ../call_wording
+import ../drawing/bars
 import ../drawing/frame
 import ../drawing/tiers
 import ../rules/calls { Call }
@@ -8,6 +9,7 @@ import ../rules/names
 import ../rules/piece { Piece }
 import ../session
 import ../wording { kilograms }
+import ./marks { BraceShape }
 import ./slots { SlotNumbers }
 
 pub view Sheet(calls: [Call]) {
@@ -66,7 +68,7 @@ view Cautions() {
 
 fn all_names(cases: [Case]) -> Text { "{wording.listed(cases.map(case => case.name))}." }
 
-// One tier from above, with the number of each case's call.
+// One tier from above, with the number of each case's call, and the braces on its cases.
 view TierMap(level: Int, tier: [Piece], calls: [Call]) {
   truck = session.current.load.truck
 
@@ -90,6 +92,16 @@ view TierMap(level: Int, tier: [Piece], calls: [Call]) {
           <rect x={area.x} y={area.y} width={area.width} height={area.height} rx="3"/>
           <text x={area.middle_x()} y={area.middle_y() + 8}>"{number}"</text>
         </g>
+      }
+      for at, call in calls key at {
+        if call is :brace(it) and tier.has(it.strut.piece) {
+          <BraceShape angle={:top} truck={truck} bar={bars.working(it.strut)}/>
+        }
+      }
+      for brace in session.report.idle key (brace.case_id, brace.side) {
+        if tier.any(piece => piece.id() == brace.case_id) {
+          <BraceShape angle={:top} truck={truck} bar={bars.idle(session.current.load, brace)} is_idle/>
+        }
       }
     </svg>
   </figure>

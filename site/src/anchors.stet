@@ -1,4 +1,5 @@
 // Putting straps in the wall's anchor slots, and taking them out.
+import ./rules/braces { Strut }
 import ./rules/straps { Rail, Slot, Strap }
 import ./rules/strapping
 import ./session
@@ -37,7 +38,15 @@ pub fn straps_for(anchor: Anchor) -> List<Strap> {
   if anchor.rail is some(rail) { return [Strap { slot: anchor.slot, rail }] }
   present = straps_in(anchor)
   if not present.is_empty() { return present }
-  strapping.useful_at(session.current.load, anchor.slot).map(run => run.strap)
+  struts = struts_with(straps.on_each_rail(anchor.slot))
+  strapping.useful_at(session.current.load, struts, anchor.slot).map(run => run.strap)
+}
+
+// The braces as they would lie if these straps were added.
+pub fn struts_with(added: [Strap]) -> List<Strut> {
+  plan = session.current
+  runs = straps.runs(plan.load, plan.straps + added)
+  braces.struts(plan.load, runs, plan.braces, plan.longest_brace)
 }
 
 pub fn toggle(anchor: Anchor) {

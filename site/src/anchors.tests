@@ -1,6 +1,6 @@
 import test_tabs { css, open_tab }
 import ./helpers { loose_cases, open_with, refusal, saved_pack }
-import ./rules/fixtures { crate, drafted, put }
+import ./rules/fixtures { brace, crate, drafted, middle, put }
 import ./rules/draft { Draft }
 
 with test_tabs
@@ -32,6 +32,29 @@ test "a slot in the top view straps every tier, and draws the straps round the r
     == "M 30 -3 V 1 H 60 V 243 H 30 v 4"
   tab.click("Strap at slot 1")
   expect loose_cases(tab).size == 2
+}
+
+test "a strap that a brace would bear on is against its case, and can be placed from above" {
+  tab = open_with(drafted([put(crate(1, 40, 240, 100), 0, 0)], braces: [brace(1, :door)]))
+  tab.click("Place straps")
+  for (slot, held) in [(3, "Case 1"), (4, "nothing")] {
+    tab.hover("Strap at slot {slot}")
+    expect tab.texts(css(".strap-hint")) == ["A strap at slot {slot} is up against {held}."]
+  }
+
+  // The brace bears on just one rail's strap, so the others would hold nothing.
+  tab.click("Strap at slot 3")
+  expect saved_pack(tab).straps == [Strap { slot: 3, rail: :low }]
+  expect tab.is_visible("Ready to drive")
+}
+
+test "a strap's call names a case whose brace bears on it" {
+  braces = [brace(1, :nose), brace(1, :door)]
+  pieces = [put(crate(1, 60, 240, 100), 100, 0)]
+  tab = open_with(drafted(pieces, straps: [middle(3), middle(6), middle(7)], braces: braces))
+  tab.click("Loading calls")
+  expect tab.texts(css(".strap-call p"))
+    == ["Straight across, ahead of Case 1.", "Behind Case 1.", "It isn't against any case."]
 }
 
 test "a strap that a case has fouled is reported, and can be taken off but not put back" {

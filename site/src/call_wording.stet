@@ -21,7 +21,7 @@ pub fn subject(call: Call) -> Text {
   }
 }
 
-pub fn directions(call: Call, load: Load) -> Text {
+pub fn directions(call: Call, load: Load, struts: [Strut]) -> Text {
   // A call begins with how the case stands in the plan, so an upright one is never called as
   // tipped.
   claim if call is :load(piece) {
@@ -34,7 +34,7 @@ pub fn directions(call: Call, load: Load) -> Text {
     :load(piece) =>
       "{stance(piece)}, {wording.footing(piece, load)}. {depth(piece)}, {lane(piece, load)}."
     :hook(run) => "Leave the strap slack along its line, {run.seam} cm from the nose."
-    :strap(run, _) => strap_path(run, load)
+    :strap(run, _) => strap_path(run, load, struts)
     :brace(it) => "Between {bearing(it.strut, it.first)} and {bearing(it.strut, it.second)}."
     :no_place(_) => "It has no place in the truck, and is still on the dock."
   }
@@ -71,9 +71,9 @@ fn lane(piece: Piece, load: Load) -> Text {
   "{piece.block.across.from} cm from the left wall"
 }
 
-fn strap_path(run: Run, load: Load) -> Text {
-  touched = strapping.touched(load, run)
-  behind = touched.filter(piece => run.presses_on(piece.block)).map(piece => piece.case)
+fn strap_path(run: Run, load: Load, struts: [Strut]) -> Text {
+  touched = strapping.touched(load, struts, run)
+  behind = touched.filter(piece => piece.block.along.to <= run.seam).map(piece => piece.case)
   if not behind.is_empty() { return "Behind {wording.names(behind)}." }
   if touched.is_empty() { return "It isn't against any case." }
   "Straight across, ahead of {wording.names(touched.map(piece => piece.case))}."

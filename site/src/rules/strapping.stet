@@ -1,30 +1,32 @@
 // Chooses straps for a load. It only proposes them, and `securing` says what they hold.
+import ./braces { Strut }
 import ./load { Load }
 import ./piece { Piece }
 import ./straps { Rail, Run, Slot, Strap }
 import ./securing
 import ./words
 
-// The pieces that a strap is up against.
-pub fn touched(load: Load, run: Run) -> List<Piece> {
-  load.pieces.filter(piece => run.touches(piece.block))
+// The pieces that a strap is up against, directly or through their braces.
+pub fn touched(load: Load, struts: [Strut], run: Run) -> List<Piece> {
+  braced = struts.filter(strut => strut.end == :strap(run)).map(strut => strut.piece)
+  load.pieces.filter(piece => run.touches(piece.block) or braced.has(piece))
 }
 
 // Those of the straps that are up against something.
-fn useful(load: Load, tried: [Strap]) -> List<Run> {
-  claim every run in result { words.is_against_a_case(run.strap, load) }
-  claim every strap in tried {
-    if words.is_against_a_case(strap, load) {
-      any run in result { run.strap == strap }
-    }
+fn useful(load: Load, struts: [Strut], tried: [Run]) -> List<Run> {
+  claim every run: Run {
+    result.has(run) == (tried.has(run) and words.is_against_a_case(run, load, struts))
   }
 
-  straps.runs(load, tried).filter(run => load.pieces.any(piece => run.touches(piece.block)))
+  tried.filter(run => {
+    load.pieces.any(piece => run.touches(piece.block)) or struts.any(it => it.end == :strap(run))
+  })
 }
 
-// A strap on each of a slot's rails where it would be up against something.
-pub fn useful_at(load: Load, slot: Slot) -> List<Run> {
-  useful(load, Rail.all.map(rail => Strap { slot, rail }))
+// A strap on each of a slot's rails where it would be up against something. The struts are as they
+// would be with a strap on all three.
+pub fn useful_at(load: Load, struts: [Strut], slot: Slot) -> List<Run> {
+  useful(load, struts, straps.runs(load, straps.on_each_rail(slot)))
 }
 
 // Keeps those that were `placed` against a case, and adds enough to secure all that straps can,
@@ -33,14 +35,14 @@ pub fn useful_at(load: Load, slot: Slot) -> List<Run> {
 // and are easy to reach.
 pub fn enough_for(load: Load, placed: [Strap] = []) -> List<Strap> {
   // A strap that's there already stays just when it's against a case.
-  claim every strap in placed { result.has(strap) == words.is_against_a_case(strap, load) }
+  claim every strap in placed { result.has(strap) == words.stops_a_case(strap, load) }
 
   extra = plenty_for(load).filter(run => not placed.has(run.strap))
-  var kept = useful(load, placed) + extra
+  var kept = useful(load, [], straps.runs(load, placed)) + extra
   most = securing.secured(load, kept, [])
   for run in extra.sorted_by(it => (it.anchor < it.seam, -it.strap.rail.height, it.anchor)) {
     invariant every strap in placed {
-      (any it in kept { it.strap == strap }) == words.is_against_a_case(strap, load)
+      (any it in kept { it.strap == strap }) == words.stops_a_case(strap, load)
     }
 
     others = kept.filter(it => it != run)
@@ -52,7 +54,7 @@ pub fn enough_for(load: Load, placed: [Strap] = []) -> List<Strap> {
 
 // A strap wherever one could help.
 pub fn plenty_for(load: Load) -> List<Run> {
-  without_doubles(load, straps.slots(load.truck).flat_map(slot => useful_at(load, slot)))
+  without_doubles(load, straps.slots(load.truck).flat_map(slot => useful_at(load, [], slot)))
 }
 
 // Several slots often lead to the same seam. Of those that grip the most cases, this keeps the last

@@ -28,6 +28,8 @@ pub fn slots(truck: Truck) -> List<Slot> {
   List.filled_by(truck.length / truck.slot_spacing, index => index + 1)
 }
 
+pub fn on_each_rail(slot: Slot) -> List<Strap> { Rail.all.map(rail => Strap { slot, rail }) }
+
 pub fn Strap.anchor(self, truck: Truck) -> Int { @slot * truck.slot_spacing }
 
 // Leads the strap back to the first line across the truck that no case straddles at its height.

@@ -128,12 +128,13 @@ pub spec fn strap_stops(run: Run, block: Block, way: Way) -> Bool {
 }
 
 // Whether the strap has a clear line, and stops some case there in some way.
-pub spec fn is_against_a_case(strap: Strap, load: Load) -> Bool {
-  any run: Run {
-    run.strap == strap and is_led_right(run, load) and any piece in load.pieces {
-      any way: Way { strap_stops(run, piece.block, way) }
-    }
-  }
+pub spec fn stops_a_case(strap: Strap, load: Load) -> Bool {
+  any run: Run { run.strap == strap and is_led_right(run, load) and is_against_a_case(run, load, []) }
+}
+
+pub spec fn is_against_a_case(run: Run, load: Load, struts: [Strut]) -> Bool {
+  (any piece in load.pieces { any way: Way { strap_stops(run, piece.block, way) } })
+    or any strut in struts { strut.end == :strap(run) }
 }
 
 pub spec fn case_stops(other: Block, block: Block, way: Way) -> Bool {

@@ -53,7 +53,7 @@ view Rehearsal(all: [Call]) {
   <div class="now-calling">
     <small>"Call {@number} of {all.size}"</small>
     <b>{call_wording.subject(call)}</b>
-    <p>{call_wording.directions(call, session.current.load)}</p>
+    <p>{call_wording.directions(call, session.current.load, session.report.struts)}</p>
   </div>
   <div class="transport">
     <button on.click={play_or_pause()}>

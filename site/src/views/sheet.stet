@@ -121,7 +121,7 @@ view CallLine(number: Int, call: Call) {
     <div>
       <b>{call_wording.subject(call)}</b>
       if case is some(it) { " " <small>{kilograms(it.weight)}</small> }
-      <p>{call_wording.directions(call, session.current.load)}</p>
+      <p>{call_wording.directions(call, session.current.load, session.report.struts)}</p>
     </div>
   </li>
 }

@@ -1,7 +1,9 @@
 // The anchor slots in the walls.
 import ../anchors { Anchor }
 import ../drawing/frame { Angle }
-import ../rules/straps { Rail }
+import ../rules/piece { Piece }
+import ../rules/strapping
+import ../rules/straps { Rail, Run }
 import ../rules/truck { Truck }
 import ../session
 import ../wording
@@ -61,8 +63,13 @@ fn place_of(anchor: Anchor) -> Text {
 live aimed_runs =
   straps.runs(session.current.load, anchors.aimed.map(it => anchors.straps_for(it)) else [])
 
-live aimed_pieces =
-  session.current.load.pieces.filter(piece => @aimed_runs.any(run => run.touches(piece.block)))
+live aimed_pieces = touched_by(@aimed_runs)
+
+fn touched_by(runs: [Run]) -> List<Piece> {
+  (load, struts) = (session.current.load, anchors.struts_with(runs.map(run => run.strap)))
+  touched = runs.flat_map(run => strapping.touched(load, struts, run))
+  load.pieces.filter(piece => touched.has(piece))
+}
 
 // Shows where the strap that's aimed at lies, and which cases it's up against.
 view Preview(angle: Angle) {

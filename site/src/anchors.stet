@@ -1,7 +1,7 @@
 // Putting straps in the wall's anchor slots, and taking them out.
 import ./rules/braces { Strut }
 import ./rules/straps { Rail, Slot, Strap }
-import ./rules/strapping
+import ./rules/strapping { Tackle }
 import ./session
 import ./wording
 
@@ -68,12 +68,14 @@ pub fn toggle(anchor: Anchor) {
 }
 
 pub fn strap_all() {
-  chosen = strapping.enough_for(session.current.load, placed: session.current.straps)
-  session.change(draft => draft.straps = chosen)
+  plan = session.current
+  placed = Tackle { straps: plan.straps, braces: plan.braces }
+  chosen = strapping.enough_for(plan.load, plan.longest_brace, placed: placed)
+  session.change(draft => (draft.straps, draft.braces) = (chosen.straps, chosen.braces))
   loose = session.report.loose.map(it => it.piece.case)
   if not loose.is_empty() {
     session.refuse(
-      "No strap can secure {wording.names(loose)}. Close up the gaps, and even out the rows."
+      "No strap or brace can secure {wording.names(loose)}. Close up the gaps, and even out the rows."
     )
   }
 }

@@ -1,6 +1,6 @@
 import test_tabs { css, open_tab }
 import ./helpers { loose_cases, open_with, refusal, saved_pack }
-import ./rules/fixtures { brace, crate, drafted, middle, put }
+import ./rules/fixtures { brace, crate, drafted, middle, named, put }
 import ./rules/draft { Draft }
 
 with test_tabs
@@ -77,18 +77,47 @@ test "selecting a case goes back to moving cases" {
 }
 
 test "the page straps what it can, and says what it can't" {
-  tab = open_with(drafted([put(crate(1), 0, 0), put(crate(2), 200, 0)]))
+  // Case 2 is under the lowest rail, and too far from anything for a brace.
+  tab = open_with(drafted([put(crate(1), 0, 0), put(crate(2, height: 20), 200, 0)]))
   tab.click("Strap it for me")
   expect loose_cases(tab) == ["Case 2 Can roll forward, back or right."]
-  expect refusal(tab).starts_with("No strap can secure Case 2.")
+  expect refusal(tab).starts_with("No strap or brace can secure Case 2.")
 }
 
 test "Strap it for me keeps a strap that's against a loose case, and drops one that's against none" {
   (near, far) = (Strap { slot: 2, rail: :middle }, Strap { slot: 10, rail: :middle })
-  tab = open_with(drafted([put(crate(1, 54, 60, 100), 6, 92)], straps: [near, far]))
+  pack = drafted([put(crate(1, 49, 60, 100), 11, 92)], straps: [near, far])
+  tab = open_with(Draft { ..pack, longest_brace: 10 })
   tab.click("Strap it for me")
   expect saved_pack(tab).straps == [near]
   expect loose_cases(tab) == ["Case 1 Can roll forward."]
+}
+
+test "Strap it for me braces just the case that no strap can reach, and then changes nothing" {
+  pieces = [
+    put(named("Wardrobe", crate(1, 60, 240, 160)), 0, 0),
+    put(named("Keys", crate(2, 60, 240, 40)), 0, 0, 160),
+    put(named("Tower", crate(3, 60, 240, 200)), 80, 0),
+  ]
+  tab = open_with(drafted(pieces))
+  tab.click("Strap it for me")
+  once = saved_pack(tab)
+  expect tab.is_visible("Ready to drive") and once.straps.size == 2 and once.braces.size == 1
+  tab.click("Strap it for me")
+  expect saved_pack(tab) == once
+  tab.click("Loading calls")
+  expect tab.texts(css(".brace-call :is(b, p)"))
+    == ["20 cm brace", "Between the back of Keys and the front of Tower."]
+  tab.click("Undo")
+  expect saved_pack(tab) == drafted(pieces) and tab.is_disabled("Undo")
+}
+
+test "Strap it for me keeps a spare brace and a strap that one bears on, and drops an idle one" {
+  working = [brace(1, :door), brace(1, :right)]
+  pieces = [put(crate(1, 40, 240, 100), 0, 0)]
+  tab = open_with(drafted(pieces, straps: [middle(3)], braces: working + [brace(1, :nose)]))
+  tab.click("Strap it for me")
+  expect saved_pack(tab) == drafted(pieces, straps: [middle(3)], braces: working)
 }
 
 test "Strap it for me keeps a spare strap, drops a fouled one, and adds the one that's missing" {

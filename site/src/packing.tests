@@ -1,7 +1,7 @@
 import test_tabs { becomes_true, css, open_tab }
-import ./helpers { open_with }
+import ./helpers { open_with, saved_pack }
 import ./rules/cases { Case }
-import ./rules/fixtures { crate, drafted }
+import ./rules/fixtures { brace, crate, drafted, put }
 
 with test_tabs
 
@@ -12,8 +12,17 @@ test "the page packs an empty truck, as one step" {
   tab.click("Pack it for me")
   expect becomes_true(10s, () => tab.is_visible("Packed and strapped."))
   expect tab.is_visible("27 of 27 aboard") and tab.is_visible("Ready to drive")
+  expect saved_pack(tab).braces == []
   tab.click("Undo")
   expect tab.is_visible("0 of 27 aboard")
+}
+
+test "the packing starts afresh, with none of the braces that were there" {
+  pieces = [put(crate(1, 60, 240, 100), 300, 0)]
+  tab = open_with(drafted(pieces, braces: [brace(1, :right)]))
+  tab.click("Pack it for me")
+  expect becomes_true(10s, () => tab.is_visible("Packed and strapped."))
+  expect saved_pack(tab).braces == []
 }
 
 test "the page names a case that it found no room for" {

@@ -66,6 +66,31 @@ pub fn uneven_rows(queue: [Parked]) -> Load {
   loaded(pieces)
 }
 
+pub type Side = Int where 20 <= it <= 130
+pub type Across = Int where 0 <= it <= 224
+pub data Gear { length: Side, width: Side, height: Side, y: Across, is_stacked: Bool }
+
+// Each case is pushed in until it touches, or is stacked on the last. Any that can't stay is left
+// out.
+pub fn mixed_gear(queue: [Gear]) -> Load {
+  var load = Load.empty(truck.box_truck), last: Piece? = none
+  for id, gear in queue {
+    case = crate(id, gear.length, gear.width, gear.height)
+    piece = if gear.is_stacked and last is some(base) {
+      put(case, base.corner().x, base.corner().y, base.block.up.to)
+    } else {
+      lane = put(case, 0, min(gear.y, 244 - gear.width))
+      ahead = load.pieces.filter(it => it.block.across.overlaps(lane.block.across))
+      put(case, ahead.map(it => it.block.along.to).max() else 0, lane.corner().y)
+    }
+
+    load = loaded(load.pieces + [piece]) catch _ { continue }
+    last = piece
+  }
+
+  load
+}
+
 // The cases are needed in the order of their ids.
 pub fn drafted(pieces: [Piece], on_dock: [Case] = [], straps: [Strap] = [], braces: [Brace] = []) -> Draft {
   cases = (pieces.map(piece => piece.case) + on_dock).sorted_by(case => case.id)

@@ -26,7 +26,7 @@ pub fn styles(truck: Truck) -> List<Style> {
   all
 }
 
-// The least is the best. It counts the cases left on the dock, those that can't be secured, the
+// The least is the best. It counts the cases left on the dock, those that straps can't secure, the
 // axle warnings, the buried cases, the cases that have to be lifted or tipped, and then the length.
 pub type Marks = (Int, Int, Int, Int, Int, Int)
 pub data Attempt { load: Load, marks: Marks }
@@ -45,11 +45,12 @@ pub fn attempt(plan: Plan, style: Style) -> Attempt {
   Attempt { load, marks }
 }
 
-// Takes the best of the attempts, finds room for what it left out, and straps it.
+// Takes the best of the attempts, finds room for what it left out, and straps and braces it.
 pub fn finish(plan: Plan, attempts: [Attempt]) -> Plan {
   best = attempts.min_by(it => it.marks) else return plan
   load = with_leftovers(best.load, plan.cases)
-  plan.repacked(load, strapping.enough_for(load), [])
+  tackle = strapping.enough_for(load, plan.longest_brace)
+  plan.repacked(load, tackle.straps, tackle.braces)
 }
 
 fn in_rows(plan: Plan, style: Style) -> Load {

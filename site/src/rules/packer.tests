@@ -10,7 +10,7 @@ fn packed(entered: Draft) -> Plan {
 
 test "the sample is packed with nothing loose, buried or overloaded" {
   survey = Survey.of(packed(sample.tour()))
-  expect survey.is_roadworthy() and survey.buried == []
+  expect survey.is_roadworthy() and survey.buried == [] and survey.struts == []
 }
 
 test "cases are stacked when the floor won't hold them all" {
@@ -26,6 +26,15 @@ test "a case that can't fit stays on the dock, and the rest are packed" {
 test "short cases aren't all put in one lane, where their gaps would add up" {
   cases = List.filled_by(14, id => crate(id, 62 + id % 2 * 5, 120, 140))
   expect Survey.of(packed(drafted([], on_dock: cases))).is_roadworthy()
+}
+
+test "a case that straps can't secure is braced, if the longest brace allows" {
+  // Case 2 is too low for any rail, and is left 30 cm from the right wall.
+  entered =
+    drafted([], on_dock: [crate(1, 50, 120, 100), crate(2, 50, 130, 20), crate(3, 50, 70, 100)])
+  braced = Survey.of(packed(entered))
+  expect braced.is_roadworthy() and braced.struts.map(it => (it.piece.id(), it.length)) == [(2, 30)]
+  expect packed(Draft { ..entered, longest_brace: 29 }).braces == []
 }
 
 type Side = Int where 10 <= it <= 150

@@ -1,9 +1,10 @@
-// Chooses straps for a load. It only proposes them, and `securing` says what they hold.
-import ./braces { Strut }
+// Chooses straps and braces for a load. It only proposes them, and `securing` says what they hold.
+import ./braces { Brace, Longest, Strut }
 import ./load { Load }
 import ./piece { Piece }
-import ./straps { Rail, Run, Slot, Strap }
-import ./securing
+import ./straps { Run, Slot, Strap }
+import ./securing { Way }
+import ./thinning { Fit, Goal }
 import ./words
 
 // The pieces that a strap is up against, directly or through their braces.
@@ -29,30 +30,70 @@ pub fn useful_at(load: Load, struts: [Strut], slot: Slot) -> List<Run> {
   useful(load, struts, straps.runs(load, straps.on_each_rail(slot)))
 }
 
-// Keeps those that were `placed` against a case, and adds enough to secure all that straps can,
-// with none to spare. It begins with a strap everywhere, and takes each away if the rest can do
-// without it. The straight and the high ones are tried first, which leaves straps that pull tight
-// and are easy to reach.
-pub fn enough_for(load: Load, placed: [Strap] = []) -> List<Strap> {
-  // A strap that's there already stays just when it's against a case.
-  claim every strap in placed { result.has(strap) == words.stops_a_case(strap, load) }
+pub data Tackle { straps: List<Strap> = [], braces: List<Brace> = [] }
 
-  extra = plenty_for(load).filter(run => not placed.has(run.strap))
-  var kept = useful(load, [], straps.runs(load, placed)) + extra
-  most = securing.secured(load, kept, [])
-  for run in extra.sorted_by(it => (it.anchor < it.seam, -it.strap.rail.height, it.anchor)) {
-    invariant every strap in placed {
-      (any it in kept { it.strap == strap }) == words.stops_a_case(strap, load)
-    }
-
-    others = kept.filter(it => it != run)
-    if securing.still_held(load, others, [], most).size == most.size { kept = others }
+// Keeps what was `placed` and is of use, and adds enough to secure all that a strap in every slot
+// and a brace on every side would, with none to spare.
+pub fn enough_for(load: Load, longest: Longest, placed: Tackle = Tackle {}) -> Tackle {
+  // A strap that's there already stays if it stops a case, and no strap is left against none.
+  claim every strap in placed.straps {
+    if words.stops_a_case(strap, load) { result.straps.has(strap) }
   }
 
-  kept.map(run => run.strap)
+  claim every strap in result.straps {
+    words.stops_a_case(strap, load) or words.bears_a_brace(strap, load, result.braces, longest)
+  }
+
+  // A brace that's there already stays just when it doesn't end up idle.
+  claim every brace in placed.braces {
+    every piece in load.pieces {
+      if piece.case.id == brace.case_id {
+        result.braces.has(brace)
+          != words.is_idle(load, straps.runs(load, result.straps), piece.block, brace.side, longest)
+      }
+    }
+  }
+
+  kept = against_cases(load, longest, Fit {
+    runs: straps.runs(load, placed.straps),
+    braces: placed.braces,
+  })
+
+  extra = additions(load, longest, Fit { runs: kept, braces: placed.braces })
+  all = Fit { runs: kept + extra.runs, braces: placed.braces + extra.braces }
+  chosen = against_cases(load, longest, all).map(run => run.strap)
+  struts = braces.struts(load, straps.runs(load, chosen), all.braces, longest)
+  Tackle { straps: chosen, braces: struts.map(strut => strut.brace()) }
 }
 
-// A strap wherever one could help.
+fn against_cases(load: Load, longest: Longest, fit: Fit) -> List<Run> {
+  useful(load, braces.struts(load, fit.runs, fit.braces, longest), fit.runs)
+}
+
+// It begins with a strap in every slot and a brace on every side, and takes each away if the rest
+// can do without it. The braces go first, so none is left where straps can do the job.
+fn additions(load: Load, longest: Longest, kept: Fit) -> Fit {
+  most = Fit {
+    runs: straps.runs(load, straps.slots(load.truck).flat_map(slot => straps.on_each_rail(slot))),
+    braces: load.pieces.flat_map(piece => Way.all.map(side => Brace { case_id: piece.id(), side })),
+  }
+
+  goal = Goal.of(load, longest, kept, most)
+  if goal.is_met_with(Fit {}) { return Fit {} }
+
+  added =
+    goal.needed_braces(Fit { ..most, braces: most.braces.filter(it => not kept.braces.has(it)) })
+  struts = braces.struts(load, most.runs, kept.braces + added, longest)
+  plenty = plenty_for(load)
+  borne_on =
+    most.runs.filter(run => not plenty.has(run) and struts.any(it => it.end == :strap(run)))
+  goal.thinned(Fit {
+    runs: (plenty + borne_on).filter(run => not kept.runs.has(run)),
+    braces: added,
+  })
+}
+
+// A strap wherever one could help without a brace.
 pub fn plenty_for(load: Load) -> List<Run> {
   without_doubles(load, straps.slots(load.truck).flat_map(slot => useful_at(load, [], slot)))
 }

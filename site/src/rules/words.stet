@@ -1,7 +1,7 @@
 // What README.md means by its words, for the claims to use. Nothing here is built, and nothing here
 // calls the code or reads its constants. So a slip in the code can't change both sides of a claim.
 import ./block { Block, Span }
-import ./braces { End, Strut }
+import ./braces { Brace, End, Strut }
 import ./cases { Pose, Tipping }
 import ./load { Load }
 import ./piece { Piece }
@@ -135,6 +135,18 @@ pub spec fn stops_a_case(strap: Strap, load: Load) -> Bool {
 pub spec fn is_against_a_case(run: Run, load: Load, struts: [Strut]) -> Bool {
   (any piece in load.pieces { any way: Way { strap_stops(run, piece.block, way) } })
     or any strut in struts { strut.end == :strap(run) }
+}
+
+// Whether one of the braces fills the gap between its case and the strap.
+pub spec fn bears_a_brace(strap: Strap, load: Load, braces: [Brace], longest: Int) -> Bool {
+  any strut: Strut {
+    strut.end is :strap(run)
+      and run.strap == strap
+      and is_led_right(run, load)
+      and load.pieces.has(strut.piece)
+      and braces.has(Brace { case_id: strut.piece.case.id, side: strut.side })
+      and 0 < gap_to_strap(run, strut.piece.block, strut.side) <= longest
+  }
 }
 
 pub spec fn case_stops(other: Block, block: Block, way: Way) -> Bool {

@@ -14,7 +14,10 @@ pub fn working(strut: Strut) -> Block {
   own = strut.piece.block
   contact = match strut.end {
     :wall(_) => own
-    :strap(run) => Block { ..own, up: Span { from: run.strap.rail.height, to: run.strap.rail.height } }
+    :strap(run) => Block {
+      ..own,
+      up: Span { from: run.strap.rail.height, to: run.strap.rail.height },
+    }
     :case(other) => Block {
       along: shared(own.along, other.block.along),
       across: shared(own.across, other.block.across),

@@ -30,8 +30,8 @@ pub fn Strut.brace(self) -> Brace { Brace { case_id: @piece.case.id, side: @side
 // A brace that doesn't fit is idle.
 pub fn Strut.fits(self, longest: Longest) -> Bool { 0 < @length <= longest }
 
-// What the brace holds the block against, if it stops it in that way. One that bears on a case stops
-// that case too.
+// What the brace holds the block against, if it stops it in that way. One that bears on a case
+// stops that case too.
 pub fn Strut.holds(self, block: Block, way: Way) -> End? {
   if @side == way and @piece.block == block { return @end }
   if @side == securing.opposite(way) and @end is :case(other) and other.block == block {

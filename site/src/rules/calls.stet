@@ -7,6 +7,8 @@ import ./plan { Plan }
 import ./straps { Run }
 import ./words
 
+part proofs/calls
+
 // A strap whose slots would be covered is hooked in early, and then its own call just tightens it.
 // A case that has no place yet is called last, so that nobody drives off without noticing it.
 pub type Call =
@@ -31,6 +33,12 @@ pub fn Call.tightens(self, run: Run) -> Bool { self is :strap(it, _) and it == r
 
 // A wall is there from the start, and a strap once it's tightened.
 fn Call.puts_in(self, end: End) -> Bool {
+  claim result == match self {
+    :load(piece) => end == :case(piece)
+    :strap(run, _) => end == :strap(run)
+    :hook(_) | :brace(_) | :no_place(_) => false
+  }
+
   match end {
     :wall(_) => false
     :strap(run) => @tightens(run)
@@ -40,6 +48,8 @@ fn Call.puts_in(self, end: End) -> Bool {
 
 // Whether this calls a brace that has the strut's two ends.
 pub fn Call.braces(self, strut: Strut) -> Bool {
+  claim result == (self is :brace(it) and words.has_ends(strut, it.first, it.second))
+
   self is :brace(it)
     and [(it.first, it.second), (it.second, it.first)].has((:case(strut.piece), strut.end))
 }
@@ -132,17 +142,21 @@ spec fn is_in(calls: [Call], made: Int, end: End) -> Bool {
   end is :wall(_) or any at in 0..made { calls[at].puts_in(end) }
 }
 
-// A brace comes after its first end and just before its second, ahead of any hooks there.
+// Whether this position is just before the end's call, and ahead of any hooks there.
+spec fn is_just_before(calls: [Call], at: Size, end: End) -> Bool {
+  not is_in(calls, at, end)
+    and (at == 0 or calls[at - 1] is not :hook(_))
+    and any next in at..calls.size {
+      calls[next].puts_in(end)
+        and every between in at..next { calls[between] is :brace(_) | :hook(_) }
+    }
+}
+
+// A brace comes after its first end, and just before its second.
 spec fn has_braces_in_their_turn(calls: [Call]) -> Bool {
   every at, call in calls {
     if call is :brace(it) {
-      is_in(calls, at, it.first)
-        and not is_in(calls, at, it.second)
-        and (at == 0 or calls[at - 1] is not :hook(_))
-        and any next in at..calls.size {
-          calls[next].puts_in(it.second)
-            and every between in at..next { calls[between] is :brace(_) | :hook(_) }
-        }
+      is_in(calls, at, it.first) and is_just_before(calls, at, it.second)
     }
   }
 }
@@ -158,16 +172,18 @@ spec fn is_in_no_later(calls: [Call], a: End, b: End) -> Bool {
   }
 }
 
-// Braces before the same call go in the order of their first ends.
-spec fn has_braces_in_order(calls: [Call]) -> Bool {
+// Braces before the same call go in the order that their first ends have among the other calls.
+spec fn has_braces_in_order(calls: [Call], others: [Call]) -> Bool {
   every at in 1..calls.size {
     if calls[at - 1] is :brace(earlier) and calls[at] is :brace(later) {
-      is_in_no_later(calls, earlier.first, later.first)
+      is_in_no_later(others, earlier.first, later.first)
     }
   }
 }
 
 pub fn loading_calls(plan: Plan) -> List<Call> {
+  spec others = calls_aboard(plan.load, plan.runs())
+
   // Every case appears exactly once.
   claim every case in plan.cases { result.count(call => call.names(case.id)) == 1 }
 
@@ -189,11 +205,14 @@ pub fn loading_calls(plan: Plan) -> List<Call> {
   // Every brace that isn't idle is called once, after one of its ends is in and before the other.
   claim every strut in plan.struts() { result.count(call => call.braces(strut)) == 1 }
   claim has_braces_in_their_turn(result)
-  claim has_braces_in_order(result)
+  claim has_braces_in_order(result, others)
 
   // Braces make no difference to the other calls.
   claim result.filter(call => call is not :brace(_))
-    == calls_aboard(plan.load, plan.runs()) + plan.dock().map(case => Call.no_place(case))
+    == others + plan.dock().map(case => Call.no_place(case))
+  claim if plan.braces.is_empty() {
+    result == others + plan.dock().map(case => Call.no_place(case))
+  }
 
   // Nothing else is called, and the cases that have no place come last.
   claim every at, call in result {
@@ -205,7 +224,13 @@ pub fn loading_calls(plan: Plan) -> List<Call> {
     }
   }
 
-  var calls = with_braces(calls_aboard(plan.load, plan.runs()), plan.struts())
+  (runs, struts) = (plan.runs(), plan.struts())
+  unbraced = calls_aboard(plan.load, runs)
+  prove every strut in struts { has_both_ends(unbraced, strut) } by {
+    ends_are_called(plan.load, runs, unbraced, strut)
+  }
+
+  var calls = with_braces(unbraced, struts)
   calls.extend(plan.dock().map(case => Call.no_place(case)))
   prove every case in plan.cases { calls.count(call => call.names(case.id)) == 1 } by {
     is_aboard_or_on_the_dock(plan, case)
@@ -234,25 +259,98 @@ proof fn is_aboard_or_on_the_dock(plan: Plan, case: Case) {
 
 // Puts each brace in among the other calls. Two with the same ends are one brace.
 fn with_braces(others: [Call], struts: [Strut]) -> List<Call> {
+  proved require every call in others { call is not :brace(_) }
+  proved require every strut in struts { has_both_ends(others, strut) }
+  claim only_adds_braces(others, result)
+  claim every id: Int {
+    result.count(call => call.names(id)) == others.count(call => call.names(id))
+  }
+
+  claim every run: Run {
+    result.count(call => call.tightens(run)) == others.count(call => call.tightens(run))
+  }
+
+  claim every strut in struts { result.count(call => call.braces(strut)) == 1 }
+  claim every call in result {
+    if call is :brace(it) { struts.has(it.strut) and call.braces(it.strut) }
+  }
+
+  claim has_braces_in_their_turn(result)
+  claim has_braces_in_order(result, others)
+
   var calls = List<Call>()
   calls.extend(others)
-  for bracing in struts.map(it => in_turn(others, it)).sorted_by(it => turn(others, it.first)) {
+  waiting = bracings(others, struts)
+  for done, bracing in waiting {
+    invariant only_adds_braces(others, calls)
+    invariant every it in waiting { is_in_turn(calls, it) }
+    invariant every call in calls {
+      if call is :brace(it) { waiting[..done].has(it) }
+    }
+
+    invariant every strut: Strut { calls.count(call => call.braces(strut)) <= 1 }
+    invariant every it in waiting[..done] { calls.count(call => call.braces(it.strut)) == 1 }
+    invariant has_braces_in_their_turn(calls)
+    invariant has_braces_in_order(calls, others)
+
     if calls.any(call => call.braces(bracing.strut)) { continue }
-    var at = turn(calls, bracing.second)
-    while at > 0 and calls[at - 1] is :hook(_) { at -= 1 }
+    at = place_before(calls, bracing.second)
+    spec before = calls
     calls.insert(at, :brace(bracing))
+    proof adds_one_more(others, before, calls, at, bracing)
+    prove every it in waiting { is_in_turn(calls, it) } by {
+      stays_in_turn(before, calls, at, bracing, it)
+    }
+
+    proof comes_in_its_turn(before, calls, at, bracing)
+    proof comes_in_order(others, before, calls, at, bracing)
+    proof is_called_once(before, calls, at, bracing)
   }
 
   calls
 }
 
+// The struts in the order of their first ends.
+fn bracings(calls: [Call], struts: [Strut]) -> List<Bracing> {
+  proved require every strut in struts { has_both_ends(calls, strut) }
+  claim every strut in struts {
+    any it in result { it.strut == strut }
+  }
+
+  claim every it in result {
+    struts.has(it.strut) and Call.brace(it).braces(it.strut) and is_in_turn(calls, it)
+  }
+
+  claim every later in 0..result.size {
+    every earlier in 0..later {
+      is_in_no_later(calls, result[earlier].first, result[later].first)
+    }
+  }
+
+  struts.map(it => in_turn(calls, it)).sorted_by(it => turn(calls, it.first))
+}
+
 fn in_turn(calls: [Call], strut: Strut) -> Bracing {
+  proved require has_both_ends(calls, strut)
+  claim result.strut == strut and Call.brace(result).braces(strut) and is_in_turn(calls, result)
+
   own = End.case(strut.piece)
   if turn(calls, own) < turn(calls, strut.end) {
     Bracing { strut, first: own, second: strut.end }
   } else {
     Bracing { strut, first: strut.end, second: own }
   }
+}
+
+// The position just before the end's call, and ahead of any hooks there.
+fn place_before(calls: [Call], end: End) -> Size {
+  proved require end is not :wall(_)
+  claim result < calls.size
+    and is_just_before(calls, result, end)
+    and calls[result] is not :brace(_)
+
+  next = turn(calls, end)
+  calls[..next].find_last_where(call => call is not :hook(_)).map(at => at + 1) else 0
 }
 
 // The position of the call that puts the end in. The walls come before any call.

@@ -92,7 +92,12 @@ pub fn mixed_gear(queue: [Gear]) -> Load {
 }
 
 // The cases are needed in the order of their ids.
-pub fn drafted(pieces: [Piece], on_dock: [Case] = [], straps: [Strap] = [], braces: [Brace] = []) -> Draft {
+pub fn drafted(
+  pieces: [Piece],
+  on_dock: [Case] = [],
+  straps: [Strap] = [],
+  braces: [Brace] = [],
+) -> Draft {
   cases = (pieces.map(piece => piece.case) + on_dock).sorted_by(case => case.id)
   var draft = Draft { truck: truck.box_truck, cases, straps, braces }
   draft.arrange(pieces)

@@ -4,6 +4,7 @@ import ./cases { Case }
 import ./draft { Draft, Patience }
 import ./load { Load }
 import ./piece { Piece }
+import ./securing { Way }
 import ./straps { Run, Strap }
 import ./words
 
@@ -170,5 +171,18 @@ pub fn Plan.runs(self) -> List<Run> {
 
 // The braces that aren't idle.
 pub fn Plan.struts(self) -> List<Strut> {
+  claim every strut in result {
+    @braces.has(Brace { case_id: strut.piece.case.id, side: strut.side })
+      and words.is_fitted(strut, @load, @runs(), @longest_brace)
+  }
+
+  claim every piece in @load.pieces {
+    every side: Way {
+      (any strut in result { strut.piece == piece and strut.side == side })
+        == (@braces.has(Brace { case_id: piece.case.id, side })
+          and not words.is_idle(@load, @runs(), piece.block, side, @longest_brace))
+    }
+  }
+
   braces.struts(@load, @runs(), @braces, @longest_brace)
 }

@@ -82,7 +82,9 @@ fn Bay.can_secure(self, block: Block) -> Bool {
     and play <= most_play
 }
 
-fn Bay.play(self, block: Block) -> Int? { securing.least_play(@truck, [], [], @ahead, block, :nose) }
+fn Bay.play(self, block: Block) -> Int? {
+  securing.least_play(@truck, [], [], @ahead, block, :nose)
+}
 
 // How far the next row could run forward, if it leaned on just this block. One that's short of the
 // row's depth adds a gap.

@@ -14,10 +14,10 @@ part proofs/securing
 
 // `side` is what the side of a case that faces that way is called.
 pub table Way | label: Str | side: Str {
-  nose        | "forward" | "front"
-  door        | "back" | "back"
-  left        | "left" | "left side"
-  right       | "right" | "right side"
+  nose        | "forward"  | "front"
+  door        | "back"     | "back"
+  left        | "left"     | "left side"
+  right       | "right"    | "right side"
 }
 
 pub table opposite(way: Way) -> Way {
@@ -117,6 +117,11 @@ pub proof fn nothing_gets_far(load: Load, runs: [Run], struts: [Strut], piece: P
         and (words.meets_case(piece.block, way, 6, other.block)
           or words.is_braced_to(struts, other.block, piece.block, way))
     }
+
+  prove words.is_stopped(load.truck, runs, struts, secured(load, runs, struts), piece.block, way)
+  prove every other in secured(load, runs, struts) {
+    if words.leans_on(struts, other.block, piece.block, way) { other != piece }
+  }
 }
 
 // A brace never secures a case by itself. Take the braces away, and a case that was called secured
@@ -132,6 +137,19 @@ pub proof fn no_brace_holds_by_itself(plan: Plan, piece: Piece, way: Way) {
         other != piece and words.meets_case(piece.block, way, gap + 1, other.block)
       }
   }
+
+  is_stopped_nearby(plan.load, plan.runs(), plan.struts(), plan.longest_brace, held, piece, way)
+}
+
+// In a pack with no braces, the words on stopping and play come down to walls, straps and gaps.
+pub proof fn no_braces_change_nothing(plan: Plan, other: Block, block: Block, way: Way) {
+  spec struts = plan.struts()
+
+  require plan.braces.is_empty()
+
+  claim not words.is_braced_to_the_truck(struts, block, way)
+  claim words.leans_on(struts, other, block, way) == words.case_stops(other, block, way)
+  claim words.gap_left(struts, other, block, way) == words.gap_to_case(other, block, way)
 }
 
 // Whatever play is taken to mean, if the secured cases are all thrown one way at once, none goes
@@ -259,7 +277,7 @@ pub fn least_play(
   var options =
     runs.filter(it => strap_stops(it, block, way)).map(it => gap_to_strap(it, block, way))
   if wall_stops(truck, block, way) { options.push(gap_to_wall(truck, block, way)) }
-  options.extend(struts.filter_map(strut => play_through(strut, measured, block, way)))
+  options.extend(plays_through(struts, measured, block, way))
   spec fixed = options
   for other, play in measured {
     invariant every option: Int {
@@ -288,11 +306,23 @@ pub fn least_play(
 }
 
 // A brace leaves the block just the play of whatever is at its other end.
-fn play_through(strut: Strut, measured: Map<Block, Int>, block: Block, way: Way) -> Int? {
-  match try strut.holds(block, way) {
+fn plays_through(struts: [Strut], measured: Map<Block, Int>, block: Block, way: Way) -> List<Int> {
+  claim every option in result {
+    (option == 0 and words.is_braced_to_the_truck(struts, block, way))
+      or any other, play in measured {
+        option == play and words.is_braced_to(struts, other, block, way)
+      }
+  }
+
+  claim if words.is_braced_to_the_truck(struts, block, way) { result.has(0) }
+  claim every other, play in measured {
+    if words.is_braced_to(struts, other, block, way) { result.has(play) }
+  }
+
+  struts.filter_map(strut => match try strut.holds(block, way) {
     :wall(_) | :strap(_) => 0
     :case(other) => try measured.get(other.block)
-  }
+  })
 }
 
 // The ways in which nothing at all is in the block's path.

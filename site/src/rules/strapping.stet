@@ -41,7 +41,8 @@ pub fn enough_for(load: Load, longest: Longest, placed: Tackle = Tackle {}) -> T
   }
 
   claim every strap in result.straps {
-    words.stops_a_case(strap, load) or words.bears_a_brace(strap, load, result.braces, longest)
+    words.stops_a_case(strap, load)
+      or words.bears_a_brace(strap, load, straps.runs(load, result.straps), result.braces, longest)
   }
 
   // A brace that's there already stays just when it doesn't end up idle.
@@ -54,20 +55,87 @@ pub fn enough_for(load: Load, longest: Longest, placed: Tackle = Tackle {}) -> T
     }
   }
 
-  kept = against_cases(load, longest, Fit {
-    runs: straps.runs(load, placed.straps),
-    braces: placed.braces,
-  })
-
-  extra = additions(load, longest, Fit { runs: kept, braces: placed.braces })
-  all = Fit { runs: kept + extra.runs, braces: placed.braces + extra.braces }
-  chosen = against_cases(load, longest, all).map(run => run.strap)
+  all = completed(load, longest, Tackle { ..placed, straps: against_cases(load, longest, placed) })
+  chosen = against_cases(load, longest, all)
   struts = braces.struts(load, straps.runs(load, chosen), all.braces, longest)
+  proof still_bear(
+    load,
+    longest,
+    straps.runs(load, all.straps),
+    straps.runs(load, chosen),
+    all.braces,
+    struts.map(strut => strut.brace()),
+  )
   Tackle { straps: chosen, braces: struts.map(strut => strut.brace()) }
 }
 
-fn against_cases(load: Load, longest: Longest, fit: Fit) -> List<Run> {
-  useful(load, braces.struts(load, fit.runs, fit.braces, longest), fit.runs)
+// Taking other straps away leaves a brace on its own strap.
+proof fn still_bear(
+  load: Load,
+  longest: Int,
+  runs: [Run],
+  fewer: [Run],
+  all: [Brace],
+  working: [Brace],
+) {
+  require every run in fewer { runs.has(run) }
+  require every run in runs {
+    if fewer.any(it => it.strap == run.strap) { fewer.has(run) }
+  }
+
+  require every brace in all {
+    every piece in load.pieces {
+      if piece.case.id == brace.case_id
+          and not words.is_idle(load, fewer, piece.block, brace.side, longest) {
+        working.has(brace)
+      }
+    }
+  }
+
+  claim every run in fewer {
+    if words.bears_a_brace(run.strap, load, runs, all, longest) {
+      words.bears_a_brace(run.strap, load, fewer, working, longest)
+    }
+  }
+
+  prove every strut: Strut {
+    if words.is_fitted(strut, load, runs, longest) and strut.end is :strap(run) and fewer.has(run) {
+      words.is_fitted(strut, load, fewer, longest)
+        and not words.is_idle(load, fewer, strut.piece.block, strut.side, longest)
+    }
+  }
+}
+
+// Those of the straps that are against a case.
+fn against_cases(load: Load, longest: Longest, tackle: Tackle) -> List<Strap> {
+  claim every strap in tackle.straps {
+    if words.stops_a_case(strap, load) { result.has(strap) }
+  }
+
+  claim every strap in result {
+    tackle.straps.has(strap) and not words.is_fouled(strap, load)
+  }
+
+  claim every strap in result {
+    words.stops_a_case(strap, load)
+      or words.bears_a_brace(strap, load, straps.runs(load, tackle.straps), tackle.braces, longest)
+  }
+
+  runs = straps.runs(load, tackle.straps)
+  struts = braces.struts(load, runs, tackle.braces, longest)
+  useful(load, struts, runs).map(run => run.strap)
+}
+
+fn completed(load: Load, longest: Longest, kept: Tackle) -> Tackle {
+  claim every strap in kept.straps { result.straps.has(strap) }
+  claim every brace in kept.braces { result.braces.has(brace) }
+
+  extra =
+    additions(load, longest, Fit { runs: straps.runs(load, kept.straps), braces: kept.braces })
+  Tackle {
+    straps: kept.straps + extra.runs.map(run => run.strap),
+    braces: kept.braces + extra.braces,
+  }
 }
 
 // It begins with a strap in every slot and a brace on every side, and takes each away if the rest

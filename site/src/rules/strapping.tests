@@ -84,6 +84,12 @@ fn check_choice(load: Load, longest: Longest, placed: Tackle) {
     expect not has_all(secured_by(plan, every_strap, others), most)
   }
 
+  // A strap that was against a case goes only if it would now be against none.
+  for run in held.filter(it => not plan.straps.has(it.strap)) {
+    put_back = plan.repacked(load, plan.straps + [run.strap], plan.braces)
+    expect touched(load, put_back.struts(), run).is_empty()
+  }
+
   // Nothing is left idle, and a second press changes nothing.
   expect plan.struts().size == plan.braces.size
   expect plan.runs().count(run => not touched(load, plan.struts(), run).is_empty())

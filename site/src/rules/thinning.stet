@@ -12,6 +12,7 @@ pub data Fit { runs: List<Run> = [], braces: List<Brace> = [] }
 
 // The `wanted` pieces have to stay secured, and what's `kept` is never taken away.
 pub type Goal { load: Load, longest: Longest, kept: Fit, wanted: List<Piece>, has_outsiders: Bool }
+  claim every piece in @wanted { @load.pieces.has(piece) }
 
 // The goal is to secure all that `most` would.
 pub fn Goal.of(load: Load, longest: Longest, kept: Fit, most: Fit) -> Goal {
@@ -92,7 +93,14 @@ fn stopped_by(strut: Strut) -> List<(Block, Way)> {
 
 // Measures the block's play again, now that it has lost something that stopped it, and then that of
 // those that lean on it. That's far quicker than measuring the whole load for each brace.
-fn stays_held(truck: Truck, runs: [Run], struts: [Strut], edit plays: Map<Block, Int>, block: Block, way: Way) -> Bool {
+fn stays_held(
+  truck: Truck,
+  runs: [Run],
+  struts: [Strut],
+  edit plays: Map<Block, Int>,
+  block: Block,
+  way: Way,
+) -> Bool {
   // A block that has no play was loose already.
   before = plays.get(block) else return true
   play = securing.least_play(truck, runs, struts, plays, block, way) else return false
@@ -102,7 +110,9 @@ fn stays_held(truck: Truck, runs: [Run], struts: [Strut], edit plays: Map<Block,
   plays[block] = play
   var leaning = plays.keys().filter(other => securing.case_stops(block, other, way))
   for strut in struts {
-    if strut.holds(block, securing.opposite(way)) is some(:case(other)) { leaning.push(other.block) }
+    if strut.holds(block, securing.opposite(way)) is some(:case(other)) {
+      leaning.push(other.block)
+    }
   }
 
   leaning.all(other => stays_held(truck, runs, struts, edit plays, other, way))

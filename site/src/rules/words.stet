@@ -129,23 +129,30 @@ pub spec fn strap_stops(run: Run, block: Block, way: Way) -> Bool {
 
 // Whether the strap has a clear line, and stops some case there in some way.
 pub spec fn stops_a_case(strap: Strap, load: Load) -> Bool {
-  any run: Run { run.strap == strap and is_led_right(run, load) and is_against_a_case(run, load, []) }
+  any run: Run {
+    run.strap == strap and is_led_right(run, load) and is_against_a_case(run, load, [])
+  }
 }
 
 pub spec fn is_against_a_case(run: Run, load: Load, struts: [Strut]) -> Bool {
-  (any piece in load.pieces { any way: Way { strap_stops(run, piece.block, way) } })
-    or any strut in struts { strut.end == :strap(run) }
+  (any piece in load.pieces {
+    any way: Way { strap_stops(run, piece.block, way) }
+  }) or any strut in struts { strut.end == :strap(run) }
 }
 
-// Whether one of the braces fills the gap between its case and the strap.
-pub spec fn bears_a_brace(strap: Strap, load: Load, braces: [Brace], longest: Int) -> Bool {
+// Whether one of the braces isn't idle, and has nothing nearer to bear on than this strap.
+pub spec fn bears_a_brace(
+  strap: Strap,
+  load: Load,
+  runs: [Run],
+  braces: [Brace],
+  longest: Int,
+) -> Bool {
   any strut: Strut {
     strut.end is :strap(run)
       and run.strap == strap
-      and is_led_right(run, load)
-      and load.pieces.has(strut.piece)
       and braces.has(Brace { case_id: strut.piece.case.id, side: strut.side })
-      and 0 < gap_to_strap(run, strut.piece.block, strut.side) <= longest
+      and is_fitted(strut, load, runs, longest)
   }
 }
 
@@ -295,6 +302,10 @@ pub spec fn bears_right(strut: Strut, load: Load, runs: [Run]) -> Bool {
     })
 }
 
+pub spec fn has_ends(strut: Strut, a: End, b: End) -> Bool {
+  (a == :case(strut.piece) and b == strut.end) or (a == strut.end and b == :case(strut.piece))
+}
+
 pub spec fn is_in_the_load(strut: Strut, load: Load) -> Bool {
   load.pieces.has(strut.piece) and (if strut.end is :case(other) { load.pieces.has(other) })
 }
@@ -394,7 +405,9 @@ pub spec fn could_topple(pieces: [Piece], block: Block) -> Bool {
 
 // Whether the block stays where it is, so long as the pieces in `held` do.
 pub spec fn is_held(load: Load, runs: [Run], struts: [Strut], held: [Piece], block: Block) -> Bool {
-  (every way: Way { has_play_within(load.truck, runs, struts, held, block, way, 15) })
+  (every way: Way {
+    has_play_within(load.truck, runs, struts, held, block, way, 15)
+  })
     and every under in load.pieces {
       if rests_on(block, under.block) { held.has(under) }
     }

@@ -100,7 +100,12 @@ view TierMap(level: Int, tier: [Piece], calls: [Call]) {
       }
       for brace in session.report.idle key (brace.case_id, brace.side) {
         if tier.any(piece => piece.id() == brace.case_id) {
-          <BraceShape angle={:top} truck={truck} bar={bars.idle(session.current.load, brace)} is_idle/>
+          <BraceShape
+            angle={:top}
+            truck={truck}
+            bar={bars.idle(session.current.load, brace)}
+            is_idle
+          />
         }
       }
     </svg>

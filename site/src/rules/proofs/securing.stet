@@ -183,3 +183,35 @@ proof fn goes_within_its_play(
       or words.meets_case(block, way, gap + 1, other.block)
   }
 }
+
+proof fn is_stopped_nearby(
+  load: Load,
+  runs: [Run],
+  struts: [Strut],
+  longest: Int,
+  held: [Piece],
+  piece: Piece,
+  way: Way,
+) {
+  require longest >= 10 and words.is_inside(load.truck, piece.block)
+  require every strut in struts { words.is_fitted(strut, load, runs, longest) }
+  require words.is_stopped(load.truck, runs, struts, held, piece.block, way)
+  claim any gap in 0..=longest {
+    words.meets_wall_or_strap(load.truck, runs, piece.block, way, gap + 1) or any other in held {
+      other != piece and words.meets_case(piece.block, way, gap + 1, other.block)
+    }
+  }
+
+  spec block = piece.block
+  if held.first_where(other => words.leans_on(struts, other.block, block, way)) is some(other) {
+    spec gap = words.gap_to_case(other.block, block, way)
+    prove 0 <= gap <= longest and other != piece
+    prove words.meets_case(block, way, gap + 1, other.block)
+  } else if struts.first_where(
+    it => it.piece.block == block and it.side == way and it.end is not :case(_)
+  ) is some(strut) {
+    prove words.meets_wall_or_strap(load.truck, runs, block, way, strut.length + 1)
+  } else {
+    prove words.meets_wall_or_strap(load.truck, runs, block, way, 5 + 1)
+  }
+}

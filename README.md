@@ -14,7 +14,7 @@ It opens on a sample that's nearly packed. **New pack** starts an empty one. Tha
 1. **Add the cases,** and choose or enter the truck. Drag a row's handle to set the order in which the next hall needs them.
 2. **Drag cases into the top or side view.** Drop one on another to stack it. Select one to roll, turn or tip it, by the buttons or with the arrow keys, R and T. A stack moves with its bottom case, and Tip passes over a pose that there's no room for.
 3. **Place straps** by pressing the wall's anchor slots.
-4. **Brace the gaps that are left.** A selected case has a button for each side, which says how long a brace there would be. Press it to add the brace, and again to take it off. The longest brace is set under the list of loose cases.
+4. **Brace the gaps that are left.** A selected case has a button for each side, which says how long a brace there would be. Press it to add the brace, and again to take it off. The longest brace is set above the list of loose cases.
 5. **Watch the checks.** The axle loads, the loose cases and the buried ones follow the drag.
 6. **Open Loading calls** to step through the load as it's seen from the door, and to print the sheet.
 

@@ -75,11 +75,11 @@ test "a brace is drawn across its gap in both views and on the map, and an idle 
   tab = open_with(long_and_short([middle(2)], [brace(2, :door), brace(2, :left)]))
   expect bar(tab, "#view-top .brace:not(.idle)") == "40 59 20 10"
   expect bar(tab, "#view-side .brace:not(.idle)") == "40 135 20 10"
-  expect bar(tab, "#view-top .brace.idle") == "15 124 10 8"
-  expect bar(tab, "#view-side .brace.idle") == "15 175 10 10"
+  expect bar(tab, "#view-top .brace.idle") == "5 124 10 8"
+  expect bar(tab, "#view-side .brace.idle") == "5 200 10 10"
   tab.click("Loading calls")
   expect bar(tab, ".map .brace:not(.idle)") == "40 59 20 10"
-  expect bar(tab, ".map .brace.idle") == "15 124 10 8"
+  expect bar(tab, ".map .brace.idle") == "5 124 10 8"
 }
 
 test "a brace between two cases is where they face each other, on its own case's map"

@@ -27,7 +27,7 @@ test "a file keeps the braces and the longest length" {
   tab.click("Save to a file")
   other = open_tab("/", browser: "phone")
   open_file(other, tab.downloads()[0].body)
-  expect other.is_visible("Ready to drive") and other.value("Longest brace, cm") == "45"
+  expect other.is_visible("Ready to drive") and other.value("Longest brace, 10 to 120 cm") == "45"
   expect saved_pack(other).braces == pack.braces
 }
 
@@ -47,7 +47,7 @@ const saved_before_braces = """
 test "a file that was saved before there were braces opens with none, and the same calls" {
   tab = open_tab("/")
   open_file(tab, saved_before_braces)
-  expect saved_pack(tab).braces == [] and tab.value("Longest brace, cm") == "60"
+  expect saved_pack(tab).braces == [] and tab.value("Longest brace, 10 to 120 cm") == "60"
   expect tab.is_visible("1 free to roll")
   tab.click("Loading calls")
   expect tab.texts(css(".calls b")) == ["Case 2", "Case 1", "Strap slot 2, middle rail"]

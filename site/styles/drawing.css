@@ -46,7 +46,7 @@
 }
 
 .brace :is(rect, polygon) { fill: var(--brace); stroke: #12151b; stroke-width: 0.7; rx: 0 }
-.brace.idle rect { fill: #12151b99; stroke: var(--caution); stroke-width: 1.5; stroke-dasharray: 3 2 }
+.brace.idle rect { fill: #12151b; stroke: var(--caution); stroke-width: 2; stroke-dasharray: 3 1.5 }
 
 .fouled { stroke: var(--alarm); stroke-width: 4; stroke-linecap: round }
 

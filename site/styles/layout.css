@@ -59,7 +59,7 @@
   display: grid;
   gap: 7px;
   align-content: center;
-  min-height: 100px;
+  min-height: 134px;
   padding: 8px 14px;
   border-top: 1px solid var(--border);
   background: var(--sidebar);
@@ -72,13 +72,13 @@
   .rollers { gap: 2px }
 }
 
+/* Its height is fixed, so that the drawings don't move as the gaps change. */
 .bracers {
-  display: flex;
-  flex-wrap: wrap;
+  display: grid;
+  grid-template-columns: repeat(4, minmax(0, 140px));
   gap: 6px;
-  align-items: center;
 
-  span::first-letter { text-transform: uppercase }
+  button { flex-direction: column; gap: 0; height: 38px; padding: 0; line-height: 1.2 }
   button small { font-weight: 400 }
   button:not(.idle) small { color: var(--brace) }
   button[aria-pressed=true] { border-color: var(--brace); background: var(--brace); color: #12151b }

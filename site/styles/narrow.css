@@ -24,6 +24,7 @@
   .toolbar .segmented > * { flex: 1 }
   .toolbar > button { padding-inline: 4px }
   .toolbar > button svg { display: none }
+  .bracers { grid-template-columns: 1fr 1fr }
   .paper { padding: 10px }
   .sheet { padding: 14px }
   .sheet h2 small { display: block; margin: 0 }

@@ -28,10 +28,13 @@ pub fn working(strut: Strut) -> Block {
   bar(own, strut.side, strut.length, contact)
 }
 
-// An idle brace is a stub on the side of its case.
+// An idle brace is a stub on the side of its case. It's off center, to leave room for the case's
+// name and its arrows.
 pub fn idle(load: Load, brace: Brace) -> Block {
   piece = load.find(brace.case_id) else panic("a plan's braces are on cases that are aboard")
-  bar(piece.block, brace.side, stub_length, piece.block)
+  own = piece.block
+  corner = Block { along: half(own.along), across: half(own.across), up: half(own.up) }
+  bar(own, brace.side, stub_length, corner)
 }
 
 fn bar(own: Block, side: Way, length: Int, contact: Block) -> Block {
@@ -45,6 +48,8 @@ fn bar(own: Block, side: Way, length: Int, contact: Block) -> Block {
 }
 
 fn shared(a: Span, b: Span) -> Span { Span { from: max(a.from, b.from), to: min(a.to, b.to) } }
+
+fn half(span: Span) -> Span { Span { ..span, to: span.from + span.size() / 2 } }
 
 fn core(span: Span) -> Span {
   from = (span.from + span.to - thickness) / 2

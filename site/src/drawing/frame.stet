@@ -74,11 +74,11 @@ pub fn outline(angle: Angle, truck: Truck, block: Block) -> Area {
   }
 }
 
-// `clear` is a part of `area` that no nearer piece or strap hides, which is where its name can go.
+// `clear` is a part of `area` that no nearer piece, strap or brace hides, which is where its name can go.
 pub data Sighting { piece: Piece, area: Area, clear: Area, is_covered: Bool = false }
 
 // The pieces from the farthest to the nearest, which is the order to draw them in.
-pub fn sightings(angle: Angle, load: Load, runs: [Run]) -> List<Sighting> {
+pub fn sightings(angle: Angle, load: Load, runs: [Run], bars: [Block]) -> List<Sighting> {
   var seen = List<Sighting>()
   for piece in load.pieces.sorted_by(it => nearness(angle, it.block)) {
     area = outline(angle, load.truck, piece.block)
@@ -88,6 +88,11 @@ pub fn sightings(angle: Angle, load: Load, runs: [Run]) -> List<Sighting> {
     }
 
     seen.push(Sighting { piece, area, clear: area })
+  }
+
+  for bar in bars {
+    area = outline(angle, load.truck, bar)
+    for edit sighting in seen { sighting.clear = sighting.clear.without(area) }
   }
 
   if angle == :top { return seen }

@@ -48,6 +48,14 @@ pub view Faults() {
 
   <section class="loose-cases">
     <h2>"Free to roll" <Count number={report.loose.size}/></h2>
+    <label class="setting">
+      "Longest brace, 10 to 120 cm"
+      <input
+        inputmode="numeric"
+        value={session.current.longest_brace}
+        on.change={session.change(draft => draft.longest_brace = value)}
+      />
+    </label>
     if report.loose.is_empty() {
       <p class="muted">
         if is_empty { "Nothing is aboard yet." } else { "Every case aboard is secured." }
@@ -62,14 +70,6 @@ pub view Faults() {
     for strap in report.fouled key (strap.slot, strap.rail) {
       <p class="alert danger">{wording.fouled(strap)}</p>
     }
-    <label class="setting">
-      "Longest brace, cm"
-      <input
-        inputmode="numeric"
-        value={session.current.longest_brace}
-        on.change={session.change(draft => draft.longest_brace = value)}
-      />
-    </label>
   </section>
   <section class="buried-cases">
     <h2>"Buried too deep" <Count number={report.buried.size}/></h2>

@@ -65,7 +65,6 @@ view Selection(case: Case) {
   </div>
   if aboard is some(piece) {
     <div class="bracers" role="group" aria-label="Braces">
-      <small>"Brace"</small>
       for side in Way.all { <Bracer piece={piece} side={side}/> }
     </div>
   }
@@ -88,7 +87,7 @@ view Bracer(piece: Piece, side: Way) {
     data-tip={strut.map(it => "It reaches to {wording.end_name(it.end)}")}
     on.click={handling.toggle_brace(brace)}
   >
-    <span>{side.side}</span>
+    "Brace the {side.side}"
     <small id="gap-{side.name}">
       if is_idle and plan.braces.has(brace) { "idle, {gap}" } else { {gap} }
     </small>

@@ -10,7 +10,7 @@ with test_tabs
 fn gaps(tab: BrowserTab) -> List<Text> { tab.texts(css(".bracers button small")) }
 
 fn set_longest(tab: BrowserTab, typed: Str) {
-  tab.type("Longest brace, cm", typed)
+  tab.type("Longest brace, 10 to 120 cm", typed)
   tab.press("enter")
 }
 
@@ -67,7 +67,7 @@ test "the longest brace can be set from 10 to 120 whole cm" {
   }
 
   tab.click("Undo")
-  expect tab.value("Longest brace, cm") == "120"
+  expect tab.value("Longest brace, 10 to 120 cm") == "120"
 }
 
 test "a reload and another tab have the braces and the longest length" {
@@ -76,9 +76,9 @@ test "a reload and another tab have the braces and the longest length" {
   tab.click("Select Short")
   tab.click("Brace the back")
   set_longest(other, "45")
-  expect other.is_visible("Ready to drive") and tab.value("Longest brace, cm") == "45"
+  expect other.is_visible("Ready to drive") and tab.value("Longest brace, 10 to 120 cm") == "45"
   tab.reload()
-  expect tab.is_visible("Ready to drive") and tab.value("Longest brace, cm") == "45"
+  expect tab.is_visible("Ready to drive") and tab.value("Longest brace, 10 to 120 cm") == "45"
 }
 
 test "a brace goes when its case is unloaded, and only undo brings it back" {
@@ -91,4 +91,13 @@ test "a brace goes when its case is unloaded, and only undo brings it back" {
   tab.click("Unload")
   tab.click("Load Short")
   expect saved_pack(tab).braces == [] and tab.is_visible("2 of 2 aboard")
+}
+
+test "the drawings stay where they are when a case is selected, however much its braces say" {
+  tab = open_with(braced_rack(91))
+  tab.resize(each(1110, 1400), 800)
+  before = tab.bounding_box(css("#view-top"))
+  tab.click("Select Rack")
+  tab.click("Brace the front")
+  expect tab.bounding_box(css("#view-top")) == before
 }

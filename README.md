@@ -20,7 +20,7 @@ It opens on a sample that's nearly packed. **New pack** starts an empty one. Tha
 
 **Pack it for me** and **Strap it for me** do steps 2 to 4, by rule of thumb. The packing does best with cases of like sizes, and may miss a pack that exists. Both secure every case that a strap in every slot and a brace on every side would. They add braces only where straps can't do the job, and no strap or brace to spare, though another choice might need fewer.
 
-Pack it for me starts afresh. Strap it for me keeps your braces, less any that end up idle. It keeps each strap that's against a case and drops the others, along with any whose only brace ends up on a strap that had to be added. Pressing it again changes nothing.
+Pack it for me starts afresh. Strap it for me keeps your braces, less any that end up idle. It keeps each strap that's against a case and drops the others, along with any whose only brace ends up on a strap that had to be added. Pressing it again changes nothing. Very rarely, a strap that one case needs takes over a brace that alone held another, and leaves that one loose.
 
 The last 200 changes can be undone, until the page is reloaded or another tab changes the pack. A dialog won't save over a case, a truck or a pack that another tab has changed since it was opened. A pack can also be saved to a file.
 
@@ -30,7 +30,7 @@ The brief leaves these open, so they're decisions.
 
 - A case **rests on** a lid that's level with its base or up to 2 cm lower. It needs such lids under two thirds of it.
 - A case **blocks** one that's nearer the nose in the same lane, unless that one can be passed over it. An arrangement with no possible loading order is refused.
-- A case is **secured** if it's stopped forward, back, left and right within 5 cm, has no more than 15 cm of play in any of those ways, couldn't topple, and all that it rests on is secured. Two cases have to meet on 10 cm each way. The door stops nothing. A tipped case can slide, so it's held to the same rule.
+- A case is **secured** if it's stopped forward, back, left and right, within 5 cm or by a brace, has no more than 15 cm of play in any of those ways, couldn't topple, and all that it rests on is secured. Two cases have to meet on 10 cm each way. The door stops nothing. A tipped case can slide, so it's held to the same rule.
 - A case's **play** in one way is its gap to a wall or strap that stops it, or its gap to a secured case that stops it plus that case's play, whichever is least. A strap's sideways grip leaves none, and a brace leaves no gap. The list of loose cases gives each play of more than 15 cm, which it measures through loose cases too. If no chain of cases ends at a wall or a strap, there's no distance to give.
 - A stacked case **could topple** if its middle is outside the smallest rectangle around the floor cases that carry it, directly or through others. The edge counts as inside. **This is the only test of balance.** It takes no account of weights, heights, braking or corners.
 - A **strap** is on one of three rails, at 25, 90 and 150 cm. It's led from its slots to the first clear line across the truck, up to 120 cm behind them. It stops the cases just ahead of that line from going back. It **grips** those of them that reach back to its slots or past them, which stops them from going sideways. If it's straight, it also stops those just behind it from going forward. One with no clear line holds nothing, and is a warning on the sheet in place of a call.
@@ -49,7 +49,7 @@ The brief leaves these open, so they're decisions.
 - **Ready to drive** means that every case is aboard and secured, no strap is fouled, no weight limit is passed, and the front axle has a fifth of the weight or more. Buried cases don't count against it.
 - If a change to a case or the truck leaves a case unable to stand where it was, that case goes back to the dock, and the page says so.
 
-The page doesn't know the strength of a strap, a brace, a slot or a lid, or whether a tall case could fall over. It takes each case's weight to be at its middle, and the truck to be a plain box on two axles. The three trucks that it offers have typical figures, not real plates.
+**A brace's strength isn't checked.** Nor does the page know the strength of a strap, a slot or a lid, or whether a tall case could fall over. It takes each case's weight to be at its middle, and the truck to be a plain box on two axles. The three trucks that it offers have typical figures, not real plates.
 
 ## What's proved
 
@@ -58,24 +58,28 @@ The claims hold for every pack, however it was made or opened. They're in site/s
 **The calls**
 
 - **Every case appears exactly once in the loading calls, after anything it rests on and anything it would block** (calls.stet). It can be carried straight in, at the height where it will stand, without meeting a case that was called before it or a strap that has been tightened, and a stacked case has a lid under it by then (load.stet, calls.stet).
-- **Every strap that has a clear line is hooked in before any case at its height reaches past its slots, and tightened once, after all the cases that it would shut out.** It waits for a case that reaches past its line only if one of those comes later still. A hook call comes once, just before the first case that needs it, in the order given above. Nothing else is called, and the cases on the dock come last (calls.stet).
+- **Every strap that has a clear line is hooked in before any case at its height reaches past its slots, and tightened once, after all the cases that it would shut out.** It waits for a case that reaches past its line only if one of those comes later still. A hook call comes once, just before the first case that needs it, in the order given above. Nothing else is called but braces, and the cases on the dock come last (calls.stet).
+- **Every brace that isn't idle is called exactly once, after one of its ends is in and before the other.** Two with the same ends are one call. It comes just before the later end, ahead of any hooks, and several there go in the order given above. Take the braces' calls out, and the rest are just as they'd be with no braces (calls.stet).
 - A case's call begins "Keep upright" just when it's marked upright, and "Tip on its side" or "Tip on its end" just when it stands that way (call_wording.stet). The rest of the call's words are only tested.
 
 **The load**
 
 - **A case marked upright is never tipped,** and any other stands only in a way that it's marked for (piece.stet).
 - Cases are inside the box and don't overlap, stacks have enough under them, and the marks "floor only" and "nothing on top" are kept. These are checked at every change. It's proved that no load gets past the check, and that no sound one is refused (load.stet).
-- A plan has the cases that were entered, and just the straps that were entered, less any past the door. No case is moved, and none goes to the dock if it could have stayed with those that did. So a sound pack comes back whole, and so does a plan that's made again from its draft (plan.stet).
+- A plan has the cases that were entered, just the straps that were entered, less any past the door, and just the braces, less any whose case isn't aboard. No case is moved, and none goes to the dock if it could have stayed with those that did. So a sound pack comes back whole, and so does a plan that's made again from its draft (plan.stet).
 - Adding, changing or deleting a case leaves the other cases' entries alone, and reordering them loses none (draft.stet).
 - A numbered copy never gets a name that's in use (draft.stet), and the search for another case with a name finds one just when there is one (names.stet). That the form then refuses the name is only tested.
 
 **The checks**
 
-- **A case counts as secured only when walls, straps or other secured cases stop it from rolling,** and what it rests on is secured. Any group of cases that's held in that way, with no more than 15 cm of play and none that could topple, does count. While the others stay put, a secured case can't get 6 cm in any direction without meeting one of those, though sideways a strap's grip is taken to be enough. A strap that's wholly behind it never grips it. A secured case always has a strap somewhere between it and the door (securing.stet).
-- **No secured case has more than 15 cm of play in any direction, or could topple.** If the secured cases are all thrown one way at once, none can go further than that without passing through a wall, a strap or another of them, or slipping a strap's grip (securing.stet).
+- **A case counts as secured only when walls, straps or other secured cases stop it from rolling,** directly or through braces, and what it rests on is secured. Any group of cases that's held in that way, with no more than 15 cm of play and none that could topple, does count. While the others stay put, a secured case can't get 6 cm in any direction without meeting one of those or a brace that bears on one, though sideways a strap's grip is taken to be enough. A strap that's wholly behind it never grips it. A secured case always has a strap somewhere between it and the door (securing.stet).
+- **No secured case has more than 15 cm of play in any direction, or could topple.** If the secured cases are all thrown one way at once, none can go further than that without passing through a wall, a strap or another of them, shortening a brace or slipping a strap's grip (securing.stet).
+- **A brace never secures a case by itself.** With the braces taken away, a case that was called secured would still meet a wall, a strap or a secured case in each direction, no further off than the longest brace. Sideways, a strap's grip is again taken to be enough (securing.stet).
+- A brace bears on the nearest thing that it could, which is a strap if one is as near as any case, and its length is that gap. It's reported as idle just when it is (braces.stet, plan.stet, survey.stet). Which it takes of two equally near straps, or two equally near cases, is only tested.
+- **In a pack with no braces, the rules on stopping and play come down to walls, straps and gaps, and no call is added** (securing.stet, calls.stet).
 - The cases reported as loose are exactly the rest, each with just the ways in which nothing stops it and the plays that are over 15 cm, and marked just when it could topple (survey.stet).
 - A strap takes the first clear line in its reach, and is reported as fouled just when there's none. No strap's line passes through a case (straps.stet, survey.stet).
-- Strap it for me keeps a strap that was there just when it's against a case (strapping.stet). What it adds is only tested.
+- Strap it for me keeps each strap that stops a case, and leaves no strap unless it stops a case or a brace that isn't idle has nothing nearer to bear on. It keeps a brace just when that doesn't end up idle (strapping.stet). That it keeps a strap for a brace's sake, and what it adds, are only tested.
 - The axle loads add up to the truck and its cargo, and balance to the nearest kilogram. Each warning is given just when it's true, with the right excess (axles.stet).
 - A truck is ready to drive just when every case is aboard and secured, no strap is fouled, no weight limit is passed and the front axle has its fifth (survey.stet).
 
@@ -92,13 +96,13 @@ That no two cases share an id, and that each size, weight and position is in ran
 
 ## What's only tested
 
-- The words of a call, after the pose: which way round, on what, and how far from the nose and the wall. One test follows the words alone, and has to put the case where the plan has it. The words of a strap's calls are tested too.
+- The words of a call, after the pose: which way round, on what, and how far from the nose and the wall. One test follows the words alone, and has to put the case where the plan has it. The words of a strap's calls and a brace's are tested too.
 - That each caution reaches the sheet, alone and with others, and in Chromium that it's still there in print. Also the sheet's figures and maps.
 - Which names are shared, for the caution.
 - Which cases are buried, which is compared with a slow model.
 - Which of a case's sizes lies along the truck when it's tipped or turned, and where a case goes when the order of need is changed.
 - The words in the list of loose cases.
-- Snapping, rolling, stacking, the automatic packing, and which straps are added. They only propose, and what they propose is held to the proved rules.
+- Snapping, rolling, stacking, the automatic packing, and which straps and braces are added. They only propose, and what they propose is held to the proved rules.
 - The page itself: what it draws and says, dragging by mouse and finger, the forms, asking before a pack is replaced, undo, saving, files and two tabs at once.
 
 How the printed sheet is laid out and split into pages was only looked at. That the pack outlasts a killed browser was only tried by hand.
@@ -107,7 +111,7 @@ How the printed sheet is laid out and split into pages was only looked at. That 
 
 | In site/src/ | |
 |-|-|
-| rules/ | The rules, as plain functions. A `Draft` is what was entered, a `Plan` is a draft held to the rules, and a `Survey` is what's reported about a plan. words.stet and proofs/ are only for the prover. |
+| rules/ | The rules, as plain functions. A `Draft` is what was entered, a `Plan` is a draft held to the rules, and a `Survey` is what's reported about a plan. A `Run` is a strap as it lies in a load, and a `Strut` is a brace. words.stet and proofs/ are only for the prover. |
 | drawing/ | The geometry of the pictures. |
 | views/ | The markup. Its styles are in site/styles/. |
 | The rest | The page's state, its wording and what each control does. Every change goes through `session.change`, apart from undo, redo and typing the pack's name. |

@@ -119,9 +119,6 @@ pub proof fn nothing_gets_far(load: Load, runs: [Run], struts: [Strut], piece: P
     }
 
   prove words.is_stopped(load.truck, runs, struts, secured(load, runs, struts), piece.block, way)
-  prove every other in secured(load, runs, struts) {
-    if words.leans_on(struts, other.block, piece.block, way) { other != piece }
-  }
 }
 
 // A brace never secures a case by itself. Take the braces away, and a case that was called secured

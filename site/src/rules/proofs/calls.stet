@@ -84,8 +84,6 @@ proof fn keeps_the_order(before: [Call], after: [Call], at: Size, it: Bracing) {
 proof fn keeps_the_straps(before: [Call], after: [Call], at: Size, it: Bracing) {
   require inserts(before, after, at, it)
   claim if has_no_late_strap(before) { has_no_late_strap(after) }
-
-  prove every was, call in before { after[moved(was, at)] == call }
 }
 
 proof fn keeps_the_hooks_in_time(before: [Call], after: [Call], at: Size, it: Bracing) {
@@ -93,8 +91,6 @@ proof fn keeps_the_hooks_in_time(before: [Call], after: [Call], at: Size, it: Br
   claim every run: Run {
     if is_hooked_in_time(before, run) { is_hooked_in_time(after, run) }
   }
-
-  prove every was, call in before { after[moved(was, at)] == call }
 }
 
 proof fn keeps_the_hooks_late(before: [Call], after: [Call], at: Size, it: Bracing) {
@@ -107,8 +103,6 @@ proof fn keeps_the_hooks_late(before: [Call], after: [Call], at: Size, it: Braci
 proof fn stays_in_turn(before: [Call], after: [Call], at: Size, it: Bracing, other: Bracing) {
   require inserts(before, after, at, it) and is_in_turn(before, other)
   claim is_in_turn(after, other)
-
-  prove every was, call in before { after[moved(was, at)] == call }
 }
 
 proof fn comes_in_its_turn(before: [Call], after: [Call], at: Size, it: Bracing) {

@@ -74,7 +74,8 @@ pub fn outline(angle: Angle, truck: Truck, block: Block) -> Area {
   }
 }
 
-// `clear` is a part of `area` that no nearer piece, strap or brace hides, which is where its name can go.
+// `clear` is a part of `area` that no nearer piece, strap or brace hides, which is where its name
+// can go.
 pub data Sighting { piece: Piece, area: Area, clear: Area, is_covered: Bool = false }
 
 // The pieces from the farthest to the nearest, which is the order to draw them in.

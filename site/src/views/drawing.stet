@@ -12,7 +12,12 @@ import ./truck_body { BodyFromAbove, BodyFromTheSide }
 pub view Drawing(angle: Angle) {
   live truck = session.current.load.truck
   live whole = frame.whole(angle, @truck)
-  live sightings = frame.sightings(angle, carry.shown.load, carry.report.runs, carry.report.struts.map(strut => bars.working(strut)))
+  live sightings = frame.sightings(
+    angle,
+    carry.shown.load,
+    carry.report.runs,
+    carry.report.struts.map(strut => bars.working(strut)),
+  )
 
   <svg
     id="view-{angle.name}"

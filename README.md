@@ -34,7 +34,7 @@ The brief leaves these open, so they're decisions.
 - A case's **play** in one way is its gap to a wall or strap that stops it, or its gap to a secured case that stops it plus that case's play, whichever is least. A strap's sideways grip leaves none, and a brace leaves no gap. The list of loose cases gives each play of more than 15 cm, which it measures through loose cases too. If no chain of cases ends at a wall or a strap, there's no distance to give.
 - A stacked case **could topple** if its middle is outside the smallest rectangle around the floor cases that carry it, directly or through others. The edge counts as inside. **This is the only test of balance.** It takes no account of weights, heights, braking or corners.
 - A **strap** is on one of three rails, at 25, 90 and 150 cm. It's led from its slots to the first clear line across the truck, up to 120 cm behind them. It stops the cases just ahead of that line from going back. It **grips** those of them that reach back to its slots or past them, which stops them from going sideways. If it's straight, it also stops those just behind it from going forward. One with no clear line holds nothing, and is a warning on the sheet in place of a call.
-- A case is **buried too deep** if more than two that are needed later have to come off first. That number can be changed. Those are the cases loaded after it that are on it or behind it, at any height, and so on from each of them.
+- A case is **buried too deep** if more than two that are needed later have to come off first. That number can be changed. Those are the cases loaded after it that are on it or behind it, at any height, and so on from each of them. This goes by the one-by-one order, so shared calls make no difference.
 - A case that's moved **takes along** any that rests on it, even one that only overhangs it.
 - A strap is **against** a case if it stops that case in any way, or that case's brace bears on it and isn't idle, even if the case is loose.
 - A strap **shuts out** a case that's wholly ahead of its line, unless the case can be passed over it. It's called after all such cases.
@@ -45,7 +45,14 @@ The brief leaves these open, so they're decisions.
 - Any other brace **stops** its case that way with no gap. If it bears on a case, it stops that one the opposite way too. A strap that it bears on gains no sideways grip.
 - A **brace's call** gives its length and both its ends, and comes just before the later end's call, ahead of any hooks there. A wall is there from the start, and a strap once it's tightened. Several before one call go in the order of their other ends: nose, left wall, right wall, and then as called. Two braces with the same two ends are called and counted as one.
 - Two cases have the **same name** if the names differ only in capitals and outer spaces. The form refuses a name that another case has. Copies are numbered, so several can be added under a name that's taken. A pack that already has such names opens with a caution on its sheet, which doesn't count against Ready to drive. To edit one of those cases, give it a new name too.
-- A case that's **still on the dock** is called last, as having no place.
+- Cases are **alike** if their sizes, weight, department and marks are the same, and so are their names, apart from capitals, outer spaces and a space and number at the end. A number is a run of the digits 0 to 9, and only the last one is left out. So "Sub" and "sub 7" are alike, but "K1" and "K2" aren't, and nor are "Sub 1" and "Sub 1 2".
+- Cases are **in one row** if they're tipped and turned the same way, and are the same distance from the nose and from the floor. They needn't touch, and others may stand between them.
+- Like cases in one row have a **shared call,** which comes where the first of them would be called if all were called one by one. Its heading is the leftmost's name, less its number, with the count and the weight of each. It says once how they stand and how far they are from the nose. Then it gives each by its full name, from left to right, with what it stands on and its place across. They have its number on the maps, and come in together from the door. Hooks, straps and braces are called around it by the rules above, and braces that those leave level go from left to right.
+- **Sharing gives way to the other rules.** Taken in their one-by-one order, each case joins the earliest call that it can, or else begins its own, which later ones may join. It can't join one if:
+  - it would go in before something that it rests on or would block;
+  - there's a brace between it and a case in that call, since a brace is called between its two ends; or
+  - a brace's end would no longer be the first called of the equally near things. So sharing never changes what a brace bears on, or which cases are loose.
+- A case that's **still on the dock** is called last and by itself, as having no place.
 - **Ready to drive** means that every case is aboard and secured, no strap is fouled, no weight limit is passed, and the front axle has a fifth of the weight or more. Buried cases don't count against it.
 - If a change to a case or the truck leaves a case unable to stand where it was, that case goes back to the dock, and the page says so.
 

@@ -23,3 +23,15 @@ pub fn shared(all: [Case]) -> List<Case> {
 
   found
 }
+
+// Gives "Sub" for "Sub 7". A number counts only if there's a space before it, so "K1" stays whole.
+pub fn less_its_number(name: Str) -> Str {
+  whole = unicode.trim(name)
+  (before, some(last)) = whole.cut_last(' ') else return whole
+  if last.bytes.all(byte => byte.is_digit()) { unicode.trim(before) } else { whole }
+}
+
+// Whether the names are the same, once each has lost its number.
+pub fn are_alike(a: Str, b: Str) -> Bool {
+  unicode.name_key(less_its_number(a)) == unicode.name_key(less_its_number(b))
+}

@@ -108,6 +108,10 @@ pub fn middle(slot: Slot) -> Strap { Strap { slot, rail: :middle } }
 
 pub fn named(name: Str, case: Case) -> Case { Case { ..case, name } }
 
+pub fn rack(id: Int) -> Case { named("Rack {id}", crate(id, 60, 80, 100)) }
+
+pub fn sub(id: Int) -> Case { named("Sub {id}", crate(id, 60, 120, 70)) }
+
 // Short is case 2. It ends 20 cm before Long does, and 4 cm from the right wall.
 pub fn long_and_short(straps: [Strap], braces: [Brace]) -> Draft {
   (long, short) = (named("Long", crate(1, 60, 120, 100)), named("Short", crate(2, 40, 120, 100)))
@@ -122,7 +126,7 @@ pub fn amps_and_subs(x: Int, straps: [Strap], braces: [Brace]) -> Draft {
 
 // It's 92 cm from each wall, and too short for its strap to grip.
 pub fn braced_rack(longest_brace: Longest) -> Draft {
-  rack = put(named("Rack", crate(1, 55, 60, 100)), 0, 92)
+  alone = put(named("Rack", crate(1, 55, 60, 100)), 0, 92)
   braces = [brace(1, :left), brace(1, :right)]
-  Draft { ..drafted([rack], straps: [middle(2)], braces: braces), longest_brace }
+  Draft { ..drafted([alone], straps: [middle(2)], braces: braces), longest_brace }
 }

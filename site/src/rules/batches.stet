@@ -1,8 +1,10 @@
 // A batch is the cases that go in on one call: like cases that stand in one row, or else just one.
+import ./braces { Strut, Tie }
 import ./cases { Case }
 import ./load { Load }
 import ./names
 import ./piece { Piece }
+import ./straps { Run }
 
 // The pieces are from left to right.
 pub type Batch { pub readonly pieces: List<Piece> }
@@ -33,23 +35,41 @@ fn are_alike(a: Case, b: Case) -> Bool {
 
 // The load's pieces in batches, in the order that they're called. Each piece joins the earliest
 // batch that it can, and otherwise begins its own.
-pub fn batched(load: Load) -> List<Batch> {
+pub fn batched(load: Load, runs: [Run], struts: [Strut]) -> List<Batch> {
+  ties = struts.flat_map(strut => strut.ties(load, runs))
   var found = List<Batch>()
-  for piece in load.pieces {
-    match first_to_join(found, piece) {
-      some(place) => found[place].add(piece)
-      none => found.push(Batch.of(piece))
+  for at, piece in load.pieces {
+    if first_to_join(found, piece, struts, ties) is some(place)
+        and not swaps_straps(ties, leaders(found) + load.pieces[at + 1..]) {
+      found[place].add(piece)
+    } else {
+      found.push(Batch.of(piece))
     }
   }
 
   found
 }
 
-// Joining a batch takes the piece ahead of all the later ones, so it mustn't be waiting for those.
-fn first_to_join(found: [Batch], piece: Piece) -> Size? {
+// One piece for each batch. A strap's turn is the same among these as among all the pieces.
+pub fn leaders(all: [Batch]) -> List<Piece> { all.map(batch => batch.leftmost()) }
+
+// Joining a batch takes the piece ahead of all the later ones. So those can't have a piece that it
+// must follow, or one that a brace has taken for being called before it.
+fn first_to_join(found: [Batch], piece: Piece, struts: [Strut], ties: [Tie]) -> Size? {
+  winners = ties.filter(tie => tie.loser == :case(piece)).map(tie => tie.winner)
   earliest = found.find_last_where(batch => {
-    batch.pieces.any(other => piece.block.must_follow(other.block))
+    batch.pieces.any(other => piece.block.must_follow(other.block) or winners.has(:case(other)))
   }) else 0
 
-  earliest + try found[earliest..].find_where(batch => batch.suits(piece))
+  earliest + try found[earliest..].find_where(batch => {
+    batch.suits(piece) and not batch.pieces.any(other => are_braced(struts, piece, other))
+  })
 }
+
+// A brace is called between its two ends, so they can't share a call.
+fn are_braced(struts: [Strut], a: Piece, b: Piece) -> Bool {
+  struts.any(it => (it.piece == a and it.end == :case(b)) or (it.piece == b and it.end == :case(a)))
+}
+
+// A strap can be tightened sooner once a piece that it was waiting for has joined a batch.
+fn swaps_straps(ties: [Tie], order: [Piece]) -> Bool { ties.any(tie => tie.swaps_straps(order)) }

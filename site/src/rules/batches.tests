@@ -1,9 +1,13 @@
+import ./braces { Brace }
 import ./cases { Stance }
-import ./fixtures { crate, ids, loaded, named, put, rack, sub }
+import ./fixtures { brace, crate, drafted, ids, loaded, named, put, rack, sub }
 import ./piece { Corner }
+import ./plan { Plan }
+import ./straps { Strap }
 
-fn together(pieces: [Piece]) -> List<List<Int>> {
-  batched(loaded(pieces)).map(batch => ids(batch.pieces))
+fn together(pieces: [Piece], used: [Strap] = [], braced: [Brace] = []) -> List<List<Int>> {
+  plan = Plan.of(drafted(pieces, straps: used, braces: braced))
+  batched(plan.load, plan.runs(), plan.struts()).map(batch => ids(batch.pieces))
 }
 
 test "like cases in a row share a call, though another stands between them" {
@@ -62,4 +66,47 @@ test "a shared call is where its first case was, even if that isn't the leftmost
   pieces = [put(crate(1), 0, 0), put(crate(2), 0, 100), put(crate(3, 40), 0, 100, 60)]
   expect ids(loaded(pieces).pieces) == [2, 3, 1]
   expect together(pieces) == [[1, 2], [3]]
+}
+
+test "two cases with a brace between them don't share a call, unless it's idle" {
+  pieces = [put(crate(1), 0, 0), put(crate(2), 0, 64), put(crate(3), 0, 124)]
+  between = each(brace(1, :right), brace(2, :left))
+  expect together(pieces, braced: [between]) == [[1, 3], [2]]
+  expect together(pieces, braced: [brace(2, :right), brace(3, :right)]) == [[1, 2, 3]]
+}
+
+// Case 4 is 20 cm behind the row, and 100 wide.
+fn row_with_a_case_behind(y: Int) -> List<Piece> {
+  dimmer = named("Dimmer", rack(3))
+  [put(rack(1), 0, 0), put(dimmer, 0, 80), put(rack(2), 0, 160), put(crate(4, width: 100), 80, y)]
+}
+
+test "a case doesn't go ahead of one that a brace bears on for being called first" {
+  front = [brace(4, :nose)]
+  expect together(row_with_a_case_behind(100), braced: front) == [[1], [3], [2], [4]]
+  expect together(row_with_a_case_behind(100)) == [[1, 2], [3], [4]]
+
+  // Here it faces Rack 1 and the dimmer, and bears on Rack 1.
+  expect together(row_with_a_case_behind(40), braced: front) == [[1, 2], [3], [4]]
+}
+
+test "two cases that are equally near a brace can share a call" {
+  pieces = [put(sub(1), 0, 0), put(sub(2), 0, 120), put(crate(3), 80, 90)]
+  expect together(pieces, braced: [brace(3, :nose)]) == [[1, 2], [3]]
+}
+
+test "a case doesn't join a call if a brace's strap would no longer be tightened first" {
+  // Both straps cross at 60 cm, and wait for Case 2. Once that's in, the low one needn't wait for
+  // the stack on Case 1.
+  pieces = [
+    put(crate(1), 0, 0),
+    put(crate(2), 0, 60),
+    put(crate(3, 90), 0, 0, 60),
+    put(crate(4), 0, 0, 120),
+    put(crate(5, 40, 60, 40), 0, 0, 180),
+    put(crate(6, 40, 60, 160), 0, 180),
+  ]
+  used = [Strap { slot: 1, rail: :high }, Strap { slot: 2, rail: :low }]
+  expect together(pieces, used) == [[6], [1, 2], [3], [4], [5]]
+  expect together(pieces, used, [brace(6, :door)]) == [[6], [1], [3], [4], [5], [2]]
 }

@@ -88,11 +88,27 @@ pub fn measured(load: Load, runs: [Run], piece: Piece, side: Way) -> Strut? {
   ends = in_the_path(load, runs, piece.block, side)
   length = try ends.map(end => gap_to(load.truck, end, piece.block, side)).min()
   nearest = ends.filter(end => gap_to(load.truck, end, piece.block, side) == length)
-  Strut { piece, side, end: try nearest.min_by(end => precedence(load, end)), length }
+  Strut { piece, side, end: try nearest.min_by(end => precedence(load.pieces, end)), length }
 }
 
-// All that would stop the block in that way, but for the gap. The cases are in the order of their
-// calls.
+// A brace could bear on either of these, and takes the winner since that's called first.
+pub data Tie { winner: End, loser: End }
+
+pub fn Strut.ties(self, load: Load, runs: [Run]) -> List<Tie> {
+  in_the_path(load, runs, @piece.block, @side)
+    .filter(end => end != @end and gap_to(load.truck, end, @piece.block, @side) == @length)
+    .filter(end => (end is :strap(_)) == (@end is :strap(_)))
+    .map(loser => Tie { winner: @end, loser })
+}
+
+// Whether it's between two straps, and they would be tightened the other way round if the pieces
+// went in in this order.
+pub fn Tie.swaps_straps(self, pieces: [Piece]) -> Bool {
+  precedence(pieces, @loser) < precedence(pieces, @winner)
+}
+
+// All that would stop the block in that way, but for the gap. The cases are in the load's order, and
+// no shared call takes one ahead of a case that a brace bears on.
 fn in_the_path(load: Load, runs: [Run], block: Block, way: Way) -> List<End> {
   claim every end: End {
     result.has(end) == words.could_bear_on(load, runs, end, block, way)
@@ -125,9 +141,9 @@ fn gap_to(truck: Truck, end: End, block: Block, way: Way) -> Int {
 }
 
 // Of equally near things, the least comes first. Straps go in the order that they're tightened.
-fn precedence(load: Load, end: End) -> (Bool, Int, Int, Int) {
+fn precedence(pieces: [Piece], end: End) -> (Bool, Int, Int, Int) {
   claim result.0 == (end is not :strap(_))
 
   :strap(run) = end else return (true, 0, 0, 0)
-  (false, calls.loaded_before(run, load.pieces), run.strap.slot, run.strap.rail.height)
+  (false, calls.loaded_before(run, pieces), run.strap.slot, run.strap.rail.height)
 }

@@ -1,7 +1,9 @@
 // The words of a loading call. Left and right are as the crew sees them, looking in from the door.
+import ./rules/batches { Batch }
 import ./rules/braces { End, Strut }
 import ./rules/calls { Call }
 import ./rules/load { Load }
+import ./rules/names
 import ./rules/piece { Piece }
 import ./rules/securing
 import ./rules/strapping
@@ -10,7 +12,10 @@ import ./wording
 
 pub fn subject(call: Call) -> Text {
   match call {
-    :load(piece) => piece.case.name
+    :load(batch) => match batch.pieces {
+      [piece] => piece.case.name
+      else => "{names.less_its_number(batch.leftmost().case.name)} ×{batch.pieces.size}"
+    }
     :hook(run) => "Hook in {wording.strap_name(run.strap)}"
     :strap(run, is_hooked) => {
       verb = if is_hooked { "Tighten" } else { "Strap" }
@@ -21,18 +26,30 @@ pub fn subject(call: Call) -> Text {
   }
 }
 
+pub fn weight(call: Call) -> Text? {
+  match call {
+    :load(batch) => {
+      one = wording.kilograms(batch.leftmost().case.weight)
+      if batch.pieces.size == 1 { one } else { "{one} each" }
+    }
+    :no_place(case) => wording.kilograms(case.weight)
+    :hook(_) | :strap(_, _) | :brace(_) => none
+  }
+}
+
 pub fn directions(call: Call, load: Load, struts: [Strut]) -> Text {
-  // A call begins with how the case stands in the plan, so an upright one is never called as
-  // tipped.
-  claim if call is :load(piece) {
-    result.starts_with("Keep upright") == (piece.case.tipping == :upright)
-      and result.starts_with("Tip on its side") == (piece.stance.pose == :side)
-      and result.starts_with("Tip on its end") == (piece.stance.pose == :end)
+  // A call begins with how each of its cases stands in the plan, so an upright one is never called
+  // as tipped.
+  claim if call is :load(batch) {
+    every piece in batch.pieces {
+      result.starts_with("Keep upright") == (piece.case.tipping == :upright)
+        and result.starts_with("Tip on its side") == (piece.stance.pose == :side)
+        and result.starts_with("Tip on its end") == (piece.stance.pose == :end)
+    }
   }
 
   match call {
-    :load(piece) =>
-      "{stance(piece)}, {wording.footing(piece, load)}. {depth(piece)}, {lane(piece, load)}."
+    :load(batch) => "{stance(batch.leftmost())}{places(batch, load)}"
     :hook(run) => "Leave the strap slack along its line, {run.seam} cm from the nose."
     :strap(run, _) => strap_path(run, load, struts)
     :brace(it) => "Between {bearing(it.strut, it.first)} and {bearing(it.strut, it.second)}."
@@ -55,6 +72,16 @@ fn stance(piece: Piece) -> Text {
   } else {
     "{pose}, crosswise"
   }
+}
+
+// What follows the stance. In a shared call, each case has a line of its own.
+fn places(batch: Batch, load: Load) -> Text {
+  if batch.pieces is [piece] {
+    return ", {wording.footing(piece, load)}. {depth(piece)}, {lane(piece, load)}."
+  }
+
+  lines = batch.pieces.map(it => "{it.case.name}: {wording.footing(it, load)}, {lane(it, load)}.")
+  ". {depth(batch.leftmost())}.\n{lines.join("\n")}"
 }
 
 fn depth(piece: Piece) -> Text {

@@ -7,7 +7,7 @@ fn standing(case: Case, stance: Stance, x: Int, y: Int) -> Piece {
   Piece.at(case, stance, Corner { x, y }) else panic("the case should be marked for that")
 }
 
-fn called_alone(piece: Piece) -> Text { directions(:load(piece), loaded([piece]), []) }
+fn called_alone(piece: Piece) -> Text { directions(:load(Batch.of(piece)), loaded([piece]), []) }
 
 fn call_for(tipping: Tipping, pose: Pose, is_turned: Bool) -> Text {
   case = Case { ..crate(1, length: 120, width: 60, height: 70), tipping }
@@ -94,7 +94,7 @@ test "a stacked case's call names the lids that it goes on, and no others" {
     put(crate(4, height: 120), 0, 60),
     top,
   ])
-  expect directions(:load(top), load, [])
+  expect directions(:load(Batch.of(top)), load, [])
     == "Keep upright, on top of Case 2 and Case 3. 30 cm from the nose, against the left wall."
 }
 

@@ -51,8 +51,11 @@ test "the sample's sheet names each case once" {
   tab = open_tab("/")
   names = listed_names(tab)
   tab.click("Loading calls")
-  expect names.size == 27
-    and tab.texts(css(".calls li:not(.strap-call, .hook-call) b")).sorted() == names.sorted()
+  alone = tab.texts(css(".calls :is(.load-call, .dock-call) b")).filter(it => not it.contains("×"))
+  directions = tab.texts(css(".load-call p")).join(" ")
+  shared =
+    names.flat_map(name => List.filled(directions.split_text("{name}: ").list().size - 1, name))
+  expect names.size == 27 and (alone + shared).sorted() == names.sorted()
 }
 
 test "an empty pack has no calls" {
@@ -69,7 +72,7 @@ test "the calls are played one at a time, and the door view shows those that hav
   wait(2s)
   tab.click("Pause")
   wait(5s)
-  expect tab.is_visible("Call 3 of 35") and tab.texts(css(".now-calling b")) == ["Tour office"]
+  expect tab.is_visible("Call 3 of 29") and tab.texts(css(".now-calling b")) == ["Tour office"]
   expect tab.texts(css(".now-calling p"))
     == ["Wheels down, crosswise, on top of Merch. At the nose, against the left wall."]
   expect tab.count(css(".door-view .case")) == 3
@@ -77,8 +80,8 @@ test "the calls are played one at a time, and the door view shows those that hav
   expect tab.texts(css(".door-view .latest")) == ["Wardrobe"]
   tab.click("Play")
   wait(1m)
-  expect tab.is_visible("Call 32 of 35") and tab.is_visible("Play")
-  tab.type("Call", "35")
+  expect tab.is_visible("Call 26 of 29") and tab.is_visible("Play")
+  tab.type("Call", "29")
   expect tab.texts(css(".now-calling b")) == ["Rigging steel"] and tab.is_disabled("Next call")
   expect tab.count(css(".door-view .case")) == 24
 }
@@ -87,13 +90,13 @@ test "each of the sample's straps is hooked in just before the first case that c
   tab = open_tab("/")
   tab.click("Loading calls")
   calls = tab.texts(css(".calls b"))
-  expect calls.size == 35
+  expect calls.size == 29
   hooks =
-    List.filled_by(34, at => (calls[at], calls[at + 1])).filter(it => it.0.starts_with("Hook"))
+    List.filled_by(28, at => (calls[at], calls[at + 1])).filter(it => it.0.starts_with("Hook"))
   expect hooks == [
     ("Hook in slot 4, high rail", "Mic box"),
-    ("Hook in slot 8, middle rail", "Tops 1"),
-    ("Hook in slot 12, low rail", "Movers 1"),
+    ("Hook in slot 8, middle rail", "Tops ×2"),
+    ("Hook in slot 12, low rail", "Movers ×2"),
     ("Hook in slot 12, middle rail", "Lamp looms"),
   ]
   expect calls.filter(it => not it.starts_with("Hook")) == [
@@ -108,18 +111,12 @@ test "each of the sample's straps is hooked in just before the first case that c
     "Tighten slot 4, high rail",
     "FOH desk",
     "Monitor desk",
-    "Sub 1",
-    "Sub 2",
-    "Sub 3",
-    "Sub 4",
-    "Tops 1",
-    "Tops 2",
+    "Sub ×4",
+    "Tops ×2",
     "Tighten slot 8, middle rail",
-    "Amp rack 1",
-    "Amp rack 2",
+    "Amp rack ×2",
     "Dimmer rack",
-    "Movers 1",
-    "Movers 2",
+    "Movers ×2",
     "Lamp looms",
     "Tighten slot 12, low rail",
     "Tighten slot 12, middle rail",
@@ -129,6 +126,41 @@ test "each of the sample's straps is hooked in just before the first case that c
     "Motors 2",
     "Rigging steel",
   ]
+}
+
+test "the sample's like cases share their calls, apart from those on the dock" {
+  tab = open_tab("/")
+  tab.click("Loading calls")
+  calls = tab.texts(css(".calls b"))
+  expect [13, 14, 15, 17, 20, 27, 28].map(number => calls[number - 1]) == [
+    "Sub ×4",
+    "Hook in slot 8, middle rail",
+    "Tops ×2",
+    "Amp rack ×2",
+    "Movers ×2",
+    "Motors 1",
+    "Motors 2",
+  ]
+  subs = [
+    "Wheels down, lengthwise. 200 cm from the nose.",
+    "Sub 1: on the floor, against the left wall.",
+    "Sub 2: on the floor, 60 cm from the left wall.",
+    "Sub 3: on the floor, 120 cm from the left wall.",
+    "Sub 4: on the floor, 180 cm from the left wall.",
+  ].join(" ")
+  expect tab.texts(css(".calls li:nth-child(13) :is(.call-number, small, p)"))
+    == ["13", "90 kg each", subs]
+  expect tab.texts(css(".calls li:nth-child(15) p")) == [
+    [
+      "Wheels down, lengthwise. 200 cm from the nose.",
+      "Tops 1: on top of Sub 1, against the left wall.",
+      "Tops 2: on top of Sub 4, 180 cm from the left wall.",
+    ].join(" "),
+  ]
+  expect tab.texts(css(".figures")).join("").contains("· 24 cases, 2,250 kg ·")
+  tab.type("Call", "13")
+  expect tab.texts(css(".now-calling :is(b, p)")) == ["Sub ×4", subs]
+  expect tab.texts(css(".door-view .latest")).sorted() == ["Sub 1", "Sub 2", "Sub 3", "Sub 4"]
 }
 
 fn rack_calls(length: Centimeters, slot: Slot) -> List<Text> {
@@ -150,7 +182,7 @@ test "stepping through shows a strap slack from its hook until it's tightened" {
   tab = open_tab("/")
   tab.click("Loading calls")
   for (number, slack, tight) in [
-    (7, 0, 0), (8, 1, 0), (9, 1, 0), (10, 0, 1), (28, 2, 2), (32, 0, 4),
+    (7, 0, 0), (8, 1, 0), (9, 1, 0), (10, 0, 1), (22, 2, 2), (26, 0, 4),
   ] {
     tab.type("Call", "{number}")
     expect (tab.count(css(".door-view .slack")), tab.count(css(".door-view .webbing")))

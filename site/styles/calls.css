@@ -53,7 +53,7 @@
 
   li { display: flex; gap: 10px; margin: 0; padding: 5px 4px; border-top: 1px solid #dfe2e8; break-inside: avoid }
   li > div { min-width: 0; overflow-wrap: anywhere }
-  p { font-size: 12px; line-height: 1.3 }
+  p { font-size: 12px; line-height: 1.3; white-space: pre-line }
   .call-number { display: grid; flex: none; place-items: center; width: 28px; height: 28px; border-radius: 4px; background: var(--department); font-weight: 700 }
   .strap-call, .hook-call { background: #fdf3cf }
   .strap-call .call-number { border-radius: 50%; background: var(--strap) }

@@ -44,7 +44,7 @@
 
   small { color: var(--strap); font-weight: 650; letter-spacing: 0.07em; text-transform: uppercase }
   b { font-size: 24px; line-height: 1.25; overflow-wrap: anywhere }
-  p { margin: 0; color: var(--muted-foreground) }
+  p { margin: 0; color: var(--muted-foreground); white-space: pre-line }
 }
 
 .transport {

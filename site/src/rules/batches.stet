@@ -5,6 +5,7 @@ import ./load { Load }
 import ./names
 import ./piece { Piece }
 import ./straps { Run }
+import ./words
 
 // The pieces are from left to right.
 pub type Batch { pub readonly pieces: List<Piece> }
@@ -13,6 +14,36 @@ pub fn Batch.of(piece: Piece) -> Batch { Batch { pieces: [piece] } }
 
 // It stands for them all, in everything but its name and its place across the truck.
 pub fn Batch.leftmost(self) -> read Piece { @pieces[0] }
+
+pub fn Batch.names(self, id: Int) -> Bool { @pieces.any(piece => piece.case.id == id) }
+
+// Each of these four is true of a batch if it's true of any of its pieces.
+pub spec fn Batch.must_follow(self, other: Batch) -> Bool {
+  any piece in @pieces {
+    any ahead in other.pieces {
+      words.rests_on(piece.block, ahead.block) or words.blocks(piece.block, ahead.block)
+    }
+  }
+}
+
+pub spec fn Batch.is_shut_out_by(self, run: Run) -> Bool {
+  any piece in @pieces { words.shuts_out(run, piece.block) }
+}
+
+pub spec fn Batch.covers_slots(self, run: Run) -> Bool {
+  any piece in @pieces { words.covers_slots(run, piece.block) }
+}
+
+pub spec fn Batch.reaches_past(self, line: Int) -> Bool {
+  any piece in @pieces { piece.block.along.to > line }
+}
+
+// No batch has to follow itself, or one that's after it.
+pub spec fn is_loadable(all: [Batch]) -> Bool {
+  every later in 0..all.size {
+    every earlier in 0..=later { not all[earlier].must_follow(all[later]) }
+  }
+}
 
 fn Batch.suits(self, piece: Piece) -> Bool {
   are_in_one_row(@leftmost(), piece) and are_alike(@leftmost().case, piece.case)

@@ -107,8 +107,8 @@ pub fn Tie.swaps_straps(self, pieces: [Piece]) -> Bool {
   precedence(pieces, @loser) < precedence(pieces, @winner)
 }
 
-// All that would stop the block in that way, but for the gap. The cases are in the load's order, and
-// no shared call takes one ahead of a case that a brace bears on.
+// All that would stop the block in that way, but for the gap. The cases are in the load's order,
+// and no shared call takes one ahead of a case that a brace bears on.
 fn in_the_path(load: Load, runs: [Run], block: Block, way: Way) -> List<End> {
   claim every end: End {
     result.has(end) == words.could_bear_on(load, runs, end, block, way)

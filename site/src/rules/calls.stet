@@ -1,4 +1,5 @@
 // The loading calls: what the crew chief shouts down the ramp, in order.
+import ./batches { Batch }
 import ./braces { End, Strut }
 import ./cases { Case }
 import ./load { Load }
@@ -12,7 +13,7 @@ part proofs/calls
 // A strap whose slots would be covered is hooked in early, and then its own call just tightens it.
 // A case that has no place yet is called last, so that nobody drives off without noticing it.
 pub type Call =
-  | load(Piece)
+  | load(Batch)
   | hook(Run)
   | strap(Run, is_hooked: Bool)
   | brace(Bracing)
@@ -23,18 +24,20 @@ pub data Bracing { strut: Strut, first: End, second: End }
 
 pub fn Call.names(self, id: Int) -> Bool {
   match self {
-    :load(piece) => piece.case.id == id
+    :load(batch) => batch.names(id)
     :no_place(case) => case.id == id
     :hook(_) | :strap(_, _) | :brace(_) => false
   }
 }
+
+pub fn Call.loads(self, piece: Piece) -> Bool { self is :load(batch) and batch.pieces.has(piece) }
 
 pub fn Call.tightens(self, run: Run) -> Bool { self is :strap(it, _) and it == run }
 
 // A wall is there from the start, and a strap once it's tightened.
 fn Call.puts_in(self, end: End) -> Bool {
   claim result == match self {
-    :load(piece) => end == :case(piece)
+    :load(batch) => end is :case(piece) and batch.pieces.has(piece)
     :strap(run, _) => end == :strap(run)
     :hook(_) | :brace(_) | :no_place(_) => false
   }
@@ -42,7 +45,7 @@ fn Call.puts_in(self, end: End) -> Bool {
   match end {
     :wall(_) => false
     :strap(run) => @tightens(run)
-    :case(piece) => self == :load(piece)
+    :case(piece) => @loads(piece)
   }
 }
 
@@ -54,12 +57,12 @@ pub fn Call.braces(self, strut: Strut) -> Bool {
     and [(it.first, it.second), (it.second, it.first)].has((:case(strut.piece), strut.end))
 }
 
-// Each case comes after anything that it rests on, and anything that it would block.
+// Each case's call comes after that of anything that it rests on, and anything that it would block.
 spec fn is_in_loading_order(calls: [Call]) -> Bool {
   every later in 0..calls.size {
-    every earlier in 0..later {
+    every earlier in 0..=later {
       if calls[earlier] is :load(first) and calls[later] is :load(second) {
-        not first.block.rests_on(second.block) and not first.block.blocks(second.block)
+        not first.must_follow(second)
       }
     }
   }
@@ -69,8 +72,8 @@ spec fn is_in_loading_order(calls: [Call]) -> Bool {
 spec fn shuts_nothing_out(calls: [Call]) -> Bool {
   every later in 0..calls.size {
     every earlier in 0..later {
-      if calls[earlier] is :strap(run, _) and calls[later] is :load(piece) {
-        not words.shuts_out(run, piece.block)
+      if calls[earlier] is :strap(run, _) and calls[later] is :load(batch) {
+        not batch.is_shut_out_by(run)
       }
     }
   }
@@ -81,9 +84,9 @@ spec fn shuts_nothing_out(calls: [Call]) -> Bool {
 spec fn has_no_late_strap(calls: [Call]) -> Bool {
   every later in 0..calls.size {
     every earlier in 0..later {
-      if calls[earlier] is :load(piece) and calls[later] is :strap(run, _) {
-        piece.block.along.to <= run.seam or any between in earlier..later {
-          calls[between] is :load(awaited) and words.shuts_out(run, awaited.block)
+      if calls[earlier] is :load(batch) and calls[later] is :strap(run, _) {
+        not batch.reaches_past(run.seam) or any between in earlier..later {
+          calls[between] is :load(awaited) and awaited.is_shut_out_by(run)
         }
       }
     }
@@ -95,7 +98,7 @@ spec fn hooks_in(call: Call, run: Run) -> Bool { call == :hook(run) or call.tigh
 
 spec fn is_hooked_in_time(calls: [Call], run: Run) -> Bool {
   every at, call in calls {
-    if call is :load(piece) and words.covers_slots(run, piece.block) {
+    if call is :load(batch) and batch.covers_slots(run) {
       any earlier in 0..at { hooks_in(calls[earlier], run) }
     }
   }
@@ -107,8 +110,8 @@ spec fn has_no_early_hook(calls: [Call]) -> Bool {
     if call is :hook(run) {
       (every earlier in 0..at { not hooks_in(calls[earlier], run) })
         and any next in at..calls.size {
-          calls[next] is :load(piece)
-            and words.covers_slots(run, piece.block)
+          calls[next] is :load(batch)
+            and batch.covers_slots(run)
             and every between in at..next { calls[between] is :hook(_) }
         }
     }
@@ -182,13 +185,14 @@ spec fn has_braces_in_order(calls: [Call], others: [Call]) -> Bool {
 }
 
 pub fn loading_calls(plan: Plan) -> List<Call> {
-  spec others = calls_aboard(plan.load, plan.runs())
+  spec batched = batches.batched(plan.load, plan.runs(), plan.struts())
+  spec others = calls_aboard(batched, plan.runs())
 
   // Every case appears exactly once.
   claim every case in plan.cases { result.count(call => call.names(case.id)) == 1 }
 
   // It's called to the place that it has in the plan.
-  claim every piece in plan.load.pieces { result.has(:load(piece)) }
+  claim every piece in plan.load.pieces { result.any(call => call.loads(piece)) }
   claim is_in_loading_order(result)
 
   // Every strap that has a clear line is tightened once, and in its turn.
@@ -207,7 +211,7 @@ pub fn loading_calls(plan: Plan) -> List<Call> {
   claim has_braces_in_their_turn(result)
   claim has_braces_in_order(result, others)
 
-  // Braces make no difference to the other calls.
+  // Braces make no difference to the other calls, apart from which cases share one.
   claim result.filter(call => call is not :brace(_))
     == others + plan.dock().map(case => Call.no_place(case))
   claim if plan.braces.is_empty() {
@@ -217,7 +221,7 @@ pub fn loading_calls(plan: Plan) -> List<Call> {
   // Nothing else is called, and the cases that have no place come last.
   claim every at, call in result {
     match call {
-      :load(piece) => plan.load.pieces.has(piece)
+      :load(batch) => every piece in batch.pieces { plan.load.pieces.has(piece) }
       :hook(run) | :strap(run, _) => plan.runs().has(run)
       :brace(it) => plan.struts().has(it.strut) and call.braces(it.strut)
       :no_place(case) => plan.dock().has(case) and at >= result.size - plan.dock().size
@@ -225,7 +229,7 @@ pub fn loading_calls(plan: Plan) -> List<Call> {
   }
 
   (runs, struts) = (plan.runs(), plan.struts())
-  unbraced = calls_aboard(plan.load, runs)
+  unbraced = calls_aboard(batches.batched(plan.load, runs, struts), runs)
   prove every strut in struts { has_both_ends(unbraced, strut) } by {
     ends_are_called(plan.load, runs, unbraced, strut)
   }
@@ -245,8 +249,8 @@ pub proof fn no_strap_is_in_the_way(plan: Plan, earlier: Size, later: Size, stil
 
   require earlier < later < calls.size
 
-  claim if calls[earlier] is :strap(run, _) and calls[later] is :load(piece) {
-    not words.runs_into_strap(piece.block, still_to_go, run)
+  claim if calls[earlier] is :strap(run, _) and calls[later] is :load(batch) {
+    every piece in batch.pieces { not words.runs_into_strap(piece.block, still_to_go, run) }
   }
 }
 
@@ -310,7 +314,7 @@ fn with_braces(others: [Call], struts: [Strut]) -> List<Call> {
   calls
 }
 
-// The struts in the order of their first ends.
+// The struts in the order of their first ends. Ends that share a call go from left to right.
 fn bracings(calls: [Call], struts: [Strut]) -> List<Bracing> {
   proved require every strut in struts { has_both_ends(calls, strut) }
   claim every strut in struts {
@@ -327,7 +331,13 @@ fn bracings(calls: [Call], struts: [Strut]) -> List<Bracing> {
     }
   }
 
-  struts.map(it => in_turn(calls, it)).sorted_by(it => turn(calls, it.first))
+  struts
+    .map(it => in_turn(calls, it))
+    .sorted_by(it => (turn(calls, it.first), from_the_left(it.first), from_the_left(it.second)))
+}
+
+fn from_the_left(end: End) -> Int {
+  if end is :case(piece) { piece.block.across.from } else { 0 }
 }
 
 fn in_turn(calls: [Call], strut: Strut) -> Bracing {
@@ -364,14 +374,15 @@ fn turn(calls: [Call], end: End) -> Int {
   }
 }
 
-// The load's pieces in their order, with each strap put in among them.
-fn calls_aboard(load: Load, runs: [Run]) -> List<Call> {
+// The batches in their order, with each strap put in among them.
+fn calls_aboard(all: [Batch], runs: [Run]) -> List<Call> {
   proved require runs.all_distinct(it => it)
+  proved require batches.is_loadable(all)
   claim every id: Int {
-    result.count(call => call.names(id)) == load.pieces.count(piece => piece.case.id == id)
+    result.count(call => call.names(id)) == all.count(batch => batch.names(id))
   }
 
-  claim every piece in load.pieces { result.has(:load(piece)) }
+  claim every batch in all { result.has(:load(batch)) }
   claim is_in_loading_order(result)
   claim every run: Run {
     result.count(call => call.tightens(run)) == runs.count(it => it == run)
@@ -385,60 +396,61 @@ fn calls_aboard(load: Load, runs: [Run]) -> List<Call> {
   claim knows_its_hooks(result)
   claim every call in result {
     match call {
-      :load(piece) => load.pieces.has(piece)
+      :load(batch) => all.has(batch)
       :hook(run) | :strap(run, _) => runs.has(run)
       :brace(_) | :no_place(_) => false
     }
   }
 
-  strappings = runs.map(run => (loaded_before(run, load.pieces), run))
-  hookings = hooks_needed(runs, load.pieces)
+  leaders = batches.leaders(all)
+  strappings = runs.map(run => (loaded_before(run, leaders), run))
+  hookings = hooks_needed(runs, leaders)
 
   // A strap is among the hookings just when it needs a hook call.
   prove every run in runs {
-    if hooked_before(run, load.pieces) is some(due) { hookings.has((due, run)) }
+    if hooked_before(run, leaders) is some(due) { hookings.has((due, run)) }
   }
 
   prove every run in runs {
-    (any it in hookings { it.1 == run }) == (hooked_before(run, load.pieces) is not none)
+    (any it in hookings { it.1 == run }) == (hooked_before(run, leaders) is not none)
   }
 
   // Each strap is due at just one point.
   prove every run: Run {
     every loaded: Int {
       strappings.count(it => it == (loaded, run))
-        == if loaded_before(run, load.pieces) == loaded { runs.count(it => it == run) } else { 0 }
+        == if loaded_before(run, leaders) == loaded { runs.count(it => it == run) } else { 0 }
     }
   }
 
   var calls = straps_due(strappings, hookings, 0)
 
-  // Where each piece so far is among the calls.
+  // Where each batch so far is among the calls.
   spec var places: [Int] = []
-  for at, piece in load.pieces {
+  for at, batch in all {
     invariant every id: Int {
-      calls.count(call => call.names(id)) == load.pieces[..at].count(it => it.case.id == id)
+      calls.count(call => call.names(id)) == all[..at].count(it => it.names(id))
     }
 
     invariant every call in calls {
-      if call is :load(done) { load.pieces[..at].has(done) }
+      if call is :load(done) { all[..at].has(done) }
     }
 
     invariant is_in_loading_order(calls)
     invariant every run: Run {
       calls.count(call => call.tightens(run))
-        == if loaded_before(run, load.pieces) <= at { runs.count(it => it == run) } else { 0 }
+        == if loaded_before(run, leaders) <= at { runs.count(it => it == run) } else { 0 }
     }
 
     invariant every call in calls {
-      if call is :strap(run, _) { runs.has(run) and loaded_before(run, load.pieces) <= at }
+      if call is :strap(run, _) { runs.has(run) and loaded_before(run, leaders) <= at }
     }
 
     // A strap goes in just when it's due, so it's neither too early nor too late.
     invariant shuts_nothing_out(calls)
     invariant has_no_late_strap(calls)
     invariant places.size == at and every i in 0..at {
-      0 <= places[i] < calls.size and calls[places[i]] == :load(load.pieces[i])
+      0 <= places[i] < calls.size and calls[places[i]] == :load(all[i])
     }
 
     invariant every j in 0..at {
@@ -452,13 +464,11 @@ fn calls_aboard(load: Load, runs: [Run]) -> List<Call> {
     invariant every call in calls { call is not :brace(_) | :no_place(_) }
     invariant every run: Run {
       calls.has(:hook(run))
-        == (runs.has(run) and hooked_before(run, load.pieces) is some(due) and due < at)
+        == (runs.has(run) and hooked_before(run, leaders) is some(due) and due < at)
     }
 
     invariant every call in calls {
-      if call is :strap(run, is_hooked) {
-        is_hooked == (hooked_before(run, load.pieces) is not none)
-      }
+      if call is :strap(run, is_hooked) { is_hooked == (hooked_before(run, leaders) is not none) }
     }
 
     invariant every run in runs { is_hooked_in_time(calls, run) }
@@ -468,35 +478,33 @@ fn calls_aboard(load: Load, runs: [Run]) -> List<Call> {
     // A hook that's due is its strap's first call.
     prove every run: Run {
       if hookings.has((at, run)) {
-        words.covers_slots(run, piece.block) and every call in calls { not hooks_in(call, run) }
+        batch.covers_slots(run) and every call in calls { not hooks_in(call, run) }
       }
     }
 
     prove every run in runs {
-      if loaded_before(run, load.pieces) <= at { calls.count(call => call.tightens(run)) > 0 }
+      if loaded_before(run, leaders) <= at { calls.count(call => call.tightens(run)) > 0 }
     }
 
     prove every run in runs {
-      if loaded_before(run, load.pieces) <= at {
+      if loaded_before(run, leaders) <= at {
         any call in calls { hooks_in(call, run) }
       }
     }
 
     calls.extend(hooks_due(hookings, at))
     prove every run in runs {
-      if words.covers_slots(run, piece.block) and at < loaded_before(run, load.pieces) {
-        calls.has(:hook(run))
-      }
+      if batch.covers_slots(run) and at < loaded_before(run, leaders) { calls.has(:hook(run)) }
     }
 
     prove every run in runs {
-      if words.covers_slots(run, piece.block) {
+      if batch.covers_slots(run) {
         any call in calls { hooks_in(call, run) }
       }
     }
 
     spec places = places + [calls.size]
-    calls.push(:load(piece))
+    calls.push(:load(batch))
     calls.extend(straps_due(strappings, hookings, at + 1))
   }
 

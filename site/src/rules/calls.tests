@@ -1,4 +1,5 @@
 import ./braces { Brace }
+import ./draft { Draft }
 import ./fixtures { Drop, brace, crate, drafted, heap, middle, put }
 import ./securing { Way }
 import ./straps { Rail, Slot, Strap }
@@ -11,7 +12,7 @@ fn called(
 ) -> List<Text> {
   loading_calls(Plan.of(drafted(pieces, on_dock: on_dock, straps: used, braces: braces)))
     .map(call => match call {
-      :load(piece) => "{piece.id()}"
+      :load(batch) => batch.pieces.map(piece => "{piece.id()}").join("+")
       :hook(run) => "hook {run.strap.rail.name} {run.strap.slot}"
       :strap(run, _) => "{run.strap.rail.name} {run.strap.slot}"
       :brace(it) => "brace {it.strut.length}"
@@ -99,32 +100,43 @@ test "a brace bears on the first of the nearest things to be called" (
   places: List<(NearSlot, Rail)>,
 ) {
   used = places.map(((slot, rail)) => Strap { slot, rail })
-  plan = Plan.of(drafted(heap(drops).pieces, straps: used))
-  calls = loading_calls(plan)
-  for piece in plan.load.pieces {
+  unbraced = Plan.of(drafted(heap(drops).pieces, straps: used))
+  for piece in unbraced.load.pieces {
     for side in Way.all {
-      strut = braces.measured(plan.load, plan.runs(), piece, side) else continue
-      rivals = calls.filter_map(call => as_near_as(strut, call))
-      first = rivals.first_where(it => it is :strap(_)) else (rivals.first() else End.wall(side))
-      expect strut.end == first
+      strut = braces.measured(unbraced.load, unbraced.runs(), piece, side) else continue
+
+      // It's only a brace that isn't idle that keeps its end from being overtaken.
+      plan = Plan.of(Draft { ..unbraced.to_draft(), braces: [strut.brace()], longest_brace: 120 })
+      calls = if strut.fits(120) { loading_calls(plan) } else { one_by_one(plan) }
+      rivals = calls.map(call => as_near_as(strut, call)).filter(ends => not ends.is_empty())
+      first =
+        rivals.first_where(ends => ends[0] is :strap(_)) else (rivals.first() else [End.wall(side)])
+      expect first.has(strut.end)
     }
   }
 }
 
-// What the call puts in, if the strut could bear on that just as well.
-fn as_near_as(strut: Strut, call: Call) -> End? {
+fn one_by_one(plan: Plan) -> List<Call> {
+  calls_aboard(plan.load.pieces.map(Batch.of), plan.runs())
+}
+
+// What the call puts in that the strut could bear on just as well.
+fn as_near_as(strut: Strut, call: Call) -> List<End> {
   (block, side) = (strut.piece.block, strut.side)
-  if call is :load(other) and securing.faces(other.block, block, side) {
-    if securing.gap_to_case(other.block, block, side) == strut.length { return :case(other) }
+  if call is :load(batch) {
+    return batch.pieces
+      .filter(other => securing.faces(other.block, block, side))
+      .filter(other => securing.gap_to_case(other.block, block, side) == strut.length)
+      .map(other => End.case(other))
   }
 
   if call is :strap(run, _) and block.up.surrounds(run.strap.rail.height) {
     is_behind = side == :door and run.seam == block.along.to + strut.length
     is_ahead = side == :nose and run.seam == block.along.from - strut.length
-    if is_behind or (is_ahead and run.seam == run.anchor) { return :strap(run) }
+    if is_behind or (is_ahead and run.seam == run.anchor) { return [:strap(run)] }
   }
 
-  none
+  []
 }
 
 type NearSlot = Int where 1 <= it <= 12
@@ -139,6 +151,8 @@ test "a strap is called once, after every case that it presses on" (
   for run in plan.runs() {
     expect calls.count(call => call.tightens(run)) == 1
     at = calls.find_where(call => call.tightens(run)) else panic("it was just counted")
-    expect not calls[at..].any(call => call is :load(piece) and run.presses_on(piece.block))
+    expect not calls[at..].any(call => {
+      call is :load(batch) and batch.pieces.any(piece => run.presses_on(piece.block))
+    })
   }
 }

@@ -10,9 +10,13 @@ import ../rules/truck { Truck }
 import ./case_shape { Corners, Name }
 import ./marks { Outline }
 
+// One thing to draw. A shared call has one for each of its cases, since others may stand between
+// them. `at` is the call's position.
+data Sight { at: Size, block: Block, piece: Piece? = none }
+
 pub view DoorView(truck: Truck, made: [Call]) {
   eye = Eye.behind(truck)
-  blocks = made.filter_map(call => space_of(call, truck))
+  sights = List.filled_by(made.size, at => sights_of(made[at], at, truck)).flat_map(it => it)
 
   <svg
     class="drawing door-view"
@@ -21,15 +25,16 @@ pub view DoorView(truck: Truck, made: [Call]) {
     aria-label="View from the door"
   >
     <EmptyBox eye={eye}/>
-    for at in eye.painting_order(blocks) {
+    for next in eye.painting_order(sights.map(sight => sight.block)) {
+      Sight { at, block, piece } = sights[next]
       <g class="called" class.latest={at == made.size - 1}>
         match made[at] {
-          :load(piece) => <SolidCase eye={eye} piece={piece}/>
+          :load(_) => if piece is some(it) { <SolidCase eye={eye} piece={it}/> }
           :hook(run) => if not made.any(call => call.tightens(run)) {
-            <SlackStrap area={eye.section(blocks[at], run.seam)}/>
+            <SlackStrap area={eye.section(block, run.seam)}/>
           }
-          :brace(_) => <SolidBrace eye={eye} bar={blocks[at]}/>
-          else => <Outline class="webbing" area={eye.section(blocks[at], blocks[at].along.to)}/>
+          :brace(_) => <SolidBrace eye={eye} bar={block}/>
+          else => <Outline class="webbing" area={eye.section(block, block.along.to)}/>
         }
       </g>
     }
@@ -37,14 +42,14 @@ pub view DoorView(truck: Truck, made: [Call]) {
   </svg>
 }
 
-// The cases that have no place are called last, so leaving them out keeps the others' positions.
-fn space_of(call: Call, truck: Truck) -> Block? {
+fn sights_of(call: Call, at: Size, truck: Truck) -> List<Sight> {
   match call {
-    :load(piece) => piece.block
-    :hook(run) | :strap(run, _) =>
-      at_rail(truck, run.strap.rail, Span { from: run.seam, to: run.seam })
-    :brace(it) => bars.working(it.strut)
-    :no_place(_) => none
+    :load(batch) => batch.pieces.map(piece => Sight { at, block: piece.block, piece })
+    :hook(run) | :strap(run, _) => [
+      Sight { at, block: at_rail(truck, run.strap.rail, Span { from: run.seam, to: run.seam }) },
+    ]
+    :brace(it) => [Sight { at, block: bars.working(it.strut) }]
+    :no_place(_) => []
   }
 }
 

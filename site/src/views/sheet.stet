@@ -114,7 +114,7 @@ view TierMap(level: Int, tier: [Piece], calls: [Call]) {
 
 view CallLine(number: Int, call: Call) {
   (kind, case): (Literal, Case?) = match call {
-    :load(piece) => ("load-call", piece.case)
+    :load(batch) => ("load-call", batch.leftmost().case)
     :hook(_) => ("hook-call", none)
     :strap(_, _) => ("strap-call", none)
     :brace(_) => ("brace-call", none)
@@ -125,7 +125,7 @@ view CallLine(number: Int, call: Call) {
     <span class="call-number">"{number}"</span>
     <div>
       <b>{call_wording.subject(call)}</b>
-      if case is some(it) { " " <small>{kilograms(it.weight)}</small> }
+      if call_wording.weight(call) is some(weight) { " " <small>{weight}</small> }
       <p>{call_wording.directions(call, session.current.load, session.report.struts)}</p>
     </div>
   </li>

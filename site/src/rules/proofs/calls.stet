@@ -7,12 +7,12 @@ spec fn has_both_ends(calls: [Call], strut: Strut) -> Bool {
 
 proof fn ends_are_called(load: Load, runs: [Run], calls: [Call], strut: Strut) {
   require load.pieces.has(strut.piece) and words.bears_right(strut, load, runs)
-  require every piece in load.pieces { calls.has(:load(piece)) }
+  require every piece in load.pieces { calls.any(call => call.loads(piece)) }
   require every run in runs { calls.count(call => call.tightens(run)) > 0 }
   claim has_both_ends(calls, strut)
 
-  prove calls.has(:load(strut.piece))
-  prove if strut.end is :case(other) { calls.has(:load(other)) }
+  prove calls.any(call => call.loads(strut.piece))
+  prove if strut.end is :case(other) { calls.any(call => call.loads(other)) }
   prove if strut.end is :strap(run) { calls.any(call => call.tightens(run)) }
 }
 

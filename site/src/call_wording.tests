@@ -1,3 +1,4 @@
+import ./rules/batches
 import ./rules/cases { Case, Pose, Stance, Tipping }
 import ./rules/fixtures { crate, loaded, put }
 import ./rules/piece { Corner }
@@ -83,6 +84,53 @@ test "a loader who has only the words puts a case just where the plan has it" (
   (along, across) = (piece.block.along, piece.block.across)
   expect as_told(case, called_alone(piece), 244)
     == (stance.pose, along.from, along.to, across.from, across.to)
+}
+
+// What that loader takes a shared call to say to each case, by name.
+fn one_at_a_time(call: Str) -> List<(Text, Text)>? {
+  lines = call.lines()
+  [how, depth] = (try lines[0].strip_suffix(".")).split_text(". ").list() else return none
+  var found = List<(Text, Text)>()
+  for line in lines[1..] {
+    (name, some(rest)) = line.cut_text(": ") else return none
+    (footing, some(lane)) = rest.cut_text(", ") else return none
+    found.push((name, "{how}, {footing}. {depth}, {lane}"))
+  }
+
+  found
+}
+
+type Small = Int where 10 <= it <= 60
+type Space = Int where 0 <= it <= 30
+
+test "a shared call names every case from the left, and its words put each where the plan has it" (
+  length: Small,
+  width: Small,
+  height: Small,
+  stance: Stance,
+  x: Distance,
+  spaces: List<Space>,
+) {
+  // They're numbered from the right, and the first is against that wall.
+  case = Case { ..crate(0, length, width, height), tipping: :either }
+  across = case.extent(stance).across
+  var row = List<Piece>(), y = 244
+  for id, space in [Space(0), 0][..] + spaces {
+    y -= space + across
+    if y >= 0 {
+      row.insert(0, standing(Case { ..case, id, name: "Sub {id}" }, stance, x, y))
+    }
+  }
+
+  load = loaded(row)
+  [batch] = batches.batched(load, [], []) else panic("they should all share a call")
+  expect subject(:load(batch)) == "Sub ×{row.size}"
+  told = one_at_a_time(directions(:load(batch), load, [])) else panic("it should be understood")
+  expect told.map(((name, words)) => (name, as_told(case, words, 244))) == row.map(piece => {
+    block = piece.block
+    place = (stance.pose, block.along.from, block.along.to, block.across.from, block.across.to)
+    (piece.case.name, some(place))
+  })
 }
 
 test "a stacked case's call names the lids that it goes on, and no others" {

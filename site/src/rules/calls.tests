@@ -1,6 +1,6 @@
 import ./braces { Brace }
 import ./draft { Draft }
-import ./fixtures { Drop, brace, crate, drafted, heap, middle, put }
+import ./fixtures { Drop, brace, crate, drafted, heap, middle, named, put, rack }
 import ./securing { Way }
 import ./straps { Rail, Slot, Strap }
 
@@ -93,6 +93,32 @@ test "braces before one call go by their other ends: the nose, the walls, and th
   pieces = [put(crate(1, 60, 200), 70, 20), put(crate(2, 50), 0, 20), put(crate(3, 40), 0, 100)]
   expect called(pieces, [], braces: [brace(1, :right), brace(2, :door), brace(3, :door)])
     == ["3", "2", "brace 24", "brace 30", "brace 20", "1"]
+}
+
+test "a strap doesn't wait behind a long case, once a shared call has brought its last case in" {
+  stack = [put(crate(3, 90), 0, 0, 60), put(crate(4, 40), 0, 0, 120)]
+  low = [Strap { slot: 2, rail: :low }]
+  expect called(stack[..] + [put(crate(1), 0, 0), put(named("Other", crate(2)), 0, 60)], low)
+    == ["1", "3", "4", "2", "low 2"]
+  expect called(stack[..] + [put(crate(1), 0, 0), put(crate(2), 0, 60)], low)
+    == ["1+2", "low 2", "3", "4"]
+}
+
+test "a brace waits for whichever of its ends is later once the calls are shared" {
+  dimmer = named("Dimmer", rack(3))
+  pieces = [put(rack(1), 0, 0), put(dimmer, 0, 80), put(rack(2), 0, 163)]
+  expect called(pieces, [], braces: [brace(2, :left), brace(2, :right)])
+    == ["brace 1", "1+2", "brace 3", "3"]
+}
+
+test "braces whose ends share a call go from left to right" {
+  // Case 2 is on the left, and Case 3 is behind them both.
+  row = [put(crate(2), 30, 0), put(crate(1), 30, 60)]
+  plan = Plan.of(drafted(row[..] + [put(crate(3, width: 120), 100, 0)], braces: [
+    brace(1, :nose), brace(2, :nose), brace(1, :door), brace(2, :door),
+  ]))
+  expect loading_calls(plan).map(call => if call is :brace(it) { it.strut.piece.id() } else { 0 })
+    == [2, 1, 0, 2, 1, 0]
 }
 
 test "a brace bears on the first of the nearest things to be called" (

@@ -1,11 +1,12 @@
 import test_tabs { BrowserTab, css, open_tab }
 import ../helpers { open_with }
 import ../rules/braces { Brace }
-import ../rules/cases { Case }
+import ../rules/cases { Case, Stance }
 import ../rules/draft { Draft }
 import ../rules/fixtures {
-  amps_and_subs, brace, braced_rack, crate, drafted, long_and_short, middle, put,
+  amps_and_subs, brace, braced_rack, crate, drafted, long_and_short, middle, named, put, rack, sub,
 }
+import ../rules/piece { Corner, Piece }
 import ../rules/straps { Slot, Strap }
 import ../rules/truck { Axle, Truck, box_truck }
 
@@ -239,4 +240,105 @@ test "a brace is seen from the door once it has been called" {
   sides = ["x", "y", "width", "height"]
   expect sides.map(name => tab.attribute(css(".door-view .brace rect"), name) else "")
     == ["60", "101", "47", "5"]
+}
+
+fn racks_and_dimmer() -> Draft {
+  pieces = [put(rack(2), 0, 0), put(named("Dimmer", rack(3)), 0, 80), put(rack(1), 0, 160)]
+  drafted(pieces, straps: [middle(2)])
+}
+
+test "racks with a dimmer between them have one call, one number and one step from the door" {
+  tab = open_with(racks_and_dimmer())
+  expect tab.is_visible("Ready to drive")
+  tab.click("Loading calls")
+  expect tab.texts(css(".calls b")) == ["Rack ×2", "Dimmer", "Strap slot 2, middle rail"]
+  expect tab.texts(css(".calls small")) == ["100 kg each", "100 kg"]
+  expect tab.texts(css(".calls p"))[..2] == [
+    "Keep upright, crosswise. At the nose. Rack 2: on the floor, against the left wall. Rack 1: on the floor, 160 cm from the left wall.",
+    "Keep upright, crosswise, on the floor. At the nose, 80 cm from the left wall.",
+  ]
+
+  // On a map, the left wall is at the bottom.
+  expect [164, 84, 4].flat_map(y => tab.texts(css(".map rect[y='{y}'] + text"))) == ["1", "2", "1"]
+  tab.type("Call", "1")
+  expect tab.is_visible("Call 1 of 3") and tab.count(css(".door-view .case")) == 2
+  expect tab.texts(css(".door-view .latest")).sorted() == ["Rack 1", "Rack 2"]
+  tab.click("Next call")
+  expect tab.texts(css(".door-view .latest")) == ["Dimmer"]
+  expect tab.count(css(".door-view .case")) == 3
+}
+
+test "a case that's renamed leaves its shared call, and is back in it after an undo" {
+  tab = open_with(racks_and_dimmer())
+  tab.click("Select Rack 1")
+  tab.click("Edit")
+  tab.type("Name", "Spare")
+  tab.click("Save")
+  tab.click("Loading calls")
+  expect tab.texts(css(".calls b")) == ["Rack 2", "Dimmer", "Spare", "Strap slot 2, middle rail"]
+  tab.click("Undo")
+  expect tab.texts(css(".calls b")) == ["Rack ×2", "Dimmer", "Strap slot 2, middle rail"]
+}
+
+fn two_subs_and(others: [Piece]) -> Draft {
+  drafted(others + [put(sub(1), 0, 0), put(sub(2), 0, 120)])
+}
+
+test "each row has a call of its own, and a stacked one says which case is on which" {
+  expect called(two_subs_and([put(sub(3), 60, 0), put(sub(4), 60, 120)])) == ["Sub ×2", "Sub ×2"]
+  tab = open_with(two_subs_and([put(sub(3), 0, 0, 70), put(sub(4), 0, 120, 70)]))
+  tab.click("Loading calls")
+  expect tab.texts(css(".calls b")) == ["Sub ×2", "Sub ×2"]
+  expect tab.texts(css(".calls p"))[1]
+    == "Keep upright, crosswise. At the nose. Sub 3: on top of Sub 1, against the left wall. Sub 4: on top of Sub 2, 120 cm from the left wall."
+  expect tab.texts(css(".maps figure:last-child [data-department] text")) == ["2", "2"]
+}
+
+test "two subs are called one by one if they differ, or aren't in one row" {
+  turned = Piece.at(sub(2), Stance { is_turned: true }, Corner { x: 0, y: 120 })
+    else panic("any case may be turned")
+  second = each(
+    put(Case { ..sub(2), weight: 101 }, 0, 120),
+    put(sub(2), 1, 120),
+    turned,
+    put(Case { ..sub(2), stays_on_floor: true }, 0, 120),
+  )
+  expect called(drafted([put(sub(1), 0, 0), second])) == ["Sub 1", "Sub 2"]
+}
+
+fn called_as(left: Str, right: Str) -> List<Text> {
+  called(drafted([put(named(left, sub(2)), 0, 0), put(named(right, sub(1)), 0, 120)]))
+}
+
+test "a shared call's heading is the leftmost name, less its number" {
+  expect called_as("K1", "K2") == ["K1", "K2"]
+  expect called_as("Sub", "sub 7") == ["Sub ×2"]
+  expect called_as("sub 7", "Sub") == ["sub ×2"]
+}
+
+// Each rack is 60 by 100 cm.
+fn wide_racks(left: Int, right: Int, braces: [Brace]) -> Draft {
+  pieces = [
+    put(Case { ..rack(1), width: 100 }, 0, left),
+    put(Case { ..rack(2), width: 100 }, 0, right),
+  ]
+  drafted(pieces, straps: [middle(1)], braces: braces)
+}
+
+test "a brace and a hook come before a shared call, and a brace between like cases parts them" {
+  expect called(wide_racks(20, 120, [brace(1, :left)])) == [
+    "20 cm brace",
+    "Between the left wall and the left side of Rack 1.",
+    "Hook in slot 1, middle rail",
+    "Rack ×2",
+    "Tighten slot 1, middle rail",
+  ]
+  expect called(wide_racks(0, 120, [brace(1, :right)])) == [
+    "Hook in slot 1, middle rail",
+    "Rack 1",
+    "20 cm brace",
+    "Between the right side of Rack 1 and the left side of Rack 2.",
+    "Rack 2",
+    "Tighten slot 1, middle rail",
+  ]
 }

@@ -1,6 +1,6 @@
 import ./braces { Brace }
 import ./draft { Draft }
-import ./fixtures { Drop, brace, crate, drafted, heap, middle, named, put, rack }
+import ./fixtures { Drop, brace, crate, drafted, heap, ids, loaded, middle, named, put, rack }
 import ./securing { Way }
 import ./straps { Rail, Slot, Strap }
 
@@ -181,4 +181,91 @@ test "a strap is called once, after every case that it presses on" (
       call is :load(batch) and batch.pieces.any(piece => run.presses_on(piece.block))
     })
   }
+}
+
+table Kind | label: Str | size: (Int, Int, Int) {
+  sub      | "Sub"      | (60, 50, 60)
+  top      | "Top"      | (60, 50, 60)
+  tall     | "Tall"     | (40, 56, 160)
+  plank    | "Plank"    | (90, 50, 60)
+  wide     | "Wide"     | (40, 110, 60)
+}
+
+type Place = Int where 0 <= it <= 3
+data Item { kind: Kind, row: Place, lane: Place, is_braced: (Bool, Bool, Bool, Bool) }
+
+// There are few kinds of case and few places, so that like cases often stand in one row, on
+// different things, and equally near a brace.
+fn crowded(items: [Item], used: [Strap]) -> Plan {
+  var pieces = List<Piece>(), braced = List<Brace>()
+  for id, item in items {
+    (length, width, height) = item.kind.size
+    case = named("{item.kind.label} {id}", crate(id, length, width, height))
+    (x, y) = ([0, 0, 60, 130][item.row], item.lane * 60)
+    under = pieces.filter(it => it.block.shares_floor_with(put(case, x, y).block))
+    z = under.map(it => it.block.up.to).max() else 0
+    pieces = loaded(pieces + [put(case, x, y, z)]).pieces catch _ { continue }
+    (nose, door, left, right) = item.is_braced
+    for at, side in Way.all {
+      if [nose, door, left, right][at] { braced.push(brace(id, side)) }
+    }
+  }
+
+  Plan.of(drafted(pieces, straps: used, braces: braced))
+}
+
+// README.md's rule, done slowly. A case tries each earlier call in turn, and stays in the first
+// where the whole load still keeps the other rules.
+fn slowly_shared(plan: Plan) -> List<List<Piece>> {
+  var found = List<List<Piece>>()
+  for next, piece in plan.load.pieces {
+    rest = plan.load.pieces[next + 1..].map(it => List.filled(1, it))
+    place = List.filled_by(found.size, at => at).first_where(at => {
+      var tried = copy found
+      tried[at].push(piece)
+      could_share(found[at][0], piece) and keeps_every_rule(plan, tried + rest)
+    })
+
+    if place is some(at) { found[at].push(piece) } else { found.push([piece]) }
+  }
+
+  found.map(together => together.sorted_by(piece => piece.corner().y))
+}
+
+// Cases of one kind differ only in their numbers, and none is tipped or turned.
+fn could_share(a: Piece, b: Piece) -> Bool {
+  (a.case.name.cut(' ').0, a.corner().x, a.corner().z)
+    == (b.case.name.cut(' ').0, b.corner().x, b.corner().z)
+}
+
+fn keeps_every_rule(plan: Plan, order: [List<Piece>]) -> Bool {
+  for at, together in order {
+    for later in order[at..].flat_map(it => it) {
+      if together.any(it => it.block.rests_on(later.block) or it.block.blocks(later.block)) {
+        return false
+      }
+    }
+  }
+
+  calls = calls_aboard(order.flat_map(it => it).map(Batch.of), plan.runs())
+  plan.struts().all(strut => {
+    rivals = calls.flat_map(call => as_near_as(strut, call))
+    match strut.end {
+      :wall(_) => true
+      :strap(_) => rivals.first_where(it => it is :strap(_)) == strut.end
+      :case(end) => not order.any(it => it.has(end) and it.has(strut.piece))
+        and order.first_where(it => it.any(piece => rivals.has(:case(piece))))?.has(end) == true
+    }
+  })
+}
+
+test "the cases that share each call are those that a slow model finds" (
+  items: List<Item>,
+  more: List<Item>,
+  places: List<(NearSlot, Rail)>,
+) {
+  plan = crowded(items + more, places.map(((slot, rail)) => Strap { slot, rail }))
+  shared =
+    loading_calls(plan).filter_map(call => if call is :load(it) { ids(it.pieces) } else { none })
+  expect shared == slowly_shared(plan).map(together => ids(together))
 }

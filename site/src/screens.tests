@@ -163,6 +163,17 @@ test "the sample's like cases share their calls, apart from those on the dock" {
   expect tab.texts(css(".door-view .latest")).sorted() == ["Sub 1", "Sub 2", "Sub 3", "Sub 4"]
 }
 
+test "the controls stay put when a shared call takes more lines" {
+  tab = open_tab("/")
+  (width, height) = each((1400, 900), (1400, 600), (390, 800))
+  tab.resize(width, height)
+  tab.click("Loading calls")
+  tab.type("Call", "12")
+  before = tab.bounding_box("Next call").y
+  tab.click("Next call")
+  expect tab.is_visible("Call 13 of 29") and tab.bounding_box("Next call").y == before
+}
+
 fn rack_calls(length: Centimeters, slot: Slot) -> List<Text> {
   rack = put(crate(1, length, 60, 100), 0, 92)
   tab = open_with(drafted([rack], straps: [Strap { slot, rail: :middle }]))

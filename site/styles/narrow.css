@@ -11,6 +11,7 @@
   .top-bar h1 span { position: absolute; width: 1px; overflow: hidden; clip-path: inset(50%) }
   .calls-screen { grid-template: auto auto / minmax(0, 1fr) }
   .door-view { max-height: 55dvh }
+  .now-calling { flex: none; min-height: 150px }
 }
 
 @media screen and (max-width: 720px) {

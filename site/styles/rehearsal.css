@@ -36,11 +36,12 @@
 
 @keyframes roll-in { from { opacity: 0; scale: 1.3 } }
 
+/* Its size doesn't depend on its words, so a long shared call doesn't move the controls. */
 .now-calling {
   display: grid;
-  flex: none;
+  flex: 1 0 150px;
   align-content: start;
-  min-height: 96px;
+  overflow-y: auto;
 
   small { color: var(--strap); font-weight: 650; letter-spacing: 0.07em; text-transform: uppercase }
   b { font-size: 24px; line-height: 1.25; overflow-wrap: anywhere }

@@ -50,11 +50,6 @@ view Rehearsal(all: [Call]) {
   call = all.get(@number - 1) else return
 
   <DoorView truck={session.current.load.truck} made={all[..@number]}/>
-  <div class="now-calling">
-    <small>"Call {@number} of {all.size}"</small>
-    <b>{call_wording.subject(call)}</b>
-    <p>{call_wording.directions(call, session.current.load, session.report.struts)}</p>
-  </div>
   <div class="transport">
     <button on.click={play_or_pause()}>
       if @is_playing { <Icon name={icons.pause}/>"Pause" } else { <Icon name={icons.play}/>"Play" }
@@ -83,5 +78,10 @@ view Rehearsal(all: [Call]) {
     >
       <Icon name={icons.chevron_right}/>
     </button>
+  </div>
+  <div class="now-calling">
+    <small>"Call {@number} of {all.size}"</small>
+    <b>{call_wording.subject(call)}</b>
+    <p>{call_wording.directions(call, session.current.load, session.report.struts)}</p>
   </div>
 }

@@ -35,6 +35,10 @@ pub view Help() {
       "Select a case to brace any of its sides. A brace reaches to the nearest wall, strap or case that would stop it, and leaves no gap. It's idle, and holds nothing, if there's no gap, if the gap is more than the longest brace, or if there's nothing to bear on."
     </p>
     <p>
+      <b>"Shared calls. "</b>
+      "Like cases in one row share a call, as in “Sub ×4”. They need the same sizes, weight, department and marks, and the same name apart from a number at the end. One is called later if it has to wait for another case, or if sharing would upset a brace."
+    </p>
+    <p>
       <b>"Buried. "</b>
       "The list of cases is in the order that the next hall needs the cases. Drag a row's handle to change it. A case is buried when too many that are needed later are on it or between it and the door."
     </p>

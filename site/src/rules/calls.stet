@@ -30,6 +30,10 @@ pub fn Call.names(self, id: Int) -> Bool {
   }
 }
 
+spec fn Call.batch(self) -> Batch? {
+  if self is :load(it) { it } else { none }
+}
+
 pub fn Call.loads(self, piece: Piece) -> Bool { self is :load(batch) and batch.pieces.has(piece) }
 
 pub fn Call.tightens(self, run: Run) -> Bool { self is :strap(it, _) and it == run }
@@ -195,6 +199,9 @@ pub fn loading_calls(plan: Plan) -> List<Call> {
   claim every piece in plan.load.pieces { result.any(call => call.loads(piece)) }
   claim is_in_loading_order(result)
 
+  // The cases share their calls just as they're batched.
+  claim result.filter_map(call => call.batch()) == batched
+
   // Every strap that has a clear line is tightened once, and in its turn.
   claim every run in plan.runs() { result.count(call => call.tightens(run)) == 1 }
   claim shuts_nothing_out(result)
@@ -229,18 +236,73 @@ pub fn loading_calls(plan: Plan) -> List<Call> {
   }
 
   (runs, struts) = (plan.runs(), plan.struts())
-  unbraced = calls_aboard(batches.batched(plan.load, runs, struts), runs)
+  all = batches.batched(plan.load, runs, struts)
+  unbraced = calls_aboard(all, runs)
+  prove every piece in plan.load.pieces { unbraced.any(call => call.loads(piece)) }
   prove every strut in struts { has_both_ends(unbraced, strut) } by {
-    ends_are_called(plan.load, runs, unbraced, strut)
+    ends_are_called(plan.load, runs, all, unbraced, strut)
   }
 
   var calls = with_braces(unbraced, struts)
+  prove every run in runs { calls.count(call => call.tightens(run)) == 1 }
+  prove if plan.braces.is_empty() { struts.is_empty() }
   calls.extend(plan.dock().map(case => Call.no_place(case)))
   prove every case in plan.cases { calls.count(call => call.names(case.id)) == 1 } by {
     is_aboard_or_on_the_dock(plan, case)
   }
 
   calls
+}
+
+// Whatever blocking is taken to mean, no case meets another on its way in from the door, even one
+// that shares its call.
+pub proof fn no_case_is_in_the_way(plan: Plan, earlier: Size, later: Size, still_to_go: Size) {
+  spec calls = loading_calls(plan)
+
+  require earlier <= later < calls.size
+
+  claim if calls[earlier] is :load(first) and calls[later] is :load(second) {
+    every other in first.pieces {
+      every piece in second.pieces {
+        piece == other or not words.runs_into(piece.block, still_to_go, 0, other.block)
+      }
+    }
+  }
+
+  if calls[earlier] is :load(first) and calls[later] is :load(second) {
+    prove not first.must_follow(second)
+    prove every piece in first.pieces { plan.load.pieces.has(piece) }
+    prove every piece in second.pieces { plan.load.pieces.has(piece) }
+    prove every other in first.pieces {
+      every piece in second.pieces {
+        piece == other or not words.runs_into(piece.block, still_to_go, 0, other.block)
+      }
+    } by {
+      passes_by(plan.load, piece, other, still_to_go)
+    }
+  }
+}
+
+// A case that's off the floor has a lid under it from an earlier call.
+pub proof fn nothing_is_called_onto_thin_air(plan: Plan, at: Size, piece: Piece) {
+  spec calls = loading_calls(plan)
+
+  require at < calls.size and calls[at].loads(piece) and piece.block.up.from > 0
+
+  claim any under in plan.load.pieces {
+    words.rests_on(piece.block, under.block)
+      and any earlier in 0..at { calls[earlier].loads(under) }
+  }
+
+  prove plan.load.pieces.has(piece)
+  prove any under in plan.load.pieces { words.rests_on(piece.block, under.block) }
+  prove every under in plan.load.pieces {
+    if words.rests_on(piece.block, under.block) {
+      any earlier in 0..at { calls[earlier].loads(under) }
+    }
+  } by {
+    comes_after_its_lid(calls, at, piece, under)
+  }
 }
 
 // Whatever shutting out is taken to mean, no case meets a strap on its way in from the door.
@@ -266,6 +328,7 @@ fn with_braces(others: [Call], struts: [Strut]) -> List<Call> {
   proved require every call in others { call is not :brace(_) }
   proved require every strut in struts { has_both_ends(others, strut) }
   claim only_adds_braces(others, result)
+  claim if struts.is_empty() { result == others }
   claim every id: Int {
     result.count(call => call.names(id)) == others.count(call => call.names(id))
   }
@@ -287,6 +350,7 @@ fn with_braces(others: [Call], struts: [Strut]) -> List<Call> {
   waiting = bracings(others, struts)
   for done, bracing in waiting {
     invariant only_adds_braces(others, calls)
+    invariant if done == 0 { calls == others }
     invariant every it in waiting { is_in_turn(calls, it) }
     invariant every call in calls {
       if call is :brace(it) { waiting[..done].has(it) }
@@ -331,9 +395,18 @@ fn bracings(calls: [Call], struts: [Strut]) -> List<Bracing> {
     }
   }
 
-  struts
+  sorted = struts
     .map(it => in_turn(calls, it))
     .sorted_by(it => (turn(calls, it.first), from_the_left(it.first), from_the_left(it.second)))
+  prove every later in 0..sorted.size {
+    every earlier in 0..later {
+      is_in_no_later(calls, sorted[earlier].first, sorted[later].first)
+    }
+  } by {
+    goes_by_turn(calls, sorted[earlier].first, sorted[later].first)
+  }
+
+  sorted
 }
 
 fn from_the_left(end: End) -> Int {
@@ -383,6 +456,7 @@ fn calls_aboard(all: [Batch], runs: [Run]) -> List<Call> {
   }
 
   claim every batch in all { result.has(:load(batch)) }
+  claim result.filter_map(call => call.batch()) == all
   claim is_in_loading_order(result)
   claim every run: Run {
     result.count(call => call.tightens(run)) == runs.count(it => it == run)
@@ -403,6 +477,7 @@ fn calls_aboard(all: [Batch], runs: [Run]) -> List<Call> {
   }
 
   leaders = batches.leaders(all)
+  prove leaders.size == all.size and every at, batch in all { leaders[at] == batch.leftmost() }
   strappings = runs.map(run => (loaded_before(run, leaders), run))
   hookings = hooks_needed(runs, leaders)
 
@@ -436,6 +511,7 @@ fn calls_aboard(all: [Batch], runs: [Run]) -> List<Call> {
       if call is :load(done) { all[..at].has(done) }
     }
 
+    invariant calls.filter_map(call => call.batch()) == all[..at]
     invariant is_in_loading_order(calls)
     invariant every run: Run {
       calls.count(call => call.tightens(run))
@@ -505,7 +581,30 @@ fn calls_aboard(all: [Batch], runs: [Run]) -> List<Call> {
 
     spec places = places + [calls.size]
     calls.push(:load(batch))
-    calls.extend(straps_due(strappings, hookings, at + 1))
+    prove every id: Int {
+      calls.count(call => call.names(id)) == all[..at + 1].count(it => it.names(id))
+    }
+
+    prove calls.filter_map(call => call.batch()) == all[..at + 1]
+    prove has_no_late_strap(calls)
+    prove has_no_early_hook(calls)
+    prove every i in 0..=at { calls[places[i]] == :load(all[i]) }
+
+    // A strap that's due now has waited behind a long batch only for one that it would shut out.
+    prove every run: Run {
+      if loaded_before(run, leaders) == at + 1 { has_waited_rightly(calls, run) }
+    } by {
+      waits_rightly(all, calls, places, run)
+    }
+
+    spec before = calls
+    tightenings = straps_due(strappings, hookings, at + 1)
+    prove every call in tightenings {
+      call is :strap(run, _) and loaded_before(run, leaders) == at + 1 and runs.has(run)
+    }
+
+    calls.extend(tightenings)
+    proof tightens_in_turn(before, tightenings, calls)
   }
 
   calls
@@ -529,6 +628,9 @@ fn hooks_needed(runs: [Run], pieces: [Piece]) -> List<(Size, Run)> {
 
 fn hooks_due(hookings: [(Size, Run)], loaded: Size) -> List<Call> {
   claim every call in result { call is :hook(_) }
+  claim every id: Int { result.count(call => call.names(id)) == 0 }
+  claim result.filter_map(call => call.batch()).is_empty()
+  claim every run: Run { result.count(call => call.tightens(run)) == 0 }
   claim every run: Run { result.has(:hook(run)) == hookings.has((loaded, run)) }
   claim if hookings.all_distinct(it => it) { result.all_distinct(it => it) }
   claim if every later in 0..hookings.size {
@@ -541,6 +643,8 @@ fn hooks_due(hookings: [(Size, Run)], loaded: Size) -> List<Call> {
 }
 
 fn straps_due(strappings: [(Size, Run)], hookings: [(Size, Run)], loaded: Int) -> List<Call> {
+  claim every id: Int { result.count(call => call.names(id)) == 0 }
+  claim result.filter_map(call => call.batch()).is_empty()
   claim every call in result {
     call is :strap(run, is_hooked) and is_hooked == any it in hookings { it.1 == run }
   }

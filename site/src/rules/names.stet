@@ -31,7 +31,5 @@ pub fn less_its_number(name: Str) -> Str {
   if last.bytes.all(byte => byte.is_digit()) { unicode.trim(before) } else { whole }
 }
 
-// Whether the names are the same, once each has lost its number.
-pub fn are_alike(a: Str, b: Str) -> Bool {
-  unicode.name_key(less_its_number(a)) == unicode.name_key(less_its_number(b))
-}
+// Names are alike if they have the same family.
+pub fn family(name: Str) -> Text { unicode.name_key(less_its_number(name)) }

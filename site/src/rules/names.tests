@@ -24,6 +24,8 @@ test less_its_number {
   ""                         => ""
 }
 
+fn are_alike(a: Str, b: Str) -> Bool { family(a) == family(b) }
+
 test are_alike {
   "Sub", "sub 7"          => true
   "Éclair 1", "éCLAIR 20" => true

@@ -2,7 +2,7 @@
 // calls the code or reads its constants. So a slip in the code can't change both sides of a claim.
 import ./block { Block, Span }
 import ./braces { Brace, End, Strut }
-import ./cases { Pose, Tipping }
+import ./cases { Case, Pose, Tipping }
 import ./load { Load }
 import ./piece { Piece }
 import ./securing { Way }
@@ -55,6 +55,25 @@ pub spec fn may_stand(tipping: Tipping, pose: Pose) -> Bool {
     :end => pose != :side
     :either => true
   }
+}
+
+spec fn are_alike_but_for_names(a: Case, b: Case) -> Bool {
+  (a.length == b.length and a.width == b.width and a.height == b.height)
+    and (a.weight == b.weight and a.department == b.department)
+    and a.tipping == b.tipping
+    and a.stays_on_floor == b.stays_on_floor
+    and a.bears_nothing == b.bears_nothing
+}
+
+spec fn are_in_one_row(a: Piece, b: Piece) -> Bool {
+  (a.stance.pose == b.stance.pose and a.stance.is_turned == b.stance.is_turned)
+    and a.block.along.from == b.block.along.from
+    and a.block.up.from == b.block.up.from
+}
+
+// Whether the two could share a call, so long as their names are alike too.
+pub spec fn are_twins(a: Piece, b: Piece) -> Bool {
+  are_in_one_row(a, b) and are_alike_but_for_names(a.case, b.case)
 }
 
 spec fn is_tight(gap: Int) -> Bool { 0 <= gap <= 5 }

@@ -1,14 +1,24 @@
 // The lemmas that show that putting in a brace's call keeps every rule of the calls.
 part of calls
 
+// Whether both ends are called, and never by the same call.
 spec fn has_both_ends(calls: [Call], strut: Strut) -> Bool {
-  is_in(calls, calls.size, :case(strut.piece)) and is_in(calls, calls.size, strut.end)
+  is_in(calls, calls.size, :case(strut.piece))
+    and is_in(calls, calls.size, strut.end)
+    and every call in calls {
+      not (call.puts_in(:case(strut.piece)) and call.puts_in(strut.end))
+    }
 }
 
-proof fn ends_are_called(load: Load, runs: [Run], calls: [Call], strut: Strut) {
+proof fn ends_are_called(load: Load, runs: [Run], all: [Batch], calls: [Call], strut: Strut) {
   require load.pieces.has(strut.piece) and words.bears_right(strut, load, runs)
   require every piece in load.pieces { calls.any(call => call.loads(piece)) }
   require every run in runs { calls.count(call => call.tightens(run)) > 0 }
+  require batches.keeps_its_ends_apart(all, strut)
+  require every call in calls {
+    if call is :load(batch) { all.has(batch) }
+  }
+
   claim has_both_ends(calls, strut)
 
   prove calls.any(call => call.loads(strut.piece))
@@ -26,10 +36,18 @@ spec fn is_in_turn(calls: [Call], it: Bracing) -> Bool {
     }
 }
 
+proof fn goes_by_turn(calls: [Call], a: End, b: End) {
+  require is_in(calls, calls.size, a) and is_in(calls, calls.size, b)
+  require turn(calls, a) <= turn(calls, b) and a != :wall(:door) and b != :wall(:door)
+  claim is_in_no_later(calls, a, b)
+}
+
 // Whether the calls are the others with braces among them, and keep each rule that those do.
 spec fn only_adds_braces(others: [Call], calls: [Call]) -> Bool {
   calls.filter(call => call is not :brace(_)) == others
-    and (every call: Call { call is :brace(_) or calls.has(call) == others.has(call) })
+    and calls.filter_map(call => call.batch()) == others.filter_map(call => call.batch())
+    and (every call in calls { call is :brace(_) or others.has(call) })
+    and (every call in others { calls.has(call) })
     and (every id: Int {
       calls.count(it => it.names(id)) == others.count(it => it.names(id))
     })
@@ -67,10 +85,20 @@ proof fn adds_one_more(others: [Call], before: [Call], after: [Call], at: Size, 
   require inserts(before, after, at, it) and only_adds_braces(others, before)
   claim only_adds_braces(others, after)
 
+  keeps_the_batches(before, after, at, it)
   keeps_the_order(before, after, at, it)
   keeps_the_straps(before, after, at, it)
   keeps_the_hooks_in_time(before, after, at, it)
   keeps_the_hooks_late(before, after, at, it)
+}
+
+proof fn keeps_the_batches(before: [Call], after: [Call], at: Size, it: Bracing) {
+  require inserts(before, after, at, it)
+  claim after.filter_map(call => call.batch()) == before.filter_map(call => call.batch())
+
+  prove before == before[..at] + before[at..]
+  prove before.filter_map(call => call.batch())
+    == before[..at].filter_map(call => call.batch()) + before[at..].filter_map(call => call.batch())
 }
 
 proof fn keeps_the_order(before: [Call], after: [Call], at: Size, it: Bracing) {
@@ -134,4 +162,73 @@ proof fn is_called_once(before: [Call], after: [Call], at: Size, it: Bracing) {
   claim every strut: Strut {
     if Call.brace(it).braces(strut) { before.count(call => call.braces(strut)) == 0 }
   }
+}
+
+proof fn passes_by(load: Load, piece: Piece, other: Piece, still_to_go: Size) {
+  claim if load.pieces.has(piece)
+      and load.pieces.has(other)
+      and piece != other
+      and not words.blocks(other.block, piece.block) {
+    not words.runs_into(piece.block, still_to_go, 0, other.block)
+  }
+
+  prove if load.pieces.has(piece) and load.pieces.has(other) and piece != other {
+    not words.overlap(piece.block, other.block)
+  }
+}
+
+proof fn comes_after_its_lid(calls: [Call], at: Size, piece: Piece, under: Piece) {
+  require is_in_loading_order(calls) and at < calls.size and calls[at].loads(piece)
+  claim if words.rests_on(piece.block, under.block) {
+    every later in at..calls.size { not calls[later].loads(under) }
+  }
+}
+
+// Whether each batch that reaches past the strap's line comes before one that it would shut out.
+spec fn has_waited_rightly(calls: [Call], run: Run) -> Bool {
+  every at, call in calls {
+    if call is :load(batch) and batch.reaches_past(run.seam) {
+      any later in at..calls.size {
+        calls[later] is :load(awaited) and awaited.is_shut_out_by(run)
+      }
+    }
+  }
+}
+
+// `places` has the position among the calls of each batch that's in.
+proof fn waits_rightly(all: [Batch], calls: [Call], places: [Int], run: Run) {
+  require places.size <= all.size
+  require every i, place in places { 0 <= place < calls.size and calls[place] == :load(all[i]) }
+  require every j in 0..places.size {
+    every i in 0..j { places[i] < places[j] }
+  }
+
+  require every place, call in calls {
+    if call is :load(_) { places.has(place) }
+  }
+
+  claim if loaded_before(run, batches.leaders(all)) == places.size {
+    has_waited_rightly(calls, run)
+  }
+
+  spec leaders = batches.leaders(all)
+  if loaded_before(run, leaders) == places.size {
+    prove every i in 0..places.size {
+      not all[i].reaches_past(run.seam) or any j in i..places.size { all[j].is_shut_out_by(run) }
+    }
+
+    prove every i, place in places {
+      not all[i].reaches_past(run.seam) or any later in place..calls.size {
+        calls[later] is :load(awaited) and awaited.is_shut_out_by(run)
+      }
+    }
+  }
+}
+
+proof fn tightens_in_turn(before: [Call], due: [Call], after: [Call]) {
+  require after == before + due and has_no_late_strap(before) and has_no_early_hook(before)
+  require every call in due { call is :strap(run, _) and has_waited_rightly(before, run) }
+  claim has_no_late_strap(after) and has_no_early_hook(after)
+
+  prove every at, call in before { after[at] == call }
 }

@@ -16,7 +16,7 @@ It opens on a sample that's nearly packed. **New pack** starts an empty one. Tha
 3. **Place straps** by pressing the wall's anchor slots.
 4. **Brace the gaps that are left.** A selected case has a button for each side, which says how long a brace there would be. Press it to add the brace, and again to take it off. The longest brace is set above the list of loose cases.
 5. **Watch the checks.** The axle loads, the loose cases and the buried ones follow the drag.
-6. **Open Loading calls** to step through the load as it's seen from the door, and to print the sheet.
+6. **Open Loading calls** to step through the load as it's seen from the door, and to print the sheet. Like cases in one row share a call, as in "Sub ×4".
 
 **Pack it for me** and **Strap it for me** do steps 2 to 4, by rule of thumb. The packing does best with cases of like sizes, and may miss a pack that exists. Both secure every case that a strap in every slot and a brace on every side would. They add braces only where straps can't do the job, and no strap or brace to spare, though another choice might need fewer.
 
@@ -47,7 +47,7 @@ The brief leaves these open, so they're decisions.
 - Two cases have the **same name** if the names differ only in capitals and outer spaces. The form refuses a name that another case has. Copies are numbered, so several can be added under a name that's taken. A pack that already has such names opens with a caution on its sheet, which doesn't count against Ready to drive. To edit one of those cases, give it a new name too.
 - Cases are **alike** if their sizes, weight, department and marks are the same, and so are their names, apart from capitals, outer spaces and a space and number at the end. A number is a run of the digits 0 to 9, and only the last one is left out. So "Sub" and "sub 7" are alike, but "K1" and "K2" aren't, and nor are "Sub 1" and "Sub 1 2".
 - Cases are **in one row** if they're tipped and turned the same way, and are the same distance from the nose and from the floor. They needn't touch, and others may stand between them.
-- Like cases in one row have a **shared call,** which comes where the first of them would be called if all were called one by one. Its heading is the leftmost's name, less its number, with the count and the weight of each. It says once how they stand and how far they are from the nose. Then it gives each by its full name, from left to right, with what it stands on and its place across. They have its number on the maps, and come in together from the door. Hooks, straps and braces are called around it by the rules above, and braces that those leave level go from left to right.
+- Like cases in one row have a **shared call,** which comes where the first of them would be called if all were called one by one. Its heading is the leftmost's name, less its number, with the count and the weight of each. It says once how they stand and how far they are from the nose. Then it gives each by its full name, from left to right, with what it stands on and its place across. They have its number on the maps, and come in together from the door. Hooks, straps and braces are called around it by the rules above, and braces that those don't put in order go from left to right.
 - **Sharing gives way to the other rules.** Taken in their one-by-one order, each case joins the earliest call that it can, or else begins its own, which later ones may join. It can't join one if:
   - it would go in before something that it rests on or would block;
   - there's a brace between it and a case in that call, since a brace is called between its two ends; or
@@ -64,10 +64,11 @@ The claims hold for every pack, however it was made or opened. They're in site/s
 
 **The calls**
 
-- **Every case appears exactly once in the loading calls, after anything it rests on and anything it would block** (calls.stet). It can be carried straight in, at the height where it will stand, without meeting a case that was called before it or a strap that has been tightened, and a stacked case has a lid under it by then (load.stet, calls.stet).
+- **Every case appears exactly once in the loading calls, after anything it rests on and anything it would block** (calls.stet). It can be carried straight in, at the height where it will stand, without meeting a case that was called before it or with it, or a strap that has been tightened, and a stacked case has a lid under it from an earlier call (calls.stet).
 - **Every strap that has a clear line is hooked in before any case at its height reaches past its slots, and tightened once, after all the cases that it would shut out.** It waits for a case that reaches past its line only if one of those comes later still. A hook call comes once, just before the first case that needs it, in the order given above. Nothing else is called but braces, and the cases on the dock come last (calls.stet).
-- **Every brace that isn't idle is called exactly once, after one of its ends is in and before the other.** Two with the same ends are one call. It comes just before the later end, ahead of any hooks, and several there go in the order given above. Take the braces' calls out, and the rest are just as they'd be with no braces (calls.stet).
-- A case's call begins "Keep upright" just when it's marked upright, and "Tip on its side" or "Tip on its end" just when it stands that way (call_wording.stet). The rest of the call's words are only tested.
+- **Every brace that isn't idle is called exactly once, after one of its ends is in and before the other.** Two with the same ends are one call. It comes just before the later end, ahead of any hooks, and several there go in the order given above. Take the braces' calls out, and the rest are just as they'd be with no braces, given which cases share a call (calls.stet). That braces whose ends share a call go from left to right is only tested.
+- **Only like cases in one row share a call.** It holds each once, from left to right, and comes where the first of them is in the one-by-one order. **If a pack has no like cases in one row, they're called one by one, in that order.** With no braces, a case misses an earlier call of its like only if it rests on or would block something that's called in between (batches.stet, calls.stet). That braces part no more cases than they must is only tested.
+- A case's call, shared or not, begins "Keep upright" just when it's marked upright, and "Tip on its side" or "Tip on its end" just when it stands that way (call_wording.stet). The rest of the call's words are only tested.
 
 **The load**
 
@@ -82,7 +83,7 @@ The claims hold for every pack, however it was made or opened. They're in site/s
 - **A case counts as secured only when walls, straps or other secured cases stop it from rolling,** directly or through braces, and what it rests on is secured. Any group of cases that's held in that way, with no more than 15 cm of play and none that could topple, does count. While the others stay put, a secured case can't get 6 cm in any direction without meeting one of those or a brace that bears on one, though sideways a strap's grip is taken to be enough. A strap that's wholly behind it never grips it. A secured case always has a strap somewhere between it and the door (securing.stet).
 - **No secured case has more than 15 cm of play in any direction, or could topple.** If the secured cases are all thrown one way at once, none can go further than that without passing through a wall, a strap or another of them, shortening a brace or slipping a strap's grip (securing.stet).
 - **A brace never secures a case by itself.** With the braces taken away, a case that was called secured would still meet a wall, a strap or a secured case in each direction, no further off than the longest brace. Sideways, a strap's grip is again taken to be enough (securing.stet).
-- A brace bears on the nearest thing that it could, which is a strap if one is as near as any case, and its length is that gap. It's reported as idle just when it is (braces.stet, plan.stet, survey.stet). Which it takes of two equally near straps, or two equally near cases, is only tested.
+- A brace bears on the nearest thing that it could, which is a strap if one is as near as any case, and its length is that gap. It's reported as idle just when it is (braces.stet, plan.stet, survey.stet). Which it takes of two equally near straps, or two equally near cases, is only tested, and so is that no shared call takes the other ahead of it.
 - **In a pack with no braces, the rules on stopping and play come down to walls, straps and gaps, and no call is added** (securing.stet, calls.stet).
 - The cases reported as loose are exactly the rest, each with just the ways in which nothing stops it and the plays that are over 15 cm, and marked just when it could topple (survey.stet).
 - A strap takes the first clear line in its reach, and is reported as fouled just when there's none. No strap's line passes through a case (straps.stet, survey.stet).
@@ -93,7 +94,7 @@ The claims hold for every pack, however it was made or opened. They're in site/s
 **Where the proofs stop**
 
 - words.stet says what *rests on*, *blocks*, *stops* and the other words above mean, with its own copy of each number. It calls none of the code, and the code is proved to agree with it. That it says what this page says is for a reader to check, helped by tests at the edges. So to change a rule, change it in all three places.
-- The claims on names compare them with Stet's `unicode.name_key`, as the code does. That this ignores capitals and outer spaces is only tested.
+- The claims on names compare them with Stet's `unicode.name_key`, as the code does. That this ignores capitals and outer spaces is only tested. So is taking the number off a name, for which the claims on shared calls use the code's own function.
 - The proofs begin with a draft, and end with the list of calls and the survey. They don't cover what the controls put in the draft, its JSON, or what's drawn and printed.
 - They're about calls that return. It isn't proved that nothing panics.
 
@@ -103,9 +104,10 @@ That no two cases share an id, and that each size, weight and position is in ran
 
 ## What's only tested
 
-- The words of a call, after the pose: which way round, on what, and how far from the nose and the wall. One test follows the words alone, and has to put the case where the plan has it. The words of a strap's calls and a brace's are tested too.
+- The words of a call, after the pose: which way round, on what, and how far from the nose and the wall. One test follows the words alone, and has to put the case where the plan has it. Another does that for each case in a shared call. The words of a strap's calls and a brace's are tested too.
 - That each caution reaches the sheet, alone and with others, and in Chromium that it's still there in print. Also the sheet's figures and maps.
 - Which names are shared, for the caution.
+- Which cases share a call in a pack with braces, which is compared with a slow model.
 - Which cases are buried, which is compared with a slow model.
 - Which of a case's sizes lies along the truck when it's tipped or turned, and where a case goes when the order of need is changed.
 - The words in the list of loose cases.
@@ -118,7 +120,7 @@ How the printed sheet is laid out and split into pages was only looked at. That 
 
 | In site/src/ | |
 |-|-|
-| rules/ | The rules, as plain functions. A `Draft` is what was entered, a `Plan` is a draft held to the rules, and a `Survey` is what's reported about a plan. A `Run` is a strap as it lies in a load, and a `Strut` is a brace. words.stet and proofs/ are only for the prover. |
+| rules/ | The rules, as plain functions. A `Draft` is what was entered, a `Plan` is a draft held to the rules, and a `Survey` is what's reported about a plan. A `Run` is a strap as it lies in a load, a `Strut` is a brace, and a `Batch` is the cases of one call. words.stet and proofs/ are only for the prover. |
 | drawing/ | The geometry of the pictures. |
 | views/ | The markup. Its styles are in site/styles/. |
 | The rest | The page's state, its wording and what each control does. Every change goes through `session.change`, apart from undo, redo and typing the pack's name. |

@@ -271,8 +271,6 @@ pub proof fn no_case_is_in_the_way(plan: Plan, earlier: Size, later: Size, still
 
   if calls[earlier] is :load(first) and calls[later] is :load(second) {
     prove not first.must_follow(second)
-    prove every piece in first.pieces { plan.load.pieces.has(piece) }
-    prove every piece in second.pieces { plan.load.pieces.has(piece) }
     prove every other in first.pieces {
       every piece in second.pieces {
         piece == other or not words.runs_into(piece.block, still_to_go, 0, other.block)
@@ -349,8 +347,11 @@ fn with_braces(others: [Call], struts: [Strut]) -> List<Call> {
   calls.extend(others)
   waiting = bracings(others, struts)
   for done, bracing in waiting {
+    // Each brace that goes in leaves the rules so far as they were.
     invariant only_adds_braces(others, calls)
-    invariant if done == 0 { calls == others }
+    invariant has_braces_in_their_turn(calls)
+    invariant has_braces_in_order(calls, others)
+
     invariant every it in waiting { is_in_turn(calls, it) }
     invariant every call in calls {
       if call is :brace(it) { waiting[..done].has(it) }
@@ -358,8 +359,6 @@ fn with_braces(others: [Call], struts: [Strut]) -> List<Call> {
 
     invariant every strut: Strut { calls.count(call => call.braces(strut)) <= 1 }
     invariant every it in waiting[..done] { calls.count(call => call.braces(it.strut)) == 1 }
-    invariant has_braces_in_their_turn(calls)
-    invariant has_braces_in_order(calls, others)
 
     if calls.any(call => call.braces(bracing.strut)) { continue }
     at = place_before(calls, bracing.second)
@@ -581,14 +580,7 @@ fn calls_aboard(all: [Batch], runs: [Run]) -> List<Call> {
 
     spec places = places + [calls.size]
     calls.push(:load(batch))
-    prove every id: Int {
-      calls.count(call => call.names(id)) == all[..at + 1].count(it => it.names(id))
-    }
-
-    prove calls.filter_map(call => call.batch()) == all[..at + 1]
-    prove has_no_late_strap(calls)
     prove has_no_early_hook(calls)
-    prove every i in 0..=at { calls[places[i]] == :load(all[i]) }
 
     // A strap that's due now has waited behind a long batch only for one that it would shut out.
     prove every run: Run {

@@ -17,7 +17,7 @@ pub type Refusal =
   | unsteady(Text)
   | no_order
 
-// The pieces are in the order in which they're loaded.
+// The pieces are in the order in which they would be loaded one by one.
 pub type Load { pub readonly truck: Truck, pub readonly pieces: List<Piece> }
   // Each piece comes after anything that it rests on, and anything that it would block.
   claim every later in 0..@pieces.size {

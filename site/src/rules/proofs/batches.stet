@@ -30,9 +30,6 @@ proof fn has_one_more(before: [Batch], after: [Batch], place: Size, load: Load, 
   claim has_the_first(after, load, at + 1)
 
   prove after[place].pieces.has(load.pieces[at])
-  prove every was, batch in before {
-    every piece in batch.pieces { after[was].pieces.has(piece) }
-  }
 }
 
 proof fn stays_loadable(before: [Batch], after: [Batch], place: Size, load: Load, at: Size) {
@@ -54,8 +51,6 @@ proof fn stays_apart(before: [Batch], after: [Batch], place: Size, piece: Piece,
     or every other in before[place].pieces { not words.has_ends(strut, :case(piece), :case(other)) }
 
   claim keeps_its_ends_apart(after, strut)
-
-  prove strut.end != :case(strut.piece)
 }
 
 proof fn stays_in_order(before: [Batch], after: [Batch], place: Size, load: Load, at: Size) {
@@ -100,9 +95,5 @@ proof fn still_misses(
 
   prove every was, batch in before {
     every other in batch.pieces { after[was].pieces.has(other) }
-  }
-
-  prove every was, batch in before {
-    if waits_for(it, batch) { waits_for(it, after[was]) }
   }
 }

@@ -1,4 +1,4 @@
-// The lemmas that show that putting in a brace's call keeps every rule of the calls.
+// The lemmas for the calls. Most show that putting in a brace's call keeps every rule.
 part of calls
 
 // Whether both ends are called, and never by the same call.
@@ -95,10 +95,6 @@ proof fn adds_one_more(others: [Call], before: [Call], after: [Call], at: Size, 
 proof fn keeps_the_batches(before: [Call], after: [Call], at: Size, it: Bracing) {
   require inserts(before, after, at, it)
   claim after.filter_map(call => call.batch()) == before.filter_map(call => call.batch())
-
-  prove before == before[..at] + before[at..]
-  prove before.filter_map(call => call.batch())
-    == before[..at].filter_map(call => call.batch()) + before[at..].filter_map(call => call.batch())
 }
 
 proof fn keeps_the_order(before: [Call], after: [Call], at: Size, it: Bracing) {
@@ -171,10 +167,6 @@ proof fn passes_by(load: Load, piece: Piece, other: Piece, still_to_go: Size) {
       and not words.blocks(other.block, piece.block) {
     not words.runs_into(piece.block, still_to_go, 0, other.block)
   }
-
-  prove if load.pieces.has(piece) and load.pieces.has(other) and piece != other {
-    not words.overlap(piece.block, other.block)
-  }
 }
 
 proof fn comes_after_its_lid(calls: [Call], at: Size, piece: Piece, under: Piece) {
@@ -229,6 +221,4 @@ proof fn tightens_in_turn(before: [Call], due: [Call], after: [Call]) {
   require after == before + due and has_no_late_strap(before) and has_no_early_hook(before)
   require every call in due { call is :strap(run, _) and has_waited_rightly(before, run) }
   claim has_no_late_strap(after) and has_no_early_hook(after)
-
-  prove every at, call in before { after[at] == call }
 }

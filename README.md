@@ -60,43 +60,46 @@ The brief leaves these open, so they're decisions.
 
 ## What's proved
 
-The claims hold for every pack, however it was made or opened. They're in site/src/rules/, apart from the one in call_wording.stet.
+These hold for every pack, however it was made or opened. Words such as *secured* and *topple* mean just what they do above. The claims are in the files named, which are in site/src/rules/, apart from call_wording.stet.
 
-**The calls**
+**The calls** (calls.stet, batches.stet)
 
-- **Every case appears exactly once in the loading calls, after anything it rests on and anything it would block** (calls.stet). It can be carried straight in, at the height where it will stand, without meeting a case that was called before it or with it, or a strap that has been tightened, and a stacked case has a lid under it from an earlier call (calls.stet).
-- **Every strap that has a clear line is hooked in before any case at its height reaches past its slots, and tightened once, after all the cases that it would shut out.** It waits for a case that reaches past its line only if one of those comes later still. A hook call comes once, just before the first case that needs it, in the order given above. Nothing else is called but braces, and the cases on the dock come last (calls.stet).
-- **Every brace that isn't idle is called exactly once, after one of its ends is in and before the other.** Two with the same ends are one call. It comes just before the later end, ahead of any hooks, and several there go in the order given above. Take the braces' calls out, and the rest are just as they'd be with no braces, given which cases share a call (calls.stet). That braces whose ends share a call go from left to right is only tested.
-- **Only like cases in one row share a call.** It holds each once, from left to right, and comes where the first of them is in the one-by-one order. **If a pack has no like cases in one row, they're called one by one, in that order.** With no braces, a case misses an earlier call of its like only if it rests on or would block something that's called in between (batches.stet, calls.stet). That braces part no more cases than they must is only tested.
-- A case's call, shared or not, begins "Keep upright" just when it's marked upright, and "Tip on its side" or "Tip on its end" just when it stands that way (call_wording.stet). The rest of the call's words are only tested.
+- **Every case appears exactly once in the loading calls, after anything it rests on and anything it would block.** The cases on the dock come last, and nothing is called but the pack's cases, straps and braces.
+- Each case can be carried straight in, at the height where it will stand. It meets no case that was called before it or with it, and no strap that has been tightened. Braces and slack straps are taken never to be in the way.
+- A stacked case has a lid under it from an earlier call.
+- **Every strap that has a clear line is hooked in before any case at its height reaches past its slots. It's tightened once, after all the cases that it would shut out.** A case that reaches past its line goes in first only if one of those is still to come. A hook is called once, at the point given above.
+- **Every brace that isn't idle is called exactly once, after one of its ends is in and before the other.** Two with the same ends are one call. Braces come in the order given above, though the part about going from left to right is only tested. They change the other calls only by changing which cases share one.
+- **Only like cases in one row share a call.** It has them from left to right, and comes where the first of them would if all were called one by one. A pack with no like cases in one row is called one by one.
+- In a pack with no braces, a case misses an earlier shared call only if it rests on or would block something that's called in between. **Once a pack has a brace that isn't idle, it's only tested that like cases do share.**
+- The call for a case that's aboard begins "Keep upright" just when it's marked upright, and "Tip on its side" or "Tip on its end" just when it stands that way (call_wording.stet). The rest of its words are only tested.
 
 **The load**
 
 - **A case marked upright is never tipped,** and any other stands only in a way that it's marked for (piece.stet).
-- Cases are inside the box and don't overlap, stacks have enough under them, and the marks "floor only" and "nothing on top" are kept. These are checked at every change. It's proved that no load gets past the check, and that no sound one is refused (load.stet).
-- A plan has the cases that were entered, just the straps that were entered, less any past the door, and just the braces, less any whose case isn't aboard. No case is moved, and none goes to the dock if it could have stayed with those that did. So a sound pack comes back whole, and so does a plan that's made again from its draft (plan.stet).
+- Cases are inside the box and don't overlap, stacks have enough under them, and the marks "floor only" and "nothing on top" are kept. This is checked at every change. It's proved that the check refuses every load that breaks these rules or has no loading order, and no other (load.stet).
+- The page's plan has just the cases, straps and braces that were entered, less any strap past the door and any brace whose case isn't aboard. No case is moved, and none goes to the dock if it could have stayed with those that did. So a pack that keeps the rules comes back whole (plan.stet).
 - Adding, changing or deleting a case leaves the other cases' entries alone, and reordering them loses none (draft.stet).
-- A numbered copy never gets a name that's in use (draft.stet), and the search for another case with a name finds one just when there is one (names.stet). That the form then refuses the name is only tested.
+- A numbered copy never gets a name that's in use (draft.stet). If another case has a name, the search for it finds one, and otherwise finds none (names.stet). That the form then refuses the name is only tested.
 
 **The checks**
 
-- **A case counts as secured only when walls, straps or other secured cases stop it from rolling,** directly or through braces, and what it rests on is secured. Any group of cases that's held in that way, with no more than 15 cm of play and none that could topple, does count. While the others stay put, a secured case can't get 6 cm in any direction without meeting one of those or a brace that bears on one, though sideways a strap's grip is taken to be enough. A strap that's wholly behind it never grips it. A secured case always has a strap somewhere between it and the door (securing.stet).
-- **No secured case has more than 15 cm of play in any direction, or could topple.** If the secured cases are all thrown one way at once, none can go further than that without passing through a wall, a strap or another of them, shortening a brace or slipping a strap's grip (securing.stet).
-- **A brace never secures a case by itself.** With the braces taken away, a case that was called secured would still meet a wall, a strap or a secured case in each direction, no further off than the longest brace. Sideways, a strap's grip is again taken to be enough (securing.stet).
-- A brace bears on the nearest thing that it could, which is a strap if one is as near as any case, and its length is that gap. It's reported as idle just when it is (braces.stet, plan.stet, survey.stet). Which it takes of two equally near straps, or two equally near cases, is only tested, and so is that no shared call takes the other ahead of it.
-- **In a pack with no braces, the rules on stopping and play come down to walls, straps and gaps, and no call is added** (securing.stet, calls.stet).
-- The cases reported as loose are exactly the rest, each with just the ways in which nothing stops it and the plays that are over 15 cm, and marked just when it could topple (survey.stet).
-- A strap takes the first clear line in its reach, and is reported as fouled just when there's none. No strap's line passes through a case (straps.stet, survey.stet).
-- Strap it for me keeps each strap that stops a case, and leaves no strap unless it stops a case or a brace that isn't idle has nothing nearer to bear on. It keeps a brace just when that doesn't end up idle (strapping.stet). That it keeps a strap for a brace's sake, and what it adds, are only tested.
+- **A case counts as secured only when walls, straps or other secured cases stop it from rolling,** directly or through braces, and what it rests on is secured. It has no more than 15 cm of play any way, and passes the one test of balance. Every case that meets these rules does count (securing.stet).
+- **A secured case can't get far.** While the others stay put, it's stopped in less than 6 cm. If all the secured cases are thrown one way at once, none slides more than 15 cm. Each has a strap somewhere between it and the door. This takes it that no brace gives, no strap's sideways grip slips and nothing tips over (securing.stet).
+- **A brace never secures a case by itself.** Without the braces, a secured case would still meet a wall, a strap or a secured case in each direction, within the longest brace's length, or else be gripped sideways by a strap. In a pack with no braces, only those three things count (securing.stet).
+- The cases listed as loose are exactly those that aren't secured. Each has just its own faults: the ways in which nothing stops it, any play over 15 cm, and whether it could topple (survey.stet).
+- A strap takes the first clear line in its reach, and is reported as fouled just when there's none. Its line never passes through a case, and it never grips a case that it's wholly behind (straps.stet, survey.stet, securing.stet).
+- A brace bears on the nearest thing that it could, which is a strap if one is as near as any case, and its length is that gap. It's reported as idle just when it is (braces.stet, plan.stet, survey.stet). Which of two equally near straps or cases it takes is only tested, and so is that this one is still called first when calls are shared.
+- Strap it for me keeps each strap that stops a case, and each of your braces that doesn't end up idle. It leaves a strap only if that stops a case, or a brace that isn't idle has nothing nearer to bear on (strapping.stet). What it adds is only tested, and so is keeping a strap for a brace's sake. **It isn't proved to secure anything, and it can leave loose a case that was secured.**
 - The axle loads add up to the truck and its cargo, and balance to the nearest kilogram. Each warning is given just when it's true, with the right excess (axles.stet).
-- A truck is ready to drive just when every case is aboard and secured, no strap is fouled, no weight limit is passed and the front axle has its fifth (survey.stet).
+- A truck is ready to drive just when every case is aboard and secured, no strap is fouled, no weight limit is passed and the front axle has a fifth of the weight (survey.stet).
 
 **Where the proofs stop**
 
-- words.stet says what *rests on*, *blocks*, *stops* and the other words above mean, with its own copy of each number. It calls none of the code, and the code is proved to agree with it. That it says what this page says is for a reader to check, helped by tests at the edges. So to change a rule, change it in all three places.
-- The claims on names compare them with Stet's `unicode.name_key`, as the code does. That this ignores capitals and outer spaces is only tested. So is taking the number off a name, for which the claims on shared calls use the code's own function.
-- The proofs begin with a draft, and end with the list of calls and the survey. They don't cover what the controls put in the draft, its JSON, or what's drawn and printed.
-- They're about calls that return. It isn't proved that nothing panics.
+- **They go by the heights in the plan, which can have a stacked case up to 2 cm above every lid under it.** In the truck it stands lower, so a strap that catches just its top in the plan may miss it. REVIEWS.md has an example.
+- They start from the pack as it was entered, and end with the list of calls and the results of the checks. They don't cover the controls that enter it, saving and opening it, or what's drawn and printed.
+- words.stet tells the prover what *rests on*, *blocks*, *stops* and the other words above mean. It has its own copy of each number and calls none of the code, and the code is proved to agree with it. That it agrees with this README is for a reader to check, helped by tests at the edges. So to change a rule, change it in all three places.
+- The claims compare names with the same functions as the code. So ignoring capitals and outer spaces is only tested, and so is taking the number off a name.
+- It isn't proved that the page never stops with an error.
 
 ## What's checked as it runs
 

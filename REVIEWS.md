@@ -40,3 +40,50 @@ These are gaps that README.md names, or that follow from its decisions. In the f
 - Printing from the Pack screen, a four-page sheet, and a call shared by 12 cases.
 - Files that were empty, cut short, doubled or began with a byte order mark. Full storage, two tabs, and changing the truck and undoing it.
 - Odd numbers in the forms, a click with a shaky hand, and keys while a dialog or a menu is open. Delete and Backspace still unload the selected case from behind an open menu.
+
+## 2027-01-09, at 8c65fc9
+
+A second look at the same code, where the review above didn't go. Its bugs are still open. The truck, the units and the way of trying each pack are as above.
+
+### Bugs
+
+**1. A strap that can't touch a case still grips it, and the page says "Ready to drive".**
+
+- *Input.* Stand Rack 1 and Rack 2 (65×40×120) at (0, 0) and (0, 204), and Amp (60×60×120) at (0, 92). Strap slot 2 on the middle rail.
+- *Right answer.* Not ready, with Amp free to roll left or right. The strap is tight across the racks' backs, 65 cm from the nose, and Amp ends at 60. So nothing touches Amp's back or sides, and it has 52 cm free on each side. SPEC.md counts a case as secured only when something stops it. README.md's rule allows this, since Amp reaches back to the slots. But the owner asked for that rule to mend "A strap grips a case that it can't touch", which was about the same 5 cm gap (TICKET.md at 11831c4).
+- *What it did.* It said "Ready to drive", gave no caution, and called the strap "Behind Amp, Rack 1 and Rack 2." Strap it for me does the same on the low rail, and adds no brace. Pack it for me builds such a row by itself, from Amp and two racks of 65×65×120.
+
+**2. "Stack on" says that there's no room on a lid that's half empty.**
+
+- *Input.* Stand Trunk (120×60×60) at (0, 0). Leave Mics and Cables (both 60×60×40) on the dock, with Mics marked "nothing on top". Stack Mics on Trunk. Then select Cables, and press Stack on.
+- *Right answer.* It offers Trunk, since the back half of its lid is free and is just Cables' size.
+- *What it did.* It said "No lid has room for it". Dragging Cables there works, and the menu says the same even while Cables stands there. Without the mark, it offers Mics but not Trunk. It also misses the 120 cm that's free in the middle of a 60×240 lid, with a case at each end.
+
+**3. The sheet can call a brace that goes through solid cases.** This needs a case that's 18 cm or less in height or width.
+
+- *Input.* Every case is 60 along and 240 across, against the left wall. Sub (70 high) is at the nose, with Top (70) on it. Trunk (62) is 60 cm from the nose, with Keys (15) on it. Rack (120) is 120 cm from the nose. Press Strap it for me.
+- *Right answer.* No brace on the front of Keys. All of that face is hard against Sub and Top, so there's no gap to fill. README.md's rule passes over both, since Keys meets them on 8 and 7 cm, but no crew can follow the call.
+- *What it did.* It added a brace, drew it through the stack, and said "Ready to drive". Call 6 is "60 cm brace. Between the nose and the front of Keys."
+
+**4. A name in Hebrew or Arabic scrambles the figures in a call,** on the screen and in print.
+
+- *Input.* Stand a case named "סאב 1" (60×120×70) at (120, 0), with Lamp (60×60×40) on it at (120, 30). Open Loading calls.
+- *Right answer.* Lamp's call shows the name, and then "120 cm from the nose".
+- *What it did.* From left to right, it shows "on top of 120 .1", the Hebrew word, and "cm from the nose". The case's own heading shows "100", the name, and "kg". In a shared call, the distance from the left wall is parted from its unit in the same way. The text is in the right order, so this is seen only in a picture.
+
+### For the owner to decide
+
+These follow from README.md's decisions, and go on from the eight above. In the first two, the page says "Ready to drive" and gives no warning of the risk.
+
+9. **May a strap run between two stacked cases?** Stand Rack (60×120×120) at (0, 0), and Sub (150×120×90) at (0, 120) with Top (150×120×70) on it. Strap slot 2 on the middle rail, and slot 5 on the low and high rails. Rack's only strap is tightened first, and then Top is set down on it, even if Top is tipped and has no wheels to clear it. With Sub 89 or 91 cm high, Rack is loose. Strap it for me uses that line too, and Pack it for me used such a line in 1 of 670 random packs.
+10. **Should balance be tested at each tier?** At the nose, stack Trunk (60×240×50), Mics (60×60×45, 20 kg), Keys (60×90×20, 15 kg) and Amp (60×40×50, 80 kg), at 0, 60, 60 and 110 cm from the left wall. Put Wardrobe (60×240×170) at (60, 0), set the longest brace to 120, and press Strap it for me. Amp's middle is 10 cm past the edge of Mics, so it would tip Keys as it's set down. It passes, since it's over Trunk.
+11. **When an edit makes two cases collide, which should go to the dock?** Stand Rack 1, Dimmer and Rack 2 (60×60×100) side by side from the left wall, with a case on Dimmer. Make Rack 1 a centimeter wider. It stays, and Dimmer and the case on it go. The page says so, and Undo brings them back.
+
+### What else was tried, and held
+
+- 670 random packs, opened in this build and in the one from before the ticket. The checks were the same in all, and so were the words for each case that shares no call. The 237 with no like cases had just the same calls.
+- 4,700 random steps by mouse and keyboard: drags in both views, turning and tipping in the hand, stacking, straps, braces, edits, and undoing while the calls play. There was no error, and no case was lost or wrongly tipped. Undo, redo and reloads gave back the same pack.
+- A pack that the first version had kept in the browser, and a file that it had saved.
+- A tab that was frozen, or left and reached again by Back, while another changed the pack. Neither wrote over the other's work.
+- A finger drag on a phone's screen, and one that's cancelled. Reordering by keyboard with a case selected, and double clicks on buttons that vanish. A double click on Load also opens Edit case.
+- Up to 200 cases of mixed sizes, more than the truck holds. Packing took under 3 s, and the other steps under half a second each.

@@ -1,6 +1,6 @@
 import test_tabs { css, open_tab }
 import ./helpers { loose_cases, open_with, refusal, saved_pack }
-import ./rules/fixtures { brace, crate, drafted, middle, named, put }
+import ./rules/fixtures { amp_between_racks, brace, crate, drafted, middle, named, put }
 import ./rules/draft { Draft }
 
 with test_tabs
@@ -126,4 +126,17 @@ test "Strap it for me keeps a spare strap, drops a fouled one, and adds the one 
   tab.click("Strap it for me")
   expect saved_pack(tab).straps.map(strap => strap.slot) == [3, 4, 7]
   expect tab.is_visible("Ready to drive")
+}
+
+test "Strap it for me braces both sides of a case that its strap doesn't touch" {
+  tab = open_with(amp_between_racks(0))
+  tab.click("Strap it for me")
+  expect tab.is_visible("Ready to drive")
+  tab.click("Loading calls")
+  expect tab.texts(css(".brace-call :is(b, p)")) == [
+    "52 cm brace",
+    "Between the left side of Amp and the right side of Rack 1.",
+    "52 cm brace",
+    "Between the right side of Amp and the left side of Rack 2.",
+  ]
 }

@@ -130,3 +130,13 @@ pub fn braced_rack(longest_brace: Longest) -> Draft {
   braces = [brace(1, :left), brace(1, :right)]
   Draft { ..drafted([alone], straps: [middle(2)], braces: braces), longest_brace }
 }
+
+// Amp is case 3. It's 5 cm shorter than the racks, and has 52 cm free on each side.
+pub fn amp_between_racks(x: Int) -> Draft {
+  pieces = [
+    put(named("Rack 1", crate(1, 65, 40, 120)), 0, 0),
+    put(named("Rack 2", crate(2, 65, 40, 120)), 0, 204),
+    put(named("Amp", crate(3, 60, 60, 120)), x, 92),
+  ]
+  drafted(pieces, straps: [middle(2)])
+}

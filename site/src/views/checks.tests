@@ -3,7 +3,7 @@ import ../helpers { loose_cases, open_with }
 import ../rules/cases { Centimeters }
 import ../rules/draft { Draft }
 import ../rules/fixtures {
-  amps_and_subs, brace, braced_rack, crate, drafted, long_and_short, middle, put,
+  amp_between_racks, amps_and_subs, brace, braced_rack, crate, drafted, long_and_short, middle, put,
 }
 import ../rules/straps { Rail, Slot, Strap }
 
@@ -85,6 +85,14 @@ test "a strap grips a case sideways only if the case reaches back to its slots" 
 
   expect checked(lone_rack(55, 1)) == ["Ready to drive"]
   expect checked(lone_rack(60, 2)) == ["Ready to drive"]
+}
+
+test "a strap that longer cases hold off a case doesn't grip it" {
+  for x in [0, 4] {
+    expect checked(amp_between_racks(x)) == ["Not ready to drive", "Amp Can roll left or right."]
+  }
+
+  expect checked(amp_between_racks(5)) == ["Ready to drive"]
 }
 
 fn stepped_cubes(step: Int) -> Draft {

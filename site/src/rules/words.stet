@@ -487,9 +487,7 @@ pub spec fn meets_wall_or_strap(
   }
 }
 
-// A strap that's wholly behind a case can't be pulled against it, however tight it is.
+// A strap can grip only what it touches, so that the case couldn't go back even a centimeter.
 spec fn is_gripped(runs: [Run], block: Block) -> Bool {
-  any run in runs {
-    runs_into_strap(block, 6, run) and run.anchor <= block.along.to
-  }
+  any run in runs { runs_into_strap(block, 1, run) and not runs_into_strap(block, 0, run) }
 }

@@ -18,7 +18,7 @@ It opens on a sample that's nearly packed. **New pack** starts an empty one. Tha
 5. **Watch the checks.** The axle loads, the loose cases and the buried ones follow the drag.
 6. **Open Loading calls** to step through the load as it's seen from the door, and to print the sheet. Like cases in one row share a call, as in "Sub ×4".
 
-**Pack it for me** and **Strap it for me** do steps 2 to 4, by rule of thumb. The packing does best with cases of like sizes, and may miss a pack that exists. Both secure every case that a strap in every slot and a brace on every side would. They add braces only where straps can't do the job, and no strap or brace to spare, though another choice might need fewer.
+**Pack it for me** and **Strap it for me** do steps 2 to 4, by rule of thumb. The packing does best with cases of like sizes, and may miss a pack that exists. It lines up the backs of a row's cases, so that a strap grips them all. Both secure every case that a strap in every slot and a brace on every side would. They add braces only where straps can't do the job, and no strap or brace to spare, though another choice might need fewer.
 
 Pack it for me starts afresh. Strap it for me keeps your braces, less any that end up idle. It keeps each strap that's against a case and drops the others, along with any whose only brace ends up on a strap that had to be added. Pressing it again changes nothing. Very rarely, a strap that one case needs takes over a brace that alone held another, and leaves that one loose.
 
@@ -33,7 +33,7 @@ The brief leaves these open, so they're decisions.
 - A case is **secured** if it's stopped forward, back, left and right, within 5 cm or by a brace, has no more than 15 cm of play in any of those ways, couldn't topple, and all that it rests on is secured. Two cases have to meet on 10 cm each way. The door stops nothing. A tipped case can slide, so it's held to the same rule.
 - A case's **play** in one way is its gap to a wall or strap that stops it, or its gap to a secured case that stops it plus that case's play, whichever is least. A strap's sideways grip leaves none, and a brace leaves no gap. The list of loose cases gives each play of more than 15 cm, which it measures through loose cases too. If no chain of cases ends at a wall or a strap, there's no distance to give.
 - A stacked case **could topple** if its middle is outside the smallest rectangle around the floor cases that carry it, directly or through others. The edge counts as inside. **This is the only test of balance.** It takes no account of weights, heights, braking or corners.
-- A **strap** is on one of three rails, at 25, 90 and 150 cm. It's led from its slots to the first clear line across the truck, up to 120 cm behind them. It stops the cases just ahead of that line from going back. It **grips** those of them that reach back to its slots or past them, which stops them from going sideways. If it's straight, it also stops those just behind it from going forward. One with no clear line holds nothing, and is a warning on the sheet in place of a call.
+- A **strap** is on one of three rails, at 25, 90 and 150 cm. It's led from its slots to the first clear line across the truck, up to 120 cm behind them. It stops the cases that are up to 5 cm ahead of that line from going back. It **grips** only those whose backs are exactly on the line, which stops them from going sideways. If it's straight, it also stops those just behind it from going forward. One with no clear line holds nothing, and is a warning on the sheet in place of a call.
 - A case is **buried too deep** if more than two that are needed later have to come off first. That number can be changed. Those are the cases loaded after it that are on it or behind it, at any height, and so on from each of them. This goes by the one-by-one order, so shared calls make no difference.
 - A case that's moved **takes along** any that rests on it, even one that only overhangs it.
 - A strap is **against** a case if it stops that case in any way, or that case's brace bears on it and isn't idle, even if the case is loose.
@@ -87,7 +87,7 @@ These hold for every pack, however it was made or opened. Words such as *secured
 - **A secured case can't get far.** While the others stay put, it's stopped in less than 6 cm. If all the secured cases are thrown one way at once, none slides more than 15 cm. Each has a strap somewhere between it and the door. This takes it that no brace gives, no strap's sideways grip slips and nothing tips over (securing.stet).
 - **A brace never secures a case by itself.** Without the braces, a secured case would still meet a wall, a strap or a secured case in each direction, within the longest brace's length, or else be gripped sideways by a strap. In a pack with no braces, only those three things count (securing.stet).
 - The cases listed as loose are exactly those that aren't secured. Each has just its own faults: the ways in which nothing stops it, any play over 15 cm, and whether it could topple (survey.stet).
-- A strap takes the first clear line in its reach, and is reported as fouled just when there's none. Its line never passes through a case, and it never grips a case that it's wholly behind (straps.stet, survey.stet, securing.stet).
+- A strap takes the first clear line in its reach, and is reported as fouled just when there's none. Its line never passes through a case, and **it holds a case sideways only if it touches that case's back** (straps.stet, survey.stet, securing.stet).
 - A brace bears on the nearest thing that it could, which is a strap if one is as near as any case, and its length is that gap. It's reported as idle just when it is (braces.stet, plan.stet, survey.stet). Which of two equally near straps or cases it takes is only tested, and so is that this one is still called first when calls are shared.
 - Strap it for me keeps each strap that stops a case, and each of your braces that doesn't end up idle. It leaves a strap only if that stops a case, or a brace that isn't idle has nothing nearer to bear on (strapping.stet). What it adds is only tested, and so is keeping a strap for a brace's sake. **It isn't proved to secure anything, and it can leave loose a case that was secured.**
 - The axle loads add up to the truck and its cargo, and balance to the nearest kilogram. Each warning is given just when it's true, with the right excess (axles.stet).

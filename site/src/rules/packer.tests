@@ -28,6 +28,13 @@ test "short cases aren't all put in one lane, where their gaps would add up" {
   expect Survey.of(packed(drafted([], on_dock: cases))).is_roadworthy()
 }
 
+test "a row of uneven cases has its backs in line, so that one strap grips them all" {
+  cases = [crate(1, 65, 65, 120), crate(2, 65, 65, 120), crate(3, 60, 60, 120)]
+  plan = packed(drafted([], on_dock: cases))
+  expect plan.load.pieces.map(piece => piece.block.along.to) == [65, 65, 65]
+  expect Survey.of(plan).is_roadworthy() and plan.straps.size == 1 and plan.braces == []
+}
+
 test "a case that straps can't secure is braced, if the longest brace allows" {
   // Case 2 is too low for any rail, and is left 30 cm from the right wall.
   entered =

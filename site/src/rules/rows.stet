@@ -1,5 +1,5 @@
 // Builds one row of cases from wall to wall, for the packer. A row's cases all have about the same
-// depth, so that one strap lies against a whole tier.
+// depth, and their backs are in line, so that one strap grips a whole tier.
 import ./balance
 import ./block { Block }
 import ./cases { Case, Stance }
@@ -29,15 +29,17 @@ pub fn Bay.filled(self, cases: [Case]) -> List<Piece> {
     row.push(@stacked(case, row) else continue)
   }
 
-  row
+  // If none of its cases has the full depth, the row can close up.
+  gap = row.map(piece => piece.corner().x - @x).min() else return []
+  row.map(piece => piece.moved_to(Corner { ..piece.corner(), x: piece.corner().x - gap }))
 }
 
 fn Bay.floor_tier(self, cases: [Case]) -> List<Piece> {
   var tier = List<Piece>(), y = 0
   for case in cases {
-    piece = @standing(case, Corner { x: @x, y }).first_where(
+    piece = @standing(case, y, 0).first_where(
       it => load.could_join(@truck, it, [])
-        and not (@play_behind(it.block) is some(play) and play > most_play)
+        and not (@play(it.block) is some(play) and play > most_play)
     ) else continue
     y = piece.block.across.to
     tier.push(piece)
@@ -51,14 +53,14 @@ fn Bay.spread(self, tier: [Piece]) -> List<Piece> {
   spare = @truck.width - tier.sum(piece => piece.block.across.size())
   List.filled_by(tier.size, at => {
     shift = if spare <= 2 * slack { spare / 2 } else { spare * (at + 1) / (tier.size + 1) }
-    tier[at].moved_to(Corner { x: @x, y: tier[at].corner().y + shift })
+    tier[at].moved_to(Corner { ..tier[at].corner(), y: tier[at].corner().y + shift })
   })
 }
 
 // Nothing is put on a case that's lighter than itself.
 fn Bay.stacked(self, case: Case, row: [Piece]) -> Piece? {
   for base in row.filter(it => it.case.weight >= case.weight).sorted_by(it => it.block.up.to) {
-    for piece in @standing(case, Corner { ..base.corner(), z: base.block.up.to }) {
+    for piece in @standing(case, base.corner().y, base.block.up.to) {
       if piece.block.up.to > @ceiling or not @can_secure(piece.block) { continue }
       if load.could_join(@truck, piece, row) and not balance.could_topple(row, piece.block) {
         return piece
@@ -69,23 +71,21 @@ fn Bay.stacked(self, case: Case, row: [Piece]) -> Piece? {
   none
 }
 
-// The ways that the case can stand at this corner and have the row's depth.
-fn Bay.standing(self, case: Case, corner: Corner) -> List<Piece> {
-  fitting = case.stances().filter(stance => 0 <= @depth - case.extent(stance).along <= slack)
-  fitting.filter_map(stance => Piece.at(case, stance, corner))
+// The ways that the case can stand here and have about the row's depth. Any gap is at its front.
+fn Bay.standing(self, case: Case, y: Int, z: Int) -> List<Piece> {
+  case.stances().filter_map(stance => {
+    gap = @depth - case.extent(stance).along
+    if 0 <= gap <= slack { Piece.at(case, stance, Corner { x: @x + gap, y, z }) } else { none }
+  })
 }
 
 // It needs something ahead of it, and a rail at its height for the strap behind it.
 fn Bay.can_secure(self, block: Block) -> Bool {
   Rail.all.any(rail => block.up.surrounds(rail.height))
-    and @play_behind(block) is some(play)
+    and @play(block) is some(play)
     and play <= most_play
 }
 
 fn Bay.play(self, block: Block) -> Int? {
   securing.least_play(@truck, [], [], @ahead, block, :nose)
 }
-
-// How far the next row could run forward, if it leaned on just this block. One that's short of the
-// row's depth adds a gap.
-fn Bay.play_behind(self, block: Block) -> Int? { (try @play(block)) + @x + @depth - block.along.to }

@@ -9,3 +9,9 @@ test "a case isn't stacked where it could topple" {
     expect bay.filled(floor + [crate(3, 70, 60), crate(4, 70, width)]).size == expected
   }
 }
+
+test "a row's backs are in line on every tier, and its deepest case has no gap ahead of it" {
+  bay = Bay { truck: truck.box_truck, x: 0, depth: 65, ceiling: 230, ahead: Map() }
+  row = bay.filled([crate(1, 60, 120), crate(2, 63, 120), crate(3, 61, 120)])
+  expect row.map(piece => (piece.corner().x, piece.corner().z)) == [(3, 0), (0, 0), (2, 60)]
+}

@@ -166,16 +166,12 @@ pub fn plenty_for(load: Load) -> List<Run> {
   without_doubles(load, straps.slots(load.truck).flat_map(slot => useful_at(load, [], slot)))
 }
 
-// Several slots often lead to the same seam. Of those that grip the most cases, this keeps the last
-// that wraps round the row, since that pulls it tight. A straight strap is kept as well if it holds
-// the row behind.
+// Several slots often lead to the same seam. This keeps the last that wraps round the row, since
+// that pulls it tight. A straight strap is kept as well if it holds the row behind.
 fn without_doubles(load: Load, runs: [Run]) -> List<Run> {
   runs.filter(run => {
     rivals = runs.filter(it => it.seam == run.seam and it.strap.rail == run.strap.rail)
-    best = rivals.max_by(it => {
-      (load.pieces.count(piece => it.grips(piece.block)), it.anchor < it.seam, it.anchor)
-    })
-
+    best = rivals.max_by(it => (it.anchor < it.seam, it.anchor))
     best == run or load.pieces.any(piece => run.fences(piece.block))
   })
 }

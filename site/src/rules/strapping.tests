@@ -18,8 +18,12 @@ test "a case in the middle of the floor is strapped at both ends" {
 }
 
 test "a strap is led from an earlier slot, if the last wouldn't grip a short case" {
-  row = [put(crate(1, length: 62), 0, 0), put(crate(2, length: 58), 0, 100)]
-  expect enough_for(loaded(row), 60) == Tackle { straps: [low(1)] }
+  expect enough_for(loaded([put(crate(1, length: 58), 0, 100)]), 60) == Tackle { straps: [low(1)] }
+}
+
+test "a short case is braced, if a longer one holds every strap off it" {
+  row = [put(crate(1, 62, 120), 0, 0), put(crate(2, length: 58), 0, 124)]
+  expect enough_for(loaded(row), 60) == Tackle { straps: [low(2)], braces: [brace(2, :right)] }
 }
 
 test "a strap is added just for a brace to bear on" {

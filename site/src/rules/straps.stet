@@ -85,8 +85,8 @@ pub fn Run.presses_on(self, block: Block) -> Bool {
   block.up.surrounds(@strap.rail.height) and 0 <= @seam - block.along.to <= slack
 }
 
-// Whether it holds the block sideways too. It can't be pulled any nearer the nose than its slots.
-pub fn Run.grips(self, block: Block) -> Bool { @presses_on(block) and block.along.to >= @anchor }
+// Whether it holds the block sideways too, which it can do only by touching its back.
+pub fn Run.grips(self, block: Block) -> Bool { @presses_on(block) and block.along.to == @seam }
 
 // Whether the strap is just ahead of the block. One that's led round other cases would give way, so
 // only a straight one counts.

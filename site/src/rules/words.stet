@@ -141,7 +141,7 @@ pub spec fn wall_stops(truck: Truck, block: Block, way: Way) -> Bool {
 pub spec fn strap_stops(run: Run, block: Block, way: Way) -> Bool {
   is_at_rail(block, run.strap.rail) and match way {
     :door => is_tight(run.seam - block.along.to)
-    :left | :right => is_tight(run.seam - block.along.to) and block.along.to >= run.anchor
+    :left | :right => run.seam == block.along.to
     :nose => is_tight(block.along.from - run.seam) and run.seam == run.anchor
   }
 }
@@ -489,5 +489,7 @@ pub spec fn meets_wall_or_strap(
 
 // A strap can grip only what it touches, so that the case couldn't go back even a centimeter.
 spec fn is_gripped(runs: [Run], block: Block) -> Bool {
-  any run in runs { runs_into_strap(block, 1, run) and not runs_into_strap(block, 0, run) }
+  any run in runs {
+    runs_into_strap(block, 1, run) and not runs_into_strap(block, 0, run)
+  }
 }

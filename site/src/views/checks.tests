@@ -78,7 +78,7 @@ fn lone_rack(length: Centimeters, slot: Slot) -> Draft {
   drafted([put(crate(1, length, 60, 100), 0, 92)], straps: [middle(slot)])
 }
 
-test "a strap grips a case sideways only if the case reaches back to its slots" {
+test "a strap grips a case sideways only if it can be pulled against the case's back" {
   for short in [55, 59] {
     expect checked(lone_rack(short, 2)) == ["Not ready to drive", "Case 1 Can roll left or right."]
   }

@@ -28,7 +28,7 @@ pub view Help() {
     </p>
     <p>
       <b>"Straps. "</b>
-      "The rails are {heights} cm above the floor. A strap goes from its slots round the back of the row beside them, and stops the cases that it's against from rolling back. It grips them sideways too, if they reach back to its slots. A strap that runs straight across also stops those behind it from rolling forward. If a case would cover its slots, the calls have it hooked in first, and tightened later."
+      "The rails are {heights} cm above the floor. A strap goes from its slots round the back of the row beside them, and stops the cases that it's against from rolling back. It grips them sideways too, but only if it touches their backs. A strap that runs straight across also stops those behind it from rolling forward. If a case would cover its slots, the calls have it hooked in first, and tightened later."
     </p>
     <p>
       <b>"Braces. "</b>

@@ -1,9 +1,10 @@
 import json
 import test_tabs { BrowserTab, css, open_tab, role }
 import unicode
-import ./helpers { listed_names, open_with, saved_pack }
+import ./helpers { listed_names, loose_cases, open_with, saved_pack }
 import ./rules/cases { Case, Tipping }
-import ./rules/fixtures { crate, drafted, put }
+import ./rules/fixtures { crate, drafted, middle, named, put }
+import ./rules/straps { Strap }
 import ./rules/truck { Axle, Truck }
 import ./rules/plan { Plan }
 
@@ -53,6 +54,26 @@ test "a case with a missing or impossible entry isn't added" {
   }
 
   expect listed_names(tab) == [] and tab.is_disabled("Undo")
+}
+
+test "the cases on a base that's lowered by 2 cm come down with its lid, and under their strap" {
+  pieces = [1, 2].flat_map(n => [
+    put(named("Sub {n}", crate(n, 60, 120, 61)), 0, 120 * (n - 1)),
+    put(named("Top {n}", crate(n + 2, 60, 120, 30)), 0, 120 * (n - 1), 61),
+  ])
+  tab = open_with(drafted(pieces, straps: [Strap { slot: 2, rail: :low }, middle(2)]))
+  expect tab.is_visible("Ready to drive")
+  for name in ["Sub 1", "Sub 2"] {
+    tab.click("Select {name}")
+    tab.click("Edit")
+    tab.type("Height, cm", "59")
+    tab.click("Save")
+  }
+
+  expect saved_pack(tab).placements.map(it => it.z) == [0, 0, 59, 59]
+  expect loose_cases(tab) == ["Top 1 Can roll back.", "Top 2 Can roll back."]
+  for _ in 0..2 { tab.click("Undo") }
+  expect tab.is_visible("Ready to drive")
 }
 
 test "a case that's edited keeps its place, and the one that no longer fits on it comes off" {

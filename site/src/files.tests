@@ -53,6 +53,22 @@ test "a file that was saved before there were braces opens with none, and the sa
   expect tab.texts(css(".calls b")) == ["Case 2", "Case 1", "Strap slot 2, middle rail"]
 }
 
+test "a stack that was saved with its cases in the air opens with each on the lid under it" {
+  pieces = [
+    put(crate(1, height: 58), 0, 0),
+    put(crate(2, height: 40), 0, 0, 60),
+    put(crate(3, height: 40), 0, 0, 102),
+  ]
+  hanging = drafted(pieces, straps: [middle(2)], braces: [brace(3, :right)])
+  is_a_file = each(true, false)
+  tab = if is_a_file { open_tab("/") } else { open_with(hanging) }
+  if is_a_file { open_file(tab, json.encode(hanging)) }
+  tab.click("Save to a file")
+  opened = json.decode<Draft>(tab.downloads()[0].body)
+  expect opened.placements.map(it => it.z) == [0, 58, 98]
+  expect opened.straps == hanging.straps and opened.braces == hanging.braces
+}
+
 test "a file that isn't a pack changes nothing" {
   tab = open_tab("/")
   open_file(tab, `{"cases":[]}`)

@@ -1,7 +1,7 @@
 import test_tabs { css, open_tab, role }
-import ./helpers { loose_cases, open_with, refusal, whereabouts }
+import ./helpers { loose_cases, open_with, refusal, saved_pack, whereabouts }
 import ./rules/cases { Tipping }
-import ./rules/fixtures { crate, drafted, put }
+import ./rules/fixtures { crate, drafted, named, put }
 
 with test_tabs
 
@@ -26,6 +26,22 @@ test "the arrows roll the selected case, until something stops it" {
   expect refusal(tab) == "Case 2 and Case 1 would be in each other's way."
   tab.click("Roll right")
   expect whereabouts(tab).starts_with("60 cm from the nose, 184 from") and refusal(tab) == ""
+}
+
+test "a case that's rolled on to a lower lid comes down on it, and shares its row's call" {
+  tab = open_with(drafted([
+    put(named("Amp", crate(1, height: 70)), 0, 0),
+    put(named("Sub 1", crate(2, height: 68)), 0, 60),
+    put(named("Sub 2", crate(3, height: 68)), 0, 120),
+    put(named("Top 1", crate(4, height: 40)), 0, 0, 70),
+    put(named("Top 2", crate(5, height: 40)), 0, 120, 68),
+  ]))
+  tab.click("Select Top 1")
+  tab.click("Roll right")
+  expect saved_pack(tab).placements.first_where(it => it.case_id == 4).map(it => (it.y, it.z))
+    == (60, 68)
+  tab.click("Loading calls")
+  expect tab.texts(css(".calls b")) == ["Amp", "Sub ×2", "Top ×2"]
 }
 
 test "keys in a field, or on a row that's being reordered, leave the selected case alone" {

@@ -281,19 +281,19 @@ pub proof fn no_case_is_in_the_way(plan: Plan, earlier: Size, later: Size, still
   }
 }
 
-// A case that's off the floor has a lid under it from an earlier call.
+// A case that's off the floor stands right on a lid from an earlier call.
 pub proof fn nothing_is_called_onto_thin_air(plan: Plan, at: Size, piece: Piece) {
   spec calls = loading_calls(plan)
 
   require at < calls.size and calls[at].loads(piece) and piece.block.up.from > 0
 
   claim any under in plan.load.pieces {
-    words.rests_on(piece.block, under.block)
+    words.stands_on(piece.block, under.block)
       and any earlier in 0..at { calls[earlier].loads(under) }
   }
 
   prove plan.load.pieces.has(piece)
-  prove any under in plan.load.pieces { words.rests_on(piece.block, under.block) }
+  prove any under in plan.load.pieces { words.stands_on(piece.block, under.block) }
   prove every under in plan.load.pieces {
     if words.rests_on(piece.block, under.block) {
       any earlier in 0..at { calls[earlier].loads(under) }

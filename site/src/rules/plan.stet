@@ -19,6 +19,8 @@ pub type Plan {
 }
   claim draft.have_distinct_ids(@cases)
   claim every piece in @load.pieces { @cases.has(piece.case) }
+  // Every case is on the floor, or right on a lid.
+  claim words.is_settled(@load)
   claim every strap in @straps { @straps.count(other => other == strap) == 1 }
   claim every strap in @straps { words.anchor_of(strap, @load.truck) <= @load.truck.length }
   claim every brace in @braces { @braces.count(other => other == brace) == 1 }

@@ -19,6 +19,19 @@ pub spec fn rests_on(block: Block, under: Block) -> Bool {
     and block.up.from - 2 <= under.up.to <= block.up.from
 }
 
+// Whether the block is right on the other's lid, with no gap at all.
+pub spec fn stands_on(block: Block, under: Block) -> Bool {
+  rests_on(block, under) and under.up.to == block.up.from
+}
+
+pub spec fn hangs(block: Block, pieces: [Piece]) -> Bool {
+  block.up.from != 0 and every under in pieces { not stands_on(block, under.block) }
+}
+
+pub spec fn is_settled(load: Load) -> Bool {
+  every piece in load.pieces { not hangs(piece.block, load.pieces) }
+}
+
 pub spec fn blocks(block: Block, ahead: Block) -> Bool {
   can_pass_over = ahead.up.from >= block.up.to
   ahead.along.to <= block.along.from and meet(block.across, ahead.across) and not can_pass_over

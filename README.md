@@ -29,6 +29,7 @@ The last 200 changes can be undone, until the page is reloaded or another tab ch
 The brief leaves these open, so they're decisions.
 
 - A case **rests on** a lid that's level with its base or up to 2 cm lower. It needs such lids under two thirds of it.
+- A stacked case always **stands on** the highest lid under it. One that's 1 or 2 cm above that lid comes down on to it, with all that it carries, after any change and when a pack is opened. A case that's rolled keeps its height until it stops, and comes down then.
 - A case **blocks** one that's nearer the nose in the same lane, unless that one can be passed over it. An arrangement with no possible loading order is refused.
 - A case is **secured** if it's stopped forward, back, left and right, within 5 cm or by a brace, has no more than 15 cm of play in any of those ways, couldn't topple, and all that it rests on is secured. Two cases have to meet on 10 cm each way. The door stops nothing. A tipped case can slide, so it's held to the same rule.
 - A case's **play** in one way is its gap to a wall or strap that stops it, or its gap to a secured case that stops it plus that case's play, whichever is least. A strap's sideways grip leaves none, and a brace leaves no gap. The list of loose cases gives each play of more than 15 cm, which it measures through loose cases too. If no chain of cases ends at a wall or a strap, there's no distance to give.
@@ -54,7 +55,7 @@ The brief leaves these open, so they're decisions.
   - a brace's end would no longer be the first called of the equally near things. So sharing never changes what a brace bears on, or which cases are loose.
 - A case that's **still on the dock** is called last and by itself, as having no place.
 - **Ready to drive** means that every case is aboard and secured, no strap is fouled, no weight limit is passed, and the front axle has a fifth of the weight or more. Buried cases don't count against it.
-- If a change to a case or the truck leaves a case unable to stand where it was, that case goes back to the dock, and the page says so.
+- If a change leaves a case more than 2 cm above every lid, or unable to stand where it was or once it has come down, that case goes back to the dock, and the page says so. The same goes for a pack that's opened.
 
 **A brace's strength isn't checked.** Nor does the page know the strength of a strap, a slot or a lid, or whether a tall case could fall over. It takes each case's weight to be at its middle, and the truck to be a plain box on two axles. The three trucks that it offers have typical figures, not real plates.
 
@@ -66,7 +67,7 @@ These hold for every pack, however it was made or opened. Words such as *secured
 
 - **Every case appears exactly once in the loading calls, after anything it rests on and anything it would block.** The cases on the dock come last, and nothing is called but the pack's cases, straps and braces.
 - Each case can be carried straight in, at the height where it will stand. It meets no case that was called before it or with it, and no strap that has been tightened. Braces and slack straps are taken never to be in the way.
-- A stacked case has a lid under it from an earlier call.
+- A stacked case stands right on a lid from an earlier call.
 - **Every strap that has a clear line is hooked in before any case at its height reaches past its slots. It's tightened once, after all the cases that it would shut out.** A case that reaches past its line goes in first only if one of those is still to come. A hook is called once, at the point given above.
 - **Every brace that isn't idle is called exactly once, after one of its ends is in and before the other.** Two with the same ends are one call. Braces come in the order given above, though the part about going from left to right is only tested. They change the other calls only by changing which cases share one.
 - **Only like cases in one row share a call.** It has them from left to right, and comes where the first of them would if all were called one by one. A pack with no like cases in one row is called one by one.
@@ -77,7 +78,8 @@ These hold for every pack, however it was made or opened. Words such as *secured
 
 - **A case marked upright is never tipped,** and any other stands only in a way that it's marked for (piece.stet).
 - Cases are inside the box and don't overlap, stacks have enough under them, and the marks "floor only" and "nothing on top" are kept. This is checked at every change. It's proved that the check refuses every load that breaks these rules or has no loading order, and no other (load.stet).
-- The page's plan has just the cases, straps and braces that were entered, less any strap past the door and any brace whose case isn't aboard. No case is moved, and none goes to the dock if it could have stayed with those that did. So a pack that keeps the rules comes back whole (plan.stet).
+- The page's plan has just the cases, straps and braces that were entered, less any strap past the door and any brace whose case isn't aboard. A pack that keeps the rules comes back whole. In any other, a case moves only straight down, and only if it rested on another. If none has come down, none goes to the dock that could have stayed with the rest (plan.stet). That a case comes down when it can, and doesn't go to the dock, is only tested.
+- **Every stacked case stands right on a lid** (plan.stet).
 - Adding, changing or deleting a case leaves the other cases' entries alone, and reordering them loses none (draft.stet).
 - A numbered copy never gets a name that's in use (draft.stet). If another case has a name, the search for it finds one, and otherwise finds none (names.stet). That the form then refuses the name is only tested.
 
@@ -95,7 +97,6 @@ These hold for every pack, however it was made or opened. Words such as *secured
 
 **Where the proofs stop**
 
-- **They go by the heights in the plan, which can have a stacked case up to 2 cm above every lid under it.** In the truck it stands lower, so a strap that catches just its top in the plan may miss it. REVIEWS.md has an example.
 - They start from the pack as it was entered, and end with the list of calls and the results of the checks. They don't cover the controls that enter it, saving and opening it, or what's drawn and printed.
 - words.stet tells the prover what *rests on*, *blocks*, *stops* and the other words above mean. It has its own copy of each number and calls none of the code, and the code is proved to agree with it. That it agrees with this README is for a reader to check, helped by tests at the edges. So to change a rule, change it in all three places.
 - The claims compare names with the same functions as the code. So ignoring capitals and outer spaces is only tested, and so is taking the number off a name.
@@ -111,6 +112,7 @@ That no two cases share an id, and that each size, weight and position is in ran
 - That each caution reaches the sheet, alone and with others, and in Chromium that it's still there in print. Also the sheet's figures and maps.
 - Which names are shared, for the caution.
 - Which cases share a call in a pack with braces, which is compared with a slow model.
+- Where cases that were left in the air end up, which is compared with a slow model of gravity.
 - Which cases are buried, which is compared with a slow model.
 - Which of a case's sizes lies along the truck when it's tipped or turned, and where a case goes when the order of need is changed.
 - The words in the list of loose cases.

@@ -17,7 +17,9 @@ live saved = storage.slot("plan", sample.tour(), area: :unsent, on.outside_chang
 live saved_earlier = storage.slot("plan", sample.tour())
 live has_saved = @saved.found is not none or @saved.is_unreadable
 
-pub live current = Plan.of(if @has_saved { @saved.value } else { @saved_earlier.value })
+live stored = if @has_saved { @saved.value } else { @saved_earlier.value }
+
+pub live current = Plan.of(@stored)
 pub live report = Survey.of(@current)
 
 pub live is_unreadable = if @has_saved {
@@ -49,13 +51,19 @@ pub fn change(make_change: fn(edit Draft)) {
   checked = Plan.of(entered)
   if checked.to_draft() == before { return }
 
+  announce_displaced(entered, checked)
+  @history.record(before)
+  @saved.set(checked.to_draft())
+}
+
+// An earlier version of the page may have saved a case in the air, that can't stand once it's down.
+task check_what_was_saved { announce_displaced(@stored, @current) }
+
+fn announce_displaced(entered: Draft, checked: Plan) {
   displaced = checked.dock().filter(case => entered.placements.any(it => it.case_id == case.id))
   if not displaced.is_empty() {
     toasts.show("Back on the dock: {wording.names(displaced)}.", kind: :warning)
   }
-
-  @history.record(before)
-  @saved.set(checked.to_draft())
 }
 
 // The name is saved at each key, but all the keys make just one step.

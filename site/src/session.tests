@@ -1,6 +1,7 @@
 import json
 import test_tabs { TabStorageArea, css, open_tab }
 import ./helpers { listed_names, open_with, saved_pack }
+import ./rules/cases { Case }
 import ./rules/fixtures { crate, drafted, put }
 
 with test_tabs
@@ -129,4 +130,11 @@ test "a pack that an earlier version saved is opened, and can be changed and got
   tab.click("Redo")
   tab.reload()
   expect tab.is_visible("1 of 1 aboard")
+}
+
+test "the page says so when a case that was saved in the air can't stand once it's down" {
+  desk = Case { ..crate(2, height: 56), bears_nothing: true }
+  pieces = [put(crate(1, height: 58), 0, 0), put(desk, 0, 60), put(crate(3), 0, 10, 60)]
+  tab = open_with(drafted(pieces))
+  expect tab.is_visible("Back on the dock: Case 3.") and tab.is_visible("2 of 3 aboard")
 }

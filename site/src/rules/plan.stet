@@ -26,7 +26,8 @@ pub type Plan {
   claim every brace in @braces { @braces.count(other => other == brace) == 1 }
   claim every brace in @braces { words.is_aboard(@load, brace.case_id) }
 
-// A case that can't stand where the draft has it goes back to the dock. None is ever lost.
+// A case that's just above the highest lid under it comes down. One that can't stand goes back to
+// the dock. None is ever lost.
 pub fn Plan.of(entered: Draft) -> Plan {
   claim result.cases == entered.cases and result.load.truck == entered.truck
   claim result.title == entered.title and result.patience == entered.patience
@@ -45,10 +46,24 @@ pub fn Plan.of(entered: Draft) -> Plan {
       == (entered.braces.has(brace) and words.is_aboard(result.load, brace.case_id))
   }
 
-  // No case is moved, and none goes to the dock if it could have stayed with those that did.
-  claim every piece in result.load.pieces { entered.places(piece) }
+  // No case is moved, except straight down.
+  claim every piece in result.load.pieces {
+    any given in entered.pieces() {
+      words.is_where_it_was(piece, given, entered.pieces(), result.load.pieces)
+    }
+  }
+
+  // None is moved at all in a sound pack that has nothing in the air.
+  claim every sound: Load {
+    if is_just_as_entered(sound, entered) {
+      every piece in result.load.pieces { entered.places(piece) }
+    }
+  }
+
+  // None goes to the dock if it could have stayed where it was, with those that did.
   claim every larger: Load {
     if larger.truck == entered.truck
+        and words.is_settled(larger)
         and (every piece in larger.pieces { entered.places(piece) })
         and (every piece in result.load.pieces { larger.pieces.has(piece) }) {
       every piece in larger.pieces { result.load.pieces.has(piece) }
@@ -73,6 +88,12 @@ pub fn Plan.of(entered: Draft) -> Plan {
   }
 }
 
+spec fn is_just_as_entered(load: Load, entered: Draft) -> Bool {
+  load.truck == entered.truck
+    and words.is_settled(load)
+    and every piece: Piece { entered.places(piece) == load.pieces.has(piece) }
+}
+
 fn braces_aboard(load: Load, entered: [Brace]) -> List<Brace> {
   claim every brace: Brace {
     result.count(other => other == brace)
@@ -87,10 +108,9 @@ fn braces_aboard(load: Load, entered: [Brace]) -> List<Brace> {
   kept.sorted_by(brace => (brace.case_id, Int(brace.side)))
 }
 
-// A sound pack comes back with everything aboard.
+// A sound pack with nothing in the air comes back with everything aboard, where it was.
 pub proof fn a_sound_pack_is_kept(entered: Draft, sound: Load) {
-  require sound.truck == entered.truck
-  require every piece: Piece { entered.places(piece) == sound.pieces.has(piece) }
+  require is_just_as_entered(sound, entered)
   claim every piece: Piece {
     Plan.of(entered).load.pieces.has(piece) == sound.pieces.has(piece)
   }
@@ -137,7 +157,9 @@ pub fn Plan.repacked(self, load: Load, used: [Strap], braced: [Brace]) -> Plan {
       == (used.has(strap) and words.anchor_of(strap, @load.truck) <= @load.truck.length)
   }
 
-  claim if load.truck == @load.truck and load.pieces.all(piece => @cases.has(piece.case)) {
+  claim if load.truck == @load.truck
+      and words.is_settled(load)
+      and load.pieces.all(piece => @cases.has(piece.case)) {
     every piece: Piece { result.load.pieces.has(piece) == load.pieces.has(piece) }
   }
 

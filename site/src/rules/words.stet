@@ -32,6 +32,18 @@ pub spec fn is_settled(load: Load) -> Bool {
   every piece in load.pieces { not hangs(piece.block, load.pieces) }
 }
 
+// Whether the piece is as it was given, or has come straight down from there. It may do that only
+// if it rested on another, either where that was given or where it now stands.
+pub spec fn is_where_it_was(piece: Piece, given: Piece, all_given: [Piece], now: [Piece]) -> Bool {
+  piece == given
+    or ((piece.case == given.case and piece.stance == given.stance)
+      and (piece.block.along == given.block.along and piece.block.across == given.block.across)
+      and piece.block.up.from < given.block.up.from
+      and any under: Piece {
+        (all_given.has(under) or now.has(under)) and rests_on(given.block, under.block)
+      })
+}
+
 pub spec fn blocks(block: Block, ahead: Block) -> Bool {
   can_pass_over = ahead.up.from >= block.up.to
   ahead.along.to <= block.along.from and meet(block.across, ahead.across) and not can_pass_over

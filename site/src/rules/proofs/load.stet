@@ -38,4 +38,25 @@ proof fn joins_a_part(whole: Load, begun: Load, next: Piece) {
   }
 
   claim is_part_of(whole, begun.pieces + [next])
+  claim if words.is_settled(whole) { not words.hangs(next.block, begun.pieces) }
+}
+
+spec fn come_from(kept: [Piece], tried: [Piece], pieces: [Piece]) -> Bool {
+  every piece in kept {
+    any given in tried { words.is_where_it_was(piece, given, pieces, kept) }
+  }
+}
+
+proof fn stay_where_they_were(
+  before: [Piece],
+  after: [Piece],
+  landed: Piece,
+  rising: [Piece],
+  at: Size,
+  pieces: [Piece],
+) {
+  require at < rising.size and come_from(before, rising[..at], pieces)
+  require words.is_where_it_was(landed, rising[at], pieces, before)
+  require every piece: Piece { after.has(piece) == (before.has(piece) or piece == landed) }
+  claim come_from(after, rising[..at + 1], pieces)
 }

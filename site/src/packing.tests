@@ -1,7 +1,7 @@
-import test_tabs { becomes_true, css, open_tab }
-import ./helpers { open_with, saved_pack }
+import test_tabs { becomes_true, css, open_tab, role }
+import ./helpers { open_with, saved_pack, whereabouts }
 import ./rules/cases { Case }
-import ./rules/fixtures { brace, crate, drafted, put }
+import ./rules/fixtures { brace, crate, drafted, named, put }
 
 with test_tabs
 
@@ -29,6 +29,28 @@ test "the page names a case that it found no room for" {
   tab = open_with(drafted([], on_dock: [crate(1), crate(2, height: 300)]))
   tab.click("Pack it for me")
   expect becomes_true(10s, () => tab.is_visible("No room was found for Case 2."))
+}
+
+test "the packing leaves a heavy case on the dock, and it can be put on a light one by hand" {
+  motors = Case { ..named("Motors", crate(0, 80, 60, 70)), weight: 500 }
+  drapes = List.filled_by(10, at => {
+    Case { ..named("Drape {at + 1}", crate(at + 1, 120, 120, 140)), weight: 20 }
+  })
+
+  tab = open_with(drafted([], on_dock: [motors] + drapes))
+  tab.click("Pack it for me")
+  expect becomes_true(10s, () => tab.is_visible("No room was found for Motors."))
+  expect saved_pack(tab).placements.map(it => it.z) == List.filled(10, 0)
+
+  tab.click("Select Motors")
+  if each(true, false) {
+    tab.click("Stack on")
+    tab.click(role(:menuitem, "Drape 1"))
+  } else {
+    tab.click("Roll it in")
+  }
+
+  expect whereabouts(tab).contains("on top of Drape")
 }
 
 test "an overweight pack isn't announced as done" {

@@ -1,4 +1,4 @@
-import ./cases { Centimeters, Tipping }
+import ./cases { Centimeters, Kilograms, Tipping }
 import ./draft { Draft }
 import ./fixtures { crate, drafted }
 import ./sample
@@ -55,4 +55,24 @@ test "up to eight cases of any sizes all get aboard" (sizes: List<(Side, Side, S
   plan = Plan.of(Draft { truck: Truck { ..truck.rigid, length: 1300 }, cases })
   style = Style { lookahead: 6, ceiling: 150, strictness: 4 }
   expect finish(plan, [attempt(plan, style)]).dock() == []
+}
+
+type Bulk = Int where 60 <= it <= 120
+
+test "no case is stacked on cases that together weigh less, however full the truck is" (
+  gear: List<(Bulk, Bulk, Side, Kilograms)>,
+  style: u8,
+) {
+  cases = List.filled_by(min(gear.size, 16), id => {
+    (length, width, height, weight) = gear[id]
+    Case { ..crate(id, length, width, height), weight }
+  })
+
+  plan = Plan.of(Draft { truck: Truck { ..truck.van, length: 200 }, cases })
+  all = styles(plan.load.truck)
+  pieces = finish(plan, [attempt(plan, all[style % all.size])]).load.pieces
+  for piece in pieces.filter(it => it.block.up.from > 0) {
+    under = pieces.filter(it => piece.block.rests_on(it.block))
+    expect piece.case.weight <= under.sum(it => it.case.weight)
+  }
 }

@@ -64,25 +64,28 @@ fn ways_to_hold(hand: Hand) -> List<Hand> {
   [hand] + others.filter_map(stance => hand.standing(stance))
 }
 
-// The place nearest the nose that can be reached from the door. The floor comes before a stack, and
-// wheels before tipping.
-pub fn rolled_in(hand: Hand) -> Spot? {
+pub fn rolled_in(hand: Hand) -> Spot? { rolled_in_where(hand, _ => true) }
+
+// The place nearest the nose that's wanted and can be reached from the door. The floor comes before
+// a stack, and wheels before tipping.
+pub fn rolled_in_where(hand: Hand, is_wanted: fn(Piece) -> Bool) -> Spot? {
   ways_to_hold(hand)
-    .filter_map(way => Spot { hand: way, corner: try deepest_place(way) })
+    .filter_map(way => Spot { hand: way, corner: try deepest_place(way, is_wanted) })
     .min_by(it => {
       held = it.hand.held
       (it.corner.z > 0, held.stance.pose != :wheels, it.corner.x + held.block.along.size())
     })
 }
 
-fn deepest_place(hand: Hand) -> Corner? {
+fn deepest_place(hand: Hand, is_wanted: fn(Piece) -> Bool) -> Corner? {
   lanes = hand.stops_across()
   var stacked: Corner? = none
   for x in hand.stops_along() {
     for y in lanes {
       corner = hand.landing(x, y)
-      block = hand.held.moved_to(corner).block
-      if hand.rest.any(other => other.block.blocks(block)) or not hand.fits(corner) { continue }
+      piece = hand.held.moved_to(corner)
+      if hand.rest.any(other => other.block.blocks(piece.block)) { continue }
+      if not hand.fits(corner) or not is_wanted(piece) { continue }
       if corner.z == 0 { return corner }
       if stacked is none { stacked = corner }
     }

@@ -10,6 +10,7 @@ import ./rows { Bay }
 import ./strapping
 import ./survey { Survey }
 import ./truck { Truck }
+import ./words
 
 // One way to go about it. A row may take any of the next `lookahead` cases, and `strictness` is how
 // much it counts against a row that it takes them out of turn.
@@ -47,10 +48,28 @@ pub fn attempt(plan: Plan, style: Style) -> Attempt {
 
 // Takes the best of the attempts, finds room for what it left out, and straps and braces it.
 pub fn finish(plan: Plan, attempts: [Attempt]) -> Plan {
+  // No case is stacked on cases that together weigh less than it does.
+  claim attempts.is_empty() or every piece in result.load.pieces {
+    not words.outweighs_its_bases(piece, result.load.pieces)
+  }
+
   best = attempts.min_by(it => it.marks) else return plan
   load = with_leftovers(best.load, plan.cases)
   tackle = strapping.enough_for(load, plan.longest_brace)
-  plan.repacked(load, tackle.straps, tackle.braces)
+  packed = plan.repacked(load, tackle.straps, tackle.braces)
+  if packed.load.pieces.any(piece => outweighs_its_bases(piece, packed.load.pieces)) {
+    panic("neither a row nor a leftover is stacked on something lighter")
+  }
+
+  packed
+}
+
+fn outweighs_its_bases(piece: Piece, others: [Piece]) -> Bool {
+  claim result == words.outweighs_its_bases(piece, others)
+
+  piece.block.up.from > 0
+    and piece.case.weight
+      > others.sum(it => if piece.block.rests_on(it.block) { Int(it.case.weight) } else { 0 })
 }
 
 fn in_rows(plan: Plan, style: Style) -> Load {
@@ -99,12 +118,13 @@ fn worth(row: [Piece], next: [Case], style: Style) -> Int {
   total
 }
 
-// Whatever made no row is put wherever there's room.
+// Whatever made no row is put wherever there's room, on the floor or on enough weight.
 fn with_leftovers(packed: Load, cases: [Case]) -> Load {
   var load = copy packed
   for case in reverse cases {
     if load.find(case.id) is not none { continue }
-    spot = moves.rolled_in(Hand.pick_up(load, case)) else continue
+    hand = Hand.pick_up(load, case)
+    spot = moves.rolled_in_where(hand, it => not outweighs_its_bases(it, hand.rest)) else continue
     load = spot.hand.put_down(spot.corner) catch _ { continue }
   }
 

@@ -1,6 +1,6 @@
 import ./cases { Centimeters, Kilograms, Tipping }
 import ./draft { Draft }
-import ./fixtures { crate, drafted }
+import ./fixtures { crate, drafted, loaded, put }
 import ./sample
 
 fn packed(entered: Draft) -> Plan {
@@ -42,6 +42,16 @@ test "a case that straps can't secure is braced, if the longest brace allows" {
   braced = Survey.of(packed(entered))
   expect braced.is_roadworthy() and braced.struts.map(it => (it.piece.id(), it.length)) == [(2, 30)]
   expect packed(Draft { ..entered, longest_brace: 29 }).braces == []
+}
+
+test "a leftover goes on the first lids that together weigh as much as it does" {
+  // The floor is full. Case 1 weighs 100 kg, and Cases 2 and 3 are side by side behind it.
+  behind = [put(crate(2, 305, 122), 305, 0), put(crate(3, 305, 122), 305, 122)]
+  full = loaded(behind[..] + [put(crate(1, 305, 244, 70), 0, 0)])
+  for (weight, x) in [(100, some(0)), (101, some(305)), (200, some(305)), (201, none)] {
+    leftover = Case { ..crate(4, 240, 240), weight }
+    expect with_leftovers(full, [leftover]).find(4)?.block.along.from == x
+  }
 }
 
 type Side = Int where 10 <= it <= 150

@@ -73,6 +73,12 @@ pub spec fn has_enough_under_it(block: Block, pieces: [Piece]) -> Bool {
   block.up.from == 0 or 3 * pieces.sum(it => lid_under(block, it.block)) >= 2 * base
 }
 
+// Whether the piece is stacked, and weighs more than all those that it rests on put together.
+pub spec fn outweighs_its_bases(piece: Piece, pieces: [Piece]) -> Bool {
+  borne_by = pieces.sum(it => if rests_on(piece.block, it.block) { Int(it.case.weight) } else { 0 })
+  piece.block.up.from > 0 and piece.case.weight > borne_by
+}
+
 pub spec fn may_stand(tipping: Tipping, pose: Pose) -> Bool {
   match tipping {
     :upright => pose == :wheels

@@ -1,6 +1,8 @@
 import test_tabs { css, open_tab }
 import ./helpers { loose_cases, open_with, refusal, saved_pack }
-import ./rules/fixtures { amp_between_racks, brace, crate, drafted, middle, named, put }
+import ./rules/fixtures {
+  amp_between_racks, brace, crate, drafted, keys_behind_a_stack, middle, named, put,
+}
 import ./rules/draft { Draft }
 
 with test_tabs
@@ -139,4 +141,11 @@ test "Strap it for me braces both sides of a case that its strap doesn't touch" 
     "52 cm brace",
     "Between the right side of Amp and the left side of Rack 2.",
   ]
+}
+
+test "Strap it for me adds no brace that would go through other cases" {
+  tab = open_with(keys_behind_a_stack(240, []))
+  tab.click("Strap it for me")
+  expect not saved_pack(tab).braces.has(brace(4, :nose))
+  expect loose_cases(tab) == ["Keys Can roll forward."]
 }

@@ -140,3 +140,15 @@ pub fn amp_between_racks(x: Int) -> Draft {
   ]
   drafted(pieces, straps: [middle(2)])
 }
+
+// Keys is case 4. It meets each case of the stack ahead on too little to be stopped by it.
+pub fn keys_behind_a_stack(stack_width: Centimeters, braces: [Brace]) -> Draft {
+  pieces = [
+    put(named("Sub", crate(1, 60, stack_width, 70)), 0, 0),
+    put(named("Top", crate(2, 60, stack_width, 70)), 0, 0, 70),
+    put(named("Trunk", crate(3, 60, 240, 62)), 60, 0),
+    put(named("Keys", crate(4, 60, 240, 15)), 60, 0, 62),
+    put(named("Rack", crate(5, 60, 240, 120)), 120, 0),
+  ]
+  drafted(pieces, braces: braces)
+}

@@ -4,7 +4,8 @@ import ../rules/braces { Brace }
 import ../rules/cases { Case, Stance }
 import ../rules/draft { Draft }
 import ../rules/fixtures {
-  amps_and_subs, brace, braced_rack, crate, drafted, long_and_short, middle, named, put, rack, sub,
+  amps_and_subs, brace, braced_rack, crate, drafted, keys_behind_a_stack, long_and_short, middle,
+  named, put, rack, sub,
 }
 import ../rules/piece { Corner, Piece }
 import ../rules/straps { Slot, Strap }
@@ -221,6 +222,16 @@ test "an idle brace's caution says why it's idle" {
   expect told(braced_rack(91)).1[1..] == ["left", "right"].map(
     side => "The brace on the {side} side of Rack is idle, since its gap of 92 cm is more than the longest brace."
   )
+}
+
+test "a brace is called if it has a path 10 cm wide, and is otherwise idle, with a caution" {
+  front = [brace(4, :nose)]
+  expect called(keys_behind_a_stack(230, front))[3..6]
+    == ["60 cm brace", "Between the nose and the front of Keys.", "Keys"]
+
+  blocked = keys_behind_a_stack(each(231, 240), front)
+  expect called(blocked) == ["Sub", "Top", "Trunk", "Keys", "Rack"]
+  expect told(blocked).1.has("The brace on the front of Keys is idle, since it has no clear path.")
 }
 
 test "a brace is called even if its case is loose" {

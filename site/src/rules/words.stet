@@ -352,6 +352,43 @@ pub spec fn bears_right(strut: Strut, load: Load, runs: [Run]) -> Bool {
     })
 }
 
+// Whether this is 10 cm of the face, in one of its two directions.
+spec fn is_10_cm_of(part: Span, face: Span) -> Bool {
+  part.to == part.from + 10 and face.from <= part.from and part.to <= face.to
+}
+
+// Whether a path in that way, 10 cm wide and 10 cm high, is wholly on the block's face.
+spec fn is_on_the_face(path: Block, block: Block, way: Way) -> Bool {
+  is_10_cm_of(path.up, block.up) and match way {
+    :nose | :door => is_10_cm_of(path.across, block.across)
+    :left | :right => is_10_cm_of(path.along, block.along)
+  }
+}
+
+// Whether the path begins at that side of the block, and is this long.
+spec fn runs_from(path: Block, block: Block, way: Way, length: Int) -> Bool {
+  gap_to_case(path, block, way) == 0 and match way {
+    :nose | :door => path.along.to - path.along.from == length
+    :left | :right => path.across.to - path.across.from == length
+  }
+}
+
+// Whether the path goes straight from the block's face to the end, and through no case.
+pub spec fn is_clear_path(path: Block, load: Load, end: End, block: Block, way: Way) -> Bool {
+  runs_from(path, block, way, gap_to(load.truck, end, block, way))
+    and is_on_the_face(path, block, way)
+    and (every piece in load.pieces { not overlap(path, piece.block) })
+    and match end {
+      :wall(_) => true
+      :strap(run) => is_at_rail(path, run.strap.rail)
+      :case(other) => is_on_the_face(path, other.block, way)
+    }
+}
+
+pub spec fn has_a_clear_path(load: Load, end: End, block: Block, way: Way) -> Bool {
+  any path: Block { is_clear_path(path, load, end, block, way) }
+}
+
 pub spec fn has_ends(strut: Strut, a: End, b: End) -> Bool {
   (a == :case(strut.piece) and b == strut.end) or (a == strut.end and b == :case(strut.piece))
 }
@@ -361,7 +398,10 @@ pub spec fn is_in_the_load(strut: Strut, load: Load) -> Bool {
 }
 
 pub spec fn is_fitted(strut: Strut, load: Load, runs: [Run], longest: Int) -> Bool {
-  load.pieces.has(strut.piece) and bears_right(strut, load, runs) and 0 < strut.length <= longest
+  load.pieces.has(strut.piece)
+    and bears_right(strut, load, runs)
+    and 0 < strut.length <= longest
+    and has_a_clear_path(load, strut.end, strut.piece.block, strut.side)
 }
 
 pub spec fn is_idle(load: Load, runs: [Run], block: Block, side: Way, longest: Int) -> Bool {

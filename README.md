@@ -42,7 +42,8 @@ The brief leaves these open, so they're decisions.
 - A strap gets an earlier call to **hook it in** if a case that's called before it is at its rail's height and reaches past its slots. That call comes just before the first such case, and says to leave the strap slack along its line. The strap's own call then says to tighten it. Hooks before the same case go by slot, and then from low to high.
 - A loaded case can have one **brace** on each side: front, back, left and right. It goes on facing the same way in the truck when its case is moved, turned or tipped, and goes when its case leaves the truck. It weighs nothing, carries nothing and doesn't prevent toppling. It never blocks or buries a case, or fouls a strap.
 - A brace **bears on** the nearest wall, strap or case that would stop its case on that side, but for the gap, which is its length. So cases must meet on 10 cm each way, a strap ahead must be straight, and neither the door nor a strap's sideways grip counts. Of equally near things, a strap comes before a case, and then the one that's called first. For straps, that's the one that's tightened first. It's measured afresh at every change.
-- A brace is **idle** if its gap is 0 or more than the longest brace, or it has nothing to bear on. The longest brace is part of the pack: 10 to 120 whole cm, and at first 60. An idle brace stays, drawn as a dashed stub. It holds nothing, has no call and so isn't seen from the door, and gets a caution on the sheet, which doesn't count against Ready to drive.
+- A brace needs a **clear path,** 10 cm wide and 10 cm high, straight from its case's face to the wall, the strap's line or the other case's face. The whole of that square has to be on each face, and a path to a strap has to be at the strap's height, as a case does to be stopped by it. Only cases can be in its way. The path has no say in what the brace bears on, so one that's blocked doesn't turn to something else. It's drawn along its path.
+- A brace is **idle** if its gap is 0 or more than the longest brace, or it has nothing to bear on or no clear path. The longest brace is part of the pack: 10 to 120 whole cm, and at first 60. An idle brace stays, drawn as a dashed stub. It holds nothing, has no call and so isn't seen from the door, and gets a caution on the sheet, which doesn't count against Ready to drive.
 - Any other brace **stops** its case that way with no gap. If it bears on a case, it stops that one the opposite way too. A strap that it bears on gains no sideways grip.
 - A **brace's call** gives its length and both its ends, and comes just before the later end's call, ahead of any hooks there. A wall is there from the start, and a strap once it's tightened. Several before one call go in the order of their other ends: nose, left wall, right wall, and then as called. Two braces with the same two ends are called and counted as one.
 - Two cases have the **same name** if the names differ only in capitals and outer spaces. The form refuses a name that another case has. Copies are numbered, so several can be added under a name that's taken. A pack that already has such names opens with a caution on its sheet, which doesn't count against Ready to drive. To edit one of those cases, give it a new name too.
@@ -90,8 +91,8 @@ These hold for every pack, however it was made or opened. Words such as *secured
 - **A brace never secures a case by itself.** Without the braces, a secured case would still meet a wall, a strap or a secured case in each direction, within the longest brace's length, or else be gripped sideways by a strap. In a pack with no braces, only those three things count (securing.stet).
 - The cases listed as loose are exactly those that aren't secured. Each has just its own faults: the ways in which nothing stops it, any play over 15 cm, and whether it could topple (survey.stet).
 - A strap takes the first clear line in its reach, and is reported as fouled just when there's none. Its line never passes through a case, and **it holds a case sideways only if it touches that case's back** (straps.stet, survey.stet, securing.stet).
-- A brace bears on the nearest thing that it could, which is a strap if one is as near as any case, and its length is that gap. It's reported as idle just when it is (braces.stet, plan.stet, survey.stet). Which of two equally near straps or cases it takes is only tested, and so is that this one is still called first when calls are shared.
-- Strap it for me keeps each strap that stops a case, and each of your braces that doesn't end up idle. It leaves a strap only if that stops a case, or a brace that isn't idle has nothing nearer to bear on (strapping.stet). What it adds is only tested, and so is keeping a strap for a brace's sake. **It isn't proved to secure anything, and it can leave loose a case that was secured.**
+- A brace bears on the nearest thing that it could, which is a strap if one is as near as any case, and its length is that gap. **Every brace that holds a case or is called has a clear path.** It's reported as idle just when it is, so a path is found whenever there is one (braces.stet, paths.stet, plan.stet, survey.stet). Which of two equally near straps or cases it takes is only tested, and so is that this one is still called first when calls are shared.
+- Strap it for me keeps each strap that stops a case, and each of your braces that doesn't end up idle. It leaves a strap only if that stops a case, or a brace that isn't idle bears on it (strapping.stet). What it adds is only tested, and so is keeping a strap for a brace's sake. **It isn't proved to secure anything, and it can leave loose a case that was secured.**
 - The axle loads add up to the truck and its cargo, and balance to the nearest kilogram. Each warning is given just when it's true, with the right excess (axles.stet).
 - A truck is ready to drive just when every case is aboard and secured, no strap is fouled, no weight limit is passed and the front axle has a fifth of the weight (survey.stet).
 
@@ -99,6 +100,7 @@ These hold for every pack, however it was made or opened. Words such as *secured
 
 - They start from the pack as it was entered, and end with the list of calls and the results of the checks. They don't cover the controls that enter it, saving and opening it, or what's drawn and printed.
 - words.stet tells the prover what *rests on*, *blocks*, *stops* and the other words above mean. It has its own copy of each number and calls none of the code, and the code is proved to agree with it. That it agrees with this README is for a reader to check, helped by tests at the edges. So to change a rule, change it in all three places.
+- The claims choose between a brace's equally near ends with the same function as the code.
 - The claims compare names with the same functions as the code. So ignoring capitals and outer spaces is only tested, and so is taking the number off a name.
 - It isn't proved that the page never stops with an error.
 

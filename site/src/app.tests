@@ -1,6 +1,6 @@
 import test_tabs { BrowserTab, css, open_tab }
 import ./helpers { open_with }
-import ./rules/fixtures { brace, crate, drafted, long_and_short, middle, put }
+import ./rules/fixtures { brace, crate, drafted, keys_behind_a_stack, long_and_short, middle, put }
 
 test "both views draw each case where it is" with test_tabs {
   tab = open_tab("/")
@@ -91,6 +91,14 @@ test "a brace between two cases is where they face each other, on its own case's
   tab.click("Loading calls")
   expect bar(tab, ".maps figure:last-child .brace") == "60 189 30 10"
   expect tab.count(css(".map .brace")) == 1
+}
+
+test "a brace is drawn along its clear path, when the middle of its face is blocked"
+    with test_tabs {
+  // The path is from 230 to 240 across, and from 62 to 72 up.
+  tab = open_with(keys_behind_a_stack(230, [brace(4, :nose)]))
+  expect bar(tab, "#view-top .brace") == "0 4 60 10"
+  expect bar(tab, "#view-side .brace") == "0 158 60 10"
 }
 
 test "both screens fit a phone" with test_tabs {

@@ -104,7 +104,8 @@ pub fn end_name(end: End) -> Text {
 pub fn gap(measured: Strut?, longest: Longest) -> Text {
   strut = measured else return "nothing there"
   if strut.length == 0 { return "no gap" }
-  if strut.fits(longest) { "{strut.length} cm" } else { "{strut.length} cm, too long" }
+  if strut.length > longest { return "{strut.length} cm, too long" }
+  if strut.fits(longest) { "{strut.length} cm" } else { "{strut.length} cm, blocked" }
 }
 
 pub fn idle(brace: Brace, plan: Plan, runs: [Run]) -> Text {
@@ -112,7 +113,9 @@ pub fn idle(brace: Brace, plan: Plan, runs: [Run]) -> Text {
   reason = match braces.measured(plan.load, runs, piece, brace.side) {
     none => "it has nothing to bear on"
     some(strut) if strut.length == 0 => "there's no gap"
-    some(strut) => "its gap of {strut.length} cm is more than the longest brace"
+    some(strut) if strut.length > plan.longest_brace =>
+      "its gap of {strut.length} cm is more than the longest brace"
+    some(_) => "it has no clear path"
   }
 
   "The brace on the {brace.side.side} of {piece.case.name} is idle, since {reason}."

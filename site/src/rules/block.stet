@@ -1,5 +1,6 @@
 // The space that a case takes up, in whole centimeters. `along` runs from the truck's nose to its
 // door, `across` from its left wall to its right, and `up` from the floor.
+import ./securing { Way }
 import ./words
 
 pub data Span { from: Int, to: Int }
@@ -14,7 +15,22 @@ pub fn Span.shared_with(self, other: Span) -> Int {
   max(0, min(@to, other.to) - max(@from, other.from))
 }
 
+// It ends before it begins if the two don't meet.
+pub fn Span.within(self, other: Span) -> Span {
+  Span { from: max(@from, other.from), to: min(@to, other.to) }
+}
+
 pub fn Span.surrounds(self, point: Int) -> Bool { @from < point < @to }
+
+// The space that's straight out from one side of the block, for this distance.
+pub fn Block.beside(self, side: Way, distance: Int) -> Block {
+  match side {
+    :nose => Block { ..self, along: Span { from: @along.from - distance, to: @along.from } }
+    :door => Block { ..self, along: Span { from: @along.to, to: @along.to + distance } }
+    :left => Block { ..self, across: Span { from: @across.from - distance, to: @across.from } }
+    :right => Block { ..self, across: Span { from: @across.to, to: @across.to + distance } }
+  }
+}
 
 pub fn Block.floor_area(self) -> Int { @along.size() * @across.size() }
 

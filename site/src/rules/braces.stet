@@ -1,7 +1,8 @@
 // A brace is a pad, a block or a short bar that fills the gap on one side of a case.
-import ./block { Block }
+import ./block { Block, Span }
 import ./calls
 import ./load { Load }
+import ./paths
 import ./piece { Piece }
 import ./securing { Way }
 import ./straps { Run }
@@ -16,19 +17,21 @@ pub type Longest = Int where 10 <= it <= 120, "must be 10 to 120 cm"
 // What a brace can bear on.
 pub type End = wall(Way) | strap(Run) | case(Piece)
 
-// A brace as it lies in a load. It goes from one side of the piece to `end`.
+// A brace as it lies in a load. It goes from one side of the piece to `end`, and has no `path` if
+// cases are in the way.
 pub type Strut {
   pub readonly piece: Piece,
   pub readonly side: Way,
   pub readonly end: End,
   pub readonly length: Int,
+  pub readonly path: Block?,
 }
   claim words.is_in_the_path(@end, @piece.block, @side)
 
 pub fn Strut.brace(self) -> Brace { Brace { case_id: @piece.case.id, side: @side } }
 
 // A brace that doesn't fit is idle.
-pub fn Strut.fits(self, longest: Longest) -> Bool { 0 < @length <= longest }
+pub fn Strut.fits(self, longest: Longest) -> Bool { 0 < @length <= longest and @path is not none }
 
 // What the brace holds the block against, if it stops it in that way. One that bears on a case
 // stops that case too.
@@ -41,17 +44,40 @@ pub fn Strut.holds(self, block: Block, way: Way) -> End? {
   none
 }
 
+// Whether a brace would bear on this end, since none is nearer, and none that's as near comes
+// first.
+spec fn is_taken(load: Load, runs: [Run], end: End, block: Block, side: Way) -> Bool {
+  words.is_nearest(load, runs, end, block, side) and every other: End {
+    if words.is_nearest(load, runs, other, block, side) {
+      precedence(load.pieces, end) <= precedence(load.pieces, other)
+    }
+  }
+}
+
+pub spec fn is_working(strut: Strut, load: Load, runs: [Run], longest: Int) -> Bool {
+  words.is_fitted(strut, load, runs, longest)
+    and is_taken(load, runs, strut.end, strut.piece.block, strut.side)
+}
+
+pub spec fn is_idle(load: Load, runs: [Run], block: Block, side: Way, longest: Int) -> Bool {
+  every end: End {
+    if is_taken(load, runs, end, block, side) {
+      not words.could_fit(load, end, block, side, longest)
+    }
+  }
+}
+
 // The braces that aren't idle.
 pub fn struts(load: Load, runs: [Run], braces: [Brace], longest: Longest) -> List<Strut> {
   claim every strut in result {
-    braces.has(strut.brace()) and words.is_fitted(strut, load, runs, longest)
+    braces.has(strut.brace()) and is_working(strut, load, runs, longest)
   }
 
   claim every brace in braces {
     every piece in load.pieces {
       if piece.case.id == brace.case_id {
         (any strut in result { strut.brace() == brace })
-          != words.is_idle(load, runs, piece.block, brace.side, longest)
+          != is_idle(load, runs, piece.block, brace.side, longest)
       }
     }
   }
@@ -61,12 +87,12 @@ pub fn struts(load: Load, runs: [Run], braces: [Brace], longest: Longest) -> Lis
 
 fn fitted(load: Load, runs: [Run], brace: Brace, longest: Longest) -> Strut? {
   claim if result is some(strut) {
-    strut.brace() == brace and words.is_fitted(strut, load, runs, longest)
+    strut.brace() == brace and is_working(strut, load, runs, longest)
   }
 
   claim every piece in load.pieces {
     if piece.case.id == brace.case_id {
-      (result is none) == words.is_idle(load, runs, piece.block, brace.side, longest)
+      (result is none) == is_idle(load, runs, piece.block, brace.side, longest)
     }
   }
 
@@ -81,6 +107,14 @@ pub fn measured(load: Load, runs: [Run], piece: Piece, side: Way) -> Strut? {
     strut.piece == piece and strut.side == side and words.bears_right(strut, load, runs)
   }
 
+  claim if result is some(strut) { is_taken(load, runs, strut.end, piece.block, side) }
+  claim if result is some(strut) {
+    match strut.path {
+      some(path) => words.is_clear_path(path, load, strut.end, piece.block, side)
+      none => not words.has_a_clear_path(load, strut.end, piece.block, side)
+    }
+  }
+
   claim if result is none {
     every end: End { not words.could_bear_on(load, runs, end, piece.block, side) }
   }
@@ -88,7 +122,32 @@ pub fn measured(load: Load, runs: [Run], piece: Piece, side: Way) -> Strut? {
   ends = in_the_path(load, runs, piece.block, side)
   length = try ends.map(end => gap_to(load.truck, end, piece.block, side)).min()
   nearest = ends.filter(end => gap_to(load.truck, end, piece.block, side) == length)
-  Strut { piece, side, end: try nearest.min_by(end => precedence(load.pieces, end)), length }
+  taken = try nearest.min_by(end => precedence(load.pieces, end))
+  Strut { piece, side, end: taken, length, path: path_to(load, taken, piece.block, side) }
+}
+
+// A path has to begin on the block's face, and end on the other case's or take in the strap.
+fn path_to(load: Load, end: End, block: Block, side: Way) -> Block? {
+  claim if result is some(path) { words.is_clear_path(path, load, end, block, side) }
+  claim if result is none { not words.has_a_clear_path(load, end, block, side) }
+
+  var room = block.beside(side, gap_to(load.truck, end, block, side))
+  match end {
+    :wall(_) => {}
+    :strap(run) => {
+      (height, leeway) = (run.strap.rail.height, paths.thickness - 1)
+      room.up = room.up.within(Span { from: height - leeway, to: height + leeway })
+    }
+    :case(other) => {
+      room.up = room.up.within(other.block.up)
+      match side {
+        :nose | :door => room.across = room.across.within(other.block.across)
+        :left | :right => room.along = room.along.within(other.block.along)
+      }
+    }
+  }
+
+  paths.clear_path(load.pieces, room, side)
 }
 
 // A brace could bear on either of these, and takes the winner since that's called first.
@@ -104,11 +163,10 @@ pub fn Strut.ties(self, load: Load, runs: [Run]) -> List<Tie> {
 // Whether it's between two straps, and they would be tightened the other way round if the pieces
 // went in in this order.
 pub fn Tie.swaps_straps(self, pieces: [Piece]) -> Bool {
-  precedence(pieces, @loser) < precedence(pieces, @winner)
+  @winner is :strap(_) and precedence(pieces, @loser) < precedence(pieces, @winner)
 }
 
-// All that would stop the block in that way, but for the gap. The cases are in the load's order,
-// and no shared call takes one ahead of a case that a brace bears on.
+// All that would stop the block in that way, but for the gap.
 fn in_the_path(load: Load, runs: [Run], block: Block, way: Way) -> List<End> {
   claim every end: End {
     result.has(end) == words.could_bear_on(load, runs, end, block, way)
@@ -141,9 +199,13 @@ fn gap_to(truck: Truck, end: End, block: Block, way: Way) -> Int {
 }
 
 // Of equally near things, the least comes first. Straps go in the order that they're tightened.
+// Cases go in the load's order, and no shared call takes one ahead of a case that a brace bears on.
 fn precedence(pieces: [Piece], end: End) -> (Bool, Int, Int, Int) {
   claim result.0 == (end is not :strap(_))
 
-  :strap(run) = end else return (true, 0, 0, 0)
-  (false, calls.loaded_before(run, pieces), run.strap.slot, run.strap.rail.height)
+  match end {
+    :strap(run) => (false, calls.loaded_before(run, pieces), run.strap.slot, run.strap.rail.height)
+    :wall(_) => (true, -1, 0, 0)
+    :case(piece) => (true, pieces.find(piece) else pieces.size, 0, 0)
+  }
 }

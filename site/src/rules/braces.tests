@@ -75,3 +75,43 @@ test "a brace is idle if its gap is 0 or more than the longest, or it has nothin
     expect struts(load, [], braces, longest).map(it => it.length) == lengths
   }
 }
+
+// The lengths of the first piece's braces on this side that aren't idle.
+fn working(pieces: [Piece], side: Way, used: [Strap] = []) -> List<Int> {
+  load = loaded(pieces)
+  struts(load, straps.runs(load, used), [brace(pieces[0].id(), side)], 120).map(it => it.length)
+}
+
+test "a brace needs a path that's 10 cm high, on each of its case's sides" {
+  // Case 1 is from 60 to 78 cm up, and Case 3 is between it and Case 4.
+  (side, x, y) = each((Way.nose, -40, 0), (Way.door, 40, 0), (Way.left, 0, -40), (Way.right, 0, 40))
+  for (height, expected) in [(68, 1), (69, 0)] {
+    pieces = [
+      put(crate(1, 40, 40, 18), 100, 100, 60),
+      put(crate(2, 40, 40), 100, 100),
+      put(crate(3, 40, 40, height), 100 + x, 100 + y),
+      put(crate(4, 40, 40, 100), 100 + 2 * x, 100 + 2 * y),
+    ]
+    expect working(pieces, side) == List.filled(expected, 40)
+  }
+}
+
+test "a path has to end on the other case's face, though there's room beside that" {
+  // Case 2 covers 9 cm of Case 1's back, and Case 3 is behind them both.
+  pieces = [put(crate(1), 0, 60), put(crate(2, 20), 70, 9)]
+  expect working(pieces[..] + [put(crate(3), 100, 19)], :door) == [40]
+  expect working(pieces[..] + [put(crate(3), 100, 18)], :door) == []
+}
+
+test "a brace doesn't turn to an equally near case, if its path to the first is blocked" {
+  pieces = [put(crate(1), 0, 60), put(crate(2, 20), 70, 9), put(crate(4), 100, 80)]
+  expect working(pieces, :door) == [40]
+  expect working(pieces[..] + [put(crate(3), 100, 18)], :door) == []
+}
+
+test "a path to a strap has to be at the strap's height" {
+  stack = [put(crate(1), 0, 0, 85), put(crate(2, height: 85), 0, 0)]
+  middle = [Strap { slot: 4, rail: :middle }]
+  expect working(stack[..] + [put(crate(3, height: 89), 60, 0)], :door, used: middle) == [60]
+  expect working(stack[..] + [put(crate(3, height: 90), 60, 0)], :door, used: middle) == []
+}

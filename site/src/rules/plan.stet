@@ -204,7 +204,7 @@ pub fn Plan.struts(self) -> List<Strut> {
     every side: Way {
       (any strut in result { strut.piece == piece and strut.side == side })
         == (@braces.has(Brace { case_id: piece.case.id, side })
-          and not words.is_idle(@load, @runs(), piece.block, side, @longest_brace))
+          and not braces.is_idle(@load, @runs(), piece.block, side, @longest_brace))
     }
   }
 

@@ -42,15 +42,20 @@ pub fn enough_for(load: Load, longest: Longest, placed: Tackle = Tackle {}) -> T
 
   claim every strap in result.straps {
     words.stops_a_case(strap, load)
-      or words.bears_a_brace(strap, load, straps.runs(load, result.straps), result.braces, longest)
+      or bears_a_brace(strap, load, straps.runs(load, result.straps), result.braces, longest)
   }
 
   // A brace that's there already stays just when it doesn't end up idle.
   claim every brace in placed.braces {
     every piece in load.pieces {
       if piece.case.id == brace.case_id {
-        result.braces.has(brace)
-          != words.is_idle(load, straps.runs(load, result.straps), piece.block, brace.side, longest)
+        result.braces.has(brace) != braces.is_idle(
+          load,
+          straps.runs(load, result.straps),
+          piece.block,
+          brace.side,
+          longest,
+        )
       }
     }
   }
@@ -67,6 +72,16 @@ pub fn enough_for(load: Load, longest: Longest, placed: Tackle = Tackle {}) -> T
     struts.map(strut => strut.brace()),
   )
   Tackle { straps: chosen, braces: struts.map(strut => strut.brace()) }
+}
+
+// Whether one of the braces bears on this strap, and isn't idle.
+spec fn bears_a_brace(strap: Strap, load: Load, runs: [Run], all: [Brace], longest: Int) -> Bool {
+  any strut: Strut {
+    strut.end is :strap(run)
+      and run.strap == strap
+      and all.has(Brace { case_id: strut.piece.case.id, side: strut.side })
+      and braces.is_working(strut, load, runs, longest)
+  }
 }
 
 // Taking other straps away leaves a brace on its own strap.
@@ -86,22 +101,24 @@ proof fn still_bear(
   require every brace in all {
     every piece in load.pieces {
       if piece.case.id == brace.case_id
-          and not words.is_idle(load, fewer, piece.block, brace.side, longest) {
+          and not braces.is_idle(load, fewer, piece.block, brace.side, longest) {
         working.has(brace)
       }
     }
   }
 
   claim every run in fewer {
-    if words.bears_a_brace(run.strap, load, runs, all, longest) {
-      words.bears_a_brace(run.strap, load, fewer, working, longest)
+    if bears_a_brace(run.strap, load, runs, all, longest) {
+      bears_a_brace(run.strap, load, fewer, working, longest)
     }
   }
 
   prove every strut: Strut {
-    if words.is_fitted(strut, load, runs, longest) and strut.end is :strap(run) and fewer.has(run) {
-      words.is_fitted(strut, load, fewer, longest)
-        and not words.is_idle(load, fewer, strut.piece.block, strut.side, longest)
+    if braces.is_working(strut, load, runs, longest)
+        and strut.end is :strap(run)
+        and fewer.has(run) {
+      braces.is_working(strut, load, fewer, longest)
+        and not braces.is_idle(load, fewer, strut.piece.block, strut.side, longest)
     }
   }
 }
@@ -118,7 +135,7 @@ fn against_cases(load: Load, longest: Longest, tackle: Tackle) -> List<Strap> {
 
   claim every strap in result {
     words.stops_a_case(strap, load)
-      or words.bears_a_brace(strap, load, straps.runs(load, tackle.straps), tackle.braces, longest)
+      or bears_a_brace(strap, load, straps.runs(load, tackle.straps), tackle.braces, longest)
   }
 
   runs = straps.runs(load, tackle.straps)

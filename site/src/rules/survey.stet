@@ -60,7 +60,7 @@ pub fn Survey.of(plan: Plan) -> Survey {
     result.idle.has(brace)
       == (plan.braces.has(brace) and any piece in plan.load.pieces {
         piece.case.id == brace.case_id
-          and words.is_idle(plan.load, plan.runs(), piece.block, brace.side, plan.longest_brace)
+          and braces.is_idle(plan.load, plan.runs(), piece.block, brace.side, plan.longest_brace)
       })
   }
 

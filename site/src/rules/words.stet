@@ -1,7 +1,7 @@
 // What README.md means by its words, for the claims to use. Nothing here is built, and nothing here
 // calls the code or reads its constants. So a slip in the code can't change both sides of a claim.
 import ./block { Block, Span }
-import ./braces { Brace, End, Strut }
+import ./braces { End, Strut }
 import ./cases { Case, Pose, Tipping }
 import ./load { Load }
 import ./piece { Piece }
@@ -190,22 +190,6 @@ pub spec fn is_against_a_case(run: Run, load: Load, struts: [Strut]) -> Bool {
   }) or any strut in struts { strut.end == :strap(run) }
 }
 
-// Whether one of the braces isn't idle, and has nothing nearer to bear on than this strap.
-pub spec fn bears_a_brace(
-  strap: Strap,
-  load: Load,
-  runs: [Run],
-  braces: [Brace],
-  longest: Int,
-) -> Bool {
-  any strut: Strut {
-    strut.end is :strap(run)
-      and run.strap == strap
-      and braces.has(Brace { case_id: strut.piece.case.id, side: strut.side })
-      and is_fitted(strut, load, runs, longest)
-  }
-}
-
 pub spec fn case_stops(other: Block, block: Block, way: Way) -> Bool {
   in_one_lane = meet_on_10_cm(block.across, other.across)
   in_one_row = meet_on_10_cm(block.along, other.along)
@@ -334,7 +318,7 @@ pub spec fn gap_to(truck: Truck, end: End, block: Block, way: Way) -> Int {
 }
 
 // Whether a brace could bear on this, and on nothing nearer.
-spec fn is_nearest(load: Load, runs: [Run], end: End, block: Block, way: Way) -> Bool {
+pub spec fn is_nearest(load: Load, runs: [Run], end: End, block: Block, way: Way) -> Bool {
   could_bear_on(load, runs, end, block, way) and every other: End {
     if could_bear_on(load, runs, other, block, way) {
       gap_to(load.truck, end, block, way) <= gap_to(load.truck, other, block, way)
@@ -358,7 +342,7 @@ spec fn is_10_cm_of(part: Span, face: Span) -> Bool {
 }
 
 // Whether a path in that way, 10 cm wide and 10 cm high, is wholly on the block's face.
-spec fn is_on_the_face(path: Block, block: Block, way: Way) -> Bool {
+pub spec fn is_on_the_face(path: Block, block: Block, way: Way) -> Bool {
   is_10_cm_of(path.up, block.up) and match way {
     :nose | :door => is_10_cm_of(path.across, block.across)
     :left | :right => is_10_cm_of(path.along, block.along)
@@ -397,19 +381,15 @@ pub spec fn is_in_the_load(strut: Strut, load: Load) -> Bool {
   load.pieces.has(strut.piece) and (if strut.end is :case(other) { load.pieces.has(other) })
 }
 
+// Whether a brace to this end would have a gap that it can fill, and a clear path.
+pub spec fn could_fit(load: Load, end: End, block: Block, side: Way, longest: Int) -> Bool {
+  0 < gap_to(load.truck, end, block, side) <= longest and has_a_clear_path(load, end, block, side)
+}
+
 pub spec fn is_fitted(strut: Strut, load: Load, runs: [Run], longest: Int) -> Bool {
   load.pieces.has(strut.piece)
     and bears_right(strut, load, runs)
-    and 0 < strut.length <= longest
-    and has_a_clear_path(load, strut.end, strut.piece.block, strut.side)
-}
-
-pub spec fn is_idle(load: Load, runs: [Run], block: Block, side: Way, longest: Int) -> Bool {
-  every end: End {
-    if is_nearest(load, runs, end, block, side) {
-      not (0 < gap_to(load.truck, end, block, side) <= longest)
-    }
-  }
+    and could_fit(load, strut.end, strut.piece.block, strut.side, longest)
 }
 
 // Whether the block's play is `limit` or less. Its play is its gap to a wall or a strap that stops

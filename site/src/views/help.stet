@@ -4,6 +4,7 @@ import widgets/shortcuts
 import ../editors
 import ../keys
 import ../rules/cases { Department }
+import ../rules/paths { thickness }
 import ../rules/securing { most_play }
 import ../rules/straps { Rail, slack }
 import ../wording
@@ -32,7 +33,7 @@ pub view Help() {
     </p>
     <p>
       <b>"Braces. "</b>
-      "Select a case to brace any of its sides. A brace reaches to the nearest wall, strap or case that would stop it, and leaves no gap. It's idle, and holds nothing, if there's no gap, if the gap is more than the longest brace, or if there's nothing to bear on."
+      "Select a case to brace any of its sides. A brace reaches to the nearest wall, strap or case that would stop it, and leaves no gap. It's idle, and holds nothing, if there's no gap, if the gap is more than the longest brace, if there's nothing to bear on, or if other cases leave it no clear path {thickness} cm wide and high."
     </p>
     <p>
       <b>"Shared calls. "</b>

@@ -2,7 +2,9 @@ import json
 import test_tabs { BrowserTab, css, open_blank_tab, open_tab }
 import ../helpers { open_with, saved_pack }
 import ../rules/cases { Case }
-import ../rules/fixtures { brace, braced_rack, crate, drafted, long_and_short, middle, put }
+import ../rules/fixtures {
+  brace, braced_rack, crate, drafted, keys_behind_a_stack, long_and_short, middle, put,
+}
 
 with test_tabs
 
@@ -43,6 +45,14 @@ test "a brace is measured afresh when a strap is taken off, and stays though it'
   tab.click("Strap at slot 2, middle rail")
   tab.click("Select Short")
   expect gaps(tab)[1] == "idle, nothing there" and saved_pack(tab).braces == [brace(2, :door)]
+}
+
+test "a side that has no clear path says so, and a brace there is idle" {
+  tab = open_with(keys_behind_a_stack(240, []))
+  tab.click("Select Keys")
+  expect gaps(tab)[0] == "60 cm, blocked"
+  tab.click("Brace the front")
+  expect gaps(tab)[0] == "idle, 60 cm, blocked"
 }
 
 test "a brace goes on facing the same way when its case is moved, turned or tipped" {

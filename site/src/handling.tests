@@ -88,6 +88,30 @@ test "a case is stacked from a menu, and goes to the dock with the one under it"
   expect tab.is_visible("3 of 3 aboard")
 }
 
+test "Stack on offers a lid that's free at its back, or in its middle" {
+  bears_nothing = each(true, false)
+  mics = [2, 3].map(id => Case { ..named("Mics {id}", crate(id, height: 40)), bears_nothing })
+  is_wide = each(false, true)
+  pieces: List<Piece> = if is_wide {
+    [
+      put(named("Trunk", crate(1, width: 240)), 0, 0),
+      put(mics[0], 0, 0, 60),
+      put(mics[1], 0, 180, 60),
+    ]
+  } else {
+    [put(named("Trunk", crate(1, length: 120)), 0, 0), put(mics[0], 0, 0, 60)]
+  }
+
+  tab = open_with(drafted(pieces, on_dock: [named("Cables", crate(4, height: 40))]))
+  tab.click("Select Cables")
+  tab.click("Stack on")
+  expect tab.texts(role(:menuitem))
+    == pieces.filter(it => not it.case.bears_nothing).map(it => it.case.name).reversed()
+  tab.click(role(:menuitem, "Trunk"))
+  place = if is_wide { "0 cm from the nose, 60" } else { "60 cm from the nose, 0" }
+  expect whereabouts(tab) == "{place} from the left wall, on its wheels, on top of Trunk."
+}
+
 test "a case that has no room stays on the dock" {
   tab = open_with(drafted([], on_dock: [crate(1, height: 231)]))
   tab.click("Load Case 1")

@@ -1,4 +1,5 @@
-import ./cases { Case }
+import ./block { Block }
+import ./cases { Case, Tipping }
 import ./fixtures { crate, loaded, put }
 import ./load { Refusal }
 
@@ -54,4 +55,55 @@ test "a case is turned if that's what it takes to stack it" {
   spot = stacked_on(holding(crate(2, length: 120), [base]), base) else panic("it fits when turned")
   expect spot.hand.held.stance.is_turned and spot.corner == Corner { x: 0, y: 0, z: 60 }
   expect stacked_on(holding(crate(2, length: 200), [base]), base) is none
+}
+
+type Tens = Int where 1 <= it <= 7
+type Cell = Int where 0 <= it <= 11
+data Clutter { length: Tens, width: Tens, x: Cell, y: Cell, is_on_the_lid: Bool }
+
+// Whether the hand could put its case wholly on the lid. This tries every place on a 10 cm grid.
+fn has_room(hand: Hand, lid: Block) -> Bool {
+  for way in [hand] + hand.held.case.stances().filter_map(stance => hand.standing(stance)) {
+    for x in lid.along.from..=lid.along.to - way.held.block.along.size() by 10 {
+      for y in lid.across.from..=lid.across.to - way.held.block.across.size() by 10 {
+        _ = way.put_down(Corner { x, y, z: lid.up.to }) catch _ { continue }
+        return true
+      }
+    }
+  }
+
+  false
+}
+
+test "a case is stacked on any lid that has room for it anywhere, in any way that it may stand" (
+  clutter: List<Clutter>,
+  size: (Tens, Tens, Tens),
+  tipping: Tipping,
+  has_rider: Bool,
+) {
+  // The rider overhangs the case by 10 cm, ahead and on the left.
+  case = Case { ..crate(-1, 10 * size.0, 10 * size.1, 10 * size.2), tipping }
+  base = put(crate(-2, 120, 120), 0, 0)
+  var load = loaded([base, put(case, 400, 100)])
+  if has_rider {
+    rider = put(crate(-3, 10 * size.0 + 10, 10 * size.1 + 10), 390, 90, case.height)
+    load = loaded(load.pieces + [rider]) catch _ { load }
+  }
+
+  for id, it in clutter {
+    (x, y) = (10 * it.x, 10 * it.y)
+    other = crate(id, 10 * it.length, 10 * it.width, if it.is_on_the_lid { 40 } else { 150 })
+    piece = if it.is_on_the_lid { put(other, x, y, 60) } else { put(other, 120, y) }
+    load = loaded(load.pieces + [piece]) catch _ { continue }
+  }
+
+  hand = Hand.pick_up(load, case)
+  for lid in hand.rest {
+    if stacked_on(hand, lid) is some(spot) {
+      stacked = spot.hand.put_down(spot.corner)
+      expect stacked.find(case.id)?.block.rests_on(lid.block) == true
+    } else {
+      expect not has_room(hand, lid.block)
+    }
+  }
 }

@@ -12,7 +12,7 @@ A page on which a crew chief plans how the band's road cases go in the truck, an
 It opens on a sample that's nearly packed. **New pack** starts an empty one. That, opening the sample and opening a good file all ask first, and offer to save the present pack to a file. They don't ask if it has no cases, or is the untouched sample.
 
 1. **Add the cases,** and choose or enter the truck. Drag a row's handle to set the order in which the next hall needs them.
-2. **Drag cases into the top or side view.** Drop one on another to stack it. Select one to roll, turn or tip it, by the buttons or with the arrow keys, R and T. A stack moves with its bottom case, and Tip passes over a pose that there's no room for.
+2. **Drag cases into the top or side view.** Drop one on another to stack it. Select one to roll, turn or tip it, by the buttons or with the arrow keys, R and T. **Stack on** offers every case whose lid has room for it without overhanging, in any way that it may stand, and those where it can overhang near a front corner. Very rarely, it offers a lid whose only place would leave no loading order, and says so when that's chosen. A stack moves with its bottom case, and Tip passes over a pose that there's no room for.
 3. **Place straps** by pressing the wall's anchor slots.
 4. **Brace the gaps that are left.** A selected case has a button for each side, which says how long a brace there would be. Press it to add the brace, and again to take it off. The longest brace is set above the list of loose cases.
 5. **Watch the checks.** The axle loads, the loose cases and the buried ones follow the drag.
@@ -120,6 +120,7 @@ That no two cases share an id, and that each size, weight and position is in ran
 - Which cases are buried, which is compared with a slow model.
 - Which of a case's sizes lies along the truck when it's tipped or turned, and where a case goes when the order of need is changed.
 - The words in the list of loose cases.
+- Which lids Stack on offers, which is compared with a search of every place on a 10 cm grid.
 - Snapping, rolling, stacking, the automatic packing, and which straps and braces are added. They only propose, and what they propose is held to the proved rules.
 - The page itself: what it draws and says, dragging by mouse and finger, the forms, asking before a pack is replaced, undo, saving, files and two tabs at once.
 

@@ -1,4 +1,3 @@
-import ./block { Block }
 import ./cases { Case, Tipping }
 import ./fixtures { crate, loaded, put }
 import ./load { Refusal }
@@ -57,6 +56,32 @@ test "a case is turned if that's what it takes to stack it" {
   expect stacked_on(holding(crate(2, length: 200), [base]), base) is none
 }
 
+test "a case is tipped if that's what it takes to fit in the room that's left on a lid" {
+  base = put(crate(1, length: 120), 0, 0)
+  pieces = [base, put(crate(2, length: 90), 0, 0, 60)]
+  flat = crate(3, height: 30)
+  expect stacked_on(holding(flat, pieces), base) is none
+  spot =
+    stacked_on(holding(Case { ..flat, tipping: :end }, pieces), base) else panic("it fits on end")
+  expect spot.hand.held.stance.pose == :end and spot.corner == Corner { x: 90, y: 0, z: 60 }
+}
+
+test "a case goes further along a lid, if its front corner would leave no loading order" {
+  // Case 3 needs Case 2, which needs Case 1. But Case 1 would block a case that's right of Case 2,
+  // and that would block Case 3 if it were in its lane.
+  base = put(crate(5, 60, 160, 20), 70, 60)
+  pieces = [
+    base,
+    put(crate(1, length: 100, width: 240), 140, 0),
+    put(crate(2, length: 180), 0, 0, 60),
+    put(crate(3, width: 80), 0, 0, 120),
+    put(crate(6, length: 100), 0, 0),
+  ]
+  hand = holding(crate(4, height: 160), pieces)
+  expect hand.put_down(Corner { x: 70, y: 60, z: 20 }) fails Refusal.no_order
+  expect stacked_on(hand, base)?.corner == Corner { x: 70, y: 80, z: 20 }
+}
+
 type Tens = Int where 1 <= it <= 7
 type Cell = Int where 0 <= it <= 11
 data Clutter { length: Tens, width: Tens, x: Cell, y: Cell, is_on_the_lid: Bool }
@@ -99,7 +124,9 @@ test "a case is stacked on any lid that has room for it anywhere, in any way tha
 
   hand = Hand.pick_up(load, case)
   for lid in hand.rest {
-    if stacked_on(hand, lid) is some(spot) {
+    found = stacked_on(hand, lid)
+    expect can_stack_on(hand, lid) == (found is not none)
+    if found is some(spot) {
       stacked = spot.hand.put_down(spot.corner)
       expect stacked.find(case.id)?.block.rests_on(lid.block) == true
     } else {

@@ -125,7 +125,7 @@ table arrow(way: Way) -> icons.Drawing {
 
 view Bases(case: Case) {
   hand = handling.pick_up(case)
-  bases = hand.rest.filter(base => moves.stacked_on(hand, base) is not none)
+  bases = hand.rest.filter(base => moves.can_stack_on(hand, base))
 
   for base in bases.reversed() key base.id() {
     <menus.MenuItem on.click={handling.stack(case, base)}>{base.case.name}</menus.MenuItem>

@@ -1,5 +1,7 @@
 # Reviews
 
+Of the bugs below, two are still open: the first review's bug 2 ("nothing can secure"), and the second's bug 4 (Hebrew and Arabic names). The other four are mended. The owner has answered question 1 with a no, and settled the rest as the page stands.
+
 ## 2027-01-09, at fb5e8be
 
 Every pack below is in the 7.5 t box truck, and was tried on the built page in Chromium. Sizes are along × across × up, in cm, and a place is (from the nose, from the left wall). Cases are upright and 100 kg unless it says otherwise.

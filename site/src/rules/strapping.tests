@@ -43,6 +43,16 @@ test "a placed strap stays for a brace, until a strap that's needed takes that b
     == Tackle { ..placed, straps: [low(1)] }
 }
 
+test "a strap that has taken over from a placed one stays, though the brace could do without both" {
+  pieces = [
+    put(crate(1, 60, 240, 70), 0, 0), put(crate(2, 40, 240, 120), 60, 0),
+    put(crate(3, 60, 240, 70), 120, 0),
+  ]
+  placed = Tackle { straps: [middle(4)], braces: [brace(2, :door)] }
+  expect enough_for(loaded(pieces), 20, placed: placed)
+    == Tackle { ..placed, straps: [low(4), low(5)] }
+}
+
 test "no strap is added to take over from a brace that holds more than it would" {
   // Case 3 is loose whatever is done, and it's the nearest thing ahead of case 2. So only case 1's
   // brace can stop case 2, and a strap behind case 1 would leave that idle.

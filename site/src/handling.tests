@@ -44,6 +44,21 @@ test "a case that's rolled on to a lower lid comes down on it, and shares its ro
   expect tab.texts(css(".calls b")) == ["Amp", "Sub ×2", "Top ×2"]
 }
 
+test "a case that's rolled to where it can't stand once it's down goes to the dock" {
+  // Case 4 stops with 20 cm of it over the desk, which is 2 cm below the lid that it comes down on.
+  tab = open_with(drafted([
+    put(crate(1, height: 70), 0, 0),
+    put(crate(2, height: 68), 0, 60),
+    put(Case { ..crate(3, height: 66), bears_nothing: true }, 0, 120),
+    put(crate(4), 0, 0, 70),
+  ]))
+  tab.click("Select Case 4")
+  tab.click("Roll right")
+  expect tab.is_visible("Back on the dock: Case 4.")
+  tab.click("Undo")
+  expect whereabouts(tab).ends_with("on top of Case 1.")
+}
+
 test "keys in a field, or on a row that's being reordered, leave the selected case alone" {
   tab = open_with(drafted([put(crate(1), 50, 50), put(crate(2), 200, 0)]))
   tab.click("Select Case 1")

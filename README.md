@@ -18,7 +18,9 @@ It opens on a sample that's nearly packed. **New pack** starts an empty one. Tha
 5. **Watch the checks.** The axle loads, the loose cases and the buried ones follow the drag.
 6. **Open Loading calls** to step through the load as it's seen from the door, and to print the sheet. Like cases in one row share a call, as in "Sub ×4".
 
-**Pack it for me** and **Strap it for me** do steps 2 to 4, by rule of thumb. The packing does best with cases of like sizes, and may miss a pack that exists. It lines up the backs of a row's cases, so that a strap grips them all. It never stacks a case that weighs more than all those that it rests on put together, and leaves it on the dock if there's no other room. By hand, you can stack as you choose. Both secure every case that a strap in every slot and a brace on every side would. They add braces only where straps can't do the job, and no strap or brace to spare, though another choice might need fewer.
+**Pack it for me** and **Strap it for me** do steps 2 to 4, by rule of thumb. The packing does best with cases of like sizes, and may miss a pack that exists. It lines up the backs of a row's cases, so that a strap grips them all. It never stacks a case that weighs more than all those that it rests on put together, and leaves it on the dock if there's no other room. By hand, you can stack as you choose.
+
+Both buttons secure every case that a strap in every slot and a brace on every side would. They add braces only where straps can't do the job, and no strap or brace to spare, though another choice might need fewer.
 
 Pack it for me starts afresh. Strap it for me keeps your braces, less any that end up idle. It keeps each strap that's against a case and drops the others, along with any whose only brace ends up on a strap that had to be added. That added strap stays, even if it's spare once yours has gone. Pressing it again changes nothing. Very rarely, a strap that one case needs takes over a brace that alone held another, and leaves that one loose.
 

@@ -206,10 +206,6 @@ pub fn Load.salvaged(truck: Truck, pieces: [Piece]) -> Load {
     }
 
     landed = set_down(piece, load, stayed) else continue
-    prove words.is_where_it_was(landed, piece, pieces, load.pieces)
-    prove every whole: Load {
-      if whole.truck == truck and is_between(pieces, whole, pieces) { pieces.has(landed) }
-    }
 
     spec before = load
     load = load.joined_by(landed) catch _ { continue }

@@ -1,7 +1,7 @@
-import test_tabs { css, open_tab }
+import test_tabs { css }
 import ./helpers { loose_cases, open_with, refusal, saved_pack }
 import ./rules/fixtures {
-  amp_between_racks, brace, crate, drafted, keys_behind_a_stack, middle, named, put,
+  amp_between_racks, brace, crate, drafted, keys_behind_a_stack, low, middle, named, put,
 }
 import ./rules/draft { Draft }
 
@@ -46,7 +46,7 @@ test "a strap that a brace would bear on is against its case, and can be placed 
 
   // The brace bears on just one rail's strap, so the others would hold nothing.
   tab.click("Strap at slot 3")
-  expect saved_pack(tab).straps == [Strap { slot: 3, rail: :low }]
+  expect saved_pack(tab).straps == [low(3)]
   expect tab.is_visible("Ready to drive")
 }
 
@@ -60,9 +60,7 @@ test "a strap's call names a case whose brace bears on it" {
 }
 
 test "a strap that a case has fouled is reported, and can be taken off but not put back" {
-  tab = open_with(drafted([put(crate(1, length: 160), 0, 0)], straps: [
-    Strap { slot: 1, rail: :low },
-  ]))
+  tab = open_with(drafted([put(crate(1, length: 160), 0, 0)], straps: [low(1)]))
   warning = "A strap at slot 1, low rail has no clear line across the truck, so it holds nothing."
   expect tab.texts(css(".loose-cases .alert")) == [warning]
   tab.click("Place straps")
@@ -87,7 +85,7 @@ test "the page straps what it can, and says what it can't" {
 }
 
 test "Strap it for me keeps a strap that's against a loose case, and drops one that's against none" {
-  (near, far) = (Strap { slot: 2, rail: :middle }, Strap { slot: 10, rail: :middle })
+  (near, far) = (middle(2), middle(10))
   pack = drafted([put(crate(1, 49, 60, 100), 11, 92)], straps: [near, far])
   tab = open_with(Draft { ..pack, longest_brace: 10 })
   tab.click("Strap it for me")
@@ -124,7 +122,7 @@ test "Strap it for me keeps a spare brace and a strap that one bears on, and dro
 
 test "Strap it for me keeps a spare strap, drops a fouled one, and adds the one that's missing" {
   pieces = [put(crate(1, length: 160), 0, 0), put(crate(2), 160, 0)]
-  tab = open_with(drafted(pieces, straps: [1, 3, 4].map(slot => Strap { slot, rail: :low })))
+  tab = open_with(drafted(pieces, straps: [low(1), low(3), low(4)]))
   tab.click("Strap it for me")
   expect saved_pack(tab).straps.map(strap => strap.slot) == [3, 4, 7]
   expect tab.is_visible("Ready to drive")

@@ -1,18 +1,13 @@
 import ./rules/batches
 import ./rules/cases { Case, Pose, Stance, Tipping }
 import ./rules/fixtures { crate, loaded, put }
-import ./rules/piece { Corner }
 import ./rules/straps { Rail, Slot, Strap }
-
-fn standing(case: Case, stance: Stance, x: Int, y: Int) -> Piece {
-  Piece.at(case, stance, Corner { x, y }) else panic("the case should be marked for that")
-}
 
 fn called_alone(piece: Piece) -> Text { directions(:load(Batch.of(piece)), loaded([piece]), []) }
 
 fn call_for(tipping: Tipping, pose: Pose, is_turned: Bool) -> Text {
   case = Case { ..crate(1, length: 120, width: 60, height: 70), tipping }
-  called_alone(standing(case, Stance { pose, is_turned }, 0, 0)).cut_text(", on the floor").0
+  called_alone(put(case, 0, 0, stance: Stance { pose, is_turned })).cut_text(", on the floor").0
 }
 
 test call_for {
@@ -80,7 +75,7 @@ test "a loader who has only the words puts a case just where the plan has it" (
   y: Distance,
 ) {
   case = Case { ..crate(1, length, width, height), tipping: :either }
-  piece = standing(case, stance, x, min(y, 244 - case.extent(stance).across))
+  piece = put(case, x, min(y, 244 - case.extent(stance).across), stance: stance)
   (along, across) = (piece.block.along, piece.block.across)
   expect as_told(case, called_alone(piece), 244)
     == (stance.pose, along.from, along.to, across.from, across.to)
@@ -118,7 +113,7 @@ test "a shared call names every case from the left, and its words put each where
   for id, space in [Space(0), 0][..] + spaces {
     y -= space + across
     if y >= 0 {
-      row.insert(0, standing(Case { ..case, id, name: "Sub {id}" }, stance, x, y))
+      row.insert(0, put(Case { ..case, id, name: "Sub {id}" }, x, y, stance: stance))
     }
   }
 

@@ -2,8 +2,7 @@ import json
 import test_tabs { BrowserTab, css, open_blank_tab, open_tab }
 import ./helpers { open_with, refusal, whereabouts }
 import ./rules/cases { Case }
-import ./rules/fixtures { brace, crate, drafted, put }
-import ./rules/straps { Strap }
+import ./rules/fixtures { brace, crate, drafted, low, put }
 
 with test_tabs
 
@@ -38,7 +37,7 @@ test "the checks follow a dragged case, which snaps to its neighbor as one step"
 }
 
 test "the verdict follows a dragged case, by the straps that are in the truck" {
-  straps = [Strap { slot: 2, rail: :low }]
+  straps = [low(2)]
   tab = open_with(drafted([put(crate(1), 0, 60), put(crate(2), 300, 0)], straps: straps))
   tab.resize(1280, 800)
   expect tab.is_visible("Not ready to drive")

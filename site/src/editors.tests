@@ -3,8 +3,7 @@ import test_tabs { BrowserTab, css, open_tab, role }
 import unicode
 import ./helpers { listed_names, loose_cases, open_with, saved_pack }
 import ./rules/cases { Case, Tipping }
-import ./rules/fixtures { crate, drafted, middle, named, put }
-import ./rules/straps { Strap }
+import ./rules/fixtures { crate, drafted, low, middle, named, put }
 import ./rules/truck { Axle, Truck }
 import ./rules/plan { Plan }
 
@@ -61,7 +60,7 @@ test "the cases on a base that's lowered by 2 cm come down with its lid, and und
     put(named("Sub {n}", crate(n, 60, 120, 61)), 0, 120 * (n - 1)),
     put(named("Top {n}", crate(n + 2, 60, 120, 30)), 0, 120 * (n - 1), 61),
   ])
-  tab = open_with(drafted(pieces, straps: [Strap { slot: 2, rail: :low }, middle(2)]))
+  tab = open_with(drafted(pieces, straps: [low(2), middle(2)]))
   expect tab.is_visible("Ready to drive")
   for name in ["Sub 1", "Sub 2"] {
     tab.click("Select {name}")

@@ -2,7 +2,7 @@
 import ./rules/braces { Brace }
 import ./rules/cases { Case, Stance }
 import ./rules/hand { Hand }
-import ./rules/moves { Spot }
+import ./rules/moves
 import ./rules/piece { Corner, Piece }
 import ./rules/securing { Way }
 import ./session

@@ -1,4 +1,4 @@
-import test_tabs { css, open_tab, role }
+import test_tabs { css, role }
 import ./helpers { loose_cases, open_with, refusal, saved_pack, whereabouts }
 import ./rules/cases { Tipping }
 import ./rules/fixtures { crate, drafted, named, put }

@@ -1,7 +1,7 @@
 import test_tabs { css, open_tab, wait }
 import ./helpers { listed_names, open_with }
 import ./rules/cases { Case, Centimeters }
-import ./rules/fixtures { crate, drafted, put }
+import ./rules/fixtures { crate, drafted, low, middle, put }
 import ./rules/straps { Slot, Strap }
 
 with test_tabs
@@ -10,7 +10,7 @@ test "the sheet gives each call in order, with its place, and maps each tier" {
   tipped = Case { ..crate(2, length: 50, width: 70), tipping: :side }
   wide = Case { ..crate(3, width: 120), tipping: :end }
   pieces = [put(crate(1, length: 80), 0, 0), put(tipped, 0, 0, 60), put(wide, 80, 124)]
-  var saved = drafted(pieces, on_dock: [crate(4)], straps: [Strap { slot: 2, rail: :low }])
+  var saved = drafted(pieces, on_dock: [crate(4)], straps: [low(2)])
   saved.title = "Oslo"
   saved.cases[3].weight = 1250
   saved.placements[1].stance.pose = :side
@@ -176,7 +176,7 @@ test "the controls stay put when a shared call takes more lines" {
 
 fn rack_calls(length: Centimeters, slot: Slot) -> List<Text> {
   rack = put(crate(1, length, 60, 100), 0, 92)
-  tab = open_with(drafted([rack], straps: [Strap { slot, rail: :middle }]))
+  tab = open_with(drafted([rack], straps: [middle(slot)]))
   tab.click("Loading calls")
   found = tab.texts(css(".calls b"))
   tab.close()

@@ -1,7 +1,6 @@
 import ./braces { Brace }
 import ./cases { Stance }
-import ./fixtures { brace, crate, drafted, ids, loaded, named, put, rack, sub }
-import ./piece { Corner }
+import ./fixtures { brace, crate, drafted, high, ids, loaded, low, named, put, rack, sub }
 import ./plan { Plan }
 import ./straps { Strap }
 
@@ -42,8 +41,7 @@ test "any difference but the name's number and capitals keeps two cases apart" {
 test "cubes aren't in one row if one is tipped, turned, or 1 cm further back" {
   (first, second) = (Case { ..crate(1), tipping: :either }, Case { ..crate(2), tipping: :either })
   (stance, x) = each((Stance { pose: :side }, 0), (Stance { is_turned: true }, 0), (Stance {}, 1))
-  other = Piece.at(second, stance, Corner { x, y: 60 }) else panic("it may stand in any way")
-  expect together([put(first, 0, 0), other]) == [[1], [2]]
+  expect together([put(first, 0, 0), put(second, x, 60, stance: stance)]) == [[1], [2]]
 }
 
 test "a case doesn't go in before what it rests on, and begins a call that others can join" {
@@ -106,7 +104,7 @@ test "a case doesn't join a call if a brace's strap would no longer be tightened
     put(crate(5, 40, 60, 40), 0, 0, 180),
     put(crate(6, 40, 60, 160), 0, 180),
   ]
-  used = [Strap { slot: 1, rail: :high }, Strap { slot: 2, rail: :low }]
+  used = [high(1), low(2)]
   expect together(pieces, used) == [[6], [1, 2], [3], [4], [5]]
   expect together(pieces, used, [brace(6, :door)]) == [[6], [1], [3], [4], [5], [2]]
 }

@@ -1,7 +1,5 @@
-import ./fixtures { brace, crate, loaded, put }
-import ./straps { Rail, Slot, Strap }
-
-fn low(slot: Slot) -> Strap { Strap { slot, rail: :low } }
+import ./fixtures { brace, crate, loaded, low, middle, put }
+import ./straps { Strap }
 
 // What a brace on this side of the first piece would bear on.
 fn bearing(pieces: [Piece], side: Way, used: [Strap] = []) -> Text {
@@ -39,7 +37,7 @@ test "a brace passes a case that it doesn't meet on 10 cm each way" {
 
 test "a brace bears on a strap at its case's height, and one ahead has to be straight" {
   (case, beside) = (put(crate(1), 100, 0), put(crate(2), 20, 120))
-  expect bearing([case], :door, used: [Strap { slot: 6, rail: :middle }, low(7)]) == "50 to low 7"
+  expect bearing([case], :door, used: [middle(6), low(7)]) == "50 to low 7"
   expect bearing([case], :nose, used: [low(1), low(2)]) == "40 to low 2"
   expect bearing([case, beside], :nose, used: [low(2)]) == "100 to the nose"
 
@@ -60,12 +58,11 @@ test "of equally near things, a strap comes first, and then the case that's call
 
 test "of equally near straps, the one that's tightened first comes first" {
   (tall, deep) = (put(crate(1, 40, 60, 100), 0, 0), put(crate(2, 60, 60, 100), 0, 60))
-  middle = Strap { slot: 1, rail: :middle }
-  expect bearing([tall, deep], :door, used: [low(2), middle]) == "20 to middle 1"
+  expect bearing([tall, deep], :door, used: [low(2), middle(1)]) == "20 to middle 1"
 
   // Case 4 can be passed over the low strap. The middle one has to wait for it, and so for case 3.
   late = [put(crate(3, 120, 60, 25), 0, 180), put(crate(4), 0, 180, 25)]
-  expect bearing([tall, deep] + late, :door, used: [middle, low(2)]) == "20 to low 2"
+  expect bearing([tall, deep] + late, :door, used: [middle(1), low(2)]) == "20 to low 2"
 }
 
 test "a brace is idle if its gap is 0 or more than the longest, or it has nothing to bear on" {
@@ -111,7 +108,7 @@ test "a brace doesn't turn to an equally near case, if its path to the first is 
 
 test "a path to a strap has to be at the strap's height" {
   stack = [put(crate(1), 0, 0, 85), put(crate(2, height: 85), 0, 0)]
-  middle = [Strap { slot: 4, rail: :middle }]
-  expect working(stack[..] + [put(crate(3, height: 89), 60, 0)], :door, used: middle) == [60]
-  expect working(stack[..] + [put(crate(3, height: 90), 60, 0)], :door, used: middle) == []
+  used = [middle(4)]
+  expect working(stack[..] + [put(crate(3, height: 89), 60, 0)], :door, used: used) == [60]
+  expect working(stack[..] + [put(crate(3, height: 90), 60, 0)], :door, used: used) == []
 }

@@ -1,5 +1,5 @@
 import random
-import ./fixtures { Drop, crate, heap, ids, loaded, put }
+import ./fixtures { Drop, crate, heap, loaded, put }
 
 fn burials(pieces: [Piece], needed: [Int], patience: Int) -> List<(Int, List<Int>)> {
   buried(loaded(pieces), needed.map(id => crate(id)), patience)

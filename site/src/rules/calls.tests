@@ -1,8 +1,11 @@
 import ./braces { Brace }
 import ./draft { Draft }
-import ./fixtures { Drop, brace, crate, drafted, heap, ids, loaded, middle, named, put, rack }
+import ./fixtures {
+  Drop, NearSlot, brace, crate, drafted, dropped_in, heap, high, ids, loaded, low, middle, named,
+  put, rack, straps_at,
+}
 import ./securing { Way }
-import ./straps { Rail, Slot, Strap }
+import ./straps { Rail, Strap }
 
 fn called(
   pieces: [Piece],
@@ -23,9 +26,9 @@ fn called(
 test "each row is strapped before the next goes in, and the dock is called last" {
   pieces = [put(crate(1), 60, 0), put(crate(2), 0, 0, 60), put(crate(3), 0, 0)]
   used = [
-    Strap { slot: 3, rail: :low },
-    Strap { slot: 1, rail: :middle },
-    Strap { slot: 1, rail: :low },
+    low(3),
+    middle(1),
+    low(1),
   ]
   expect called(pieces, used, on_dock: [crate(4)]) == [
     "hook low 1", "3", "hook middle 1", "2", "low 1", "middle 1", "hook low 3", "1", "low 3",
@@ -34,7 +37,7 @@ test "each row is strapped before the next goes in, and the dock is called last"
 }
 
 test "a strap ahead of a case goes in before it" {
-  expect called([put(crate(1), 300, 0)], [Strap { slot: 10, rail: :low }]) == ["low 10", "1"]
+  expect called([put(crate(1), 300, 0)], [low(10)]) == ["low 10", "1"]
 }
 
 test "a strap between two rows doesn't wait for what bridges them" {
@@ -44,8 +47,7 @@ test "a strap between two rows doesn't wait for what bridges them" {
     put(crate(3, length: 120), 0, 0, 60),
     put(crate(4), 0, 0, 120),
   ]
-  expect called(pieces, [Strap { slot: 1, rail: :low }])
-    == ["hook low 1", "1", "low 1", "2", "3", "4"]
+  expect called(pieces, [low(1)]) == ["hook low 1", "1", "low 1", "2", "3", "4"]
 }
 
 test "a strap waits for a case that it would shut out, though it doesn't touch it" {
@@ -55,12 +57,11 @@ test "a strap waits for a case that it would shut out, though it doesn't touch i
     put(crate(2, length: 120, height: 20), 0, 100),
     put(crate(3), 0, 100, 20),
   ]
-  expect called(pieces, [Strap { slot: 2, rail: :middle }]) == ["1", "2", "3", "middle 2"]
+  expect called(pieces, [middle(2)]) == ["1", "2", "3", "middle 2"]
 }
 
 test "hooks before the same case go by slot, and then from low to high" {
-  places: List<(Slot, Rail)> = [(2, :low), (1, :high), (2, :middle), (1, :low)]
-  used = places.map(((slot, rail)) => Strap { slot, rail })
+  used = [low(2), high(1), middle(2), low(1)]
   expect called([put(crate(1, 80, 60, 160), 0, 0)], used)[..5]
     == ["hook low 1", "hook high 1", "hook low 2", "hook middle 2", "1"]
 }
@@ -75,12 +76,11 @@ test "a strap is hooked in before a case behind its line, if that has to go in f
     put(crate(4, 120, 60, 20), 0, 0, 30),
     put(crate(5), 0, 0, 50),
   ]
-  expect called(pieces, [Strap { slot: 2, rail: :middle }])
-    == ["1", "hook middle 2", "2", "3", "4", "5", "middle 2"]
+  expect called(pieces, [middle(2)]) == ["1", "hook middle 2", "2", "3", "4", "5", "middle 2"]
 }
 
 test "a fouled strap isn't called" {
-  used = [Strap { slot: 1, rail: :low }, Strap { slot: 2, rail: :low }]
+  used = [low(1), low(2)]
   expect called([put(crate(1, length: 160), 0, 0)], used) == ["hook low 2", "1", "low 2"]
 }
 
@@ -97,10 +97,9 @@ test "braces before one call go by their other ends: the nose, the walls, and th
 
 test "a strap doesn't wait behind a long case, once a shared call has brought its last case in" {
   stack = [put(crate(3, 90), 0, 0, 60), put(crate(4, 40), 0, 0, 120)]
-  low = [Strap { slot: 2, rail: :low }]
-  expect called(stack[..] + [put(crate(1), 0, 0), put(named("Other", crate(2)), 0, 60)], low)
+  expect called(stack[..] + [put(crate(1), 0, 0), put(named("Other", crate(2)), 0, 60)], [low(2)])
     == ["1", "3", "4", "2", "low 2"]
-  expect called(stack[..] + [put(crate(1), 0, 0), put(crate(2), 0, 60)], low)
+  expect called(stack[..] + [put(crate(1), 0, 0), put(crate(2), 0, 60)], [low(2)])
     == ["1+2", "low 2", "3", "4"]
 }
 
@@ -125,7 +124,7 @@ test "a brace bears on the first of the nearest things to be called" (
   drops: List<Drop>,
   places: List<(NearSlot, Rail)>,
 ) {
-  used = places.map(((slot, rail)) => Strap { slot, rail })
+  used = straps_at(places)
   unbraced = Plan.of(drafted(heap(drops).pieces, straps: used))
   for piece in unbraced.load.pieces {
     for side in Way.all {
@@ -165,8 +164,6 @@ fn as_near_as(strut: Strut, call: Call) -> List<End> {
   []
 }
 
-type NearSlot = Int where 1 <= it <= 12
-
 test "a strap is called once, after every case that it presses on" (
   drops: List<Drop>,
   slot: NearSlot,
@@ -197,21 +194,18 @@ data Item { kind: Kind, row: Place, lane: Place, is_braced: (Bool, Bool, Bool, B
 // There are few kinds of case and few places, so that like cases often stand in one row, on
 // different things, and equally near a brace.
 fn crowded(items: [Item], used: [Strap]) -> Plan {
-  var pieces = List<Piece>(), braced = List<Brace>()
+  var load = loaded([]), braced = List<Brace>()
   for id, item in items {
     (length, width, height) = item.kind.size
     case = named("{item.kind.label} {id}", crate(id, length, width, height))
-    (x, y) = ([0, 0, 60, 130][item.row], item.lane * 60)
-    under = pieces.filter(it => it.block.shares_floor_with(put(case, x, y).block))
-    z = under.map(it => it.block.up.to).max() else 0
-    pieces = loaded(pieces + [put(case, x, y, z)]).pieces catch _ { continue }
+    load = dropped_in(load, case, [0, 0, 60, 130][item.row], item.lane * 60) catch _ { continue }
     (nose, door, left, right) = item.is_braced
     for at, side in Way.all {
       if [nose, door, left, right][at] { braced.push(brace(id, side)) }
     }
   }
 
-  Plan.of(drafted(pieces, straps: used, braces: braced))
+  Plan.of(drafted(load.pieces, straps: used, braces: braced))
 }
 
 // README.md's rule, done slowly. A case tries each earlier call in turn, and stays in the first
@@ -264,7 +258,7 @@ test "the cases that share each call are those that a slow model finds" (
   more: List<Item>,
   places: List<(NearSlot, Rail)>,
 ) {
-  plan = crowded(items + more, places.map(((slot, rail)) => Strap { slot, rail }))
+  plan = crowded(items + more, straps_at(places))
   shared =
     loading_calls(plan).filter_map(call => if call is :load(it) { ids(it.pieces) } else { none })
   expect shared == slowly_shared(plan).map(together => ids(together))

@@ -5,7 +5,7 @@ import ./draft { Draft }
 import ./load { Load }
 import ./piece { Corner, Piece }
 import ./securing { Way }
-import ./straps { Slot, Strap }
+import ./straps { Rail, Slot, Strap }
 import ./truck
 
 // Its name is "Case 7" if its id is 7.
@@ -18,8 +18,25 @@ pub fn crate(
   Case { id, name: "Case {id}", department: :audio, length, width, height, weight: 100 }
 }
 
-pub fn put(case: Case, x: Int, y: Int, z: Int = 0) -> Piece {
-  Piece.at(case, Stance {}, Corner { x, y, z }) else panic("any case may stand on its wheels")
+pub fn named(name: Str, case: Case) -> Case { Case { ..case, name } }
+
+pub fn rack(id: Int) -> Case { named("Rack {id}", crate(id, 60, 80, 100)) }
+
+pub fn sub(id: Int) -> Case { named("Sub {id}", crate(id, 60, 120, 70)) }
+
+pub fn put(case: Case, x: Int, y: Int, z: Int = 0, stance: Stance = Stance {}) -> Piece {
+  Piece.at(case, stance, Corner { x, y, z }) else panic("the case should be marked for that pose")
+}
+
+pub fn low(slot: Slot) -> Strap { Strap { slot, rail: :low } }
+pub fn middle(slot: Slot) -> Strap { Strap { slot, rail: :middle } }
+pub fn high(slot: Slot) -> Strap { Strap { slot, rail: :high } }
+
+// The generated loads are at the front of the truck, so a strap further back would miss them.
+pub type NearSlot = Int where 1 <= it <= 12
+
+pub fn straps_at(places: [(NearSlot, Rail)]) -> List<Strap> {
+  places.map(((slot, rail)) => Strap { slot, rail })
 }
 
 pub fn brace(case_id: Int, side: Way) -> Brace { Brace { case_id, side } }
@@ -28,6 +45,13 @@ pub fn brace(case_id: Int, side: Way) -> Brace { Brace { case_id, side } }
 pub fn loaded(pieces: [Piece]) -> Load { Load.of(truck.box_truck, pieces) }
 
 pub fn ids(pieces: [Piece]) -> List<Int> { pieces.map(piece => piece.id()) }
+
+// Lowers the case from above, on to the floor or to `gap` above the highest lid under it. Fails if
+// it can't stay there.
+pub fn dropped_in(load: Load, case: Case, x: Int, y: Int, gap: Int = 0) -> Load {
+  under = load.pieces.filter(it => it.block.shares_floor_with(put(case, x, y).block))
+  loaded(load.pieces + [put(case, x, y, under.map(it => it.block.up.to + gap).max() else 0)])
+}
 
 pub type Module = Int where 1 <= it <= 3
 pub type Cell = Int where 0 <= it <= 5
@@ -39,10 +63,7 @@ pub fn heap(drops: [Drop]) -> Load {
   var load = Load.empty(truck.box_truck)
   for id, drop in drops {
     case = crate(id, drop.length * 40, drop.width * 40, drop.height * 40)
-    flat = put(case, drop.x * 40, drop.y * 40).block
-    under = load.pieces.filter(it => it.block.shares_floor_with(flat))
-    z = under.map(it => it.block.up.to).max() else 0
-    load = loaded(load.pieces + [put(case, drop.x * 40, drop.y * 40, z)]) catch _ { continue }
+    load = dropped_in(load, case, drop.x * 40, drop.y * 40) catch _ { continue }
   }
 
   load
@@ -103,14 +124,6 @@ pub fn drafted(
   draft.arrange(pieces)
   draft
 }
-
-pub fn middle(slot: Slot) -> Strap { Strap { slot, rail: :middle } }
-
-pub fn named(name: Str, case: Case) -> Case { Case { ..case, name } }
-
-pub fn rack(id: Int) -> Case { named("Rack {id}", crate(id, 60, 80, 100)) }
-
-pub fn sub(id: Int) -> Case { named("Sub {id}", crate(id, 60, 120, 70)) }
 
 // Short is case 2. It ends 20 cm before Long does, and 4 cm from the right wall.
 pub fn long_and_short(straps: [Strap], braces: [Brace]) -> Draft {

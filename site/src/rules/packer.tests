@@ -1,4 +1,4 @@
-import ./cases { Centimeters, Kilograms, Tipping }
+import ./cases { Kilograms, Tipping }
 import ./draft { Draft }
 import ./fixtures { crate, drafted, loaded, put }
 import ./sample

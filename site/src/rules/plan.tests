@@ -1,5 +1,5 @@
 import json
-import ./fixtures { Drop, brace, crate, drafted, heap, ids, loaded, put }
+import ./fixtures { Drop, brace, crate, drafted, dropped_in, heap, ids, loaded, low, put }
 import ./piece { Corner }
 import ./securing { Way }
 import ./truck
@@ -73,10 +73,7 @@ fn hanging(cases: [(Place, Shortfall, Shortfall)]) -> Load {
   var load = loaded([put(Case { ..crate(-1, height: 37), bears_nothing: true }, 0, 120)])
   for id, (place, shortfall, gap) in cases {
     case = crate(id, height: 40 - shortfall)
-    y = [0, 60, 10, 30, 70][place]
-    under = load.pieces.filter(it => it.block.shares_floor_with(put(case, 0, y).block))
-    z = under.map(it => it.block.up.to + gap).max() else 0
-    load = loaded(load.pieces + [put(case, 0, y, z)]) catch _ { continue }
+    load = dropped_in(load, case, 0, [0, 60, 10, 30, 70][place], gap: gap) catch _ { continue }
   }
 
   load
@@ -116,10 +113,10 @@ test "a tipped case goes to the dock once it's marked upright" {
 }
 
 test "a shorter truck leaves out the cases and straps that are past its door" {
-  straps = [Strap { slot: 14, rail: :low }, Strap { slot: 13, rail: :low }]
+  straps = [low(14), low(13)]
   plan = Plan.of(Draft { ..stack(), truck: truck.van, straps: straps[..] + straps })
   expect ids(plan.load.pieces) == [1, 2]
-  expect plan.straps == [Strap { slot: 13, rail: :low }]
+  expect plan.straps == [low(13)]
 }
 
 test "a plan has one brace on a side, and none on a case that isn't aboard" {

@@ -2,7 +2,7 @@
 // depth, and their backs are in line, so that one strap grips a whole tier.
 import ./balance
 import ./block { Block }
-import ./cases { Case, Stance }
+import ./cases { Case }
 import ./load
 import ./piece { Corner, Piece }
 import ./securing { most_play }

@@ -1,7 +1,5 @@
-import ./fixtures { Drop, crate, heap, ids, loaded, put }
+import ./fixtures { Drop, NearSlot, crate, heap, ids, loaded, low, middle, put, straps_at }
 import ./straps { Rail, Strap }
-
-fn low(slot: straps.Slot) -> Strap { Strap { slot, rail: :low } }
 
 fn secured_ids(pieces: [Piece], used: [Strap]) -> List<Int> {
   load = loaded(pieces)
@@ -16,7 +14,7 @@ fn row(x: Int, first_id: Int) -> List<Piece> {
 test "a case against the nose is secured once it's strapped" {
   expect secured_ids([put(crate(1), 0, 90)], []) == []
   expect secured_ids([put(crate(1), 0, 90)], [low(1)]) == [1]
-  expect secured_ids([put(crate(1), 0, 90)], [Strap { slot: 1, rail: :middle }]) == []
+  expect secured_ids([put(crate(1), 0, 90)], [middle(1)]) == []
 }
 
 test "a gap of 5 cm is tight, and one of 6 isn't" {
@@ -52,10 +50,9 @@ test "cases have to meet on 10 cm to stop each other" {
 }
 
 test "cases have to meet on 10 cm of height too" {
-  high = Strap { slot: 3, rail: :middle }
   for (height, expected) in [(70, 3), (69, 2)] {
     pieces = [put(crate(1, height: height), 0, 0), put(crate(2), 60, 0), put(crate(3), 60, 0, 60)]
-    expect secured_ids(pieces, [low(1), low(3), high]).size == expected
+    expect secured_ids(pieces, [low(1), low(3), middle(3)]).size == expected
   }
 }
 
@@ -73,10 +70,9 @@ test "each side wall stops a case that's within 5 cm of it" {
 
 test "a stacked case needs its own strap, and a secured case under it" {
   stack = [put(crate(1), 0, 0), put(crate(2), 0, 0, 60)]
-  middle = Strap { slot: 1, rail: :middle }
   expect secured_ids(stack, [low(1)]) == [1]
-  expect secured_ids(stack, [middle]) == []
-  expect secured_ids(stack, [low(1), middle]) == [1, 2]
+  expect secured_ids(stack, [middle(1)]) == []
+  expect secured_ids(stack, [low(1), middle(1)]) == [1, 2]
 }
 
 test "a straight strap stops a case from rolling forward, and a bent one doesn't" {
@@ -90,7 +86,7 @@ test "a strap stops a case from rolling forward across 5 cm, and not 6" {
 }
 
 test "a strap stops nothing that would pass over it or under it" {
-  (ahead, behind) = (Strap { slot: 10, rail: :middle }, Strap { slot: 11, rail: :middle })
+  (ahead, behind) = (middle(10), middle(11))
   for (height, expected) in [(91, 1), (90, 0)] {
     piece = put(crate(1, height: height), 300, 0)
     expect secured_ids([piece], [ahead, low(11)]).size == expected
@@ -124,14 +120,12 @@ test "the door doesn't hold anything" {
   expect secured_ids([put(crate(1, length: 610, width: 244), 0, 0)], []) == []
 }
 
-type NearSlot = Int where 1 <= it <= 12
-
 test "a secured case has a strap somewhere behind it, and no strap ever frees one" (
   drops: List<Drop>,
   places: List<(NearSlot, Rail)>,
 ) {
   load = heap(drops)
-  runs = straps.runs(load, places.map(((slot, rail)) => Strap { slot, rail }))
+  runs = straps.runs(load, straps_at(places))
   held = secured(load, runs, [])
   expect held.all(piece => runs.any(run => run.seam >= piece.block.along.to))
   expect secured(load, runs[..runs.size / 2], []).all(piece => held.has(piece))

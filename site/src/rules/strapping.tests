@@ -1,12 +1,10 @@
 import ./draft { Draft }
 import ./fixtures {
-  Drop, Gear, Parked, brace, crate, drafted, heap, ids, loaded, middle, mixed_gear, put,
-  uneven_rows,
+  Drop, Gear, NearSlot, Parked, brace, crate, drafted, heap, ids, loaded, low, middle, mixed_gear,
+  put, straps_at, uneven_rows,
 }
 import ./plan { Plan }
 import ./straps { Rail }
-
-fn low(slot: Slot) -> Strap { Strap { slot, rail: :low } }
 
 test "full rows need only one strap, wrapped round the last" {
   rows = List.filled_by(8, at => put(crate(at), at / 4 * 60, at % 4 * 60))
@@ -123,7 +121,6 @@ test "what's chosen secures as much as all the straps and braces there are, and 
   check_choice(each(heap(drops), uneven_rows(queue), mixed_gear(gear)), longest, Tackle {})
 }
 
-type NearSlot = Int where 1 <= it <= 12
 type Early = Int where 0 <= it <= 7
 
 test "straps and braces are added to those that were placed only as they're needed" (
@@ -134,10 +131,7 @@ test "straps and braces are added to those that were placed only as they're need
   places: List<(NearSlot, Rail)>,
   sides: List<(Early, Way)>,
 ) {
-  placed = Tackle {
-    straps: places.map(((slot, rail)) => Strap { slot, rail }),
-    braces: sides.map(((id, side)) => brace(id, side)),
-  }
+  placed = Tackle { straps: straps_at(places), braces: sides.map(((id, side)) => brace(id, side)) }
 
   check_choice(each(heap(drops), uneven_rows(queue), mixed_gear(gear)), longest, placed)
 }

@@ -1,5 +1,5 @@
 import ./draft { Draft }
-import ./fixtures { amps_and_subs, brace, crate, drafted, middle, put }
+import ./fixtures { amps_and_subs, brace, crate, drafted, low, middle, put }
 import ./sample
 import ./truck
 
@@ -13,14 +13,13 @@ test "the sample has the faults that it means to have" {
 }
 
 test "a truck is roadworthy only with everything aboard, secured and within its limits" {
-  strap = Strap { slot: 1, rail: :low }
+  strap = low(1)
   strapped = drafted([put(crate(1), 0, 0)], straps: [strap])
   expect Survey.of(Plan.of(strapped)).is_roadworthy()
 
   heavy = drafted([put(Case { ..crate(1), weight: 2000 }, 0, 0)], straps: [strap])
   unfinished = drafted([put(crate(1), 0, 0)], on_dock: [crate(2)], straps: [strap])
-  fouled =
-    drafted([put(crate(1, length: 160), 0, 0)], straps: [strap, Strap { slot: 5, rail: :low }])
+  fouled = drafted([put(crate(1, length: 160), 0, 0)], straps: [strap, low(5)])
   for draft in [drafted([put(crate(1), 0, 0)]), heavy, unfinished, fouled] {
     expect not Survey.of(Plan.of(draft)).is_roadworthy()
   }
@@ -29,7 +28,7 @@ test "a truck is roadworthy only with everything aboard, secured and within its 
 test "a light front axle is enough to keep a truck from being ready" {
   // The case's middle is over the rear axle, so the front one has only its own 500 kg.
   light = truck.Truck { ..truck.box_truck, front: truck.Axle { empty: 500, limit: 3400 } }
-  straps = [Strap { slot: 11, rail: :low }, Strap { slot: 12, rail: :low }]
+  straps = [low(11), low(12)]
   for (weight, is_ready) in [(150, true), (151, false)] {
     entered = drafted([put(Case { ..crate(1, length: 100), weight }, 330, 0)], straps: straps)
     expect Survey.of(Plan.of(Draft { ..entered, truck: light })).is_roadworthy() == is_ready

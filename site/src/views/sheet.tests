@@ -4,16 +4,13 @@ import ../rules/braces { Brace }
 import ../rules/cases { Case, Stance }
 import ../rules/draft { Draft }
 import ../rules/fixtures {
-  amps_and_subs, brace, braced_rack, crate, drafted, keys_behind_a_stack, long_and_short, middle,
-  named, put, rack, sub,
+  amps_and_subs, brace, braced_rack, crate, drafted, keys_behind_a_stack, long_and_short, low,
+  middle, named, put, rack, sub,
 }
-import ../rules/piece { Corner, Piece }
-import ../rules/straps { Slot, Strap }
+import ../rules/piece { Piece }
 import ../rules/truck { Axle, Truck, box_truck }
 
 with test_tabs
-
-fn low(slot: Slot) -> Strap { Strap { slot, rail: :low } }
 
 // One strapped case of 100 kg, which makes the axles 2,417 and 1,883 kg.
 fn sound() -> Draft {
@@ -83,7 +80,7 @@ test "each axle warning is on the sheet, when nothing else is wrong" {
 // The middles are 150 and 260 cm behind the front axle, so the rear one takes 91 kg of the 200.
 fn everything_wrong() -> Draft {
   pieces = [put(crate(1, length: 160, height: 100), 0, 0), put(crate(2), 160, 0)]
-  straps = [low(1), Strap { slot: 1, rail: :middle }]
+  straps = [low(1), middle(1)]
   overloaded = Truck { ..box_truck, rear: Axle { empty: 1850, limit: 1900 }, gross_limit: 4000 }
   on_dock = List.filled_by(5, at => crate(at + 3))
   Draft { ..drafted(pieces, on_dock: on_dock, straps: straps), truck: overloaded, patience: 0 }
@@ -306,12 +303,10 @@ test "each row has a call of its own, and a stacked one says which case is on wh
 }
 
 test "two subs are called one by one if they differ, or aren't in one row" {
-  turned = Piece.at(sub(2), Stance { is_turned: true }, Corner { x: 0, y: 120 })
-    else panic("any case may be turned")
   second = each(
     put(Case { ..sub(2), weight: 101 }, 0, 120),
     put(sub(2), 1, 120),
-    turned,
+    put(sub(2), 0, 120, stance: Stance { is_turned: true }),
     put(Case { ..sub(2), stays_on_floor: true }, 0, 120),
   )
   expect called(drafted([put(sub(1), 0, 0), second])) == ["Sub 1", "Sub 2"]

@@ -1,5 +1,4 @@
-import json
-import test_tabs { BrowserTab, css, open_blank_tab, open_tab }
+import test_tabs { BrowserTab, css, open_tab }
 import ./helpers { open_with, refusal, whereabouts }
 import ./rules/cases { Case }
 import ./rules/fixtures { brace, crate, drafted, low, put }
@@ -129,11 +128,7 @@ test "a drop keeps what another tab did during the drag" {
 }
 
 test "a finger selects a case with a tap, which leaves it where it is, and drags it" {
-  tab = open_blank_tab()
-  tab.add_touch_screen()
-  tab.visit("/")
-  tab.store(:unsent, "plan", json.encode(drafted([put(crate(1), 8, 8)])))
-  tab.reload()
+  tab = open_with(drafted([put(crate(1), 8, 8)]), has_touch_screen: true)
   tab.tap(css("#view-top .case"))
   expect whereabouts(tab).starts_with("8 cm from the nose, 8 from")
   tab.finger_down(top, 38.0, 206.0)

@@ -1,7 +1,7 @@
 import json
 import test_tabs { BrowserTab, css, open_tab, role }
 import unicode
-import ./helpers { listed_names, loose_cases, open_with, saved_pack }
+import ./helpers { listed_names, loose_cases, open_with, saved_pack, sheet_calls }
 import ./rules/cases { Case, Tipping }
 import ./rules/fixtures { crate, drafted, low, middle, named, put }
 import ./rules/truck { Axle, Truck }
@@ -263,8 +263,7 @@ test "more copies of a case carry on from the numbers that are in use" {
     tab.click("Add to the dock")
   }
 
-  tab.click("Loading calls")
-  expect tab.texts(css(".calls b")) == ["Trunk 1", "Trunk 2", "Trunk 3", "Trunk 4"]
+  expect sheet_calls(tab) == ["Trunk 1", "Trunk 2", "Trunk 3", "Trunk 4"]
 }
 
 fn problem(tab: BrowserTab) -> Text { tab.texts(css("dialog [role=alert]")).join("") }

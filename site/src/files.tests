@@ -1,6 +1,6 @@
 import json
 import test_tabs { BrowserTab, css, open_tab, role }
-import ./helpers { listed_names, open_with, saved_pack }
+import ./helpers { cautions, listed_names, open_with, saved_pack, sheet_calls }
 import ./rules/cases { Case }
 import ./rules/fixtures { brace, crate, drafted, long_and_short, middle, put }
 
@@ -49,8 +49,7 @@ test "a file that was saved before there were braces opens with none, and the sa
   open_file(tab, saved_before_braces)
   expect saved_pack(tab).braces == [] and tab.value("Longest brace, 10 to 120 cm") == "60"
   expect tab.is_visible("1 free to roll")
-  tab.click("Loading calls")
-  expect tab.texts(css(".calls b")) == ["Case 2", "Case 1", "Strap slot 2, middle rail"]
+  expect sheet_calls(tab) == ["Case 2", "Case 1", "Strap slot 2, middle rail"]
 }
 
 test "a stack that was saved with its cases in the air opens with each on the lid under it" {
@@ -193,6 +192,5 @@ test "a file with two cases of one name opens with both, and a caution on its sh
   tab = open_tab("/")
   open_file(tab, json.encode(drafted([], on_dock: subs)))
   expect listed_names(tab) == ["Sub", "Sub"]
-  tab.click("Loading calls")
-  expect tab.texts(css(".cautions li")).has("Same name on several cases: Sub.")
+  expect cautions(tab).has("Same name on several cases: Sub.")
 }

@@ -1,5 +1,5 @@
 import test_tabs { css, role }
-import ./helpers { loose_cases, open_with, refusal, saved_pack, whereabouts }
+import ./helpers { loose_cases, open_with, refusal, saved_pack, sheet_calls, whereabouts }
 import ./rules/cases { Tipping }
 import ./rules/fixtures { crate, drafted, named, put }
 
@@ -40,8 +40,7 @@ test "a case that's rolled on to a lower lid comes down on it, and shares its ro
   tab.click("Roll right")
   expect saved_pack(tab).placements.first_where(it => it.case_id == 4).map(it => (it.y, it.z))
     == (60, 68)
-  tab.click("Loading calls")
-  expect tab.texts(css(".calls b")) == ["Amp", "Sub ×2", "Top ×2"]
+  expect sheet_calls(tab) == ["Amp", "Sub ×2", "Top ×2"]
 }
 
 test "a case that's rolled to where it can't stand once it's down goes to the dock" {

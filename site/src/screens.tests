@@ -1,8 +1,7 @@
 import test_tabs { css, open_tab, wait }
 import ./helpers { listed_names, open_with }
-import ./rules/cases { Case, Centimeters }
-import ./rules/fixtures { crate, drafted, low, middle, put }
-import ./rules/straps { Slot, Strap }
+import ./rules/cases { Case }
+import ./rules/fixtures { crate, drafted, low, put }
 
 with test_tabs
 
@@ -172,21 +171,6 @@ test "the controls stay put when a shared call takes more lines" {
   before = tab.bounding_box("Next call").y
   tab.click("Next call")
   expect tab.is_visible("Call 13 of 29") and tab.bounding_box("Next call").y == before
-}
-
-fn rack_calls(length: Centimeters, slot: Slot) -> List<Text> {
-  rack = put(crate(1, length, 60, 100), 0, 92)
-  tab = open_with(drafted([rack], straps: [middle(slot)]))
-  tab.click("Loading calls")
-  found = tab.texts(css(".calls b"))
-  tab.close()
-  found
-}
-
-test "a strap has a hook call only if a case reaches past its slots" {
-  expect rack_calls(55, 1)
-    == ["Hook in slot 1, middle rail", "Case 1", "Tighten slot 1, middle rail"]
-  expect rack_calls(60, 2) == ["Case 1", "Strap slot 2, middle rail"]
 }
 
 test "stepping through shows a strap slack from its hook until it's tightened" {

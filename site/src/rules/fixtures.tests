@@ -137,6 +137,11 @@ pub fn amps_and_subs(x: Int, straps: [Strap], braces: [Brace]) -> Draft {
   drafted([put(amps, 0, 0), put(subs, x, 0)], straps: straps, braces: braces)
 }
 
+// It's 92 cm from each wall.
+pub fn lone_rack(length: Centimeters, slot: Slot) -> Draft {
+  drafted([put(crate(1, length, 60, 100), 0, 92)], straps: [middle(slot)])
+}
+
 // It's 92 cm from each wall, and too short for its strap to grip.
 pub fn braced_rack(longest_brace: Longest) -> Draft {
   alone = put(named("Rack", crate(1, 55, 60, 100)), 0, 92)

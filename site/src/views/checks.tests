@@ -1,11 +1,11 @@
 import test_tabs { css }
-import ../helpers { loose_cases, open_with }
-import ../rules/cases { Centimeters }
+import ../helpers { loose_cases, open_with, read_from }
 import ../rules/draft { Draft }
 import ../rules/fixtures {
-  amp_between_racks, amps_and_subs, brace, braced_rack, crate, drafted, long_and_short, middle, put,
+  amp_between_racks, amps_and_subs, brace, braced_rack, crate, drafted, lone_rack, long_and_short,
+  middle, put,
 }
-import ../rules/straps { Rail, Slot, Strap }
+import ../rules/straps { Rail, Strap }
 
 with test_tabs
 
@@ -17,10 +17,7 @@ fn rows(starts: [Int], straps: [Strap]) -> Draft {
 
 // The verdict, and then the list of loose cases.
 fn checked(saved: Draft) -> List<Text> {
-  tab = open_with(saved)
-  found = tab.texts(css(".verdict b")) + loose_cases(tab)
-  tab.close()
-  found
+  read_from(saved, tab => tab.texts(css(".verdict b")) + loose_cases(tab))
 }
 
 test "nine rows with small gaps are loose, and the list says how far each can run" {
@@ -72,10 +69,6 @@ test "a case that's open one way and has too much play in another is listed and 
   expect loose_cases(tab)[0] == "Case 4 Can roll back. Can run 20 cm forward."
   expect tab.count(css("#view-top .loose:not(.dependent) path")) == 2
   expect tab.count(css("#view-top .loose.dependent")) == 3
-}
-
-fn lone_rack(length: Centimeters, slot: Slot) -> Draft {
-  drafted([put(crate(1, length, 60, 100), 0, 92)], straps: [middle(slot)])
 }
 
 test "a strap grips a case sideways only if it can be pulled against the case's back" {

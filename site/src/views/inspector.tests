@@ -1,5 +1,4 @@
-import json
-import test_tabs { BrowserTab, css, open_blank_tab, open_tab }
+import test_tabs { BrowserTab, css, open_tab }
 import ../helpers { open_with, saved_pack }
 import ../rules/cases { Case }
 import ../rules/fixtures {
@@ -17,11 +16,7 @@ fn set_longest(tab: BrowserTab, typed: Str) {
 }
 
 test "a brace's length is shown first, and it's added and removed by mouse, finger or keyboard" {
-  tab = open_blank_tab()
-  tab.add_touch_screen()
-  tab.visit("/")
-  tab.store(:unsent, "plan", json.encode(long_and_short([middle(2)], [])))
-  tab.reload()
+  tab = open_with(long_and_short([middle(2)], []), has_touch_screen: true)
   tab.click("Select Short")
   expect gaps(tab) == ["no gap", "20 cm", "no gap", "4 cm"]
 

@@ -1,11 +1,11 @@
-import test_tabs { BrowserTab, css, open_tab }
-import ../helpers { open_with }
+import test_tabs { css, open_tab }
+import ../helpers { cautions, open_with, read_from, sheet_calls }
 import ../rules/braces { Brace }
 import ../rules/cases { Case, Stance }
 import ../rules/draft { Draft }
 import ../rules/fixtures {
-  amps_and_subs, brace, braced_rack, crate, drafted, keys_behind_a_stack, long_and_short, low,
-  middle, named, put, rack, sub,
+  amps_and_subs, brace, braced_rack, crate, drafted, keys_behind_a_stack, lone_rack, long_and_short,
+  low, middle, named, put, rack, sub,
 }
 import ../rules/piece { Piece }
 import ../rules/truck { Axle, Truck, box_truck }
@@ -19,16 +19,9 @@ fn sound() -> Draft {
 
 fn in_truck(changed: Truck) -> Draft { Draft { ..sound(), truck: changed } }
 
-fn cautions(tab: BrowserTab) -> List<Text> { tab.texts(css(".sheet .cautions li")) }
-
 // What the crew chief is told, and then what the crew is.
 fn told(saved: Draft) -> (Text, List<Text>) {
-  tab = open_with(saved)
-  verdict = tab.texts(css(".verdict b, .verdict small")).join(": ")
-  tab.click("Loading calls")
-  found = cautions(tab)
-  tab.close()
-  (verdict, found)
+  read_from(saved, tab => (tab.texts(css(".verdict b, .verdict small")).join(": "), cautions(tab)))
 }
 
 test "a sound pack's sheet has no cautions" { expect told(sound()) == ("Ready to drive", []) }
@@ -45,8 +38,9 @@ test "a case that's on the dock, loose or buried is on the sheet, when nothing e
 test "a name that's shared is on the sheet and in print, and doesn't keep the truck from leaving" {
   pieces = [put(crate(1), 0, 0), put(Case { ..crate(2), name: "case 1 " }, 0, 60)]
   caution = "Same name on several cases: Case 1."
-  expect told(drafted(pieces, straps: [low(1)])) == ("Ready to drive", [caution])
-  tab = open_tab("/")
+  saved = drafted(pieces, straps: [low(1)])
+  expect told(saved) == ("Ready to drive", [caution])
+  tab = open_with(saved)
   tab.set_printing(true)
   expect tab.is_visible(caution)
 }
@@ -59,9 +53,7 @@ test "a fouled strap is on the sheet as a caution, and not as a call" {
       ["A strap at slot 1, low rail has no clear line across the truck, so it holds nothing."],
     )
   tab = open_with(saved)
-  tab.click("Loading calls")
-  expect tab.texts(css(".calls b"))
-    == ["Hook in slot 5, low rail", "Case 1", "Tighten slot 5, low rail"]
+  expect sheet_calls(tab) == ["Hook in slot 5, low rail", "Case 1", "Tighten slot 5, low rail"]
   expect tab.texts(css(".figures")).join("").contains("· 1 strap ·")
 }
 
@@ -100,7 +92,6 @@ test "no caution crowds out another, on the screen or on the sheet" {
   tab = open_with(everything_wrong())
   expect tab.is_visible("5 on the dock · 2 free to roll · 2 fouled straps · check the axles")
   expect tab.texts(css(".checks .alert")).sorted() == every_caution[2..6].sorted()
-  tab.click("Loading calls")
   expect cautions(tab) == every_caution
 }
 
@@ -108,7 +99,8 @@ test "the browser's Print gives every caution and call, and none of the controls
   tab = open_with(everything_wrong())
   expect tab.is_visible("Undo")
   tab.set_printing(true)
-  expect cautions(tab) == every_caution and every_caution.all(it => tab.is_visible(it))
+  expect tab.texts(css(".sheet .cautions li")) == every_caution
+  expect every_caution.all(it => tab.is_visible(it))
   expect tab.texts(css(".calls b")) == List.filled_by(7, at => "Case {at + 1}")
   expect tab.texts(css(".calls .call-number")) == List.filled_by(7, at => "{at + 1}")
   expect not tab.is_visible("Undo") and not tab.is_visible("Print the calls")
@@ -137,13 +129,12 @@ test "a sheet that's longer than the window isn't cut off when it's printed" {
   }
 }
 
-// The sheet's calls. Only a brace's has its directions.
-fn called(saved: Draft) -> List<Text> {
-  tab = open_with(saved)
-  tab.click("Loading calls")
-  found = tab.texts(css(".calls b, .brace-call p"))
-  tab.close()
-  found
+fn called(saved: Draft) -> List<Text> { read_from(saved, sheet_calls) }
+
+test "a strap has a hook call only if a case reaches past its slots" {
+  expect called(lone_rack(55, 1))
+    == ["Hook in slot 1, middle rail", "Case 1", "Tighten slot 1, middle rail"]
+  expect called(lone_rack(60, 2)) == ["Case 1", "Strap slot 2, middle rail"]
 }
 
 test "a brace is called just before its later end, and ahead of any hooks there" {
@@ -177,15 +168,14 @@ test "a brace is called just before its later end, and ahead of any hooks there"
 test "two braces with the same ends are called and counted as one" {
   (back, front) = (brace(1, :door), brace(2, :nose))
   choices: List<List<Brace>> = [[back], [front], [back, front]]
-  expect called(amps_and_subs(90, [middle(5)], each(choices))) == [
+  tab = open_with(amps_and_subs(90, [middle(5)], each(choices)))
+  expect sheet_calls(tab) == [
     "Amps",
     "30 cm brace",
     "Between the back of Amps and the front of Subs.",
     "Subs",
     "Strap slot 5, middle rail",
   ]
-  tab = open_tab("/")
-  tab.click("Loading calls")
   expect tab.texts(css(".figures")).join("").contains("· 1 strap · 1 brace · front axle")
 }
 
@@ -208,7 +198,7 @@ test "a brace on a strap ahead is called once the strap is tight, and an idle on
   ]
   caution = "The brace on the back of Amps is idle, since there's no gap."
   expect told(saved) == ("Ready to drive", [caution])
-  tab = open_tab("/")
+  tab = open_with(saved)
   tab.set_printing(true)
   expect tab.is_visible(caution) and tab.is_visible("30 cm brace")
 }
@@ -258,8 +248,7 @@ fn racks_and_dimmer() -> Draft {
 test "racks with a dimmer between them have one call, one number and one step from the door" {
   tab = open_with(racks_and_dimmer())
   expect tab.is_visible("Ready to drive")
-  tab.click("Loading calls")
-  expect tab.texts(css(".calls b")) == ["Rack ×2", "Dimmer", "Strap slot 2, middle rail"]
+  expect sheet_calls(tab) == ["Rack ×2", "Dimmer", "Strap slot 2, middle rail"]
   expect tab.texts(css(".calls small")) == ["100 kg each", "100 kg"]
   expect tab.texts(css(".calls p"))[..2] == [
     "Keep upright, crosswise. At the nose. Rack 2: on the floor, against the left wall. Rack 1: on the floor, 160 cm from the left wall.",
@@ -282,8 +271,7 @@ test "a case that's renamed leaves its shared call, and is back in it after an u
   tab.click("Edit")
   tab.type("Name", "Spare")
   tab.click("Save")
-  tab.click("Loading calls")
-  expect tab.texts(css(".calls b")) == ["Rack 2", "Dimmer", "Spare", "Strap slot 2, middle rail"]
+  expect sheet_calls(tab) == ["Rack 2", "Dimmer", "Spare", "Strap slot 2, middle rail"]
   tab.click("Undo")
   expect tab.texts(css(".calls b")) == ["Rack ×2", "Dimmer", "Strap slot 2, middle rail"]
 }
@@ -295,8 +283,7 @@ fn two_subs_and(others: [Piece]) -> Draft {
 test "each row has a call of its own, and a stacked one says which case is on which" {
   expect called(two_subs_and([put(sub(3), 60, 0), put(sub(4), 60, 120)])) == ["Sub ×2", "Sub ×2"]
   tab = open_with(two_subs_and([put(sub(3), 0, 0, 70), put(sub(4), 0, 120, 70)]))
-  tab.click("Loading calls")
-  expect tab.texts(css(".calls b")) == ["Sub ×2", "Sub ×2"]
+  expect sheet_calls(tab) == ["Sub ×2", "Sub ×2"]
   expect tab.texts(css(".calls p"))[1]
     == "Keep upright, crosswise. At the nose. Sub 3: on top of Sub 1, against the left wall. Sub 4: on top of Sub 2, 120 cm from the left wall."
   expect tab.texts(css(".maps figure:last-child [data-department] text")) == ["2", "2"]

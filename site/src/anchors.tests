@@ -50,15 +50,6 @@ test "a strap that a brace would bear on is against its case, and can be placed 
   expect tab.is_visible("Ready to drive")
 }
 
-test "a strap's call names a case whose brace bears on it" {
-  braces = [brace(1, :nose), brace(1, :door)]
-  pieces = [put(crate(1, 60, 240, 100), 100, 0)]
-  tab = open_with(drafted(pieces, straps: [middle(3), middle(6), middle(7)], braces: braces))
-  tab.click("Loading calls")
-  expect tab.texts(css(".strap-call p"))
-    == ["Straight across, ahead of Case 1.", "Behind Case 1.", "It isn't against any case."]
-}
-
 test "a strap that a case has fouled is reported, and can be taken off but not put back" {
   tab = open_with(drafted([put(crate(1, length: 160), 0, 0)], straps: [low(1)]))
   warning = "A strap at slot 1, low rail has no clear line across the truck, so it holds nothing."

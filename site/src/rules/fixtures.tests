@@ -170,3 +170,9 @@ pub fn keys_behind_a_stack(stack_width: Centimeters, braces: [Brace]) -> Draft {
   ]
   drafted(pieces, braces: braces)
 }
+
+// Rack 2 is on the left and Rack 1 on the right, with Dimmer between them.
+pub fn racks_and_dimmer() -> Draft {
+  pieces = [put(rack(2), 0, 0), put(named("Dimmer", rack(3)), 0, 80), put(rack(1), 0, 160)]
+  drafted(pieces, straps: [middle(2)])
+}

@@ -1,16 +1,77 @@
 import test_tabs { css, open_tab }
-import ../helpers { cautions, open_with, read_from, sheet_calls }
+import ../helpers { cautions, listed_names, open_with, read_from, sheet_calls }
 import ../rules/braces { Brace }
 import ../rules/cases { Case, Stance }
 import ../rules/draft { Draft }
 import ../rules/fixtures {
   amps_and_subs, brace, braced_rack, crate, drafted, keys_behind_a_stack, lone_rack, long_and_short,
-  low, middle, named, put, rack, sub,
+  low, middle, named, put, rack, racks_and_dimmer, sub,
 }
 import ../rules/piece { Piece }
 import ../rules/truck { Axle, Truck, box_truck }
 
 with test_tabs
+
+fn called(saved: Draft) -> List<Text> { read_from(saved, sheet_calls) }
+
+test "the sheet gives each call in order, with its place, and maps each tier" {
+  tipped = Case { ..crate(2, length: 50, width: 70), tipping: :side }
+  wide = Case { ..crate(3, width: 120), tipping: :end }
+  pieces = [put(crate(1, length: 80), 0, 0), put(tipped, 0, 0, 60), put(wide, 80, 124)]
+  var saved = drafted(pieces, on_dock: [crate(4)], straps: [low(2)])
+  saved.title = "Oslo"
+  saved.cases[3].weight = 1250
+  saved.placements[1].stance.pose = :side
+  tab = open_with(saved)
+
+  expect sheet_calls(tab) == [
+    "Hook in slot 2, low rail",
+    "Case 1",
+    "Case 2",
+    "Tighten slot 2, low rail",
+    "Case 3",
+    "Case 4",
+  ]
+  expect tab.texts(css(".calls p")) == [
+    "Leave the strap slack along its line, 80 cm from the nose.",
+    "Keep upright, lengthwise, on the floor. At the nose, against the left wall.",
+    "Tip on its side, crosswise, on top of Case 1. At the nose, against the left wall.",
+    "Behind Case 1.",
+    "Wheels down, crosswise, on the floor. 80 cm from the nose, against the right wall.",
+    "It has no place in the truck, and is still on the dock.",
+  ]
+  expect tab.texts(css(".sheet h2 small")) == ["Oslo"]
+  expect tab.texts(css(".calls small")) == ["100 kg", "100 kg", "100 kg", "1,250 kg"]
+  expect tab.texts(css(".maps figcaption")) == ["On the floor", "Tier 2"]
+  expect tab.texts(css(".maps figure:first-child [data-department] text")) == ["2", "5"]
+  expect tab.texts(css(".maps figure:last-child [data-department] text")) == ["3"]
+  expect tab.count(css(".map rect[x='80'][y='0'][width='60'][height='120']")) == 1
+  expect tab.texts(css(".cautions li"))
+    == ["Not aboard: Case 4.", "Free to roll: Case 2 and Case 3."]
+
+  // The middles are 110, 95 and 180 cm behind the front axle, so the rear one takes 86 kg.
+  expect tab.texts(css(".figures"))
+    == ["7.5 t box truck · 3 cases, 300 kg · 1 strap · front axle 2,564 kg · rear axle 1,936 kg"]
+}
+
+test "the sample's sheet names each case once" {
+  tab = open_tab("/")
+  names = listed_names(tab)
+  tab.click("Loading calls")
+  alone = tab.texts(css(".calls :is(.load-call, .dock-call) b")).filter(it => not it.contains("×"))
+  directions = tab.texts(css(".load-call p")).join(" ")
+  shared =
+    names.flat_map(name => List.filled(directions.split_text("{name}: ").list().size - 1, name))
+  expect names.size == 27 and (alone + shared).sorted() == names.sorted()
+}
+
+test "an empty pack has no calls" {
+  tab = open_with(drafted([]))
+  tab.click("Loading calls")
+  expect tab.is_visible("There's nothing to call until you've added some cases.")
+}
+
+// The cautions.
 
 // One strapped case of 100 kg, which makes the axles 2,417 and 1,883 kg.
 fn sound() -> Draft {
@@ -95,47 +156,66 @@ test "no caution crowds out another, on the screen or on the sheet" {
   expect cautions(tab) == every_caution
 }
 
-test "the browser's Print gives every caution and call, and none of the controls" {
-  tab = open_with(everything_wrong())
-  expect tab.is_visible("Undo")
-  tab.set_printing(true)
-  expect tab.texts(css(".sheet .cautions li")) == every_caution
-  expect every_caution.all(it => tab.is_visible(it))
-  expect tab.texts(css(".calls b")) == List.filled_by(7, at => "Case {at + 1}")
-  expect tab.texts(css(".calls .call-number")) == List.filled_by(7, at => "{at + 1}")
-  expect not tab.is_visible("Undo") and not tab.is_visible("Print the calls")
-}
-
-test "a hook is printed with its directions" {
-  tab = open_with(sound())
-  tab.set_printing(true)
-  for words in [
-    "Hook in slot 5, low rail",
-    "Leave the strap slack along its line, 160 cm from the nose.",
-  ] {
-    expect tab.is_visible(css(".hook-call :is(b, p)", text: words))
-  }
-}
-
-test "a sheet that's longer than the window isn't cut off when it's printed" {
-  tab = open_tab("/")
-  tab.resize(700, 400)
-  tab.set_printing(true)
-  last = tab.bounding_box(css(".sheet footer"))
-  expect last.y > 400
-  for frame in [".paper", ".calls-screen", ".screen", ".app"] {
-    box = tab.bounding_box(css(frame))
-    expect box.y + box.height >= last.y + last.height
-  }
-}
-
-fn called(saved: Draft) -> List<Text> { read_from(saved, sheet_calls) }
+// The straps' calls.
 
 test "a strap has a hook call only if a case reaches past its slots" {
   expect called(lone_rack(55, 1))
     == ["Hook in slot 1, middle rail", "Case 1", "Tighten slot 1, middle rail"]
   expect called(lone_rack(60, 2)) == ["Case 1", "Strap slot 2, middle rail"]
 }
+
+test "each of the sample's straps is hooked in just before the first case that covers its slots" {
+  tab = open_tab("/")
+  tab.click("Loading calls")
+  calls = tab.texts(css(".calls b"))
+  expect calls.size == 29
+  hooks =
+    List.filled_by(28, at => (calls[at], calls[at + 1])).filter(it => it.0.starts_with("Hook"))
+  expect hooks == [
+    ("Hook in slot 4, high rail", "Mic box"),
+    ("Hook in slot 8, middle rail", "Tops ×2"),
+    ("Hook in slot 12, low rail", "Movers ×2"),
+    ("Hook in slot 12, middle rail", "Lamp looms"),
+  ]
+  expect calls.filter(it => not it.starts_with("Hook")) == [
+    "Merch",
+    "Wardrobe",
+    "Tour office",
+    "Drums",
+    "Bass rig",
+    "Guitar vault",
+    "Keys",
+    "Mic box",
+    "Tighten slot 4, high rail",
+    "FOH desk",
+    "Monitor desk",
+    "Sub ×4",
+    "Tops ×2",
+    "Tighten slot 8, middle rail",
+    "Amp rack ×2",
+    "Dimmer rack",
+    "Movers ×2",
+    "Lamp looms",
+    "Tighten slot 12, low rail",
+    "Tighten slot 12, middle rail",
+    "Feeder cable",
+    "Power distro",
+    "Motors 1",
+    "Motors 2",
+    "Rigging steel",
+  ]
+}
+
+test "a strap's call names a case whose brace bears on it" {
+  braces = [brace(1, :nose), brace(1, :door)]
+  pieces = [put(crate(1, 60, 240, 100), 100, 0)]
+  tab = open_with(drafted(pieces, straps: [middle(3), middle(6), middle(7)], braces: braces))
+  tab.click("Loading calls")
+  expect tab.texts(css(".strap-call p"))
+    == ["Straight across, ahead of Case 1.", "Behind Case 1.", "It isn't against any case."]
+}
+
+// The braces' calls.
 
 test "a brace is called just before its later end, and ahead of any hooks there" {
   expect called(long_and_short([middle(2)], [brace(2, :door)])) == [
@@ -227,25 +307,41 @@ test "a brace is called even if its case is loose" {
     == ["40 cm brace", "Between the left wall and the left side of Case 3.", "Case 3"]
 }
 
-test "a brace is seen from the door once it has been called" {
-  tab = open_with(braced_rack(92))
+// The shared calls.
+
+test "the sample's like cases share their calls, apart from those on the dock" {
+  tab = open_tab("/")
   tab.click("Loading calls")
-  expect tab.count(css(".door-view .brace")) == 2
-  tab.type("Call", "1")
-  expect tab.count(css(".door-view .brace")) == 1 and tab.count(css(".door-view .case")) == 0
-
-  // It's 32 cm from the nose and 45 to 55 up, and runs 92 cm from the left wall.
-  sides = ["x", "y", "width", "height"]
-  expect sides.map(name => tab.attribute(css(".door-view .brace rect"), name) else "")
-    == ["60", "101", "47", "5"]
+  calls = tab.texts(css(".calls b"))
+  expect [13, 14, 15, 17, 20, 27, 28].map(number => calls[number - 1]) == [
+    "Sub ×4",
+    "Hook in slot 8, middle rail",
+    "Tops ×2",
+    "Amp rack ×2",
+    "Movers ×2",
+    "Motors 1",
+    "Motors 2",
+  ]
+  subs = [
+    "Wheels down, lengthwise. 200 cm from the nose.",
+    "Sub 1: on the floor, against the left wall.",
+    "Sub 2: on the floor, 60 cm from the left wall.",
+    "Sub 3: on the floor, 120 cm from the left wall.",
+    "Sub 4: on the floor, 180 cm from the left wall.",
+  ].join(" ")
+  expect tab.texts(css(".calls li:nth-child(13) :is(.call-number, small, p)"))
+    == ["13", "90 kg each", subs]
+  expect tab.texts(css(".calls li:nth-child(15) p")) == [
+    [
+      "Wheels down, lengthwise. 200 cm from the nose.",
+      "Tops 1: on top of Sub 1, against the left wall.",
+      "Tops 2: on top of Sub 4, 180 cm from the left wall.",
+    ].join(" "),
+  ]
+  expect tab.texts(css(".figures")).join("").contains("· 24 cases, 2,250 kg ·")
 }
 
-fn racks_and_dimmer() -> Draft {
-  pieces = [put(rack(2), 0, 0), put(named("Dimmer", rack(3)), 0, 80), put(rack(1), 0, 160)]
-  drafted(pieces, straps: [middle(2)])
-}
-
-test "racks with a dimmer between them have one call, one number and one step from the door" {
+test "racks with a dimmer between them have one call and one number" {
   tab = open_with(racks_and_dimmer())
   expect tab.is_visible("Ready to drive")
   expect sheet_calls(tab) == ["Rack ×2", "Dimmer", "Strap slot 2, middle rail"]
@@ -257,12 +353,6 @@ test "racks with a dimmer between them have one call, one number and one step fr
 
   // On a map, the left wall is at the bottom.
   expect [164, 84, 4].flat_map(y => tab.texts(css(".map rect[y='{y}'] + text"))) == ["1", "2", "1"]
-  tab.type("Call", "1")
-  expect tab.is_visible("Call 1 of 3") and tab.count(css(".door-view .case")) == 2
-  expect tab.texts(css(".door-view .latest")).sorted() == ["Rack 1", "Rack 2"]
-  tab.click("Next call")
-  expect tab.texts(css(".door-view .latest")) == ["Dimmer"]
-  expect tab.count(css(".door-view .case")) == 3
 }
 
 test "a case that's renamed leaves its shared call, and is back in it after an undo" {
@@ -334,4 +424,40 @@ test "a brace and a hook come before a shared call, and a brace between like cas
     "Rack 2",
     "Tighten slot 1, middle rail",
   ]
+}
+
+// On paper.
+
+test "the browser's Print gives every caution and call, and none of the controls" {
+  tab = open_with(everything_wrong())
+  expect tab.is_visible("Undo")
+  tab.set_printing(true)
+  expect tab.texts(css(".sheet .cautions li")) == every_caution
+  expect every_caution.all(it => tab.is_visible(it))
+  expect tab.texts(css(".calls b")) == List.filled_by(7, at => "Case {at + 1}")
+  expect tab.texts(css(".calls .call-number")) == List.filled_by(7, at => "{at + 1}")
+  expect not tab.is_visible("Undo") and not tab.is_visible("Print the calls")
+}
+
+test "a hook is printed with its directions" {
+  tab = open_with(sound())
+  tab.set_printing(true)
+  for words in [
+    "Hook in slot 5, low rail",
+    "Leave the strap slack along its line, 160 cm from the nose.",
+  ] {
+    expect tab.is_visible(css(".hook-call :is(b, p)", text: words))
+  }
+}
+
+test "a sheet that's longer than the window isn't cut off when it's printed" {
+  tab = open_tab("/")
+  tab.resize(700, 400)
+  tab.set_printing(true)
+  last = tab.bounding_box(css(".sheet footer"))
+  expect last.y > 400
+  for frame in [".paper", ".calls-screen", ".screen", ".app"] {
+    box = tab.bounding_box(css(frame))
+    expect box.y + box.height >= last.y + last.height
+  }
 }

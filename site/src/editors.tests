@@ -1,7 +1,7 @@
 import json
 import test_tabs { BrowserTab, css, open_tab, role }
 import unicode
-import ./helpers { listed_names, loose_cases, open_with, saved_pack, sheet_calls }
+import ./helpers { edit_height, listed_names, loose_cases, open_with, saved_pack, sheet_calls }
 import ./rules/cases { Case, Tipping }
 import ./rules/fixtures { crate, drafted, low, middle, named, put }
 import ./rules/truck { Axle, Truck }
@@ -62,13 +62,7 @@ test "the cases on a base that's lowered by 2 cm come down with its lid, and und
   ])
   tab = open_with(drafted(pieces, straps: [low(2), middle(2)]))
   expect tab.is_visible("Ready to drive")
-  for name in ["Sub 1", "Sub 2"] {
-    tab.click("Select {name}")
-    tab.click("Edit")
-    tab.type("Height, cm", "59")
-    tab.click("Save")
-  }
-
+  for name in ["Sub 1", "Sub 2"] { edit_height(tab, name, 59) }
   expect saved_pack(tab).placements.map(it => it.z) == [0, 0, 59, 59]
   expect loose_cases(tab) == ["Top 1 Can roll back.", "Top 2 Can roll back."]
   for _ in 0..2 { tab.click("Undo") }

@@ -21,6 +21,12 @@ test "a pack that's saved to a file opens in another browser" {
   expect listed_names(other) == ["Case 1", "Case 2"] and other.is_visible("1 of 2 aboard")
 }
 
+test "a pack with no name is saved as truck-pack.json" {
+  tab = open_with(drafted([put(crate(1), 0, 0)]))
+  tab.click("Save to a file")
+  expect tab.downloads().map(file => file.name) == ["truck-pack.json"]
+}
+
 test "a file keeps the braces and the longest length" {
   pack = Draft { ..long_and_short([middle(2)], [brace(2, :door)]), longest_brace: 45 }
   tab = open_with(pack)

@@ -1,7 +1,7 @@
 import test_tabs { css, role }
 import ./helpers { loose_cases, open_with, refusal, saved_pack, sheet_calls, whereabouts }
 import ./rules/cases { Tipping }
-import ./rules/fixtures { crate, drafted, named, put }
+import ./rules/fixtures { crate, drafted, middle, named, put, rack_and_amp }
 
 with test_tabs
 
@@ -67,6 +67,16 @@ test "keys in a field, or on a row that's being reordered, leave the selected ca
   expect whereabouts(tab).starts_with("50 cm from the nose, 50 from")
 }
 
+test "Backspace unloads the selected case, and the keys undo and redo that" {
+  tab = open_with(rack_and_amp([middle(2)]))
+  tab.click("Select Rack")
+  for (key, aboard) in [("backspace", 1), ("ctrl+z", 2), ("ctrl+shift+z", 1)] {
+    tab.press(key)
+    expect tab.is_visible("{aboard} of 2 aboard")
+    expect (whereabouts(tab) == "On the dock.") == (aboard == 1)
+  }
+}
+
 test "an upright case can't be tipped, and another can" {
   tab = open_with(drafted([put(crate(1), 0, 0), put(Case { ..crate(2), tipping: :end }, 0, 60)]))
   tab.click("Select Case 1")
@@ -124,6 +134,19 @@ test "Stack on offers a lid that's free at its back, or in its middle" {
   tab.click(role(:menuitem, "Trunk"))
   place = if is_wide { "0 cm from the nose, 60" } else { "60 cm from the nose, 0" }
   expect whereabouts(tab) == "{place} from the left wall, on its wheels, on top of Trunk."
+}
+
+test "Stack on says when no lid has room, and is off for a case that stays on the floor" {
+  mics = put(named("Mics", crate(1, 30, 30, 30)), 0, 0)
+  tab = open_with(drafted([mics], on_dock: [named("Trunk", crate(2, length: 120))]))
+  tab.click("Select Trunk")
+  tab.click("Stack on")
+  expect tab.texts(role(:menuitem)) == ["No lid has room for it"]
+  tab.press("escape")
+  tab.click("Edit")
+  tab.click("Stays on the floor")
+  tab.click("Save")
+  expect tab.is_disabled("Stack on")
 }
 
 test "a case that has no room stays on the dock" {

@@ -44,3 +44,10 @@ fn on_the_sheet(tab: BrowserTab, selector: Str) -> List<Text> {
   tab.click("Loading calls")
   tab.texts(css(selector))
 }
+
+pub fn edit_height(tab: BrowserTab, name: Str, height: Int) {
+  tab.click("Select {name}")
+  tab.click("Edit")
+  tab.type("Height, cm", "{height}")
+  tab.click("Save")
+}

@@ -2,7 +2,7 @@ import json
 import test_tabs { TabStorageArea, css, open_tab }
 import ./helpers { listed_names, open_with, saved_pack }
 import ./rules/cases { Case }
-import ./rules/fixtures { crate, drafted, put }
+import ./rules/fixtures { brace, crate, drafted, middle, put, rack_and_amp }
 
 with test_tabs
 
@@ -41,6 +41,19 @@ test "undo and redo bring back the whole pack" {
     tab.click(button)
     expect saved_pack(tab) == expected
   }
+}
+
+test "the last 200 changes can be undone, and no more" {
+  set_time_limit(2m)
+  tab = open_with(rack_and_amp([middle(2)]))
+  tab.press_in("Select Rack", "enter")
+  for _ in 0..201 { tab.click("Brace the left side") }
+  for _ in 0..200 {
+    expect tab.is_enabled("Undo")
+    tab.click("Undo")
+  }
+
+  expect tab.is_disabled("Undo") and saved_pack(tab).braces == [brace(1, :left)]
 }
 
 test "two tabs show the same pack, and neither can undo the other's work" {

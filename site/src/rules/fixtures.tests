@@ -149,6 +149,15 @@ pub fn braced_rack(longest_brace: Longest) -> Draft {
   Draft { ..drafted([alone], straps: [middle(2)], braces: braces), longest_brace }
 }
 
+// Rack is case 1. It's 40 cm from the left wall, 30 cm from Amp, and 5 cm short of slot 2.
+pub fn rack_and_amp(straps: [Strap]) -> Draft {
+  pieces = [
+    put(named("Rack", crate(1, 55, 60, 100)), 0, 40),
+    put(named("Amp", crate(2, 55, 60, 100)), 0, 130),
+  ]
+  drafted(pieces, straps: straps)
+}
+
 // Amp is case 3. It's 5 cm shorter than the racks, and has 52 cm free on each side.
 pub fn amp_between_racks(x: Int) -> Draft {
   pieces = [

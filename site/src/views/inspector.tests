@@ -3,6 +3,7 @@ import ../helpers { open_with, saved_pack }
 import ../rules/cases { Case }
 import ../rules/fixtures {
   brace, braced_rack, crate, drafted, keys_behind_a_stack, long_and_short, middle, put,
+  rack_and_amp,
 }
 
 with test_tabs
@@ -32,6 +33,19 @@ test "a brace's length is shown first, and it's added and removed by mouse, fing
     expect tab.is_visible("Ready to drive") == is_braced
     expect saved_pack(tab).braces == [brace(2, :door)].filter(_ => is_braced)
   }
+}
+
+test "each brace button's tip says what it reaches to, if there's anything" {
+  is_strapped = each(true, false)
+  tab = open_with(rack_and_amp(if is_strapped { [middle(2)] } else { [] }))
+  tab.click("Select Rack")
+  sides = ["front", "back", "left side", "right side"]
+  expect sides.map(side => tab.attribute("Brace the {side}", "data-tip")) == [
+    "It reaches to the nose",
+    if is_strapped { "It reaches to the strap at slot 2, middle rail" } else { none },
+    "It reaches to the left wall",
+    "It reaches to Amp",
+  ]
 }
 
 test "a brace is measured afresh when a strap is taken off, and stays though it's idle" {

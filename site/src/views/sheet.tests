@@ -1,5 +1,7 @@
 import test_tabs { css, open_tab }
-import ../helpers { cautions, listed_names, open_with, read_from, sheet_calls }
+import ../helpers {
+  cautions, edit_height, listed_names, loose_cases, open_with, read_from, saved_pack, sheet_calls,
+}
 import ../rules/braces { Brace }
 import ../rules/cases { Case, Stance }
 import ../rules/draft { Draft }
@@ -215,6 +217,15 @@ test "a strap's call names a case whose brace bears on it" {
     == ["Straight across, ahead of Case 1.", "Behind Case 1.", "It isn't against any case."]
 }
 
+test "a strap's call names up to four cases, and otherwise three and a count" {
+  (count, expected) = each((5, "Behind A, B, C and 2 more."), (4, "Behind A, B, C and D."))
+  names = ["A", "B", "C", "D", "E"]
+  row = List.filled_by(count, at => put(named(names[at], crate(at + 1, 60, 48, 100)), 0, 48 * at))
+  tab = open_with(drafted(row, straps: [middle(2)]))
+  tab.click("Loading calls")
+  expect tab.texts(css(".strap-call p")) == [expected]
+}
+
 // The braces' calls.
 
 test "a brace is called just before its later end, and ahead of any hooks there" {
@@ -299,6 +310,49 @@ test "a brace is called if it has a path 10 cm wide, and is otherwise idle, with
   blocked = keys_behind_a_stack(each(231, 240), front)
   expect called(blocked) == ["Sub", "Top", "Trunk", "Keys", "Rack"]
   expect told(blocked).1.has("The brace on the front of Keys is idle, since it has no clear path.")
+}
+
+test "a brace has nothing to bear on once its case has come down below its strap" {
+  pieces = [
+    put(named("Sub", crate(1, 60, 240, 61)), 0, 0),
+    put(named("Top", crate(2, 40, 240, 30)), 0, 0, 61),
+  ]
+  tab = open_with(drafted(pieces, straps: [low(2), middle(2)], braces: [brace(2, :door)]))
+  expect tab.is_visible("Ready to drive") and sheet_calls(tab).has("20 cm brace")
+
+  tab.click("Pack")
+  edit_height(tab, "Sub", 59)
+  expect saved_pack(tab).placements.map(it => it.z) == [0, 59]
+  expect loose_cases(tab) == ["Top Can roll back."]
+  expect sheet_calls(tab) == ["Sub", "Top", "Strap slot 2, low rail", "Strap slot 2, middle rail"]
+  expect cautions(tab) == [
+    "Free to roll: Top.",
+    "The brace on the back of Top is idle, since it has nothing to bear on.",
+  ]
+}
+
+test "a blocked brace is called once its whole path has been unloaded, and not before" {
+  tab = open_with(keys_behind_a_stack(240, [brace(4, :nose)]))
+  tab.click("Select Top")
+  tab.click("Unload")
+
+  // Only 7 cm of Keys is above Sub.
+  expect cautions(tab).has("The brace on the front of Keys is idle, since it has no clear path.")
+  expect sheet_calls(tab) == ["Sub", "Trunk", "Keys", "Rack", "Top"]
+
+  tab.click("Undo")
+  tab.click("Pack")
+  tab.click("Select Sub")
+  tab.click("Unload")
+  expect sheet_calls(tab) == [
+    "Trunk",
+    "60 cm brace",
+    "Between the nose and the front of Keys.",
+    "Keys",
+    "Rack",
+    "Sub",
+    "Top",
+  ]
 }
 
 test "a brace is called even if its case is loose" {

@@ -5,9 +5,9 @@ import ./rules/calls { Call }
 import ./rules/load { Load }
 import ./rules/names
 import ./rules/piece { Piece }
-import ./rules/securing
 import ./rules/strapping
 import ./rules/straps { Run }
+import ./rules/ways
 import ./wording
 
 pub fn subject(call: Call) -> Text {
@@ -109,6 +109,6 @@ fn strap_path(run: Run, load: Load, struts: [Strut]) -> Text {
 // Where one of the brace's ends goes.
 fn bearing(strut: Strut, end: End) -> Text {
   :case(piece) = end else return wording.end_name(end)
-  way = if piece == strut.piece { strut.side } else { securing.opposite(strut.side) }
+  way = if piece == strut.piece { strut.side } else { ways.opposite(strut.side) }
   "the {way.side} of {piece.case.name}"
 }

@@ -4,7 +4,7 @@ import ./rules/cases { Case, Stance }
 import ./rules/hand { Hand }
 import ./rules/moves
 import ./rules/piece { Corner, Piece }
-import ./rules/securing { Way }
+import ./rules/ways { Way }
 import ./session
 import ./wording
 

@@ -2,7 +2,7 @@
 import widgets/shortcuts { Command, Listener }
 import ./carry
 import ./handling { all_the_way, nudge }
-import ./rules/securing { Way }
+import ./rules/ways { Way }
 import ./session
 
 pub type Action = roll(Way, distance: Int) | turn | tip | unload | deselect | undo | redo

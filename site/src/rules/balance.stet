@@ -2,7 +2,7 @@
 // the floor cases that carry it.
 import ./block { Block }
 import ./piece { Piece }
-import ./securing { Way }
+import ./ways { Way }
 import ./words
 
 // Each piece comes after those that it rests on, as in a load.

@@ -1,6 +1,6 @@
 // The space that a case takes up, in whole centimeters. `along` runs from the truck's nose to its
 // door, `across` from its left wall to its right, and `up` from the floor.
-import ./securing { Way }
+import ./ways { Way }
 import ./words
 
 pub data Span { from: Int, to: Int }

@@ -1,12 +1,13 @@
 // A brace is a pad, a block or a short bar that fills the gap on one side of a case.
 import ./block { Block, Span }
 import ./calls
+import ./gaps
 import ./load { Load }
 import ./paths
 import ./piece { Piece }
-import ./securing { Way }
 import ./straps { Run }
 import ./truck { Truck }
+import ./ways { Way }
 import ./words
 
 // The side is a way in the truck, so it's the same however the case is turned or tipped.
@@ -37,7 +38,7 @@ pub fn Strut.fits(self, longest: Longest) -> Bool { 0 < @length <= longest and @
 // stops that case too.
 pub fn Strut.holds(self, block: Block, way: Way) -> End? {
   if @side == way and @piece.block == block { return @end }
-  if @side == securing.opposite(way) and @end is :case(other) and other.block == block {
+  if @side == ways.opposite(way) and @end is :case(other) and other.block == block {
     return :case(@piece)
   }
 
@@ -175,7 +176,7 @@ fn in_the_path(load: Load, runs: [Run], block: Block, way: Way) -> List<End> {
   walls: List<End> = if way == :door { [] } else { [:wall(way)] }
   walls
     + runs.filter(run => crosses_path(run, block, way)).map(run => End.strap(run))
-    + load.pieces.filter(it => securing.faces(it.block, block, way)).map(it => End.case(it))
+    + load.pieces.filter(it => gaps.faces(it.block, block, way)).map(it => End.case(it))
 }
 
 fn crosses_path(run: Run, block: Block, way: Way) -> Bool {
@@ -192,9 +193,9 @@ fn gap_to(truck: Truck, end: End, block: Block, way: Way) -> Int {
   claim result == words.gap_to(truck, end, block, way)
 
   match end {
-    :wall(_) => securing.gap_to_wall(truck, block, way)
-    :strap(run) => securing.gap_to_strap(run, block, way)
-    :case(other) => securing.gap_to_case(other.block, block, way)
+    :wall(_) => gaps.gap_to_wall(truck, block, way)
+    :strap(run) => gaps.gap_to_strap(run, block, way)
+    :case(other) => gaps.gap_to_case(other.block, block, way)
   }
 }
 

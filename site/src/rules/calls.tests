@@ -4,8 +4,9 @@ import ./fixtures {
   Drop, NearSlot, brace, crate, drafted, dropped_in, heap, high, ids, loaded, low, middle, named,
   put, rack, straps_at,
 }
-import ./securing { Way }
+import ./gaps
 import ./straps { Rail, Strap }
+import ./ways { Way }
 
 fn called(
   pieces: [Piece],
@@ -150,8 +151,8 @@ fn as_near_as(strut: Strut, call: Call) -> List<End> {
   (block, side) = (strut.piece.block, strut.side)
   if call is :load(batch) {
     return batch.pieces
-      .filter(other => securing.faces(other.block, block, side))
-      .filter(other => securing.gap_to_case(other.block, block, side) == strut.length)
+      .filter(other => gaps.faces(other.block, block, side))
+      .filter(other => gaps.gap_to_case(other.block, block, side) == strut.length)
       .map(other => End.case(other))
   }
 

@@ -4,9 +4,9 @@ import ./cases { Case, Centimeters, Stance }
 import ./draft { Draft }
 import ./load { Load }
 import ./piece { Corner, Piece }
-import ./securing { Way }
 import ./straps { Rail, Slot, Strap }
 import ./truck
+import ./ways { Way }
 
 // Its name is "Case 7" if its id is 7.
 pub fn crate(

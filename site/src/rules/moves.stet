@@ -4,7 +4,7 @@ import ./block { Block, Span }
 import ./cases { Stance }
 import ./hand { Hand }
 import ./piece { Corner, Piece }
-import ./securing { Way }
+import ./ways { Way }
 
 // Goes as far as it can, up to `distance`. If it can't start, this gives the first centimeter
 // anyway, so that putting the case down there says what's in the way.

@@ -1,7 +1,7 @@
 // Finds a path for a brace, past any cases that are in its gap.
 import ./block { Block, Span }
 import ./piece { Piece }
-import ./securing { Way }
+import ./ways { Way }
 import ./words
 
 // A path is this wide, and this high.

@@ -4,8 +4,8 @@ import ./cases { Case }
 import ./draft { Draft, Patience }
 import ./load { Load }
 import ./piece { Piece }
-import ./securing { Way }
 import ./straps { Run, Strap }
+import ./ways { Way }
 import ./words
 
 pub type Plan {

@@ -1,8 +1,8 @@
 import json
 import ./fixtures { Drop, brace, crate, drafted, dropped_in, heap, ids, loaded, low, put }
 import ./piece { Corner }
-import ./securing { Way }
 import ./truck
+import ./ways { Way }
 
 fn stack() -> Draft {
   drafted([put(crate(1), 0, 0), put(crate(2), 0, 0, 60), put(crate(3), 500, 0)])

@@ -3,8 +3,8 @@ import ./braces { Brace, Longest, Strut }
 import ./load { Load }
 import ./piece { Piece }
 import ./straps { Run, Slot, Strap }
-import ./securing { Way }
 import ./thinning { Fit, Goal }
+import ./ways { Way }
 import ./words
 
 // The pieces that a strap is up against, directly or through their braces.

@@ -5,6 +5,7 @@ import ./fixtures {
 }
 import ./plan { Plan }
 import ./straps { Rail }
+import ./securing
 
 test "full rows need only one strap, wrapped round the last" {
   rows = List.filled_by(8, at => put(crate(at), at / 4 * 60, at % 4 * 60))

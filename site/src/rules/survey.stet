@@ -8,8 +8,9 @@ import ./cases { Case }
 import ./load { Load }
 import ./piece { Piece }
 import ./plan { Plan }
-import ./securing { Way }
+import ./securing
 import ./straps { Run, Strap }
+import ./ways { Way }
 import ./words
 
 // Nothing stops the piece in its `ways`, and it's stopped too late in those of its `overruns`.

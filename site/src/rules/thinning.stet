@@ -3,9 +3,10 @@ import ./block { Block }
 import ./braces { Brace, Longest, Strut }
 import ./load { Load }
 import ./piece { Piece }
-import ./securing { Way }
+import ./securing
 import ./straps { Run }
 import ./truck { Truck }
+import ./ways { Way }
 
 // The straps, as they lie, and the braces that are in a load.
 pub data Fit { runs: List<Run> = [], braces: List<Brace> = [] }
@@ -88,7 +89,7 @@ pub fn Goal.needed_braces(self, extra: Fit) -> List<Brace> {
 
 fn stopped_by(strut: Strut) -> List<(Block, Way)> {
   :case(other) = strut.end else return [(strut.piece.block, strut.side)]
-  [(strut.piece.block, strut.side), (other.block, securing.opposite(strut.side))]
+  [(strut.piece.block, strut.side), (other.block, ways.opposite(strut.side))]
 }
 
 // Measures the block's play again, now that it has lost something that stopped it, and then that of
@@ -110,9 +111,7 @@ fn stays_held(
   plays[block] = play
   var leaning = plays.keys().filter(other => securing.case_stops(block, other, way))
   for strut in struts {
-    if strut.holds(block, securing.opposite(way)) is some(:case(other)) {
-      leaning.push(other.block)
-    }
+    if strut.holds(block, ways.opposite(way)) is some(:case(other)) { leaning.push(other.block) }
   }
 
   leaning.all(other => stays_held(truck, runs, struts, edit plays, other, way))

@@ -5,9 +5,9 @@ import ./braces { End, Strut }
 import ./cases { Case, Pose, Tipping }
 import ./load { Load }
 import ./piece { Piece }
-import ./securing { Way }
 import ./straps { Rail, Run, Strap }
 import ./truck { Truck }
+import ./ways { Way }
 
 spec fn meet(a: Span, b: Span) -> Bool { not (a.to <= b.from or b.to <= a.from) }
 

@@ -10,7 +10,7 @@ import ../rules/braces { Brace }
 import ../rules/cases { Case }
 import ../rules/moves
 import ../rules/piece { Piece }
-import ../rules/securing { Way }
+import ../rules/ways { Way }
 import ../session
 import ../wording
 import ./slots { StrapHint }

@@ -2,10 +2,10 @@
 import icons { Icon }
 import ../drawing/frame { Angle, Area }
 import ../rules/block { Block }
-import ../rules/securing { Way }
 import ../rules/straps { Run, Strap }
 import ../rules/survey { Loose }
 import ../rules/truck { Truck }
+import ../rules/ways { Way }
 
 pub view StrapShape(angle: Angle, truck: Truck, run: Run, ...g) {
   <g class="strap" ...>

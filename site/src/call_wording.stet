@@ -1,7 +1,7 @@
 // The words of a loading call. Left and right are as the crew sees them, looking in from the door.
 import ./rules/batches { Batch }
 import ./rules/braces { End, Strut }
-import ./rules/calls { Call }
+import ./rules/call { Call }
 import ./rules/load { Load }
 import ./rules/names
 import ./rules/piece { Piece }

@@ -1,6 +1,5 @@
 // A brace is a pad, a block or a short bar that fills the gap on one side of a case.
 import ./block { Block, Span }
-import ./calls
 import ./gaps
 import ./load { Load }
 import ./paths
@@ -205,7 +204,7 @@ fn precedence(pieces: [Piece], end: End) -> (Bool, Int, Int, Int) {
   claim result.0 == (end is not :strap(_))
 
   match end {
-    :strap(run) => (false, calls.loaded_before(run, pieces), run.strap.slot, run.strap.rail.height)
+    :strap(run) => (false, straps.loaded_before(run, pieces), run.strap.slot, run.strap.rail.height)
     :wall(_) => (true, -1, 0, 0)
     :case(piece) => (true, pieces.find(piece) else pieces.size, 0, 0)
   }

@@ -1,4 +1,4 @@
-import ./braces { Brace }
+import ./braces { Brace, End }
 import ./draft { Draft }
 import ./fixtures {
   Drop, NearSlot, brace, crate, drafted, dropped_in, heap, high, ids, loaded, low, middle, named,
@@ -143,7 +143,7 @@ test "a brace bears on the first of the nearest things to be called" (
 }
 
 fn one_by_one(plan: Plan) -> List<Call> {
-  calls_aboard(plan.load.pieces.map(Batch.of), plan.runs())
+  strap_calls.with_straps(plan.load.pieces.map(Batch.of), plan.runs())
 }
 
 // What the call puts in that the strut could bear on just as well.
@@ -242,7 +242,7 @@ fn keeps_every_rule(plan: Plan, order: [List<Piece>]) -> Bool {
     }
   }
 
-  calls = calls_aboard(order.flat_map(it => it).map(Batch.of), plan.runs())
+  calls = strap_calls.with_straps(order.flat_map(it => it).map(Batch.of), plan.runs())
   plan.struts().all(strut => {
     rivals = calls.flat_map(call => as_near_as(strut, call))
     match strut.end {

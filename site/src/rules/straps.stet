@@ -1,6 +1,7 @@
 // A strap crosses the truck between a pair of anchor slots, one in each wall.
 import ./block { Block }
 import ./load { Load }
+import ./piece { Piece }
 import ./truck { Truck }
 import ./words
 
@@ -97,3 +98,26 @@ pub fn Run.fences(self, block: Block) -> Bool {
 }
 
 pub fn Run.touches(self, block: Block) -> Bool { @presses_on(block) or @fences(block) }
+
+// How many pieces go in before a strap does. It waits for all those that it would shut out, and
+// then for the rest of their row.
+pub fn loaded_before(run: Run, pieces: [Piece]) -> Size {
+  claim result <= pieces.size
+  claim every at in result..pieces.size { not words.shuts_out(run, pieces[at].block) }
+
+  // It waits for a piece that reaches past its line only if one that it would shut out comes later.
+  claim every at in 0..result {
+    pieces[at].block.along.to <= run.seam
+      or any later in at..result { words.shuts_out(run, pieces[later].block) }
+  }
+
+  claim if result < pieces.size { pieces[result].block.along.to > run.seam }
+
+  last_shut_out = pieces.find_last_where(piece => {
+    piece.block.along.to <= run.seam and piece.block.up.from < run.strap.rail.height
+  })
+
+  var count: Size = last_shut_out.map(at => at + 1) else 0
+  while count < pieces.size and pieces[count].block.along.to <= run.seam { count += 1 }
+  count
+}

@@ -1,7 +1,8 @@
 // The screen that shows the loading calls, and steps through them.
 import icons { Icon }
 import ../call_wording
-import ../rules/calls { Call }
+import ../rules/call { Call }
+import ../rules/calls
 import ../session
 import ./door_view { DoorView }
 import ./sheet { Sheet }

@@ -3,7 +3,7 @@ import ../drawing/bars
 import ../drawing/frame { Area }
 import ../drawing/perspective { Eye, Face }
 import ../rules/block { Block, Span }
-import ../rules/calls { Call }
+import ../rules/call { Call }
 import ../rules/piece { Piece }
 import ../rules/straps { Rail }
 import ../rules/truck { Truck }

@@ -3,7 +3,7 @@ import ../call_wording
 import ../drawing/bars
 import ../drawing/frame
 import ../drawing/tiers
-import ../rules/calls { Call }
+import ../rules/call { Call }
 import ../rules/cases { Case }
 import ../rules/names
 import ../rules/piece { Piece }

@@ -2,14 +2,18 @@
 import ./batches { Batch }
 import ./call { Call }
 import ./call_order {
-  has_hooks_in_order, has_no_early_hook, has_no_late_strap, hooks_in, is_hooked_first,
-  is_hooked_in_time, is_in_loading_order, knows_its_hooks, shuts_nothing_out,
+  has_hooks_in_order, has_no_early_hook, has_no_late_strap, is_hooked_in_time, is_in_loading_order,
+  knows_its_hooks, shuts_nothing_out,
 }
 import ./piece { Piece }
 import ./straps { Run, loaded_before }
 import ./words
 
 part proofs/strap_calls
+
+// How many batches go in before a strap is hooked in, and before it's tightened. A strap that has
+// no hook call is put in its slots as it's tightened.
+data Timing { run: Run, hooked_after: Size?, tightened_after: Size }
 
 // The batches in their order, with each strap put in among them.
 pub fn with_straps(all: [Batch], runs: [Run]) -> List<Call> {
@@ -41,178 +45,28 @@ pub fn with_straps(all: [Batch], runs: [Run]) -> List<Call> {
   }
 
   leaders = batches.leaders(all)
-  prove leaders.size == all.size and every at, batch in all { leaders[at] == batch.leftmost() }
-  strappings = runs.map(run => (loaded_before(run, leaders), run))
-  hookings = hooks_needed(runs, leaders)
-
-  // A strap is among the hookings just when it needs a hook call.
-  prove every run in runs {
-    if hooked_before(run, leaders) is some(due) { hookings.has((due, run)) }
-  }
-
-  prove every run in runs {
-    (any it in hookings { it.1 == run }) == (hooked_before(run, leaders) is not none)
-  }
-
-  // Each strap is due at just one point.
-  prove every run: Run {
-    every loaded: Int {
-      strappings.count(it => it == (loaded, run))
-        == if loaded_before(run, leaders) == loaded { runs.count(it => it == run) } else { 0 }
-    }
-  }
-
-  var calls = straps_due(strappings, hookings, 0)
-
-  // Where each batch so far is among the calls.
-  spec var places: [Int] = []
+  timings = runs.map(run => Timing.of(run, leaders))
+  var calls = tightenings_due(timings, 0)
+  proof begins_right(all, leaders, runs, timings)
   for at, batch in all {
-    invariant every id: Int {
-      calls.count(call => call.names(id)) == all[..at].count(it => it.names(id))
-    }
-
-    invariant every call in calls {
-      if call is :load(done) { all[..at].has(done) }
-    }
-
-    invariant calls.filter_map(call => call.batch()) == all[..at]
-    invariant is_in_loading_order(calls)
-    invariant every run: Run {
-      calls.count(call => call.tightens(run))
-        == if loaded_before(run, leaders) <= at { runs.count(it => it == run) } else { 0 }
-    }
-
-    invariant every call in calls {
-      if call is :strap(run, _) { runs.has(run) and loaded_before(run, leaders) <= at }
-    }
-
-    // A strap goes in just when it's due, so it's neither too early nor too late.
-    invariant shuts_nothing_out(calls)
-    invariant has_no_late_strap(calls)
-    invariant places.size == at and every i in 0..at {
-      0 <= places[i] < calls.size and calls[places[i]] == :load(all[i])
-    }
-
-    invariant every j in 0..at {
-      every i in 0..j { places[i] < places[j] }
-    }
-
-    invariant every place, call in calls {
-      if call is :load(_) { places.has(place) }
-    }
-
-    invariant every call in calls { call is not :brace(_) | :no_place(_) }
-    invariant every run: Run {
-      calls.has(:hook(run))
-        == (runs.has(run) and hooked_before(run, leaders) is some(due) and due < at)
-    }
-
-    invariant every call in calls {
-      if call is :strap(run, is_hooked) { is_hooked == (hooked_before(run, leaders) is not none) }
-    }
-
-    invariant every run in runs { is_hooked_in_time(calls, run) }
-    invariant has_no_early_hook(calls)
-    invariant has_hooks_in_order(calls) and calls.last() is not some(:hook(_))
-
-    // A hook that's due is its strap's first call.
-    prove every run: Run {
-      if hookings.has((at, run)) {
-        batch.covers_slots(run) and every call in calls { not hooks_in(call, run) }
-      }
-    }
-
-    prove every run in runs {
-      if loaded_before(run, leaders) <= at { calls.count(call => call.tightens(run)) > 0 }
-    }
-
-    prove every run in runs {
-      if loaded_before(run, leaders) <= at {
-        any call in calls { hooks_in(call, run) }
-      }
-    }
-
-    calls.extend(hooks_due(hookings, at))
-    prove every run in runs {
-      if batch.covers_slots(run) and at < loaded_before(run, leaders) { calls.has(:hook(run)) }
-    }
-
-    prove every run in runs {
-      if batch.covers_slots(run) {
-        any call in calls { hooks_in(call, run) }
-      }
-    }
-
-    spec places = places + [calls.size]
-    calls.push(:load(batch))
-    prove has_no_early_hook(calls)
-
-    // A strap that's due now has waited behind a long batch only for one that it would shut out.
-    prove every run: Run {
-      if loaded_before(run, leaders) == at + 1 { has_waited_rightly(calls, run) }
-    } by {
-      waits_rightly(all, calls, places, run)
-    }
+    invariant is_right_so_far(calls, all, leaders, runs, at)
 
     spec before = calls
-    tightenings = straps_due(strappings, hookings, at + 1)
-    prove every call in tightenings {
-      call is :strap(run, _) and loaded_before(run, leaders) == at + 1 and runs.has(run)
-    }
-
-    calls.extend(tightenings)
-    proof tightens_in_turn(before, tightenings, calls)
+    calls.extend(hooks_due(timings, at))
+    calls.push(:load(batch))
+    calls.extend(tightenings_due(timings, at + 1))
+    proof stays_right(before, calls, all, leaders, runs, timings, at)
   }
 
   calls
 }
 
-// Each strap that needs a hook call, with how many pieces go in before that.
-fn hooks_needed(runs: [Run], pieces: [Piece]) -> List<(Size, Run)> {
-  claim every it: (Size, Run) {
-    result.has(it) == (runs.has(it.1) and hooked_before(it.1, pieces) == it.0)
+fn Timing.of(run: Run, leaders: [Piece]) -> Timing {
+  Timing {
+    run,
+    hooked_after: hooked_before(run, leaders),
+    tightened_after: loaded_before(run, leaders),
   }
-
-  claim if runs.all_distinct(it => it) { result.all_distinct(it => it) }
-  claim every later in 0..result.size {
-    every earlier in 0..later { is_hooked_first(result[earlier].1, result[later].1) }
-  }
-
-  runs
-    .filter_map(run => (try hooked_before(run, pieces), run))
-    .sorted_by(((_, run)) => (run.strap.slot, run.strap.rail.height))
-}
-
-fn hooks_due(hookings: [(Size, Run)], loaded: Size) -> List<Call> {
-  claim every call in result { call is :hook(_) }
-  claim every id: Int { result.count(call => call.names(id)) == 0 }
-  claim result.filter_map(call => call.batch()).is_empty()
-  claim every run: Run { result.count(call => call.tightens(run)) == 0 }
-  claim every run: Run { result.has(:hook(run)) == hookings.has((loaded, run)) }
-  claim if hookings.all_distinct(it => it) { result.all_distinct(it => it) }
-  claim if every later in 0..hookings.size {
-    every earlier in 0..later { is_hooked_first(hookings[earlier].1, hookings[later].1) }
-  } {
-    has_hooks_in_order(result)
-  }
-
-  hookings.filter(((due, _)) => due == loaded).map(((_, run)) => Call.hook(run))
-}
-
-fn straps_due(strappings: [(Size, Run)], hookings: [(Size, Run)], loaded: Int) -> List<Call> {
-  claim every id: Int { result.count(call => call.names(id)) == 0 }
-  claim result.filter_map(call => call.batch()).is_empty()
-  claim every call in result {
-    call is :strap(run, is_hooked) and is_hooked == any it in hookings { it.1 == run }
-  }
-
-  claim every run: Run {
-    result.count(call => call.tightens(run)) == strappings.count(it => it == (loaded, run))
-  }
-
-  strappings
-    .filter(((due, _)) => due == loaded)
-    .map(((_, run)) => Call.strap(run, is_hooked: hookings.any(it => it.1 == run)))
 }
 
 // How many pieces go in before a strap is hooked in. Returns none if its slots are still clear when
@@ -229,4 +83,39 @@ fn hooked_before(run: Run, pieces: [Piece]) -> Size? {
   pieces[..loaded_before(run, pieces)].find_where(piece => {
     piece.block.up.surrounds(run.strap.rail.height) and piece.block.along.to > run.anchor
   })
+}
+
+// The hooks to call once this many batches are in.
+fn hooks_due(timings: [Timing], loaded: Size) -> List<Call> {
+  claim every call in result { call is :hook(_) }
+  claim every run: Run {
+    result.has(:hook(run)) == any it in timings { it.run == run and it.hooked_after == loaded }
+  }
+
+  claim if timings.all_distinct(it => it.run) { result.all_distinct(it => it) }
+  claim has_hooks_in_order(result)
+
+  timings
+    .filter(it => it.hooked_after == loaded)
+    .sorted_by(it => (it.run.strap.slot, it.run.strap.rail.height))
+    .map(it => Call.hook(it.run))
+}
+
+// The straps to tighten once this many batches are in.
+fn tightenings_due(timings: [Timing], loaded: Size) -> List<Call> {
+  claim every call in result {
+    any it in timings {
+      it.tightened_after == loaded
+        and call == :strap(it.run, is_hooked: it.hooked_after is not none)
+    }
+  }
+
+  claim every run: Run {
+    result.count(call => call.tightens(run))
+      == timings.count(it => it.run == run and it.tightened_after == loaded)
+  }
+
+  timings
+    .filter(it => it.tightened_after == loaded)
+    .map(it => Call.strap(it.run, is_hooked: it.hooked_after is not none))
 }

@@ -1,13 +1,12 @@
 // The sentences that the page says about a plan.
 import ./rules/axles { Warning }
-import ./rules/braces { Brace, End, Longest, Strut }
+import ./rules/braces { End, Idle, Measured }
 import ./rules/burial { Burial }
 import ./rules/cases { Case }
 import ./rules/hand { Hand }
 import ./rules/load { Load, Refusal }
 import ./rules/piece { Piece }
-import ./rules/plan { Plan }
-import ./rules/straps { Run, Strap }
+import ./rules/straps { Strap }
 import ./rules/survey { Loose, Survey }
 
 pub fn kilograms(weight: Int) -> Text { "{weight.with_commas()} kg" }
@@ -101,24 +100,27 @@ pub fn end_name(end: End) -> Text {
 }
 
 // How long a brace is, in a few words.
-pub fn gap(measured: Strut?, longest: Longest) -> Text {
-  strut = measured else return "nothing there"
-  if strut.length == 0 { return "no gap" }
-  if strut.length > longest { return "{strut.length} cm, too long" }
-  if strut.fits(longest) { "{strut.length} cm" } else { "{strut.length} cm, blocked" }
+pub fn gap(measured: Measured) -> Text {
+  match measured {
+    :holds(strut) => "{strut.length} cm"
+    :idle(brace) => match brace.reason {
+      :nothing_to_bear_on => "nothing there"
+      :no_gap(_) => "no gap"
+      :too_long(reach) => "{reach.length} cm, too long"
+      :no_clear_path(reach) => "{reach.length} cm, blocked"
+    }
+  }
 }
 
-pub fn idle(brace: Brace, plan: Plan, runs: [Run]) -> Text {
-  piece = plan.load.find(brace.case_id) else panic("a plan's braces are on cases that are aboard")
-  reason = match braces.measured(plan.load, runs, piece, brace.side) {
-    none => "it has nothing to bear on"
-    some(strut) if strut.length == 0 => "there's no gap"
-    some(strut) if strut.length > plan.longest_brace =>
-      "its gap of {strut.length} cm is more than the longest brace"
-    some(_) => "it has no clear path"
+pub fn idle(brace: Idle) -> Text {
+  reason = match brace.reason {
+    :nothing_to_bear_on => "it has nothing to bear on"
+    :no_gap(_) => "there's no gap"
+    :too_long(reach) => "its gap of {reach.length} cm is more than the longest brace"
+    :no_clear_path(_) => "it has no clear path"
   }
 
-  "The brace on the {brace.side.side} of {piece.case.name} is idle, since {reason}."
+  "The brace on the {brace.side.side} of {brace.piece.case.name} is idle, since {reason}."
 }
 
 // Why the truck can't leave yet, in a few words.

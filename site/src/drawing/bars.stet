@@ -1,20 +1,13 @@
-// Where a brace is drawn.
+// Where an idle brace is drawn. One that holds is drawn along its path.
 import ../rules/block { Block, Span }
-import ../rules/braces { Brace, Strut }
-import ../rules/load { Load }
+import ../rules/braces { Idle }
 import ../rules/paths { thickness }
 
 const stub_length = 8
 
-pub fn working(strut: Strut) -> Block {
-  strut.path else panic("a brace that isn't idle has a path")
-}
-
-// An idle brace is a stub on the side of its case. It's off center, to leave room for the case's
-// name and its arrows.
-pub fn idle(load: Load, brace: Brace) -> Block {
-  piece = load.find(brace.case_id) else panic("a plan's braces are on cases that are aboard")
-  own = piece.block
+// It's a stub on the side of its case, off center to leave room for the case's name and its arrows.
+pub fn idle(brace: Idle) -> Block {
+  own = brace.piece.block
   stub = Block {
     along: off_center(own.along),
     across: off_center(own.across),

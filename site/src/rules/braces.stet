@@ -17,21 +17,47 @@ pub type Longest = Int where 10 <= it <= 120, "must be 10 to 120 cm"
 // What a brace can bear on.
 pub type End = wall(Way) | strap(Run) | case(Piece)
 
-// A brace as it lies in a load. It goes from one side of the piece to `end`, and has no `path` if
-// cases are in the way.
+// A brace that holds. It goes along its `path`, from one side of the piece to `end`.
 pub type Strut {
   pub readonly piece: Piece,
   pub readonly side: Way,
   pub readonly end: End,
   pub readonly length: Int,
-  pub readonly path: Block?,
+  pub readonly path: Block,
 }
   claim words.is_in_the_path(@end, @piece.block, @side)
 
+// A brace that holds nothing.
+pub data Idle { piece: Piece, side: Way, reason: Reason }
+pub type Reason = nothing_to_bear_on | no_gap(Reach) | too_long(Reach) | no_clear_path(Reach)
+
+// What a brace would bear on, and how far off that is.
+pub data Reach { end: End, length: Int }
+
+// A brace as it lies in a load.
+pub type Measured = holds(Strut) | idle(Idle)
+
+pub fn Measured.as_strut(self) -> Strut? {
+  if self is :holds(strut) { strut } else { none }
+}
+
+pub fn Measured.as_idle(self) -> Idle? {
+  if self is :idle(it) { it } else { none }
+}
+
+pub fn Measured.reach(self) -> Reach? {
+  match self {
+    :holds(strut) => Reach { end: strut.end, length: strut.length }
+    :idle(it) => match it.reason {
+      :nothing_to_bear_on => none
+      :no_gap(reach) | :too_long(reach) | :no_clear_path(reach) => reach
+    }
+  }
+}
+
 pub fn Strut.brace(self) -> Brace { Brace { case_id: @piece.case.id, side: @side } }
 
-// A brace that doesn't fit is idle.
-pub fn Strut.fits(self, longest: Longest) -> Bool { 0 < @length <= longest and @path is not none }
+pub fn Idle.brace(self) -> Brace { Brace { case_id: @piece.case.id, side: @side } }
 
 // What the brace holds the block against, if it stops it in that way. One that bears on a case
 // stops that case too.
@@ -67,6 +93,21 @@ pub spec fn is_idle(load: Load, runs: [Run], block: Block, side: Way, longest: I
   }
 }
 
+spec fn reaches_right(reach: Reach, load: Load, runs: [Run], block: Block, side: Way) -> Bool {
+  words.fills_the_gap(load, runs, reach.end, reach.length, block, side)
+    and is_taken(load, runs, reach.end, block, side)
+}
+
+spec fn has_its_reason(idle: Idle, load: Load, runs: [Run], longest: Int) -> Bool {
+  (block, side) = (idle.piece.block, idle.side)
+  match idle.reason {
+    :nothing_to_bear_on => every end: End { not words.could_bear_on(load, runs, end, block, side) }
+    :no_gap(reach) => reach.length <= 0
+    :too_long(reach) => reach.length > longest
+    :no_clear_path(reach) => not words.has_a_clear_path(load, reach.end, block, side)
+  }
+}
+
 // The braces that aren't idle.
 pub fn struts(load: Load, runs: [Run], braces: [Brace], longest: Longest) -> List<Strut> {
   claim every strut in result {
@@ -82,48 +123,51 @@ pub fn struts(load: Load, runs: [Run], braces: [Brace], longest: Longest) -> Lis
     }
   }
 
-  braces.filter_map(brace => fitted(load, runs, brace, longest))
+  each_measured(load, runs, braces, longest).filter_map(it => it.as_strut())
 }
 
-fn fitted(load: Load, runs: [Run], brace: Brace, longest: Longest) -> Strut? {
-  claim if result is some(strut) {
-    strut.brace() == brace and is_working(strut, load, runs, longest)
-  }
-
-  claim every piece in load.pieces {
-    if piece.case.id == brace.case_id {
-      (result is none) == is_idle(load, runs, piece.block, brace.side, longest)
-    }
-  }
-
-  strut = try measured(load, runs, try load.find(brace.case_id), brace.side)
-  if strut.fits(longest) { strut } else { none }
+// Leaves out a brace whose case isn't aboard.
+pub fn each_measured(load: Load, runs: [Run], braces: [Brace], longest: Longest) -> List<Measured> {
+  braces.filter_map(
+    brace => measured(load, runs, try load.find(brace.case_id), brace.side, longest)
+  )
 }
 
-// The brace that would fill the gap on this side of the piece, however long or short that is.
-// Returns none if it would have nothing to bear on.
-pub fn measured(load: Load, runs: [Run], piece: Piece, side: Way) -> Strut? {
-  claim if result is some(strut) {
-    strut.piece == piece and strut.side == side and words.bears_right(strut, load, runs)
+// A brace on this side of the piece. Only this decides whether one is idle, and why.
+pub fn measured(load: Load, runs: [Run], piece: Piece, side: Way, longest: Longest) -> Measured {
+  claim (result is :idle(_)) == is_idle(load, runs, piece.block, side, longest)
+  claim if result.reach() is some(reach) { reaches_right(reach, load, runs, piece.block, side) }
+  claim if result is :holds(strut) {
+    (strut.piece == piece and strut.side == side and 0 < strut.length <= longest)
+      and words.is_clear_path(strut.path, load, strut.end, piece.block, side)
   }
 
-  claim if result is some(strut) { is_taken(load, runs, strut.end, piece.block, side) }
-  claim if result is some(strut) {
-    match strut.path {
-      some(path) => words.is_clear_path(path, load, strut.end, piece.block, side)
-      none => not words.has_a_clear_path(load, strut.end, piece.block, side)
-    }
+  claim if result is :idle(it) {
+    it.piece == piece and it.side == side and has_its_reason(it, load, runs, longest)
   }
 
+  reach = reach_of(load, runs, piece.block, side)
+    else return :idle(Idle { piece, side, reason: :nothing_to_bear_on })
+  if reach.length <= 0 { return :idle(Idle { piece, side, reason: :no_gap(reach) }) }
+  if reach.length > longest { return :idle(Idle { piece, side, reason: :too_long(reach) }) }
+  path = path_to(load, reach.end, piece.block, side)
+    else return :idle(Idle { piece, side, reason: :no_clear_path(reach) })
+
+  prove words.could_fit(load, reach.end, piece.block, side, longest)
+  :holds(Strut { piece, side, end: reach.end, length: reach.length, path })
+}
+
+// Returns none if a brace on this side would have nothing to bear on.
+fn reach_of(load: Load, runs: [Run], block: Block, side: Way) -> Reach? {
+  claim if result is some(reach) { reaches_right(reach, load, runs, block, side) }
   claim if result is none {
-    every end: End { not words.could_bear_on(load, runs, end, piece.block, side) }
+    every end: End { not words.could_bear_on(load, runs, end, block, side) }
   }
 
-  ends = in_the_path(load, runs, piece.block, side)
-  length = try ends.map(end => gap_to(load.truck, end, piece.block, side)).min()
-  nearest = ends.filter(end => gap_to(load.truck, end, piece.block, side) == length)
-  taken = try nearest.min_by(end => precedence(load.pieces, end))
-  Strut { piece, side, end: taken, length, path: path_to(load, taken, piece.block, side) }
+  ends = in_the_path(load, runs, block, side)
+  length = try ends.map(end => gap_to(load.truck, end, block, side)).min()
+  nearest = ends.filter(end => gap_to(load.truck, end, block, side) == length)
+  Reach { end: try nearest.min_by(end => precedence(load.pieces, end)), length }
 }
 
 // A path has to begin on the block's face, and end on the other case's or take in the strap.

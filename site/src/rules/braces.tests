@@ -4,11 +4,12 @@ import ./straps { Strap }
 // What a brace on this side of the first piece would bear on.
 fn bearing(pieces: [Piece], side: Way, used: [Strap] = []) -> Text {
   load = loaded(pieces)
-  strut = measured(load, straps.runs(load, used), pieces[0], side) else return "nothing"
-  match strut.end {
-    :wall(wall) => "{strut.length} to the {wall.name}"
-    :strap(run) => "{strut.length} to {run.strap.rail.name} {run.strap.slot}"
-    :case(other) => "{strut.length} to case {other.id()}"
+  Reach { end, length } =
+    measured(load, straps.runs(load, used), pieces[0], side, 60).reach() else return "nothing"
+  match end {
+    :wall(wall) => "{length} to the {wall.name}"
+    :strap(run) => "{length} to {run.strap.rail.name} {run.strap.slot}"
+    :case(other) => "{length} to case {other.id()}"
   }
 }
 

@@ -1,3 +1,4 @@
+import ./block { Block }
 import ./braces { Brace, End }
 import ./draft { Draft }
 import ./fixtures {
@@ -129,15 +130,23 @@ test "a brace bears on the first of the nearest things to be called" (
   unbraced = Plan.of(drafted(heap(drops).pieces, straps: used))
   for piece in unbraced.load.pieces {
     for side in Way.all {
-      strut = braces.measured(unbraced.load, unbraced.runs(), piece, side) else continue
+      measured = braces.measured(unbraced.load, unbraced.runs(), piece, side, 120)
+      reach = measured.reach() else continue
 
       // It's only a brace that isn't idle that keeps its end from being overtaken.
-      plan = Plan.of(Draft { ..unbraced.to_draft(), braces: [strut.brace()], longest_brace: 120 })
-      calls = if strut.fits(120) { loading_calls(plan) } else { one_by_one(plan) }
-      rivals = calls.map(call => as_near_as(strut, call)).filter(ends => not ends.is_empty())
+      plan = Plan.of(Draft {
+        ..unbraced.to_draft(),
+        braces: [brace(piece.id(), side)],
+        longest_brace: 120,
+      })
+
+      calls = if measured is :holds(_) { loading_calls(plan) } else { one_by_one(plan) }
+      rivals = calls
+        .map(call => ends_at(call, piece.block, side, reach.length))
+        .filter(ends => not ends.is_empty())
       first =
         rivals.first_where(ends => ends[0] is :strap(_)) else (rivals.first() else [End.wall(side)])
-      expect first.has(strut.end)
+      expect first.has(reach.end)
     }
   }
 }
@@ -146,19 +155,18 @@ fn one_by_one(plan: Plan) -> List<Call> {
   strap_calls.with_straps(plan.load.pieces.map(Batch.of), plan.runs())
 }
 
-// What the call puts in that the strut could bear on just as well.
-fn as_near_as(strut: Strut, call: Call) -> List<End> {
-  (block, side) = (strut.piece.block, strut.side)
+// What the call puts in that a brace of this length could bear on, from this side of the block.
+fn ends_at(call: Call, block: Block, side: Way, length: Int) -> List<End> {
   if call is :load(batch) {
     return batch.pieces
       .filter(other => gaps.faces(other.block, block, side))
-      .filter(other => gaps.gap_to_case(other.block, block, side) == strut.length)
+      .filter(other => gaps.gap_to_case(other.block, block, side) == length)
       .map(other => End.case(other))
   }
 
   if call is :strap(run, _) and block.up.surrounds(run.strap.rail.height) {
-    is_behind = side == :door and run.seam == block.along.to + strut.length
-    is_ahead = side == :nose and run.seam == block.along.from - strut.length
+    is_behind = side == :door and run.seam == block.along.to + length
+    is_ahead = side == :nose and run.seam == block.along.from - length
     if is_behind or (is_ahead and run.seam == run.anchor) { return [:strap(run)] }
   }
 
@@ -244,7 +252,7 @@ fn keeps_every_rule(plan: Plan, order: [List<Piece>]) -> Bool {
 
   calls = strap_calls.with_straps(order.flat_map(it => it).map(Batch.of), plan.runs())
   plan.struts().all(strut => {
-    rivals = calls.flat_map(call => as_near_as(strut, call))
+    rivals = calls.flat_map(call => ends_at(call, strut.piece.block, strut.side, strut.length))
     match strut.end {
       :wall(_) => true
       :strap(_) => rivals.first_where(it => it is :strap(_)) == strut.end

@@ -2,7 +2,7 @@
 import ./axles
 import ./balance
 import ./block { Block }
-import ./braces { Brace, Strut }
+import ./braces { Brace, Idle, Strut }
 import ./burial { Burial }
 import ./cases { Case }
 import ./load { Load }
@@ -31,7 +31,7 @@ pub data Survey {
   runs: List<Run>,
   fouled: List<Strap>,
   struts: List<Strut>,
-  idle: List<Brace>,
+  idle: List<Idle>,
   weights: axles.Weights,
   warnings: List<axles.Warning>,
 }
@@ -58,13 +58,14 @@ pub fn Survey.of(plan: Plan) -> Survey {
   }
 
   claim every brace: Brace {
-    result.idle.has(brace)
+    (any it in result.idle { it.brace() == brace })
       == (plan.braces.has(brace) and any piece in plan.load.pieces {
         piece.case.id == brace.case_id
           and braces.is_idle(plan.load, plan.runs(), piece.block, brace.side, plan.longest_brace)
       })
   }
 
+  claim every it in result.idle { plan.load.pieces.has(it.piece) }
   claim result.buried == burial.buried(plan.load, plan.cases, plan.patience)
   claim result.runs == plan.runs() and result.struts == plan.struts()
   claim result.weights == axles.weigh(plan.load)
@@ -79,7 +80,9 @@ pub fn Survey.of(plan: Plan) -> Survey {
       and (every strap in plan.straps { not words.is_fouled(strap, plan.load) })
       and words.is_within_limits(plan.load.truck, result.weights.front, result.weights.rear))
 
-  (runs, struts) = (plan.runs(), plan.struts())
+  runs = plan.runs()
+  measured = braces.each_measured(plan.load, runs, plan.braces, plan.longest_brace)
+  struts = measured.filter_map(it => it.as_strut())
   held = securing.secured(plan.load, runs, struts)
   weights = axles.weigh(plan.load)
 
@@ -108,7 +111,7 @@ pub fn Survey.of(plan: Plan) -> Survey {
     runs,
     fouled,
     struts,
-    idle: plan.braces.filter(brace => not struts.any(strut => strut.brace() == brace)),
+    idle: measured.filter_map(it => it.as_idle()),
     weights,
     warnings: axles.warnings(plan.load.truck, weights),
   }

@@ -38,6 +38,7 @@ test "a light front axle is enough to keep a truck from being ready" {
 test "an idle brace is reported, and doesn't keep a truck from being ready" {
   braces = [brace(1, :door), brace(2, :nose)]
   survey = Survey.of(Plan.of(amps_and_subs(90, [middle(2), middle(5)], braces)))
-  expect survey.idle == braces[..1] and survey.struts.map(it => it.brace()) == braces[1..]
+  expect survey.idle.map(it => it.brace()) == braces[..1]
+  expect survey.struts.map(it => it.brace()) == braces[1..]
   expect survey.is_roadworthy()
 }

@@ -326,14 +326,24 @@ pub spec fn is_nearest(load: Load, runs: [Run], end: End, block: Block, way: Way
   }
 }
 
-// Whether the strut just fills the gap to the nearest thing, which is a strap if one is as near.
-pub spec fn bears_right(strut: Strut, load: Load, runs: [Run]) -> Bool {
-  (block, side) = (strut.piece.block, strut.side)
-  is_nearest(load, runs, strut.end, block, side)
-    and strut.length == gap_to(load.truck, strut.end, block, side)
-    and (strut.end is :strap(_) or every run in runs {
-      if is_in_the_path(:strap(run), block, side) { gap_to_strap(run, block, side) > strut.length }
+// Whether this is the length of the gap to the nearest thing, which is a strap if one is as near.
+pub spec fn fills_the_gap(
+  load: Load,
+  runs: [Run],
+  end: End,
+  length: Int,
+  block: Block,
+  side: Way,
+) -> Bool {
+  is_nearest(load, runs, end, block, side)
+    and length == gap_to(load.truck, end, block, side)
+    and (end is :strap(_) or every run in runs {
+      if is_in_the_path(:strap(run), block, side) { gap_to_strap(run, block, side) > length }
     })
+}
+
+pub spec fn bears_right(strut: Strut, load: Load, runs: [Run]) -> Bool {
+  fills_the_gap(load, runs, strut.end, strut.length, strut.piece.block, strut.side)
 }
 
 // Whether this is 10 cm of the face, in one of its two directions.

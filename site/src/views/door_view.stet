@@ -1,5 +1,4 @@
 // The truck as the loaders see it, once some of the calls have been made.
-import ../drawing/bars
 import ../drawing/frame { Area }
 import ../drawing/perspective { Eye, Face }
 import ../rules/block { Block, Span }
@@ -48,7 +47,7 @@ fn sights_of(call: Call, at: Size, truck: Truck) -> List<Sight> {
     :hook(run) | :strap(run, _) => [
       Sight { at, block: at_rail(truck, run.strap.rail, Span { from: run.seam, to: run.seam }) },
     ]
-    :brace(it) => [Sight { at, block: bars.working(it.strut) }]
+    :brace(it) => [Sight { at, block: it.strut.path }]
     :no_place(_) => []
   }
 }

@@ -16,7 +16,7 @@ pub view Drawing(angle: Angle) {
     angle,
     carry.shown.load,
     carry.report.runs,
-    carry.report.struts.map(strut => bars.working(strut)),
+    carry.report.struts.map(strut => strut.path),
   )
 
   <svg
@@ -67,10 +67,10 @@ view Marks(angle: Angle) {
       <LooseMark angle={angle} truck={load.truck} loose={loose}/>
     }
     for strut in report.struts key (strut.piece.id(), strut.side) {
-      <BraceShape angle={angle} truck={load.truck} bar={bars.working(strut)}/>
+      <BraceShape angle={angle} truck={load.truck} bar={strut.path}/>
     }
-    for brace in report.idle key (brace.case_id, brace.side) {
-      <BraceShape angle={angle} truck={load.truck} bar={bars.idle(load, brace)} is_idle/>
+    for brace in report.idle key (brace.piece.id(), brace.side) {
+      <BraceShape angle={angle} truck={load.truck} bar={bars.idle(brace)} is_idle/>
     }
     for run in report.runs key (run.strap.slot, run.strap.rail) {
       <StrapShape angle={angle} truck={load.truck} run={run}/>

@@ -74,9 +74,9 @@ view Selection(case: Case) {
 view Bracer(piece: Piece, side: Way) {
   plan = carry.shown
   brace = Brace { case_id: piece.id(), side }
-  strut = braces.measured(plan.load, carry.report.runs, piece, side)
-  is_idle = not (strut is some(it) and it.fits(plan.longest_brace))
-  gap = wording.gap(strut, plan.longest_brace)
+  measured = braces.measured(plan.load, carry.report.runs, piece, side, plan.longest_brace)
+  is_idle = measured is :idle(_)
+  gap = wording.gap(measured)
 
   <button
     class="small"
@@ -84,7 +84,7 @@ view Bracer(piece: Piece, side: Way) {
     aria-label="Brace the {side.side}"
     aria-describedby="gap-{side.name}"
     aria-pressed={plan.braces.has(brace)}
-    data-tip={strut.map(it => "It reaches to {wording.end_name(it.end)}")}
+    data-tip={measured.reach().map(it => "It reaches to {wording.end_name(it.end)}")}
     on.click={handling.toggle_brace(brace)}
   >
     "Brace the {side.side}"

@@ -57,8 +57,8 @@ view Cautions() {
     if not report.buried.is_empty() {
       <li><b>"Buried too deep: "</b>{all_names(report.buried.map(it => it.case))}</li>
     }
-    for brace in report.idle key (brace.case_id, brace.side) {
-      <li>{wording.idle(brace, session.current, report.runs)}</li>
+    for brace in report.idle key (brace.piece.id(), brace.side) {
+      <li>{wording.idle(brace)}</li>
     }
     if not namesakes.is_empty() {
       <li><b>"Same name on several cases: "</b>{all_names(namesakes)}</li>
@@ -95,17 +95,12 @@ view TierMap(level: Int, tier: [Piece], calls: [Call]) {
       }
       for at, call in calls key at {
         if call is :brace(it) and tier.has(it.strut.piece) {
-          <BraceShape angle={:top} truck={truck} bar={bars.working(it.strut)}/>
+          <BraceShape angle={:top} truck={truck} bar={it.strut.path}/>
         }
       }
-      for brace in session.report.idle key (brace.case_id, brace.side) {
-        if tier.any(piece => piece.id() == brace.case_id) {
-          <BraceShape
-            angle={:top}
-            truck={truck}
-            bar={bars.idle(session.current.load, brace)}
-            is_idle
-          />
+      for brace in session.report.idle key (brace.piece.id(), brace.side) {
+        if tier.has(brace.piece) {
+          <BraceShape angle={:top} truck={truck} bar={bars.idle(brace)} is_idle/>
         }
       }
     </svg>

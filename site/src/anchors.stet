@@ -1,7 +1,6 @@
 // Putting straps in the wall's anchor slots, and taking them out.
-import ./rules/braces { Strut }
 import ./rules/straps { Rail, Slot, Strap }
-import ./rules/strapping { Tackle }
+import ./rules/strapping
 import ./session
 import ./wording
 
@@ -37,16 +36,7 @@ pub fn straps_in(anchor: Anchor) -> List<Strap> {
 pub fn straps_for(anchor: Anchor) -> List<Strap> {
   if anchor.rail is some(rail) { return [Strap { slot: anchor.slot, rail }] }
   present = straps_in(anchor)
-  if not present.is_empty() { return present }
-  struts = struts_with(straps.on_each_rail(anchor.slot))
-  strapping.useful_at(session.current.load, struts, anchor.slot).map(run => run.strap)
-}
-
-// The braces as they would lie if these straps were added.
-pub fn struts_with(added: [Strap]) -> List<Strut> {
-  plan = session.current
-  runs = straps.runs(plan.load, plan.straps + added)
-  braces.struts(plan.load, runs, plan.braces, plan.longest_brace)
+  if present.is_empty() { strapping.useful_at(session.current, anchor.slot) } else { present }
 }
 
 pub fn toggle(anchor: Anchor) {
@@ -69,8 +59,7 @@ pub fn toggle(anchor: Anchor) {
 
 pub fn strap_all() {
   plan = session.current
-  placed = Tackle { straps: plan.straps, braces: plan.braces }
-  chosen = strapping.enough_for(plan.load, plan.longest_brace, placed: placed)
+  chosen = strapping.enough_for(plan.load, plan.longest_brace, placed: plan.tackle())
   session.change(draft => (draft.straps, draft.braces) = (chosen.straps, chosen.braces))
   loose = session.report.loose.map(it => it.piece.case)
   if not loose.is_empty() {

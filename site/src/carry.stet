@@ -47,7 +47,7 @@ pub live outcome: Outcome? = try_out(try @hand, try @corner)
 
 // The plan as it would be after the drop, so that the checks follow the pointer.
 pub live shown = if @outcome is some(:fits(load)) {
-  session.current.repacked(load, session.current.straps, session.current.braces)
+  session.current.repacked(load, session.current.tackle())
 } else {
   session.current
 }

@@ -9,6 +9,7 @@ import ./plan { Plan }
 import ./rows { Bay }
 import ./strapping
 import ./survey { Survey }
+import ./tackle { Tackle }
 import ./truck { Truck }
 import ./words
 
@@ -34,7 +35,7 @@ pub data Attempt { load: Load, marks: Marks }
 
 pub fn attempt(plan: Plan, style: Style) -> Attempt {
   load = in_rows(plan, style)
-  survey = Survey.of(plan.repacked(load, strapping.plenty_for(load).map(run => run.strap), []))
+  survey = Survey.of(plan.repacked(load, Tackle { straps: strapping.plenty_for(load) }))
   marks: Marks = (
     survey.dock.size,
     survey.loose.size,
@@ -55,8 +56,7 @@ pub fn finish(plan: Plan, attempts: [Attempt]) -> Plan {
 
   best = attempts.min_by(it => it.marks) else return plan
   load = with_leftovers(best.load, plan.cases)
-  tackle = strapping.enough_for(load, plan.longest_brace)
-  packed = plan.repacked(load, tackle.straps, tackle.braces)
+  packed = plan.repacked(load, strapping.enough_for(load, plan.longest_brace))
   if packed.load.pieces.any(piece => outweighs_its_bases(piece, packed.load.pieces)) {
     panic("neither a row nor a leftover is stacked on something lighter")
   }

@@ -5,6 +5,7 @@ import ./draft { Draft, Patience }
 import ./load { Load }
 import ./piece { Piece }
 import ./straps { Run, Strap }
+import ./tackle { Tackle }
 import ./ways { Way }
 import ./words
 
@@ -144,17 +145,18 @@ pub fn Plan.to_draft(self) -> Draft {
   entered
 }
 
-pub fn Plan.repacked(self, load: Load, used: [Strap], braced: [Brace]) -> Plan {
+pub fn Plan.repacked(self, load: Load, used: Tackle) -> Plan {
   claim result.cases == @cases and result.load.truck == @load.truck
   claim result.title == @title and result.patience == @patience
   claim result.longest_brace == @longest_brace
   claim every brace: Brace {
-    result.braces.has(brace) == (braced.has(brace) and words.is_aboard(result.load, brace.case_id))
+    result.braces.has(brace)
+      == (used.braces.has(brace) and words.is_aboard(result.load, brace.case_id))
   }
 
   claim every strap: Strap {
     result.straps.has(strap)
-      == (used.has(strap) and words.anchor_of(strap, @load.truck) <= @load.truck.length)
+      == (used.straps.has(strap) and words.anchor_of(strap, @load.truck) <= @load.truck.length)
   }
 
   claim if load.truck == @load.truck
@@ -163,7 +165,7 @@ pub fn Plan.repacked(self, load: Load, used: [Strap], braced: [Brace]) -> Plan {
     every piece: Piece { result.load.pieces.has(piece) == load.pieces.has(piece) }
   }
 
-  var entered = Draft { ..@to_draft(), straps: used, braces: braced }
+  var entered = Draft { ..@to_draft(), straps: used.straps, braces: used.braces }
   entered.arrange(load.pieces)
   prove if load.pieces.all(piece => @cases.has(piece.case)) {
     every piece: Piece { entered.places(piece) == load.pieces.has(piece) }
@@ -183,6 +185,8 @@ pub fn Plan.dock(self) -> List<Case> {
 
   @cases.filter(case => not @load.pieces.any(piece => piece.case.id == case.id))
 }
+
+pub fn Plan.tackle(self) -> Tackle { Tackle { straps: @straps, braces: @braces } }
 
 pub fn Plan.runs(self) -> List<Run> {
   claim every run in result { @straps.has(run.strap) and words.is_led_right(run, @load) }
@@ -209,4 +213,9 @@ pub fn Plan.struts(self) -> List<Strut> {
   }
 
   braces.struts(@load, @runs(), @braces, @longest_brace)
+}
+
+// The braces that wouldn't be idle, if these straps were added.
+pub fn Plan.struts_with(self, added: [Strap]) -> List<Strut> {
+  @tackle().plus(Tackle { straps: added }).struts(@load, @longest_brace)
 }

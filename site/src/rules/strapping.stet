@@ -2,38 +2,40 @@
 import ./braces { Brace, Longest, Strut }
 import ./load { Load }
 import ./piece { Piece }
+import ./plan { Plan }
 import ./straps { Run, Slot, Strap }
-import ./thinning { Fit, Goal }
+import ./tackle { Tackle }
+import ./thinning { Goal }
 import ./ways { Way }
 import ./words
 
-// The pieces that a strap is up against, directly or through their braces.
+part proofs/strapping
+
+// The pieces that a strap is against, directly or through their braces.
 pub fn touched(load: Load, struts: [Strut], run: Run) -> List<Piece> {
   braced = struts.filter(strut => strut.end == :strap(run)).map(strut => strut.piece)
   load.pieces.filter(piece => run.touches(piece.block) or braced.has(piece))
 }
 
-// Those of the straps that are up against something.
+// Those of the straps that are against a case.
 fn useful(load: Load, struts: [Strut], tried: [Run]) -> List<Run> {
+  proved require every strut in struts { load.pieces.has(strut.piece) }
   claim every run: Run {
     result.has(run) == (tried.has(run) and words.is_against_a_case(run, load, struts))
   }
 
-  tried.filter(run => {
-    load.pieces.any(piece => run.touches(piece.block)) or struts.any(it => it.end == :strap(run))
-  })
+  tried.filter(run => not touched(load, struts, run).is_empty())
 }
 
-// A strap on each of a slot's rails where it would be up against something. The struts are as they
-// would be with a strap on all three.
-pub fn useful_at(load: Load, struts: [Strut], slot: Slot) -> List<Run> {
-  useful(load, struts, straps.runs(load, straps.on_each_rail(slot)))
+// A strap on each of a slot's rails where it would be against a case, if all three were added.
+pub fn useful_at(plan: Plan, slot: Slot) -> List<Strap> {
+  added = straps.on_each_rail(slot)
+  useful(plan.load, plan.struts_with(added), straps.runs(plan.load, added)).map(run => run.strap)
 }
-
-pub data Tackle { straps: List<Strap> = [], braces: List<Brace> = [] }
 
 // Keeps what was `placed` and is of use, and adds enough to secure all that a strap in every slot
-// and a brace on every side would, with none to spare.
+// and a brace on every side would. Nothing is spare when it's added. But an added strap can take
+// over a brace from a placed one, which then goes, and that may leave the added one spare.
 pub fn enough_for(load: Load, longest: Longest, placed: Tackle = Tackle {}) -> Tackle {
   // A strap that's there already stays if it stops a case, and no strap is left against none.
   claim every strap in placed.straps {
@@ -42,36 +44,25 @@ pub fn enough_for(load: Load, longest: Longest, placed: Tackle = Tackle {}) -> T
 
   claim every strap in result.straps {
     words.stops_a_case(strap, load)
-      or bears_a_brace(strap, load, straps.runs(load, result.straps), result.braces, longest)
+      or bears_a_brace(strap, load, result.runs(load), result.braces, longest)
   }
 
   // A brace that's there already stays just when it doesn't end up idle.
   claim every brace in placed.braces {
     every piece in load.pieces {
       if piece.case.id == brace.case_id {
-        result.braces.has(brace) != braces.is_idle(
-          load,
-          straps.runs(load, result.straps),
-          piece.block,
-          brace.side,
-          longest,
-        )
+        result.braces.has(brace)
+          != braces.is_idle(load, result.runs(load), piece.block, brace.side, longest)
       }
     }
   }
 
-  all = completed(load, longest, Tackle { ..placed, straps: against_cases(load, longest, placed) })
-  chosen = against_cases(load, longest, all)
-  struts = braces.struts(load, straps.runs(load, chosen), all.braces, longest)
-  proof still_bear(
-    load,
-    longest,
-    straps.runs(load, all.straps),
-    straps.runs(load, chosen),
-    all.braces,
-    struts.map(strut => strut.brace()),
-  )
-  Tackle { straps: chosen, braces: struts.map(strut => strut.brace()) }
+  kept = less_unused_straps(load, longest, placed)
+  all = kept.plus(additions(load, longest, kept))
+  strapped = less_unused_straps(load, longest, all)
+  working = strapped.struts(load, longest).map(strut => strut.brace())
+  proof still_bear(load, longest, all.runs(load), strapped.runs(load), all.braces, working)
+  Tackle { ..strapped, braces: working }
 }
 
 // Whether one of the braces bears on this strap, and isn't idle.
@@ -84,103 +75,50 @@ spec fn bears_a_brace(strap: Strap, load: Load, runs: [Run], all: [Brace], longe
   }
 }
 
-// Taking other straps away leaves a brace on its own strap.
-proof fn still_bear(
-  load: Load,
-  longest: Int,
-  runs: [Run],
-  fewer: [Run],
-  all: [Brace],
-  working: [Brace],
-) {
-  require every run in fewer { runs.has(run) }
-  require every run in runs {
-    if fewer.any(it => it.strap == run.strap) { fewer.has(run) }
-  }
-
-  require every brace in all {
-    every piece in load.pieces {
-      if piece.case.id == brace.case_id
-          and not braces.is_idle(load, fewer, piece.block, brace.side, longest) {
-        working.has(brace)
-      }
-    }
-  }
-
-  claim every run in fewer {
-    if bears_a_brace(run.strap, load, runs, all, longest) {
-      bears_a_brace(run.strap, load, fewer, working, longest)
-    }
-  }
-
-  prove every strut: Strut {
-    if braces.is_working(strut, load, runs, longest)
-        and strut.end is :strap(run)
-        and fewer.has(run) {
-      braces.is_working(strut, load, fewer, longest)
-        and not braces.is_idle(load, fewer, strut.piece.block, strut.side, longest)
-    }
-  }
-}
-
-// Those of the straps that are against a case.
-fn against_cases(load: Load, longest: Longest, tackle: Tackle) -> List<Strap> {
+// Drops the straps that are against no case.
+fn less_unused_straps(load: Load, longest: Longest, tackle: Tackle) -> Tackle {
+  claim result.braces == tackle.braces
   claim every strap in tackle.straps {
-    if words.stops_a_case(strap, load) { result.has(strap) }
+    if words.stops_a_case(strap, load) { result.straps.has(strap) }
   }
 
-  claim every strap in result {
+  claim every strap in result.straps {
     tackle.straps.has(strap) and not words.is_fouled(strap, load)
   }
 
-  claim every strap in result {
+  claim every strap in result.straps {
     words.stops_a_case(strap, load)
-      or bears_a_brace(strap, load, straps.runs(load, tackle.straps), tackle.braces, longest)
+      or bears_a_brace(strap, load, tackle.runs(load), tackle.braces, longest)
   }
 
-  runs = straps.runs(load, tackle.straps)
-  struts = braces.struts(load, runs, tackle.braces, longest)
-  useful(load, struts, runs).map(run => run.strap)
-}
-
-fn completed(load: Load, longest: Longest, kept: Tackle) -> Tackle {
-  claim every strap in kept.straps { result.straps.has(strap) }
-  claim every brace in kept.braces { result.braces.has(brace) }
-
-  extra =
-    additions(load, longest, Fit { runs: straps.runs(load, kept.straps), braces: kept.braces })
-  Tackle {
-    straps: kept.straps + extra.runs.map(run => run.strap),
-    braces: kept.braces + extra.braces,
-  }
+  used = useful(load, tackle.struts(load, longest), tackle.runs(load))
+  Tackle { ..tackle, straps: used.map(run => run.strap) }
 }
 
 // It begins with a strap in every slot and a brace on every side, and takes each away if the rest
 // can do without it. The braces go first, so none is left where straps can do the job.
-fn additions(load: Load, longest: Longest, kept: Fit) -> Fit {
-  most = Fit {
-    runs: straps.runs(load, straps.slots(load.truck).flat_map(slot => straps.on_each_rail(slot))),
+fn additions(load: Load, longest: Longest, kept: Tackle) -> Tackle {
+  most = Tackle {
+    straps: straps.in_every_slot(load.truck),
     braces: load.pieces.flat_map(piece => Way.all.map(side => Brace { case_id: piece.id(), side })),
   }
 
   goal = Goal.of(load, longest, kept, most)
-  if goal.is_met_with(Fit {}) { return Fit {} }
+  if goal.is_met_with(Tackle {}) { return Tackle {} }
 
   added =
-    goal.needed_braces(Fit { ..most, braces: most.braces.filter(it => not kept.braces.has(it)) })
-  struts = braces.struts(load, most.runs, kept.braces + added, longest)
+    goal.needed_braces(Tackle { ..most, braces: most.braces.filter(it => not kept.braces.has(it)) })
+  borne_on = Tackle { ..most, braces: kept.braces + added }.struts(load, longest)
+    .filter_map(strut => if strut.end is :strap(run) { run.strap } else { none })
   plenty = plenty_for(load)
-  borne_on =
-    most.runs.filter(run => not plenty.has(run) and struts.any(it => it.end == :strap(run)))
-  goal.thinned(Fit {
-    runs: (plenty + borne_on).filter(run => not kept.runs.has(run)),
-    braces: added,
-  })
+  tried = plenty + most.straps.filter(it => borne_on.has(it) and not plenty.has(it))
+  goal.thinned(Tackle { straps: tried.filter(it => not kept.straps.has(it)), braces: added })
 }
 
 // A strap wherever one could help without a brace.
-pub fn plenty_for(load: Load) -> List<Run> {
-  without_doubles(load, straps.slots(load.truck).flat_map(slot => useful_at(load, [], slot)))
+pub fn plenty_for(load: Load) -> List<Strap> {
+  runs = useful(load, [], straps.runs(load, straps.in_every_slot(load.truck)))
+  without_doubles(load, runs).map(run => run.strap)
 }
 
 // Several slots often lead to the same seam. This keeps the last that wraps round the row, since

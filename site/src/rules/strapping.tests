@@ -3,7 +3,6 @@ import ./fixtures {
   Drop, Gear, NearSlot, Parked, brace, crate, drafted, heap, ids, loaded, low, middle, mixed_gear,
   put, straps_at, uneven_rows,
 }
-import ./plan { Plan }
 import ./straps { Rail }
 import ./securing
 
@@ -99,7 +98,7 @@ fn check_choice(load: Load, longest: Longest, placed: Tackle) {
 
   // A strap that was against a case goes only if it would now be against none.
   for run in held.filter(it => not plan.straps.has(it.strap)) {
-    put_back = plan.repacked(load, plan.straps + [run.strap], plan.braces)
+    put_back = plan.repacked(load, plan.tackle().plus(Tackle { straps: [run.strap] }))
     expect touched(load, put_back.struts(), run).is_empty()
   }
 
@@ -107,7 +106,7 @@ fn check_choice(load: Load, longest: Longest, placed: Tackle) {
   expect plan.struts().size == plan.braces.size
   expect plan.runs().count(run => not touched(load, plan.struts(), run).is_empty())
     == plan.straps.size
-  again = enough_for(load, longest, placed: Tackle { straps: plan.straps, braces: plan.braces })
+  again = enough_for(load, longest, placed: plan.tackle())
   expect planned(load, longest, again) == plan
 }
 

@@ -31,6 +31,8 @@ pub fn slots(truck: Truck) -> List<Slot> {
 
 pub fn on_each_rail(slot: Slot) -> List<Strap> { Rail.all.map(rail => Strap { slot, rail }) }
 
+pub fn in_every_slot(truck: Truck) -> List<Strap> { slots(truck).flat_map(on_each_rail) }
+
 pub fn Strap.anchor(self, truck: Truck) -> Int { @slot * truck.slot_spacing }
 
 // Leads the strap back to the first line across the truck that no case straddles at its height.

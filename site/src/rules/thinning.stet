@@ -4,39 +4,49 @@ import ./braces { Brace, Longest, Strut }
 import ./load { Load }
 import ./piece { Piece }
 import ./securing
-import ./straps { Run }
+import ./straps { Run, Strap }
+import ./tackle { Tackle }
 import ./truck { Truck }
 import ./ways { Way }
 
-// The straps, as they lie, and the braces that are in a load.
-pub data Fit { runs: List<Run> = [], braces: List<Brace> = [] }
-
-// The `wanted` pieces have to stay secured, and what's `kept` is never taken away.
-pub type Goal { load: Load, longest: Longest, kept: Fit, wanted: List<Piece>, has_outsiders: Bool }
+// The `wanted` pieces have to stay secured, and what's `kept` is never taken away. `lines` has how
+// each strap lies, since that's the same in every trial and is slow to find.
+pub type Goal {
+  load: Load,
+  longest: Longest,
+  kept: Tackle,
+  lines: Map<Strap, Run>,
+  wanted: List<Piece>,
+  has_outsiders: Bool,
+}
   claim every piece in @wanted { @load.pieces.has(piece) }
 
-// The goal is to secure all that `most` would.
-pub fn Goal.of(load: Load, longest: Longest, kept: Fit, most: Fit) -> Goal {
-  struts = braces.struts(load, most.runs, most.braces, longest)
-  wanted = securing.secured(load, most.runs, struts)
+// The goal is to secure all that `most` would, which has every strap that may be tried or kept.
+pub fn Goal.of(load: Load, longest: Longest, kept: Tackle, most: Tackle) -> Goal {
+  runs = most.runs(load)
+  struts = braces.struts(load, runs, most.braces, longest)
+  wanted = securing.secured(load, runs, struts)
 
   // Without a strap in its way, a brace may reach a case that nothing else stops. Such an outsider
   // isn't wanted, but it can help to hold those that are.
   has_outsiders = wanted.size < load.pieces.size and {
     reaching = braces.struts(load, [], most.braces, longest)
-    securing.secured(load, most.runs, struts + reaching).size > wanted.size
+    securing.secured(load, runs, struts + reaching).size > wanted.size
   }
 
-  Goal { load, longest, kept, wanted, has_outsiders }
+  Goal { load, longest, kept, lines: Map.of(runs, run => (run.strap, run)), wanted, has_outsiders }
 }
+
+fn Goal.runs(self, used: [Strap]) -> List<Run> { used.filter_map(strap => @lines.get(strap)) }
 
 fn Goal.struts(self, runs: [Run], braced: [Brace]) -> List<Strut> {
   braces.struts(@load, runs, braced, @longest)
 }
 
-pub fn Goal.is_met_with(self, extra: Fit) -> Bool {
-  runs = @kept.runs + extra.runs
-  struts = @struts(runs, @kept.braces + extra.braces)
+pub fn Goal.is_met_with(self, extra: Tackle) -> Bool {
+  all = @kept.plus(extra)
+  runs = @runs(all.straps)
+  struts = @struts(runs, all.braces)
   if securing.still_held(@load, runs, struts, @wanted).size == @wanted.size { return true }
   if not @has_outsiders { return false }
   secured = securing.secured(@load, runs, struts)
@@ -45,30 +55,31 @@ pub fn Goal.is_met_with(self, extra: Fit) -> Bool {
 
 // Taking a strap away can turn a brace on to something else, and leave another with nothing to do.
 // So this goes round until there's nothing to spare.
-pub fn Goal.thinned(self, extra: Fit) -> Fit {
+pub fn Goal.thinned(self, extra: Tackle) -> Tackle {
   var left = copy extra
   loop {
-    runs = @needed_straps(left)
-    if runs.size == left.runs.size { return left }
-    left = Fit { runs, braces: @needed_braces(Fit { ..left, runs }) }
+    needed = @needed_straps(left)
+    if needed.size == left.straps.size { return left }
+    left = Tackle { straps: needed, braces: @needed_braces(Tackle { ..left, straps: needed }) }
   }
 }
 
 // The straight and the high ones are tried first, which leaves straps that pull tight and are easy
 // to reach.
-fn Goal.needed_straps(self, extra: Fit) -> List<Run> {
+fn Goal.needed_straps(self, extra: Tackle) -> List<Strap> {
   var left = copy extra
-  for run in extra.runs.sorted_by(it => (it.anchor < it.seam, -it.strap.rail.height, it.anchor)) {
-    others = Fit { ..left, runs: left.runs.filter(it => it != run) }
+  runs = @runs(extra.straps)
+  for run in runs.sorted_by(it => (it.anchor < it.seam, -it.strap.rail.height, it.anchor)) {
+    others = Tackle { ..left, straps: left.straps.filter(it => it != run.strap) }
     if @is_met_with(others) { left = others }
   }
 
-  left.runs
+  left.straps
 }
 
 // A brace between two cases is tried last, since it may do the work of two others.
-pub fn Goal.needed_braces(self, extra: Fit) -> List<Brace> {
-  runs = @kept.runs + extra.runs
+pub fn Goal.needed_braces(self, extra: Tackle) -> List<Brace> {
+  runs = @runs(@kept.straps + extra.straps)
   tried = @struts(runs, extra.braces)
   var struts = @struts(runs, @kept.braces) + tried
   secured = securing.secured(@load, runs, struts)

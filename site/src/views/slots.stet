@@ -66,7 +66,7 @@ live aimed_runs =
 live aimed_pieces = touched_by(@aimed_runs)
 
 fn touched_by(runs: [Run]) -> List<Piece> {
-  (load, struts) = (session.current.load, anchors.struts_with(runs.map(run => run.strap)))
+  (load, struts) = (session.current.load, session.current.struts_with(runs.map(run => run.strap)))
   touched = runs.flat_map(run => strapping.touched(load, struts, run))
   load.pieces.filter(piece => touched.has(piece))
 }

@@ -1,7 +1,7 @@
 // A load is a truck with pieces in it, arranged in a way that can really be built.
 import ./block { Block }
 import ./order
-import ./piece { Corner, Piece }
+import ./piece { Piece }
 import ./truck { Truck }
 import ./words
 
@@ -17,7 +17,8 @@ pub type Refusal =
   | unsteady(Text)
   | no_order
 
-// The pieces are in the order in which they would be loaded one by one.
+// The pieces are in the order in which they would be loaded one by one. That isn't the order of the
+// calls, where like cases go in together. What the crew is promised is in calls.stet.
 pub type Load { pub readonly truck: Truck, pub readonly pieces: List<Piece> }
   // Each piece comes after anything that it rests on, and anything that it would block.
   claim every later in 0..@pieces.size {
@@ -40,21 +41,6 @@ pub type Load { pub readonly truck: Truck, pub readonly pieces: List<Piece> }
     }
   }
 
-// Nobody is told to put a case on thin air. One that's off the floor has a lid under it by then.
-pub proof fn nothing_floats(load: Load, at: Size) {
-  require at < load.pieces.size and load.pieces[at].block.up.from > 0
-  claim any earlier in 0..at { load.pieces[at].block.rests_on(load.pieces[earlier].block) }
-}
-
-// Whatever blocking is taken to mean, each piece can be carried straight in from the door, at the
-// height where it will stand, without meeting any that went in before it.
-pub proof fn the_way_in_is_clear(load: Load, at: Size, still_to_go: Size) {
-  require at < load.pieces.size
-  claim every earlier in 0..at {
-    not words.runs_into(load.pieces[at].block, still_to_go, 0, load.pieces[earlier].block)
-  }
-}
-
 pub fn Load.empty(truck: Truck) -> Load {
   claim result.truck == truck and result.pieces.is_empty()
 
@@ -67,7 +53,7 @@ pub spec fn is_sound(truck: Truck, pieces: [Piece]) -> Bool {
 }
 
 // Whether these are some of the load's pieces, each once and with all that it rests on.
-spec fn is_part_of(whole: Load, pieces: [Piece]) -> Bool {
+pub spec fn is_part_of(whole: Load, pieces: [Piece]) -> Bool {
   pieces.all_distinct(it => it.case.id) and every piece in pieces {
     whole.pieces.has(piece) and every under in whole.pieces {
       if words.rests_on(piece.block, under.block) { pieces.has(under) }
@@ -112,150 +98,6 @@ pub fn Load.of(truck: Truck, pieces: [Piece]) -> Load {
   }
 
   Load { truck, pieces: loaded }
-}
-
-// Whether the load has all of `kept` and nothing but some of `pieces`, with none in the air.
-spec fn is_between(kept: [Piece], load: Load, pieces: [Piece]) -> Bool {
-  words.is_settled(load)
-    and (every piece in kept { load.pieces.has(piece) })
-    and every piece in load.pieces { pieces.has(piece) }
-}
-
-// Keeps as many of the pieces as can still stand, for when something has changed. One that's just
-// above the highest lid under it comes down on to that, with all that it carries. Of two that
-// collide, the lower stays, or else the one that's listed first.
-pub fn Load.salvaged(truck: Truck, pieces: [Piece]) -> Load {
-  claim result.truck == truck and words.is_settled(result)
-  claim every piece in result.pieces {
-    any given in pieces { words.is_where_it_was(piece, given, pieces, result.pieces) }
-  }
-
-  // A sound arrangement with nothing in the air is kept whole.
-  claim every whole: Load {
-    if whole.truck == truck and is_between(pieces, whole, pieces) {
-      every piece: Piece { result.pieces.has(piece) == pieces.has(piece) }
-    }
-  }
-
-  // From any other, no piece is left out without need: there's no load that has all those that were
-  // kept, and more of the pieces besides.
-  claim every larger: Load {
-    if larger.truck == truck and is_between(result.pieces, larger, pieces) {
-      every piece in larger.pieces { result.pieces.has(piece) }
-    }
-  }
-
-  as_given: Load? = Load.of(truck, pieces) catch _ { none }
-  if as_given is some(all) and not all.pieces.any(it => hangs(it.block, all.pieces)) { return all }
-
-  // Otherwise they go in one at a time, from the floor up.
-  var load = Load.empty(truck)
-
-  // Those that have been kept, as they were before any came down.
-  var stayed = List<Piece>()
-  rising = pieces.sorted_by(it => it.block.up.from)
-  for at, piece in rising {
-    invariant load.truck == truck and words.is_settled(load)
-    invariant every given in stayed { pieces.has(given) and given.block.up.from >= 0 }
-    invariant come_from(load.pieces, rising[..at], pieces)
-
-    invariant every larger: Load {
-      if larger.truck == truck and is_between(load.pieces, larger, pieces) {
-        every tried in rising[..at] {
-          if larger.pieces.has(tried) { load.pieces.has(tried) }
-        }
-      }
-    }
-
-    invariant every whole: Load {
-      if whole.truck == truck and is_between(pieces, whole, pieces) {
-        every kept in load.pieces { pieces.has(kept) }
-      }
-    }
-
-    // Nothing that's been kept is higher than this piece.
-    prove every kept in load.pieces { kept.block.up.from <= piece.block.up.from }
-
-    // Whatever it could rest on has been tried already.
-    prove every lower in pieces {
-      if lower.block.up.from < piece.block.up.from { rising[..at].has(lower) }
-    }
-
-    prove every larger: Load {
-      if larger.truck == truck
-          and is_between(load.pieces, larger, pieces)
-          and larger.pieces.has(piece)
-          and not load.pieces.has(piece) {
-        is_part_of(larger, load.pieces + [piece]) and not words.hangs(piece.block, load.pieces)
-      }
-    } by {
-      prove every lower in larger.pieces {
-        if lower.block.up.from < piece.block.up.from { load.pieces.has(lower) }
-      }
-
-      joins_a_part(larger, load, piece)
-    }
-
-    // If they could all stand as they are, so far none has had to come down.
-    prove every whole: Load {
-      if whole.truck == truck and is_between(pieces, whole, pieces) {
-        is_between(load.pieces, whole, pieces)
-          and whole.pieces.has(piece)
-          and not words.hangs(piece.block, load.pieces)
-      }
-    }
-
-    landed = set_down(piece, load, stayed) else continue
-
-    spec before = load
-    load = load.joined_by(landed) catch _ { continue }
-    proof stay_where_they_were(before.pieces, load.pieces, landed, rising, at, pieces)
-    prove every kept in before.pieces { load.pieces.has(kept) }
-    prove every kept in load.pieces { before.pieces.has(kept) or kept == landed }
-    stayed.push(piece)
-  }
-
-  load
-}
-
-fn Load.joined_by(self, piece: Piece) -> Load {
-  proved require words.is_settled(self) and not words.hangs(piece.block, @pieces)
-  claim if succeeds { result.truck == @truck and words.is_settled(result) }
-  claim if succeeds {
-    every it: Piece { result.pieces.has(it) == (@pieces.has(it) or it == piece) }
-  }
-
-  claim every whole: Load {
-    if whole.truck == @truck and is_part_of(whole, @pieces + [piece]) { succeeds }
-  }
-
-  Load.of(@truck, (copy @pieces) + [piece])
-}
-
-fn hangs(block: Block, pieces: [Piece]) -> Bool {
-  claim result == words.hangs(block, pieces)
-
-  block.up.from != 0
-    and not pieces.any(it => it.block.up.to == block.up.from and block.shares_floor_with(it.block))
-}
-
-// The piece on the highest lid that's under it. Returns none if it's too far up to rest on any of
-// the load's pieces, either where they are or where they `were` before they came down.
-fn set_down(piece: Piece, load: Load, were: [Piece]) -> Piece? {
-  proved require every it in were { it.block.up.from >= 0 }
-  claim if not words.hangs(piece.block, load.pieces) { result == piece }
-  claim if result is some(landed) {
-    piece.block.up.from >= 0
-      and not words.hangs(landed.block, load.pieces)
-      and words.is_where_it_was(landed, piece, were, load.pieces)
-  }
-
-  block = piece.block
-  if not hangs(block, load.pieces) { return piece }
-  if not (were + load.pieces).any(it => block.rests_on(it.block)) { return none }
-  under =
-    load.pieces.filter(it => it.block.up.to < block.up.from and block.shares_floor_with(it.block))
-  piece.moved_to(Corner { ..piece.corner(), z: try under.map(it => it.block.up.to).max() })
 }
 
 pub fn Load.find(self, id: Int) -> read Piece? { @pieces.first_where(piece => piece.id() == id) }

@@ -68,14 +68,3 @@ test "the order doesn't depend on how the pieces were listed" (drops: List<Drop>
   load = heap(drops)
   expect loaded(load.pieces.reversed()) == load
 }
-
-test "what's salvaged keeps the lower of two that collide, and whatever still has a lid" {
-  pieces = [
-    put(crate(1), 0, 0, 60),
-    put(crate(2, height: 100), 30, 0),
-    put(crate(3), 200, 0, 60),
-    put(crate(4), 200, 0),
-    put(crate(5), 230, 0),
-  ]
-  expect ids(Load.salvaged(truck.box_truck, pieces).pieces) == [2, 4, 3]
-}

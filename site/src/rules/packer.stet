@@ -7,6 +7,7 @@ import ./moves
 import ./piece { Piece }
 import ./plan { Plan }
 import ./rows { Bay }
+import ./salvage
 import ./strapping
 import ./survey { Survey }
 import ./tackle { Tackle }
@@ -81,7 +82,7 @@ fn in_rows(plan: Plan, style: Style) -> Load {
     bay.pass(row)
   }
 
-  Load.salvaged(plan.load.truck, pieces)
+  salvage.salvaged(plan.load.truck, pieces)
 }
 
 // If none of the next cases can make a row, any of the others may.

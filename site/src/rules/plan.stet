@@ -4,6 +4,7 @@ import ./cases { Case }
 import ./draft { Draft, Patience }
 import ./load { Load }
 import ./piece { Piece }
+import ./salvage
 import ./straps { Run, Strap }
 import ./tackle { Tackle }
 import ./ways { Way }
@@ -77,7 +78,7 @@ pub fn Plan.of(entered: Draft) -> Plan {
     if is_on_the_wall and not kept.has(strap) { kept.push(strap) }
   }
 
-  load = Load.salvaged(entered.truck, entered.pieces())
+  load = salvage.salvaged(entered.truck, entered.pieces())
   Plan {
     title: entered.title,
     cases: entered.cases,

@@ -1,4 +1,4 @@
-// The lemmas that show that no sound arrangement is refused.
+// The lemmas that show that no sound arrangement is refused, and two checks on Load's own claims.
 part of load
 
 proof fn stands_in_a_part(whole: Load, pieces: [Piece], piece: Piece) {
@@ -26,37 +26,16 @@ proof fn has_no_less_lid(block: Block, all: [Piece], kept: [Piece]) {
   }
 }
 
-// A load that's built from the floor up never lacks what its next piece rests on.
-proof fn joins_a_part(whole: Load, begun: Load, next: Piece) {
-  require whole.pieces.has(next) and not begun.pieces.has(next)
-  require every kept in begun.pieces {
-    whole.pieces.has(kept) and kept.block.up.from <= next.block.up.from
-  }
-
-  require every lower in whole.pieces {
-    if lower.block.up.from < next.block.up.from { begun.pieces.has(lower) }
-  }
-
-  claim is_part_of(whole, begun.pieces + [next])
-  claim if words.is_settled(whole) { not words.hangs(next.block, begun.pieces) }
+// The next two show that Load's claims mean what they should of the one-by-one order. They say
+// nothing of the calls.
+pub proof fn a_lid_is_listed_first(load: Load, at: Size) {
+  require at < load.pieces.size and load.pieces[at].block.up.from > 0
+  claim any earlier in 0..at { load.pieces[at].block.rests_on(load.pieces[earlier].block) }
 }
 
-spec fn come_from(kept: [Piece], tried: [Piece], pieces: [Piece]) -> Bool {
-  every piece in kept {
-    any given in tried { words.is_where_it_was(piece, given, pieces, kept) }
+pub proof fn no_piece_is_listed_after_one_in_its_way(load: Load, at: Size, still_to_go: Size) {
+  require at < load.pieces.size
+  claim every earlier in 0..at {
+    not words.runs_into(load.pieces[at].block, still_to_go, 0, load.pieces[earlier].block)
   }
-}
-
-proof fn stay_where_they_were(
-  before: [Piece],
-  after: [Piece],
-  landed: Piece,
-  rising: [Piece],
-  at: Size,
-  pieces: [Piece],
-) {
-  require at < rising.size and come_from(before, rising[..at], pieces)
-  require words.is_where_it_was(landed, rising[at], pieces, before)
-  require every piece: Piece { after.has(piece) == (before.has(piece) or piece == landed) }
-  claim come_from(after, rising[..at + 1], pieces)
 }

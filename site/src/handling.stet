@@ -4,6 +4,7 @@ import ./rules/cases { Case, Stance }
 import ./rules/hand { Hand }
 import ./rules/moves
 import ./rules/piece { Corner, Piece }
+import ./rules/stacking
 import ./rules/ways { Way }
 import ./session
 import ./wording
@@ -43,7 +44,7 @@ pub fn roll_in(case: Case) {
 }
 
 pub fn stack(case: Case, base: Piece) {
-  spot = moves.stacked_on(pick_up(case), base)
+  spot = stacking.stacked_on(pick_up(case), base)
     else return session.refuse("{case.name} doesn't fit on {base.case.name}.")
   put_down(spot.hand, spot.corner)
 }

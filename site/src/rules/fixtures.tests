@@ -2,6 +2,7 @@
 import ./braces { Brace, Longest }
 import ./cases { Case, Centimeters, Stance }
 import ./draft { Draft }
+import ./hand { Hand }
 import ./load { Load }
 import ./piece { Corner, Piece }
 import ./straps { Rail, Slot, Strap }
@@ -185,3 +186,5 @@ pub fn racks_and_dimmer() -> Draft {
   pieces = [put(rack(2), 0, 0), put(named("Dimmer", rack(3)), 0, 80), put(rack(1), 0, 160)]
   drafted(pieces, straps: [middle(2)])
 }
+
+pub fn holding(case: Case, pieces: [Piece]) -> Hand { Hand.pick_up(loaded(pieces), case) }

@@ -1,8 +1,7 @@
 // The moves that are made with a key or a button, where there's no pointer to aim by.
 import ./aiming
-import ./block { Block, Span }
 import ./cases { Stance }
-import ./hand { Hand }
+import ./hand { Hand, Spot }
 import ./piece { Corner, Piece }
 import ./ways { Way }
 
@@ -45,8 +44,7 @@ pub fn tipped_to_fit(hand: Hand) -> Stance {
   for _ in 1..hand.held.case.poses().size {
     tried = hand.standing(tipped(held)) else break
     held = tried.held
-    _ = tried.put_down(resettled(tried)) catch _ { continue }
-    return held.stance
+    if tried.can_put_down(resettled(tried)) { return held.stance }
   }
 
   tipped(hand.held)
@@ -56,21 +54,12 @@ pub fn turned(piece: Piece) -> Stance {
   Stance { ..piece.stance, is_turned: not piece.stance.is_turned }
 }
 
-// A hand with the held case standing as it has to, and where to put it down.
-pub data Spot { hand: Hand, corner: Corner }
-
-// The held case as it is, and then in each other way that it may stand.
-fn ways_to_hold(hand: Hand) -> List<Hand> {
-  others = hand.held.case.stances().filter(stance => stance != hand.held.stance)
-  [hand] + others.filter_map(stance => hand.standing(stance))
-}
-
 pub fn rolled_in(hand: Hand) -> Spot? { rolled_in_where(hand, _ => true) }
 
 // The place nearest the nose that's wanted and can be reached from the door. The floor comes before
 // a stack, and wheels before tipping.
 pub fn rolled_in_where(hand: Hand, is_wanted: fn(Piece) -> Bool) -> Spot? {
-  ways_to_hold(hand)
+  hand.ways_to_hold()
     .filter_map(way => Spot { hand: way, corner: try deepest_place(way, is_wanted) })
     .min_by(it => {
       held = it.hand.held
@@ -93,86 +82,4 @@ fn deepest_place(hand: Hand, is_wanted: fn(Piece) -> Bool) -> Corner? {
   }
 
   stacked
-}
-
-pub fn can_stack_on(hand: Hand, base: Piece) -> Bool {
-  at_the_front_of(hand, base) is not none or anywhere_on(hand, base) is not none
-}
-
-// If the only place that's found would leave no order in which to load the cases, this gives it
-// anyway, so that putting the case down says why.
-pub fn stacked_on(hand: Hand, base: Piece) -> Spot? {
-  spot = at_the_front_of(hand, base) else return anywhere_on(hand, base)
-  _ = spot.hand.put_down(spot.corner) catch _ { return anywhere_on(hand, base) else spot }
-  spot
-}
-
-fn ways_to_stack(hand: Hand, base: Piece) -> List<Hand> {
-  if base.case.bears_nothing or hand.held.case.stays_on_floor { [] } else { ways_to_hold(hand) }
-}
-
-// A place near one of the lid's front corners, where the case may overhang.
-fn at_the_front_of(hand: Hand, base: Piece) -> Spot? {
-  for way in ways_to_stack(hand, base) {
-    for y in [base.block.across.from, base.block.across.to - way.held.block.across.size()] {
-      corner = aiming.nearest(way, base.block.along.from, y, it => {
-        way.held.moved_to(it).block.rests_on(base.block)
-      })
-
-      return Spot { hand: way, corner: corner else continue }
-    }
-  }
-
-  none
-}
-
-// A place that's wholly on the lid.
-fn anywhere_on(hand: Hand, base: Piece) -> Spot? {
-  for way in ways_to_stack(hand, base) {
-    return Spot { hand: way, corner: room_on(way, base.block) else continue }
-  }
-
-  none
-}
-
-// The place nearest the nose, and then the left wall. Wherever there's room, the case can be slid
-// until it or one of its riders meets an edge, so only those places are tried.
-fn room_on(hand: Hand, lid: Block) -> Corner? {
-  carried = hand.carried_to(Corner { x: 0, y: 0, z: lid.up.to }).map(piece => piece.block)
-  if carried.any(block => block.up.to > hand.truck.height) { return none }
-
-  others = hand.rest.map(piece => piece.block)
-  on_the_lid = others.filter(it => it.shares_floor_with(lid) and it.up.to > lid.up.to)
-  lanes = stops_on(lid, carried, others, hand.truck.width, block => block.across)
-  for x in stops_on(lid, carried, others, hand.truck.length, block => block.along) {
-    for y in lanes {
-      corner = Corner { x, y, z: lid.up.to }
-      block = hand.held.moved_to(corner).block
-      if on_the_lid.any(it => it.collides_with(block)) or not hand.fits(corner) { continue }
-      _ = hand.put_down(corner) catch _ { continue }
-      return corner
-    }
-  }
-
-  none
-}
-
-// The stops in one direction. `carried` has the held piece, which begins at 0, and then its riders.
-fn stops_on(
-  lid: Block,
-  carried: [Block],
-  others: [Block],
-  far_wall: Int,
-  span: fn(Block) -> Span,
-) -> List<Int> {
-  (first, last) = (span(lid).from, span(lid).to - span(carried[0]).size())
-  edges = others.flat_map(it => [span(it).from, span(it).to]) + [0, far_wall]
-  var found = Set<Int>()
-  for own in carried.flat_map(it => [span(it).from, span(it).to]) {
-    for edge in edges {
-      if first <= edge - own <= last { found.add(edge - own) }
-    }
-  }
-
-  found.keys().sorted()
 }

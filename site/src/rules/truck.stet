@@ -1,4 +1,5 @@
 // A box truck. Lengths are in centimeters and weights in kilograms.
+import ./block { Block, Span }
 
 pub type BoxLength = Int where 200 <= it <= 1700, "must be 200 to 1,700 cm"
 pub type BoxSide = Int where 170 <= it <= 350, "must be 170 to 350 cm"
@@ -22,6 +23,14 @@ pub data Truck {
   front: Axle,
   rear: Axle,
   gross_limit: TruckWeight,
+}
+
+pub fn Truck.inside(self) -> Block {
+  Block {
+    along: Span { from: 0, to: @length },
+    across: Span { from: 0, to: @width },
+    up: Span { from: 0, to: @height },
+  }
 }
 
 pub const van = Truck {

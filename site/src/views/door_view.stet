@@ -78,13 +78,7 @@ view SolidBrace(eye: Eye, bar: Block) {
 }
 
 view EmptyBox(eye: Eye) {
-  truck = eye.truck
-  along = Span { from: 0, to: truck.length }
-  box = Block {
-    along,
-    across: Span { from: 0, to: truck.width },
-    up: Span { from: 0, to: truck.height },
-  }
+  box = eye.truck.inside()
 
   <Outline class="nose" area={eye.section(box, 0)}/>
   for face in Face.all {
@@ -92,7 +86,7 @@ view EmptyBox(eye: Eye) {
   }
   for rail in Rail.all {
     for face in [Face.left, :right] {
-      <polygon class="track" points={eye.face(at_rail(truck, rail, along), face)}/>
+      <polygon class="track" points={eye.face(at_rail(eye.truck, rail, box.along), face)}/>
     }
   }
 }

@@ -8,8 +8,8 @@ import ../editors
 import ../handling
 import ../rules/braces { Brace }
 import ../rules/cases { Case }
-import ../rules/moves
 import ../rules/piece { Piece }
+import ../rules/stacking
 import ../rules/ways { Way }
 import ../session
 import ../wording
@@ -125,7 +125,7 @@ table arrow(way: Way) -> icons.Drawing {
 
 view Bases(case: Case) {
   hand = handling.pick_up(case)
-  bases = hand.rest.filter(base => moves.can_stack_on(hand, base))
+  bases = hand.rest.filter(base => stacking.can_stack_on(hand, base))
 
   for base in bases.reversed() key base.id() {
     <menus.MenuItem on.click={handling.stack(case, base)}>{base.case.name}</menus.MenuItem>

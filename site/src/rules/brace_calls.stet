@@ -64,31 +64,13 @@ pub fn with_braces(others: [Call], struts: [Strut]) -> List<Call> {
   calls.extend(others)
   waiting = bracings(others, struts)
   for done, bracing in waiting {
-    // Each brace that goes in leaves the rules so far as they were.
-    invariant only_adds_braces(others, calls)
-    invariant has_braces_in_their_turn(calls)
-    invariant has_braces_in_order(calls, others)
-
-    invariant every it in waiting { is_in_turn(calls, it) }
-    invariant every call in calls {
-      if call is :brace(it) { waiting[..done].has(it) }
-    }
-
-    invariant every strut: Strut { calls.count(call => call.braces(strut)) <= 1 }
-    invariant every it in waiting[..done] { calls.count(call => call.braces(it.strut)) == 1 }
+    invariant is_right_so_far(calls, others, waiting, done)
 
     if calls.any(call => call.braces(bracing.strut)) { continue }
     at = place_before(calls, bracing.second)
     spec before = calls
     calls.insert(at, :brace(bracing))
-    proof adds_one_more(others, before, calls, at, bracing)
-    prove every it in waiting { is_in_turn(calls, it) } by {
-      stays_in_turn(before, calls, at, bracing, it)
-    }
-
-    proof comes_in_its_turn(before, calls, at, bracing)
-    proof comes_in_order(others, before, calls, at, bracing)
-    proof is_called_once(before, calls, at, bracing)
+    proof stays_right(before, calls, others, waiting, done, at)
   }
 
   calls

@@ -1,6 +1,50 @@
 // The lemmas that show that putting in a brace's call keeps every rule.
 part of brace_calls
 
+// Whether these are the right calls, once the first `done` of the waiting braces are among them.
+spec fn is_right_so_far(calls: [Call], others: [Call], waiting: [Bracing], done: Size) -> Bool {
+  done <= waiting.size
+    and only_adds_braces(others, calls)
+    and has_braces_in_their_turn(calls)
+    and has_braces_in_order(calls, others)
+    and (every it in waiting { is_in_turn(calls, it) })
+    and (every call in calls {
+      if call is :brace(it) { waiting[..done].has(it) }
+    })
+    and (every strut: Strut { calls.count(call => call.braces(strut)) <= 1 })
+    and every it in waiting[..done] { calls.count(call => call.braces(it.strut)) == 1 }
+}
+
+proof fn stays_right(
+  before: [Call],
+  after: [Call],
+  others: [Call],
+  waiting: [Bracing],
+  done: Size,
+  at: Size,
+) {
+  require done < waiting.size and is_right_so_far(before, others, waiting, done)
+  require every earlier in waiting[..done] {
+    is_in_no_later(others, earlier.first, waiting[done].first)
+  }
+
+  require Call.brace(waiting[done]).braces(waiting[done].strut)
+  require every call in before { not call.braces(waiting[done].strut) }
+  require inserts(before, after, at, waiting[done])
+  require is_just_before(before, at, waiting[done].second) and before[at] is not :brace(_)
+  claim is_right_so_far(after, others, waiting, done + 1)
+
+  spec bracing = waiting[done]
+  adds_one_more(others, before, after, at, bracing)
+  prove every it in waiting { is_in_turn(after, it) } by {
+    stays_in_turn(before, after, at, bracing, it)
+  }
+
+  comes_in_its_turn(before, after, at, bracing)
+  comes_in_order(others, before, after, at, bracing)
+  is_called_once(before, after, at, bracing)
+}
+
 // Whether both ends are called, and the first is in before the second.
 spec fn is_in_turn(calls: [Call], it: Bracing) -> Bool {
   it.second is not :wall(_)

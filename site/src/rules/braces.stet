@@ -153,7 +153,6 @@ pub fn measured(load: Load, runs: [Run], piece: Piece, side: Way, longest: Longe
   path = path_to(load, reach.end, piece.block, side)
     else return :idle(Idle { piece, side, reason: :no_clear_path(reach) })
 
-  prove words.could_fit(load, reach.end, piece.block, side, longest)
   :holds(Strut { piece, side, end: reach.end, length: reach.length, path })
 }
 

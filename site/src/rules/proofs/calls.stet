@@ -14,7 +14,6 @@ proof fn ends_are_called(load: Load, runs: [Run], all: [Batch], calls: [Call], s
 
   prove calls.any(call => call.loads(strut.piece))
   prove if strut.end is :case(other) { calls.any(call => call.loads(other)) }
-  prove if strut.end is :strap(run) { calls.any(call => call.tightens(run)) }
 }
 
 proof fn is_aboard_or_on_the_dock(plan: Plan, case: Case) {

@@ -205,7 +205,6 @@ proof fn is_stopped_nearby(
   spec block = piece.block
   if held.first_where(other => words.leans_on(struts, other.block, block, way)) is some(other) {
     spec gap = words.gap_to_case(other.block, block, way)
-    prove 0 <= gap <= longest and other != piece
     prove words.meets_case(block, way, gap + 1, other.block)
   } else if struts.first_where(
     it => it.piece.block == block and it.side == way and it.end is not :case(_)

@@ -1,141 +1,190 @@
 # Tour Truck Pack
 
-A page on which a crew chief plans how the band's road cases go in the truck, and prints the loading calls. It has no server, and keeps the pack in the browser. It's written in Stet, whose pages are experimental, and has been tried only in Chromium.
+This page helps a crew chief plan how the band's road cases go in the truck. It shows the axle loads, the cases that are free to roll and those that are buried too deep. Then it prints the loading calls, which tell the crew what goes in next, and where. It has no server, and keeps the pack in the browser.
 
-    stet run --watch    # serves it at http://127.0.0.1:8080
-    stet test           # runs the tests, some of them in Chromium
-    stet prove          # proves the claims
-    stet release        # writes the site to site/dist
+To open it, run `stet run --watch` in this folder, and go to http://127.0.0.1:8080.
 
-## Using it
+## Packing a truck
 
-It opens on a sample that's nearly packed. **New pack** starts an empty one. That, opening the sample and opening a good file all ask first, and offer to save the present pack to a file. They don't ask if it has no cases, or is the untouched sample.
+The page opens on a sample that's nearly packed. To start your own, choose **New pack** and then **Start with no cases**.
 
-1. **Add the cases,** and choose or enter the truck. Drag a row's handle to set the order in which the next hall needs them.
-2. **Drag cases into the top or side view.** Drop one on another to stack it. Select one to roll, turn or tip it, by the buttons or with the arrow keys, R and T. **Stack on** offers every case whose lid has room for it without overhanging, in any way that it may stand, and those where it can overhang near a front corner. Very rarely, it offers a lid whose only place would leave no loading order, and says so when that's chosen. A stack moves with its bottom case, and Tip passes over a pose that there's no room for.
-3. **Place straps** by pressing the wall's anchor slots.
-4. **Brace the gaps that are left.** A selected case has a button for each side, which says how long a brace there would be. Press it to add the brace, and again to take it off. The longest brace is set above the list of loose cases.
-5. **Watch the checks.** The axle loads, the loose cases and the buried ones follow the drag.
-6. **Open Loading calls** to step through the load as it's seen from the door, and to print the sheet. Like cases in one row share a call, as in "Sub ×4".
+1. **Add the cases,** and choose or enter the truck. Drag the rows of the list into the order in which the next hall needs them.
+2. **Drag each case into the top or side view.** To stack it, drop it on another or use **Stack on**. Select it to roll, turn or tip it, with the buttons or with the arrow keys, R and T.
+3. **Place straps** by pressing the anchor slots in the wall.
+4. **Brace the gaps that are left.** A selected case has a button for each side, which says how long a brace there would be. Press it to add the brace, and again to take it off.
+5. **Watch the checks,** which follow each drag, until they say **Ready to drive**.
+6. **Open Loading calls** to step through the load as it's seen from the door, and press **Print the calls**.
 
-**Pack it for me** and **Strap it for me** do steps 2 to 4, by rule of thumb. The packing does best with cases of like sizes, and may miss a pack that exists. It lines up the backs of a row's cases, so that a strap grips them all. It never stacks a case that weighs more than all those that it rests on put together, and leaves it on the dock if there's no other room. By hand, you can stack as you choose.
+**Pack it for me** does steps 2 to 4 for you, and **Strap it for me** does steps 3 and 4. You can undo any change, and save the pack to a file.
 
-Both buttons secure every case that a strap in every slot and a brace on every side would. They add braces only where straps can't do the job, and no strap or brace to spare, though another choice might need fewer.
+### An example
 
-Pack it for me starts afresh. Strap it for me keeps your braces, less any that end up idle. It keeps each strap that's against a case and drops the others, along with any whose only brace ends up on a strap that had to be added. That added strap stays, even if it's spare once yours has gone. Pressing it again changes nothing. Very rarely, a strap that one case needs takes over a brace that alone held another, and leaves that one loose.
+Start with no cases, in the 7.5 t box truck. Press **Add a case** for each of these rows, and leave the other fields alone.
 
-The last 200 changes can be undone, until the page is reloaded or another tab changes the pack. A dialog won't save over a case, a truck or a pack that another tab has changed since it was opened. A pack can also be saved to a file.
+| Name | Length | Width | Height | Weight | How many |
+|-|-|-|-|-|-|
+| Amp rack | 60 | 80 | 110 | 120 | 1 |
+| Sub | 80 | 120 | 70 | 90 | 2 |
 
-## What the words mean here
+Press **Pack it for me**. The page says "Ready to drive", with 2,558 kg on the front axle and 1,942 kg on the rear. The amp rack is needed first, so it goes in last, and **Loading calls** shows this:
 
-The brief leaves these open, so they're decisions.
+    1  Sub ×2  90 kg each
+       Keep upright, crosswise. At the nose.
+       Sub 2: on the floor, 2 cm from the left wall.
+       Sub 1: on the floor, 122 cm from the left wall.
+    2  Hook in slot 4, low rail
+       Leave the strap slack along its line, 140 cm from the nose.
+    3  Amp rack  120 kg
+       Keep upright, crosswise, on the floor. 80 cm from the nose, 82 cm from the left wall.
+    4  Tighten slot 4, low rail
+       Behind Amp rack.
 
-- A case **rests on** a lid that's level with its base or up to 2 cm lower. It needs such lids under two thirds of it.
-- A stacked case always **stands on** the highest lid under it. One that's 1 or 2 cm above that lid comes down on to it, with all that it carries, after any change and when a pack is opened. A case that's rolled keeps its height until it stops, and comes down then.
-- A case **blocks** one that's nearer the nose in the same lane, unless that one can be passed over it. An arrangement with no possible loading order is refused.
-- A case is **secured** if it's stopped forward, back, left and right, within 5 cm or by a brace, has no more than 15 cm of play in any of those ways, couldn't topple, and all that it rests on is secured. Two cases have to meet on 10 cm each way. The door stops nothing. A tipped case can slide, so it's held to the same rule.
-- A case's **play** in one way is its gap to a wall or strap that stops it, or its gap to a secured case that stops it plus that case's play, whichever is least. A strap's sideways grip leaves none, and a brace leaves no gap. The list of loose cases gives each play of more than 15 cm, which it measures through loose cases too. If no chain of cases ends at a wall or a strap, there's no distance to give.
-- A stacked case **could topple** if its middle is outside the smallest rectangle around the floor cases that carry it, directly or through others. The edge counts as inside. **This is the only test of balance.** It takes no account of weights, heights, braking or corners.
-- A **strap** is on one of three rails, at 25, 90 and 150 cm. It's led from its slots to the first clear line across the truck, up to 120 cm behind them. It stops the cases that are up to 5 cm ahead of that line from going back. It **grips** only those whose backs are exactly on the line, which stops them from going sideways. If it's straight, it also stops those just behind it from going forward. One with no clear line holds nothing, and is a warning on the sheet in place of a call.
-- A case is **buried too deep** if more than two that are needed later have to come off first. That number can be changed. Those are the cases loaded after it that are on it or behind it, at any height, and so on from each of them. This goes by the one-by-one order, so shared calls make no difference.
-- A case that's moved **takes along** any that rests on it, even one that only overhangs it.
-- A strap is **against** a case if it stops that case in any way, or that case's brace bears on it and isn't idle, even if the case is loose.
-- A strap **shuts out** a case that's wholly ahead of its line, unless the case can be passed over it. It's called after all such cases.
-- A strap gets an earlier call to **hook it in** if a case that's called before it is at its rail's height and reaches past its slots. That call comes just before the first such case, and says to leave the strap slack along its line. The strap's own call then says to tighten it. Hooks before the same case go by slot, and then from low to high.
-- A loaded case can have one **brace** on each side: front, back, left and right. It goes on facing the same way in the truck when its case is moved, turned or tipped, and goes when its case leaves the truck. It weighs nothing, carries nothing and doesn't prevent toppling. It never blocks or buries a case, or fouls a strap.
-- A brace **bears on** the nearest wall, strap or case that would stop its case on that side, but for the gap, which is its length. So cases must meet on 10 cm each way, a strap ahead must be straight, and neither the door nor a strap's sideways grip counts. Of equally near things, a strap comes before a case, and then the one that's called first. For straps, that's the one that's tightened first. It's measured afresh at every change.
-- A brace needs a **clear path,** 10 cm wide and 10 cm high, straight from its case's face to the wall, the strap's line or the other case's face. The whole of that square has to be on each face, and a path to a strap has to be at the strap's height, as a case does to be stopped by it. Only cases can be in its way. The path has no say in what the brace bears on, so one that's blocked doesn't turn to something else. It's drawn along its path.
-- A brace is **idle** if its gap is 0 or more than the longest brace, or it has nothing to bear on or no clear path. The longest brace is part of the pack: 10 to 120 whole cm, and at first 60. An idle brace stays, drawn as a dashed stub. It holds nothing, has no call and so isn't seen from the door, and gets a caution on the sheet, which doesn't count against Ready to drive.
-- Any other brace **stops** its case that way with no gap. If it bears on a case, it stops that one the opposite way too. A strap that it bears on gains no sideways grip.
-- A **brace's call** gives its length and both its ends, and comes just before the later end's call, ahead of any hooks there. A wall is there from the start, and a strap once it's tightened. Several before one call go in the order of their other ends: nose, left wall, right wall, and then as called. Two braces with the same two ends are called and counted as one.
-- Two cases have the **same name** if the names differ only in capitals and outer spaces. The form refuses a name that another case has. Copies are numbered, so several can be added under a name that's taken. A pack that already has such names opens with a caution on its sheet, which doesn't count against Ready to drive. To edit one of those cases, give it a new name too.
-- Cases are **alike** if their sizes, weight, department and marks are the same, and so are their names, apart from capitals, outer spaces and a space and number at the end. A number is a run of the digits 0 to 9, and only the last one is left out. So "Sub" and "sub 7" are alike, but "K1" and "K2" aren't, and nor are "Sub 1" and "Sub 1 2".
-- Cases are **in one row** if they're tipped and turned the same way, and are the same distance from the nose and from the floor. They needn't touch, and others may stand between them.
-- Like cases in one row have a **shared call,** which comes where the first of them would be called if all were called one by one. Its heading is the leftmost's name, less its number, with the count and the weight of each. It says once how they stand and how far they are from the nose. Then it gives each by its full name, from left to right, with what it stands on and its place across. They have its number on the maps, and come in together from the door. Hooks, straps and braces are called around it by the rules above, and braces that those don't put in order go from left to right.
-- **Sharing gives way to the other rules.** Taken in their one-by-one order, each case joins the earliest call that it can, or else begins its own, which later ones may join. It can't join one if:
-  - it would go in before something that it rests on or would block;
-  - there's a brace between it and a case in that call, since a brace is called between its two ends; or
-  - a brace's end would no longer be the first called of the equally near things. So sharing never changes what a brace bears on, or which cases are loose.
-- A case that's **still on the dock** is called last and by itself, as having no place.
-- **Ready to drive** means that every case is aboard and secured, no strap is fouled, no weight limit is passed, and the front axle has a fifth of the weight or more. Buried cases don't count against it.
-- If a change leaves a case more than 2 cm above every lid, or unable to stand where it was or once it has come down, that case goes back to the dock, and the page says so. The same goes for a pack that's opened.
-
-**A brace's strength isn't checked.** Nor does the page know the strength of a strap, a slot or a lid, or whether a tall case could fall over. It takes each case's weight to be at its middle, and the truck to be a plain box on two axles. The three trucks that it offers have typical figures, not real plates.
+Before you trust it with a real load, read its [limits](#limits).
 
 ## What's proved
 
-These hold for every pack, however it was made or opened. Words such as *secured* and *topple* mean just what they do above. The claims are in the files named, which are in site/src/rules/, apart from call_wording.stet.
+These hold for every pack, however it was made or opened. Words such as *secured* mean just what they do in [the rules](#the-rules). The claims are in the files named, most of which are in site/src/rules/.
 
-**The calls** (calls.stet, batches.stet)
+**The calls** (calls.stet, batches.stet, call_wording.stet)
 
-- **Every case appears exactly once in the loading calls, after anything it rests on and anything it would block.** The cases on the dock come last, and nothing is called but the pack's cases, straps and braces.
-- Each case can be carried straight in, at the height where it will stand. It meets no case that was called before it or with it, and no strap that has been tightened. Braces and slack straps are taken never to be in the way.
-- A stacked case stands right on a lid from an earlier call.
-- **Every strap that has a clear line is hooked in before any case at its height reaches past its slots. It's tightened once, after all the cases that it would shut out.** A case that reaches past its line goes in first only if one of those is still to come. A hook is called once, at the point given above.
-- **Every brace that isn't idle is called exactly once, after one of its ends is in and before the other.** Two with the same ends are one call. Braces come in the order given above, though the part about going from left to right is only tested. They change the other calls only by changing which cases share one.
-- **Only like cases in one row share a call.** It has them from left to right, and comes where the first of them would if all were called one by one. A pack with no like cases in one row is called one by one.
-- In a pack with no braces, a case misses an earlier shared call only if it rests on or would block something that's called in between. **Once a pack has a brace that isn't idle, it's only tested that like cases do share.**
-- The call for a case that's aboard begins "Keep upright" just when it's marked upright, and "Tip on its side" or "Tip on its end" just when it stands that way (call_wording.stet). The rest of its words are only tested.
+- **Every case appears exactly once, after anything it rests on and anything it would block.** Those on the dock come last, and nothing is called but the pack's cases, straps and braces.
+- Each case can be carried straight in, at the height where it will stand. It meets no case that was called before it or with it, and no tightened strap. Braces and slack straps are taken never to be in the way. A stacked case stands right on a lid from an earlier call.
+- Every strap that isn't fouled is hooked in and tightened when the rules say, and every brace that isn't idle is called once, between its two ends. Braces come in the rules' order, though the part about left to right is only tested.
+- Only like cases in one row share a call. It has them from left to right, and comes where the first of them would. If no brace is holding, they share whenever the rules let them.
+- A case's call begins "Keep upright" just when it's marked upright, and "Tip on its side" or "Tip on its end" just when it stands that way.
 
-**The load**
+**The load** (piece.stet, load.stet, plan.stet, draft.stet, names.stet)
 
-- **A case marked upright is never tipped,** and any other stands only in a way that it's marked for (piece.stet).
-- Cases are inside the box and don't overlap, stacks have enough under them, and the marks "floor only" and "nothing on top" are kept. This is checked at every change. It's proved that the check refuses every load that breaks these rules or has no loading order, and no other (load.stet).
-- The page's plan has just the cases, straps and braces that were entered, less any strap past the door and any brace whose case isn't aboard. A pack that keeps the rules comes back whole. In any other, a case moves only straight down, and only if it rested on another. If none has come down, none goes to the dock that could have stayed with the rest (plan.stet). That a case comes down when it can, and doesn't go to the dock, is only tested.
-- **Every stacked case stands right on a lid** (plan.stet).
-- Adding, changing or deleting a case leaves the other cases' entries alone, and reordering them loses none (draft.stet).
-- A numbered copy never gets a name that's in use (draft.stet). If another case has a name, the search for it finds one, and otherwise finds none (names.stet). That the form then refuses the name is only tested.
+- **A case marked upright is never tipped,** and any other stands only in a way that it's marked for.
+- A load is refused just when a case is outside the box, overlaps another, has too little under it or breaks a mark, or there's no loading order. Every stacked case stands right on a lid.
+- The plan has just the cases, straps and braces that were entered, less any strap past the door and any brace whose case isn't aboard. A pack that keeps the rules comes back whole. In any other, a case moves only straight down, and only if it rested on another. If none has come down, none goes to the dock that could have stayed with the rest.
+- Adding, changing or deleting a case leaves the other cases' entries alone, and reordering loses none. A numbered copy never gets a name that's in use, and the search for a name finds a case just when one has it.
 
-**The checks**
+**The checks** (securing.stet, survey.stet, straps.stet, braces.stet, axles.stet, strapping.stet)
 
-- **A case counts as secured only when walls, straps or other secured cases stop it from rolling,** directly or through braces, and what it rests on is secured. It has no more than 15 cm of play any way, and passes the one test of balance. Every case that meets these rules does count (securing.stet).
-- **A secured case can't get far.** While the others stay put, it's stopped in less than 6 cm. If all the secured cases are thrown one way at once, none slides more than 15 cm. Each has a strap somewhere between it and the door. This takes it that no brace gives, no strap's sideways grip slips and nothing tips over (securing.stet).
-- **A brace never secures a case by itself.** Without the braces, a secured case would still meet a wall, a strap or a secured case in each direction, within the longest brace's length, or else be gripped sideways by a strap. In a pack with no braces, only those three things count (securing.stet).
-- The cases listed as loose are exactly those that aren't secured. Each has just its own faults: the ways in which nothing stops it, any play over 15 cm, and whether it could topple (survey.stet).
-- A strap takes the first clear line in its reach, and is reported as fouled just when there's none. Its line never passes through a case, and **it holds a case sideways only if it touches that case's back** (straps.stet, survey.stet, securing.stet).
-- A brace bears on the nearest thing that it could, which is a strap if one is as near as any case, and its length is that gap. **Every brace that holds a case or is called has a clear path.** It's reported as idle just when it is, so a path is found whenever there is one (braces.stet, paths.stet, plan.stet, survey.stet). Which of two equally near straps or cases it takes is only tested, and so is that this one is still called first when calls are shared.
-- Strap it for me keeps each strap that stops a case, and each of your braces that doesn't end up idle. It leaves a strap only if that stops a case, or a brace that isn't idle bears on it (strapping.stet). What it adds is only tested, and so is keeping a strap for a brace's sake. **It isn't proved to secure anything, and it can leave loose a case that was secured.**
-- The axle loads add up to the truck and its cargo, and balance to the nearest kilogram. Each warning is given just when it's true, with the right excess (axles.stet).
-- A truck is ready to drive just when every case is aboard and secured, no strap is fouled, no weight limit is passed and the front axle has a fifth of the weight (survey.stet).
+- **A case counts as secured only when walls, straps or other secured cases stop it from rolling.** It counts just when it meets the rule, and every other is listed as loose, with just its own faults.
+- **A secured case can't get far.** While the others stay put, it's stopped in less than 6 cm. If all are thrown one way at once, none slides more than 15 cm. Each has a strap somewhere between it and the door. This takes it that no brace gives, no grip slips and nothing tips over.
+- A brace never secures a case by itself. Without the braces, a secured case would still meet a wall, a strap or a secured case in each way, within the longest brace's length, or else be gripped by a strap.
+- A strap takes the first clear line in its reach, is reported as fouled just when there's none, and grips a case only by touching its back.
+- A brace bears on the nearest thing that it could, which is a strap if one is as near, and its length is that gap. It's reported as idle just when it is, and any other has a clear path.
+- The axle loads add up to the truck and its cargo, and balance to the nearest kilogram. Each warning is given just when it's true, with the right excess, and so is "Ready to drive".
+- Strap it for me keeps each strap that stops a case, and each of your braces that doesn't end up idle. It leaves no strap that's against nothing. It isn't proved to secure anything.
 
-**Where the proofs stop**
-
-- They start from the pack as it was entered, and end with the list of calls and the results of the checks. They don't cover the controls that enter it, saving and opening it, or what's drawn and printed.
-- words.stet tells the prover what *rests on*, *blocks*, *stops* and the other words above mean. It has its own copy of each number and calls none of the code, and the code is proved to agree with it. That it agrees with this README is for a reader to check, helped by tests at the edges. So to change a rule, change it in all three places.
-- The claims choose between a brace's equally near ends with the same function as the code.
-- The claims compare names with the same functions as the code. So ignoring capitals and outer spaces is only tested, and so is taking the number off a name.
-- It isn't proved that the page never stops with an error.
-
-## What's checked as it runs
-
-That no two cases share an id, and that each size, weight and position is in range, is checked whenever a pack is changed or read. A file that fails is refused.
-
-**That Pack it for me has stacked no case on cases that together weigh less** is checked every time, and the check is proved (packer.stet). A pack that failed would be dropped with an error. That none does fail is only tested.
+The proofs start from the pack as it was entered, and end with the list of calls and the results of the checks. They don't show that the page never stops with an error.
 
 ## What's only tested
 
-- The words of a call, after the pose: which way round, on what, and how far from the nose and the wall. One test follows the words alone, and has to put the case where the plan has it. Another does that for each case in a shared call. The words of a strap's calls and a brace's are tested too.
-- That each caution reaches the sheet, alone and with others, and in Chromium that it's still there in print. Also the sheet's figures and maps.
-- Which names are shared, for the caution.
-- Which cases share a call in a pack with braces, which is compared with a slow model.
-- Where cases that were left in the air end up, which is compared with a slow model of gravity.
-- Which cases are buried, which is compared with a slow model.
-- Which of a case's sizes lies along the truck when it's tipped or turned, and where a case goes when the order of need is changed.
-- The words in the list of loose cases.
-- Which lids Stack on offers, which is compared with a search of every place on a 10 cm grid.
-- Snapping, rolling, stacking, the automatic packing, and which straps and braces are added. They only propose, and what they propose is held to the proved rules.
-- The page itself: what it draws and says, dragging by mouse and finger, the forms, asking before a pack is replaced, undo, saving, files and two tabs at once.
+Two rules are **checked as the page runs.** Ids have to differ, and each size, weight and position has to be in range, so a file that breaks that is refused. And a proved check holds each pack from Pack it for me to its rule on weights. One that failed would be dropped with an error, and that none does is only tested.
 
-How the printed sheet is laid out and split into pages was only looked at. That the pack outlasts a killed browser was only tried by hand.
+These are **compared with slow models:**
+
+- which cases are buried;
+- where cases that were left in the air end up;
+- which cases share a call when a brace is holding;
+- which of two equally near straps or cases a brace takes, and that sharing keeps that one first, since the claims choose with the code's own function; and
+- which lids Stack on offers.
+
+These have **ordinary tests:**
+
+- the rest of each call's words, which one test follows to put a case where the plan has it;
+- that each caution reaches the sheet and the paper, and the sheet's figures and maps;
+- ignoring a name's capitals, outer spaces and number, which the claims do with the code's own functions, and refusing a name or warning of it;
+- which of a case's sizes lies along the truck, and where a case goes when the order of need is changed;
+- snapping, rolling, stacking, packing, and which straps and braces are added or kept for a brace's sake, all of which only propose what the proved rules then check; and
+- the page itself: what it draws and says, dragging, the forms, undo, saving, files, two tabs at once, and the example above.
+
+How the sheet is laid out on paper was only looked at. That the pack outlasts a killed browser was only tried by hand.
+
+## Limits
+
+"Ready to drive" doesn't cover any of these:
+
+- The page doesn't know how strong a strap, a brace, a slot or a lid is, or whether a tall case could fall over.
+- A strap counts however little of a case's height it catches. It may also run between a lid at its rail's height and the case on that lid.
+- Balance from side to side isn't checked, and toppling isn't tested tier by tier. The one test of balance takes no account of weights, heights, braking or corners.
+- A case's weight is taken to be at its middle, and the truck to be a plain box on two axles. The three trucks on offer have typical figures, not real plates.
+
+The buttons work by rule of thumb:
+
+- Pack it for me does best with cases of like sizes, and may miss a pack that exists. It can replace a ready pack with one that overloads an axle, and the checks then say so.
+- Strap it for me can say that no strap or brace can secure a case, when some would. Very rarely, it leaves loose a case that was secured, when a new strap takes over the brace that held it.
+- Another choice of straps and braces might need fewer. An added strap can also be left spare, once it has taken over a brace from one of yours.
+- Very rarely, Stack on offers a lid whose only place would leave no loading order, and says so when that's chosen.
+
+A name in Hebrew or Arabic scrambles the figures beside it in a call. Stet's pages are experimental, and this one has been tried only in Chromium.
+
+## The rules
+
+SPEC.md leaves these open, so they're decisions.
+
+### Standing and moving
+
+- A case **rests on** a lid that's level with its base or up to 2 cm lower, and needs such lids under two thirds of it. The marks "floor only" and "nothing on top" are always kept.
+- A case **blocks** one that's nearer the nose in the same lane, unless that one can be passed over it. An arrangement with no loading order is refused.
+- After any change, and when a pack is opened, a case that's 1 or 2 cm above the highest lid under it **comes down** on to that, with all that it carries. One that's further up, or can't stand where it was or once it's down, goes back to the dock, and the page says so.
+- A case that's moved takes along any that rests on it, even one that only overhangs it. One that's rolled keeps its height until it stops. Tip passes over a pose that there's no room for.
+- **Stack on** offers each lid that has room for the case without overhanging, in any way that it may stand, and each where it can overhang near a front corner.
+
+### The checks
+
+- A case is **secured** if it's stopped forward, back, left and right, within 5 cm or by a brace, has no more than 15 cm of play in any of those ways, couldn't topple, and all that it rests on is secured. Two cases have to meet on 10 cm each way. The door stops nothing. A tipped case can slide, so it's held to the same rule.
+- Its **play** in one way is its gap to a wall or strap that stops it, or its gap to a secured case that stops it plus that case's play, whichever is least. A strap's grip leaves none. The list of loose cases gives each play of more than 15 cm, which it measures through loose cases too, so long as they end at a wall or a strap.
+- A stacked case **could topple** if its middle is outside the smallest rectangle around the floor cases that carry it, directly or through others. The edge counts as inside.
+- A case is **buried too deep** if more than two that are needed later have to come off first. You can change that number. What has to come off is each case that's loaded after it, in the one-by-one order, and is on it or behind it at any height, and so on from each of those.
+- **Ready to drive** means that every case is aboard and secured, no strap is fouled, no weight limit is passed, and the front axle has a fifth of the weight or more. Buried cases, idle braces and shared names get a caution on the sheet, but don't count against it.
+
+### Straps
+
+- A strap is on one of three rails, at 25, 90 and 150 cm. It's led from its slots to the first clear line across the truck, up to 120 cm behind them. With no such line it's **fouled,** holds nothing, and has a warning in place of a call.
+- It stops the cases that are up to 5 cm ahead of its line from going back. It **grips** only those whose backs are exactly on the line, which stops them from going sideways. If it's straight, it also stops those just behind it from going forward.
+- It's **against** a case, even a loose one, if it stops that case in any way, or that case's brace bears on it and isn't idle.
+
+### Braces
+
+- A loaded case can have one brace on each side. It goes on facing the same way in the truck when its case is moved, turned or tipped, and goes when its case leaves the truck. It weighs nothing, carries nothing and doesn't prevent toppling. It never blocks or buries a case, or fouls a strap.
+- It **bears on** the nearest wall, strap or case that would stop its case on that side, but for the gap, which is its length. A strap's grip doesn't count. Of equally near things, a strap comes before a case, and then the one that's called or tightened first. It's measured afresh at every change.
+- It needs a **clear path,** 10 cm wide and 10 cm high, straight from its case's face to the wall, the strap's line or the other case's face, and is drawn along that. The whole square has to be on each face, and a path to a strap has to be at the strap's height. Only cases can be in its way, and a blocked brace doesn't turn to something else.
+- It's **idle** if it has nothing to bear on, no gap, no clear path, or a gap of more than the longest brace. That length is part of the pack, and is set above the list of loose cases: 10 to 120 whole cm, and at first 60. An idle brace stays, drawn as a dashed stub, but it holds nothing, has no call and isn't seen from the door.
+- Any other brace stops its case that way with no gap, and stops a case that it bears on the opposite way. A strap that it bears on gains no grip.
+
+### The calls
+
+- A strap **shuts out** a case that's wholly ahead of its line, unless the case can be passed over it. It's tightened once, after all such cases. A case that reaches past its line goes in first only if one of those is still to come.
+- If a case that's called before a strap is at its rail's height and reaches past its slots, the strap gets an earlier call to **hook it in** and leave it slack along its line. That comes just before the first such case. Hooks before the same case go by slot, and then from low to high.
+- A **brace's call** gives its length and both its ends, and comes just before the later end's call, ahead of any hooks there. A wall is there from the start, and a strap once it's tightened. Several before one call go in the order of their other ends: nose, left wall, right wall, then as called, and then from left to right. Two with the same ends are called and counted as one.
+- Cases are **alike** if their sizes, weight, department and marks are the same, and so are their names, apart from capitals, outer spaces and one space and run of the digits 0 to 9 at the end. So "Sub" and "sub 7" are alike, but "K1" and "K2" aren't, and nor are "Sub 1" and "Sub 1 2". They're **in one row** if they're tipped and turned the same way, and are the same distance from the nose and from the floor, even with others between them.
+- Like cases in one row have a **shared call,** where the first of them would be called one by one. Its heading is the leftmost's name, less its number, with the count and the weight of each. It says once how they stand and how far they are from the nose, and then gives each by its full name, from left to right, with what it stands on and its place across. They have its number on the maps, and come in together from the door.
+- Taken in their one-by-one order, each case joins the earliest call that it can, or else begins its own, which later ones may join. It can't join one if it would go in before something that it rests on or would block, if there's a brace between it and a case in that call, or if a brace's end would no longer be the first called of the equally near things. So sharing never changes what a brace bears on, or which cases are loose.
+- A case that's still on the dock is called last and by itself, as having no place.
+
+### Pack it for me and Strap it for me
+
+- Both secure every case that a strap in every slot and a brace on every side would. They add braces only where straps can't do the job, and nothing to spare, apart from what the limits say.
+- **Pack it for me** starts afresh, and lines up the backs of each row so that a strap grips them all. It never stacks a case that weighs more than all those that it rests on put together, and leaves it on the dock if there's no other room. That rule doesn't apply to stacking by hand.
+- **Strap it for me** keeps your braces, less any that end up idle, and keeps just the straps that are against a case. So one of yours goes if its only brace ends up on a strap that had to be added. Pressing it again changes nothing.
+
+### Names, undo and files
+
+- The form refuses a name that another case has, ignoring capitals and outer spaces. Copies are numbered, so several can be added under a name that's taken. A pack that already has shared names still opens, but to edit one of those cases you have to rename it too.
+- The last 200 changes can be undone, until the page is reloaded or another tab changes the pack. A dialog won't save over a case, a truck or a pack that another tab has changed since it was opened.
+- Starting a new pack, opening the sample and opening a good file all ask first, and offer to save the present pack. They don't ask if it has no cases, or is the untouched sample.
 
 ## The code
 
+    stet test       # runs the tests, some of them in Chromium
+    stet prove      # proves the claims
+    stet release    # writes the site to site/dist
+
 | In site/src/ | |
 |-|-|
-| rules/ | The rules, as plain functions. A `Draft` is what was entered, a `Plan` is a draft held to the rules, and a `Survey` is what's reported about a plan. A `Run` is a strap as it lies in a load, a `Strut` is a brace, and a `Batch` is the cases of one call. words.stet and proofs/ are only for the prover. |
+| rules/ | The rules, as plain functions. A `Draft` is what was entered, a `Plan` is a draft held to the rules, and a `Survey` is what's reported about a plan. `Tackle` is some straps and braces. In a load, a strap lies as a `Run`, and a brace is either a `Strut` or `Idle`. A `Batch` is the cases of one call. |
 | drawing/ | The geometry of the pictures. |
 | views/ | The markup. Its styles are in site/styles/. |
 | The rest | The page's state, its wording and what each control does. Every change goes through `session.change`, apart from undo, redo and typing the pack's name. |
+
+Each file's tests are beside it. They share packs from rules/fixtures.tests, and ways to open and read the page from helpers.tests.
+
+In rules/, words.stet, call_order.stet and proofs/ are only for the prover. words.stet says what *rests on*, *blocks* and the other words above mean. It has its own copy of each number and calls none of the code, so don't merge the two. That it agrees with this README is for a reader to check, so to change a rule, change it in all three places.
 
 The page uses Stet's look, sortable list and drag helper, undo, dialogs, tabs, menus, toasts, tooltips, shortcuts, file button and icons. It leaves out three parts that might have fitted:
 

@@ -1,4 +1,4 @@
-import test_tabs { css, open_tab }
+import test_tabs { becomes_true, css, open_tab, role }
 
 test "the first screen reports the sample's axle loads and faults" with test_tabs {
   tab = open_tab("/")
@@ -14,6 +14,29 @@ test "the first screen reports the sample's axle loads and faults" with test_tab
     == ["Mic box 4 cases to set aside first: Tops 1, Sub 1, Sub 2 and FOH desk."]
   expect tab.is_visible("Not ready to drive") and tab.is_visible("3 on the dock · 2 free to roll")
   expect tab.count(css("#view-top .loose path")) == 2 and tab.count(css("#view-top .buried")) == 1
+}
+
+test "the example in README.md runs as it's shown" with test_tabs {
+  tab = open_tab("/")
+  tab.click("New pack")
+  tab.click(role(:menuitem, "Start with no cases"))
+  fields = ["Name", "Length, cm", "Width, cm", "Height, cm", "Weight, kg", "How many"]
+  for row in [["Amp rack", "60", "80", "110", "120", "1"], ["Sub", "80", "120", "70", "90", "2"]] {
+    tab.click("Add a case")
+    for at, field in fields { tab.type(field, row[at]) }
+    tab.click("Add to the dock")
+  }
+
+  tab.click("Pack it for me")
+  expect becomes_true(10s, () => tab.is_visible("Ready to drive"))
+  expect tab.texts(css(".wheel")) == ["2,558 kg", "1,942 kg"]
+  tab.click("Loading calls")
+  expect tab.texts(css(".calls li")) == [
+    "1 Sub ×2 90 kg each Keep upright, crosswise. At the nose. Sub 2: on the floor, 2 cm from the left wall. Sub 1: on the floor, 122 cm from the left wall.",
+    "2 Hook in slot 4, low rail Leave the strap slack along its line, 140 cm from the nose.",
+    "3 Amp rack 120 kg Keep upright, crosswise, on the floor. 80 cm from the nose, 82 cm from the left wall.",
+    "4 Tighten slot 4, low rail Behind Amp rack.",
+  ]
 }
 
 test "both screens fit a phone" with test_tabs {

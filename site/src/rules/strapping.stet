@@ -108,7 +108,7 @@ fn additions(load: Load, longest: Longest, kept: Tackle) -> Tackle {
 
   added =
     goal.needed_braces(Tackle { ..most, braces: most.braces.filter(it => not kept.braces.has(it)) })
-  borne_on = Tackle { ..most, braces: kept.braces + added }.struts(load, longest)
+  borne_on = goal.struts_with(Tackle { ..most, braces: added })
     .filter_map(strut => if strut.end is :strap(run) { run.strap } else { none })
   plenty = plenty_for(load)
   tried = plenty + most.straps.filter(it => borne_on.has(it) and not plenty.has(it))

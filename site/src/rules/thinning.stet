@@ -43,6 +43,11 @@ fn Goal.struts(self, runs: [Run], braced: [Brace]) -> List<Strut> {
   braces.struts(@load, runs, braced, @longest)
 }
 
+pub fn Goal.struts_with(self, extra: Tackle) -> List<Strut> {
+  all = @kept.plus(extra)
+  @struts(@runs(all.straps), all.braces)
+}
+
 pub fn Goal.is_met_with(self, extra: Tackle) -> Bool {
   all = @kept.plus(extra)
   runs = @runs(all.straps)
